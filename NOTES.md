@@ -1,0 +1,14 @@
+# Notes
+
+## Open questions about the spec
+- **When is the game lost?** The spec doesn't say. Here a piece has to come to rest wholly inside the well, *before* any row disappears. A rule that let it stick out while its rows clear would be kinder to the player, and could change a verdict.
+- **May the player turn a piece?** Here yes, by quarter turns before it drops, unless the game says `no turning`. It's never mirrored, and never slides or spins on the way down.
+- **Which rules for dealing?** Here there are four: any piece, never the same twice running, a bag, and a fixed cycle. The dealer sees the well before each piece. The player has no preview and no hold.
+
+## What must always hold
+1. A survival strategy answers every piece that the dealer may offer, and stays within its own listed states.
+2. A dealer's strategy ends the game within its stated number of pieces, and deals only what the rules allow.
+3. Placing a piece and clearing rows accounts for every cell exactly.
+4. The dealer always has a piece to offer, so nobody "survives" because the dealing stopped.
+5. No verdict is given without a strategy that backs it.
+6. The stated number of pieces is the fewest that the dealer can be sure of.
