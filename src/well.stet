@@ -20,14 +20,30 @@ pub fn Well.floor(self) -> Cells { (u64(1) << @width) - 1 }
 // Drops a piece onto a stack. `piece` is its cells as they are when it's just wholly inside the
 // well. Returns none if it's stopped before it gets that far.
 pub fn Well.drop(self, stack: Cells, piece: Cells) -> Landing? {
+  claim never panics
+  claim terminates
+
+  // No cell appears or vanishes, apart from those of the rows that are cleared.
+  claim if result is some(landing) {
+    count(landing.stack) + landing.rows_cleared * @width == count(stack) + count(piece)
+  }
+
+  // The piece comes to rest with all of its cells, and none of them on a cell that was filled.
+  claim if result is some(landing) {
+    count(landing.piece) == count(piece) and landing.piece & stack == 0
+  }
+
   if @is_blocked(stack, piece) { return none }
   landed = @fall(stack, piece)
+  proof counts_add_up(stack, landed, word_bits)
   (remaining, rows_cleared) = @clear_rows(stack | landed)
   Landing { piece: landed, stack: remaining, rows_cleared }
 }
 
 // Tests where the piece is, and each place above that it has come through.
 fn Well.is_blocked(self, stack: Cells, piece: Cells) -> Bool {
+  claim result or piece & stack == 0
+
   var passing = piece
   for _ in 0..@height {
     if passing & stack != 0 { return true }
@@ -38,9 +54,15 @@ fn Well.is_blocked(self, stack: Cells, piece: Cells) -> Bool {
 }
 
 fn Well.fall(self, stack: Cells, piece: Cells) -> Cells {
+  require piece & stack == 0
+  claim count(result) == count(piece) and result & stack == 0
+
   var falling = piece
   for _ in 0..@height {
+    invariant count(falling) == count(piece) and falling & stack == 0
+
     if falling & @floor() != 0 or (falling >> @width) & stack != 0 { break }
+    proof falling_keeps_cells(falling, @width)
     falling >>= @width
   }
 
@@ -49,10 +71,15 @@ fn Well.fall(self, stack: Cells, piece: Cells) -> Cells {
 
 // Returns the cells that remain, and how many rows disappeared.
 fn Well.clear_rows(self, stack: Cells) -> (Cells, Int) {
+  claim count(result.0) + result.1 * @width == count(stack)
+
   var remaining = stack, rows_cleared = 0
   for row in reverse 0..@height {
+    invariant count(remaining) + rows_cleared * @width == count(stack)
+
     start = row * @width
     if (remaining >> start) & @floor() == @floor() {
+      proof full_row_takes_its_width(remaining, start, @width)
       remaining = without_row(remaining, start, @width)
       rows_cleared += 1
     }
@@ -97,4 +124,96 @@ pub fn Well.read(self, drawing: [u8]) -> Cells? {
   }
 
   stack
+}
+
+spec fn has(cells: Cells, at: Int) -> Bool { 0 <= at < word_bits and (cells >> at) & 1 == 1 }
+
+// How many cells there are.
+spec fn count(cells: Cells) -> Int { count_between(cells, 0, word_bits) }
+
+spec fn count_between(cells: Cells, from: Int, to: Int) -> Int {
+  decreases max(to - from, 0)
+
+  if to <= from { 0 } else { count_between(cells, from, to - 1) + Int(has(cells, to - 1)) }
+}
+
+proof fn counts_add_up(a: Cells, b: Cells, to: Int) {
+  require a & b == 0, 0 <= to <= word_bits
+  claim count_between(a | b, 0, to) == count_between(a, 0, to) + count_between(b, 0, to)
+
+  if to > 0 {
+    counts_add_up(a, b, to - 1)
+    prove Int(has(a | b, to - 1)) == Int(has(a, to - 1)) + Int(has(b, to - 1)) by bits
+  }
+}
+
+// Below `start`, the two are the same. From there up, `after` has what was `gap` bits higher.
+spec fn closes_gap(before: Cells, after: Cells, start: Int, gap: Int) -> Bool {
+  every at in 0..word_bits {
+    has(after, at) == has(before, if at < start { at } else { at + gap })
+  }
+}
+
+proof fn closing_a_gap(before: Cells, after: Cells, start: Int, gap: Int, to: Int) {
+  require closes_gap(before, after, start, gap), 0 <= start, 0 <= gap, 0 <= to <= word_bits
+  claim if to <= start { count_between(after, 0, to) == count_between(before, 0, to) }
+  claim if to >= start {
+    count_between(after, 0, to) + count_between(before, start, start + gap)
+      == count_between(before, 0, to + gap)
+  }
+
+  if to > 0 { closing_a_gap(before, after, start, gap, to - 1) }
+  if to == start { count_in_two_parts(before, start, start + gap) }
+}
+
+proof fn count_in_two_parts(cells: Cells, middle: Int, to: Int) {
+  require 0 <= middle <= to
+  claim count_between(cells, 0, to)
+    == count_between(cells, 0, middle) + count_between(cells, middle, to)
+
+  if to > middle { count_in_two_parts(cells, middle, to - 1) }
+}
+
+proof fn count_of_a_run(cells: Cells, from: Int, to: Int, is_filled: Bool) {
+  require from <= to, every at in from..to { has(cells, at) == is_filled }
+  decreases to - from
+  claim count_between(cells, from, to) == if is_filled { to - from } else { 0 }
+
+  if to > from { count_of_a_run(cells, from, to - 1, is_filled) }
+}
+
+proof fn only_the_gap_is_lost(before: Cells, after: Cells, start: Int, gap: Int) {
+  require closes_gap(before, after, start, gap), 0 <= start <= word_bits, 0 <= gap
+  claim count(after) + count_between(before, start, start + gap) == count(before)
+
+  closing_a_gap(before, after, start, gap, word_bits)
+  count_in_two_parts(before, word_bits, word_bits + gap)
+  count_of_a_run(before, word_bits, word_bits + gap, false)
+}
+
+proof fn falling_keeps_cells(piece: Cells, width: Width) {
+  require piece & ((u64(1) << width) - 1) == 0
+  claim count(piece >> width) == count(piece)
+
+  prove closes_gap(piece, piece >> width, 0, width) by bits
+  prove every at in 0..word_bits {
+    if at < width { not has(piece, at) }
+  } by bits
+
+  only_the_gap_is_lost(piece, piece >> width, 0, width)
+  count_of_a_run(piece, 0, width, false)
+}
+
+proof fn full_row_takes_its_width(stack: Cells, start: Int, width: Width) {
+  require 0 <= start <= word_bits - width
+  require (stack >> start) & ((u64(1) << width) - 1) == (u64(1) << width) - 1
+  claim count(without_row(stack, start, width)) + width == count(stack)
+
+  prove closes_gap(stack, without_row(stack, start, width), start, width) by bits
+  prove every at in 0..word_bits {
+    if start <= at < start + width { has(stack, at) }
+  } by bits
+
+  only_the_gap_is_lost(stack, without_row(stack, start, width), start, width)
+  count_of_a_run(stack, start, start + width, true)
 }
