@@ -1,0 +1,87 @@
+// The rules for dealing: which pieces the dealer may offer, given what it has dealt so far.
+import ./piece { PieceId, max_pieces }
+
+pub type Rule =
+  | free                  // any piece at any time
+  | no_repeat             // any piece but the last one
+  | bag                   // every piece once, in any order, and then again
+  | cycle(List<PieceId>)  // these pieces in this order, over and over
+
+// What a rule remembers. It starts at 0.
+// - no_repeat: one more than the last piece
+// - bag: the set of pieces that have been dealt from this bag
+// - cycle: the position of the next piece
+pub type Memory = u64
+
+// Bit n stands for piece n.
+pub type PieceSet = u64
+
+pub type PieceCount = Int where 1 <= it <= max_pieces
+
+pub data Dealer { rule: Rule, piece_count: PieceCount } where can_deal(rule, piece_count)
+
+// Whether the rule can go on forever with this many pieces.
+pub fn can_deal(rule: Rule, piece_count: PieceCount) -> Bool {
+  match rule {
+    :free | :bag => true
+    :no_repeat => piece_count >= 2
+    :cycle(order) => not order.is_empty() and order.all(piece => piece < piece_count)
+  }
+}
+
+pub fn Dealer.last_memory(self) -> Memory {
+  match @rule {
+    :free => 0
+    :no_repeat => u64(@piece_count)
+    :bag => @all_pieces() - 1
+    :cycle(order) => u64(order.size - 1)
+  }
+}
+
+// How much of a word the dealer's memory takes.
+pub fn Dealer.memory_bits(self) -> Int { @last_memory().bit_width() }
+
+pub fn Dealer.offers(self, memory: Memory) -> PieceSet {
+  require memory <= @last_memory()
+
+  // There's always something to offer, and it's one of the game's pieces.
+  claim result != 0 and result >> @piece_count == 0
+
+  match @rule {
+    :free => @all_pieces()
+    :no_repeat => @all_pieces() & ~((u64(1) << Int(memory)) >> 1)
+    :bag => @all_pieces() & ~memory
+    :cycle(order) => u64(1) << order[Int(memory)]
+  }
+}
+
+pub fn Dealer.may_offer(self, memory: Memory, piece: PieceId) -> Bool {
+  memory <= @last_memory() and (@offers(memory) >> piece) & 1 == 1
+}
+
+// What the rule remembers once the piece has been dealt.
+pub fn Dealer.after(self, memory: Memory, piece: PieceId) -> Memory {
+  require memory <= @last_memory(), piece < @piece_count
+  claim result <= @last_memory()
+
+  match @rule {
+    :free => 0
+    :no_repeat => u64(piece) + 1
+    :bag => {
+      dealt = memory | (u64(1) << piece)
+      if dealt == @all_pieces() { 0 } else { dealt }
+    }
+    :cycle(order) => if memory + 1 == u64(order.size) { 0 } else { memory + 1 }
+  }
+}
+
+fn Dealer.all_pieces(self) -> PieceSet { (u64(1) << @piece_count) - 1 }
+
+// Calls `visit` with each piece of the set, in order.
+pub inline fn each_piece(pieces: PieceSet, visit: fn(PieceId)) {
+  var remaining = pieces
+  while remaining != 0 {
+    visit(u8(remaining.trailing_zeros()))
+    remaining &= remaining - 1
+  }
+}
