@@ -1,0 +1,28 @@
+// A whole game: a well, its pieces and a dealer.
+import ./dealer { Dealer, Memory }
+import ./piece { Piece, PieceId, Placement }
+import ./well { Cells, Well, word_bits }
+
+pub data Game { well: Well, pieces: List<Piece>, dealer: Dealer }
+  where pieces.size == dealer.piece_count, fits_in_a_word(well, dealer)
+
+// A game as it stands between pieces, when it's the dealer's turn.
+pub data State { stack: Cells, memory: Memory }
+
+pub const start = State { stack: 0, memory: 0 }
+
+pub fn fits_in_a_word(well: Well, dealer: Dealer) -> Bool {
+  well.cell_count() + dealer.memory_bits() <= word_bits
+}
+
+// Returns the state after the piece is dealt and dropped, or none if that loses the game.
+pub fn Game.after(self, state: State, piece: PieceId, placement: Placement) -> State? {
+  require @dealer.may_offer(state.memory, piece)
+
+  landing = try @well.drop(state.stack, placement.cells)
+  State { stack: landing.stack, memory: @dealer.after(state.memory, piece) }
+}
+
+pub fn find_piece(pieces: [Piece], name: u8) -> PieceId? {
+  PieceId.of(try pieces.find_where(piece => piece.name == name))
+}

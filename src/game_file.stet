@@ -1,0 +1,111 @@
+// Reads the description of a game. README.md has the format.
+import ./dealer { Dealer, PieceCount, Rule, can_deal }
+import ./game { Game, find_piece, fits_in_a_word }
+import ./piece { Piece, PieceId, Shape, tetromino_drawing }
+import ./well { Height, Well, Width, word_bits }
+
+pub table Problem | message: Str {
+  unknown_line    | "expected `well W x H`, `pieces NAMES`, `piece NAME DRAWING`, `no turning` or `deal RULE`"
+  repeated_line   | "this has been said already"
+  bad_size        | "a well is 1 to 32 wide, at least 1 high, and has at most 64 cells"
+  no_tetromino    | "the tetrominoes are I, O, T, S, Z, J and L"
+  bad_name        | "a piece's name is one letter or digit"
+  repeated_name   | "two pieces have the same name"
+  bad_drawing     | "draw a piece with # and ., in rows of one length, as in .##/##."
+  unknown_rule    | "expected `deal any`, `deal no-repeat`, `deal bag` or `deal cycle NAMES`"
+  unknown_piece   | "the cycle names a piece that the game doesn't have"
+  cannot_deal     | "no-repeat needs at least two pieces"
+  missing_well    | "there's no `well` line"
+  missing_piece   | "there are no pieces"
+  missing_rule    | "there's no `deal` line"
+  too_large       | "the well's cells and the dealer's memory don't fit in 64 bits"
+}
+
+// There's no line number if the fault is in the game as a whole.
+pub data Mistake { problem: Problem, line_number: Int? = none }
+
+// What the lines have said so far. They may come in any order, so a cycle's names are kept as text.
+type Draft {
+  well: Well? = none,
+  shapes: Map<u8, Shape> = Map(),
+  may_turn: Bool = true,
+  rule: List<Text>? = none,
+  rule_line: Int = 0,
+}
+
+pub fn read(text: Str) -> Game {
+  var draft = Draft {}
+  for index, line in text.lines() {
+    if is_comment(line) { continue }
+    draft.add(line.words().list(), index + 1) catch problem {
+      fail Mistake { problem, line_number: index + 1 }
+    }
+  }
+
+  draft.finish()
+}
+
+pub fn is_comment(line: [u8]) -> Bool { line.trim_start().first() is none | some('#') }
+
+fn Draft.add(edit self, words: [Str], line_number: Int) {
+  match words {
+    ["well", width, "x", height] => {
+      if @well is not none { fail Problem.repeated_line }
+      @well = read_size(width, height) else fail Problem.bad_size
+    }
+    ["pieces", names] => for name in names.bytes {
+      @add_piece(name, tetromino_drawing(name) else fail Problem.no_tetromino)
+    }
+    ["piece", name, drawing] => {
+      if name.size != 1 or not (name[0].is_letter() or name[0].is_digit()) { fail Problem.bad_name }
+      @add_piece(name[0], drawing)
+    }
+    ["no", "turning"] => @may_turn = false
+    ["deal", ..] => {
+      if @rule is not none { fail Problem.repeated_line }
+      @rule = words[1..].map(word => "{word}")
+      @rule_line = line_number
+    }
+    else => fail Problem.unknown_line
+  }
+}
+
+fn Draft.add_piece(edit self, name: u8, drawing: Str) {
+  if @shapes.has(name) { fail Problem.repeated_name }
+  @shapes[name] = Shape.read(drawing) else fail Problem.bad_drawing
+}
+
+fn read_size(width_text: Str, height_text: Str) -> Well? {
+  width = try Width.of(try width_text.parse_digits(10))
+  height = try Height.of(try height_text.parse_digits(10))
+  if width * height <= word_bits { Well { width, height } } else { none }
+}
+
+fn Draft.finish(self) -> Game {
+  well = @well else fail Mistake { problem: :missing_well }
+  pieces =
+    @shapes.map((name, shape) => Piece { name, placements: shape.placements(well, @may_turn) })
+  if pieces.is_empty() { fail Mistake { problem: :missing_piece } }
+  rule = @rule else fail Mistake { problem: :missing_rule }
+  dealer = read_dealer(rule, pieces) catch problem {
+    fail Mistake { problem, line_number: @rule_line }
+  }
+
+  if not fits_in_a_word(well, dealer) { fail Mistake { problem: :too_large } }
+  Game { well, pieces, dealer }
+}
+
+fn read_dealer(words: [Text], pieces: [Piece]) -> Dealer {
+  rule: Rule = match words {
+    ["any"] => :free
+    ["no-repeat"] => :no_repeat
+    ["bag"] => :bag
+    ["cycle", names] =>
+      :cycle(names.bytes.map(name => { find_piece(pieces, name) else fail Problem.unknown_piece }))
+    else => fail Problem.unknown_rule
+  }
+
+  piece_count = PieceCount.of(pieces.size) else panic("each piece has a name of its own")
+  if not can_deal(rule, piece_count) { fail Problem.cannot_deal }
+  Dealer { rule, piece_count }
+}

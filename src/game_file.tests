@@ -1,0 +1,74 @@
+import ./game { State, start }
+
+fn mistake_in(text: Str) -> Mistake? {
+  _ = read(text) catch mistake { return mistake }
+  none
+}
+
+test "the lines may come in any order, among comments" {
+  game = read("deal cycle SdS\r\n\n  # A domino.\npiece d ##\npieces ZS\nwell 4 x 6\n")
+  expect game.well == Well { width: 4, height: 6 }
+  expect game.pieces.map(piece => piece.name) == "dZS".bytes
+  expect game.pieces[0].placements.size == 7
+  expect game.dealer == Dealer { rule: :cycle([2, 0, 2]), piece_count: 3 }
+}
+
+test "a game that was read can be played" {
+  game = read("well 3 x 2\npieces O\npiece d #/#\nno turning\ndeal bag")
+  square = game.pieces[0].placements[0]
+  expect game.pieces[1].placements.size == 3
+  half = State { stack: 0b011_011, memory: 1 }
+  expect game.after(start, 0, square) == half
+  expect game.after(half, 1, game.pieces[1].placements[2]) == start
+  expect game.after(half, 1, game.pieces[1].placements[1]) is none
+}
+
+test "a mistake is reported with its line" {
+  (line, problem) = each(
+    ("well 4 by 6", Problem.unknown_line),
+    ("deal any", Problem.repeated_line),
+    ("well 0 x 6", Problem.bad_size),
+    ("well 4 x 0", Problem.bad_size),
+    ("well 33 x 1", Problem.bad_size),
+    ("well 5 x 13", Problem.bad_size),
+    ("well 4 x 99999999999999999999", Problem.bad_size),
+    ("pieces IX", Problem.no_tetromino),
+    ("piece ab ##", Problem.bad_name),
+    ("piece - ##", Problem.bad_name),
+    ("piece O ##", Problem.repeated_name),
+    ("piece d #/##", Problem.bad_drawing),
+  )
+
+  expect mistake_in("pieces O\ndeal any\n{line}") == Mistake { problem, line_number: 3 }
+}
+
+test "a rule that can't be followed is reported with its line" {
+  (rule, problem) = each(
+    ("", Problem.unknown_rule),
+    ("cycle", Problem.unknown_rule),
+    ("cycle OS", Problem.unknown_piece),
+    ("no-repeat", Problem.cannot_deal),
+  )
+
+  expect mistake_in("well 4 x 4\ndeal {rule}\npieces O") == Mistake { problem, line_number: 2 }
+}
+
+test "a game needs one well, some pieces and a rule" {
+  expect mistake_in("") == Mistake { problem: :missing_well }
+  expect mistake_in("well 4 x 4\nwell 4 x 4") == Mistake { problem: :repeated_line, line_number: 2 }
+  expect mistake_in("well 4 x 4\ndeal any") == Mistake { problem: :missing_piece }
+  expect mistake_in("well 4 x 4\npieces O") == Mistake { problem: :missing_rule }
+}
+
+test "a state may fill its word, but no more" {
+  expect mistake_in("well 8 x 8\npieces SZ\ndeal any") is none
+  expect mistake_in("well 8 x 8\npieces SZ\ndeal cycle SZ") == Mistake { problem: :too_large }
+  expect mistake_in("well 3 x 19\npieces IOTSZJL\ndeal bag") is none
+  expect mistake_in("well 2 x 29\npieces IOTSZJL\ndeal bag") == Mistake { problem: :too_large }
+}
+
+test "a damaged game is read or refused, without a panic" (position: u8, byte: u8) {
+  var text = copy "well 4 x 6\npieces SZ\npiece d #./.#\nno turning\ndeal cycle SdZ\n".bytes
+  text[position % text.size] = byte
+  _ = mistake_in(text.utf8_lossy())
+}
