@@ -1,0 +1,72 @@
+import ./game_file
+
+// Squares can be laid side by side forever, but only if the first is against a wall.
+fn squares() -> Game {
+  game_file.read("well 4 x 2\npieces O\npiece x #\ndeal cycle O")
+}
+
+// In a well three wide, the third square can't fit.
+fn cramped() -> Game {
+  game_file.read("well 3 x 4\npieces O\npiece x #\ndeal cycle O")
+}
+
+fn at(stack: u64) -> State { State { stack, memory: 0 } }
+
+const left_square = 0b0011_0011
+
+fn answering(moves: [(u64, u8)]) -> Strategy {
+  :survival(Map.of(moves, ((stack, placement)) => (at(stack), [Answer { piece: 0, placement }])))
+}
+
+fn threats_in_cramped() -> Threats {
+  Map.of(
+    [(0, 3), (0o33, 2), (0o66, 2), (0o3333, 1), (0o3366, 1), (0o6633, 1), (0o6666, 1)],
+    ((stack, within)) => (at(u64(stack)), Threat { piece: 0, within: u32(within) }),
+  )
+}
+
+test "a survival strategy that's right passes" {
+  expect answering([(0, 0), (left_square, 2)]).find_flaw(squares()) is none
+}
+
+test "each way for a survival strategy to be wrong is found" {
+  expect answering([]).find_flaw(squares()) == Flaw { problem: :no_start, state: start }
+  expect answering([(0, 0)]).find_flaw(squares())
+    == Flaw { problem: :unlisted, state: start, piece: 0 }
+  expect answering([(0, 0), (left_square, 1)]).find_flaw(squares())
+    == Flaw { problem: :losing, state: at(left_square), piece: 0 }
+  expect answering([(0, 3)]).find_flaw(squares())
+    == Flaw { problem: :unanswered, state: start, piece: 0 }
+
+  freer = game_file.read("well 4 x 2\npieces O\npiece x #\ndeal any")
+  expect answering([(0, 0), (left_square, 2)]).find_flaw(freer)
+    == Flaw { problem: :unanswered, state: start, piece: 1 }
+}
+
+test "a dealer's strategy that's right passes, even if it promises too little" {
+  var threats = threats_in_cramped()
+  threats[start].within = each(3, 9)
+  expect Strategy.dealer(threats).find_flaw(cramped()) is none
+}
+
+test "a dealer's strategy needs every one of its states" {
+  var threats = threats_in_cramped()
+  missing = threats.key_at(each(0..7))
+  threats.swap_remove(missing)
+  expect Strategy.dealer(threats).find_flaw(cramped())?.problem
+    == if missing == start { :no_start } else { :unlisted }
+}
+
+test "a dealer's strategy can't promise too much in any state" {
+  var threats = threats_in_cramped()
+  threats.value_at(each(0..7)).within -= 1
+  expect Strategy.dealer(threats).find_flaw(cramped())?.problem == :too_slow
+}
+
+test "a dealer's strategy can't cheat" {
+  var threats = threats_in_cramped()
+  piece: PieceId = each(1, 2)
+  threats[start].piece = piece
+  expect Strategy.dealer(threats).find_flaw(cramped())
+    == Flaw { problem: :illegal_deal, state: start, piece }
+}
