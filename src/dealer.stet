@@ -56,6 +56,9 @@ pub fn Dealer.offers(self, memory: Memory) -> PieceSet {
 }
 
 pub fn Dealer.may_offer(self, memory: Memory, piece: PieceId) -> Bool {
+  claim never panics
+  claim if result { memory <= @last_memory() and piece < @piece_count }
+
   memory <= @last_memory() and (@offers(memory) >> piece) & 1 == 1
 }
 

@@ -18,6 +18,8 @@ pub fn fits_in_a_word(well: Well, dealer: Dealer) -> Bool {
 // Returns the state after the piece is dealt and dropped, or none if that loses the game.
 pub fn Game.after(self, state: State, piece: PieceId, placement: Placement) -> State? {
   require @dealer.may_offer(state.memory, piece)
+  claim never panics
+  claim terminates
 
   landing = try @well.drop(state.stack, placement.cells)
   State { stack: landing.stack, memory: @dealer.after(state.memory, piece) }

@@ -35,22 +35,42 @@ pub fn Strategy.state_count(self) -> Int {
 
 // Returns the first thing that's wrong with the strategy, or none if it wins the game.
 pub fn Strategy.find_flaw(self, game: Game) -> Flaw? {
+  claim (result is none) == is_closed(game, self)
+
+  states = @states()
+  if not states.has(start) { return Flaw { problem: :no_start, state: start } }
+  first = parallel.find_where(states, state => @flaw_at(game, state) is not none)
+  prove if first is none {
+    every state in states { @flaw_at(game, state) is none }
+  }
+
+  @flaw_at(game, states[try first])
+}
+
+fn Strategy.states(self) -> List<State> {
   match self {
-    :survival(answers) => first_flaw(answers, at => flaw_in_answers(game, answers, at))
-    :dealer(threats) => first_flaw(threats, at => flaw_in_threat(game, threats, at))
+    :survival(answers) => answers.keys()
+    :dealer(threats) => threats.keys()
   }
 }
 
-inline fn first_flaw<V>(listed: Map<State, V>, flaw_at: pure fn(State) -> Flaw?) -> Flaw? {
-  if not listed.has(start) { return Flaw { problem: :no_start, state: start } }
-  states = listed.keys()
-  flaw_at(states[try parallel.find_where(states, state => flaw_at(state) is not none)])
+fn Strategy.flaw_at(self, game: Game, state: State) -> Flaw? {
+  claim never panics
+  claim terminates
+  claim (result is none) == holds_at(game, self, state)
+
+  match self {
+    :survival(answers) => flaw_in_answers(game, answers, state)
+    :dealer(threats) => flaw_in_threat(game, threats, state)
+  }
 }
 
 fn flaw_in_answers(game: Game, answers: Answers, state: State) -> Flaw? {
-  require answers.has(state)
+  claim never panics
+  claim terminates
+  claim (result is none) == answers_every_piece(game, answers, state)
 
-  own = answers[state]
+  own = answers.get(state) else return Flaw { problem: :unlisted, state }
   for id in 0..game.pieces.size {
     piece = u8(id)
     if not game.dealer.may_offer(state.memory, piece) { continue }
@@ -65,9 +85,11 @@ fn flaw_in_answers(game: Game, answers: Answers, state: State) -> Flaw? {
 }
 
 fn flaw_in_threat(game: Game, threats: Threats, state: State) -> Flaw? {
-  require threats.has(state)
+  claim never panics
+  claim terminates
+  claim (result is none) == threat_holds(game, threats, state)
 
-  Threat { piece, within } = threats[state]
+  Threat { piece, within } = threats.get(state) else return Flaw { problem: :unlisted, state }
   if not game.dealer.may_offer(state.memory, piece) {
     return Flaw { problem: :illegal_deal, state, piece }
   }
@@ -84,7 +106,118 @@ fn flaw_in_threat(game: Game, threats: Threats, state: State) -> Flaw? {
 
 pub fn chosen_placement(game: Game, answers: [Answer], piece: PieceId) -> Placement? {
   require piece < game.pieces.size
+  claim never panics
+  claim if result is some(placement) { game.pieces[piece].placements.has(placement) }
 
   answer = try answers.first_where(each => each.piece == piece)
   game.pieces[piece].placements.get(answer.placement)
+}
+
+// What the check looks for, one state at a time.
+pub spec fn is_closed(game: Game, strategy: Strategy) -> Bool {
+  strategy.states().has(start)
+    and every state in strategy.states() { holds_at(game, strategy, state) }
+}
+
+spec fn holds_at(game: Game, strategy: Strategy, state: State) -> Bool {
+  match strategy {
+    :survival(answers) => answers_every_piece(game, answers, state)
+    :dealer(threats) => threat_holds(game, threats, state)
+  }
+}
+
+spec fn answers_every_piece(game: Game, answers: Answers, state: State) -> Bool {
+  answers.has(state) and every piece in 0..game.pieces.size {
+    if game.dealer.may_offer(state.memory, u8(piece)) {
+      answered(game, answers, state, u8(piece)) is some(next) and answers.has(next)
+    }
+  }
+}
+
+// The state after the strategy's answer to a piece. It's none if there's no answer, or if it loses.
+spec fn answered(game: Game, answers: Answers, state: State, piece: PieceId) -> State? {
+  require game.dealer.may_offer(state.memory, piece)
+
+  game.after(state, piece, try chosen_placement(game, try answers.get(state), piece))
+}
+
+spec fn threat_holds(game: Game, threats: Threats, state: State) -> Bool {
+  threat = threats.get(state) else return false
+  threat.within >= 1
+    and game.dealer.may_offer(state.memory, threat.piece)
+    and every placement in game.pieces[threat.piece].placements {
+      if game.after(state, threat.piece, placement) is some(next) {
+        threats.get(next) is some(later) and later.within < threat.within
+      }
+    }
+}
+
+// Whether a player who follows the answers gets through these pieces without losing or leaving the
+// listed states. The game stops early only if the dealer breaks its rule.
+spec fn outlasts(game: Game, answers: Answers, state: State, pieces: [PieceId]) -> Bool {
+  if not answers.has(state) { return false }
+  if pieces.is_empty() or not game.dealer.may_offer(state.memory, pieces[0]) { return true }
+  answered(game, answers, state, pieces[0]) is some(next)
+    and outlasts(game, answers, next, pieces[1..])
+}
+
+// Whether a dealer who follows the threats keeps to its rule and ends the game within so many
+// pieces, wherever the player puts them.
+spec fn ends_within(game: Game, threats: Threats, state: State, pieces: Int) -> Bool {
+  decreases max(pieces, 0)
+
+  threat = threats.get(state) else return false
+  pieces >= 1
+    and game.dealer.may_offer(state.memory, threat.piece)
+    and every placement in game.pieces[threat.piece].placements {
+      if game.after(state, threat.piece, placement) is some(next) {
+        ends_within(game, threats, next, pieces - 1)
+      }
+    }
+}
+
+// A survival strategy that passes the check lasts through any order of pieces, however long. A
+// dealer's strategy that passes ends the game within the number of pieces that it states.
+pub proof fn a_checked_strategy_wins(game: Game, strategy: Strategy, pieces: [PieceId]) {
+  require is_closed(game, strategy)
+  claim match strategy {
+    :survival(answers) => outlasts(game, answers, start, pieces)
+    :dealer(threats) => ends_within(game, threats, start, threats[start].within)
+  }
+
+  match strategy {
+    :survival(answers) => checked_answers_last_forever(game, answers, start, pieces)
+    :dealer(threats) => checked_threats_end_the_game(game, threats, start, threats[start].within)
+  }
+}
+
+proof fn checked_answers_last_forever(
+  game: Game,
+  answers: Answers,
+  state: State,
+  pieces: [PieceId],
+) {
+  require is_closed(game, :survival(answers)), answers.has(state)
+  claim outlasts(game, answers, state, pieces)
+
+  if not pieces.is_empty() and game.dealer.may_offer(state.memory, pieces[0]) {
+    if answered(game, answers, state, pieces[0]) is some(next) {
+      checked_answers_last_forever(game, answers, next, pieces[1..])
+    }
+  }
+}
+
+proof fn checked_threats_end_the_game(game: Game, threats: Threats, state: State, pieces: Int) {
+  require is_closed(game, :dealer(threats)), threats.has(state), pieces >= threats[state].within
+  decreases pieces
+  claim ends_within(game, threats, state, pieces)
+
+  prove threat_holds(game, threats, state)
+  prove every next, later in threats {
+    if later.within < pieces { ends_within(game, threats, next, pieces - 1) }
+  } by {
+    if later.within < pieces {
+      checked_threats_end_the_game(game, threats, next, pieces - 1)
+    }
+  }
 }
