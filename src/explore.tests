@@ -1,0 +1,32 @@
+test "it finds what a plain search finds, once each" (edges: List<(u8, u8)>) {
+  var seen = Set.of([u64(0)]), size = 0
+  while seen.size > size {
+    size = seen.size
+    for (from, to) in edges {
+      if seen.has(from % 16) { seen.add(to % 16) }
+    }
+  }
+
+  found = reachable(0, 16, (word, edit lane) => {
+    for (from, to) in edges {
+      if word == from % 16 { lane.reach(to % 16) }
+    }
+  })
+
+  expect found[0] == 0 and found.sorted() == seen.keys().sorted()
+}
+
+// Every number below 3,000 is reached, most of them twice.
+fn numbers(limit: Int, lane_size: Int) -> List<u64> {
+  reachable(0, limit, (word, edit lane) => {
+    for step in 1..=6 { lane.reach((3 * word + u64(step)) % 3000) }
+  }, lane_size)
+}
+
+test "nothing is lost between lanes or batches" {
+  expect numbers(3000, each(1, 7, 100)).sorted() == List.filled_by(3000, n => u64(n))
+}
+
+test "it gives up if there's one word more than the limit" {
+  expect numbers(2999, each(1, 7, 100)) fails TooManyStates { limit: 2999 }
+}
