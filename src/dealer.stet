@@ -88,3 +88,14 @@ pub inline fn each_piece(pieces: PieceSet, visit: fn(PieceId)) {
     remaining &= remaining - 1
   }
 }
+
+pub inline fn first_piece(pieces: PieceSet, test: fn(PieceId) -> Bool) -> PieceId? {
+  var remaining = pieces
+  while remaining != 0 {
+    piece = u8(remaining.trailing_zeros())
+    if test(piece) { return piece }
+    remaining &= remaining - 1
+  }
+
+  none
+}

@@ -75,3 +75,109 @@ pub fn bits_of(stack: Grid) -> u64 {
   for at, is_filled in stack.flatten() { bits |= u64(is_filled) << at }
   bits
 }
+
+pub data Rules { width: Int, height: Int, drawings: List<Text>, rule: Rule }
+
+// `history` has only as many of the latest pieces as the rule needs.
+type Position { stack: Grid, history: List<u8> }
+
+fn shortened(rules: Rules, history: [u8]) -> List<u8> {
+  match rules.rule {
+    :free => []
+    :no_repeat => copy history.last_items(1)
+    :bag => history.last_items(history.size % rules.drawings.size).sorted()
+    :cycle(order) => copy history.last_items(history.size % order.size)
+  }
+}
+
+// For each piece that may be offered, the positions that the player can choose from.
+fn choices(rules: Rules, position: Position) -> List<List<Position>> {
+  next_pieces(rules.rule, rules.drawings.size, position.history).map(piece => {
+    history = shortened(rules, position.history + [piece])
+    outcomes(rules.width, rules.height, position.stack, grid_of(rules.drawings[piece]))
+      .map(stack => Position { stack, history })
+  })
+}
+
+// Lists the reachable states, from the start. Each is given as its stack and the fewest pieces in
+// which the dealer can end the game from there, which is none if it can't.
+pub fn solve(rules: Rules) -> List<(u64, Int?)> {
+  var graph = Map<Position, List<List<Position>>>()
+  var waiting: List<Position> = [Position { stack: [], history: [] }]
+  while waiting.pop() is some(position) {
+    if graph.has(position) { continue }
+    graph[position] = choices(rules, position)
+    waiting.append(graph[position].flatten())
+  }
+
+  var lost = Map<Position, Int>(), pieces = 1
+  loop {
+    losing = graph.filter((position, offers) => {
+      not lost.has(position) and offers.any(nexts => nexts.all(next => lost.has(next)))
+    })
+
+    if losing.is_empty() { break }
+    for position, _ in losing { lost[position] = pieces }
+    pieces += 1
+  }
+
+  graph.map((position, _) => (bits_of(position.stack), lost.get(position)))
+}
+
+// A small game for a test to generate.
+pub data Sample {
+  size: SampleSize,
+  first: SamplePiece,
+  second: SamplePiece,
+  third: SamplePiece?,
+  rule: SampleRule,
+}
+
+pub table SampleSize | width: Int | height: Int {
+  shaft              | 1          | 5
+  thin               | 2          | 6
+  low                | 3          | 2
+  square             | 3          | 3
+  tall               | 3          | 4
+  wide               | 4          | 2
+  roomy              | 4          | 3
+}
+
+pub table SamplePiece | drawing: Str {
+  dot                 | "#"
+  domino              | "##"
+  bar                 | "###"
+  corner              | "#./##"
+  split               | "#./.#"
+  o                   | "##/##"
+  s                   | ".##/##."
+  l                   | "..#/###"
+  t                   | ".#./###"
+}
+
+pub table SampleRule | words: Str {
+  free               | "any"
+  no_repeat          | "no-repeat"
+  bag                | "bag"
+  cycle              | "cycle 001"
+}
+
+pub fn Sample.rules(self) -> Rules {
+  var drawings: List<Text> = [@first.drawing, @second.drawing]
+  if @third is some(third) { drawings.push(third.drawing) }
+  rule: Rule = match @rule {
+    :free => :free
+    :no_repeat => :no_repeat
+    :bag => :bag
+    :cycle => :cycle([0, 0, 1])
+  }
+
+  Rules { width: @size.width, height: @size.height, drawings, rule }
+}
+
+// The same game, as a game file.
+pub fn Sample.description(self) -> Text {
+  var text = "well {@size.width} x {@size.height}\ndeal {@rule.words}\n"
+  for name, drawing in @rules().drawings { text.add("piece {name} {drawing}\n") }
+  text
+}
