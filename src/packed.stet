@@ -29,7 +29,7 @@ pub type Packed {
 
 // A state that's ready for pieces to be dropped on it. `shadow` is every cell that's filled or is
 // under one that is. A falling piece can get to just the places where it's clear of the shadow.
-pub type Opened { state: State, shadow: Cells }
+pub type Opened { pub readonly state: State, shadow: Cells }
 
 // One placement that fits. Most callers only want `next`, and the rest then costs nothing.
 pub type Move { pub readonly next: Word, first_placement: u8, anchor: Shift }

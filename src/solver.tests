@@ -1,0 +1,42 @@
+import ./explore { TooManyStates }
+import ./game_file
+import ./model { Sample }
+
+// How many pieces the dealer needs, or none if the well can last forever.
+fn pieces_to_end(solution: Solution) -> Int? {
+  if solution.strategy is :dealer(threats) { Int(threats[start].within) } else { none }
+}
+
+fn verdict(description: Str) -> Int? { pieces_to_end(solve(game_file.read(description))) }
+
+test "the verdict is the model's" (sample: Sample) {
+  set_time_limit(120s)
+  expected = model.solve(sample.rules())
+  solution = solve(game_file.read(sample.description()))
+  expect pieces_to_end(solution) == expected[0].1
+  expect solution.reachable_count == expected.size
+}
+
+test "games that can be worked out by hand" {
+  expect verdict("well 2 x 2\npieces O\ndeal any") is none
+  expect verdict("well 3 x 7\npieces O\ndeal any") == 4
+  expect verdict("well 3 x 3\npieces I\ndeal any") == 1
+  expect verdict("well 1 x 64\npieces I\ndeal any") is none
+  expect verdict("well 2 x 32\npieces S\ndeal any") is none
+  expect verdict("well 2 x 32\npieces S\nno turning\ndeal any") == 1
+  expect verdict("well 3 x 21\npiece d ##\nno turning\ndeal any") == 22
+}
+
+// Burgiel showed that alternating S and Z ends any game whose width is twice an odd number. If the
+// width is a multiple of four, each has lanes of its own.
+test "alternating S and Z" {
+  expect verdict("well 2 x 12\npieces SZ\ndeal cycle SZ") is not none
+  expect verdict("well 4 x 6\npieces SZ\ndeal cycle SZ") is none
+  expect verdict("well 6 x 4\npieces SZ\ndeal cycle SZ") is not none
+}
+
+test "a game with too many states gets no verdict" {
+  game = game_file.read("well 4 x 4\npieces IOTSZJL\ndeal any")
+  expect solve(game, 2582).reachable_count == 2582
+  expect solve(game, 2581) fails TooManyStates { limit: 2581 }
+}
