@@ -6,23 +6,28 @@ import ./game { Game, start }
 import ./game_file
 import ./removal { max_states }
 import ./solver { Solution, StateLimit }
-import ./strategy { Strategy }
+import ./strategy { Flaw, Strategy }
+import ./strategy_file
 
 // Decides whether a falling-block game can be survived forever.
 data Options { command: Command }
 
 type Command =
-  | solve(game: cli.File, Solve)  // decide a game
+  | solve(game: cli.File, Solve)               // decide a game
+  | check(game: cli.File, strategy: cli.File)  // check that a strategy wins a game
 
 data Solve {
+  out: cli.File?,                       // save the winner's strategy here
   max_states: StateLimit = max_states,  // give up on a game with more states than this
 }
 
 Options is cli.Cli { command as "COMMAND" }
-Solve is cli.Cli { max_states as "--max-states N" }
+Solve is cli.Cli { out as "-o --out", max_states as "--max-states N" }
 
 table Exit  | code: u8 {
+  flawed    | 1
   bad_input | 2
+  not_saved | 3
   too_large | 4
 }
 
@@ -35,6 +40,55 @@ fn read_game(file: cli.File) -> Game {
 
   game_file.read(text) catch mistake {
     fail mistake_in(file, mistake.line_number, mistake.problem.message)
+  }
+}
+
+fn read_strategy(game: Game, file: cli.File) -> Strategy {
+  var reader = strategy_file.Reader.new(), line_number = 0
+  io.reader(file.path()).each_line(line => {
+    line_number += 1
+    reader.add_line(game, line)
+  }) catch e {
+    fail match e {
+      strategy_file.Problem(problem) => mistake_in(file, line_number, problem.message)
+      io.Error(error) => Failure { exit: :bad_input, message: error.unquoted() }
+    }
+  }
+
+  reader.finish() catch problem { fail mistake_in(file, none, problem.message) }
+}
+
+// Reads a strategy, and fails unless it wins the game.
+fn read_winning_strategy(game: Game, file: cli.File) -> Strategy {
+  strategy = read_strategy(game, file)
+  if strategy.find_flaw(game) is some(flaw) {
+    fail Failure { exit: :flawed, message: "{file.text()}: {describe(game, flaw)}" }
+  }
+
+  strategy
+}
+
+fn describe(game: Game, flaw: Flaw) -> Text {
+  var place = ""
+  strategy_file.write_state(game, flaw.state, edit place)
+  if flaw.piece is some(piece) { place.add(", piece {Char(game.pieces[piece].name)}") }
+  "{place}: {flaw.problem.message}"
+}
+
+fn save_strategy(game: Game, strategy: Strategy, file: cli.File) {
+  io.save_or_print(file.path(), add => strategy_file.write(game, strategy, add)) catch e {
+    fail Failure { exit: :not_saved, message: e.unquoted() }
+  }
+}
+
+// This is asked before the search, which may take a while.
+fn refuse_to_overwrite(game: cli.File, out: cli.File) {
+  is_same = io.is_same_file(game.path(), out.path()) catch e {
+    fail Failure { exit: :not_saved, message: e.unquoted() }
+  }
+
+  if is_same {
+    fail Failure { exit: :bad_input, message: "--out would overwrite the game" }
   }
 }
 
@@ -62,6 +116,7 @@ fn print_solution(solution: Solution) {
 
 fn solve(file: cli.File, options: Solve) {
   game = read_game(file)
+  if options.out is some(out) { refuse_to_overwrite(file, out) }
   solution = solver.solve(game, options.max_states) catch e {
     fail Failure {
       exit: :too_large,
@@ -70,11 +125,19 @@ fn solve(file: cli.File, options: Solve) {
   }
 
   print_solution(solution)
+  if options.out is some(out) { save_strategy(game, solution.strategy, out) }
+}
+
+fn check(game: cli.File, file: cli.File) {
+  strategy = read_winning_strategy(read_game(game), file)
+  Console.print("The strategy holds in its {strategy.state_count().with_noun("state", "states")}.")
+  Console.print(verdict(strategy))
 }
 
 fn run(command: Command) {
   match command {
     :solve(game, options) => solve(game, options)
+    :check(game, strategy) => check(game, strategy)
   }
 }
 

@@ -1,5 +1,8 @@
 // These tests run the real main on a simulated machine.
-import server/scenarios { CommandResult, run_command, start_command }
+import server/scenarios {
+  CommandResult, check_all_or_nothing, check_concurrent, read_file, run_command, start_command,
+  write_file,
+}
 
 fn with_tool(scene: fn()) {
   files = [
@@ -51,6 +54,76 @@ test "solve says why it has no verdict" with scenarios {
     expect run_command("solve squares --max-states 3")
       == refusal(4, "undecided: more than 3 states can be reached")
     expect run_command("solve squares --max-states 0").exit_code == 2
+  })
+}
+
+test "a survival strategy is saved, and passes the check" with scenarios {
+  with_tool(() => {
+    expect run_command("solve squares -o saved") == CommandResult { stdout: squares_solved }
+    expect read_file("saved")
+      == "survival strategy\nat - - answer O:0,0\nat ##../##.. - answer O:0,2\n"
+    expect run_command("check squares saved") == CommandResult {
+      stdout: "The strategy holds in its 2 states.\nYes: this well can last forever.\n",
+    }
+  })
+}
+
+test "a dealer's strategy is saved, and passes the check" with scenarios {
+  with_tool(() => {
+    expect run_command("solve cramped --out saved") == CommandResult { stdout: cramped_solved }
+    expect (read_file("saved") else "").lines().sorted() == [
+      "at ##./##. - deal O within 1",
+      "at - - deal O within 2",
+      "at .##/.## - deal O within 1",
+      "dealer strategy",
+    ]
+
+    expect run_command("check cramped saved") == CommandResult {
+      stdout: "The strategy holds in its 3 states.\nNo: the dealer can end the game within 2 pieces.\n",
+    }
+  })
+}
+
+test "check says what's wrong with a strategy" with scenarios {
+  with_tool(() => {
+    write_file("short", "survival strategy\nat - - answer O:0,0\n")
+    expect run_command("check squares short")
+      == refusal(1, "short: at - -, piece O: a placement leads to a state that isn't listed")
+
+    write_file("bare", "dealer strategy\n")
+    expect run_command("check squares bare") == refusal(1, "bare: at - -: the start isn't listed")
+
+    write_file("wide", "survival strategy\n\nat - - answer O:0,2\n")
+    expect run_command("check cramped wide")
+      == refusal(2, "wide:3: the piece has no such placement")
+    expect run_command("check squares empty")
+      == refusal(2, "empty: expected `survival strategy` or `dealer strategy`")
+    expect run_command("check squares x") == refusal(2, "x: no such file or folder")
+  })
+}
+
+test "a strategy isn't saved over its game, or lost without a word" with scenarios {
+  with_tool(() => {
+    expect run_command("solve squares -o ./squares") == refusal(2, "--out would overwrite the game")
+    expect run_command("solve squares -o x/saved")
+      == CommandResult { ..refusal(3, "x/saved: no such file or folder"), stdout: squares_solved }
+  })
+}
+
+test "whatever fails, the saved strategy is the old one or the new one" with scenarios {
+  with_tool(() => {
+    write_file("saved", "old")
+    check_all_or_nothing("solve squares -o saved")
+  })
+}
+
+test "two commands on one file act as if one ran after the other" with scenarios {
+  with_tool(() => {
+    write_file("saved", "old")
+    check_concurrent(
+      "solve squares -o saved",
+      each("solve cramped -o saved", "check squares saved"),
+    )
   })
 }
 

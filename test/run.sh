@@ -6,10 +6,12 @@ games=$(dirname "$0")/../games
 
 # expect_solved GAME VERDICT REACHABLE ROUNDS SAFE
 expect_solved() {
-  "$PROGRAM" solve "$games/$1.txt" > out
+  "$PROGRAM" solve "$games/$1.txt" --out strategy > out
   printf '%s\nreachable states:  %s\nrounds of removal: %s\nsafe states:       %s\n' \
     "$2" "$3" "$4" "$5" > expected
   head -n 4 out | diff expected -
+  "$PROGRAM" check "$games/$1.txt" strategy > out
+  [ "$(tail -n 1 out)" = "$2" ]
 }
 
 expect_solved hostile 'No: the dealer can end the game within 6 pieces.' 501,849 6 0
