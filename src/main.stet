@@ -5,6 +5,7 @@ import system
 import ./game { Game, start }
 import ./game_file
 import ./removal { max_states }
+import ./replay
 import ./solver { Solution, StateLimit }
 import ./strategy { Flaw, Strategy }
 import ./strategy_file
@@ -13,16 +14,23 @@ import ./strategy_file
 data Options { command: Command }
 
 type Command =
-  | solve(game: cli.File, Solve)               // decide a game
-  | check(game: cli.File, strategy: cli.File)  // check that a strategy wins a game
+  | solve(game: cli.File, Solve)                    // decide a game
+  | check(game: cli.File, strategy: cli.File)       // check that a strategy wins a game
+  | show(game: cli.File, strategy: cli.File, Show)  // draw one game that follows a strategy
 
 data Solve {
   out: cli.File?,                       // save the winner's strategy here
   max_states: StateLimit = max_states,  // give up on a game with more states than this
 }
 
+data Show {
+  pieces: Size = 21,  // how many pieces to deal to a survival strategy
+  seed: u64 = 1,      // chooses their order
+}
+
 Options is cli.Cli { command as "COMMAND" }
 Solve is cli.Cli { out as "-o --out", max_states as "--max-states N" }
+Show is cli.Cli { pieces as "--pieces N", seed as "--seed N" }
 
 table Exit  | code: u8 {
   flawed    | 1
@@ -128,16 +136,27 @@ fn solve(file: cli.File, options: Solve) {
   if options.out is some(out) { save_strategy(game, solution.strategy, out) }
 }
 
-fn check(game: cli.File, file: cli.File) {
-  strategy = read_winning_strategy(read_game(game), file)
+fn check(game: Game, file: cli.File) {
+  strategy = read_winning_strategy(game, file)
   Console.print("The strategy holds in its {strategy.state_count().with_noun("state", "states")}.")
   Console.print(verdict(strategy))
+}
+
+fn show(game: Game, file: cli.File, options: Show) {
+  (frames, ending) = match read_winning_strategy(game, file) {
+    :survival(answers) =>
+      (replay.survive(game, answers, options.pieces, options.seed), "And so on, forever.")
+    :dealer(threats) => (replay.resist(game, threats), "The last piece fits nowhere.")
+  }
+
+  Console.print("{replay.draw(game, frames)}{ending}")
 }
 
 fn run(command: Command) {
   match command {
     :solve(game, options) => solve(game, options)
-    :check(game, strategy) => check(game, strategy)
+    :check(game, strategy) => check(read_game(game), strategy)
+    :show(game, strategy, options) => show(read_game(game), strategy, options)
   }
 }
 

@@ -127,6 +127,35 @@ test "two commands on one file act as if one ran after the other" with scenarios
   })
 }
 
+test "show draws a game, if the strategy holds" with scenarios {
+  with_tool(() => {
+    _ = run_command("solve squares -o forever")
+    expect run_command("show squares forever --pieces 3").stdout == """
+      1: O        2: O        3: O
+      |OOOO . .|  >[][]OOOO<  |OOOO . .|
+      |OOOO . .|  >[][]OOOO<  |OOOO . .|
+      +--------+  +--------+  +--------+
+
+      And so on, forever.
+
+      """
+
+    _ = run_command("solve cramped -o doomed")
+    expect run_command("show cramped doomed").stdout == """
+      1: O      2: O!
+      |OOOO .|  |[][] .|
+      |OOOO .|  |[][] .|
+      +------+  +------+
+
+      The last piece fits nowhere.
+
+      """
+
+    write_file("bare", "dealer strategy\n")
+    expect run_command("show squares bare") == refusal(1, "bare: at - -: the start isn't listed")
+  })
+}
+
 test "a reader that goes away ends the tool with 141" with scenarios {
   with_tool(() => {
     process = start_command("solve squares")
