@@ -7,7 +7,7 @@ import ./game_file
 import ./removal { max_states }
 import ./replay
 import ./solver { Solution, StateLimit }
-import ./strategy { Flaw, Strategy }
+import ./strategy { Flaw, Strategy, is_closed }
 import ./strategy_file
 
 // Decides whether a falling-block game can be survived forever.
@@ -68,6 +68,8 @@ fn read_strategy(game: Game, file: cli.File) -> Strategy {
 
 // Reads a strategy, and fails unless it wins the game.
 fn read_winning_strategy(game: Game, file: cli.File) -> Strategy {
+  claim if succeeds { is_closed(game, result) }
+
   strategy = read_strategy(game, file)
   if strategy.find_flaw(game) is some(flaw) {
     fail Failure { exit: :flawed, message: "{file.text()}: {describe(game, flaw)}" }
@@ -84,6 +86,8 @@ fn describe(game: Game, flaw: Flaw) -> Text {
 }
 
 fn save_strategy(game: Game, strategy: Strategy, file: cli.File) {
+  proved require is_closed(game, strategy)
+
   io.save_or_print(file.path(), add => strategy_file.write(game, strategy, add)) catch e {
     fail Failure { exit: :not_saved, message: e.unquoted() }
   }
