@@ -18,3 +18,8 @@ expect_solved hostile 'No: the dealer can end the game within 6 pieces.' 501,849
 expect_solved in-order 'Yes: this well can last forever.' 101,642 29 15,673
 expect_solved burgiel 'No: the dealer can end the game within 66 pieces.' 3,123,502 66 0
 expect_solved bag 'No: the dealer can end the game within 6 pieces.' 28,843,832 10 0
+
+# Threads never change what's written.
+STET_CORES=1 "$PROGRAM" solve "$games/burgiel.txt" --out alone > /dev/null
+"$PROGRAM" solve "$games/burgiel.txt" --out together > /dev/null
+cmp alone together
