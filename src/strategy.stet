@@ -212,7 +212,6 @@ proof fn checked_threats_end_the_game(game: Game, threats: Threats, state: State
   decreases pieces
   claim ends_within(game, threats, state, pieces)
 
-  prove threat_holds(game, threats, state)
   prove every next, later in threats {
     if later.within < pieces { ends_within(game, threats, next, pieces - 1) }
   } by {

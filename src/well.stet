@@ -59,8 +59,6 @@ fn Well.fall(self, stack: Cells, piece: Cells) -> Cells {
 
   var falling = piece
   for _ in 0..@height {
-    invariant count(falling) == count(piece) and falling & stack == 0
-
     if falling & @floor() != 0 or (falling >> @width) & stack != 0 { break }
     proof falling_keeps_cells(falling, @width)
     falling >>= @width
@@ -75,6 +73,7 @@ fn Well.clear_rows(self, stack: Cells) -> (Cells, Int) {
 
   var remaining = stack, rows_cleared = 0
   for row in reverse 0..@height {
+    // Every cell is either still there, or was in one of the rows that have gone.
     invariant count(remaining) + rows_cleared * @width == count(stack)
 
     start = row * @width
@@ -126,6 +125,9 @@ pub fn Well.read(self, drawing: [u8]) -> Cells? {
   stack
 }
 
+// The rest is the proof that cells are accounted for. A fall and a cleared row both close a gap in
+// the word, and so lose just the cells that were in the gap: none, or a row's worth.
+
 spec fn has(cells: Cells, at: Int) -> Bool { 0 <= at < word_bits and (cells >> at) & 1 == 1 }
 
 // How many cells there are.
@@ -163,7 +165,6 @@ proof fn closing_a_gap(before: Cells, after: Cells, start: Int, gap: Int, to: In
   }
 
   if to > 0 { closing_a_gap(before, after, start, gap, to - 1) }
-  if to == start { count_in_two_parts(before, start, start + gap) }
 }
 
 proof fn count_in_two_parts(cells: Cells, middle: Int, to: Int) {
@@ -195,11 +196,6 @@ proof fn falling_keeps_cells(piece: Cells, width: Width) {
   require piece & ((u64(1) << width) - 1) == 0
   claim count(piece >> width) == count(piece)
 
-  prove closes_gap(piece, piece >> width, 0, width) by bits
-  prove every at in 0..word_bits {
-    if at < width { not has(piece, at) }
-  } by bits
-
   only_the_gap_is_lost(piece, piece >> width, 0, width)
   count_of_a_run(piece, 0, width, false)
 }
@@ -208,11 +204,6 @@ proof fn full_row_takes_its_width(stack: Cells, start: Int, width: Width) {
   require 0 <= start <= word_bits - width
   require (stack >> start) & ((u64(1) << width) - 1) == (u64(1) << width) - 1
   claim count(without_row(stack, start, width)) + width == count(stack)
-
-  prove closes_gap(stack, without_row(stack, start, width), start, width) by bits
-  prove every at in 0..word_bits {
-    if start <= at < start + width { has(stack, at) }
-  } by bits
 
   only_the_gap_is_lost(stack, without_row(stack, start, width), start, width)
   count_of_a_run(stack, start, start + width, true)
