@@ -12,3 +12,13 @@
 4. The dealer always has a piece to offer, so nobody "survives" because the dealing stopped.
 5. No verdict is given without a strategy that backs it.
 6. The stated number of pieces is the fewest that the dealer can be sure of.
+
+## Other rules
+- A piece's cells needn't touch, and a blank border in its drawing is ignored.
+- A piece that's too large for the well is allowed, and ends the game when it's dealt.
+- A survival strategy answers with the safe placement that leaves the lowest stack. A dealer's deals the first piece, in the game's order, that's quickest.
+- The same game always gives the same strategy file, with the start first, on any number of cores.
+- `check` judges every listed state, even one that the strategy never gets to. It ignores an answer to a piece that can't be offered, and accepts a dealer's number that's larger than it need be.
+- A state that's listed twice, a piece that's answered twice and a placement that doesn't exist are bad input, and not flaws.
+- A strategy file may have comments and blank lines, as a game may.
+- `--out` replaces its file whole or not at all, and refuses to replace the game. The verdict is printed even if the save then fails.
