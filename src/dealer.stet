@@ -104,7 +104,4 @@ pub inline fn first_piece(pieces: PieceSet, test: fn(PieceId) -> Bool) -> PieceI
 pub proof fn something_may_be_offered(dealer: Dealer, memory: Memory) {
   require memory <= dealer.last_memory()
   claim any piece in 0..dealer.piece_count { dealer.may_offer(memory, u8(piece)) }
-
-  first = dealer.offers(memory).trailing_zeros()
-  prove first < dealer.piece_count and dealer.may_offer(memory, u8(first))
 }
