@@ -9,18 +9,18 @@ import ./well { Cells, Well, Width, word_bits }
 pub type Word = u64
 
 // A piece that's turned one way. Its anchor is the bottom left corner of the box around it.
-type Outline {
+pub data Outline {
   cells: Cells,         // with the anchor at bit 0
   underside: Cells,     // the lowest of those cells in each column
   anchors: Cells,       // everywhere that the anchor can be with the piece inside the well
   first_placement: u8,  // the placement at the left wall
 }
 
-type Shift = Int where 0 <= it < word_bits
+pub type Shift = Int where 0 <= it < word_bits
 
 pub type Packed {
-  well: Well,
-  dealer: Dealer,
+  pub readonly well: Well,
+  pub readonly dealer: Dealer,
   memory_bits: Shift,
   left_wall: Cells,
   right_wall: Cells,
@@ -29,7 +29,7 @@ pub type Packed {
 
 // A state that's ready for pieces to be dropped on it. `shadow` is every cell that's filled or is
 // under one that is. A falling piece can get to just the places where it's clear of the shadow.
-pub type Opened { pub readonly state: State, shadow: Cells }
+pub type Opened { pub readonly state: State, pub readonly shadow: Cells }
 
 // One placement that fits. Most callers only want `next`, and the rest then costs nothing.
 pub type Move { pub readonly next: Word, first_placement: u8, anchor: Shift }
@@ -100,6 +100,27 @@ pub inline fn Packed.fits(self, opened: Opened, piece: PieceId) -> Bool {
   @outlines[piece].any(outline => outline.clear_anchors(opened.shadow) != 0)
 }
 
+// Calls `test` with the outline and the resting anchor of each placement that fits, until it
+// returns true.
+pub inline fn Packed.any_drop(
+  self,
+  opened: Opened,
+  piece: PieceId,
+  test: fn(Outline, Shift) -> Bool,
+) -> Bool {
+  for outline in @outlines[piece] {
+    // The piece comes to rest at the lowest clear anchor in each column.
+    clear = outline.clear_anchors(opened.shadow)
+    var resting = clear & ~(clear <<% @well.width)
+    while resting != 0 {
+      if test(outline, resting.trailing_zeros()) { return true }
+      resting &= resting - 1
+    }
+  }
+
+  false
+}
+
 // Calls `test` with each placement that fits, until it returns true.
 pub inline fn Packed.any_move(
   self,
@@ -108,20 +129,14 @@ pub inline fn Packed.any_move(
   test: fn(Move) -> Bool,
 ) -> Bool {
   memory = @dealer.after(opened.state.memory, piece)
-  for outline in @outlines[piece] {
-    // The piece comes to rest at the lowest clear anchor in each column.
-    clear = outline.clear_anchors(opened.shadow)
-    var resting = clear & ~(clear <<% @well.width)
-    while resting != 0 {
-      anchor = resting.trailing_zeros()
-      resting &= resting - 1
-      stack = @without_full_rows(opened.state.stack | (outline.cells << anchor))
-      next = @pack(State { stack, memory })
-      if test(Move { next, first_placement: outline.first_placement, anchor }) { return true }
-    }
-  }
-
-  false
+  @any_drop(opened, piece, (outline, anchor) => {
+    stack = @without_full_rows(opened.state.stack | (outline.cells << anchor))
+    test(Move {
+      next: @pack(State { stack, memory }),
+      first_placement: outline.first_placement,
+      anchor,
+    })
+  })
 }
 
 pub inline fn Packed.each_move(self, opened: Opened, piece: PieceId, visit: fn(Move)) {
@@ -146,7 +161,7 @@ inline fn Outline.clear_anchors(self, shadow: Cells) -> Cells {
   @anchors & ~blocked
 }
 
-inline fn Packed.without_full_rows(self, stack: Cells) -> Cells {
+pub inline fn Packed.without_full_rows(self, stack: Cells) -> Cells {
   // Adding 1 to a row carries into its last cell just if all the others are filled.
   var full = ((stack & ~@right_wall) + @left_wall) & stack & @right_wall
   var remaining = stack
