@@ -1,0 +1,32 @@
+import ./game_file
+import ./model { Sample }
+import ./packed { Packed }
+import ./solver
+
+pub fn words_in(blocks: Blocks, found: [Found]) -> List<Word> {
+  var words = List<Word>()
+  for shard in found {
+    for position, set in shard.sets {
+      for chunk in set {
+        each_number(chunk, number => {
+          words.push(blocks.join(shard.tops.key_at(position), blocks.base_of(number)))
+        })
+      }
+    }
+  }
+
+  words.sorted()
+}
+
+test "it finds the states that a search by words finds" (
+  sample: Sample,
+  rows: u8,
+  is_divided: Bool,
+) {
+  game = Packed.new(game_file.read(sample.description()))
+  var blocks = Blocks(game, rows % game.well.height)
+  expected = solver.reachable_states(game, 1 << 20).sorted()
+  found = reachable(edit blocks, expected.size, if is_divided { 1 } else { default_batch_size })
+  expect words_in(blocks, found) == expected
+  expect reachable(edit blocks, expected.size - 1) fails TooManyStates { .. }
+}
