@@ -4,140 +4,281 @@
 // to states that earlier rounds removed. So a state's round is the fewest pieces in which the
 // dealer can be sure to end the game, and a state that's never removed can be survived forever.
 //
-// No moves are stored. For each state and piece there's one *watch* on a state that the piece leads
-// to, its *refuge*, and the piece's moves are only worked out again if that refuge is removed.
-import parallel
+// No moves are stored. Each block *watches* the blocks that gave its states a way out,
+// its *refuges*, and its moves are only worked out again if one of those loses a state.
+import ./block { Blocks, Spot, Top, max_base_bits }
 import ./dealer { first_piece }
-import ./packed { Opened, Packed, Word }
+import ./number_set {
+  Chunk, all_lanes, common_lanes, each_number, group_stride, remove_by, remove_common, with_lanes,
+}
+import ./packed { Opened, Word }
 import ./piece { PieceId }
-import ./word_set { WordSet, vacant }
+import ./strategy { Threat }
+import ./survey { Found, each_shard, shard_of }
 
-// With no more states than this, a u32 can hold any slot and any round.
+// With no more states than this, a u32 can hold any position and any round.
 pub const max_states = 2_000_000_000
 
 // The round of a state that no round removes. It compares as later than all the others.
 pub const safe = u32.max_value()
 
-const default_part_size = 16_384
+// Some of a block's states, with the round that removed them and the first piece that did it.
+pub data Removed { chunk: Chunk, threat: Threat }
 
-// Round 1 removes most states, so only the others have a slot. `rounds` has an item for each slot.
+// What became of a block's states. Most often they all go together, and `earlier` is empty.
+pub data Fate {
+  rest: List<Chunk>,  // those that were removed last, or that are safe
+  threat: Threat = Threat { piece: 0, within: safe },  // to the rest
+  earlier: List<Removed> = [],
+}
+
+type Shard {
+  tops: Map<Top, ()>,
+  fates: List<Fate>,
+  last_losses: List<u32>,  // by block, the latest round that removed any of its states
+}
+
 pub type Fates {
-  states: WordSet,
-  rounds: List<u32>,
+  shards: List<Shard>,
   pub readonly safe_count: Int,
   pub readonly round_count: Int,  // of those that removed something
 }
 
-type Watch { slot: u32, refuge: u32, piece: PieceId }
+// Where a block is kept.
+data Place { shard: u8, position: u32 }
 
-// One thread's share of the slots. `doomed` are those that the current round is removing.
-type Part { watches: List<Watch> = [], doomed: List<u32> = [] }
+type Watch { position: u32, refuges: List<Place> = [] }
 
-// Returns the round that removed a reachable state, or `safe`.
-pub inline fn Fates.round_of(self, state: Word) -> u32 {
-  if @states.slot_of(state) is some(slot) { @rounds[slot] } else { 1 }
+// States that the current round is removing. They're in `Reviewer.doomed`, unless they're all that
+// the block has left.
+type Doom { position: u32, piece: PieceId, range: (Size, Size)? }
+
+// One shard's work in a round.
+type Reviewer {
+  watches: List<Watch>,
+  dooms: List<Doom> = [],
+  doomed: List<Chunk> = [],
+  doomed_count: Int = 0,
+
+  // The states of the block in hand that no piece has doomed, and those of them that the piece in
+  // hand has found no way out for.
+  spared: List<Chunk> = [],
+  stuck: List<Chunk> = [],
 }
 
-// `reachable` has to hold each state once, along with all that it leads to.
-pub fn remove_losing(
-  game: Packed,
-  take reachable: List<Word>,
-  part_size: Int = default_part_size,
-) -> Fates {
-  require reachable.size <= max_states, part_size >= 1
-
-  var fates = first_round(game, reachable)
-  slot_count = fates.rounds.size
-  var parts = parallel.filled_by(slot_count.ceil_div(part_size), number => {
-    fates.start_watching(game, number * part_size, min((number + 1) * part_size, slot_count))
-  })
-
-  // Nothing is removed until all the parts have looked, or a state could get too early a round.
-  while parts.any(part => not part.doomed.is_empty()) {
-    fates.round_count += 1
-    for part in parts {
-      for slot in part.doomed { fates.rounds[slot] = u32(fates.round_count) }
-      fates.safe_count -= part.doomed.size
-    }
-
-    parts.retain(part => not part.watches.is_empty())
-    parts.parallel_each((_, edit part) => part.review(game, fates))
-  }
-
-  fates
-}
-
-// Returns an offer that fits nowhere, if there is one.
-pub inline fn misfit(game: Packed, opened: Opened) -> PieceId? {
-  first_piece(game.offers(opened), piece => not game.fits(opened, piece))
-}
-
-fn first_round(game: Packed, take reachable: List<Word>) -> Fates {
-  remaining = parallel.filter(reachable, state => misfit(game, game.open(state)) is none)
-  var states = WordSet.new(remaining.size)
-  states.add_all(remaining, _ => {})
-  Fates {
-    rounds: List.filled(states.slots.size, safe),
-    states,
-    safe_count: remaining.size,
-    round_count: Int(remaining.size < reachable.size),
-  }
-}
-
-// Round 2, for the slots from `from` up to `to`.
-fn Fates.start_watching(self, game: Packed, from: Int, to: Int) -> Part {
-  var part = Part {}
-  for slot in from..to {
-    state = @states.slots[slot]
-    if state == vacant { continue }
-    opened = game.open(state)
-    watch_count = part.watches.size
-    defeating = first_piece(game.offers(opened), piece => {
-      refuge = @find_refuge(game, opened, piece) else return true
-      part.watches.push(Watch { slot: u32(slot), refuge, piece })
-      false
+// `reachable` has to hold all that its states lead to.
+pub fn remove_losing(blocks: Blocks, take reachable: List<Found>) -> Fates {
+  var fates = Fates { shards: [], safe_count: 0, round_count: 0 }, reviewers = List<Reviewer>()
+  for found in take reachable {
+    Found { tops, sets, state_count } = take found
+    var shard = Shard { tops, fates: [], last_losses: List.filled(sets.size, 0) }
+    shard.fates.reserve_exact(sets.size)
+    for rest in take sets { shard.fates.push(Fate { rest }) }
+    reviewers.push(Reviewer {
+      watches: List.filled_by(shard.fates.size, position => Watch { position: u32(position) }),
     })
 
-    if defeating is not none {
-      part.watches.truncate(watch_count)
-      part.doomed.push(u32(slot))
-    }
+    fates.shards.push(shard)
+    fates.safe_count += state_count
   }
 
-  part
+  // Nothing is removed until all the shards have looked, or a state could get too early a round.
+  loop {
+    each_shard(
+      edit reviewers,
+      reviewers.sum(each => each.watches.size),
+      (number, edit reviewer) => { reviewer.review(blocks, fates, number) },
+    )
+
+    doom_count = reviewers.sum(reviewer => reviewer.dooms.size)
+    if doom_count == 0 { return fates }
+    fates.round_count += 1
+    fates.safe_count -= reviewers.sum(reviewer => reviewer.doomed_count)
+    round = u32(fates.round_count)
+    each_shard(
+      edit fates.shards,
+      doom_count,
+      (number, edit shard) => shard.remove(reviewers[number], round),
+    )
+  }
 }
 
-// A later round. It drops the watches of removed states, and moves those that have lost a refuge.
-fn Part.review(edit self, game: Packed, fates: Fates) {
+// Returns what became of a block, which has to be reachable.
+pub fn Fates.of(self, top: Top) -> read Fate {
+  place = @find(top) else panic("the block is reachable")
+  @shards[place.shard].fates[place.position]
+}
+
+// Returns the round that removed a reachable state and the first piece that did. It's none if the
+// state is safe.
+pub fn Fates.threat_at(self, blocks: Blocks, state: Word) -> Threat? {
+  (top, base) = blocks.split(state)
+  chunk = blocks.find(base) else panic("the state is reachable")
+  fate = @of(top)
+  if common_lanes(fate.rest, chunk) != 0 {
+    return if fate.threat.within == safe { none } else { fate.threat }
+  }
+
+  removed = fate.earlier.first_where(each => each.chunk & (chunk | ~all_lanes) == chunk)
+  removed?.threat else panic("the state is reachable")
+}
+
+pub inline fn Fates.is_safe(self, blocks: Blocks, state: Word) -> Bool {
+  (top, base) = blocks.split(state)
+  place = @find(top) else return false
+  common_lanes(@remaining(place), blocks.find(base) else return false) != 0
+}
+
+inline fn Fates.find(self, top: Top) -> Place? {
+  shard = shard_of(top)
+  Place { shard: u8(shard), position: u32(try @shards[shard].tops.position(top)) }
+}
+
+// The block's states that haven't been removed.
+inline fn Fates.remaining(self, place: Place) -> [Chunk] {
+  fate = @shards[place.shard].fates[place.position]
+  fate.rest.first_items(if fate.threat.within == safe { fate.rest.size } else { 0 })
+}
+
+// Finds the states that the next round removes, and stops watching the blocks that it empties.
+fn Reviewer.review(edit self, blocks: Blocks, fates: Fates, number: Int) {
+  @dooms.clear()
   @doomed.clear()
+  @doomed_count = 0
+  shard = fates.shards[number]
   var kept = 0
   for at in 0..@watches.size {
-    var watch = @watches[at]
+    // Round 1 only asks whether a piece fits, and so finds no refuges.
+    is_stale = fates.round_count < 2 or @watches[at].refuges.any(refuge => {
+      fates.shards[refuge.shard].last_losses[refuge.position] == fates.round_count
+    })
 
-    // A state's watches are side by side, so one that this round has doomed is last in the list.
-    if fates.rounds[watch.slot] != safe or @doomed.last() == watch.slot { continue }
-    if fates.rounds[watch.refuge] != safe {
-      opened = game.open(fates.states.slots[watch.slot])
-      watch.refuge = fates.find_refuge(game, opened, watch.piece) else {
-        @doomed.push(watch.slot)
+    if is_stale {
+      position = @watches[at].position
+      var refuges = @watches[at].refuges.take()
+      refuges.clear()
+      top = blocks.game.open(shard.tops.key_at(position))
+      if not @judge(blocks, fates, position, top, shard.fates[position].rest, edit refuges) {
         continue
       }
+
+      @watches[at].refuges = refuges
     }
 
-    @watches[kept] = watch
+    @watches.swap(kept, at)
     kept += 1
   }
 
   @watches.truncate(kept)
 }
 
-// Returns the slot of a state that the piece can lead to, and that hasn't been removed.
-inline fn Fates.find_refuge(self, game: Packed, opened: Opened, piece: PieceId) -> u32? {
-  var refuge: u32? = none
-  _ = game.any_move(opened, piece, move => {
-    if @states.slot_of(move.next) is some(slot) and @rounds[slot] == safe { refuge = u32(slot) }
-    refuge is not none
+// Dooms the block's states where a piece has no way out. Returns whether any are left.
+simd fn Reviewer.judge(
+  edit self,
+  blocks: Blocks,
+  fates: Fates,
+  position: u32,
+  top: Opened,
+  remaining: [Chunk],
+  edit refuges: List<Place>,
+) -> Bool {
+  @spared.clear()
+  @spared.extend(remaining)
+  fatal = first_piece(blocks.game.offers(top), piece => {
+    @stuck.clear()
+    @stuck.extend(@spared)
+
+    // The spots that take a state at a time come last, when there are fewest states to try.
+    for is_quick in [true, false] {
+      is_answered = blocks.any_spot(top, piece, spot => {
+        if spot.leaves_the_base_alone() == is_quick {
+          fates.let_out(blocks, spot, edit @stuck, edit refuges)
+        }
+
+        @stuck.is_empty()
+      })
+
+      if is_answered { return false }
+    }
+
+    @doomed_count += number_set.count(@stuck)
+    if @stuck == @spared {
+      @dooms.push(Doom { position, piece, range: none })
+      return true
+    }
+
+    @dooms.push(Doom { position, piece, range: (@doomed.size, @doomed.size + @stuck.size) })
+    @doomed.extend(@stuck)
+    remove_common(edit @spared, @stuck, _ => all_lanes)
+    false
   })
 
-  refuge
+  fatal is none
+}
+
+// Takes out of `stuck` the states where a piece rests at the spot, and leaves a state that hasn't
+// been removed.
+inline fn Fates.let_out(
+  self,
+  blocks: Blocks,
+  spot: Spot,
+  edit stuck: List<Chunk>,
+  edit refuges: List<Place>,
+) {
+  if @round_count == 0 {
+    if spot.suits_every_base() { stuck.clear() }
+    remove_by(edit stuck, chunk => blocks.resting(spot, chunk))
+  } else if spot.leaves_the_base_alone() {
+    refuge = @find(blocks.next_top(spot)) else return
+    if remove_common(edit stuck, @remaining(refuge), chunk => blocks.resting(spot, chunk)) {
+      refuges.push(refuge)
+    }
+  } else {
+    @let_out_one_by_one(blocks, spot, edit stuck, edit refuges)
+  }
+}
+
+inline fn Fates.let_out_one_by_one(
+  self,
+  blocks: Blocks,
+  spot: Spot,
+  edit stuck: List<Chunk>,
+  edit refuges: List<Place>,
+) {
+  // The top that comes next depends only on how many of the base's cells are cleared.
+  var places: [Place?; max_base_bits + 1] = [none; max_base_bits + 1], used: u32 = 0
+  remove_by(edit stuck, chunk => {
+    var leaving: u64 = 0
+    each_number(with_lanes(chunk, blocks.resting(spot, chunk)), number => {
+      (base, cells_gone) = blocks.next_base(spot, blocks.base_of(number))
+      place = places[cells_gone]
+        else (@find(blocks.next_top(spot, cells_gone)) else panic("the top is reachable"))
+      places[cells_gone] = place
+      next = blocks.find(base) else panic("the base is reachable")
+      is_out = common_lanes(@remaining(place), next) != 0
+      leaving |= u64(is_out) << (number % group_stride)
+      used |= u32(is_out) << cells_gone
+    })
+
+    leaving
+  })
+
+  while used != 0 {
+    refuges.push(places[used.trailing_zeros()] else panic("it was looked up"))
+    used &= used - 1
+  }
+}
+
+fn Shard.remove(edit self, reviewer: Reviewer, round: u32) {
+  for doom in reviewer.dooms {
+    @last_losses[doom.position] = round
+    edit fate = @fates[doom.position]
+    threat = Threat { piece: doom.piece, within: round }
+    if doom.range is some((from, to)) {
+      remove_common(edit fate.rest, reviewer.doomed[from..to], _ => all_lanes)
+      for chunk in reviewer.doomed[from..to] { fate.earlier.push(Removed { chunk, threat }) }
+    } else {
+      fate.threat = threat
+    }
+  }
 }

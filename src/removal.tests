@@ -1,16 +1,57 @@
 import ./game_file
 import ./model { Sample }
-import ./solver
+import ./packed { Packed }
+import ./plain_removal
 
-test "every reachable state gets the model's round" (sample: Sample, is_divided: Bool) {
+test "every reachable state gets the model's round" (sample: Sample, rows: u8) {
   set_time_limit(120s)
   game = Packed.new(game_file.read(sample.description()))
-  states = solver.reachable_states(game, max_states)
-  fates = remove_losing(game, states, if is_divided { 7 } else { default_part_size })
+  var blocks = Blocks(game, rows % game.well.height)
+  reachable = survey.reachable(edit blocks, max_states)
+  fates = remove_losing(blocks, reachable)
 
   expected = model.solve(sample.rules())
-  expect states.map(state => (game.unpack(state).stack, Int(fates.round_of(state)))).sorted()
-    == expected.map(((stack, round)) => (stack, round else Int(safe))).sorted()
+  rounds = plain_removal.reachable_states(game).map(state => {
+    (game.unpack(state).stack, Int(fates.threat_at(blocks, state)?.within else safe))
+  })
+
+  expect rounds.sorted() == expected.map(((stack, round)) => (stack, round else Int(safe))).sorted()
   expect fates.safe_count == expected.count(((_, round)) => round is none)
   expect fates.round_count == (expected.filter_map(((_, round)) => round).max() else 0)
+}
+
+fn expect_the_plain_fates(description: Str, base_rows: Size, part_size: Int) {
+  game = Packed.new(game_file.read(description))
+  var blocks = Blocks(game, base_rows)
+  reachable = survey.reachable(edit blocks, max_states)
+  states = plain_removal.reachable_states(game)
+  expect reachable.sum(found => found.state_count) == states.size
+
+  fates = remove_losing(blocks, reachable)
+  plain = plain_removal.remove_losing(game, states, part_size)
+  expect (fates.safe_count, fates.round_count) == (plain.safe_count, plain.round_count)
+  for state in states {
+    threat = plain.threat_at(game, state)
+    expect fates.threat_at(blocks, state) == threat
+    expect fates.is_safe(blocks, state) == (threat is none)
+  }
+}
+
+test "it agrees with the search by words" (sample: Sample, rows: u8) {
+  expect_the_plain_fates(sample.description(), rows % sample.size.height, 7)
+}
+
+test "it does so in games whose blocks have many chunks" {
+  set_time_limit(120s)
+  (description, base_rows) = each(
+    ("well 4 x 5\npieces IOTSZJL\ndeal any", 3),
+    ("well 4 x 5\npieces IOTSZJL\ndeal cycle IOTSZJL", 2),
+    ("well 4 x 4\npieces IOTSZJL\ndeal bag", 2),
+    ("well 4 x 4\npiece I ###\npiece V #./##\ndeal any", 3),
+    ("well 6 x 5\npieces SZ\ndeal cycle SZ", 3),
+    ("well 2 x 12\npieces SZL\ndeal no-repeat", 9),
+    ("well 9 x 2\npieces IOL\ndeal any", 1),
+  )
+
+  expect_the_plain_fates(description, base_rows, 1000)
 }

@@ -27,14 +27,13 @@ const least_shared_work = 16
 const lookahead = 8
 
 // One shard's blocks. A top's position among `tops` is also that of its set of bases.
-pub data Found { tops: Map<Top, ()> = Map(), sets: List<List<Chunk>> = [] }
+pub data Found { tops: Map<Top, ()> = Map(), sets: List<List<Chunk>> = [], state_count: Int = 0 }
 
 // Which of a block's states have yet to be visited. `just` has them in any order.
 type Unvisited = nothing | all | just(List<Chunk>)
 
 type Shard {
   found: Found = Found {},
-  state_count: Int = 0,
   unvisited: List<Unvisited> = [],  // by block
 
   // The blocks to visit, by how many cells their tops have, and a bit for each list that has any.
@@ -105,7 +104,7 @@ pub fn reachable_by(
       for outbox in sent { shard.take_in(blocks, outbox.parcels[number], outbox.chunks) }
     })
 
-    if shards.sum(shard => shard.state_count) > limit { fail TooManyStates { limit } }
+    if shards.sum(shard => shard.found.state_count) > limit { fail TooManyStates { limit } }
     var busy_queues: u64 = 0
     for number, edit shard in shards {
       swap(edit shard.outbox, edit sent[number])
@@ -173,7 +172,7 @@ simd fn Shard.take_in(edit self, blocks: Blocks, parcels: [Parcel], chunks: [Chu
     edit set = @found.sets[position]
     if set.is_empty() {
       set = copy arrived
-      @state_count += number_set.count(arrived)
+      @found.state_count += number_set.count(arrived)
       @unvisited[position] = :all
       @enqueue(blocks, parcel.top, position)
       continue
@@ -182,7 +181,7 @@ simd fn Shard.take_in(edit self, blocks: Blocks, parcels: [Parcel], chunks: [Chu
     @chunks.clear()
     number_set.add_all(edit set, arrived, edit @chunks)
     if @chunks.is_empty() { continue }
-    @state_count += number_set.count(@chunks)
+    @found.state_count += number_set.count(@chunks)
     match edit @unvisited[position] {
       :all => {}
       :just(earlier) => earlier.extend(@chunks)

@@ -1,7 +1,7 @@
 import ./game_file
 import ./model { Sample }
 import ./packed { Packed }
-import ./solver
+import ./plain_removal
 
 pub fn words_in(blocks: Blocks, found: [Found]) -> List<Word> {
   var words = List<Word>()
@@ -25,7 +25,7 @@ test "it finds the states that a search by words finds" (
 ) {
   game = Packed.new(game_file.read(sample.description()))
   var blocks = Blocks(game, rows % game.well.height)
-  expected = solver.reachable_states(game, 1 << 20).sorted()
+  expected = plain_removal.reachable_states(game).sorted()
   found = reachable(edit blocks, expected.size, if is_divided { 1 } else { default_batch_size })
   expect words_in(blocks, found) == expected
   expect reachable(edit blocks, expected.size - 1) fails TooManyStates { .. }
