@@ -51,7 +51,9 @@ pub type Spot {
 }
 
 // More rows make blocks larger, but more pieces then land in the base, a state at a time.
-pub fn usual_base_rows(well: Well) -> Size { min(well.height / 2, max_base_bits / well.width) }
+pub fn usual_base_rows(well: Well) -> Size {
+  min(well.height / 2, max_base_bits / max(well.width, 2))
+}
 
 pub fn Blocks.new(take game: Packed, base_rows: Size) -> Blocks {
   require base_rows < game.well.height, base_rows * game.well.width <= max_base_bits

@@ -43,7 +43,7 @@ pub fn write<E>(game: Game, strategy: Strategy, add: fn([u8]) fails E) {
       for state, threat in listed {
         line.clear()
         write_state(game, state, edit line)
-        line.add(" deal {Char(game.pieces[threat.piece].name)} within {threat.within}\n")
+        write_threat(game, threat, edit line)
         add(line)
       }
     }
@@ -60,6 +60,11 @@ pub fn write_state(game: Game, state: State, edit out: Text) {
     :no_repeat => out.push_char(Char(game.pieces[Int(state.memory) - 1].name))
     :free | :bag => each_piece(state.memory, piece => out.push_char(Char(game.pieces[piece].name)))
   }
+}
+
+// Writes the rest of a line, after its state.
+pub fn write_threat(game: Game, threat: Threat, edit out: Text) {
+  out.add(" deal {Char(game.pieces[threat.piece].name)} within {threat.within}\n")
 }
 
 // A file may be too large to hold as text, so it's read a line at a time.

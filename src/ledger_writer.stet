@@ -1,0 +1,128 @@
+// Writes a ledger as text, in the format of strategy_file.stet.
+//
+// A page's lines differ in little but the drawing of the base. So each is a copy of a line with an
+// empty base, in which the base's cells are then filled in.
+import ./game { Game, State }
+import ./ledger { Entry, Ledger, base_of, threat_of }
+import ./strategy_file
+
+// This many bytes of text are handled at once, and a base's drawing has to fit in them.
+pub const window_size = 32
+
+const default_buffer_size = 256 * 1024
+
+// Where a base's cells are in its drawing.
+pub type BaseDrawing {
+  pub readonly size: Size,
+  // for each byte of a base, a bit for each byte of the drawing that's a `#`
+  marks: [[u32; 256]; 3],
+}
+
+pub fn BaseDrawing.new(width: Int, base_bits: Int) -> BaseDrawing {
+  rows = base_bits / width
+  var drawing = BaseDrawing { size: max(rows * (width + 1) - 1, 0), marks: [[0; 256]; 3] }
+  if drawing.size > window_size { panic("a base's drawing is too long") }
+  for cell in 0..base_bits {
+    position = (rows - 1 - cell / width) * (width + 1) + cell % width
+    for byte, edit marks in drawing.marks[cell / 8] {
+      marks |= u32((byte >> (cell % 8)) & 1) << position
+    }
+  }
+
+  drawing
+}
+
+pub inline fn BaseDrawing.marks_of(self, base: u64) -> u32 {
+  @marks[0][u8.wrap(base)] | @marks[1][u8.wrap(base >> 8)] | @marks[2][u8.wrap(base >> 16)]
+}
+
+// The bytes from `size` on are spare, so that text can be written in whole windows.
+type Buffer { bytes: List<u8> = [], size: Size = 0 }
+
+inline fn Buffer.make_room(edit self, more: Size) {
+  if @bytes.size < @size + more + window_size { @bytes.grow_to(@size + more + 4096, 0) }
+}
+
+fn Buffer.add(edit self, text: [u8]) {
+  @make_room(text.size)
+  @bytes[@size..@size + text.size].copy_from(text)
+  @size += text.size
+}
+
+// Passes the text to `add`, many lines at a time. Another thread prepares the next lines meanwhile.
+pub fn write<E>(
+  game: Game,
+  ledger: Ledger,
+  add: nonblocking fn([u8]) fails E,
+  buffer_size: Size = default_buffer_size,
+) {
+  add("dealer strategy\n")
+  drawing = BaseDrawing(game.well.width, ledger.base_bits)
+  var buffers = List.filled(8, Buffer {}), next = 0
+  _ = buffers.pipeline(
+    Int.max_value(),
+    (_, edit buffer) => {
+      buffer.size = 0
+      while next < ledger.tops.size and buffer.size < buffer_size {
+        page = ledger.pages[ledger.tops.value_at(next)]
+        buffer.add_page(game, drawing, ledger.tops.key_at(next), page)
+        next += 1
+      }
+
+      buffer.size > 0
+    },
+    (_, edit buffer) => add(buffer.bytes[..buffer.size]),
+  )
+}
+
+simd fn Buffer.add_page(edit self, game: Game, drawing: BaseDrawing, top: State, page: [Entry]) {
+  var line = ""
+
+  // With nothing above it, a base is drawn without its empty rows.
+  if top.stack == 0 {
+    for entry in page {
+      line.clear()
+      strategy_file.write_state(game, State { ..top, stack: base_of(entry) }, edit line)
+      strategy_file.write_threat(game, threat_of(entry), edit line)
+      @add(line)
+    }
+
+    return
+  }
+
+  strategy_file.write_state(game, top, edit line)
+  state_size = line.size
+  drawing_at = (line.find_last(' ') else panic("the memory comes last")) - drawing.size
+  var from = 0
+  while from < page.size {
+    threat = threat_of(page[from])
+    count = page[from..].find_where(entry => threat_of(entry) != threat) else (page.size - from)
+    line.truncate(state_size)
+    strategy_file.write_threat(game, threat, edit line)
+    @add_copies(line, drawing, drawing_at, page[from..from + count])
+    from += count
+  }
+}
+
+// Adds a copy of the line for each entry, with the entry's base drawn at `drawing_at`.
+inline fn Buffer.add_copies(
+  edit self,
+  line: [u8],
+  drawing: BaseDrawing,
+  drawing_at: Size,
+  entries: [Entry],
+) {
+  @make_room(entries.size * line.size)
+  var blank = [u8(0); window_size]
+  for k, byte in line[drawing_at..].first_items(window_size) { blank[k] = byte }
+  for entry in entries {
+    @bytes[@size..@size + line.size].copy_from(line)
+    marks = drawing.marks_of(base_of(entry))
+    edit window = @bytes[@size + drawing_at..][..window_size]
+    for k in 0..window_size {
+      window[k] = if (marks >> k) & 1 == 1 { '#' } else { blank[k] }
+    }
+
+    @size += line.size
+  }
+}

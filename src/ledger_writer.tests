@@ -1,0 +1,44 @@
+import ./game_file
+import ./ledger { ledger_of }
+import ./strategy { Threat, Threats }
+
+// Each is a game and the rows of its base.
+pub const layouts: List<(Text, Int)> = [
+  ("well 4 x 8\npieces IOT\ndeal any", 3),
+  ("well 6 x 8\npieces IOT\ndeal cycle IOTTOIIOTTOI", 3),
+  ("well 1 x 60\npieces IOT\ndeal no-repeat", 9),
+  ("well 2 x 30\npieces IOT\ndeal bag", 9),
+  ("well 18 x 3\npieces IOT\ndeal bag", 1),
+  ("well 30 x 2\npieces IOT\ndeal any", 0),
+]
+
+pub data Line { top: u8, base: u32, memory: u8, piece: u8, within: u32 }
+
+// The strategy needn't win. Its states have only a few tops, one of which is empty.
+pub fn threats_of(game: Game, base_bits: Int, lines: [Line]) -> Threats {
+  Map.of(lines, line => {
+    top = [u64(0), 1 << 62, 0x9e37_79b9_7f4a_7c15][line.top % 3]
+      >> (64 - game.well.cell_count() + base_bits)
+    state = State {
+      stack: (top << base_bits) | (line.base & ((u64(1) << base_bits) - 1)),
+      memory: u64(line.memory % 2) * game.dealer.last_memory(),
+    }
+
+    (
+      state,
+      Threat { piece: line.piece % 3, within: if line.piece < 128 { 7 } else { line.within } },
+    )
+  })
+}
+
+test "the text is what the plain writer makes" (lines: List<Line>, is_divided: Bool) {
+  (description, base_rows) = each(layouts)
+  game = game_file.read(description)
+  base_bits = base_rows * game.well.width
+  ledger = ledger_of(threats_of(game, base_bits, lines), base_bits)
+
+  var text = List<u8>(), expected = List<u8>()
+  write(game, ledger, bytes => text.extend(bytes), if is_divided { 1 } else { default_buffer_size })
+  strategy_file.write(game, ledger.plain(), line => expected.extend(line))
+  expect text.utf8_lossy() == expected.utf8_lossy()
+}
