@@ -41,6 +41,9 @@ pub fn Dealer.last_memory(self) -> Memory {
 // How much of a word the dealer's memory takes.
 pub fn Dealer.memory_bits(self) -> Int { @last_memory().bit_width() }
 
+// Whether the rule ever allows more than one piece.
+pub fn Dealer.has_a_choice(self) -> Bool { @piece_count > 1 and @rule is not :cycle(_) }
+
 pub fn Dealer.offers(self, memory: Memory) -> PieceSet {
   require memory <= @last_memory()
 

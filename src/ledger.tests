@@ -17,7 +17,7 @@ pub fn ledger_of(threats: Threats, base_bits: BaseBits) -> Ledger {
 }
 
 fn threats_for(game: Game) -> Threats? {
-  if take solver.solve(game).strategy is :dealer(threats) { threats } else { none }
+  if solver.solve(game).plan.plain() is :dealer(threats) { threats } else { none }
 }
 
 test "a ledger says what its strategy says" (sample: Sample, rows: u8) {

@@ -9,7 +9,8 @@ import ./strategy_file
 // This many bytes of text are handled at once, and a base's drawing has to fit in them.
 pub const window_size = 32
 
-const default_buffer_size = 256 * 1024
+const buffer_count = 16
+const default_buffer_lines = 3000
 
 // Where a base's cells are in its drawing.
 pub type BaseDrawing {
@@ -49,30 +50,46 @@ fn Buffer.add(edit self, text: [u8]) {
   @size += text.size
 }
 
-// Passes the text to `add`, many lines at a time. Another thread prepares the next lines meanwhile.
+// Passes the text to `add`, many lines at a time. All cores prepare them.
 pub fn write<E>(
   game: Game,
   ledger: Ledger,
-  add: nonblocking fn([u8]) fails E,
-  buffer_size: Size = default_buffer_size,
+  add: fn([u8]) fails E,
+  buffer_lines: Size = default_buffer_lines,
 ) {
   add("dealer strategy\n")
   drawing = BaseDrawing(game.well.width, ledger.base_bits)
-  var buffers = List.filled(8, Buffer {}), next = 0
-  _ = buffers.pipeline(
-    Int.max_value(),
-    (_, edit buffer) => {
+  var buffers = List.filled(buffer_count, Buffer {})
+  for batch in divide(ledger, buffer_lines).chunks(buffer_count) {
+    buffers[..batch.size].parallel_each((number, edit buffer) => {
       buffer.size = 0
-      while next < ledger.tops.size and buffer.size < buffer_size {
-        page = ledger.pages[ledger.tops.value_at(next)]
-        buffer.add_page(game, drawing, ledger.tops.key_at(next), page)
-        next += 1
+      (from, to) = batch[number]
+      for at in from..to {
+        buffer.add_page(
+          game,
+          drawing,
+          ledger.tops.key_at(at),
+          ledger.pages[ledger.tops.value_at(at)],
+        )
       }
+    })
 
-      buffer.size > 0
-    },
-    (_, edit buffer) => add(buffer.bytes[..buffer.size]),
-  )
+    for buffer in buffers[..batch.size] { add(buffer.bytes[..buffer.size]) }
+  }
+}
+
+// Divides the tops into ranges that have about this many lines.
+fn divide(ledger: Ledger, lines: Size) -> List<(Int, Int)> {
+  var ranges = List<(Int, Int)>(), from = 0, count = 0
+  for at in 0..ledger.tops.size {
+    count += ledger.pages[ledger.tops.value_at(at)].size
+    if count >= lines or at + 1 == ledger.tops.size {
+      ranges.push((from, at + 1))
+      (from, count) = (at + 1, 0)
+    }
+  }
+
+  ranges
 }
 
 simd fn Buffer.add_page(edit self, game: Game, drawing: BaseDrawing, top: State, page: [Entry]) {

@@ -38,7 +38,12 @@ test "the text is what the plain writer makes" (lines: List<Line>, is_divided: B
   ledger = ledger_of(threats_of(game, base_bits, lines), base_bits)
 
   var text = List<u8>(), expected = List<u8>()
-  write(game, ledger, bytes => text.extend(bytes), if is_divided { 1 } else { default_buffer_size })
+  write(
+    game,
+    ledger,
+    bytes => text.extend(bytes),
+    if is_divided { 1 } else { default_buffer_lines },
+  )
   strategy_file.write(game, ledger.plain(), line => expected.extend(line))
   expect text.utf8_lossy() == expected.utf8_lossy()
 }

@@ -2,8 +2,9 @@
 import cli
 import io
 import system
-import ./game { Game, start }
+import ./game { Game }
 import ./game_file
+import ./plan { Plan }
 import ./removal { max_states }
 import ./replay
 import ./solver { Solution, StateLimit }
@@ -85,10 +86,10 @@ fn describe(game: Game, flaw: Flaw) -> Text {
   "{place}: {flaw.problem.message}"
 }
 
-fn save_strategy(game: Game, strategy: Strategy, file: cli.File) {
-  proved require is_closed(game, strategy)
+fn save_strategy(game: Game, plan: Plan, file: cli.File) {
+  proved require plan.passes(game)
 
-  io.save_or_print(file.path(), add => strategy_file.write(game, strategy, add)) catch e {
+  io.save_or_print(file.path(), add => plan.write(game, add)) catch e {
     fail Failure { exit: :not_saved, message: e.unquoted() }
   }
 }
@@ -109,21 +110,17 @@ fn mistake_in(file: cli.File, line_number: Int?, message: Str) -> Failure {
   Failure { exit: :bad_input, message: "{place}: {message}" }
 }
 
-fn verdict(strategy: Strategy) -> Text {
-  match strategy {
-    :survival(_) => "Yes: this well can last forever."
-    :dealer(threats) => {
-      "No: the dealer can end the game within {Int(threats[start].within).with_noun("piece", "pieces")}."
-    }
-  }
+fn verdict(plan: Plan) -> Text {
+  count = plan.pieces_to_end() else return "Yes: this well can last forever."
+  "No: the dealer can end the game within {count.with_noun("piece", "pieces")}."
 }
 
 fn print_solution(solution: Solution) {
-  Console.print(verdict(solution.strategy))
+  Console.print(verdict(solution.plan))
   Console.print("reachable states:  {solution.reachable_count.with_commas()}")
   Console.print("rounds of removal: {solution.round_count.with_commas()}")
   Console.print("safe states:       {solution.safe_count.with_commas()}")
-  Console.print("strategy's states: {solution.strategy.state_count().with_commas()}")
+  Console.print("strategy's states: {solution.plan.state_count().with_commas()}")
 }
 
 fn solve(file: cli.File, options: Solve) {
@@ -137,13 +134,13 @@ fn solve(file: cli.File, options: Solve) {
   }
 
   print_solution(solution)
-  if options.out is some(out) { save_strategy(game, solution.strategy, out) }
+  if options.out is some(out) { save_strategy(game, solution.plan, out) }
 }
 
 fn check(game: Game, file: cli.File) {
-  strategy = read_winning_strategy(game, file)
-  Console.print("The strategy holds in its {strategy.state_count().with_noun("state", "states")}.")
-  Console.print(verdict(strategy))
+  plan = Plan.listed(read_winning_strategy(game, file))
+  Console.print("The strategy holds in its {plan.state_count().with_noun("state", "states")}.")
+  Console.print(verdict(plan))
 }
 
 fn show(game: Game, file: cli.File, options: Show) {

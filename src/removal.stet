@@ -6,6 +6,7 @@
 //
 // No moves are stored. Each block *watches* the blocks that gave its states a way out,
 // its *refuges*, and its moves are only worked out again if one of those loses a state.
+import parallel
 import ./block { Blocks, Spot, Top, max_base_bits }
 import ./dealer { first_piece }
 import ./number_set {
@@ -107,6 +108,36 @@ pub fn remove_losing(blocks: Blocks, take reachable: List<Found>) -> Fates {
 pub fn Fates.of(self, top: Top) -> read Fate {
   place = @find(top) else panic("the block is reachable")
   @shards[place.shard].fates[place.position]
+}
+
+pub fn Fates.tops(self) -> List<Top> { @shards.flat_map(shard => shard.tops.keys()) }
+
+// What became of just these states, which have to be reachable. The counts are still those of them
+// all.
+pub fn Fates.only(self, take states: List<Found>) -> Fates {
+  shards = parallel.map(states, found => Shard {
+    tops: found.tops,
+    fates: List.filled_by(found.sets.size, at => @of(found.tops.key_at(at)).only(found.sets[at])),
+    last_losses: [],
+  })
+
+  Fates { shards, safe_count: @safe_count, round_count: @round_count }
+}
+
+// What became of those of the block's states that have these bases.
+pub fn Fate.only(self, set: [Chunk]) -> Fate {
+  var rest = @rest
+  remove_by(edit rest, chunk => ~common_lanes(set, chunk))
+  earlier = @earlier.filter_map(removed => {
+    lanes = common_lanes(set, removed.chunk)
+    if lanes == 0 {
+      none
+    } else {
+      Removed { ..removed, chunk: with_lanes(removed.chunk, lanes) }
+    }
+  })
+
+  Fate { rest, threat: @threat, earlier }
 }
 
 // Returns the round that removed a reachable state and the first piece that did. It's none if the

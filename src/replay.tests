@@ -5,7 +5,7 @@ import ./solver
 test "a game lasts as long as the verdict says" (sample: Sample, seed: u64) {
   set_time_limit(120s)
   game = game_file.read(sample.description())
-  match solver.solve(game).strategy {
+  match solver.solve(game).plan.plain() {
     :survival(answers) => {
       frames = survive(game, answers, 30, seed)
       expect frames.count(frame => frame.landed is not none) == 30

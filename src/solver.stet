@@ -2,57 +2,75 @@
 import parallel
 import ./block { Blocks }
 import ./dealer { each_piece }
-import ./explore { Lane }
+import ./explore
 import ./game { Game, State, start }
+import ./ledger_maker
 import ./packed { Move, Opened, Packed, Word }
 import ./piece { PieceId }
+import ./plan { Plan }
 import ./removal { Fates, max_states }
-import ./strategy { Answer, Strategy, Threat, is_closed }
+import ./strategy { Answer, Strategy, Threat }
 import ./survey
 
 pub type StateLimit = Int where 1 <= it <= max_states
 
-pub data Solution { strategy: Strategy, reachable_count: Int, safe_count: Int, round_count: Int }
+pub data Solution { plan: Plan, reachable_count: Int, safe_count: Int, round_count: Int }
+
+// A dealer's strategy with more states than this is made into a ledger.
+const default_most_listed = 50_000
 
 // It fails if the game has more states than the limit.
-pub fn solve(game: Game, limit: StateLimit = max_states) -> Solution {
-  claim if succeeds { is_closed(game, result.strategy) }
+pub fn solve(
+  game: Game,
+  limit: StateLimit = max_states,
+  most_listed: Size = default_most_listed,
+) -> Solution {
+  claim if succeeds { result.plan.passes(game) }
 
-  solution = search(Packed.new(game), limit)
-  if solution.strategy.find_flaw(game) is some(flaw) {
-    panic("the search made a strategy with a flaw: {flaw.problem.name}")
+  solution = search(Packed.new(game), limit, most_listed)
+  match solution.plan {
+    :listed(strategy) => if strategy.find_flaw(game) is some(flaw) {
+      panic("the search made a strategy with a flaw: {flaw.problem.name}")
+    }
+    :paged(ledger) => if not ledger.surely_wins(game) {
+      panic("the search made a ledger with a flaw")
+    }
   }
 
   solution
 }
 
-fn search(game: Packed, limit: StateLimit) -> Solution {
+fn search(game: Packed, limit: StateLimit, most_listed: Size) -> Solution {
   var blocks = Blocks(game, block.usual_base_rows(game.well))
   reachable = survey.reachable(edit blocks, limit)
   reachable_count = reachable.sum(found => found.state_count)
   fates = removal.remove_losing(blocks, reachable)
-  can_last = fates.is_safe(blocks, game.pack(start))
-  Solution {
-    strategy: if can_last {
-      survival_strategy(blocks, fates)
-    } else {
-      dealer_strategy(blocks, fates)
-    },
-    reachable_count,
-    safe_count: fates.safe_count,
-    round_count: fates.round_count,
+  (safe_count, round_count) = (fates.safe_count, fates.round_count)
+  plan: Plan = if fates.is_safe(blocks, game.pack(start)) {
+    :listed(survival_strategy(blocks, fates))
+  } else if reachable_count > most_listed and not game.dealer.has_a_choice() {
+    :paged(ledger_maker.make(blocks, fates))  // Such a dealer's strategy has every reachable state.
+  } else {
+    Plan.listed(dealer_strategy(blocks, fates, most_listed)) catch _ {
+      Plan.paged(ledger_maker.make(blocks, fates))
+    }
   }
+
+  Solution { plan, reachable_count, safe_count, round_count }
 }
 
+// A strategy lists only the states that a game can get to while it's followed.
 fn survival_strategy(blocks: Blocks, fates: Fates) -> Strategy {
   game = blocks.game
-  states = states_under_strategy(game, (state, edit lane) => {
+  states = explore.reachable(game.pack(start), max_states, (state, edit lane) => {
     opened = game.open(state)
     each_piece(
       game.offers(opened),
       piece => lane.reach(best_move(blocks, fates, opened, piece).next),
     )
-  })
+  }) catch _ {
+    panic("a strategy's states are among those that were counted")
+  }
 
   :survival(listing(game, states, state => {
     opened = game.open(state)
@@ -80,9 +98,10 @@ fn best_move(blocks: Blocks, fates: Fates, opened: Opened, piece: PieceId) -> Mo
   best else panic("a safe state has a safe answer to every piece")
 }
 
-fn dealer_strategy(blocks: Blocks, fates: Fates) -> Strategy {
+// It fails if the strategy has more states than the limit.
+fn dealer_strategy(blocks: Blocks, fates: Fates, limit: Size) -> Strategy {
   game = blocks.game
-  states = states_under_strategy(game, (state, edit lane) => {
+  states = explore.reachable(game.pack(start), limit, (state, edit lane) => {
     game.each_move(
       game.open(state),
       best_threat(blocks, fates, state).piece,
@@ -95,13 +114,6 @@ fn dealer_strategy(blocks: Blocks, fates: Fates) -> Strategy {
 
 fn best_threat(blocks: Blocks, fates: Fates, state: Word) -> Threat {
   fates.threat_at(blocks, state) else panic("a threat leads to no safe state")
-}
-
-// A strategy lists only the states that a game can get to while it's followed.
-fn states_under_strategy(game: Packed, expand: pure fn(Word, edit Lane)) -> List<Word> {
-  explore.reachable(game.pack(start), max_states, expand) catch _ {
-    panic("a strategy's states are among those that were counted")
-  }
 }
 
 fn listing<V: Owned>(game: Packed, states: [Word], choose: pure fn(Word) -> V) -> Map<State, V> {

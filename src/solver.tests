@@ -3,17 +3,13 @@ import ./game_file
 import ./model { Sample }
 
 // How many pieces the dealer needs, or none if the well can last forever.
-fn pieces_to_end(solution: Solution) -> Int? {
-  if solution.strategy is :dealer(threats) { Int(threats[start].within) } else { none }
-}
-
-fn verdict(description: Str) -> Int? { pieces_to_end(solve(game_file.read(description))) }
+fn verdict(description: Str) -> Int? { solve(game_file.read(description)).plan.pieces_to_end() }
 
 test "the verdict is the model's" (sample: Sample) {
   set_time_limit(120s)
   expected = model.solve(sample.rules())
   solution = solve(game_file.read(sample.description()))
-  expect pieces_to_end(solution) == expected[0].1
+  expect solution.plan.pieces_to_end() == expected[0].1
   expect solution.reachable_count == expected.size
 }
 
@@ -39,4 +35,33 @@ test "a game with too many states gets no verdict" {
   game = game_file.read("well 4 x 4\npieces IOTSZJL\ndeal any")
   expect solve(game, 2582).reachable_count == 2582
   expect solve(game, 2581) fails TooManyStates { limit: 2581 }
+}
+
+fn expect_the_same_ledger(description: Str) {
+  game = game_file.read(description)
+  (listed, paged) = (solve(game).plan, solve(game, most_listed: 0).plan)
+  expect paged.plain() == listed.plain()
+  expect (paged.state_count(), paged.pieces_to_end())
+    == (listed.state_count(), listed.pieces_to_end())
+  if listed.plain() is :dealer(_) {
+    expect paged.plain() is :dealer(threats) and threats.key_at(0) == start
+    expect paged is :paged(_) and listed is :listed(_)
+  }
+}
+
+test "a ledger has the strategy that would have been listed" (sample: Sample) {
+  set_time_limit(120s)
+  expect_the_same_ledger(sample.description())
+}
+
+test "it does in games where a block's states go in different rounds" {
+  set_time_limit(120s)
+  expect_the_same_ledger(
+    each(
+      "well 6 x 5\npieces SZ\ndeal any",
+      "well 6 x 5\npieces SZ\ndeal cycle SZ",
+      "well 4 x 5\npieces IOTSZJL\ndeal no-repeat",
+      "well 3 x 7\npieces OSZT\ndeal bag",
+    )
+  )
 }

@@ -22,13 +22,13 @@ fn problem_in(rule: Str, text: Str) -> Problem? {
 
 fn solved(description: Str) -> Text {
   game = game_file.read(description)
-  text_of(game, solver.solve(game).strategy)
+  text_of(game, solver.solve(game).plan.plain())
 }
 
 test "a strategy reads back" (sample: Sample) {
   set_time_limit(120s)
   game = game_file.read(sample.description())
-  strategy = solver.solve(game).strategy
+  strategy = solver.solve(game).plan.plain()
   expect read(game, text_of(game, strategy)) == strategy
 }
 
