@@ -2,40 +2,13 @@
 //
 // A page's lines differ in little but the drawing of the base. So each is a copy of a line with an
 // empty base, in which the base's cells are then filled in.
+import ./base_drawing { BaseDrawing, window_size }
 import ./game { Game, State }
 import ./ledger { Entry, Ledger, base_of, threat_of }
 import ./strategy_file
 
-// This many bytes of text are handled at once, and a base's drawing has to fit in them.
-pub const window_size = 32
-
 const buffer_count = 16
 const default_buffer_lines = 3000
-
-// Where a base's cells are in its drawing.
-pub type BaseDrawing {
-  pub readonly size: Size,
-  // for each byte of a base, a bit for each byte of the drawing that's a `#`
-  marks: [[u32; 256]; 3],
-}
-
-pub fn BaseDrawing.new(width: Int, base_bits: Int) -> BaseDrawing {
-  rows = base_bits / width
-  var drawing = BaseDrawing { size: max(rows * (width + 1) - 1, 0), marks: [[0; 256]; 3] }
-  if drawing.size > window_size { panic("a base's drawing is too long") }
-  for cell in 0..base_bits {
-    position = (rows - 1 - cell / width) * (width + 1) + cell % width
-    for byte, edit marks in drawing.marks[cell / 8] {
-      marks |= u32((byte >> (cell % 8)) & 1) << position
-    }
-  }
-
-  drawing
-}
-
-pub inline fn BaseDrawing.marks_of(self, base: u64) -> u32 {
-  @marks[0][u8.wrap(base)] | @marks[1][u8.wrap(base >> 8)] | @marks[2][u8.wrap(base >> 16)]
-}
 
 // The bytes from `size` on are spare, so that text can be written in whole windows.
 type Buffer { bytes: List<u8> = [], size: Size = 0 }

@@ -4,6 +4,8 @@ import io
 import system
 import ./game { Game }
 import ./game_file
+import ./ledger { Ledger }
+import ./ledger_reader
 import ./plan { Plan }
 import ./removal { max_states }
 import ./replay
@@ -39,6 +41,9 @@ table Exit  | code: u8 {
   not_saved | 3
   too_large | 4
 }
+
+// That's about as many lines as the longest strategy that `solve` doesn't make into a ledger.
+const least_ledger_bytes = 4_000_000
 
 data Failure { exit: Exit, message: Text }
 
@@ -77,6 +82,25 @@ fn read_winning_strategy(game: Game, file: cli.File) -> Strategy {
   }
 
   strategy
+}
+
+// A large file is first tried as a ledger. Whatever goes wrong with that, the plain reader and the
+// plain check then have the last word, and say what's wrong.
+fn read_winning_plan(game: Game, file: cli.File) -> Plan {
+  claim if succeeds { result.passes(game) }
+
+  if (read_large_ledger(game, file) catch _ { none }) is some(ledger) and ledger.surely_wins(game) {
+    return :paged(ledger)
+  }
+
+  :listed(read_winning_strategy(game, file))
+}
+
+fn read_large_ledger(game: Game, file: cli.File) -> Ledger? {
+  // A pipe can't be read twice, so it mustn't even be opened.
+  stat = try io.stat(file.path())
+  if stat.kind is not :file or stat.size < least_ledger_bytes { return none }
+  ledger_reader.read(game, io.open(file.path()))
 }
 
 fn describe(game: Game, flaw: Flaw) -> Text {
@@ -138,7 +162,7 @@ fn solve(file: cli.File, options: Solve) {
 }
 
 fn check(game: Game, file: cli.File) {
-  plan = Plan.listed(read_winning_strategy(game, file))
+  plan = read_winning_plan(game, file)
   Console.print("The strategy holds in its {plan.state_count().with_noun("state", "states")}.")
   Console.print(verdict(plan))
 }

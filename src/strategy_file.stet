@@ -89,11 +89,7 @@ pub fn Reader.add_line(edit self, game: Game, line: [u8]) {
       }
     }
     :dealer(listed) => {
-      ["at", stack, memory, "deal", name, "within", count] = words else fail Problem.not_a_threat
-      state = read_state(game, stack, memory)
-      number = count.parse_digits(10) else fail Problem.not_a_threat
-      within = u32.of(number) else fail Problem.bad_count
-      threat = Threat { piece: read_piece(game, name), within }
+      (state, threat) = read_threat(game, words)
       if listed.put(state, threat) is not none { fail Problem.repeated_state }
     }
   }
@@ -101,7 +97,16 @@ pub fn Reader.add_line(edit self, game: Game, line: [u8]) {
 
 pub fn Reader.finish(take self) -> Strategy { (take @strategy) else fail Problem.no_heading }
 
-fn read_heading(words: [[u8]]) -> Strategy {
+// Reads the words of a line in a dealer's strategy.
+pub fn read_threat(game: Game, words: [[u8]]) -> (State, Threat) {
+  ["at", stack, memory, "deal", name, "within", count] = words else fail Problem.not_a_threat
+  state = read_state(game, stack, memory)
+  number = count.parse_digits(10) else fail Problem.not_a_threat
+  within = u32.of(number) else fail Problem.bad_count
+  (state, Threat { piece: read_piece(game, name), within })
+}
+
+pub fn read_heading(words: [[u8]]) -> Strategy {
   match words {
     ["survival", "strategy"] => :survival(Map())
     ["dealer", "strategy"] => :dealer(Map())
