@@ -1,7 +1,7 @@
 import ./game_file
 import ./model { Sample }
 import ./packed { Packed }
-import ./plain_removal
+import ./word_search
 
 test "every reachable state gets the model's round" (sample: Sample, rows: u8) {
   set_time_limit(120s)
@@ -11,7 +11,7 @@ test "every reachable state gets the model's round" (sample: Sample, rows: u8) {
   fates = remove_losing(blocks, reachable)
 
   expected = model.solve(sample.rules())
-  rounds = plain_removal.reachable_states(game).map(state => {
+  rounds = word_search.reachable_states(game, max_states).map(state => {
     (game.unpack(state).stack, Int(fates.threat_at(blocks, state)?.within else safe))
   })
 
@@ -24,11 +24,11 @@ fn expect_the_plain_fates(description: Str, base_rows: Size, part_size: Int) {
   game = Packed.new(game_file.read(description))
   var blocks = Blocks(game, base_rows)
   reachable = survey.reachable(edit blocks, max_states)
-  states = plain_removal.reachable_states(game)
+  states = word_search.reachable_states(game, max_states)
   expect reachable.sum(found => found.state_count) == states.size
 
   fates = remove_losing(blocks, reachable)
-  plain = plain_removal.remove_losing(game, states, part_size)
+  plain = word_search.remove_losing(game, states, part_size)
   expect (fates.safe_count, fates.round_count) == (plain.safe_count, plain.round_count)
   for state in states {
     threat = plain.threat_at(game, state)

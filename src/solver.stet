@@ -8,26 +8,31 @@ import ./ledger_maker
 import ./packed { Move, Opened, Packed, Word }
 import ./piece { PieceId }
 import ./plan { Plan }
-import ./removal { Fates, max_states }
+import ./removal { max_states, safe }
 import ./strategy { Answer, Strategy, Threat }
-import ./survey
+import ./survey { TooSparse }
+import ./word_search
 
 pub type StateLimit = Int where 1 <= it <= max_states
 
 pub data Solution { plan: Plan, reachable_count: Int, safe_count: Int, round_count: Int }
 
-// A dealer's strategy with more states than this is made into a ledger.
-const default_most_listed = 50_000
+// How to go about it. No choice changes a count, or what a strategy says in any state.
+pub data Method {
+  base_rows: Size? = none,       // of a block, if it's not the usual number
+  trial_blocks: Size = 100_000,  // once there are this many blocks, they have to be paying off
+  most_listed: Size = 50_000,    // a dealer's strategy with more states is made into a ledger
+}
 
 // It fails if the game has more states than the limit.
-pub fn solve(
-  game: Game,
-  limit: StateLimit = max_states,
-  most_listed: Size = default_most_listed,
-) -> Solution {
+pub fn solve(game: Game, limit: StateLimit = max_states, method: Method = Method {}) -> Solution {
   claim if succeeds { result.plan.passes(game) }
 
-  solution = search(Packed.new(game), limit, most_listed)
+  packed = Packed.new(game)
+  solution = search_by_blocks(packed, limit, method) catch TooSparse(_) {
+    search_by_words(packed, limit)
+  }
+
   match solution.plan {
     :listed(strategy) => if strategy.find_flaw(game) is some(flaw) {
       panic("the search made a strategy with a flaw: {flaw.problem.name}")
@@ -40,33 +45,53 @@ pub fn solve(
   solution
 }
 
-fn search(game: Packed, limit: StateLimit, most_listed: Size) -> Solution {
-  var blocks = Blocks(game, block.usual_base_rows(game.well))
-  reachable = survey.reachable(edit blocks, limit)
+fn search_by_blocks(game: Packed, limit: StateLimit, method: Method) -> Solution {
+  most_listed = method.most_listed
+  var blocks = Blocks(game, method.base_rows else block.usual_base_rows(game.well))
+  reachable = survey.reachable(edit blocks, limit, method.trial_blocks)
   reachable_count = reachable.sum(found => found.state_count)
   fates = removal.remove_losing(blocks, reachable)
   (safe_count, round_count) = (fates.safe_count, fates.round_count)
   plan: Plan = if fates.is_safe(blocks, game.pack(start)) {
-    :listed(survival_strategy(blocks, fates))
+    :listed(survival_strategy(game, state => fates.is_safe(blocks, state)))
   } else if reachable_count > most_listed and not game.dealer.has_a_choice() {
     :paged(ledger_maker.make(blocks, fates))  // Such a dealer's strategy has every reachable state.
+  } else if dealer_strategy(game, most_listed, state => fates.threat_at(blocks, state))
+      is some(strategy) {
+    :listed(strategy)
   } else {
-    Plan.listed(dealer_strategy(blocks, fates, most_listed)) catch _ {
-      Plan.paged(ledger_maker.make(blocks, fates))
-    }
+    :paged(ledger_maker.make(blocks, fates))
   }
 
   Solution { plan, reachable_count, safe_count, round_count }
 }
 
+fn search_by_words(game: Packed, limit: StateLimit) -> Solution {
+  reachable = word_search.reachable_states(game, limit)
+  reachable_count = reachable.size
+  fates = word_search.remove_losing(game, reachable)
+  strategy = if fates.round_of(game.pack(start)) == safe {
+    survival_strategy(game, state => fates.round_of(state) == safe)
+  } else {
+    dealer_strategy(game, limit, state => fates.threat_at(game, state))
+      else panic("a strategy's states are among those that were counted")
+  }
+
+  Solution {
+    plan: :listed(strategy),
+    reachable_count,
+    safe_count: fates.safe_count,
+    round_count: fates.round_count,
+  }
+}
+
 // A strategy lists only the states that a game can get to while it's followed.
-fn survival_strategy(blocks: Blocks, fates: Fates) -> Strategy {
-  game = blocks.game
+fn survival_strategy(game: Packed, is_safe: pure fn(Word) -> Bool) -> Strategy {
   states = explore.reachable(game.pack(start), max_states, (state, edit lane) => {
     opened = game.open(state)
     each_piece(
       game.offers(opened),
-      piece => lane.reach(best_move(blocks, fates, opened, piece).next),
+      piece => lane.reach(best_move(game, opened, piece, is_safe).next),
     )
   }) catch _ {
     panic("a strategy's states are among those that were counted")
@@ -78,7 +103,7 @@ fn survival_strategy(blocks: Blocks, fates: Fates) -> Strategy {
     each_piece(game.offers(opened), piece => {
       answers.push(Answer {
         piece,
-        placement: game.placement_of(best_move(blocks, fates, opened, piece)),
+        placement: game.placement_of(best_move(game, opened, piece, is_safe)),
       })
     })
 
@@ -88,32 +113,26 @@ fn survival_strategy(blocks: Blocks, fates: Fates) -> Strategy {
 
 // The safe move that leaves the lowest stack. Such moves tend to meet, which keeps a strategy
 // short.
-fn best_move(blocks: Blocks, fates: Fates, opened: Opened, piece: PieceId) -> Move {
+fn best_move(game: Packed, opened: Opened, piece: PieceId, is_safe: fn(Word) -> Bool) -> Move {
   var best: Move? = none
-  blocks.game.each_move(opened, piece, move => {
+  game.each_move(opened, piece, move => {
     is_lower = best.map(other => move.next < other.next) else true
-    if is_lower and fates.is_safe(blocks, move.next) { best = move }
+    if is_lower and is_safe(move.next) { best = move }
   })
 
   best else panic("a safe state has a safe answer to every piece")
 }
 
-// It fails if the strategy has more states than the limit.
-fn dealer_strategy(blocks: Blocks, fates: Fates, limit: Size) -> Strategy {
-  game = blocks.game
+// Returns none if the strategy has more states than the limit.
+fn dealer_strategy(game: Packed, limit: Size, threat_at: pure fn(Word) -> Threat?) -> Strategy? {
   states = explore.reachable(game.pack(start), limit, (state, edit lane) => {
-    game.each_move(
-      game.open(state),
-      best_threat(blocks, fates, state).piece,
-      move => lane.reach(move.next),
-    )
-  })
+    threat = threat_at(state) else panic("a threat leads to no safe state")
+    game.each_move(game.open(state), threat.piece, move => lane.reach(move.next))
+  }) catch _ {
+    return none
+  }
 
-  :dealer(listing(game, states, state => best_threat(blocks, fates, state)))
-}
-
-fn best_threat(blocks: Blocks, fates: Fates, state: Word) -> Threat {
-  fates.threat_at(blocks, state) else panic("a threat leads to no safe state")
+  Strategy.dealer(listing(game, states, state => threat_at(state) else panic("it was found above")))
 }
 
 fn listing<V: Owned>(game: Packed, states: [Word], choose: pure fn(Word) -> V) -> Map<State, V> {

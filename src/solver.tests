@@ -37,9 +37,18 @@ test "a game with too many states gets no verdict" {
   expect solve(game, 2581) fails TooManyStates { limit: 2581 }
 }
 
-fn expect_the_same_ledger(description: Str) {
+fn text_of(game: Game, plan: Plan) -> List<u8> {
+  var text = List<u8>()
+  plan.write(game, bytes => text.extend(bytes))
+  text
+}
+
+fn expect_one_strategy(description: Str) {
   game = game_file.read(description)
-  (listed, paged) = (solve(game).plan, solve(game, most_listed: 0).plan)
+  listed = solve(game, method: Method { trial_blocks: 0 }).plan
+  expect text_of(game, solve(game).plan) == text_of(game, listed)
+
+  paged = solve(game, method: Method { most_listed: 0 }).plan
   expect paged.plain() == listed.plain()
   expect (paged.state_count(), paged.pieces_to_end())
     == (listed.state_count(), listed.pieces_to_end())
@@ -49,14 +58,14 @@ fn expect_the_same_ledger(description: Str) {
   }
 }
 
-test "a ledger has the strategy that would have been listed" (sample: Sample) {
+test "every method gives the same strategy" (sample: Sample) {
   set_time_limit(120s)
-  expect_the_same_ledger(sample.description())
+  expect_one_strategy(sample.description())
 }
 
 test "it does in games where a block's states go in different rounds" {
   set_time_limit(120s)
-  expect_the_same_ledger(
+  expect_one_strategy(
     each(
       "well 6 x 5\npieces SZ\ndeal any",
       "well 6 x 5\npieces SZ\ndeal cycle SZ",

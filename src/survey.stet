@@ -26,6 +26,11 @@ const least_shared_work = 16
 
 const lookahead = 8
 
+// With fewer states than this in the average block, a search by words is quicker and smaller.
+const least_block_size = 2
+
+pub data TooSparse {}
+
 // One shard's blocks. A top's position among `tops` is also that of its set of bases.
 pub data Found { tops: Map<Top, ()> = Map(), sets: List<List<Chunk>> = [], state_count: Int = 0 }
 
@@ -71,15 +76,16 @@ pub inline fn each_shard<T: Any>(edit shards: [T], block_count: Int, work: pure 
 }
 
 // Returns every state that any dealing and any play can lead to, by shard. It fails if there are
-// more than `limit`.
+// more than `limit`, or if there are more blocks than `trial_blocks` and they hold too few.
 pub fn reachable(
   edit blocks: Blocks,
   limit: Int,
+  trial_blocks: Int = Int.max_value(),
   batch_size: Int = default_batch_size,
 ) -> List<Found> {
   reachable_by(edit blocks, limit, (known, top, set, edit outbox) => {
     outbox.deal(known, top, known.game.offers(top), set)
-  }, batch_size)
+  }, trial_blocks, batch_size)
 }
 
 // Like `reachable`, but `visit` chooses what to deal to some of a block's states.
@@ -87,6 +93,7 @@ pub fn reachable_by(
   edit blocks: Blocks,
   limit: Int,
   visit: pure fn(Blocks, Opened, [Chunk], edit Outbox),
+  trial_blocks: Int = Int.max_value(),
   batch_size: Int = default_batch_size,
 ) -> List<Found> {
   require batch_size >= 1
@@ -104,7 +111,11 @@ pub fn reachable_by(
       for outbox in sent { shard.take_in(blocks, outbox.parcels[number], outbox.chunks) }
     })
 
-    if shards.sum(shard => shard.found.state_count) > limit { fail TooManyStates { limit } }
+    state_count = shards.sum(shard => shard.found.state_count)
+    top_count = shards.sum(shard => shard.found.tops.size)
+    if state_count > limit { fail TooManyStates { limit } }
+    if top_count > trial_blocks and state_count < least_block_size * top_count { fail TooSparse {} }
+
     var busy_queues: u64 = 0
     for number, edit shard in shards {
       swap(edit shard.outbox, edit sent[number])

@@ -1,7 +1,7 @@
 import ./game_file
 import ./model { Sample }
 import ./packed { Packed }
-import ./plain_removal
+import ./word_search
 
 pub fn words_in(blocks: Blocks, found: [Found]) -> List<Word> {
   var words = List<Word>()
@@ -25,8 +25,18 @@ test "it finds the states that a search by words finds" (
 ) {
   game = Packed.new(game_file.read(sample.description()))
   var blocks = Blocks(game, rows % game.well.height)
-  expected = plain_removal.reachable_states(game).sorted()
-  found = reachable(edit blocks, expected.size, if is_divided { 1 } else { default_batch_size })
+  expected = word_search.reachable_states(game, 1 << 20).sorted()
+  found = reachable(
+    edit blocks,
+    expected.size,
+    batch_size: if is_divided { 1 } else { default_batch_size },
+  )
   expect words_in(blocks, found) == expected
   expect reachable(edit blocks, expected.size - 1) fails TooManyStates { .. }
+}
+
+test "it gives up on blocks that hold too few states" {
+  game = Packed.new(game_file.read("well 22 x 1\npiece x #\ndeal any"))
+  var blocks = Blocks(game, 0)
+  expect reachable(edit blocks, 1 << 30, 100) fails TooSparse {}
 }

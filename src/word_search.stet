@@ -1,5 +1,5 @@
-// The search as it was first written, a word at a time. The search by blocks is tested against it,
-// on games that are too large for the model.
+// The search for a game whose blocks would hold too few states to pay off. It takes a word at a
+// time, and has the same rounds as removal.stet, which the tests compare with it.
 //
 // No moves are stored. For each state and piece there's one *watch* on a state that the piece leads
 // to, its *refuge*, and the piece's moves are only worked out again if that refuge is removed.
@@ -28,9 +28,9 @@ type Watch { slot: u32, refuge: u32, piece: PieceId }
 // One thread's share of the slots. `doomed` are those that the current round is removing.
 type Part { watches: List<Watch> = [], doomed: List<u32> = [] }
 
-// Every state that any dealing and any play can lead to.
-pub fn reachable_states(game: Packed) -> List<Word> {
-  explore.reachable(game.pack(start), max_states, (state, edit lane) => {
+// Every state that any dealing and any play can lead to. It fails if there are more than `limit`.
+pub fn reachable_states(game: Packed, limit: Int) -> List<Word> {
+  explore.reachable(game.pack(start), limit, (state, edit lane) => {
     opened = game.open(state)
     each_piece(game.offers(opened), piece => {
       game.each_move(opened, piece, move => lane.reach(move.next))
@@ -41,6 +41,7 @@ pub fn reachable_states(game: Packed) -> List<Word> {
 // Returns a reachable state's round, and the first piece that removed it.
 pub fn Fates.threat_at(self, game: Packed, state: Word) -> Threat? {
   opened = game.open(state)
+  if misfit(game, opened) is some(piece) { return Threat { piece, within: 1 } }
   within = @round_of(state)
   if within == safe { return none }
   piece = first_piece(game.offers(opened), offer => {
