@@ -34,6 +34,11 @@ pub inline fn each_number(chunk: Chunk, visit: fn(Int)) {
 
 pub simd fn count(set: [Chunk]) -> Int { set.sum(chunk => lanes_of(chunk).count_ones()) }
 
+// Starts to fetch the set's first few cache lines.
+pub inline fn prefetch(set: [Chunk]) {
+  for line in 0..3 { set.prefetch(min(8 * line, set.size - 1)) }
+}
+
 // Returns the lanes that the set and the chunk have in common.
 pub inline fn common_lanes(set: [Chunk], chunk: Chunk) -> u64 {
   found = set.get(set.partition_point(other => other < with_lanes(chunk, 0))) else return 0

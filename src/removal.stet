@@ -16,6 +16,7 @@ import ./packed { Opened, Word }
 import ./piece { PieceId }
 import ./strategy { Threat }
 import ./survey { Found, each_shard, shard_of }
+import ./word_index { WordIndex }
 
 // With no more states than this, a u32 can hold any position and any round.
 pub const max_states = 2_000_000_000
@@ -34,7 +35,7 @@ pub data Fate {
 }
 
 type Shard {
-  tops: Map<Top, ()>,
+  tops: WordIndex,
   fates: List<Fate>,
   last_losses: List<u32>,  // by block, the latest round that removed any of its states
 }
@@ -110,14 +111,14 @@ pub fn Fates.of(self, top: Top) -> read Fate {
   @shards[place.shard].fates[place.position]
 }
 
-pub fn Fates.tops(self) -> List<Top> { @shards.flat_map(shard => shard.tops.keys()) }
+pub fn Fates.tops(self) -> List<Top> { @shards.flat_map(shard => shard.tops.words) }
 
 // What became of just these states, which have to be reachable. The counts are still those of them
 // all.
 pub fn Fates.only(self, take states: List<Found>) -> Fates {
   shards = parallel.map(states, found => Shard {
     tops: found.tops,
-    fates: List.filled_by(found.sets.size, at => @of(found.tops.key_at(at)).only(found.sets[at])),
+    fates: List.filled_by(found.sets.size, at => @of(found.tops.words[at]).only(found.sets[at])),
     last_losses: [],
   })
 
@@ -162,7 +163,7 @@ pub inline fn Fates.is_safe(self, blocks: Blocks, state: Word) -> Bool {
 
 inline fn Fates.find(self, top: Top) -> Place? {
   shard = shard_of(top)
-  Place { shard: u8(shard), position: u32(try @shards[shard].tops.position(top)) }
+  Place { shard: u8(shard), position: try @shards[shard].tops.position(top) }
 }
 
 // The block's states that haven't been removed.
@@ -188,7 +189,7 @@ fn Reviewer.review(edit self, blocks: Blocks, fates: Fates, number: Int) {
       position = @watches[at].position
       var refuges = @watches[at].refuges.take()
       refuges.clear()
-      top = blocks.game.open(shard.tops.key_at(position))
+      top = blocks.game.open(shard.tops.words[position])
       if not @judge(blocks, fates, position, top, shard.fates[position].rest, edit refuges) {
         continue
       }

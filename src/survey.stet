@@ -1,20 +1,21 @@
 // Finds all the states that can be reached from the start, a block at a time and on all cores.
 //
-// The blocks are divided into shards by the hash of their top. A batch takes two phases. First each
-// shard deals pieces to the new states of some of its blocks, and puts the results in its outbox.
-// Then each shard takes in what every outbox has for it. No two threads ever write to the same
-// thing, so there are no locks, and the result is the same on any number of cores.
+// The blocks are divided into shards by the hash of their top. In each step, every shard takes in
+// the states that the last step sent it, deals pieces to those that are new, and sends on the
+// results. No two threads ever write to the same thing, so there are no locks, and the result is
+// the same on any number of cores.
 //
-// A block has to be visited again whenever it gains a state. The tops with the fewest cells go
-// first, since most other blocks then have all of their states by the time that they're first
-// visited.
+// A block has to be visited again whenever it gains a state. So a top waits until there's nothing
+// left to do for those with fewer cells. Most blocks then have all of their states by their first
+// visit.
 import ./block { Blocks, Spot, Top, max_base_bits }
 import ./dealer { PieceSet, each_piece }
 import ./explore { TooManyStates }
 import ./game { start }
-import ./number_set { Chunk, Collector, each_number, with_lanes }
+import ./number_set { Chunk, Collector, each_number, prefetch, with_lanes }
 import ./packed { Opened, Word }
 import ./well { word_bits }
+import ./word_index { WordIndex }
 import ./word_set { hash }
 
 pub const shard_count = 16
@@ -32,29 +33,37 @@ const least_block_size = 2
 pub data TooSparse {}
 
 // One shard's blocks. A top's position among `tops` is also that of its set of bases.
-pub data Found { tops: Map<Top, ()> = Map(), sets: List<List<Chunk>> = [], state_count: Int = 0 }
-
-// Which of a block's states have yet to be visited. `just` has them in any order.
-type Unvisited = nothing | all | just(List<Chunk>)
+pub data Found { tops: WordIndex = WordIndex(), sets: List<List<Chunk>> = [], state_count: Int = 0 }
 
 type Shard {
   found: Found = Found {},
-  unvisited: List<Unvisited> = [],  // by block
+  is_visited: List<Bool> = [],  // by block
 
-  // The blocks to visit, by how many cells their tops have, and a bit for each list that has any.
+  // The blocks that wait for a first visit, by how many cells their tops have, and a bit for each
+  // list that has any.
   queues: List<List<u32>> = List.filled(word_bits, List<u32>()),
   busy_queues: u64 = 0,
 
+  inbox: Inbox = Inbox {},
   outbox: Outbox = Outbox {},
-
-  // These are only scratch space.
-  collector: Collector = Collector(),
-  chunks: List<Chunk> = [],
-  positions: List<u32> = [],
+  added: List<Chunk> = [],  // scratch space
 }
 
+// A step's parcels for one shard, by block. `latest` is a chain of `arrivals`.
+type Inbox {
+  arrivals: List<Arrival> = [],
+  deliveries: List<Delivery> = [],
+  // by block. One that's left from an earlier step is another block's, or too large
+  delivery_numbers: List<u32> = [],
+  collector: Collector = Collector(),
+  merged: List<Chunk> = [],
+}
+
+type Arrival { parcel: Parcel, sender: u8, earlier: u32? = none }
+type Delivery { position: u32, latest: u32 }
+
 // States that have been reached: a top, and a range of its outbox's chunks.
-type Parcel { top: Top, from: Size, to: Size }
+type Parcel { top: Top, from: u32, to: u32 }
 
 pub type Outbox {
   parcels: List<List<Parcel>> = List.filled(shard_count, List<Parcel>()),
@@ -100,114 +109,158 @@ pub fn reachable_by(
 
   var shards = List.filled(shard_count, Shard {}), sent = List.filled(shard_count, Outbox {})
   shards[0].outbox.strangers.push(blocks.game.pack(start))
-  var block_count = 0
+  var open_queues: u64 = 0
   loop {
+    var busy_queues: u64 = 0, parcel_count = 0
     for number, edit shard in shards {
       shard.outbox.number_strangers(edit blocks)
       swap(edit shard.outbox, edit sent[number])
-    }
-
-    each_shard(edit shards, block_count, (number, edit shard) => {
-      for outbox in sent { shard.take_in(blocks, outbox.parcels[number], outbox.chunks) }
-    })
-
-    state_count = shards.sum(shard => shard.found.state_count)
-    top_count = shards.sum(shard => shard.found.tops.size)
-    if state_count > limit { fail TooManyStates { limit } }
-    if top_count > trial_blocks and state_count < least_block_size * top_count { fail TooSparse {} }
-
-    var busy_queues: u64 = 0
-    for number, edit shard in shards {
-      swap(edit shard.outbox, edit sent[number])
+      parcel_count += sent[number].parcels.sum(parcels => parcels.size)
       busy_queues |= shard.busy_queues
     }
 
-    if busy_queues == 0 { break }
-    cell_count = busy_queues.trailing_zeros()
-    block_count = shards.sum(shard => shard.queues[cell_count].size)
-    each_shard(edit shards, block_count, (_, edit shard) => {
-      shard.visit_queue(blocks, cell_count, batch_size, visit)
+    if parcel_count == 0 and busy_queues == 0 { break }
+    if parcel_count == 0 { open_queues |= busy_queues ^ (busy_queues - 1) }
+    work = parcel_count + shards.sum(
+      shard => shard.next_queue(open_queues).map(next => shard.queues[next].size) else 0
+    )
+    each_shard(edit shards, work, (number, edit shard) => {
+      shard.outbox.clear(blocks)
+      shard.take_in(blocks, sent, number, visit)
+      shard.visit_queues(blocks, open_queues, batch_size, visit)
     })
+
+    state_count = shards.sum(shard => shard.found.state_count)
+    top_count = shards.sum(shard => shard.found.tops.words.size)
+    if state_count > limit { fail TooManyStates { limit } }
+    if top_count > trial_blocks and state_count < least_block_size * top_count { fail TooSparse {} }
   }
 
   List.filled_by(shard_count, number => replace(edit shards[number].found, Found {}))
 }
 
-inline fn Shard.visit_queue(
+fn Shard.next_queue(self, open_queues: u64) -> Int? {
+  if @busy_queues & open_queues == 0 { none } else { @busy_queues.trailing_zeros() }
+}
+
+// Makes up to `batch_size` first visits.
+inline fn Shard.visit_queues(
   edit self,
   blocks: Blocks,
-  cell_count: Int,
+  open_queues: u64,
   batch_size: Int,
   visit: fn(Blocks, Opened, [Chunk], edit Outbox),
 ) {
-  @outbox.clear(blocks)
-  @collector.make_room(blocks.group_count())
-  edit queue = @queues[cell_count]
-  batch = queue.last_items(batch_size)
-  for at, position in batch {
-    if batch.get(at + lookahead) is some(later) { @found.sets[later].prefetch(0) }
-    top = blocks.game.open(@found.tops.key_at(position))
-    if replace(edit @unvisited[position], :nothing) is :just(chunks) {
-      for chunk in chunks { @collector.add(chunk) }
-      @chunks.clear()
-      @collector.move_to(edit @chunks)
-      visit(blocks, top, @chunks, edit @outbox)
-    } else {
-      visit(blocks, top, @found.sets[position], edit @outbox)
-    }
-  }
+  var room = batch_size
+  while room > 0 and @next_queue(open_queues) is some(cell_count) {
+    edit queue = @queues[cell_count]
+    batch = queue.last_items(room)
+    for at, position in batch {
+      if batch.get(at + 2 * lookahead) is some(later) {
+        @found.sets.prefetch(later)
+        @found.tops.words.prefetch(later)
+      }
 
-  queue.truncate(queue.size - batch.size)
-  if queue.is_empty() { @busy_queues &= ~(u64(1) << cell_count) }
+      if batch.get(at + lookahead) is some(later) { prefetch(@found.sets[later]) }
+      @is_visited[position] = true
+      visit(
+        blocks,
+        blocks.game.open(@found.tops.words[position]),
+        @found.sets[position],
+        edit @outbox,
+      )
+    }
+
+    room -= batch.size
+    queue.truncate(queue.size - batch.size)
+    if queue.is_empty() { @busy_queues &= ~(u64(1) << cell_count) }
+  }
 }
 
-simd fn Shard.take_in(edit self, blocks: Blocks, parcels: [Parcel], chunks: [Chunk]) {
-  // All of the tops are looked up first, so that their sets can be fetched before they're needed.
-  @positions.clear()
-  for parcel in parcels {
-    @positions.push(u32(@found.tops.position_or_insert(parcel.top, ())))
-  }
+// Adds what was sent to this shard, and visits the new states of blocks that have been visited.
+simd fn Shard.take_in(
+  edit self,
+  blocks: Blocks,
+  sent: [Outbox],
+  number: Int,
+  visit: fn(Blocks, Opened, [Chunk], edit Outbox),
+) {
+  @inbox.sort(edit @found.tops, sent, number)
+  @inbox.collector.make_room(blocks.group_count())
+  @found.sets.grow_to(@found.tops.words.size, [])
+  @is_visited.grow_to(@found.tops.words.size, false)
 
-  @found.sets.grow_to(@found.tops.size, [])
-  @unvisited.grow_to(@found.tops.size, :nothing)
-
-  for at, parcel in parcels {
-    if @positions.get(at + 2 * lookahead) is some(later) { @found.sets.prefetch(later) }
-    if @positions.get(at + lookahead) is some(later) {
-      @found.sets[later].prefetch(0)
-      chunks.prefetch(parcels[at + lookahead].from)
+  for at in 0..@inbox.deliveries.size {
+    if @inbox.deliveries.get(at + 2 * lookahead) is some(later) {
+      @found.sets.prefetch(later.position)
     }
 
-    position = @positions[at]
-    arrived = chunks[parcel.from..parcel.to]
+    if @inbox.deliveries.get(at + lookahead) is some(later) {
+      prefetch(@found.sets[later.position])
+      prefetch(@inbox.arrivals[later.latest].chunks_in(sent))
+    }
+
+    Delivery { position, latest } = @inbox.deliveries[at]
+    arrival = @inbox.arrivals[latest]
+    if arrival.earlier is not none { @inbox.merge(sent, latest) }
+    arrived = if arrival.earlier is none { arrival.chunks_in(sent) } else { @inbox.merged[..] }
     edit set = @found.sets[position]
     if set.is_empty() {
       set = copy arrived
       @found.state_count += number_set.count(arrived)
-      @unvisited[position] = :all
-      @enqueue(blocks, parcel.top, position)
+      cell_count = blocks.game.unpack(arrival.parcel.top).stack.count_ones()
+      @queues[cell_count].push(position)
+      @busy_queues |= u64(1) << cell_count
       continue
     }
 
-    @chunks.clear()
-    number_set.add_all(edit set, arrived, edit @chunks)
-    if @chunks.is_empty() { continue }
-    @found.state_count += number_set.count(@chunks)
-    match edit @unvisited[position] {
-      :all => {}
-      :just(earlier) => earlier.extend(@chunks)
-      :nothing => {
-        @unvisited[position] = :just(copy @chunks)
-        @enqueue(blocks, parcel.top, position)
-      }
+    @added.clear()
+    number_set.add_all(edit set, arrived, edit @added)
+    @found.state_count += number_set.count(@added)
+    if @is_visited[position] and not @added.is_empty() {
+      visit(blocks, blocks.game.open(arrival.parcel.top), @added, edit @outbox)
     }
   }
 }
 
-inline fn Shard.enqueue(edit self, blocks: Blocks, top: Top, position: u32) {
-  cell_count = blocks.game.unpack(top).stack.count_ones()
-  @queues[cell_count].push(position)
-  @busy_queues |= u64(1) << cell_count
+// Makes a delivery for each block that has parcels, and gives a new top its position.
+fn Inbox.sort(edit self, edit tops: WordIndex, sent: [Outbox], number: Int) {
+  @arrivals.clear()
+  @deliveries.clear()
+  for sender, outbox in sent {
+    for parcel in outbox.parcels[number] { @arrivals.push(Arrival { parcel, sender: u8(sender) }) }
+  }
+
+  for at in 0..@arrivals.size {
+    if @arrivals.get(at + 2 * lookahead) is some(later) { tops.prefetch(later.parcel.top) }
+    position = tops.add(@arrivals[at].parcel.top)
+    if position == @delivery_numbers.size { @delivery_numbers.push(u32(@deliveries.size)) }
+    if edit @deliveries.get(@delivery_numbers[position]) is some(delivery)
+        and delivery.position == position {
+      @arrivals[at].earlier = replace(edit delivery.latest, u32(at))
+    } else {
+      @delivery_numbers[position] = u32(@deliveries.size)
+      @deliveries.push(Delivery { position, latest: u32(at) })
+    }
+  }
+}
+
+// Puts all the states of a chain of arrivals in `merged`.
+inline fn Inbox.merge(edit self, sent: [Outbox], latest: u32) {
+  var next: u32? = latest
+  while next is some(at) {
+    for chunk in @arrivals[at].chunks_in(sent) { @collector.add(chunk) }
+    next = @arrivals[at].earlier
+  }
+
+  @merged.clear()
+  @collector.move_to(edit @merged)
+}
+
+inline fn Arrival.chunks_in(self, sent: [Outbox]) -> [Chunk] {
+  from sent
+
+  sent[@sender].chunks[@parcel.from..@parcel.to]
 }
 
 // Sends on all the states that these pieces can lead to, from the top with any of the set's bases.
@@ -262,10 +315,12 @@ inline fn Outbox.land_in_bases(edit self, blocks: Blocks, spot: Spot, set: [Chun
 }
 
 inline fn Outbox.send(edit self, top: Top, from: Size, to: Size) {
-  if from < to { @parcels[shard_of(top)].push(Parcel { top, from, to }) }
+  if from < to {
+    @parcels[shard_of(top)].push(Parcel { top, from: u32(from), to: u32(to) })
+  }
 }
 
-// Threads only read the numbers, so new ones are given out between the phases.
+// Threads only read the numbers, so new ones are given out between the steps.
 fn Outbox.number_strangers(edit self, edit blocks: Blocks) {
   for word in @strangers.take() {
     (top, base) = blocks.split(word)

@@ -9,7 +9,7 @@ pub fn words_in(blocks: Blocks, found: [Found]) -> List<Word> {
     for position, set in shard.sets {
       for chunk in set {
         each_number(chunk, number => {
-          words.push(blocks.join(shard.tops.key_at(position), blocks.base_of(number)))
+          words.push(blocks.join(shard.tops.words[position], blocks.base_of(number)))
         })
       }
     }
