@@ -1,10 +1,11 @@
 // Makes a dealer's strategy into a ledger, a block at a time.
 import parallel
 import ./block { Blocks }
+import ./fates { Fate, Fates }
 import ./game { State }
 import ./ledger { Entry, Ledger, entry_of }
 import ./number_set { Chunk, each_number }
-import ./removal { Fate, Fates, max_states }
+import ./removal { max_states }
 import ./strategy { Threat }
 import ./survey
 import ./word_set { hash }
@@ -17,7 +18,7 @@ pub fn make(take blocks: Blocks, take reachable: Fates) -> Ledger {
     reachable
   }
 
-  var tops = fates.tops()
+  var tops = fates.shards.flat_map(shard => shard.tops.words)
   parallel.sort_with(edit tops, (a, b) => a < b)
 
   // A block shares a page with the first one that has its hash, if they really are the same.
@@ -49,9 +50,9 @@ pub fn make(take blocks: Blocks, take reachable: Fates) -> Ledger {
 // A strategy lists only the states that a game can get to while it's followed.
 fn under_strategy(edit blocks: Blocks, fates: Fates) -> Fates {
   found = survey.reachable_by(edit blocks, max_states, (known, top, set, edit outbox) => {
-    fate = fates.of(known.game.pack(top.state)).only(set)
-    outbox.deal(known, top, u64(1) << fate.threat.piece, fate.rest)
-    for together in fate.earlier.chunks_by(removed => removed.threat) {
+    fate = fates.of(known.game.pack(top.state))
+    outbox.deal(known, top, u64(1) << last_threat(fate).piece, fate.rest_among(set))
+    for together in fate.earlier_among(set).chunks_by(removed => removed.threat) {
       outbox.deal(
         known,
         top,
@@ -66,8 +67,10 @@ fn under_strategy(edit blocks: Blocks, fates: Fates) -> Fates {
   fates.only(found)
 }
 
+fn last_threat(fate: Fate) -> Threat { fate.threat else panic("a threat leads to no safe state") }
+
 fn hash_of(fate: Fate) -> u64 {
-  var code = hash(entry_of(0, fate.threat))
+  var code = hash(entry_of(0, last_threat(fate)))
   for chunk in fate.rest { code +%= hash(chunk) }
   for removed in fate.earlier {
     code +%= hash(removed.chunk) *% hash(entry_of(0, removed.threat))
@@ -78,7 +81,7 @@ fn hash_of(fate: Fate) -> u64 {
 
 fn page_of(blocks: Blocks, fate: Fate) -> List<Entry> {
   var page = List<Entry>()
-  for chunk in fate.rest { list_bases(blocks, chunk, fate.threat, edit page) }
+  for chunk in fate.rest { list_bases(blocks, chunk, last_threat(fate), edit page) }
   for removed in fate.earlier { list_bases(blocks, removed.chunk, removed.threat, edit page) }
   page.shrink_to_fit()
   page.sort_by_int(entry => Int(ledger.base_of(entry)))

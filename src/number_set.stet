@@ -128,12 +128,25 @@ pub inline fn Collector.add(edit self, chunk: Chunk) {
   @used[group / 64] |= u64(1) << (group % 64)
 }
 
-// Appends the set to `out`, and leaves the collector empty.
-pub fn Collector.move_to(edit self, edit out: List<Chunk>) {
+// Whether it has any of the chunk's members.
+pub inline fn Collector.has(self, chunk: Chunk) -> Bool {
+  lanes_of(@groups[group_of(chunk)] & chunk) != 0
+}
+
+// Calls `visit` with each of the set's chunks, and leaves the collector empty.
+pub inline fn Collector.drain(edit self, visit: fn(Chunk)) {
   for at, edit used in @used {
     while used != 0 {
-      out.push(replace(edit @groups[at * 64 + used.trailing_zeros()], 0))
+      visit(replace(edit @groups[at * 64 + used.trailing_zeros()], 0))
       used &= used - 1
     }
   }
+}
+
+pub inline fn Collector.move_to(edit self, edit out: List<Chunk>) {
+  @drain(chunk => out.push(chunk))
+}
+
+pub inline fn Collector.clear(edit self) {
+  @drain(_ => {})
 }

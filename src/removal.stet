@@ -6,198 +6,114 @@
 //
 // No moves are stored. Each block *watches* the blocks that gave its states a way out,
 // its *refuges*, and its moves are only worked out again if one of those loses a state.
-import parallel
-import ./block { Blocks, Spot, Top, max_base_bits }
+import ./block { Blocks, Spot, max_base_bits }
 import ./dealer { first_piece }
+import ./fates { Fates, Place }
 import ./number_set {
-  Chunk, all_lanes, common_lanes, each_number, group_stride, remove_by, remove_common, with_lanes,
+  Chunk, Collector, all_lanes, each_number, group_stride, remove_by, remove_common, with_lanes,
 }
-import ./packed { Opened, Word }
+import ./packed { Opened }
 import ./piece { PieceId }
 import ./strategy { Threat }
-import ./survey { Found, each_shard, shard_of }
-import ./word_index { WordIndex }
+import ./survey { each_shard }
 
 // With no more states than this, a u32 can hold any position and any round.
 pub const max_states = 2_000_000_000
 
-// The round of a state that no round removes. It compares as later than all the others.
-pub const safe = u32.max_value()
+const lookahead = 8
 
-// Some of a block's states, with the round that removed them and the first piece that did it.
-pub data Removed { chunk: Chunk, threat: Threat }
+type Watch { position: u32, refuge_count: u32 = 0 }
 
-// What became of a block's states. Most often they all go together, and `earlier` is empty.
-pub data Fate {
-  rest: List<Chunk>,  // those that were removed last, or that are safe
-  threat: Threat = Threat { piece: 0, within: safe },  // to the rest
-  earlier: List<Removed> = [],
-}
+// States that the current round is removing: a range of `Reviewer.doomed`, or if that's empty, all
+// that the block has left.
+type Doom { position: u32, piece: PieceId, from: u32 = 0, to: u32 = 0 }
 
-type Shard {
-  tops: WordIndex,
-  fates: List<Fate>,
-  last_losses: List<u32>,  // by block, the latest round that removed any of its states
-}
-
-pub type Fates {
-  shards: List<Shard>,
-  pub readonly safe_count: Int,
-  pub readonly round_count: Int,  // of those that removed something
-}
-
-// Where a block is kept.
-data Place { shard: u8, position: u32 }
-
-type Watch { position: u32, refuges: List<Place> = [] }
-
-// States that the current round is removing. They're in `Reviewer.doomed`, unless they're all that
-// the block has left.
-type Doom { position: u32, piece: PieceId, range: (Size, Size)? }
+// How many of a block's states a piece defeats.
+type Defeated = no_states | the_stuck | all_states
 
 // One shard's work in a round.
 type Reviewer {
   watches: List<Watch>,
+  refuges: List<Place> = [],  // those of each watch in turn
   dooms: List<Doom> = [],
   doomed: List<Chunk> = [],
-  doomed_count: Int = 0,
 
-  // The states of the block in hand that no piece has doomed, and those of them that the piece in
-  // hand has found no way out for.
-  spared: List<Chunk> = [],
+  // The spots where the piece in hand may have a way out, and the states that it has found none
+  // for.
+  spots: List<Spot> = [],
   stuck: List<Chunk> = [],
+
+  // What's left of the blocks that a spot leads to, by how many of the base's cells it clears.
+  collectors: List<Collector> = List.filled(max_base_bits + 1, Collector()),
 }
 
-// `reachable` has to hold all that its states lead to.
-pub fn remove_losing(blocks: Blocks, take reachable: List<Found>) -> Fates {
-  var fates = Fates { shards: [], safe_count: 0, round_count: 0 }, reviewers = List<Reviewer>()
-  for found in take reachable {
-    Found { tops, sets, state_count } = take found
-    var shard = Shard { tops, fates: [], last_losses: List.filled(sets.size, 0) }
-    shard.fates.reserve_exact(sets.size)
-    for rest in take sets { shard.fates.push(Fate { rest }) }
-    reviewers.push(Reviewer {
-      watches: List.filled_by(shard.fates.size, position => Watch { position: u32(position) }),
-    })
-
-    fates.shards.push(shard)
-    fates.safe_count += state_count
-  }
+// Returns how many rounds removed something. `fates` has to hold all that its states lead to.
+pub fn remove_losing(blocks: Blocks, edit fates: Fates) -> Int {
+  var reviewers = fates.shards.map(shard => Reviewer(blocks, shard.standings.size))
 
   // Nothing is removed until all the shards have looked, or a state could get too early a round.
+  var round: u32 = 1
   loop {
-    each_shard(
-      edit reviewers,
-      reviewers.sum(each => each.watches.size),
-      (number, edit reviewer) => { reviewer.review(blocks, fates, number) },
-    )
-
-    doom_count = reviewers.sum(reviewer => reviewer.dooms.size)
-    if doom_count == 0 { return fates }
-    fates.round_count += 1
-    fates.safe_count -= reviewers.sum(reviewer => reviewer.doomed_count)
-    round = u32(fates.round_count)
-    each_shard(
-      edit fates.shards,
-      doom_count,
-      (number, edit shard) => shard.remove(reviewers[number], round),
-    )
-  }
-}
-
-// Returns what became of a block, which has to be reachable.
-pub fn Fates.of(self, top: Top) -> read Fate {
-  place = @find(top) else panic("the block is reachable")
-  @shards[place.shard].fates[place.position]
-}
-
-pub fn Fates.tops(self) -> List<Top> { @shards.flat_map(shard => shard.tops.words) }
-
-// What became of just these states, which have to be reachable. The counts are still those of them
-// all.
-pub fn Fates.only(self, take states: List<Found>) -> Fates {
-  shards = parallel.map(states, found => Shard {
-    tops: found.tops,
-    fates: List.filled_by(found.sets.size, at => @of(found.tops.words[at]).only(found.sets[at])),
-    last_losses: [],
-  })
-
-  Fates { shards, safe_count: @safe_count, round_count: @round_count }
-}
-
-// What became of those of the block's states that have these bases.
-pub fn Fate.only(self, set: [Chunk]) -> Fate {
-  var rest = @rest
-  remove_by(edit rest, chunk => ~common_lanes(set, chunk))
-  earlier = @earlier.filter_map(removed => {
-    lanes = common_lanes(set, removed.chunk)
-    if lanes == 0 {
-      none
-    } else {
-      Removed { ..removed, chunk: with_lanes(removed.chunk, lanes) }
-    }
-  })
-
-  Fate { rest, threat: @threat, earlier }
-}
-
-// Returns the round that removed a reachable state and the first piece that did. It's none if the
-// state is safe.
-pub fn Fates.threat_at(self, blocks: Blocks, state: Word) -> Threat? {
-  (top, base) = blocks.split(state)
-  chunk = blocks.find(base) else panic("the state is reachable")
-  fate = @of(top)
-  if common_lanes(fate.rest, chunk) != 0 {
-    return if fate.threat.within == safe { none } else { fate.threat }
-  }
-
-  removed = fate.earlier.first_where(each => each.chunk & (chunk | ~all_lanes) == chunk)
-  removed?.threat else panic("the state is reachable")
-}
-
-pub inline fn Fates.is_safe(self, blocks: Blocks, state: Word) -> Bool {
-  (top, base) = blocks.split(state)
-  place = @find(top) else return false
-  common_lanes(@remaining(place), blocks.find(base) else return false) != 0
-}
-
-inline fn Fates.find(self, top: Top) -> Place? {
-  shard = shard_of(top)
-  Place { shard: u8(shard), position: try @shards[shard].tops.position(top) }
-}
-
-// The block's states that haven't been removed.
-inline fn Fates.remaining(self, place: Place) -> [Chunk] {
-  fate = @shards[place.shard].fates[place.position]
-  fate.rest.first_items(if fate.threat.within == safe { fate.rest.size } else { 0 })
-}
-
-// Finds the states that the next round removes, and stops watching the blocks that it empties.
-fn Reviewer.review(edit self, blocks: Blocks, fates: Fates, number: Int) {
-  @dooms.clear()
-  @doomed.clear()
-  @doomed_count = 0
-  shard = fates.shards[number]
-  var kept = 0
-  for at in 0..@watches.size {
-    // Round 1 only asks whether a piece fits, and so finds no refuges.
-    is_stale = fates.round_count < 2 or @watches[at].refuges.any(refuge => {
-      fates.shards[refuge.shard].last_losses[refuge.position] == fates.round_count
+    watch_count = reviewers.sum(reviewer => reviewer.watches.size)
+    each_shard(edit reviewers, watch_count, (number, edit reviewer) => {
+      reviewer.review(blocks, fates, u8(number), round)
     })
 
-    if is_stale {
-      position = @watches[at].position
-      var refuges = @watches[at].refuges.take()
-      refuges.clear()
-      top = blocks.game.open(shard.tops.words[position])
-      if not @judge(blocks, fates, position, top, shard.fates[position].rest, edit refuges) {
-        continue
+    doom_count = reviewers.sum(reviewer => reviewer.dooms.size)
+    if doom_count == 0 { return round - 1 }
+    each_shard(edit fates.shards, doom_count, (number, edit shard) => {
+      for doom in reviewers[number].dooms {
+        threat = Threat { piece: doom.piece, within: round }
+        set = reviewers[number].doomed[doom.from..doom.to]
+        if set.is_empty() {
+          shard.remove_the_rest(doom.position, threat)
+        } else {
+          shard.remove(doom.position, set, threat)
+        }
       }
+    })
 
-      @watches[at].refuges = refuges
+    round += 1
+  }
+}
+
+fn Reviewer.new(blocks: Blocks, block_count: Size) -> Reviewer {
+  var reviewer = Reviewer {
+    watches: List.filled_by(block_count, position => Watch { position: u32(position) }),
+  }
+
+  for rows in 0..=blocks.base_rows {
+    reviewer.collectors[rows * blocks.game.well.width].make_room(blocks.group_count())
+  }
+
+  reviewer
+}
+
+// Finds the states that the round removes, and stops watching the blocks that it empties.
+fn Reviewer.review(edit self, blocks: Blocks, fates: Fates, shard: u8, round: u32) {
+  @dooms.clear()
+  @doomed.clear()
+  old_refuges = @refuges.take()
+  var kept = 0, from = 0
+  for at in 0..@watches.size {
+    if round > 1 and @watches.get(at + lookahead) is some(later) {
+      fates.remaining(Place { shard, position: later.position }).prefetch(0)
     }
 
-    @watches.swap(kept, at)
+    Watch { position, refuge_count } = @watches[at]
+    own = old_refuges[from..from + refuge_count]
+    from += refuge_count
+    first_refuge = @refuges.size
+
+    // Round 1 only asks whether a piece fits, and so finds no refuges.
+    if round > 2 and own.all(refuge => fates.standing(refuge).last_loss != round - 1) {
+      @refuges.extend(own)
+    } else if not @judge(blocks, fates, Place { shard, position }, round) {
+      @refuges.truncate(first_refuge)
+      continue
+    }
+
+    @watches[kept] = Watch { position, refuge_count: u32(@refuges.size - first_refuge) }
     kept += 1
   }
 
@@ -205,89 +121,111 @@ fn Reviewer.review(edit self, blocks: Blocks, fates: Fates, number: Int) {
 }
 
 // Dooms the block's states where a piece has no way out. Returns whether any are left.
-simd fn Reviewer.judge(
-  edit self,
-  blocks: Blocks,
-  fates: Fates,
-  position: u32,
-  top: Opened,
-  remaining: [Chunk],
-  edit refuges: List<Place>,
-) -> Bool {
-  @spared.clear()
-  @spared.extend(remaining)
+simd fn Reviewer.judge(edit self, blocks: Blocks, fates: Fates, place: Place, round: u32) -> Bool {
+  position = place.position
+  top = blocks.game.open(fates.shards[place.shard].tops.words[position])
+  remaining = fates.remaining(place)
+
+  // This is empty until a piece has doomed some of the states, and then has the others.
+  var spared = List<Chunk>()
   fatal = first_piece(blocks.game.offers(top), piece => {
-    @stuck.clear()
-    @stuck.extend(@spared)
-
-    // The spots that take a state at a time come last, when there are fewest states to try.
-    for is_quick in [true, false] {
-      is_answered = blocks.any_spot(top, piece, spot => {
-        if spot.leaves_the_base_alone() == is_quick {
-          fates.let_out(blocks, spot, edit @stuck, edit refuges)
-        }
-
-        @stuck.is_empty()
-      })
-
-      if is_answered { return false }
+    set = if spared.is_empty() { remaining } else { spared[..] }
+    match @deal(blocks, fates, top, set, piece, round) {
+      :no_states => false
+      :all_states => true
+      :the_stuck => {
+        from = u32(@doomed.size)
+        @doomed.extend(@stuck)
+        @dooms.push(Doom { position, piece, from, to: u32(@doomed.size) })
+        if spared.is_empty() { spared.extend(remaining) }
+        remove_common(edit spared, @stuck, _ => all_lanes)
+        false
+      }
     }
-
-    @doomed_count += number_set.count(@stuck)
-    if @stuck == @spared {
-      @dooms.push(Doom { position, piece, range: none })
-      return true
-    }
-
-    @dooms.push(Doom { position, piece, range: (@doomed.size, @doomed.size + @stuck.size) })
-    @doomed.extend(@stuck)
-    remove_common(edit @spared, @stuck, _ => all_lanes)
-    false
   })
 
+  if fatal is some(piece) { @dooms.push(Doom { position, piece }) }
   fatal is none
 }
 
-// Takes out of `stuck` the states where a piece rests at the spot, and leaves a state that hasn't
-// been removed.
-inline fn Fates.let_out(
-  self,
+// Finds the states where the piece has no way out. Most often that's plain from the standings of
+// the blocks that it leads to, and no set has to be read.
+inline fn Reviewer.deal(
+  edit self,
   blocks: Blocks,
-  spot: Spot,
-  edit stuck: List<Chunk>,
-  edit refuges: List<Place>,
-) {
-  if @round_count == 0 {
-    if spot.suits_every_base() { stuck.clear() }
-    remove_by(edit stuck, chunk => blocks.resting(spot, chunk))
-  } else if spot.leaves_the_base_alone() {
-    refuge = @find(blocks.next_top(spot)) else return
-    if remove_common(edit stuck, @remaining(refuge), chunk => blocks.resting(spot, chunk)) {
-      refuges.push(refuge)
+  fates: Fates,
+  top: Opened,
+  set: [Chunk],
+  piece: PieceId,
+  round: u32,
+) -> Defeated {
+  @spots.clear()
+  is_answered = blocks.any_spot(top, piece, spot => {
+    if round == 1 and spot.suits_every_base() { return true }
+    if round > 1 and spot.leaves_the_base_alone() {
+      next = fates.find(blocks.next_top(spot)) else return false
+      if fates.standing(next).is_emptied() { return false }
+      if fates.standing(next).is_whole() and spot.suits_every_base() {
+        @refuges.push(next)
+        return true
+      }
     }
-  } else {
-    @let_out_one_by_one(blocks, spot, edit stuck, edit refuges)
+
+    @spots.push(spot)
+    false
+  })
+
+  if is_answered { return :no_states }
+  if @spots.is_empty() { return :all_states }
+  @stuck.clear()
+  @stuck.extend(set)
+
+  // The spots that take a state at a time come last, when there are fewest states to try.
+  for is_quick in [true, false] {
+    for at in 0..@spots.size {
+      spot = @spots[at]
+      if spot.leaves_the_base_alone() != is_quick { continue }
+      if round == 1 {
+        remove_by(edit @stuck, chunk => blocks.resting(spot, chunk))
+      } else if is_quick {
+        @let_out_together(blocks, fates, spot)
+      } else {
+        @let_out_one_by_one(blocks, fates, spot)
+      }
+
+      if @stuck.is_empty() { return :no_states }
+    }
+  }
+
+  if @stuck == set { :all_states } else { :the_stuck }
+}
+
+// Takes out of `stuck` the states where the piece rests at the spot, and leaves a state that
+// remains.
+inline fn Reviewer.let_out_together(edit self, blocks: Blocks, fates: Fates, spot: Spot) {
+  next = fates.find(blocks.next_top(spot)) else return
+  if remove_common(edit @stuck, fates.remaining(next), chunk => blocks.resting(spot, chunk)) {
+    @refuges.push(next)
   }
 }
 
-inline fn Fates.let_out_one_by_one(
-  self,
-  blocks: Blocks,
-  spot: Spot,
-  edit stuck: List<Chunk>,
-  edit refuges: List<Place>,
-) {
-  // The top that comes next depends only on how many of the base's cells are cleared.
-  var places: [Place?; max_base_bits + 1] = [none; max_base_bits + 1], used: u32 = 0
-  remove_by(edit stuck, chunk => {
+// The same, for a spot in the base. The next top depends only on how many of the base's cells are
+// cleared, and `loaded` and `used` have a bit for each such number.
+inline fn Reviewer.let_out_one_by_one(edit self, blocks: Blocks, fates: Fates, spot: Spot) {
+  var loaded: u32 = 0, used: u32 = 0
+  remove_by(edit @stuck, chunk => {
     var leaving: u64 = 0
     each_number(with_lanes(chunk, blocks.resting(spot, chunk)), number => {
       (base, cells_gone) = blocks.next_base(spot, blocks.base_of(number))
-      place = places[cells_gone]
-        else (@find(blocks.next_top(spot, cells_gone)) else panic("the top is reachable"))
-      places[cells_gone] = place
-      next = blocks.find(base) else panic("the base is reachable")
-      is_out = common_lanes(@remaining(place), next) != 0
+      edit collector = @collectors[cells_gone]
+      if (loaded >> cells_gone) & 1 == 0 {
+        loaded |= u32(1) << cells_gone
+        for other in fates.remaining(next_place(blocks, fates, spot, cells_gone)) {
+          collector.add(other)
+        }
+      }
+
+      is_out = collector.has(blocks.find(base) else panic("the base is reachable"))
       leaving |= u64(is_out) << (number % group_stride)
       used |= u32(is_out) << cells_gone
     })
@@ -295,22 +233,14 @@ inline fn Fates.let_out_one_by_one(
     leaving
   })
 
-  while used != 0 {
-    refuges.push(places[used.trailing_zeros()] else panic("it was looked up"))
-    used &= used - 1
+  while loaded != 0 {
+    cells_gone = loaded.trailing_zeros()
+    loaded &= loaded - 1
+    @collectors[cells_gone].clear()
+    if (used >> cells_gone) & 1 == 1 { @refuges.push(next_place(blocks, fates, spot, cells_gone)) }
   }
 }
 
-fn Shard.remove(edit self, reviewer: Reviewer, round: u32) {
-  for doom in reviewer.dooms {
-    @last_losses[doom.position] = round
-    edit fate = @fates[doom.position]
-    threat = Threat { piece: doom.piece, within: round }
-    if doom.range is some((from, to)) {
-      remove_common(edit fate.rest, reviewer.doomed[from..to], _ => all_lanes)
-      for chunk in reviewer.doomed[from..to] { fate.earlier.push(Removed { chunk, threat }) }
-    } else {
-      fate.threat = threat
-    }
-  }
+inline fn next_place(blocks: Blocks, fates: Fates, spot: Spot, cells_gone: Int) -> Place {
+  fates.find(blocks.next_top(spot, cells_gone)) else panic("the top is reachable")
 }

@@ -1,14 +1,16 @@
 import ./game_file
 import ./model { Sample }
 import ./packed { Packed }
-import ./word_search
+import ./survey
+import ./word_search { safe }
 
 test "every reachable state gets the model's round" (sample: Sample, rows: u8) {
   set_time_limit(120s)
   game = Packed.new(game_file.read(sample.description()))
   var blocks = Blocks(game, rows % game.well.height)
   reachable = survey.reachable(edit blocks, max_states)
-  fates = remove_losing(blocks, reachable)
+  var fates = Fates(reachable)
+  round_count = remove_losing(blocks, edit fates)
 
   expected = model.solve(sample.rules())
   rounds = word_search.reachable_states(game, max_states).map(state => {
@@ -16,8 +18,8 @@ test "every reachable state gets the model's round" (sample: Sample, rows: u8) {
   })
 
   expect rounds.sorted() == expected.map(((stack, round)) => (stack, round else Int(safe))).sorted()
-  expect fates.safe_count == expected.count(((_, round)) => round is none)
-  expect fates.round_count == (expected.filter_map(((_, round)) => round).max() else 0)
+  expect fates.remaining_count() == expected.count(((_, round)) => round is none)
+  expect round_count == (expected.filter_map(((_, round)) => round).max() else 0)
 }
 
 fn expect_the_plain_fates(description: Str, base_rows: Size, part_size: Int) {
@@ -27,13 +29,14 @@ fn expect_the_plain_fates(description: Str, base_rows: Size, part_size: Int) {
   states = word_search.reachable_states(game, max_states)
   expect reachable.sum(found => found.state_count) == states.size
 
-  fates = remove_losing(blocks, reachable)
+  var fates = Fates(reachable)
+  round_count = remove_losing(blocks, edit fates)
   plain = word_search.remove_losing(game, states, part_size)
-  expect (fates.safe_count, fates.round_count) == (plain.safe_count, plain.round_count)
+  expect (fates.remaining_count(), round_count) == (plain.safe_count, plain.round_count)
   for state in states {
     threat = plain.threat_at(game, state)
     expect fates.threat_at(blocks, state) == threat
-    expect fates.is_safe(blocks, state) == (threat is none)
+    expect fates.remains(blocks, state) == (threat is none)
   }
 }
 

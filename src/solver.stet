@@ -3,15 +3,16 @@ import parallel
 import ./block { Blocks }
 import ./dealer { each_piece }
 import ./explore
+import ./fates { Fates }
 import ./game { Game, State, start }
 import ./ledger_maker
 import ./packed { Move, Opened, Packed, Word }
 import ./piece { PieceId }
 import ./plan { Plan }
-import ./removal { max_states, safe }
+import ./removal { max_states }
 import ./strategy { Answer, Strategy, Threat }
 import ./survey { TooSparse }
-import ./word_search
+import ./word_search { safe }
 
 pub type StateLimit = Int where 1 <= it <= max_states
 
@@ -50,10 +51,11 @@ fn search_by_blocks(game: Packed, limit: StateLimit, method: Method) -> Solution
   var blocks = Blocks(game, method.base_rows else block.usual_base_rows(game.well))
   reachable = survey.reachable(edit blocks, limit, method.trial_blocks)
   reachable_count = reachable.sum(found => found.state_count)
-  fates = removal.remove_losing(blocks, reachable)
-  (safe_count, round_count) = (fates.safe_count, fates.round_count)
-  plan: Plan = if fates.is_safe(blocks, game.pack(start)) {
-    :listed(survival_strategy(game, state => fates.is_safe(blocks, state)))
+  var fates = Fates(reachable)
+  round_count = removal.remove_losing(blocks, edit fates)
+  safe_count = fates.remaining_count()
+  plan: Plan = if fates.remains(blocks, game.pack(start)) {
+    :listed(survival_strategy(game, state => fates.remains(blocks, state)))
   } else if reachable_count > most_listed and not game.dealer.has_a_choice() {
     :paged(ledger_maker.make(blocks, fates))  // Such a dealer's strategy has every reachable state.
   } else if dealer_strategy(game, most_listed, state => fates.threat_at(blocks, state))

@@ -9,9 +9,12 @@ import ./explore
 import ./game { start }
 import ./packed { Opened, Packed, Word }
 import ./piece { PieceId }
-import ./removal { max_states, safe }
+import ./removal { max_states }
 import ./strategy { Threat }
 import ./word_set { WordSet, vacant }
+
+// The round of a state that no round removes. It compares as later than all the others.
+pub const safe = u32.max_value()
 
 const default_part_size = 16_384
 
