@@ -1,5 +1,5 @@
 // Converts between a base and the last rows of a stack's drawing, by tables.
-import ./ledger { BaseBits }
+import ./ledger { Base, BaseBits }
 import ./well { Cells, Width }
 
 // This many bytes of text are handled at once, and a base's drawing has to fit in them.
@@ -37,14 +37,14 @@ pub fn BaseDrawing.new(width: Width, base_bits: BaseBits) -> BaseDrawing {
   drawing
 }
 
-pub inline fn BaseDrawing.marks_of(self, base: Cells) -> Marks {
+pub inline fn BaseDrawing.marks_of(self, base: Base) -> Marks {
   var marks: Marks = 0
   for k in 0..3 { marks |= @marks[k][u8.wrap(base >> (8 * k))] }
   marks
 }
 
 // It ignores marks that aren't at cells.
-pub inline fn BaseDrawing.base_of(self, marks: Marks) -> Cells {
+pub inline fn BaseDrawing.base_of(self, marks: Marks) -> Base {
   var base: u32 = 0
   for k in 0..4 { base |= @cells[k][u8.wrap(marks >> (8 * k))] }
   base

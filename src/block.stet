@@ -94,6 +94,9 @@ pub inline fn Blocks.join(self, top: Top, base: Base) -> Word {
 
 pub inline fn Blocks.base_of(self, number: Int) -> Base { @bases[number] }
 
+// The base has to have a number.
+pub inline fn Blocks.number_of(self, base: Base) -> u32 { @numbers[base] }
+
 // Returns the chunk that has just this base, or none if the base has no number yet.
 pub inline fn Blocks.find(self, base: Base) -> Chunk? {
   if @numbers[base] == unnumbered { none } else { chunk_of(@numbers[base]) }

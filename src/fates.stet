@@ -1,9 +1,10 @@
 // What has become of each reachable state: the round that removed it, if one has, and the piece
 // that did.
 import ./block { Blocks, Top }
-import ./number_set { Chunk, all_lanes, common_lanes, remove_by, remove_common, with_lanes }
+import ./number_set { Chunk, all_lanes, common_lanes, remove_common }
 import ./packed { Word }
 import ./piece { PieceId }
+import ./set_pool
 import ./strategy { Threat }
 import ./survey { Found, shard_of }
 import ./word_index { WordIndex }
@@ -11,44 +12,46 @@ import ./word_index { WordIndex }
 // Some of a block's states, with the round that removed them and the first piece that did it.
 pub data Removed { chunk: Chunk, threat: Threat }
 
-// All that most moves into a block have to know. `last_loss` is the latest round that removed any
-// of its states, and `last_piece` is set if that took all that were left.
-pub data Standing { last_loss: u32 = 0, last_piece: PieceId? = none }
+// All that most moves into a block have to know.
+pub type Standing {
+  set: u32,                         // its bases, as a position in `Fates.sets`
+  pub readonly last_loss: u32 = 0,  // the latest round that removed any of its states
+  last_piece: PieceId? = none,      // which is set if that took all that were left
+  split: u32 = unsplit,             // a position in `Shard.splits`
+}
 
-// What has become of a block's states. Most often they all go together, and `earlier` is empty.
+const unsplit = u32.max_value()
+
+// Most often a block's states all go together. This is kept for one whose states don't.
+type Split { remaining: List<Chunk>, earlier: List<Removed> = [] }
+
+// What has become of a block's states.
 pub data Fate {
-  rest: [Chunk],    // those that were removed last, or that remain
-  threat: Threat?,  // to the rest
-  earlier: [Removed],
+  earlier: [Removed],  // in the order of their rounds
+  threat: Threat?,     // to all the others, unless they remain
 }
 
-// The lists have an item for each top.
-pub type Shard {
-  pub readonly tops: WordIndex,
-  pub readonly standings: List<Standing>,
-  rests: List<List<Chunk>>,
-  earlier: List<List<Removed>>,
-}
+pub type Shard { pub readonly tops: WordIndex, standings: List<Standing>, splits: List<Split> = [] }
 
-pub data Fates { shards: List<Shard> }
+pub data Fates { sets: List<List<Chunk>>, shards: List<Shard> }
 
 // Where a block is kept.
 pub data Place { shard: u8, position: u32 }
 
 // Nothing has been removed yet.
 pub fn Fates.new(take reachable: List<Found>) -> Fates {
-  var shards = List<Shard>()
-  for found in take reachable {
-    Found { tops, sets, .. } = take found
-    shards.push(Shard {
-      tops,
-      standings: List.filled(sets.size, Standing {}),
-      earlier: List.filled(sets.size, List<Removed>()),
-      rests: sets,
+  var given = List<List<List<Chunk>>>()
+  for edit found in reachable { given.push(found.sets.take()) }
+  set_pool.Pool { sets, numbers } = take set_pool.pool(given)
+  var fates = Fates { sets, shards: [] }
+  for number, found in take reachable {
+    fates.shards.push(Shard {
+      tops: take found.tops,
+      standings: numbers[number].map(set => Standing { set }),
     })
   }
 
-  Fates { shards }
+  fates
 }
 
 pub inline fn Fates.find(self, top: Top) -> Place? {
@@ -66,21 +69,24 @@ pub inline fn Standing.is_emptied(self) -> Bool { @last_piece is not none }
 
 // The block's states that haven't been removed.
 pub inline fn Fates.remaining(self, place: Place) -> [Chunk] {
-  if @standing(place).is_emptied() { [] } else { @shards[place.shard].rests[place.position] }
-}
-
-pub inline fn Fates.at(self, place: Place) -> Fate {
-  shard = @shards[place.shard]
-  Standing { last_loss, last_piece } = shard.standings[place.position]
-  Fate {
-    rest: shard.rests[place.position],
-    threat: last_piece.map(piece => Threat { piece, within: last_loss }),
-    earlier: shard.earlier[place.position],
+  standing = @standing(place)
+  if standing.is_emptied() { return [] }
+  if standing.is_whole() {
+    @sets[standing.set]
+  } else {
+    @shards[place.shard].splits[standing.split].remaining
   }
 }
 
 // Returns what has become of a block, which has to be reachable.
-pub fn Fates.of(self, top: Top) -> Fate { @at(@find(top) else panic("the block is reachable")) }
+pub fn Fates.of(self, top: Top) -> Fate {
+  place = @find(top) else panic("the block is reachable")
+  Standing { last_loss, last_piece, split, .. } = @standing(place)
+  Fate {
+    earlier: if split == unsplit { [] } else { @shards[place.shard].splits[split].earlier[..] },
+    threat: last_piece.map(piece => Threat { piece, within: last_loss }),
+  }
+}
 
 // Returns the round that removed a reachable state and the first piece that did. It's none if the
 // state remains.
@@ -88,9 +94,8 @@ pub fn Fates.threat_at(self, blocks: Blocks, state: Word) -> Threat? {
   (top, base) = blocks.split(state)
   chunk = blocks.find(base) else panic("the state is reachable")
   fate = @of(top)
-  if common_lanes(fate.rest, chunk) != 0 { return fate.threat }
   removed = fate.earlier.first_where(each => each.chunk & (chunk | ~all_lanes) == chunk)
-  removed?.threat else panic("the state is reachable")
+  removed?.threat else fate.threat
 }
 
 pub inline fn Fates.remains(self, blocks: Blocks, state: Word) -> Bool {
@@ -101,54 +106,35 @@ pub inline fn Fates.remains(self, blocks: Blocks, state: Word) -> Bool {
 
 pub fn Fates.remaining_count(self) -> Int {
   var count = 0
-  for shard in @shards {
-    for position, standing in shard.standings {
-      if not standing.is_emptied() { count += number_set.count(shard.rests[position]) }
+  for number, shard in @shards {
+    for position in 0..shard.standings.size {
+      set = @remaining(Place { shard: u8(number), position: u32(position) })
+      if not set.is_empty() { count += number_set.count(set) }
     }
   }
 
   count
 }
 
-// Removes some of a block's states, but not all that it has left.
-pub fn Shard.remove(edit self, position: u32, set: [Chunk], threat: Threat) {
-  @standings[position].last_loss = threat.within
-  remove_common(edit @rests[position], set, _ => all_lanes)
-  for chunk in set { @earlier[position].push(Removed { chunk, threat }) }
+// The block's bases, as a position in `Fates.sets`.
+pub inline fn Shard.set_number(self, position: Int) -> u32 { @standings[position].set }
+
+// Removes some of a block's states, but not all that it has left. `sets` is that of the Fates.
+pub fn Shard.remove(edit self, sets: [List<Chunk>], position: u32, set: [Chunk], threat: Threat) {
+  edit standing = @standings[position]
+  standing.last_loss = threat.within
+  if standing.split == unsplit {
+    standing.split = u32(@splits.size)
+    @splits.push(Split { remaining: sets[standing.set] })
+  }
+
+  edit split = @splits[standing.split]
+  remove_common(edit split.remaining, set, _ => all_lanes)
+  for chunk in set { split.earlier.push(Removed { chunk, threat }) }
 }
 
 pub fn Shard.remove_the_rest(edit self, position: u32, threat: Threat) {
-  @standings[position] = Standing { last_loss: threat.within, last_piece: threat.piece }
-}
-
-// What became of just these states, which have to be reachable.
-pub fn Fates.only(self, take states: List<Found>) -> Fates {
-  var fates = Fates(states)
-  fates.shards.parallel_each((_, edit shard) => {
-    for position, top in shard.tops.words {
-      place = @find(top) else panic("the block is reachable")
-      shard.standings[position] = @standing(place)
-      shard.earlier[position] = @at(place).earlier_among(shard.rests[position])
-      shard.rests[position] = @at(place).rest_among(shard.rests[position])
-    }
-  })
-
-  fates
-}
-
-pub fn Fate.rest_among(self, set: [Chunk]) -> List<Chunk> {
-  var rest = copy @rest
-  remove_by(edit rest, chunk => ~common_lanes(set, chunk))
-  rest
-}
-
-pub fn Fate.earlier_among(self, set: [Chunk]) -> List<Removed> {
-  @earlier.filter_map(removed => {
-    lanes = common_lanes(set, removed.chunk)
-    if lanes == 0 {
-      none
-    } else {
-      Removed { ..removed, chunk: with_lanes(removed.chunk, lanes) }
-    }
-  })
+  edit standing = @standings[position]
+  (standing.last_loss, standing.last_piece) = (threat.within, threat.piece)
+  if standing.split != unsplit { @splits[standing.split].remaining = [] }
 }

@@ -2,17 +2,23 @@ import ./game_file
 import ./model { Sample }
 import ./solver
 
-// Gives each top a page of its own.
 pub fn ledger_of(threats: Threats, base_bits: BaseBits) -> Ledger {
-  var ledger = Ledger { base_bits, tops: Map(), pages: [] }
-  for state, threat in threats {
-    top = State { ..state, stack: state.stack & ~ledger.base_cells() }
-    page = ledger.tops.get_or_insert(top, u32(ledger.tops.size))
-    ledger.pages.grow_to(page + 1, [])
-    ledger.pages[page].push(entry_of(state.stack & ledger.base_cells(), threat))
+  var ledger = Ledger { base_bits }
+  base_cells = ledger.base_cells()
+  for top, states in threats.keys()
+      .group_by(state => State { ..state, stack: state.stack & ~base_cells }) {
+    var bases = List<Base>()
+    first_span = ledger.spans.size
+    for position, state in states.sorted_by(each => each.stack) {
+      bases.push(u32(state.stack & base_cells))
+      extend_spans(edit ledger.spans, position, threats[state])
+    }
+
+    ledger.sets.push_unique(bases)
+    set = u32(ledger.sets.find(bases) else panic("it was just added"))
+    ledger.pages[top] = Page { set, first_span, span_count: u32(ledger.spans.size - first_span) }
   }
 
-  for edit page in ledger.pages { page.sort() }
   ledger
 }
 
@@ -63,14 +69,18 @@ test "a ledger that isn't laid out as it should be doesn't pass" {
   var ledger = ledger_of(threats_for(game) else panic("the dealer wins"), 6)
   expect ledger.surely_wins(game)
 
-  threat = Threat { piece: 0, within: 9 }
-  match each(0..7) {
-    0 => ledger.pages[0].reverse()
-    1 => ledger.pages[0].push(entry_of(0o66, threat))
-    2 => ledger.pages[0].push(entry_of(0o70, threat))
-    3 => ledger.pages[0].push(entry_of(0o100, threat))
-    4 => ledger.tops[State { stack: 0o3301, memory: 0 }] = 1
-    5 => ledger.pages.pop()
+  // The first page has the start, and the two ways to put one square in.
+  expect ledger.sets[0] == [0, 0o33, 0o66] and ledger.pages[start].span_count == 2
+  match each(0..10) {
+    0 => ledger.sets.push([2, 1])
+    1 => ledger.sets.push([1, 1])
+    2 => ledger.sets.push([0o70])
+    3 => ledger.sets.push([0o100])
+    4 => ledger.pages[State { stack: 0o3301, memory: 0 }] = ledger.pages.value_at(1)
+    5 => ledger.sets.pop()
+    6 => ledger.spans.pop()
+    7 => ledger.spans[0].end = 0
+    8 => ledger.sets[0].push(0o67)
     else => ledger.base_bits = 7
   }
 

@@ -1,93 +1,116 @@
 // Makes a dealer's strategy into a ledger, a block at a time.
 import parallel
-import ./block { Blocks }
+import ./block { Blocks, Top }
 import ./fates { Fate, Fates }
-import ./game { State }
-import ./ledger { Entry, Ledger, entry_of }
-import ./number_set { Chunk, each_number }
+import ./ledger { Base, Ledger, Page, Span, extend_spans }
+import ./number_set {
+  Chunk, all_lanes, common_lanes, each_number, group_stride, remove_common, with_lanes,
+}
 import ./removal { max_states }
 import ./strategy { Threat }
-import ./survey
-import ./word_set { hash }
+import ./survey { Found }
+
+// One shard's pages, whose spans are counted from the start of its own.
+type Part { pages: List<(Top, Page)> = [], spans: List<Span> = [] }
 
 // The dealer has to win from the start. The ledger's tops are in the order of their words.
-pub fn make(take blocks: Blocks, take reachable: Fates) -> Ledger {
-  fates = if blocks.game.dealer.has_a_choice() {
-    under_strategy(edit blocks, reachable)
-  } else {
-    reachable
-  }
-
-  var tops = fates.shards.flat_map(shard => shard.tops.words)
-  parallel.sort_with(edit tops, (a, b) => a < b)
-
-  // A block shares a page with the first one that has its hash, if they really are the same.
-  var firsts = Map<u64, u32>()
-  var owners = List<u32>()
-  for at, code in parallel.map(tops, top => hash_of(fates.of(top))) {
-    owners.push(firsts.get_or_insert(code, u32(at)))
-  }
-
-  owners.parallel_each((at, edit owner) => {
-    if fates.of(tops[at]) != fates.of(tops[owner]) { owner = u32(at) }
-  })
-
-  var numbers = Map<State, u32>(), distinct = List<u64>()
-  numbers.reserve(tops.size)
-  for at, top in tops {
-    number = if owners[at] == at { u32(distinct.size) } else { numbers.value_at(owners[at]) }
-    if owners[at] == at { distinct.push(top) }
-    numbers[blocks.game.unpack(top)] = number
-  }
-
-  Ledger {
-    base_bits: blocks.base_rows * blocks.game.well.width,
-    tops: numbers,
-    pages: parallel.map(distinct, top => page_of(blocks, fates.of(top))),
-  }
+pub fn make(take blocks: Blocks, fates: Fates) -> Ledger {
+  // A dealer that has no choice can be led to every reachable state.
+  if not blocks.game.dealer.has_a_choice() { return ledger_of(blocks, fates, fates) }
+  listed = Fates(under_strategy(edit blocks, fates))
+  ledger_of(blocks, listed, fates)
 }
 
-// A strategy lists only the states that a game can get to while it's followed.
-fn under_strategy(edit blocks: Blocks, fates: Fates) -> Fates {
-  found = survey.reachable_by(edit blocks, max_states, (known, top, set, edit outbox) => {
+// The states that a game can get to while the strategy is followed.
+fn under_strategy(edit blocks: Blocks, fates: Fates) -> List<Found> {
+  survey.reachable_by(edit blocks, max_states, (known, top, set, edit outbox) => {
     fate = fates.of(known.game.pack(top.state))
-    outbox.deal(known, top, u64(1) << last_threat(fate).piece, fate.rest_among(set))
-    for together in fate.earlier_among(set).chunks_by(removed => removed.threat) {
-      outbox.deal(
-        known,
-        top,
-        u64(1) << together[0].threat.piece,
-        together.map(removed => removed.chunk),
-      )
+    var rest = copy set
+    for together in fate.earlier.chunks_by(removed => removed.threat) {
+      shared = together
+        .map(removed => with_lanes(removed.chunk, common_lanes(set, removed.chunk)))
+        .filter(chunk => chunk & all_lanes != 0)
+      outbox.deal(known, top, u64(1) << together[0].threat.piece, shared)
+      remove_common(edit rest, shared, _ => all_lanes)
+    }
+
+    if not rest.is_empty() {
+      outbox.deal(known, top, u64(1) << last_threat(fate).piece, rest)
     }
   }) catch _ {
     panic("a strategy's states are among those that were counted")
   }
-
-  fates.only(found)
 }
 
 fn last_threat(fate: Fate) -> Threat { fate.threat else panic("a threat leads to no safe state") }
 
-fn hash_of(fate: Fate) -> u64 {
-  var code = hash(entry_of(0, last_threat(fate)))
-  for chunk in fate.rest { code +%= hash(chunk) }
-  for removed in fate.earlier {
-    code +%= hash(removed.chunk) *% hash(entry_of(0, removed.threat))
+// Lists the states that `listed` has, with the threats that `fates` has.
+fn ledger_of(blocks: Blocks, listed: Fates, fates: Fates) -> Ledger {
+  sets = parallel.map(listed.sets, set => bases_in_order(blocks, set))
+  parts = parallel.map(listed.shards, shard => {
+    var part = Part {}, threats = List<Threat?>.filled(blocks.group_count() * group_stride, none)
+    for position, top in shard.tops.words {
+      part.add_page(blocks, top, shard.set_number(position), sets, fates.of(top), edit threats)
+    }
+
+    part
+  })
+
+  var ledger = Ledger { base_bits: blocks.base_rows * blocks.game.well.width, sets }
+  var pages = List<(Top, Page)>()
+  pages.reserve_exact(parts.sum(part => part.pages.size))
+  ledger.spans.reserve_exact(parts.sum(part => part.spans.size))
+  for part in take parts {
+    for (top, page) in part.pages {
+      pages.push((top, Page { ..page, first_span: page.first_span + ledger.spans.size }))
+    }
+
+    ledger.spans.extend(part.spans)
   }
 
-  code
+  parallel.sort_with(edit pages, (a, b) => a.0 < b.0)
+  ledger.pages.reserve(pages.size)
+  for (top, page) in pages { ledger.pages[blocks.game.unpack(top)] = page }
+  ledger
 }
 
-fn page_of(blocks: Blocks, fate: Fate) -> List<Entry> {
-  var page = List<Entry>()
-  for chunk in fate.rest { list_bases(blocks, chunk, last_threat(fate), edit page) }
-  for removed in fate.earlier { list_bases(blocks, removed.chunk, removed.threat, edit page) }
-  page.shrink_to_fit()
-  page.sort_by_int(entry => Int(ledger.base_of(entry)))
-  page
+fn bases_in_order(blocks: Blocks, set: [Chunk]) -> List<Base> {
+  var bases = List<Base>()
+  bases.reserve_exact(number_set.count(set))
+  for chunk in set {
+    each_number(chunk, number => bases.push(blocks.base_of(number)))
+  }
+
+  bases.sort_by_int(base => Int(base))
+  bases
 }
 
-inline fn list_bases(blocks: Blocks, chunk: Chunk, threat: Threat, edit page: List<Entry>) {
-  each_number(chunk, number => page.push(entry_of(blocks.base_of(number), threat)))
+// `threats` is scratch space by a base's number, and is left all none.
+fn Part.add_page(
+  edit self,
+  blocks: Blocks,
+  top: Top,
+  set: u32,
+  sets: [List<Base>],
+  fate: Fate,
+  edit threats: [Threat?],
+) {
+  first_span = @spans.size
+  if fate.earlier.is_empty() {
+    @spans.push(Span { end: u32(sets[set].size), threat: last_threat(fate) })
+  } else {
+    for removed in fate.earlier {
+      each_number(removed.chunk, number => { threats[number] = removed.threat })
+    }
+
+    for position, base in sets[set] {
+      extend_spans(edit @spans, position, threats[blocks.number_of(base)] else last_threat(fate))
+    }
+
+    for removed in fate.earlier {
+      each_number(removed.chunk, number => { threats[number] = none })
+    }
+  }
+
+  @pages.push((top, Page { set, first_span, span_count: u32(@spans.size - first_span) }))
 }

@@ -7,14 +7,14 @@
 import cores
 import io
 import masks
+import parallel
 import ./base_drawing { BaseDrawing, window_size }
 import ./block { usual_base_rows }
 import ./game { Game, State }
 import ./game_file { is_comment }
-import ./ledger { BaseBits, Entry, Ledger, entry_of }
+import ./ledger { Base, Ledger, Page, Span, extend_spans }
 import ./strategy { Threat }
 import ./strategy_file
-import ./word_set { hash }
 
 // How much of the file one core takes at a time, and how much of that it reads at once.
 pub data Sizes { portion: Size = 4 << 20, buffer: Size = 128 << 10 } where portion > 0, buffer > 0
@@ -22,11 +22,14 @@ pub data Sizes { portion: Size = 4 << 20, buffer: Size = 128 << 10 } where porti
 // The file isn't a dealer's strategy, or has a line that's longer than the buffer.
 pub data Unreadable {}
 
-// Lines side by side that share a top. Their entries begin at `from`, and `code` is a hash of them.
-type Run { top: State, from: Size, code: u64 = 0 }
+// Lines side by side that share a top. `code` is a hash of their bases, if those are in order.
+type Run { top: State, first_base: Size, first_span: Size, code: u64? = none }
 
-// What a portion of the file says.
-type Portion { runs: List<Run> = [], entries: List<Entry> = [] }
+// What a portion of the file says. A run's bases and spans end where the next run's begin.
+type Portion { runs: List<Run> = [], bases: List<Base> = [], spans: List<Span> = [] }
+
+// A state of a page, in a form that sorts by its base.
+type Entry = u64
 
 // The last line that the plain reader has read.
 type Pattern {
@@ -36,15 +39,15 @@ type Pattern {
   // For each window, the bytes that a line has to share. It's empty if no line can match.
   fixed: List<u32> = [],
   drawing_at: Size = 0,
-  threat: Threat = Threat { piece: 0, within: 0 },
 }
 
 type Parser { portion: Portion = Portion {}, pattern: Pattern = Pattern {}, needs_heading: Bool }
 
-// A top's first run becomes its page, and any others wait in `later`, by the top's position.
+// A top's first run becomes its page. Any others, and one that's out of order, wait in `later`, by
+// the page's position. Set 0 is empty.
 type Binder {
   ledger: Ledger,
-  page_numbers: Map<u64, u32> = Map(),  // by hash
+  set_numbers: Map<u64, u32> = Map(),  // by code
   later: Map<Int, List<Entry>> = Map(),
 }
 
@@ -56,7 +59,7 @@ pub fn read(game: Game, file: io.File, sizes: Sizes = Sizes {}) -> Ledger {
   binder = cores.fold(
     List.filled_by(max(file_size.ceil_div(sizes.portion), 1), number => number * sizes.portion),
     :in_order,
-    Binder { ledger: Ledger { base_bits, tops: Map(), pages: [] } },
+    Binder { ledger: Ledger { base_bits, sets: [[]] } },
     from => read_portion(
       game,
       drawing,
@@ -96,7 +99,7 @@ fn read_portion(
 
   if parser.needs_heading { fail Unreadable {} }
   var portion = take parser.portion
-  portion.sort_and_hash()
+  portion.work_out_codes()
   portion
 }
 
@@ -111,7 +114,13 @@ simd fn Parser.add_lines(
 ) {
   var at = from
   while at < to {
-    at = @pattern.add_matches(drawing, text, at, to, edit @portion.entries)
+    // The lines that match go on with the last span.
+    base_count = @portion.bases.size
+    at = @pattern.add_matches(drawing, text, at, to, edit @portion.bases)
+    if edit @portion.spans.last() is some(span) {
+      span.end += u32(@portion.bases.size - base_count)
+    }
+
     if at >= to { break }
     line = text[at..].first_items(text[at..].find_or_end('\n') + 1)
     @add_line(game, drawing, line)
@@ -119,14 +128,14 @@ simd fn Parser.add_lines(
   }
 }
 
-// Adds an entry for each line that matches, and returns where the first other line begins.
+// Adds the base of each line that matches, and returns where the first other line begins.
 inline fn Pattern.add_matches(
   self,
   drawing: BaseDrawing,
   text: [u8],
   from: Size,
   to: Size,
-  edit entries: List<Entry>,
+  edit bases: List<Base>,
 ) -> Size {
   if @fixed.is_empty() { return from }
   var at = from
@@ -142,7 +151,7 @@ inline fn Pattern.add_matches(
     }
 
     if mismatches != 0 { break }
-    entries.push(entry_of(drawing.base_of(marks), @threat))
+    bases.push(drawing.base_of(marks))
     at += @size
   }
 
@@ -159,23 +168,21 @@ fn Parser.add_line(edit self, game: Game, drawing: BaseDrawing, line: [u8]) {
   }
 
   (state, threat) = strategy_file.read_threat(game, words)
-  base = state.stack & drawing.base_cells
-  top = State { ..state, stack: state.stack ^ base }
-  if @portion.runs.last()?.top != top {
-    @portion.runs.push(Run { top, from: @portion.entries.size })
-  }
-
-  @portion.entries.push(entry_of(base, threat))
-  @pattern.become(drawing, line, words[1], threat)
+  @portion.add(
+    State { ..state, stack: state.stack & ~drawing.base_cells },
+    u32(state.stack & drawing.base_cells),
+    threat,
+  )
+  @pattern.become(drawing, line, words[1])
 }
 
 // `stack` is the line's second word.
-fn Pattern.become(edit self, drawing: BaseDrawing, line: [u8], stack: [u8], threat: Threat) {
+fn Pattern.become(edit self, drawing: BaseDrawing, line: [u8], stack: [u8]) {
   @fixed.clear()
   is_plainly_spaced = line.starts_with("at ") and line[3..].starts_with(stack)
   if not is_plainly_spaced or stack.size < drawing.size or stack == "-".bytes { return }
 
-  (@size, @drawing_at, @threat) = (line.size, 3 + stack.size - drawing.size, threat)
+  (@size, @drawing_at) = (line.size, 3 + stack.size - drawing.size)
   @bytes.clear()
   @bytes.extend(line)
   @bytes.grow_by(window_size, 0)
@@ -189,54 +196,110 @@ fn Pattern.become(edit self, drawing: BaseDrawing, line: [u8], stack: [u8], thre
   }
 }
 
-fn Portion.entries_of(self, run: Int) -> edit [Entry] {
-  @entries[@runs[run].from..@runs.get(run + 1)?.from else @entries.size]
+fn Portion.add(edit self, top: State, base: Base, threat: Threat) {
+  if @runs.last()?.top != top {
+    @runs.push(Run { top, first_base: @bases.size, first_span: @spans.size })
+  }
+
+  extend_spans(edit @spans, @bases.size - @runs[@runs.size - 1].first_base, threat)
+  @bases.push(base)
 }
 
-fn Portion.sort_and_hash(edit self) {
-  for run in 0..@runs.size {
-    edit entries = @entries_of(run)
-    if not entries.is_sorted() { entries.sort() }
-    var code: u64 = 0
-    for entry in entries { code +%= hash(entry) }
-    @runs[run].code = code
+fn Portion.bases_of(self, run: Int) -> [Base] {
+  @bases[@runs[run].first_base..@runs.get(run + 1)?.first_base else @bases.size]
+}
+
+fn Portion.spans_of(self, run: Int) -> [Span] {
+  @spans[@runs[run].first_span..@runs.get(run + 1)?.first_span else @spans.size]
+}
+
+fn Portion.work_out_codes(edit self) {
+  for run in 0..@runs.size { @runs[run].code = code_of(@bases_of(run)) }
+}
+
+simd fn code_of(bases: [Base]) -> u64? {
+  if not bases.is_sorted() { return none }
+  var low: u32 = 0, high: u32 = 0
+  for base in bases {
+    mixed = base *% 0x9e37_79b1
+    low +%= (mixed ^ (mixed >> 15)) *% 0x85eb_ca6b
+    high ^= (mixed ^ (mixed >> 13)) *% 0xc2b2_ae35
   }
+
+  (u64(high) << 32) | low
 }
 
 fn Binder.add(edit self, portion: Portion) {
   for number, run in portion.runs {
-    entries = portion.entries_of(number)
-    top_count = @ledger.tops.size
-    position = @ledger.tops.position_or_insert(run.top, 0)
-    if position < top_count {
-      @later.get_or_insert(position, []).extend(entries)
+    page_count = @ledger.pages.size
+    position =
+      @ledger.pages.position_or_insert(run.top, Page { set: 0, first_span: 0, span_count: 0 })
+    if position == page_count and run.code is not none {
+      @bind(position, portion, number)
     } else {
-      page = @page_with(entries, run.code)
-      @ledger.tops.value_at(position) = page
+      list_entries(
+        portion.bases_of(number),
+        portion.spans_of(number),
+        edit @later.get_or_insert(position, []),
+      )
     }
   }
 }
 
-fn Binder.page_with(edit self, entries: [Entry], code: u64) -> u32 {
-  if @page_numbers.get(code) is some(page) and @ledger.pages[page] == entries { return page }
-  page = u32(@ledger.pages.size)
-  @ledger.pages.push(copy entries)
-  @page_numbers[code] = page
-  page
-}
-
-// Gives each top that came in several runs a page with all of them.
-fn Binder.finish(take self) -> Ledger {
-  var ledger = take @ledger, later = (take @later).into_list()
-  later.parallel_each((_, edit item) => {
-    item.1.extend(ledger.pages[ledger.tops.value_at(item.0)])
-    item.1.sort()
-  })
-
-  for (position, page) in take later {
-    ledger.tops.value_at(position) = u32(ledger.pages.size)
-    ledger.pages.push(page)
+// Makes a run, whose bases are in order, the page at this position.
+fn Binder.bind(edit self, position: Int, portion: Portion, run: Int) {
+  (bases, spans) = (portion.bases_of(run), portion.spans_of(run))
+  edit set = @set_numbers.get_or_insert(portion.runs[run].code else panic("the run is in order"), 0)
+  if @ledger.sets[set] != bases {
+    set = u32(@ledger.sets.size)
+    @ledger.sets.push(copy bases)
   }
 
-  ledger
+  @ledger.pages.value_at(position) = Page {
+    set,
+    first_span: @ledger.spans.size,
+    span_count: u32(spans.size),
+  }
+
+  @ledger.spans.extend(spans)
+}
+
+// Gives each top whose lines were scattered a page with all of them.
+fn Binder.finish(take self) -> Ledger {
+  var binder = self
+  var scattered = replace(edit binder.later, Map()).into_list()
+  while not scattered.is_empty() {
+    batch = scattered.split_off(max(scattered.size - 4096, 0))
+    portions =
+      parallel.map(batch, ((position, entries)) => gathered(binder.ledger, position, entries))
+    for at, portion in portions { binder.bind(batch[at].0, portion, 0) }
+  }
+
+  binder.ledger
+}
+
+// Returns one run, with a page's states and these others.
+fn gathered(ledger: Ledger, position: Int, others: [Entry]) -> Portion {
+  var entries = copy others, portion = Portion {}
+  page = ledger.pages.value_at(position)
+  list_entries(ledger.sets[page.set], ledger.spans_of(page), edit entries)
+  entries.sort()
+  for entry in entries {
+    threat = Threat { piece: u8.wrap(entry >> 32), within: u32.wrap(entry) }
+    portion.add(ledger.pages.key_at(position), u32(entry >> 40), threat)
+  }
+
+  portion.work_out_codes()
+  portion
+}
+
+fn list_entries(bases: [Base], spans: [Span], edit entries: List<Entry>) {
+  var from: u32 = 0
+  for Span { end, threat } in spans {
+    for base in bases[from..end] {
+      entries.push((u64(base) << 40) | (u64(threat.piece) << 32) | threat.within)
+    }
+
+    from = end
+  }
 }

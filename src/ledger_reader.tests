@@ -18,7 +18,7 @@ fn read_plainly(game: Game, text: [u8]) -> Strategy? {
 fn read_as_ledger(game: Game, text: [u8], sizes: Sizes) -> Strategy? {
   Fs.files["strategy"] = copy text
   ledger = read(game, io.open("strategy"), sizes) catch _ { return none }
-  expect ledger.pages.all(page => page.is_sorted())
+  expect ledger.sets.all(set => set.is_sorted())
   strategy = ledger.plain()
   if strategy.state_count() == ledger.state_count() { strategy } else { none }
 }

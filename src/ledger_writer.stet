@@ -4,14 +4,14 @@
 // empty base, in which the base's cells are then filled in.
 import ./base_drawing { BaseDrawing, window_size }
 import ./game { Game, State }
-import ./ledger { Entry, Ledger, base_of, threat_of }
+import ./ledger { Base, Ledger }
 import ./strategy_file
 
 const buffer_count = 16
 const default_buffer_lines = 3000
 
 // The bytes from `size` on are spare, so that text can be written in whole windows.
-type Buffer { bytes: List<u8> = [], size: Size = 0 }
+type Buffer { bytes: List<u8> = [], size: Size = 0, line: Text = "" }
 
 inline fn Buffer.make_room(edit self, more: Size) {
   if @bytes.size < @size + more + window_size { @bytes.grow_to(@size + more + 4096, 0) }
@@ -37,26 +37,19 @@ pub fn write<E>(
     buffers[..batch.size].parallel_each((number, edit buffer) => {
       buffer.size = 0
       (from, to) = batch[number]
-      for at in from..to {
-        buffer.add_page(
-          game,
-          drawing,
-          ledger.tops.key_at(at),
-          ledger.pages[ledger.tops.value_at(at)],
-        )
-      }
+      for at in from..to { buffer.add_page(game, drawing, ledger, at) }
     })
 
     for buffer in buffers[..batch.size] { add(buffer.bytes[..buffer.size]) }
   }
 }
 
-// Divides the tops into ranges that have about this many lines.
+// Divides the pages into ranges that have about this many lines.
 fn divide(ledger: Ledger, lines: Size) -> List<(Int, Int)> {
   var ranges = List<(Int, Int)>(), from = 0, count = 0
-  for at in 0..ledger.tops.size {
-    count += ledger.pages[ledger.tops.value_at(at)].size
-    if count >= lines or at + 1 == ledger.tops.size {
+  for at in 0..ledger.pages.size {
+    count += ledger.sets[ledger.pages.value_at(at).set].size
+    if count >= lines or at + 1 == ledger.pages.size {
       ranges.push((from, at + 1))
       (from, count) = (at + 1, 0)
     }
@@ -65,49 +58,47 @@ fn divide(ledger: Ledger, lines: Size) -> List<(Int, Int)> {
   ranges
 }
 
-simd fn Buffer.add_page(edit self, game: Game, drawing: BaseDrawing, top: State, page: [Entry]) {
-  var line = ""
-
-  // With nothing above it, a base is drawn without its empty rows.
-  if top.stack == 0 {
-    for entry in page {
-      line.clear()
-      strategy_file.write_state(game, State { ..top, stack: base_of(entry) }, edit line)
-      strategy_file.write_threat(game, threat_of(entry), edit line)
-      @add(line)
-    }
-
-    return
-  }
-
+simd fn Buffer.add_page(edit self, game: Game, drawing: BaseDrawing, ledger: Ledger, number: Int) {
+  (top, page) = (ledger.pages.key_at(number), ledger.pages.value_at(number))
+  var line = replace(edit @line, "")
+  line.clear()
   strategy_file.write_state(game, top, edit line)
   state_size = line.size
-  drawing_at = (line.find_last(' ') else panic("the memory comes last")) - drawing.size
-  var from = 0
-  while from < page.size {
-    threat = threat_of(page[from])
-    count = page[from..].find_where(entry => threat_of(entry) != threat) else (page.size - from)
-    line.truncate(state_size)
-    strategy_file.write_threat(game, threat, edit line)
-    @add_copies(line, drawing, drawing_at, page[from..from + count])
-    from += count
-  }
+  drawing_end = line.find_last(' ') else panic("the memory comes last")
+  ledger.each_span(page, (bases, threat) => {
+    if top.stack != 0 {
+      line.truncate(state_size)
+      strategy_file.write_threat(game, threat, edit line)
+      @add_copies(line, drawing, drawing_end - drawing.size, bases)
+      return
+    }
+
+    // With nothing above it, a base is drawn without its empty rows.
+    for base in bases {
+      line.clear()
+      strategy_file.write_state(game, State { ..top, stack: base }, edit line)
+      strategy_file.write_threat(game, threat, edit line)
+      @add(line)
+    }
+  })
+
+  @line = line
 }
 
-// Adds a copy of the line for each entry, with the entry's base drawn at `drawing_at`.
+// Adds a copy of the line for each base, with the base drawn at `drawing_at`.
 inline fn Buffer.add_copies(
   edit self,
   line: [u8],
   drawing: BaseDrawing,
   drawing_at: Size,
-  entries: [Entry],
+  bases: [Base],
 ) {
-  @make_room(entries.size * line.size)
+  @make_room(bases.size * line.size)
   var blank = [u8(0); window_size]
   for k, byte in line[drawing_at..].first_items(window_size) { blank[k] = byte }
-  for entry in entries {
+  for base in bases {
     @bytes[@size..@size + line.size].copy_from(line)
-    marks = drawing.marks_of(base_of(entry))
+    marks = drawing.marks_of(base)
     edit window = @bytes[@size + drawing_at..][..window_size]
     for k in 0..window_size {
       window[k] = if (marks >> k) & 1 == 1 { '#' } else { blank[k] }

@@ -20,8 +20,6 @@ import ./survey { each_shard }
 // With no more states than this, a u32 can hold any position and any round.
 pub const max_states = 2_000_000_000
 
-const lookahead = 8
-
 type Watch { position: u32, refuge_count: u32 = 0 }
 
 // States that the current round is removing: a range of `Reviewer.doomed`, or if that's empty, all
@@ -49,7 +47,7 @@ type Reviewer {
 
 // Returns how many rounds removed something. `fates` has to hold all that its states lead to.
 pub fn remove_losing(blocks: Blocks, edit fates: Fates) -> Int {
-  var reviewers = fates.shards.map(shard => Reviewer(blocks, shard.standings.size))
+  var reviewers = fates.shards.map(shard => Reviewer(blocks, shard.tops.words.size))
 
   // Nothing is removed until all the shards have looked, or a state could get too early a round.
   var round: u32 = 1
@@ -68,7 +66,7 @@ pub fn remove_losing(blocks: Blocks, edit fates: Fates) -> Int {
         if set.is_empty() {
           shard.remove_the_rest(doom.position, threat)
         } else {
-          shard.remove(doom.position, set, threat)
+          shard.remove(fates.sets, doom.position, set, threat)
         }
       }
     })
@@ -96,10 +94,6 @@ fn Reviewer.review(edit self, blocks: Blocks, fates: Fates, shard: u8, round: u3
   old_refuges = @refuges.take()
   var kept = 0, from = 0
   for at in 0..@watches.size {
-    if round > 1 and @watches.get(at + lookahead) is some(later) {
-      fates.remaining(Place { shard, position: later.position }).prefetch(0)
-    }
-
     Watch { position, refuge_count } = @watches[at]
     own = old_refuges[from..from + refuge_count]
     from += refuge_count
