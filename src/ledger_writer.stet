@@ -2,11 +2,14 @@
 //
 // A page's lines differ in little but the drawing of the base. So each is a copy of a line with an
 // empty base, in which the base's cells are then filled in.
+import file_changes { Writer }
+import parallel
 import ./base_drawing { BaseDrawing, window_size }
 import ./game { Game, State }
 import ./ledger { Base, Ledger }
 import ./strategy_file
 
+const heading = "dealer strategy\n"
 const buffer_count = 16
 const default_buffer_lines = 3000
 
@@ -23,6 +26,8 @@ fn Buffer.add(edit self, text: [u8]) {
   @size += text.size
 }
 
+fn Buffer.text(self) -> [u8] { @bytes[..@size] }
+
 // Passes the text to `add`, many lines at a time. All cores prepare them.
 pub fn write<E>(
   game: Game,
@@ -30,18 +35,52 @@ pub fn write<E>(
   add: fn([u8]) fails E,
   buffer_lines: Size = default_buffer_lines,
 ) {
-  add("dealer strategy\n")
+  add(heading)
   drawing = BaseDrawing(game.well.width, ledger.base_bits)
   var buffers = List.filled(buffer_count, Buffer {})
   for batch in divide(ledger, buffer_lines).chunks(buffer_count) {
-    buffers[..batch.size].parallel_each((number, edit buffer) => {
-      buffer.size = 0
-      (from, to) = batch[number]
-      for at in from..to { buffer.add_page(game, drawing, ledger, at) }
-    })
-
-    for buffer in buffers[..batch.size] { add(buffer.bytes[..buffer.size]) }
+    prepare(game, drawing, ledger, batch, edit buffers)
+    for buffer in buffers { add(buffer.text()) }
   }
+}
+
+// The same for a plain file, which one core can write to while the others prepare the next lines.
+pub fn write_to(
+  game: Game,
+  ledger: Ledger,
+  edit out: Writer,
+  buffer_lines: Size = default_buffer_lines,
+) {
+  out.add(heading)
+  drawing = BaseDrawing(game.well.width, ledger.base_bits)
+  var ready = List.filled(buffer_count, Buffer {}), next = List.filled(buffer_count, Buffer {})
+  for batch in divide(ledger, buffer_lines).chunks(buffer_count) {
+    _ = parallel.both_complete(
+      () => {
+        for buffer in ready { out.add(buffer.text()) }
+      },
+      () => prepare(game, drawing, ledger, batch, edit next),
+    )
+
+    swap(edit ready, edit next)
+  }
+
+  for buffer in ready { out.add(buffer.text()) }
+}
+
+// Gives each buffer the text of a range of pages, and empties any that are left over.
+fn prepare(
+  game: Game,
+  drawing: BaseDrawing,
+  ledger: Ledger,
+  ranges: [(Int, Int)],
+  edit buffers: [Buffer],
+) {
+  buffers.parallel_each((number, edit buffer) => {
+    buffer.size = 0
+    (from, to) = ranges.get(number) else return
+    for at in from..to { buffer.add_page(game, drawing, ledger, at) }
+  })
 }
 
 // Divides the pages into ranges that have about this many lines.

@@ -1,6 +1,10 @@
+import file_changes
+import system { FakeDisk }
 import ./game_file
 import ./ledger { ledger_of }
 import ./strategy { Threat, Threats }
+
+with Fs, Disk, FileInfo, FileControl = FakeDisk.new()
 
 // Each is a game and the rows of its base.
 pub const layouts: List<(Text, Int)> = [
@@ -37,13 +41,24 @@ test "the text is what the plain writer makes" (lines: List<Line>, is_divided: B
   base_bits = base_rows * game.well.width
   ledger = ledger_of(threats_of(game, base_bits, lines), base_bits)
 
+  buffer_lines = if is_divided { 1 } else { default_buffer_lines }
   var text = List<u8>(), expected = List<u8>()
-  write(
-    game,
-    ledger,
-    bytes => text.extend(bytes),
-    if is_divided { 1 } else { default_buffer_lines },
-  )
+  write(game, ledger, bytes => text.extend(bytes), buffer_lines)
   strategy_file.write(game, ledger.plain(), line => expected.extend(line))
   expect text.utf8_lossy() == expected.utf8_lossy()
+
+  file_changes.save_by_writer("saved", (edit out) => write_to(game, ledger, edit out, buffer_lines))
+  expect Fs.files["saved"] == expected
+}
+
+test "nothing is lost between batches" {
+  game = game_file.read("well 4 x 4\npieces O\ndeal any")
+  states =
+    List.filled_by(each(15, 16, 17, 32, 40), top => State { stack: u64(top) << 8, memory: 0 })
+  ledger = ledger_of(Map.of(states, state => (state, Threat { piece: 0, within: 1 })), 8)
+  var text = List<u8>(), expected = List<u8>()
+  write(game, ledger, bytes => text.extend(bytes), 1)
+  strategy_file.write(game, ledger.plain(), line => expected.extend(line))
+  file_changes.save_by_writer("saved", (edit out) => write_to(game, ledger, edit out, 1))
+  expect text == expected and Fs.files["saved"] == expected
 }

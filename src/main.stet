@@ -1,11 +1,13 @@
 // The command line, the files and the exit codes.
 import cli
+import file_changes
 import io
 import system
 import ./game { Game }
 import ./game_file
 import ./ledger { Ledger }
 import ./ledger_reader
+import ./ledger_writer
 import ./plan { Plan }
 import ./removal { max_states }
 import ./replay
@@ -113,9 +115,25 @@ fn describe(game: Game, flaw: Flaw) -> Text {
 fn save_strategy(game: Game, plan: Plan, file: cli.File) {
   proved require plan.passes(game)
 
-  io.save_or_print(file.path(), add => plan.write(game, add)) catch e {
+  {
+    if plan is :paged(ledger) and save_to_plain_file(game, ledger, file) { return }
+    io.save_or_print(file.path(), add => plan.write(game, add))
+  } catch e {
     fail Failure { exit: :not_saved, message: e.unquoted() }
   }
+}
+
+// Returns false, with nothing written, if the file can't be opened that way, as a pipe can't.
+fn save_to_plain_file(game: Game, ledger: Ledger, file: cli.File) -> Bool {
+  var is_open = false
+  file_changes.save_by_writer(file.path(), (edit out) => {
+    is_open = true
+    ledger_writer.write_to(game, ledger, edit out)
+  }) catch e {
+    if is_open { fail e }
+  }
+
+  is_open
 }
 
 // This is asked before the search, which may take a while.

@@ -163,3 +163,27 @@ test "a reader that goes away ends the tool with 141" with scenarios {
     expect process.wait_for_exit(1m) == 141
   })
 }
+
+// Dominoes that can't turn are lost in a well three wide. Every reachable state is in the strategy,
+// which has too many to be listed one by one.
+test "a long strategy is saved and checked, and a flaw in it is reported" with scenarios {
+  set_time_limit(120s)
+  with_tool(() => {
+    write_file("tower", "well 3 x 15\npiece d ##\nno turning\ndeal any\n")
+    expect run_command("solve tower -o saved").stdout.ends_with("strategy's states: 65,535\n")
+    expect run_command("check tower saved") == CommandResult {
+      stdout: "The strategy holds in its 65,535 states.\nNo: the dealer can end the game within 16 pieces.\n",
+    }
+
+    text = read_file("saved") else panic("it was saved")
+    expect text.size >= least_ledger_bytes
+    write_file("hasty", text.replace("within 16", "within 15"))
+    expect run_command("check tower hasty")
+      == refusal(1, "hasty: at - -, piece d: the game can last longer than is stated")
+
+    write_file("twice", "{text}at - - deal d within 16\n")
+    expect run_command("check tower twice")
+      == refusal(2, "twice:65537: this state has been listed already")
+    expect run_command("solve tower -o x/saved").stderr == "well: x/saved: no such file or folder\n"
+  })
+}
