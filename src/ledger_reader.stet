@@ -16,6 +16,8 @@ import ./ledger { Base, Ledger, Page, Span, extend_spans }
 import ./strategy { Threat }
 import ./strategy_file
 
+const lookahead = 8
+
 // How much of the file one core takes at a time, and how much of that it reads at once.
 pub data Sizes { portion: Size = 4 << 20, buffer: Size = 128 << 10 } where portion > 0, buffer > 0
 
@@ -43,13 +45,15 @@ type Pattern {
 
 type Parser { portion: Portion = Portion {}, pattern: Pattern = Pattern {}, needs_heading: Bool }
 
-// A top's first run becomes its page. Any others, and one that's out of order, wait in `later`, by
-// the page's position. Set 0 is empty.
+// A top's first run becomes its page. Any others, and one that's out of order, wait in `strays`.
 type Binder {
-  ledger: Ledger,
+  ledger: Ledger,                      // whose set 0 is empty
   set_numbers: Map<u64, u32> = Map(),  // by code
-  later: Map<Int, List<Entry>> = Map(),
+  strays: List<Strays> = [],
+  stray_numbers: List<u32> = [],  // by page, one more than its position in `strays`, or 0
 }
+
+type Strays { page: Size, entries: List<Entry> = [] }
 
 // A state that's listed twice is in the ledger twice.
 pub fn read(game: Game, file: io.File, sizes: Sizes = Sizes {}) -> Ledger {
@@ -230,19 +234,32 @@ simd fn code_of(bases: [Base]) -> u64? {
 }
 
 fn Binder.add(edit self, portion: Portion) {
-  for number, run in portion.runs {
-    page_count = @ledger.pages.size
-    position =
-      @ledger.pages.position_or_insert(run.top, Page { set: 0, first_span: 0, span_count: 0 })
-    if position == page_count and run.code is not none {
-      @bind(position, portion, number)
-    } else {
-      list_entries(
-        portion.bases_of(number),
-        portion.spans_of(number),
-        edit @later.get_or_insert(position, []),
-      )
+  // All the tops are looked up first, so that the waits for memory overlap.
+  unbound = Page { set: 0, first_span: 0, span_count: 0 }
+  var page_count = @ledger.pages.size
+  positions = portion.runs.map(run => @ledger.pages.position_or_insert(run.top, unbound))
+  @stray_numbers.grow_to(@ledger.pages.size, 0)
+  numbers = positions.map(position => Int(@stray_numbers[position]) - 1)
+  for run, position in positions {
+    if numbers.get(run + 2 * lookahead) is some(later) { @strays.prefetch(later) }
+    if @strays.get(numbers.get(run + lookahead) else -1) is some(later) {
+      later.entries.prefetch(later.entries.size - 1)
     }
+
+    is_new = position == page_count
+    page_count += Int(is_new)
+    if is_new and portion.runs[run].code is not none {
+      @bind(position, portion, run)
+      continue
+    }
+
+    if @stray_numbers[position] == 0 {
+      @strays.push(Strays { page: position })
+      @stray_numbers[position] = u32(@strays.size)
+    }
+
+    edit strays = @strays[@stray_numbers[position] - 1]
+    list_entries(portion.bases_of(run), portion.spans_of(run), edit strays.entries)
   }
 }
 
@@ -267,12 +284,10 @@ fn Binder.bind(edit self, position: Int, portion: Portion, run: Int) {
 // Gives each top whose lines were scattered a page with all of them.
 fn Binder.finish(take self) -> Ledger {
   var binder = self
-  var scattered = replace(edit binder.later, Map()).into_list()
-  while not scattered.is_empty() {
-    batch = scattered.split_off(max(scattered.size - 4096, 0))
-    portions =
-      parallel.map(batch, ((position, entries)) => gathered(binder.ledger, position, entries))
-    for at, portion in portions { binder.bind(batch[at].0, portion, 0) }
+  while not binder.strays.is_empty() {
+    batch = binder.strays.split_off(max(binder.strays.size - 4096, 0))
+    portions = parallel.map(batch, strays => gathered(binder.ledger, strays.page, strays.entries))
+    for at, portion in portions { binder.bind(batch[at].page, portion, 0) }
   }
 
   binder.ledger

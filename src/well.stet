@@ -110,19 +110,22 @@ pub fn Well.draw(self, stack: Cells, edit out: Text) {
 // Reads what `draw` writes. Returns none if it isn't a drawing that fits this well.
 pub fn Well.read(self, drawing: [u8]) -> Cells? {
   if drawing == "-".bytes { return 0 }
-  var stack: Cells = 0, rows = 0
-  for row in drawing.split('/') {
-    if row.size != @width or rows == @height { return none }
+  stride = @width + 1
+  if (drawing.size + 1) % stride != 0 or drawing.size >= @height * stride { return none }
+
+  // Cells are hard to predict, so this doesn't branch on them.
+  var stack: Cells = 0, is_wrong = false
+  for from in 0..drawing.size by stride {
     stack <<= @width
-    for column, symbol in row {
-      if symbol is not '#' | '.' { return none }
+    for column, symbol in drawing[from..from + @width] {
+      is_wrong = is_wrong | ((symbol != '#') & (symbol != '.'))
       stack |= u64(symbol == '#') << column
     }
 
-    rows += 1
+    if drawing.get(from + @width) is some(separator) and separator != '/' { return none }
   }
 
-  stack
+  if is_wrong { none } else { stack }
 }
 
 // The rest is the proof that cells are accounted for. A fall and a cleared row both close a gap in

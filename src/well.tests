@@ -49,3 +49,28 @@ test "a drawing reads back" (stack: u16) {
 test "a drawing has to fit the well" {
   expect small.read(each("", "###", "#####", "#..x", "#.../", "#.../#.../#.../#.../#...")) is none
 }
+
+fn plain_read(well: Well, drawing: [u8]) -> Cells? {
+  if drawing == "-".bytes { return 0 }
+  var stack: Cells = 0, rows = 0
+  for row in drawing.split('/') {
+    if row.size != well.width or rows == well.height { return none }
+    stack <<= well.width
+    for column, symbol in row {
+      if symbol is not '#' | '.' { return none }
+      stack |= u64(symbol == '#') << column
+    }
+
+    rows += 1
+  }
+
+  stack
+}
+
+test "every short text is read as the plain way reads it" {
+  (well, size) = (Well { width: each(1, 2, 3), height: 2 }, each(0..=8))
+  for choices in 0..1 << (2 * size) {
+    text = List.filled_by(size, at => "#./-"[(choices >> (2 * at)) & 3])
+    expect well.read(text) == plain_read(well, text)
+  }
+}
