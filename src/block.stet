@@ -11,7 +11,7 @@ import ./packed { Opened, Packed, Word }
 import ./piece { PieceId }
 import ./well { Cells, Well, word_bits }
 
-// A table with an item for every base then fits in a core's cache.
+// Some tables have an item for every base, and a chunk has room for only so many groups.
 pub const max_base_bits = 18
 
 pub type Base = u32

@@ -20,7 +20,6 @@ pub data Solution { plan: Plan, reachable_count: Int, safe_count: Int, round_cou
 
 // How to go about it. No choice changes a count, or what a strategy says in any state.
 pub data Method {
-  base_rows: Size? = none,       // of a block, if it's not the usual number
   trial_blocks: Size = 100_000,  // once there are this many blocks, they have to be paying off
   most_listed: Size = 50_000,    // a dealer's strategy with more states is made into a ledger
 }
@@ -48,7 +47,7 @@ pub fn solve(game: Game, limit: StateLimit = max_states, method: Method = Method
 
 fn search_by_blocks(game: Packed, limit: StateLimit, method: Method) -> Solution {
   most_listed = method.most_listed
-  var blocks = Blocks(game, method.base_rows else block.usual_base_rows(game.well))
+  var blocks = Blocks(game, block.usual_base_rows(game.well))
   reachable = survey.reachable(edit blocks, limit, method.trial_blocks)
   reachable_count = reachable.sum(found => found.state_count)
   var fates = Fates(reachable)
@@ -58,11 +57,11 @@ fn search_by_blocks(game: Packed, limit: StateLimit, method: Method) -> Solution
     :listed(survival_strategy(game, state => fates.remains(blocks, state)))
   } else if reachable_count > most_listed and not game.dealer.has_a_choice() {
     :paged(ledger_maker.make(blocks, fates))  // Such a dealer's strategy has every reachable state.
-  } else if dealer_strategy(game, most_listed, state => fates.threat_at(blocks, state))
-      is some(strategy) {
-    :listed(strategy)
   } else {
-    :paged(ledger_maker.make(blocks, fates))
+    match dealer_strategy(game, most_listed, state => fates.threat_at(blocks, state)) {
+      some(strategy) => :listed(strategy)
+      none => :paged(ledger_maker.make(blocks, fates))
+    }
   }
 
   Solution { plan, reachable_count, safe_count, round_count }

@@ -49,18 +49,22 @@ type Shard {
   added: List<Chunk> = [],  // scratch space
 }
 
-// A step's parcels for one shard, by block. `latest` is a chain of `arrivals`.
+// A step's parcels for one shard, with a delivery for each block that has any.
 type Inbox {
   arrivals: List<Arrival> = [],
   deliveries: List<Delivery> = [],
-  // by block. One that's left from an earlier step is another block's, or too large
+
+  // By block. These are never cleared, since one that's stale leads to another block's delivery, or
+  // to none.
   delivery_numbers: List<u32> = [],
+
   collector: Collector = Collector(),
   merged: List<Chunk> = [],
 }
 
-type Arrival { parcel: Parcel, sender: u8, earlier: u32? = none }
+// A block's arrivals are a chain, from the latest back.
 type Delivery { position: u32, latest: u32 }
+type Arrival { parcel: Parcel, sender: u8, earlier: u32? = none }
 
 // States that have been reached: a top, and a range of its outbox's chunks.
 type Parcel { top: Top, from: u32, to: u32 }
@@ -69,7 +73,8 @@ pub type Outbox {
   parcels: List<List<Parcel>> = List.filled(shard_count, List<Parcel>()),
   chunks: List<Chunk> = [],
   strangers: List<Word> = [],  // whose bases have no number yet
-  // by the cells cleared
+
+  // Scratch space, by how many of the base's cells a move clears.
   collectors: List<Collector> = List.filled(max_base_bits + 1, Collector()),
 }
 
@@ -120,10 +125,10 @@ pub fn reachable_by(
     }
 
     if parcel_count == 0 and busy_queues == 0 { break }
+
+    // When nothing more is on its way, the queues open as far as the first busy one.
     if parcel_count == 0 { open_queues |= busy_queues ^ (busy_queues - 1) }
-    work = parcel_count + shards.sum(
-      shard => shard.next_queue(open_queues).map(next => shard.queues[next].size) else 0
-    )
+    work = parcel_count + shards.sum(shard => shard.next_queue_size(open_queues))
     each_shard(edit shards, work, (number, edit shard) => {
       shard.outbox.clear(blocks)
       shard.take_in(blocks, sent, number, visit)
@@ -141,6 +146,10 @@ pub fn reachable_by(
 
 fn Shard.next_queue(self, open_queues: u64) -> Int? {
   if @busy_queues & open_queues == 0 { none } else { @busy_queues.trailing_zeros() }
+}
+
+fn Shard.next_queue_size(self, open_queues: u64) -> Int {
+  @queues[@next_queue(open_queues) else return 0].size
 }
 
 // Makes up to `batch_size` first visits.

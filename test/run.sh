@@ -1,6 +1,6 @@
 #!/bin/sh
 # Runs the built program, $PROGRAM, on the sample games. The counts were first worked out by a
-# separate, plain program in C.
+# separate, plain program in C, or for the last three games by the search that takes a word at a time.
 set -eu
 games=$(dirname "$0")/../games
 
@@ -18,8 +18,22 @@ expect_solved hostile 'No: the dealer can end the game within 6 pieces.' 501,849
 expect_solved in-order 'Yes: this well can last forever.' 101,642 29 15,673
 expect_solved burgiel 'No: the dealer can end the game within 66 pieces.' 3,123,502 66 0
 expect_solved bag 'No: the dealer can end the game within 6 pieces.' 28,843,832 10 0
+expect_solved tall 'No: the dealer can end the game within 8 pieces.' 98,341,525 8 0
+expect_solved roomy 'Yes: this well can last forever.' 35,655,859 14 3,434,093
+
+# The largest strategy has 3.4 GB, so it only goes through a pipe here. slow/longest.sh saves it.
+"$PROGRAM" solve "$games/longest.txt" --out /dev/stderr 2>&1 > out | wc -c > size
+[ "$(cat size)" -eq 3382236060 ]
+grep -qx 'No: the dealer can end the game within 89 pieces.' out
+grep -qx "strategy's states: 44,882,081" out
 
 # Threads never change what's written.
 STET_CORES=1 "$PROGRAM" solve "$games/burgiel.txt" --out alone > /dev/null
 "$PROGRAM" solve "$games/burgiel.txt" --out together > /dev/null
 cmp alone together
+
+# A long strategy passes in any order, and from a pipe, where it gets the proved check.
+"$PROGRAM" check "$games/burgiel.txt" together > expected
+{ head -n 1 together; tail -n +2 together | rev | LC_ALL=C sort | rev; } > scattered
+"$PROGRAM" check "$games/burgiel.txt" scattered | diff expected -
+cat together | "$PROGRAM" check "$games/burgiel.txt" /dev/stdin | diff expected -
