@@ -4,6 +4,7 @@
 - **When is the game lost?** The spec doesn't say. Here a piece has to come to rest wholly inside the well, *before* any row disappears. A rule that let it stick out while its rows clear would be kinder to the player, and could change a verdict.
 - **May the player turn a piece?** Here yes, by quarter turns before it drops, unless the game says `no turning`. It's never mirrored, and never slides or spins on the way down.
 - **Which rules for dealing?** Here there are four: any piece, never the same twice running, a bag, and a fixed cycle. The dealer sees the well before each piece. The player has no preview and no hold.
+- **Must each state be stored as a word of its own?** The spec says that the command packs each state into a word. Here a state is still one word, and all the reachable ones are explored and removed in rounds. But words that differ only in the well's bottom rows are kept and moved together, as a bitmap.
 
 ## What must always hold
 1. A survival strategy answers every piece that the dealer may offer, and stays within its own listed states.
@@ -17,7 +18,7 @@
 - A piece's cells needn't touch, and a blank border in its drawing is ignored.
 - A piece that's too large for the well is allowed, and ends the game when it's dealt.
 - A survival strategy answers with the safe placement that leaves the lowest stack. A dealer's deals the first piece, in the game's order, that's quickest.
-- The same game always gives the same strategy file, with the start first, on any number of cores.
+- The same game always gives the same strategy file, with the start first, on any number of cores. The order of the other lines means nothing. It's by distance from the start, except in most dealer's strategies of over 50,000 states, where states with the same upper rows and memory are side by side.
 - `check` judges every listed state, even one that the strategy never gets to. It ignores an answer to a piece that can't be offered, and accepts a dealer's number that's larger than it need be.
 - A state that's listed twice, a piece that's answered twice and a placement that doesn't exist are bad input, and not flaws.
 - A strategy file may have comments and blank lines, as a game may.

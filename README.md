@@ -60,28 +60,35 @@ A dealer's strategy says what to deal, and within how many pieces the game ends,
     at ##../##.. - deal S within 5
 
 ## Size
-Measured on four cores, with the strategy saved:
+Measured on four cores, with the strategy saved and then checked:
 
-| Game | States | Time | Memory |
-|-|-:|-:|-:|
-| 4 x 6, tetrominoes from a bag | 29 million | 3.5 s | 0.9 GB |
-| 4 x 8, tetrominoes in any order | 98 million | 12 s | 2.0 GB |
-| 6 x 8, S and Z by turns, where the dealer's strategy lists every state | 45 million | 22 s | 2.9 GB |
+| Game | States | `solve` | Memory | `check` | Memory |
+|-|-:|-:|-:|-:|-:|
+| games/bag.txt: 4 x 6, tetrominoes from a bag | 29 million | 0.34 s | 43 MB | 0.002 s | 14 MB |
+| games/roomy.txt: 4 x 7, the two pieces of three cells | 36 million | 0.10 s | 21 MB | 0.02 s | 14 MB |
+| games/tall.txt: 4 x 8, tetrominoes in any order | 98 million | 0.20 s | 49 MB | 0.003 s | 14 MB |
+| games/longest.txt: 6 x 8, S and Z by turns, with a strategy of 3.4 GB | 45 million | 2.1 s | 210 MB | 0.5 s | 70 MB |
 
-One more row multiplies the states by about 14 in a well four wide. Memory is likely to run out well before the limit of two billion states, so give `--max-states` when you try a larger game.
+Most of that last `solve` is spent writing the file. `check` is that quick on a dealer's strategy that holds, in a plain file and in the order that `solve` gave it. It takes 11 s and 0.7 GB if the lines are in another order. It takes about 30 s and 2.6 GB to find a flaw in it or to read it from a pipe, and so does `show`.
+
+The search moves all the states that differ only in the well's bottom rows at once. In a very flat well there's little to share, and it goes a state at a time, which takes about 0.1 s and 20 to 50 MB for each million. One more row multiplies the states by about 14 in a well four wide. Memory can run out before the limit of two billion states, so give `--max-states` when you try a larger game.
 
 ## What's proved, and what's tested
+There are two checks. The *plain check* takes a state at a time. The *quick check* is only for a long dealer's strategy: `solve` may use it above 50,000 states, and `check` tries it first on a file of 4 MB or more. Everything else gets the plain check, and so does a file that the quick check doesn't pass. To be sure of the plain check, pipe the file in, as in `cat FILE | well check GAME /dev/stdin`.
+
 Proved:
-- A survival strategy that passes the check answers every piece that the dealer may offer, never loses and stays within its listed states, however long the game goes on.
-- A dealer's strategy that passes the check offers only what it may, and ends the game within its stated number of pieces, whichever placements the player picks.
-- In the rules that the check plays by, a piece lands with all of its cells, on cells that were empty. The cells afterward, plus a row's width for each row cleared, equal the cells before plus the piece's.
+- A survival strategy that passes the plain check answers every piece that the dealer may offer, never loses and stays within its listed states, however long the game goes on.
+- A dealer's strategy that passes the plain check offers only what it may, and ends the game within its stated number of pieces, whichever placements the player picks.
+- In the rules that both checks play by, a piece lands with all of its cells, on cells that were empty. The cells afterward, plus a row's width for each row cleared, equal the cells before plus the piece's.
 - The dealer always has a piece to offer.
 
-Checked on every run: the search itself isn't proved, but its strategy has to pass the check before a verdict is printed or anything is saved.
+Checked on every run: the search itself isn't proved, but its strategy has to pass one of the two checks before a verdict is printed or anything is saved.
+
+Only tested: that a strategy which passes the quick check would pass the plain one. So the promise of a long dealer's strategy isn't proved.
 
 Only tested, against a slow model on a grid of cells:
 - The rules that those proofs take as given: a piece's placements, where it stops, when it sticks out, which rows disappear, and which pieces each dealer may offer.
-- That the search's packed moves agree with those rules.
+- That the search's packed moves agree with those rules. Its moves of many states at once are tested against the packed moves.
 - The counts of states and rounds, and that the dealer's number of pieces is the fewest possible.
 
 Reading games, and writing and reading strategies, are only tested too.
@@ -90,8 +97,13 @@ Reading games, and writing and reading strategies, are only tested too.
 | In src/ | What it has |
 |-|-|
 | well, piece, dealer, game | The rules, written plainly |
-| strategy | The check, and the proof that it's enough |
+| strategy | The plain check, and the proof that it's enough |
+| ledger | A compact form for a long dealer's strategy, and the quick check |
 | packed | A state as one word, and a piece dropped in every column at once |
-| word_set, explore | A hash set, and the search for reachable states on all cores |
-| removal, solver | The rounds of removal, and the strategy that they give |
+| block, number_set | The words that differ only in their bottom rows, and a piece dropped on all of them at once |
+| survey, word_index | The search for reachable states by blocks, on all cores |
+| removal, fates, set_pool | The rounds of removal, and what became of each state |
+| word_search, explore, word_set | The same search a word at a time, for flat wells, short strategies and the tests |
+| solver, ledger_maker, plan | The strategy that the rounds give, in either form |
 | game_file, strategy_file, replay, main | Input and output |
+| ledger_writer, ledger_reader, base_drawing | The same strategy files, written and read quickly |
