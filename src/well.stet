@@ -1,4 +1,5 @@
 // The rules of the well, written plainly: how a piece falls, and how full rows disappear.
+part proofs/well
 
 pub const word_bits = 64
 pub const max_width = 32
@@ -23,6 +24,27 @@ pub fn Well.drop(self, stack: Cells, piece: Cells) -> Landing? {
   claim never panics
   claim terminates
 
+  // It's stopped just if a filled cell is in its way, where it is or anywhere above.
+  claim (result is none) == any rows in 0..@height { not @has_room(stack, piece, -rows) }
+
+  // It falls straight down, as far as it can. Then just the full rows disappear.
+  claim if result is some(landing) {
+    is_lowered(piece, landing.piece, @depth(stack, piece) * @width)
+  }
+
+  claim if result is some(landing) and @contains(stack) and @contains(piece) {
+    @is_cleared(stack | landing.piece, landing.stack, landing.rows_cleared)
+  }
+
+  // No piece is left hanging in the air, and no full row is left in the well.
+  claim if result is some(landing) and @contains(piece) and piece != 0 {
+    not @has_room(stack, landing.piece, 1)
+  }
+
+  claim if result is some(landing) and @contains(stack) and @contains(piece) {
+    every row in @rows(landing.stack) { row.has(false) }
+  }
+
   // No cell appears or vanishes, apart from those of the rows that are cleared.
   claim if result is some(landing) {
     count(landing.stack) + landing.rows_cleared * @width == count(stack) + count(piece)
@@ -43,9 +65,15 @@ pub fn Well.drop(self, stack: Cells, piece: Cells) -> Landing? {
 // Tests where the piece is, and each place above that it has come through.
 fn Well.is_blocked(self, stack: Cells, piece: Cells) -> Bool {
   claim result or piece & stack == 0
+  claim result == any rows in 0..@height { not @has_room(stack, piece, -rows) }
 
   var passing = piece
-  for _ in 0..@height {
+  for rows in 0..@height {
+    invariant is_lowered(piece, passing, -rows * @width)
+    invariant every earlier in 0..rows { @has_room(stack, piece, -earlier) }
+
+    proof room_is_no_overlap(self, stack, piece, passing, -rows)
+    proof raising(piece, passing, -rows * @width, @width)
     if passing & stack != 0 { return true }
     passing = passing <<% @width  // The cells that are shifted out are above the well.
   }
@@ -56,9 +84,14 @@ fn Well.is_blocked(self, stack: Cells, piece: Cells) -> Bool {
 fn Well.fall(self, stack: Cells, piece: Cells) -> Cells {
   require piece & stack == 0
   claim count(result) == count(piece) and result & stack == 0
+  claim is_lowered(piece, result, @depth(stack, piece) * @width)
 
   var falling = piece
-  for _ in 0..@height {
+  for rows in 0..@height {
+    invariant is_lowered(piece, falling, rows * @width) and rows <= @depth(stack, piece)
+    invariant @has_room(stack, piece, rows)
+
+    proof one_row_lower(self, stack, piece, falling, rows)
     if falling & @floor() != 0 or (falling >> @width) & stack != 0 { break }
     proof falling_keeps_cells(falling, @width)
     falling >>= @width
@@ -70,13 +103,16 @@ fn Well.fall(self, stack: Cells, piece: Cells) -> Cells {
 // Returns the cells that remain, and how many rows disappeared.
 fn Well.clear_rows(self, stack: Cells) -> (Cells, Int) {
   claim count(result.0) + result.1 * @width == count(stack)
+  claim if @contains(stack) { @is_cleared(stack, result.0, result.1) }
 
   var remaining = stack, rows_cleared = 0
   for row in reverse 0..@height {
     // Every cell is either still there, or was in one of the rows that have gone.
     invariant count(remaining) + rows_cleared * @width == count(stack)
+    invariant if @contains(stack) { @is_cleared_from(row, stack, remaining, rows_cleared) }
 
     start = row * @width
+    proof clearing_a_row(self, row, stack, remaining, rows_cleared)
     if (remaining >> start) & @floor() == @floor() {
       proof full_row_takes_its_width(remaining, start, @width)
       remaining = without_row(remaining, start, @width)
@@ -128,13 +164,12 @@ pub fn Well.read(self, drawing: [u8]) -> Cells? {
   if is_wrong { none } else { stack }
 }
 
-// The rest is the proof that cells are accounted for. A fall and a cleared row both close a gap in
-// the word, and so lose just the cells that were in the gap: none, or a row's worth.
+// The rest is the words that the claims use.
 
-spec fn has(cells: Cells, at: Int) -> Bool { 0 <= at < word_bits and (cells >> at) & 1 == 1 }
+pub spec fn has(cells: Cells, at: Int) -> Bool { 0 <= at < word_bits and (cells >> at) & 1 == 1 }
 
 // How many cells there are.
-spec fn count(cells: Cells) -> Int { count_between(cells, 0, word_bits) }
+pub spec fn count(cells: Cells) -> Int { count_between(cells, 0, word_bits) }
 
 spec fn count_between(cells: Cells, from: Int, to: Int) -> Int {
   decreases max(to - from, 0)
@@ -142,72 +177,45 @@ spec fn count_between(cells: Cells, from: Int, to: Int) -> Int {
   if to <= from { 0 } else { count_between(cells, from, to - 1) + Int(has(cells, to - 1)) }
 }
 
-proof fn counts_add_up(a: Cells, b: Cells, to: Int) {
-  require a & b == 0, 0 <= to <= word_bits
-  claim count_between(a | b, 0, to) == count_between(a, 0, to) + count_between(b, 0, to)
-
-  if to > 0 {
-    counts_add_up(a, b, to - 1)
-    prove Int(has(a | b, to - 1)) == Int(has(a, to - 1)) + Int(has(b, to - 1)) by bits
-  }
+pub spec fn Well.contains(self, cells: Cells) -> Bool {
+  every at in @width * @height..word_bits { not has(cells, at) }
 }
 
-// Below `start`, the two are the same. From there up, `after` has what was `gap` bits higher.
-spec fn closes_gap(before: Cells, after: Cells, start: Int, gap: Int) -> Bool {
+// Whether `lower` has the same cells, so many bits further down.
+spec fn is_lowered(cells: Cells, lower: Cells, bits: Int) -> Bool {
+  every at in 0..word_bits { has(lower, at) == has(cells, at + bits) }
+}
+
+// Whether the piece would be above the floor and clear of the stack if it were so many rows lower,
+// or higher for a negative number.
+spec fn Well.has_room(self, stack: Cells, piece: Cells, rows: Int) -> Bool {
   every at in 0..word_bits {
-    has(after, at) == has(before, if at < start { at } else { at + gap })
+    if has(piece, at) { at >= rows * @width and not has(stack, at - rows * @width) }
   }
 }
 
-proof fn closing_a_gap(before: Cells, after: Cells, start: Int, gap: Int, to: Int) {
-  require closes_gap(before, after, start, gap), 0 <= start, 0 <= gap, 0 <= to <= word_bits
-  claim if to <= start { count_between(after, 0, to) == count_between(before, 0, to) }
-  claim if to >= start {
-    count_between(after, 0, to) + count_between(before, start, start + gap)
-      == count_between(before, 0, to + gap)
-  }
+// How many rows the piece can fall before the floor or a filled cell is in its way.
+spec fn Well.depth(self, stack: Cells, piece: Cells) -> Int {
+  claim 0 <= result <= @height
+  claim every rows in 0..result { @has_room(stack, piece, rows + 1) }
+  claim result == @height or not @has_room(stack, piece, result + 1)
 
-  if to > 0 { closing_a_gap(before, after, start, gap, to - 1) }
+  range_list(0, @height).find_where(rows => not @has_room(stack, piece, rows + 1)) else @height
 }
 
-proof fn count_in_two_parts(cells: Cells, middle: Int, to: Int) {
-  require 0 <= middle <= to
-  claim count_between(cells, 0, to)
-    == count_between(cells, 0, middle) + count_between(cells, middle, to)
-
-  if to > middle { count_in_two_parts(cells, middle, to - 1) }
+// The well as a grid, from the floor up. A filled cell is true.
+spec fn Well.rows(self, cells: Cells) -> List<List<Bool>> {
+  range_list(0, @height).map(row => @row_at(cells, row * @width))
 }
 
-proof fn count_of_a_run(cells: Cells, from: Int, to: Int, is_filled: Bool) {
-  require from <= to, every at in from..to { has(cells, at) == is_filled }
-  decreases to - from
-  claim count_between(cells, from, to) == if is_filled { to - from } else { 0 }
-
-  if to > from { count_of_a_run(cells, from, to - 1, is_filled) }
+spec fn Well.row_at(self, cells: Cells, start: Int) -> List<Bool> {
+  range_list(0, @width).map(column => has(cells, start + column))
 }
 
-proof fn only_the_gap_is_lost(before: Cells, after: Cells, start: Int, gap: Int) {
-  require closes_gap(before, after, start, gap), 0 <= start <= word_bits, 0 <= gap
-  claim count(after) + count_between(before, start, start + gap) == count(before)
-
-  closing_a_gap(before, after, start, gap, word_bits)
-  count_in_two_parts(before, word_bits, word_bits + gap)
-  count_of_a_run(before, word_bits, word_bits + gap, false)
-}
-
-proof fn falling_keeps_cells(piece: Cells, width: Width) {
-  require piece & ((u64(1) << width) - 1) == 0
-  claim count(piece >> width) == count(piece)
-
-  only_the_gap_is_lost(piece, piece >> width, 0, width)
-  count_of_a_run(piece, 0, width, false)
-}
-
-proof fn full_row_takes_its_width(stack: Cells, start: Int, width: Width) {
-  require 0 <= start <= word_bits - width
-  require (stack >> start) & ((u64(1) << width) - 1) == (u64(1) << width) - 1
-  claim count(without_row(stack, start, width)) + width == count(stack)
-
-  only_the_gap_is_lost(stack, without_row(stack, start, width), start, width)
-  count_of_a_run(stack, start, start + width, true)
+// Whether `after` has the rows that have a gap, in order, and then this many empty ones.
+spec fn Well.is_cleared(self, before: Cells, after: Cells, rows_cleared: Int) -> Bool {
+  kept = @rows(before).filter(row => row.has(false))
+  rows_cleared == @height - kept.size
+    and @rows(after)[..kept.size] == kept
+    and every at in kept.size * @width..word_bits { not has(after, at) }
 }

@@ -1,0 +1,171 @@
+// The lemmas behind the claims in well.stet.
+part of well
+
+// A fall and a cleared row both close a gap in the word, and so lose just the cells that were in
+// the gap: none, or a row's worth.
+
+proof fn counts_add_up(a: Cells, b: Cells, to: Int) {
+  require a & b == 0, 0 <= to <= word_bits
+  claim count_between(a | b, 0, to) == count_between(a, 0, to) + count_between(b, 0, to)
+
+  if to > 0 {
+    counts_add_up(a, b, to - 1)
+    prove Int(has(a | b, to - 1)) == Int(has(a, to - 1)) + Int(has(b, to - 1)) by bits
+  }
+}
+
+// Below `start`, the two are the same. From there up, `after` has what was `gap` bits higher.
+spec fn closes_gap(before: Cells, after: Cells, start: Int, gap: Int) -> Bool {
+  every at in 0..word_bits {
+    has(after, at) == has(before, if at < start { at } else { at + gap })
+  }
+}
+
+proof fn closing_a_gap(before: Cells, after: Cells, start: Int, gap: Int, to: Int) {
+  require closes_gap(before, after, start, gap), 0 <= start, 0 <= gap, 0 <= to <= word_bits
+  claim if to <= start { count_between(after, 0, to) == count_between(before, 0, to) }
+  claim if to >= start {
+    count_between(after, 0, to) + count_between(before, start, start + gap)
+      == count_between(before, 0, to + gap)
+  }
+
+  if to > 0 { closing_a_gap(before, after, start, gap, to - 1) }
+}
+
+proof fn count_in_two_parts(cells: Cells, middle: Int, to: Int) {
+  require 0 <= middle <= to
+  claim count_between(cells, 0, to)
+    == count_between(cells, 0, middle) + count_between(cells, middle, to)
+
+  if to > middle { count_in_two_parts(cells, middle, to - 1) }
+}
+
+proof fn count_of_a_run(cells: Cells, from: Int, to: Int, is_filled: Bool) {
+  require from <= to, every at in from..to { has(cells, at) == is_filled }
+  decreases to - from
+  claim count_between(cells, from, to) == if is_filled { to - from } else { 0 }
+
+  if to > from { count_of_a_run(cells, from, to - 1, is_filled) }
+}
+
+proof fn only_the_gap_is_lost(before: Cells, after: Cells, start: Int, gap: Int) {
+  require closes_gap(before, after, start, gap), 0 <= start <= word_bits, 0 <= gap
+  claim count(after) + count_between(before, start, start + gap) == count(before)
+
+  closing_a_gap(before, after, start, gap, word_bits)
+  count_in_two_parts(before, word_bits, word_bits + gap)
+  count_of_a_run(before, word_bits, word_bits + gap, false)
+}
+
+proof fn falling_keeps_cells(piece: Cells, width: Width) {
+  require piece & ((u64(1) << width) - 1) == 0
+  claim count(piece >> width) == count(piece)
+
+  only_the_gap_is_lost(piece, piece >> width, 0, width)
+  count_of_a_run(piece, 0, width, false)
+}
+
+proof fn full_row_takes_its_width(stack: Cells, start: Int, width: Width) {
+  require 0 <= start <= word_bits - width
+  require (stack >> start) & ((u64(1) << width) - 1) == (u64(1) << width) - 1
+  claim count(without_row(stack, start, width)) + width == count(stack)
+
+  only_the_gap_is_lost(stack, without_row(stack, start, width), start, width)
+  count_of_a_run(stack, start, start + width, true)
+}
+
+// The shifts move a piece by whole rows.
+
+pub proof fn same_cells_are_equal(a: Cells, b: Cells) {
+  require every at in 0..word_bits { has(a, at) == has(b, at) }
+  claim a == b
+}
+
+proof fn sharing_no_cell(a: Cells, b: Cells) {
+  claim (a & b == 0) == every at in 0..word_bits { not (has(a, at) and has(b, at)) }
+}
+
+proof fn shifting(cells: Cells, width: Width) {
+  claim every at in 0..word_bits { has(cells >> width, at) == has(cells, at + width) }
+  claim every at in 0..word_bits { has(cells <<% width, at) == has(cells, at - width) }
+}
+
+proof fn raising(piece: Cells, moved: Cells, bits: Int, width: Width) {
+  require is_lowered(piece, moved, bits), bits <= 0
+  claim is_lowered(piece, moved <<% width, bits - width)
+
+  shifting(moved, width)
+}
+
+proof fn room_is_no_overlap(well: Well, stack: Cells, piece: Cells, moved: Cells, rows: Int) {
+  require is_lowered(piece, moved, rows * well.width), rows <= 0
+  claim well.has_room(stack, piece, rows) == (moved & stack == 0)
+
+  sharing_no_cell(moved, stack)
+}
+
+proof fn one_row_lower(well: Well, stack: Cells, piece: Cells, moved: Cells, rows: Int) {
+  require is_lowered(piece, moved, rows * well.width), rows >= 0, well.has_room(stack, piece, rows)
+  claim is_lowered(piece, moved >> well.width, (rows + 1) * well.width)
+  claim well.has_room(stack, piece, rows + 1)
+    == (moved & well.floor() == 0 and (moved >> well.width) & stack == 0)
+
+  shifting(moved, well.width)
+  sharing_no_cell(moved, well.floor())
+  sharing_no_cell(moved >> well.width, stack)
+  prove every at in 0..word_bits { has(well.floor(), at) == (at < well.width) }
+}
+
+// The rows are cleared from the top down, and those below `from` are still as they were.
+spec fn Well.is_cleared_from(self, from: Int, before: Cells, after: Cells, cleared: Int) -> Bool {
+  require 0 <= from <= @height
+
+  kept = @rows(before)[..from] + @rows(before)[from..].filter(row => row.has(false))
+  cleared == @height - kept.size
+    and @rows(after)[..kept.size] == kept
+    and every at in kept.size * @width..word_bits { not has(after, at) }
+}
+
+proof fn a_full_row(well: Well, cells: Cells, start: Int) {
+  require 0 <= start <= word_bits - well.width
+  claim ((cells >> start) & well.floor() == well.floor())
+    == not well.row_at(cells, start).has(false)
+
+  shifted = cells >> start
+  prove every at in 0..word_bits { has(shifted, at) == has(cells, start + at) }
+  prove (shifted & well.floor() == well.floor())
+    == every at in 0..word_bits { at >= well.width or has(shifted, at) }
+  prove every at in 0..well.width { well.row_at(cells, start)[at] == has(shifted, at) }
+}
+
+proof fn removing_a_row(well: Well, cells: Cells, row: Int) {
+  require 0 <= row < well.height
+
+  spec after = without_row(cells, row * well.width, well.width)
+  claim closes_gap(cells, after, row * well.width, well.width)
+  claim well.rows(after)[..well.height - 1] == well.rows(cells).without(row)
+
+  prove closes_gap(cells, after, row * well.width, well.width)
+  prove every r in 0..well.height - 1 {
+    well.row_at(after, r * well.width)
+      == well.row_at(cells, (if r < row { r } else { r + 1 }) * well.width)
+  }
+}
+
+proof fn clearing_a_row(well: Well, row: Int, before: Cells, after: Cells, cleared: Int) {
+  require 0 <= row < well.height
+
+  spec start = row * well.width
+  claim if well.is_cleared_from(row + 1, before, after, cleared) {
+    if (after >> start) & well.floor() == well.floor() {
+      well.is_cleared_from(row, before, without_row(after, start, well.width), cleared + 1)
+    } else {
+      well.is_cleared_from(row, before, after, cleared)
+    }
+  }
+
+  a_full_row(well, after, start)
+  removing_a_row(well, after, row)
+  rows = well.rows(before)
+  prove rows[row..] == [rows[row]] + rows[row + 1..]
+}
