@@ -4,12 +4,14 @@
 // listed on one *page*. Many pages have the same set of bases, and say the same thing about
 // long *spans* of it. Like the check in strategy.stet, this one plays by the plain rules of the
 // game, and shares no moves with the search.
+part proofs/ledger
+
 import parallel
-import ./dealer { PieceSet, first_piece }
+import ./dealer { PieceSet }
 import ./game { Game, State, start }
 import ./piece { PieceId, Placement }
-import ./strategy { Strategy, Threat, Threats, is_closed }
-import ./well { Cells, Width }
+import ./strategy { Strategy, Threat, Threats, is_closed, threat_holds }
+import ./well { Cells, Well, bottom_rows_are_left_alone, a_full_row_carries, has }
 
 pub type Base = u32
 
@@ -44,6 +46,12 @@ pub inline fn Ledger.each_span(self, page: Page, visit: fn([Base], Threat)) {
   }
 }
 
+// The bases of the page's span with this number.
+pub inline fn Ledger.bases_in(self, page: Page, number: Int) -> [Base] {
+  spans = @spans_of(page)
+  @sets[page.set][if number == 0 { 0 } else { spans[number - 1].end }..spans[number].end]
+}
+
 // Adds a state to the spans of a page, where it's at this position.
 pub inline fn extend_spans(edit spans: List<Span>, position: Int, threat: Threat) {
   if position > 0 and spans[spans.size - 1].threat == threat {
@@ -60,57 +68,140 @@ pub fn Ledger.state_count(self) -> Int {
 }
 
 pub inline fn Ledger.get(self, state: State) -> Threat? {
+  claim if @is_laid_out() { result == @threat_in(state) }
+
   page = try @pages.get(State { ..state, stack: state.stack & ~@base_cells() })
   base = u32(state.stack & @base_cells())
   position = @sets[page.set].partition_point(other => other < base)
+  proof if @is_laid_out() { searching_a_page(self, page, base, position) }
   if @sets[page.set].get(position) != base { return none }
   spans = @spans_of(page)
-  spans[spans.partition_point(span => span.end <= position)].threat
+  number = spans.partition_point(span => span.end <= position)
+  proof if @is_laid_out() { a_base_has_one_threat(self, page, number, position) }
+  spans[number].threat
 }
 
 // The same strategy, a state at a time.
 pub fn Ledger.plain(self) -> Strategy {
-  var threats = Threats()
-  for top, page in @pages {
-    @each_span(page, (bases, threat) => {
-      for base in bases { threats[State { ..top, stack: top.stack | base }] = threat }
-    })
+  claim if @is_laid_out() {
+    result is :dealer(threats) and every state: State { threats.get(state) == @threat_in(state) }
   }
 
+  var threats = Threats()
+  for at in 0..@pages.size {
+    invariant if @is_laid_out() {
+      @is_part(threats) and every done in 0..at {
+        @has_spans(
+          threats,
+          @pages.key_at(done),
+          @pages.value_at(done),
+          @pages.value_at(done).span_count,
+        )
+      }
+    }
+
+    @list_page(@pages.key_at(at), @pages.value_at(at), edit threats)
+  }
+
+  proof if @is_laid_out() { all_the_pages_are_the_whole(self, threats) }
   :dealer(threats)
 }
+
+fn Ledger.list_page(self, top: State, page: Page, edit threats: Threats) {
+  spec is_ready = @is_laid_out() and @pages.get(top) == page and @is_part(old threats)
+  claim if is_ready {
+    @is_part(threats) and @has_spans(threats, top, page, page.span_count)
+  }
+
+  claim every state: State { threats.has(state) or not (old threats).has(state) }
+
+  for number, span in @spans_of(page) {
+    invariant if is_ready { @is_part(threats) and @has_spans(threats, top, page, number) }
+    invariant every state: State { threats.has(state) or not (old threats).has(state) }
+
+    bases = @bases_in(page, number)
+    for at, base in bases {
+      invariant if is_ready { @is_part(threats) and @has_spans(threats, top, page, number) }
+      invariant every state: State { threats.has(state) or not (old threats).has(state) }
+      invariant every done in 0..at { threats.has(on_base(top, bases[done])) }
+
+      proof if is_ready { a_listed_state(self, top, page, number, at) }
+      threats[on_base(top, base)] = span.threat
+    }
+  }
+}
+
+pub inline fn on_base(top: State, base: Base) -> State { State { ..top, stack: top.stack | base } }
 
 // Returns true only if the strategy wins the game, and lists no state twice. It doesn't say what's
 // wrong, and it also returns false if a base has a full row, which no game can lead to.
 pub fn Ledger.surely_wins(self, game: Game) -> Bool {
-  tested claim if result { is_closed(game, @plain()) }
+  claim if result { @wins(game) }
+  claim if result and @plain() returns listed { is_closed(game, listed) } by {
+    the_plain_check_agrees(self, game)
+  }
 
-  @base_bits % game.well.width == 0
-    and all_below(@sets.size, at => @is_sound_set(game.well.width, @sets[at]))
+  if not @is_sound(game.well) or @get(start) is none { return false }
+  holds = all_below(@pages.size, at => @holds_at(game, @pages.key_at(at), @pages.value_at(at)))
+  proof if holds { every_page_is_enough(self, game) }
+  holds
+}
+
+fn Ledger.is_sound(self, well: Well) -> Bool {
+  claim if result { @suits(well) }
+
+  @base_bits % well.width == 0
+    and all_below(@sets.size, at => @is_sound_set(well, @sets[at]))
     and all_below(@pages.size, at => @is_sound_page(@pages.key_at(at), @pages.value_at(at)))
-    and @get(start) is not none
-    and all_below(@pages.size, at => @holds_at(game, @pages.key_at(at), @pages.value_at(at)))
 }
 
 // Tests each number below the count, on all cores.
 inline fn all_below(count: Size, test: pure fn(Int) -> Bool) -> Bool {
-  parallel.fold(
-    count,
-    500,
-    0,
-    (edit failures, at) => { failures += Int(not test(at)) },
-    (edit failures, take later) => { failures += later },
-  ) == 0
+  claim if result {
+    every at in 0..count { test(at) }
+  }
+
+  share = max(count.ceil_div(500), 1)
+  passed = parallel.filled_by(count.ceil_div(share), part => {
+    all_between(part * share, min((part + 1) * share, count), test)
+  })
+
+  prove every at in 0..count {
+    if passed[at / share] { test(at) }
+  }
+
+  not passed.has(false)
+}
+
+inline fn all_between(from: Int, to: Int, test: pure fn(Int) -> Bool) -> Bool {
+  claim if result {
+    every at in from..to { test(at) }
+  }
+
+  for at in from..to {
+    if not test(at) { return false }
+  }
+
+  true
 }
 
 // Whether the bases are in order, and none is too large or has a full row.
-fn Ledger.is_sound_set(self, width: Width, set: [Base]) -> Bool {
-  var left_wall: Cells = 0
-  for cell in 0..@base_bits by width { left_wall |= u64(1) << cell }
-  right_wall = left_wall << (width - 1)
+fn Ledger.is_sound_set(self, well: Well, set: [Base]) -> Bool {
+  claim if result { @is_set(set) }
+  claim if result and @base_bits % well.width == 0 {
+    every base in set { well.has_no_full_row(base) }
+  }
+
+  left_wall = left_wall_of(well, @base_bits)
+  right_wall = left_wall << (well.width - 1)
 
   var least: Cells = 0
-  for base in set {
+  for at, base in set {
+    invariant @is_set(set[..at]) and every done in 0..at { set[done] < least }
+    invariant every done in 0..at {
+      ((set[done] & ~right_wall) + left_wall) & set[done] & right_wall == 0
+    }
+
     if base < least or base > @base_cells() { return false }
 
     // Adding 1 to a row carries into its last cell just if all the others are filled.
@@ -118,14 +209,38 @@ fn Ledger.is_sound_set(self, width: Width, set: [Base]) -> Bool {
     least = u64(base) + 1
   }
 
+  prove every base in set { @base_bits % well.width != 0 or well.has_no_full_row(base) } by {
+    if @base_bits % well.width == 0 { a_full_row_carries(well, @base_bits, left_wall, base) }
+  }
+
   true
+}
+
+// The first cell of each row of a base.
+fn left_wall_of(well: Well, base_bits: BaseBits) -> Cells {
+  claim well.is_left_wall(base_bits, result)
+
+  var wall: Cells = 0
+  for cell in 0..base_bits {
+    invariant well.is_left_wall(cell, wall)
+
+    if cell % well.width == 0 { wall |= u64(1) << cell }
+  }
+
+  wall
 }
 
 // Whether the page's spans cover its set, in order.
 fn Ledger.is_sound_page(self, top: State, page: Page) -> Bool {
+  claim if result { @is_page(page) and top.stack & @base_cells() == 0 }
+
   set = @sets.get(page.set) else return false
+  spans = @spans.slice(page.first_span, page.first_span + page.span_count) else return false
   var from: u32 = 0
-  for span in @spans.slice(page.first_span, page.first_span + page.span_count) else return false {
+  for number, span in spans {
+    invariant from == start_of(spans, number) and are_in_order(spans[..number])
+    invariant every done in 0..number { spans[done].end <= from }
+
     if span.end <= from { return false }
     from = span.end
   }
@@ -134,8 +249,17 @@ fn Ledger.is_sound_page(self, top: State, page: Page) -> Bool {
 }
 
 fn Ledger.holds_at(self, game: Game, top: State, page: Page) -> Bool {
+  claim if result and @suits(game.well) and @pages.get(top) == page { @page_holds(game, top, page) }
+
+  spans = @spans_of(page)
   var pieces: PieceSet = 0
-  for span in @spans_of(page) {
+  for number, span in spans {
+    invariant every done in 0..number {
+      spans[done].threat.within >= 1
+        and game.dealer.may_offer(top.memory, spans[done].threat.piece)
+        and has(pieces, spans[done].threat.piece)
+    }
+
     if span.threat.within == 0 or not game.dealer.may_offer(top.memory, span.threat.piece) {
       return false
     }
@@ -143,13 +267,24 @@ fn Ledger.holds_at(self, game: Game, top: State, page: Page) -> Bool {
     pieces |= u64(1) << span.threat.piece
   }
 
-  flawed = first_piece(pieces, piece => {
-    not game.pieces[piece].placements.all(
-      placement => @holds_after(game, top, page, piece, placement)
-    )
-  })
+  for id, piece in game.pieces {
+    invariant if @suits(game.well) and @pages.get(top) == page {
+      every done in 0..id {
+        if has(pieces, done) {
+          every placement in game.pieces[done].placements {
+            @page_nears_the_end(game, top, page, u8(done), placement)
+          }
+        }
+      }
+    }
 
-  flawed is none
+    if (pieces >> id) & 1 == 0 { continue }
+    if not piece.placements.all(placement => @holds_after(game, top, page, u8(id), placement)) {
+      return false
+    }
+  }
+
+  true
 }
 
 // Whether the placement brings the end nearer, in each of the page's states that deals its piece.
@@ -161,45 +296,157 @@ inline fn Ledger.holds_after(
   piece: PieceId,
   placement: Placement,
 ) -> Bool {
+  claim if result and @suits(game.well) and @pages.get(top) == page {
+    @page_nears_the_end(game, top, page, piece, placement)
+  }
+
   // If the top stops the piece before it gets to the base, the base makes no difference.
+  proof if @suits(game.well) and @pages.get(top) == page {
+    a_page_moves_together(self, game, top, page, piece, placement)
+  }
+
   landing = game.well.drop(top.stack, placement.cells) else return true
   if landing.piece & @base_cells() == 0 {
     next = State { stack: landing.stack, memory: game.dealer.after(top.memory, piece) }
     return @counts_down(page, piece, @pages.get(next) else return false)
   }
 
-  var holds = true
-  @each_span(page, (bases, threat) => {
-    holds = holds
-      and (threat.piece != piece or bases.all(base => {
-        next =
-          game.after(State { ..top, stack: top.stack | base }, piece, placement) else return true
-        @get(next) is some(later) and later.within < threat.within
-      }))
-  })
+  for number, span in @spans_of(page) {
+    invariant if @is_laid_out() and @is_page(page) {
+      every done in 0..number { @span_nears_the_end(game, top, page, done, piece, placement) }
+    }
 
-  holds
+    if span.threat.piece != piece { continue }
+    bases = @bases_in(page, number)
+    for at, base in bases {
+      invariant if @is_laid_out() {
+        every done in 0..at {
+          @nears_the_end(game, on_base(top, bases[done]), span.threat, placement)
+        }
+      }
+
+      next = game.after(on_base(top, base), piece, placement) else continue
+      later = @get(next) else return false
+      if later.within >= span.threat.within { return false }
+    }
+  }
+
+  true
 }
 
 // Whether each base that's dealt the piece is on the later page too, with a lower count.
 fn Ledger.counts_down(self, page: Page, piece: PieceId, later: Page) -> Bool {
-  (set, later_set, later_spans) = (@sets[page.set], @sets[later.set], @spans_of(later))
-  var from: u32 = 0, at = 0, later_span = 0
-  for span in @spans_of(page) {
-    bases = set[replace(edit from, span.end)..span.end]
+  spec is_ready = @is_laid_out() and @is_page(page) and @is_page(later)
+  claim if result and is_ready {
+    every number in 0..page.span_count { @span_counts_down(page, number, piece, later) }
+  }
+
+  (later_set, later_spans) = (@sets[later.set], @spans_of(later))
+  var at: Size = 0, later_span: Size = 0
+  for number, span in @spans_of(page) {
+    invariant if is_ready {
+      every done in 0..number { @span_counts_down(page, done, piece, later) }
+    }
+
+    invariant later_span <= later_spans.size and start_of(later_spans, later_span) <= at
+
     if span.threat.piece != piece { continue }
+    bases = @bases_in(page, number)
     if later.set == page.set and later_spans is [only] and only.threat.within < span.threat.within {
+      prove every base in bases { not is_ready or @bases_in(later, 0).has(base) }
       continue
     }
 
-    for base in bases {
+    for position, base in bases {
+      invariant if is_ready {
+        every done in 0..position { is_sooner(@threat_on(later, bases[done]), span.threat) }
+      }
+
+      invariant later_span <= later_spans.size and start_of(later_spans, later_span) <= at
+
       while at < later_set.size and later_set[at] < base { at += 1 }
       if later_set.get(at) != base { return false }
       while later_spans[later_span].end <= at { later_span += 1 }
+      proof if is_ready { a_base_has_one_threat(self, later, later_span, at) }
       if later_spans[later_span].threat.within >= span.threat.within { return false }
       at += 1
     }
   }
 
   true
+}
+
+// The rest is the words that the claims use.
+
+// Whether each set is in order, and each page's spans cover its set. No state is then listed twice.
+pub spec fn Ledger.is_laid_out(self) -> Bool {
+  (every set in @sets { @is_set(set) })
+    and every top, page in @pages { @is_page(page) and top.stack & @base_cells() == 0 }
+}
+
+pub spec fn Ledger.is_set(self, set: [Base]) -> Bool {
+  every later in 0..set.size {
+    set[later] <= @base_cells() and every earlier in 0..later { set[earlier] < set[later] }
+  }
+}
+
+pub spec fn Ledger.is_page(self, page: Page) -> Bool {
+  page.set < @sets.size
+    and page.first_span + page.span_count <= @spans.size
+    and are_in_order(@spans_of(page))
+    and start_of(@spans_of(page), page.span_count) == @sets[page.set].size
+}
+
+pub spec fn are_in_order(spans: [Span]) -> Bool {
+  every later in 0..spans.size {
+    every earlier in 0..later { spans[earlier].end < spans[later].end }
+  }
+}
+
+pub spec fn start_of(spans: [Span], number: Int) -> Int { spans.get(number - 1)?.end else 0 }
+
+// What the ledger says to do in a state.
+pub spec fn Ledger.threat_in(self, state: State) -> Threat? {
+  opaque
+  page = try @pages.get(State { ..state, stack: state.stack & ~@base_cells() })
+  @threat_on(page, u32(state.stack & @base_cells()))
+}
+
+spec fn Ledger.threat_on(self, page: Page, base: Base) -> Threat? {
+  opaque
+  if not @is_page(page) { return none }
+  position = try @sets[page.set].find_where(each => each == base)
+  @spans_of(page).first_where(span => position < span.end)?.threat
+}
+
+// Whether the start is listed, and the threat holds in every state that is.
+pub spec fn Ledger.wins(self, game: Game) -> Bool {
+  @is_laid_out() and @threat_in(start) is not none and every state: State {
+    if @threat_in(state) is some(threat) { @threat_holds(game, state, threat) }
+  }
+}
+
+spec fn Ledger.threat_holds(self, game: Game, state: State, threat: Threat) -> Bool {
+  threat.within >= 1
+    and game.dealer.may_offer(state.memory, threat.piece)
+    and every placement in game.pieces[threat.piece].placements {
+      @nears_the_end(game, state, threat, placement)
+    }
+}
+
+spec fn Ledger.nears_the_end(
+  self,
+  game: Game,
+  state: State,
+  threat: Threat,
+  placement: Placement,
+) -> Bool {
+  if game.dealer.may_offer(state.memory, threat.piece)
+      and game.after(state, threat.piece, placement) is some(next) {
+    is_sooner(@threat_in(next), threat)
+  }
+}
+
+spec fn is_sooner(later: Threat?, threat: Threat) -> Bool {
+  later is some(other) and other.within < threat.within
 }

@@ -125,7 +125,7 @@ fn save_strategy(game: Game, plan: Plan, file: cli.File) {
 
 // Returns false, with nothing written, if the file can't be opened that way, as a pipe can't.
 fn save_to_plain_file(game: Game, ledger: Ledger, file: cli.File) -> Bool {
-  proved require ledger.surely_wins(game)
+  proved require ledger.wins(game)
 
   var is_open = false
   file_changes.save_by_writer(file.path(), (edit out) => {

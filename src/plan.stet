@@ -1,6 +1,6 @@
 // The winner's strategy, in whichever form suits its length.
 import ./game { Game, start }
-import ./ledger { Ledger }
+import ./ledger { Ledger, the_plain_check_agrees }
 import ./ledger_writer
 import ./strategy { Strategy, is_closed }
 import ./strategy_file
@@ -11,8 +11,16 @@ pub type Plan = listed(Strategy) | paged(Ledger)
 pub spec fn Plan.passes(self, game: Game) -> Bool {
   match self {
     :listed(strategy) => is_closed(game, strategy)
-    :paged(ledger) => ledger.surely_wins(game)
+    :paged(ledger) => ledger.wins(game)
   }
+}
+
+// Whichever check it got, a plan that passes meets all that the plain check looks for.
+pub proof fn a_plan_that_passes_is_closed(game: Game, plan: Plan) {
+  require plan.passes(game)
+  claim if plan.plain() returns listed { is_closed(game, listed) }
+
+  if plan is :paged(ledger) { the_plain_check_agrees(ledger, game) }
 }
 
 // The same strategy, a state at a time.

@@ -141,7 +141,7 @@ spec fn answered(game: Game, answers: Answers, state: State, piece: PieceId) -> 
   game.after(state, piece, try chosen_placement(game, try answers.get(state), piece))
 }
 
-spec fn threat_holds(game: Game, threats: Threats, state: State) -> Bool {
+pub spec fn threat_holds(game: Game, threats: Threats, state: State) -> Bool {
   threat = threats.get(state) else return false
   threat.within >= 1
     and game.dealer.may_offer(state.memory, threat.piece)

@@ -42,7 +42,7 @@ pub fn Well.drop(self, stack: Cells, piece: Cells) -> Landing? {
   }
 
   claim if result is some(landing) and @contains(stack) and @contains(piece) {
-    every row in @rows(landing.stack) { row.has(false) }
+    @has_no_full_row(landing.stack)
   }
 
   // No cell appears or vanishes, apart from those of the rows that are cleared.
@@ -210,6 +210,10 @@ spec fn Well.rows(self, cells: Cells) -> List<List<Bool>> {
 
 spec fn Well.row_at(self, cells: Cells, start: Int) -> List<Bool> {
   range_list(0, @width).map(column => has(cells, start + column))
+}
+
+pub spec fn Well.has_no_full_row(self, cells: Cells) -> Bool {
+  every row in 0..@height { @row_at(cells, row * @width).has(false) }
 }
 
 // Whether `after` has the rows that have a gap, in order, and then this many empty ones.

@@ -169,3 +169,181 @@ proof fn clearing_a_row(well: Well, row: Int, before: Cells, after: Cells, clear
   rows = well.rows(before)
   prove rows[row..] == [rows[row]] + rows[row + 1..]
 }
+
+// What's in the bottom rows makes no difference to a piece that the rows above them stop.
+pub proof fn bottom_rows_are_left_alone(
+  well: Well,
+  top: Cells,
+  base: Cells,
+  base_bits: Int,
+  piece: Cells,
+) {
+  require 0 <= base_bits < word_bits, base_bits % well.width == 0
+
+  spec bottom = (u64(1) << base_bits) - 1
+
+  require top & bottom == 0, base <= bottom, well.has_no_full_row(base)
+
+  claim if well.drop(top, piece) is none { well.drop(top | base, piece) is none }
+  claim if well.drop(top, piece) is some(alone) and alone.piece & bottom == 0 {
+    well.drop(top | base, piece) is some(both) and both.stack == alone.stack | base
+  }
+
+  prove every at in 0..word_bits { has(top | base, at) == (has(top, at) or has(base, at)) }
+  prove every at in 0..word_bits { has(bottom, at) == (at < base_bits) }
+  prove every at in 0..word_bits { at < base_bits or not has(base, at) }
+  if well.drop(top, piece) is some(alone) and alone.piece & bottom == 0 {
+    depth = well.depth(top, piece)
+    sharing_no_cell(alone.piece, bottom)
+    prove well.has_room(top, piece, depth) by {
+      if depth > 0 {
+        prove well.has_room(top, piece, depth - 1 + 1)
+      } else {
+        prove well.has_room(top, piece, -0)
+      }
+    }
+
+    prove every at in 0..word_bits {
+      if has(piece, at) { at >= depth * well.width + base_bits }
+    } by {
+      prove has(alone.piece, at - depth * well.width) == has(piece, at) or not has(piece, at)
+    }
+
+    prove every rows in -well.height..=depth {
+      well.has_room(top | base, piece, rows) == well.has_room(top, piece, rows)
+    }
+
+    prove well.depth(top | base, piece) == depth
+    if well.drop(top | base, piece) is some(both) {
+      same_cells_are_equal(alone.piece, both.piece)
+      clearing_above_a_base(well, top | alone.piece, base, base_bits)
+      prove (top | base) | both.piece == (top | alone.piece) | base
+    }
+  }
+}
+
+proof fn clearing_above_a_base(well: Well, top: Cells, base: Cells, base_bits: Int) {
+  require 0 <= base_bits < word_bits, base_bits % well.width == 0
+
+  spec bottom = (u64(1) << base_bits) - 1
+
+  require top & bottom == 0, base <= bottom, well.has_no_full_row(base)
+
+  claim well.clear_rows(top | base).0 == well.clear_rows(top).0 | base
+
+  prove every n in 0..=well.height {
+    Well.clear_rows.given(well, top).after(n).remaining & bottom == 0
+      and Well.clear_rows.given(well, top | base).after(n).remaining
+        == Well.clear_rows.given(well, top).after(n).remaining | base
+  } by {
+    if n > 0 {
+      one_row_above_a_base(
+        well,
+        Well.clear_rows.given(well, top).after(n - 1).remaining,
+        base,
+        base_bits,
+        well.height - n,
+      )
+    }
+  }
+}
+
+proof fn one_row_above_a_base(well: Well, top: Cells, base: Cells, base_bits: Int, row: Int) {
+  require 0 <= base_bits < word_bits, base_bits % well.width == 0, 0 <= row < well.height
+
+  spec bottom = (u64(1) << base_bits) - 1
+  spec start = row * well.width
+  spec is_full = (top >> start) & well.floor() == well.floor()
+
+  require top & bottom == 0, base <= bottom, well.has_no_full_row(base)
+
+  claim is_full == (((top | base) >> start) & well.floor() == well.floor())
+  claim if is_full {
+    without_row(top, start, well.width) & bottom == 0
+      and without_row(top | base, start, well.width) == without_row(top, start, well.width) | base
+  }
+
+  a_full_row(well, base, start)
+  prove start >= base_bits or start + well.width <= base_bits by {
+    cases row >= base_bits / well.width
+  }
+
+  prove if start < base_bits { not is_full }
+  if start >= base_bits { a_gap_above_a_base(top, base, base_bits, start, well.width) }
+}
+
+proof fn a_gap_above_a_base(top: Cells, base: Cells, base_bits: Int, start: Int, width: Width) {
+  require 0 <= base_bits <= start <= word_bits - width
+
+  spec bottom = (u64(1) << base_bits) - 1
+
+  require top & bottom == 0, base <= bottom
+
+  claim (top | base) >> start == top >> start
+  claim without_row(top, start, width) & bottom == 0
+  claim without_row(top | base, start, width) == without_row(top, start, width) | base
+
+  below = (u64(1) << start) - 1
+  prove base & below == base and (base >> width) & ~below == 0
+  prove (top | base) >> width == (top >> width) | (base >> width)
+  a_splice(top, base, top >> width, base >> width, below)
+}
+
+proof fn a_splice(top: Cells, base: Cells, top_moved: Cells, base_moved: Cells, below: Cells) {
+  require base & below == base, base_moved & ~below == 0
+  claim ((top | base) & below) | ((top_moved | base_moved) & ~below)
+    == ((top & below) | (top_moved & ~below)) | base
+}
+
+// Adding 1 to a row carries into its last cell if all the others are filled.
+pub proof fn a_full_row_carries(well: Well, base_bits: Int, left_wall: Cells, base: Cells) {
+  require 0 <= base_bits <= 24, base_bits % well.width == 0, base < 1 << base_bits
+  require well.is_left_wall(base_bits, left_wall)
+
+  spec right_wall = left_wall <<% (well.width - 1)
+
+  require ((base & ~right_wall) +% left_wall) & base & right_wall == 0
+
+  claim well.has_no_full_row(base)
+
+  prove every row in 0..well.height { well.row_at(base, row * well.width).has(false) } by {
+    start = row * well.width
+    a_full_row(well, base, start)
+    if start < base_bits {
+      prove start + well.width <= base_bits by { cases row >= base_bits / well.width }
+      prove every at in start..start + well.width { (at % well.width == 0) == (at == start) }
+      if well.width == 1 {
+        prove every at in 0..word_bits { has(left_wall, at) == (at < base_bits) }
+        same_cells_are_equal(left_wall, (u64(1) << base_bits) - 1)
+      } else {
+        prove every at in 0..word_bits { has((left_wall >> start) & well.floor(), at) == (at == 0) }
+        same_cells_are_equal((left_wall >> start) & well.floor(), 1)
+        prove every at in 0..word_bits {
+          has((right_wall >> start) & well.floor(), at) == (at == well.width - 1)
+        } by {
+          prove has(right_wall, start + at)
+            == (start + at < word_bits and has(left_wall, start + at - (well.width - 1)))
+          prove if at < well.width - 1 { (start + at - (well.width - 1)) % well.width != 0 }
+        }
+
+        same_cells_are_equal((right_wall >> start) & well.floor(), u64(1) << (well.width - 1))
+        one_carry(base, left_wall, right_wall, start, well.width)
+      }
+    }
+  }
+}
+
+proof fn one_carry(base: Cells, left_wall: Cells, right_wall: Cells, start: Int, width: Width) {
+  require 0 <= start, width >= 2, start + width <= 24
+
+  spec floor = (u64(1) << width) - 1
+
+  require (left_wall >> start) & floor == 1, (right_wall >> start) & floor == u64(1) << (width - 1)
+  require (base >> start) & floor == floor
+
+  claim ((base & ~right_wall) +% left_wall) & base & right_wall != 0
+}
+
+pub spec fn Well.is_left_wall(self, base_bits: Int, wall: Cells) -> Bool {
+  every at in 0..word_bits { has(wall, at) == (at < base_bits and at % @width == 0) }
+}
