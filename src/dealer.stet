@@ -1,5 +1,8 @@
 // The rules for dealing: which pieces the dealer may offer, given what it has dealt so far.
+part proofs/dealer
+
 import ./piece { PieceId, max_pieces }
+import ./well { has, same_cells_are_equal, word_bits }
 
 pub type Rule =
   | free                  // any piece at any time
@@ -107,4 +110,34 @@ pub inline fn first_piece(pieces: PieceSet, test: fn(PieceId) -> Bool) -> PieceI
 pub proof fn something_may_be_offered(dealer: Dealer, memory: Memory) {
   require memory <= dealer.last_memory()
   claim any piece in 0..dealer.piece_count { dealer.may_offer(memory, u8(piece)) }
+}
+
+// The rules as README.md gives them: whether a piece may come after these others. The history is
+// all that has been dealt, so this owes nothing to what a dealer remembers.
+pub spec fn Dealer.allows(self, history: [PieceId], piece: PieceId) -> Bool {
+  piece < @piece_count and match @rule {
+    :free => true
+    :no_repeat => history.last() != piece
+    :bag => not history[history.size - history.size % @piece_count..].has(piece)
+    :cycle(order) => piece == order[history.size % order.size]
+  }
+}
+
+// What the dealer remembers after these pieces, or none if it wouldn't have offered one of them.
+pub spec fn Dealer.memory_after(self, history: [PieceId]) -> Memory? {
+  piece = history.last() else return 0
+  memory = try @memory_after(history[..history.size - 1])
+  if @may_offer(memory, piece) { @after(memory, piece) } else { none }
+}
+
+// However the dealing has gone, the dealer may offer just the pieces that its rule allows.
+pub proof fn offers_are_what_the_rule_allows(dealer: Dealer, history: [PieceId], piece: PieceId) {
+  claim if dealer.memory_after(history) is some(memory) {
+    dealer.may_offer(memory, piece) == dealer.allows(history, piece)
+  }
+
+  memory_sums_up_the_history(dealer, history)
+  if dealer.memory_after(history) is some(memory) {
+    reading_the_memory(dealer, history, memory, piece)
+  }
 }
