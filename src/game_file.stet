@@ -82,6 +82,14 @@ fn read_size(width_text: Str, height_text: Str) -> Well? {
 }
 
 fn Draft.finish(self) -> Game {
+  // Each piece can be dropped in just the ways that its shape can.
+  claim if succeeds {
+    result.pieces.size == @shapes.size and every at, piece in result.pieces {
+      piece.name == @shapes.key_at(at)
+        and @shapes.value_at(at).has_placements(result.well, @may_turn, piece.placements)
+    }
+  }
+
   well = @well else fail Mistake { problem: :missing_well }
   pieces =
     @shapes.map((name, shape) => Piece { name, placements: shape.placements(well, @may_turn) })

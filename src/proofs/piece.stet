@@ -1,0 +1,257 @@
+// The lemmas behind the claims in piece.stet.
+part of piece
+
+spec fn is_turned(cells: [Cell], turns: Int, turned: [Cell]) -> Bool {
+  any offset: Offset { is_moved(after_turns(cells, turns), turned, offset) }
+}
+
+// A shape that fits its box enters the well at one height, in each column that has room.
+proof fn the_ways_in(well: Well, cells: [Cell], width: Int, height: Int) {
+  require is_in_the_corner(cells), every cell in cells { cell.0 < height and cell.1 < width }
+  require (any cell in cells { cell.0 == height - 1 }), any cell in cells { cell.1 == width - 1 }
+  claim leftmost(cells) == 0
+  claim every offset: Offset {
+    enters_at(well, cells, offset)
+      == (offset.up == well.height - height
+        and offset.up >= 0
+        and 0 <= offset.right <= well.width - width)
+  }
+}
+
+proof fn adding_a_cell(well: Well, cells: [Cell], at: Int, up: Int, word: Cells) {
+  require 0 <= at < cells.size, are_bits_of(well, cells[..at], Offset { up, right: 0 }, word)
+  require 0 <= up + cells[at].0 < well.height, 0 <= cells[at].1 < well.width
+
+  spec bit = (up + cells[at].0) * well.width + cells[at].1
+  claim 0 <= bit < word_bits
+  claim are_bits_of(well, cells[..at + 1], Offset { up, right: 0 }, word | (u64(1) <<% bit))
+
+  prove 0 <= bit < word_bits
+  prove every other in 0..word_bits {
+    has(word | (u64(1) <<% bit), other) == (has(word, other) or other == bit)
+  }
+
+  prove cells[..at + 1] == cells[..at] + [cells[at]]
+}
+
+proof fn moving_right(well: Well, cells: [Cell], up: Int, right: Int, word: Cells) {
+  require are_bits_of(well, cells, Offset { up, right: 0 }, word), 0 <= right < well.width
+  require enters_at(well, cells, Offset { up, right: 0 })
+  claim are_bits_of(well, cells, Offset { up, right }, word <<% right)
+
+  prove every at in 0..word_bits { has(word <<% right, at) == has(word, at - right) }
+  prove every (row, column) in cells { (row + up) * well.width + column >= 0 }
+}
+
+// Where cells are drawn makes no difference to where they can be put.
+proof fn moved_cells_enter_alike(
+  well: Well,
+  cells: [Cell],
+  moved: [Cell],
+  shift: Offset,
+  offset: Offset,
+) {
+  require is_moved(cells, moved, shift)
+
+  spec whole = Offset { up: shift.up + offset.up, right: shift.right + offset.right }
+  claim enters_at(well, moved, offset) == enters_at(well, cells, whole)
+  claim every word: Cells {
+    are_bits_of(well, moved, offset, word) == are_bits_of(well, cells, whole, word)
+  }
+
+  claim cells.is_empty() or leftmost(moved) == leftmost(cells) + shift.right
+
+  prove every at in 0..word_bits {
+    (any (row, column) in moved { at == (row + offset.up) * well.width + column + offset.right })
+      == any (row, column) in cells { at == (row + whole.up) * well.width + column + whole.right }
+  }
+}
+
+proof fn moved_cells_are_placed_alike(
+  well: Well,
+  cells: [Cell],
+  moved: [Cell],
+  shift: Offset,
+  placements: [Placement],
+) {
+  require is_moved(cells, moved, shift)
+  claim every placement in placements {
+    if is_placed_as(well, moved, placement) { is_placed_as(well, cells, placement) }
+  }
+
+  claim if lists_every_way(well, moved, placements) { lists_every_way(well, cells, placements) }
+
+  prove every placement in placements {
+    every offset: Offset {
+      if enters_at(well, moved, offset)
+          and are_bits_of(well, moved, offset, placement.cells)
+          and placement.column == leftmost(moved) + offset.right {
+        is_placed_as(well, cells, placement)
+      }
+    }
+  } by {
+    moved_cells_enter_alike(well, cells, moved, shift, offset)
+  }
+
+  if lists_every_way(well, moved, placements) {
+    prove every offset: Offset {
+      if enters_at(well, cells, offset) {
+        any placement in placements { are_bits_of(well, cells, offset, placement.cells) }
+      }
+    } by {
+      moved_cells_enter_alike(well, cells, moved, shift, Offset {
+        up: offset.up - shift.up,
+        right: offset.right - shift.right,
+      })
+    }
+  }
+}
+
+proof fn adding_a_turn(
+  shape: Shape,
+  well: Well,
+  turns: u8,
+  turned: Shape,
+  earlier: [Placement],
+  more: [Placement],
+) {
+  require is_turned(shape.cells, turns, turned.cells), lists_every_way(well, turned.cells, more)
+  require every placement in more {
+    placement.turns == turns and is_placed_as(well, turned.cells, placement)
+  }
+
+  require every done in 0..turns {
+    lists_every_way(well, after_turns(shape.cells, done), earlier)
+  }
+
+  claim every placement in more { shape.is_placed(well, placement) }
+  claim every done in 0..turns + 1 {
+    lists_every_way(well, after_turns(shape.cells, done), earlier + more)
+  }
+
+  cells = after_turns(shape.cells, turns)
+  prove every shift: Offset {
+    if is_moved(cells, turned.cells, shift) {
+      lists_every_way(well, cells, more)
+        and every placement in more { is_placed_as(well, cells, placement) }
+    }
+  } by {
+    moved_cells_are_placed_alike(well, cells, turned.cells, shift, more)
+  }
+
+  prove every done in 0..turns + 1 {
+    lists_every_way(well, after_turns(shape.cells, done), earlier + more)
+  } by {
+    more_placements(well, after_turns(shape.cells, done), earlier, more)
+  }
+}
+
+proof fn more_placements(well: Well, cells: [Cell], earlier: [Placement], more: [Placement]) {
+  require lists_every_way(well, cells, earlier) or lists_every_way(well, cells, more)
+  claim lists_every_way(well, cells, earlier + more)
+
+  prove every placement in earlier { (earlier + more).has(placement) }
+  prove every placement in more { (earlier + more).has(placement) }
+}
+
+proof fn turning_moved_cells(cells: [Cell], moved: [Cell], shift: Offset) {
+  require is_moved(cells, moved, shift)
+  claim is_moved(turned_once(cells), turned_once(moved), Offset {
+    up: -shift.right,
+    right: shift.up,
+  })
+
+  prove every (row, column) in cells { turned_once(cells).has((-column, row)) }
+  prove every (row, column) in moved { turned_once(moved).has((-column, row)) }
+}
+
+proof fn moving_twice(cells: [Cell], once: [Cell], twice: [Cell], first: Offset, second: Offset) {
+  require is_moved(cells, once, first), is_moved(once, twice, second)
+  claim is_moved(cells, twice, Offset {
+    up: first.up + second.up,
+    right: first.right + second.right,
+  })
+}
+
+proof fn turning_again(cells: [Cell], turns: Int, before: [Cell], after: [Cell]) {
+  require turns >= 0, is_turned(cells, turns, before)
+  require any offset: Offset { is_moved(turned_once(before), after, offset) }
+  claim is_turned(cells, turns + 1, after)
+
+  prove every first: Offset {
+    every second: Offset {
+      if is_moved(after_turns(cells, turns), before, first)
+          and is_moved(turned_once(before), after, second) {
+        is_turned(cells, turns + 1, after)
+      }
+    }
+  } by {
+    turning_moved_cells(after_turns(cells, turns), before, first)
+    moving_twice(
+      after_turns(cells, turns + 1),
+      turned_once(before),
+      after,
+      Offset { up: -first.right, right: first.up },
+      second,
+    )
+  }
+}
+
+// Once some turns have brought a shape back to itself, further ones give nothing new.
+proof fn the_turns_repeat(well: Well, cells: [Cell], period: Int, placements: [Placement]) {
+  require period >= 1, is_turned(cells, period, cells)
+  require every turns in 0..period { lists_every_way(well, after_turns(cells, turns), placements) }
+  claim every turns in 0..4 { lists_every_way(well, after_turns(cells, turns), placements) }
+
+  prove every turns in 0..4 { lists_every_way(well, after_turns(cells, turns), placements) } by {
+    any_number_of_turns(well, cells, period, placements, turns)
+  }
+}
+
+proof fn any_number_of_turns(
+  well: Well,
+  cells: [Cell],
+  period: Int,
+  placements: [Placement],
+  turns: Int,
+) {
+  require period >= 1, is_turned(cells, period, cells), turns >= 0
+  require every fewer in 0..period { lists_every_way(well, after_turns(cells, fewer), placements) }
+  decreases turns
+  claim lists_every_way(well, after_turns(cells, turns), placements)
+
+  if turns >= period {
+    any_number_of_turns(well, cells, period, placements, turns - period)
+    a_period_later(cells, period, turns - period)
+    prove every shift: Offset {
+      if is_moved(after_turns(cells, turns), after_turns(cells, turns - period), shift) {
+        lists_every_way(well, after_turns(cells, turns), placements)
+      }
+    } by {
+      prove is_moved(after_turns(cells, turns), after_turns(cells, turns - period), shift)
+      moved_cells_are_placed_alike(
+        well,
+        after_turns(cells, turns),
+        after_turns(cells, turns - period),
+        shift,
+        placements,
+      )
+    }
+  }
+}
+
+proof fn a_period_later(cells: [Cell], period: Int, turns: Int) {
+  require period >= 1, is_turned(cells, period, cells), turns >= 0
+  claim is_turned(cells, period + turns, after_turns(cells, turns))
+
+  if turns > 0 {
+    a_period_later(cells, period, turns - 1)
+    prove is_moved(after_turns(cells, turns), after_turns(cells, turns), Offset { up: 0, right: 0 })
+    turning_again(
+      cells,
+      period + turns - 1,
+      after_turns(cells, turns - 1),
+      after_turns(cells, turns),
+    )
+  }
+}
