@@ -28,3 +28,17 @@ pub fn Game.after(self, state: State, piece: PieceId, placement: Placement) -> S
 pub fn find_piece(pieces: [Piece], name: u8) -> PieceId? {
   PieceId.of(try pieces.find_where(piece => piece.name == name))
 }
+
+// Whether the player can place so many more pieces, whatever the dealer offers. It's what a verdict
+// is about, and owes nothing to any strategy.
+pub spec fn Game.can_last(self, state: State, count: Int) -> Bool {
+  decreases max(count, 0)
+
+  count <= 0 or every piece in 0..@pieces.size {
+    if @dealer.may_offer(state.memory, u8(piece)) {
+      any placement in @pieces[piece].placements {
+        @after(state, u8(piece), placement) is some(next) and @can_last(next, count - 1)
+      }
+    }
+  }
+}

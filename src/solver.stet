@@ -5,6 +5,7 @@ import ./dealer { each_piece }
 import ./explore
 import ./fates { Fates }
 import ./game { Game, State, start }
+import ./holdout { Holdout }
 import ./ledger_maker
 import ./packed { Move, Opened, Packed, Word }
 import ./piece { PieceId }
@@ -16,7 +17,14 @@ import ./word_search { safe }
 
 pub type StateLimit = Int where 1 <= it <= max_states
 
-pub data Solution { plan: Plan, reachable_count: Int, safe_count: Int, round_count: Int }
+// `holdout` is empty if the player survives.
+pub data Solution {
+  plan: Plan,
+  holdout: Holdout,
+  reachable_count: Int,
+  safe_count: Int,
+  round_count: Int,
+}
 
 // How to go about it. No choice changes a count, or what a strategy says in any state.
 pub data Method {
@@ -27,6 +35,11 @@ pub data Method {
 // It fails if the game has more states than the limit.
 pub fn solve(game: Game, limit: StateLimit = max_states, method: Method = Method {}) -> Solution {
   claim if succeeds { result.plan.passes(game) }
+
+  // The dealer's number is the fewest, since the player can get through one piece less.
+  claim if succeeds and result.plan.pieces_to_end() is some(count) {
+    game.can_last(start, count - 1)
+  }
 
   packed = Packed.new(game)
   solution = search_by_blocks(packed, limit, method) catch TooSparse(_) {
@@ -40,6 +53,11 @@ pub fn solve(game: Game, limit: StateLimit = max_states, method: Method = Method
     :paged(ledger) => if not ledger.surely_wins(game) {
       panic("the search made a ledger with a flaw")
     }
+  }
+
+  if solution.plan.pieces_to_end() is some(count)
+      and not holdout.lasts(game, solution.holdout, count - 1) {
+    panic("the search gave the dealer more pieces than it needs")
   }
 
   solution
@@ -64,7 +82,13 @@ fn search_by_blocks(game: Packed, limit: StateLimit, method: Method) -> Solution
     }
   }
 
-  Solution { plan, reachable_count, safe_count, round_count }
+  Solution {
+    plan,
+    holdout: holding_out(game, state => fates.threat_at(blocks, state)?.within else safe),
+    reachable_count,
+    safe_count,
+    round_count,
+  }
 }
 
 fn search_by_words(game: Packed, limit: StateLimit) -> Solution {
@@ -80,6 +104,7 @@ fn search_by_words(game: Packed, limit: StateLimit) -> Solution {
 
   Solution {
     plan: :listed(strategy),
+    holdout: holding_out(game, state => fates.round_of(state)),
     reachable_count,
     safe_count: fates.safe_count,
     round_count: fates.round_count,
@@ -122,6 +147,48 @@ fn best_move(game: Packed, opened: Opened, piece: PieceId, is_safe: fn(Word) -> 
   })
 
   best else panic("a safe state has a safe answer to every piece")
+}
+
+// From each state, the player can place one piece fewer than the round that removed it. It lists
+// only the states that it needs, nearest first, so one that's listed already promises enough.
+fn holding_out(game: Packed, round_of: pure fn(Word) -> u32) -> Holdout {
+  var promises = Holdout(), done = 0
+  last_round = round_of(game.pack(start))
+  if 1 < last_round < safe { promises[start] = last_round - 1 }
+  while done < promises.size and promises.value_at(done) > 1 {
+    // A batch is small, so that the next one can lead to the states that this one has added.
+    batch = parallel.filled_by(min(promises.size - done, 512), at => {
+      ways_on(game, promises, done + at, round_of)
+    })
+
+    for ways in batch {
+      for next in ways {
+        _ = promises.get_or_insert(next, promises.value_at(done) - 1)
+      }
+
+      done += 1
+    }
+  }
+
+  promises
+}
+
+// For each offer that leads to no listed state, the state that keeps the promise at this position.
+fn ways_on(
+  game: Packed,
+  promises: Holdout,
+  position: Int,
+  round_of: fn(Word) -> u32,
+) -> List<State> {
+  (opened, promise) = (game.open(game.pack(promises.key_at(position))), promises.value_at(position))
+  var ways = List<State>()
+  if promise == 1 { return ways }
+  each_piece(game.offers(opened), piece => {
+    if game.any_move(opened, piece, move => promises.has(game.unpack(move.next))) { return }
+    ways.push(game.unpack(best_move(game, opened, piece, next => round_of(next) >= promise).next))
+  })
+
+  ways
 }
 
 // Returns none if the strategy has more states than the limit.

@@ -1,0 +1,75 @@
+// The player's side of a lost game: a way to place every piece but the last. A dealer's strategy
+// shows that its number of pieces is enough, and this shows that no smaller one is.
+import parallel
+import ./game { Game, State, start }
+import ./piece { PieceId }
+
+// How many more pieces the player promises to place from each state.
+pub type Holdout = Map<State, u32>
+
+// Returns true only if the holdout shows that the player can place this many pieces. Like the
+// checks of a strategy, it plays by the plain rules of the game.
+pub fn lasts(game: Game, holdout: Holdout, count: Int) -> Bool {
+  claim if result { game.can_last(start, count) }
+
+  if promise_at(holdout, start) < count { return false }
+  states = holdout.keys()
+  if parallel.find_where(states, state => not keeps_its_promise(game, holdout, state)) is not none {
+    return false
+  }
+
+  prove every state in states { keeps_its_promise(game, holdout, state) }
+  proof kept_promises_last(game, holdout, start, count)
+  true
+}
+
+fn promise_at(holdout: Holdout, state: State) -> Int { holdout.get(state) else 0 }
+
+fn keeps_its_promise(game: Game, holdout: Holdout, state: State) -> Bool {
+  claim never panics
+  claim terminates
+  claim result == is_kept(game, holdout, state)
+
+  for id in 0..game.pieces.size {
+    piece = u8(id)
+    if game.dealer.may_offer(state.memory, piece)
+        and not has_a_way_on(game, holdout, state, piece) {
+      return false
+    }
+  }
+
+  true
+}
+
+fn has_a_way_on(game: Game, holdout: Holdout, state: State, piece: PieceId) -> Bool {
+  require game.dealer.may_offer(state.memory, piece)
+
+  promise = promise_at(holdout, state)
+  game.pieces[piece].placements.any(placement => {
+    game.after(state, piece, placement) is some(next) and promise_at(holdout, next) >= promise - 1
+  })
+}
+
+spec fn is_kept(game: Game, holdout: Holdout, state: State) -> Bool {
+  every piece in 0..game.pieces.size {
+    if game.dealer.may_offer(state.memory, u8(piece)) {
+      has_a_way_on(game, holdout, state, u8(piece))
+    }
+  }
+}
+
+proof fn kept_promises_last(game: Game, holdout: Holdout, state: State, count: Int) {
+  require every listed, _ in holdout { is_kept(game, holdout, listed) }
+  require count <= promise_at(holdout, state)
+  decreases max(count, 0)
+  claim game.can_last(state, count)
+
+  if count > 0 {
+    prove is_kept(game, holdout, state)
+    prove every next: State {
+      if promise_at(holdout, next) >= count - 1 { game.can_last(next, count - 1) }
+    } by {
+      kept_promises_last(game, holdout, next, count - 1)
+    }
+  }
+}

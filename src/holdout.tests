@@ -1,0 +1,51 @@
+import ./game_file
+import ./model { Sample }
+import ./packed { Packed }
+import ./removal
+import ./word_search
+
+// In a well three wide, two squares fit and the third doesn't.
+fn cramped() -> Game { game_file.read("well 3 x 4\npieces O\ndeal any") }
+
+fn promising(promises: [(u64, u32)]) -> Holdout {
+  Map.of(promises, ((stack, count)) => (State { stack, memory: 0 }, count))
+}
+
+test "a holdout shows as many pieces as it promises, and no more" {
+  holdout = promising([(0, 2), (each(0o33, 0o66), 1)])
+  expect lasts(cramped(), holdout, each(0, 1, 2))
+  expect not lasts(cramped(), holdout, 3)
+  expect lasts(cramped(), promising([]), 0) and not lasts(cramped(), promising([]), 1)
+}
+
+test "a promise that can't be kept doesn't pass" {
+  expect not lasts(cramped(), promising([(0, 2)]), 2)
+  expect not lasts(cramped(), promising([(0, 3), (0o33, 1)]), 3)
+  expect not lasts(cramped(), promising([(0, 3), (0o33, 2), (0o3333, 1)]), 3)
+}
+
+test "every piece that may be offered has to fit" {
+  game = game_file.read("well 3 x 3\npieces OI\ndeal {each("any", "bag", "cycle IO")}")
+  expect not lasts(game, promising([(0, 1)]), 1)
+}
+
+test "the model's number of pieces is the first that the player can't get through" (
+  sample: Sample,
+) {
+  set_time_limit(120s)
+  count = model.solve(sample.rules())[0].1 else return
+  game = game_file.read(sample.description())
+  packed = Packed.new(game)
+  states = word_search.reachable_states(packed, removal.max_states)
+  fates = word_search.remove_losing(packed, states)
+  var holdout = Holdout()
+  for state in states {
+    if fates.round_of(state) > 1 {
+      holdout[packed.unpack(state)] = min(fates.round_of(state), 99) - 1
+    }
+  }
+
+  expect lasts(game, holdout, count - 1)
+  holdout[start] = u32(count)
+  expect not lasts(game, holdout, count)
+}
