@@ -42,3 +42,11 @@ pub spec fn Game.can_last(self, state: State, count: Int) -> Bool {
     }
   }
 }
+
+// Whether the dealer can end the game within this many pieces, or with none, never can.
+pub spec fn Game.is_settled_by(self, count: Int?) -> Bool {
+  match count {
+    none => every pieces: Int { @can_last(start, pieces) }
+    some(pieces) => not @can_last(start, pieces)
+  }
+}

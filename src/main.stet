@@ -3,12 +3,12 @@ import cli
 import file_changes
 import io
 import system
-import ./game { Game }
+import ./game { Game, start }
 import ./game_file
 import ./ledger { Ledger }
 import ./ledger_reader
 import ./ledger_writer
-import ./plan { Plan }
+import ./plan { Plan, a_plan_that_passes_is_right }
 import ./removal { max_states }
 import ./replay
 import ./solver { Solution, StateLimit }
@@ -154,7 +154,27 @@ fn mistake_in(file: cli.File, line_number: Int?, message: Str) -> Failure {
   Failure { exit: :bad_input, message: "{place}: {message}" }
 }
 
+spec fn verdict_for(count: Int?) -> [u8] {
+  pieces = count else return "Yes: this well can last forever."
+  "No: the dealer can end the game within "
+    + decimal_with_commas(pieces)
+    + if pieces == 1 { " piece." } else { " pieces." }
+}
+
+// Whether the plan has passed its check, and the line says what the plan does, and that's true.
+spec fn is_verdict(line: [u8], game: Game, plan: Plan) -> Bool {
+  plan.passes(game)
+    and line == verdict_for(plan.stated_count())
+    and game.is_settled_by(plan.stated_count())
+}
+
 fn verdict(plan: Plan) -> Text {
+  claim every game: Game {
+    if plan.passes(game) { is_verdict(result, game, plan) }
+  } by {
+    a_plan_that_passes_is_right(game, plan)
+  }
+
   count = plan.pieces_to_end() else return "Yes: this well can last forever."
   "No: the dealer can end the game within {count.with_noun("piece", "pieces")}."
 }
@@ -168,6 +188,24 @@ fn print_solution(solution: Solution) {
 }
 
 fn solve(file: cli.File, options: Solve) {
+  // The first line is the verdict of the strategy that was checked, with the fewest pieces.
+  claim before Console.print(line) {
+    Console.print called
+      or (last read_game(_) returned game
+        and last solver.solve(_, _, _) returned solution
+        and is_verdict(line, game, solution.plan)
+        and if solution.plan.stated_count() is some(count) { game.can_last(start, count - 1) })
+  }
+
+  claim if succeeds { Console.print called }
+
+  // What's saved is that same strategy.
+  claim before save_strategy(_, saved, _) {
+    last solver.solve(_, _, _) returned solution and identical(saved, solution.plan)
+  }
+
+  claim if succeeds and options.out is not none { save_strategy returned _ }
+
   game = read_game(file)
   if options.out is some(out) { refuse_to_overwrite(file, out) }
   solution = solver.solve(game, options.max_states) catch e {
@@ -182,6 +220,15 @@ fn solve(file: cli.File, options: Solve) {
 }
 
 fn check(game: Game, file: cli.File) {
+  // It prints nothing unless the strategy has passed, and the second line is then its verdict.
+  claim before Console.print(line) {
+    last read_winning_plan(_, _) returned plan
+      and plan.passes(game)
+      and (Console.print.calls.size == 0 or is_verdict(line, game, plan))
+  }
+
+  claim if succeeds { Console.print.calls.size == 2 }
+
   plan = read_winning_plan(game, file)
   Console.print("The strategy holds in its {plan.state_count().with_noun("state", "states")}.")
   Console.print(verdict(plan))

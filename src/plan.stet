@@ -1,8 +1,8 @@
 // The winner's strategy, in whichever form suits its length.
 import ./game { Game, start }
-import ./ledger { Ledger, the_plain_check_agrees }
+import ./ledger { Ledger, a_winning_ledger_ends_the_game, the_plain_check_agrees }
 import ./ledger_writer
-import ./strategy { Strategy, is_closed }
+import ./strategy { Strategy, a_checked_strategy_settles_the_game, is_closed }
 import ./strategy_file
 
 pub type Plan = listed(Strategy) | paged(Ledger)
@@ -23,6 +23,33 @@ pub proof fn a_plan_that_passes_is_closed(game: Game, plan: Plan) {
   if plan is :paged(ledger) { the_plain_check_agrees(ledger, game) }
 }
 
+// What the plan says of the start: the dealer's number of pieces, or none if the player survives.
+pub spec fn Plan.stated_count(self) -> Int? {
+  match self {
+    :listed(:survival(_)) => none
+    :listed(:dealer(threats)) => Int((try threats.get(start)).within)
+    :paged(ledger) => Int((try ledger.threat_in(start)).within)
+  }
+}
+
+// What the plan states is true of the game, whatever the other side does.
+pub proof fn a_plan_that_passes_is_right(game: Game, plan: Plan) {
+  require plan.passes(game)
+  claim game.is_settled_by(plan.stated_count())
+
+  match plan {
+    :listed(strategy) => if plan.stated_count() is some(count) {
+      a_checked_strategy_settles_the_game(game, strategy, count)
+    } else {
+      prove every count: Int { game.can_last(start, count) } by {
+        a_checked_strategy_settles_the_game(game, strategy, count)
+      }
+    }
+    :paged(ledger) =>
+      a_winning_ledger_ends_the_game(ledger, game, start, plan.stated_count() else 0)
+  }
+}
+
 // The same strategy, a state at a time.
 pub fn Plan.plain(self) -> Strategy {
   match self {
@@ -40,6 +67,10 @@ pub fn Plan.state_count(self) -> Int {
 
 // The dealer's number of pieces, or none if the player survives. The start has to be listed.
 pub fn Plan.pieces_to_end(self) -> Int? {
+  claim if self is not :paged(_) or (self is :paged(ledger) and ledger.is_laid_out()) {
+    result == @stated_count()
+  }
+
   match self {
     :listed(:survival(_)) => none
     :listed(:dealer(threats)) => Int(threats[start].within)

@@ -37,7 +37,7 @@ pub fn solve(game: Game, limit: StateLimit = max_states, method: Method = Method
   claim if succeeds { result.plan.passes(game) }
 
   // The dealer's number is the fewest, since the player can get through one piece less.
-  claim if succeeds and result.plan.pieces_to_end() is some(count) {
+  claim if succeeds and result.plan.stated_count() is some(count) {
     game.can_last(start, count - 1)
   }
 

@@ -191,6 +191,49 @@ pub proof fn a_checked_strategy_wins(game: Game, strategy: Strategy, pieces: [Pi
   }
 }
 
+// What that says of the game itself, whatever strategy the other side follows.
+pub proof fn a_checked_strategy_settles_the_game(game: Game, strategy: Strategy, count: Int) {
+  require is_closed(game, strategy)
+  claim match strategy {
+    :survival(_) => game.can_last(start, count)
+    :dealer(threats) => count < threats[start].within or not game.can_last(start, count)
+  }
+
+  match strategy {
+    :survival(answers) => checked_answers_last(game, answers, start, count)
+    :dealer(threats) => if count >= threats[start].within {
+      checked_threats_win(game, threats, start, count)
+    }
+  }
+}
+
+proof fn checked_answers_last(game: Game, answers: Answers, state: State, count: Int) {
+  require is_closed(game, :survival(answers)), answers.has(state)
+  decreases max(count, 0)
+  claim game.can_last(state, count)
+
+  if count > 0 {
+    prove every next, _ in answers { game.can_last(next, count - 1) } by {
+      checked_answers_last(game, answers, next, count - 1)
+    }
+
+    prove answers_every_piece(game, answers, state)
+  }
+}
+
+proof fn checked_threats_win(game: Game, threats: Threats, state: State, count: Int) {
+  require is_closed(game, :dealer(threats)), threats.has(state), count >= threats[state].within
+  decreases count
+  claim not game.can_last(state, count)
+
+  prove threat_holds(game, threats, state)
+  prove every next, later in threats {
+    if later.within < count { not game.can_last(next, count - 1) }
+  } by {
+    if later.within < count { checked_threats_win(game, threats, next, count - 1) }
+  }
+}
+
 proof fn checked_answers_last_forever(
   game: Game,
   answers: Answers,

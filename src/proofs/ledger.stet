@@ -238,3 +238,19 @@ proof fn the_same_threats_hold(ledger: Ledger, game: Game, threats: Threats) {
 
   prove every state, _ in threats { threat_holds(game, threats, state) }
 }
+
+// The plain check's promise, without listing the states one by one.
+pub proof fn a_winning_ledger_ends_the_game(ledger: Ledger, game: Game, state: State, count: Int) {
+  require ledger.wins(game), ledger.threat_in(state) is some(threat) and threat.within <= count
+  decreases count
+  claim not game.can_last(state, count)
+
+  prove ledger.threat_in(state) is some(own) and ledger.threat_holds(game, state, own)
+  prove every next: State {
+    if ledger.threat_in(next) is some(later) and later.within < count {
+      not game.can_last(next, count - 1)
+    }
+  } by {
+    a_winning_ledger_ends_the_game(ledger, game, next, count - 1)
+  }
+}
