@@ -1,5 +1,5 @@
 // The rules of the well, written plainly: how a piece falls, and how full rows disappear.
-part proofs/well
+part proofs/well, proofs/drawing
 
 pub const word_bits = 64
 pub const max_width = 32
@@ -133,31 +133,65 @@ fn without_row(stack: Cells, start: Int, width: Width) -> Cells {
 
 // Draws a stack on one line, from its top row down, as in `#.../##.#`. An empty one is `-`.
 pub fn Well.draw(self, stack: Cells, edit out: Text) {
-  if stack == 0 { out.push('-') }
-  for row in reverse 0..stack.bit_width().ceil_div(@width) {
+  claim out == old out + @drawing(stack)
+
+  if stack == 0 {
+    out.push('-')
+    return
+  }
+
+  row_count = stack.bit_width().ceil_div(@width)
+  spec drawing = @drawing(stack)
+  for row in reverse 0..row_count {
+    invariant out == old out + drawing[..min((row_count - row) * (@width + 1), drawing.size)]
+
+    spec start = (row_count - 1 - row) * (@width + 1)
     for column in 0..@width {
+      invariant out == old out + drawing[..start + column]
+
+      proof a_symbol(self, stack, row, column)
       out.push(if (stack >> (row * @width + column)) & 1 == 1 { '#' } else { '.' })
     }
 
+    proof if row > 0 { a_symbol(self, stack, row, @width) }
     if row > 0 { out.push('/') }
   }
 }
 
 // Reads what `draw` writes. Returns none if it isn't a drawing that fits this well.
 pub fn Well.read(self, drawing: [u8]) -> Cells? {
+  claim if result is some(stack) { @is_drawing(drawing, stack) }
+  claim every stack: Cells {
+    if @is_drawing(drawing, stack) { result == stack }
+  } by {
+    a_drawing_shows_one_stack(self, drawing, stack, result else 0)
+  }
+
   if drawing == "-".bytes { return 0 }
   stride = @width + 1
   if (drawing.size + 1) % stride != 0 or drawing.size >= @height * stride { return none }
 
   // Cells are hard to predict, so this doesn't branch on them.
   var stack: Cells = 0, is_wrong = false
-  for from in 0..drawing.size by stride {
+  for row in 0..(drawing.size + 1) / stride {
+    invariant if is_wrong { @is_no_drawing(drawing) } else { @has_rows(drawing, row, stack) }
+
+    from = row * stride
+    spec above = stack
     stack <<= @width
     for column, symbol in drawing[from..from + @width] {
+      invariant if is_wrong {
+        @is_no_drawing(drawing)
+      } else {
+        @has_rows(drawing, row, above) and @has_columns(drawing[from..], column, above, stack)
+      }
+
+      proof reading_a_cell(self, drawing, row, column, above, stack)
       is_wrong = is_wrong | ((symbol != '#') & (symbol != '.'))
       stack |= u64(symbol == '#') << column
     }
 
+    proof reading_a_row(self, drawing, row, above, stack)
     if drawing.get(from + @width) is some(separator) and separator != '/' { return none }
   }
 
@@ -222,4 +256,33 @@ spec fn Well.is_cleared(self, before: Cells, after: Cells, rows_cleared: Int) ->
   rows_cleared == @height - kept.size
     and @rows(after)[..kept.size] == kept
     and every at in kept.size * @width..word_bits { not has(after, at) }
+}
+
+// The byte that's so far back from the end of a stack's drawing.
+pub spec fn Well.symbol(self, stack: Cells, back: Int) -> u8 {
+  opaque
+
+  claim result is '/' | '#' | '.'
+
+  (row, from_the_right) = (back / (@width + 1), back % (@width + 1))
+  if from_the_right == @width { return '/' }
+  if has(stack, row * @width + @width - 1 - from_the_right) { '#' } else { '.' }
+}
+
+pub spec fn Well.drawing(self, stack: Cells) -> [u8] {
+  if stack == 0 { return "-" }
+  size = stack.bit_width().ceil_div(@width) * (@width + 1) - 1
+  range_list(0, size).map(at => @symbol(stack, size - 1 - at))
+}
+
+// Whether the text shows the whole stack, perhaps with empty rows of the well above it.
+pub spec fn Well.is_drawing(self, text: [u8], stack: Cells) -> Bool {
+  rows = (text.size + 1) / (@width + 1)
+  (text == "-" and stack == 0)
+    or (1 <= rows <= @height and text.size == rows * (@width + 1) - 1 and @shows(text, stack, rows))
+}
+
+pub spec fn Well.shows(self, text: [u8], stack: Cells, rows: Int) -> Bool {
+  (every at in 0..text.size { text[at] == @symbol(stack, text.size - 1 - at) })
+    and every at in rows * @width..word_bits { not has(stack, at) }
 }

@@ -1,0 +1,165 @@
+// The proof that a stack's drawing reads back.
+part of well
+
+// Column `width` stands for the slash that follows the row.
+pub proof fn a_symbol(well: Well, stack: Cells, row: Int, column: Int) {
+  require 0 <= row, 0 <= column <= well.width, column < well.width or row > 0
+  claim well.symbol(stack, row * (well.width + 1) + well.width - 1 - column)
+    == if column == well.width {
+      '/'
+    } else if has(stack, row * well.width + column) {
+      '#'
+    } else {
+      '.'
+    }
+
+  back = row * (well.width + 1) + well.width - 1 - column
+  if column == well.width {
+    dividing(back, well.width + 1, row - 1, well.width)
+  } else {
+    dividing(back, well.width + 1, row, well.width - 1 - column)
+  }
+
+  unfold well.symbol(stack, back)
+}
+
+pub proof fn dividing(n: Int, divisor: Int, quotient: Int, remainder: Int) {
+  require 0 <= quotient, 0 <= remainder < divisor, n == quotient * divisor + remainder
+  claim n / divisor == quotient and n % divisor == remainder
+}
+
+pub proof fn a_stack_has_a_drawing(well: Well, stack: Cells) {
+  require well.contains(stack)
+  claim well.is_drawing(well.drawing(stack), stack)
+
+  if stack != 0 {
+    bits = stack.bit_width()
+    rows = bits.ceil_div(well.width)
+    prove bits >= 1 and has(stack, bits - 1)
+    prove every at in 0..word_bits { at < bits or not has(stack, at) }
+    prove 1 <= rows <= well.height and bits <= rows * well.width
+    dividing(rows * (well.width + 1), well.width + 1, rows, 0)
+  }
+}
+
+pub proof fn a_drawing_shows_one_stack(well: Well, text: [u8], a: Cells, b: Cells) {
+  claim if well.is_drawing(text, a) and well.is_drawing(text, b) { a == b }
+
+  if well.is_drawing(text, a) and well.is_drawing(text, b) {
+    prove text.size > 0
+    if text[0] != '-' {
+      rows = (text.size + 1) / (well.width + 1)
+      prove every at in 0..rows * well.width { has(a, at) == has(b, at) } by {
+        (row, column) = (at / well.width, at % well.width)
+        a_symbol(well, a, row, column)
+        a_symbol(well, b, row, column)
+        back = row * (well.width + 1) + well.width - 1 - column
+        prove row < rows and 0 <= back < text.size
+        prove well.symbol(a, back) == text[text.size - 1 - back]
+          and well.symbol(b, back) == text[text.size - 1 - back]
+      }
+
+      same_cells_are_equal(a, b)
+    }
+  }
+}
+
+spec fn Well.is_no_drawing(self, text: [u8]) -> Bool {
+  every stack: Cells { not @is_drawing(text, stack) }
+}
+
+// Whether the text begins with so many rows, which show this stack.
+spec fn Well.has_rows(self, text: [u8], rows: Int, stack: Cells) -> Bool {
+  size = rows * (@width + 1) - 1
+  (every at in rows * @width..word_bits { not has(stack, at) })
+    and size <= text.size
+    and (every at in 0..size { text[at] == @symbol(stack, size - 1 - at) })
+    and (rows == 0 or size == text.size or text.get(size) == '/')
+}
+
+// Whether the stack is the one above it moved up a row, with the first few of these cells below.
+spec fn Well.has_columns(self, row: [u8], columns: Int, above: Cells, stack: Cells) -> Bool {
+  columns <= row.size
+    and (every at in 0..columns { row[at] is '#' | '.' })
+    and every at in 0..word_bits {
+      has(stack, at) == if at < columns { row[at] == '#' } else { has(above, at - @width) }
+    }
+}
+
+// What a drawing has in a column of one of its rows, counted from the top.
+proof fn what_a_drawing_has(well: Well, text: [u8], row: Int, column: Int) {
+  require 0 <= row, 0 <= column <= well.width, row * (well.width + 1) + column < text.size
+  require text != "-"
+
+  spec byte = text[row * (well.width + 1) + column]
+  claim every stack: Cells {
+    if well.is_drawing(text, stack) {
+      if column == well.width { byte == '/' } else { byte is '#' | '.' }
+    }
+  } by {
+    rows = (text.size + 1) / (well.width + 1)
+    if well.is_drawing(text, stack) {
+      prove row < rows and (column < well.width or row + 1 < rows)
+      a_symbol(well, stack, rows - 1 - row, column)
+    }
+  }
+}
+
+proof fn reading_a_cell(well: Well, text: [u8], row: Int, column: Int, above: Cells, stack: Cells) {
+  spec from = row * (well.width + 1)
+
+  require 0 <= row, 0 <= column < well.width, from + well.width <= text.size, text != "-"
+
+  spec byte = text[from + column]
+  claim if byte is not '#' | '.' {
+    well.is_no_drawing(text)
+  } else if well.has_columns(text[from..], column, above, stack) {
+    well.has_columns(text[from..], column + 1, above, stack | (u64(byte == '#') << column))
+  }
+
+  what_a_drawing_has(well, text, row, column)
+  prove every at in 0..word_bits {
+    has(stack | (u64(byte == '#') << column), at)
+      == (has(stack, at) or (at == column and byte == '#'))
+  }
+}
+
+proof fn reading_a_row(well: Well, text: [u8], row: Int, above: Cells, stack: Cells) {
+  spec from = row * (well.width + 1)
+
+  require 0 <= row < well.height, from + well.width <= text.size, text != "-"
+
+  claim if text.get(from + well.width) is some(separator) and separator != '/' {
+    well.is_no_drawing(text)
+  } else if well.has_rows(text, row, above)
+      and well.has_columns(text[from..], well.width, above, stack) {
+    well.has_rows(text, row + 1, stack)
+  }
+
+  if from + well.width < text.size { what_a_drawing_has(well, text, row, well.width) }
+  if well.has_rows(text, row, above) and well.has_columns(text[from..], well.width, above, stack) {
+    size = from + well.width
+    prove (row + 1) * well.width <= word_bits
+    prove every at in 0..size { text[at] == well.symbol(stack, size - 1 - at) } by {
+      if at >= from {
+        a_symbol(well, stack, 0, at - from)
+      } else if at == from - 1 {
+        a_symbol(well, stack, 1, well.width)
+      } else {
+        a_row_higher(well, above, stack, row, from - 2 - at)
+      }
+    }
+  }
+}
+
+proof fn a_row_higher(well: Well, above: Cells, stack: Cells, rows: Int, back: Int) {
+  require 0 <= back < rows * (well.width + 1), (rows + 1) * well.width <= word_bits
+  require every at in well.width..word_bits { has(stack, at) == has(above, at - well.width) }
+  claim well.symbol(stack, back + well.width + 1) == well.symbol(above, back)
+
+  (row, from_the_right) = (back / (well.width + 1), back % (well.width + 1))
+  dividing(back + well.width + 1, well.width + 1, row + 1, from_the_right)
+  prove row < rows and (row + 2) * well.width <= word_bits
+  unfold well.symbol(stack, back + well.width + 1)
+  unfold well.symbol(above, back)
+}
