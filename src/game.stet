@@ -4,7 +4,7 @@ import ./piece { Piece, PieceId, Placement }
 import ./well { Cells, Well, word_bits }
 
 pub data Game { well: Well, pieces: List<Piece>, dealer: Dealer }
-  where pieces.size == dealer.piece_count, fits_in_a_word(well, dealer)
+  where pieces.size == dealer.piece_count, fits_in_a_word(well, dealer), can_be_told_apart(pieces)
 
 // A game as it stands between pieces, when it's the dealer's turn.
 pub data State { stack: Cells, memory: Memory }
@@ -13,6 +13,21 @@ pub const start = State { stack: 0, memory: 0 }
 
 pub fn fits_in_a_word(well: Well, dealer: Dealer) -> Bool {
   well.cell_count() + dealer.memory_bits() <= word_bits
+}
+
+// A strategy file gives a piece by its name, and a placement by its turns and its column.
+pub fn can_be_told_apart(pieces: [Piece]) -> Bool {
+  every at, piece in pieces {
+    (piece.name.is_letter() or piece.name.is_digit())
+      and (every earlier in 0..at { pieces[earlier].name != piece.name })
+      and piece.placements.size <= 256
+      and every number, placement in piece.placements {
+        every earlier in 0..number {
+          piece.placements[earlier].turns != placement.turns
+            or piece.placements[earlier].column != placement.column
+        }
+      }
+  }
 }
 
 // Returns the state after the piece is dealt and dropped, or none if that loses the game.

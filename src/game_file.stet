@@ -45,7 +45,11 @@ pub fn read(text: Str) -> Game {
   draft.finish()
 }
 
-pub fn is_comment(line: [u8]) -> Bool { line.trim_start().first() is none | some('#') }
+pub fn is_comment(line: [u8]) -> Bool {
+  claim result == (line.word_list().is_empty() or line.word_list()[0].first() == '#')
+
+  line.trim_start().first() is none | some('#')
+}
 
 fn Draft.add(edit self, words: [Str], line_number: Int) {
   match words {

@@ -6,12 +6,7 @@ import ./strategy { Strategy }
 with Fs, Disk, FileInfo, FileControl = FakeDisk.new()
 
 fn read_plainly(game: Game, text: [u8]) -> Strategy? {
-  var reader = strategy_file.Reader.new()
-  for line in text.split('\n') {
-    reader.add_line(game, line) catch _ { return none }
-  }
-
-  reader.finish() catch _ { none }
+  strategy_file.read(game, text) catch _ { none }
 }
 
 // Like the plain reader, it returns none if a state is listed twice.

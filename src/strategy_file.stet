@@ -1,9 +1,17 @@
 // Writes and reads a strategy as text, with a line for each state. README.md has the format.
+part proofs/strategy_file
+
 import ./dealer { Memory, each_piece }
 import ./game { Game, State, find_piece }
 import ./game_file { is_comment }
 import ./piece { PieceId }
-import ./strategy { Answer, Strategy, Threat }
+import ./strategy { Answer, Answers, Strategy, Threat, Threats }
+import ./strategy_text {
+  Listing, Words, a_line_says_one_lot_of_answers, a_line_says_one_threat, a_name_is_one_pieces,
+  a_word_is_one_answer, a_word_is_one_memory, are_answers, is_answer, is_bag, is_memory, is_name,
+  say_answers, say_dealer, say_strategy, say_survival, say_threat, statement, statements,
+}
+import ./well { has, same_cells_are_equal, word_bits }
 
 pub table Problem | message: Str {
   no_heading      | "expected `survival strategy` or `dealer strategy`"
@@ -70,35 +78,94 @@ pub fn write_threat(game: Game, threat: Threat, edit out: Text) {
 // A file may be too large to hold as text, so it's read a line at a time.
 pub type Reader { strategy: Strategy? }
 
-pub fn Reader.new() -> Reader { Reader { strategy: none } }
+pub fn Reader.new() -> Reader {
+  claim result.strategy is none
+
+  Reader { strategy: none }
+}
 
 pub fn Reader.add_line(edit self, game: Game, line: [u8]) {
+  claim every lines: List<Words> {
+    if succeeds and (old self).has_read(game, lines) { @has_read(game, lines + statement(line)) }
+  }
+
+  claim if fails { not (old self).can_take(game, line) }
+
   if is_comment(line) { return }
   words = line.words().list()
+  prove statement(line) == [words]
   edit strategy = @strategy else {
     @strategy = read_heading(words)
     return
   }
 
   match edit strategy {
-    :survival(listed) => {
-      ["at", stack, memory, "answer", ..] = words else fail Problem.not_answers
-      state = read_state(game, stack, memory)
-      if listed.put(state, read_answers(game, words[4..])) is not none {
-        fail Problem.repeated_state
-      }
-    }
-    :dealer(listed) => {
-      (state, threat) = read_threat(game, words)
-      if listed.put(state, threat) is not none { fail Problem.repeated_state }
+    :survival(listed) => add_answers(game, words, edit listed)
+    :dealer(listed) => add_threat(game, words, edit listed)
+  }
+}
+
+fn add_answers(game: Game, words: [[u8]], edit listed: Answers) {
+  claim every lines: List<Words> {
+    if succeeds and say_survival(game, lines, (old listed).entry_list()) {
+      say_survival(game, lines + [words], listed.entry_list())
     }
   }
+
+  claim if fails { not are_new_answers(game, words, old listed) }
+
+  (state, answers) = read_answers(game, words)
+  if listed.put(state, answers) is not none { fail Problem.repeated_state }
+}
+
+fn add_threat(game: Game, words: [[u8]], edit listed: Threats) {
+  claim every lines: List<Words> {
+    if succeeds and say_dealer(game, lines, (old listed).entry_list()) {
+      say_dealer(game, lines + [words], listed.entry_list())
+    }
+  }
+
+  claim if fails { not is_new_threat(game, words, old listed) }
+
+  (state, threat) = read_threat(game, words)
+  if listed.put(state, threat) is not none { fail Problem.repeated_state }
 }
 
 pub fn Reader.finish(take self) -> Strategy { (take @strategy) else fail Problem.no_heading }
 
+// Reads a whole text, as the command reads a file's lines.
+pub fn read(game: Game, text: [u8]) -> Strategy {
+  claim if succeeds { say_strategy(game, statements(text), result) }
+  claim if is_a_strategy(game, statements(text)) { succeeds }
+
+  var reader = Reader.new()
+  lines = text.split('\n').list()
+  prove statements(text) == lines.flat_map(line => statement(line)) by { unfold statements(text) }
+  for at, line in lines {
+    spec done = lines[..at].flat_map(each => statement(each))
+
+    invariant reader.has_read(game, done)
+
+    prove lines[..at + 1].flat_map(each => statement(each)) == done + statement(line)
+    prove statements(text)
+        == done + statement(line) + lines[at + 1..].flat_map(each => statement(each)) by {
+      prove lines == lines[..at + 1] + lines[at + 1..]
+    }
+
+    proof the_next_line_fits(game, reader, done, line, statements(text))
+    reader.add_line(game, line)
+  }
+
+  reader.finish()
+}
+
 // Reads the words of a line in a dealer's strategy.
 pub fn read_threat(game: Game, words: [[u8]]) -> (State, Threat) {
+  claim if succeeds { say_threat(game, words, result.0, result.1) }
+  claim every line: Listing {
+    if say_threat(game, words, line.key, line.value) { succeeds and result.0 == line.key }
+  }
+
   ["at", stack, memory, "deal", name, "within", count] = words else fail Problem.not_a_threat
   state = read_state(game, stack, memory)
   number = count.parse_digits(10) else fail Problem.not_a_threat
@@ -115,6 +182,16 @@ pub fn read_heading(words: [[u8]]) -> Strategy {
 }
 
 fn read_state(game: Game, stack: [u8], memory: [u8]) -> State {
+  claim if succeeds {
+    game.well.is_drawing(stack, result.stack) and is_memory(game, memory, result.memory)
+  }
+
+  claim every state: State {
+    if game.well.is_drawing(stack, state.stack) and is_memory(game, memory, state.memory) {
+      succeeds and result == state
+    }
+  }
+
   state = State {
     stack: game.well.read(stack) else fail Problem.bad_stack,
     memory: read_memory(game, memory),
@@ -125,40 +202,146 @@ fn read_state(game: Game, stack: [u8], memory: [u8]) -> State {
 }
 
 fn read_memory(game: Game, text: [u8]) -> Memory {
+  claim if succeeds and result <= game.dealer.last_memory() { is_memory(game, text, result) }
+  claim every memory: Memory {
+    if is_memory(game, text, memory) { succeeds and result == memory }
+  }
+
   match game.dealer.rule {
     :cycle(_) => text.to_u64() else fail Problem.bad_memory
     _ if text == "-".bytes => 0
     :free => fail Problem.bad_memory
     :no_repeat => u64(read_piece(game, text)) + 1
-    :bag => {
-      var dealt: Memory = 0
-      for name in text { dealt |= u64(1) << read_piece(game, [name]) }
-      if dealt.count_ones() < text.size { fail Problem.bad_memory }
-      dealt
-    }
+    :bag => read_bag(game, text)
   }
 }
 
+fn read_bag(game: Game, text: [u8]) -> Memory {
+  claim if succeeds { is_bag(game, text, result) }
+  claim every memory: Memory {
+    if is_bag(game, text, memory) { succeeds and result == memory }
+  }
+
+  var dealt: Memory = 0, is_repeated = false
+  for at, name in text {
+    invariant if is_repeated {
+      not text.all_distinct(each => each)
+    } else {
+      is_bag(game, text[..at], dealt)
+    }
+
+    prove every piece in 0..game.pieces.size {
+      is_name(game, [name], piece) == (game.pieces[piece].name == name)
+    }
+
+    piece = read_piece(game, [name])
+    proof if not is_repeated { one_more_name(game, text, at, dealt, piece) }
+    is_repeated = is_repeated or (dealt >> piece) & 1 == 1
+    dealt |= u64(1) << piece
+  }
+
+  if is_repeated { fail Problem.bad_memory }
+  prove every memory: Memory {
+    if is_bag(game, text, memory) { dealt == memory }
+  } by {
+    same_cells_are_equal(dealt, memory)
+  }
+
+  dealt
+}
+
 fn read_piece(game: Game, text: [u8]) -> PieceId {
+  claim if succeeds { is_name(game, text, result) }
+  claim every piece in 0..game.pieces.size {
+    if is_name(game, text, piece) { succeeds and result == piece }
+  }
+
   [name] = text else fail Problem.unknown_piece
   find_piece(game.pieces, name) else fail Problem.unknown_piece
 }
 
-fn read_answers(game: Game, words: [[u8]]) -> List<Answer> {
-  var answers = List<Answer>()
-  for word in words {
-    (name, some(place)) = word.cut(':') else fail Problem.not_answers
-    (turns_text, some(column_text)) = place.cut(',') else fail Problem.not_answers
-    turns = turns_text.parse_digits(10) else fail Problem.not_answers
-    column = column_text.parse_digits(10) else fail Problem.not_answers
-    piece = read_piece(game, name)
-    placement = game.pieces[piece].placements.find_where(each => {
-      each.turns == turns and each.column == column
-    })
+// Reads the words of a line in a survival strategy.
+fn read_answers(game: Game, words: [[u8]]) -> (State, List<Answer>) {
+  claim if succeeds { say_answers(game, words, result.0, result.1) }
+  claim every line: MapEntry<State, List<Answer>> {
+    if say_answers(game, words, line.key, line.value) { succeeds and result.0 == line.key }
+  }
 
-    if answers.any(answer => answer.piece == piece) { fail Problem.repeated_answer }
-    answers.push(Answer { piece, placement: u8(placement else fail Problem.no_placement) })
+  ["at", stack, memory, "answer", ..] = words else fail Problem.not_answers
+  (read_state(game, stack, memory), read_each_answer(game, words[4..]))
+}
+
+fn read_each_answer(game: Game, words: [[u8]]) -> List<Answer> {
+  claim if succeeds { are_answers(game, words, result) }
+  claim every said: List<Answer> {
+    if are_answers(game, words, said) { succeeds }
+  }
+
+  var answers = List<Answer>()
+  for at, word in words {
+    invariant are_answers(game, words[..at], answers)
+    invariant every said: List<Answer> {
+      if are_answers(game, words, said) { answers == said[..at] }
+    }
+
+    answer = read_answer(game, word)
+    if answers.any(earlier => earlier.piece == answer.piece) { fail Problem.repeated_answer }
+    answers.push(answer)
   }
 
   answers
+}
+
+fn read_answer(game: Game, word: [u8]) -> Answer {
+  claim if succeeds { is_answer(game, word, result) }
+  claim every answer: Answer {
+    if is_answer(game, word, answer) { succeeds and result == answer }
+  }
+
+  (name, some(place)) = word.cut(':') else fail Problem.not_answers
+  (turns_text, some(column_text)) = place.cut(',') else fail Problem.not_answers
+  turns = turns_text.parse_digits(10) else fail Problem.not_answers
+  column = column_text.parse_digits(10) else fail Problem.not_answers
+  piece = read_piece(game, name)
+  placement = game.pieces[piece].placements.find_where(each => {
+    each.turns == turns and each.column == column
+  })
+
+  Answer { piece, placement: u8(placement else fail Problem.no_placement) }
+}
+
+// Whether the statements are a strategy's heading and lines, with no state listed twice.
+pub spec fn is_a_strategy(game: Game, lines: [Words]) -> Bool {
+  (any listed: List<Listing> {
+    say_dealer(game, lines, listed) and listed.all_distinct(entry => entry.key)
+  })
+    or any listed: List<MapEntry<State, List<Answer>>> {
+      say_survival(game, lines, listed) and listed.all_distinct(entry => entry.key)
+    }
+}
+
+spec fn Reader.has_read(self, game: Game, lines: [Words]) -> Bool {
+  if @strategy is some(strategy) { say_strategy(game, lines, strategy) } else { lines.is_empty() }
+}
+
+// Whether the line is one that may come next.
+spec fn Reader.can_take(self, game: Game, line: [u8]) -> Bool {
+  [words] = statement(line) else return true
+  match @strategy {
+    none => words is ["survival" | "dealer", "strategy"]
+    some(:survival(listed)) => are_new_answers(game, words, listed)
+    some(:dealer(listed)) => is_new_threat(game, words, listed)
+  }
+}
+
+spec fn are_new_answers(game: Game, words: Words, listed: Answers) -> Bool {
+  any line: MapEntry<State, List<Answer>> {
+    say_answers(game, words, line.key, line.value) and not listed.has(line.key)
+  }
+}
+
+spec fn is_new_threat(game: Game, words: Words, listed: Threats) -> Bool {
+  any line: Listing {
+    say_threat(game, words, line.key, line.value) and not listed.has(line.key)
+  }
 }

@@ -8,12 +8,6 @@ fn text_of(game: Game, strategy: Strategy) -> Text {
   bytes.utf8_lossy()
 }
 
-fn read(game: Game, text: [u8]) -> Strategy {
-  var reader = Reader.new()
-  for line in text.split('\n') { reader.add_line(game, line) }
-  reader.finish()
-}
-
 fn problem_in(rule: Str, text: Str) -> Problem? {
   game = game_file.read("well 4 x 2\npieces OS\ndeal {rule}") catch _ { panic("it's a game") }
   _ = read(game, text) catch problem { return problem }

@@ -1,0 +1,91 @@
+// The lemmas behind the claims in strategy_file.stet.
+part of strategy_file
+
+proof fn one_more_name(game: Game, text: [u8], at: Int, dealt: Memory, piece: PieceId) {
+  require 0 <= at < text.size, is_bag(game, text[..at], dealt)
+  require piece < game.pieces.size, game.pieces[piece].name == text[at]
+  claim if has(dealt, piece) {
+    not text.all_distinct(each => each)
+  } else {
+    is_bag(game, text[..at + 1], dealt | (u64(1) << piece))
+  }
+
+  prove text[..at + 1] == text[..at] + [text[at]]
+  prove every other in 0..word_bits {
+    has(dealt | (u64(1) << piece), other) == (has(dealt, other) or other == piece)
+  }
+
+  prove every other in 0..game.pieces.size {
+    (game.pieces[other].name == text[at]) == (other == piece)
+  }
+}
+
+proof fn the_next_line_fits(game: Game, reader: Reader, done: [Words], line: [u8], lines: [Words]) {
+  require reader.has_read(game, done), (done + statement(line)).is_prefix_of(lines)
+  claim if is_a_strategy(game, lines) { reader.can_take(game, line) }
+
+  if statement(line) is [words] {
+    prove lines[done.size] == words and every at in 0..done.size { done[at] == lines[at] }
+    if reader.strategy is some(:dealer(threats)) {
+      prove every listed: List<Listing> {
+        if say_dealer(game, lines, listed) and listed.all_distinct(entry => entry.key) {
+          is_new_threat(game, words, threats)
+        }
+      } by {
+        the_next_threat_is_new(game, threats, done, lines, listed)
+      }
+    }
+
+    if reader.strategy is some(:survival(answers)) {
+      prove every listed: List<MapEntry<State, List<Answer>>> {
+        if say_survival(game, lines, listed) and listed.all_distinct(entry => entry.key) {
+          are_new_answers(game, words, answers)
+        }
+      } by {
+        the_next_answers_are_new(game, answers, done, lines, listed)
+      }
+    }
+  }
+}
+
+proof fn the_next_threat_is_new(
+  game: Game,
+  threats: Threats,
+  done: [Words],
+  lines: [Words],
+  listed: [Listing],
+) {
+  require say_dealer(game, done, threats.entry_list()),
+    done.size < lines.size,
+    done == lines[..done.size]
+  require say_dealer(game, lines, listed), listed.all_distinct(entry => entry.key)
+  claim is_new_threat(game, lines[done.size], threats)
+
+  prove every at, entry in threats.entry_list() { entry == listed[at] } by {
+    a_line_says_one_threat(game, lines[at + 1], entry, listed[at])
+  }
+
+  next = listed[threats.size]
+  prove say_threat(game, lines[done.size], next.key, next.value) and not threats.has(next.key)
+}
+
+proof fn the_next_answers_are_new(
+  game: Game,
+  answers: Answers,
+  done: [Words],
+  lines: [Words],
+  listed: [MapEntry<State, List<Answer>>],
+) {
+  require say_survival(game, done, answers.entry_list()),
+    done.size < lines.size,
+    done == lines[..done.size]
+  require say_survival(game, lines, listed), listed.all_distinct(entry => entry.key)
+  claim are_new_answers(game, lines[done.size], answers)
+
+  prove every at, entry in answers.entry_list() { entry == listed[at] } by {
+    a_line_says_one_lot_of_answers(game, lines[at + 1], entry, listed[at])
+  }
+
+  next = listed[answers.size]
+  prove say_answers(game, lines[done.size], next.key, next.value) and not answers.has(next.key)
+}

@@ -1,0 +1,115 @@
+// What a strategy file says. This is only for claims: each reader and writer is held to it.
+part proofs/strategy_text
+
+import ./dealer { Memory }
+import ./game { Game, State }
+import ./piece { PieceId }
+import ./strategy { Answer, Strategy, Threat }
+import ./well { a_drawing_shows_one_stack, has, same_cells_are_equal, word_bits }
+
+// The words of a line.
+pub type Words = List<List<u8>>
+
+// A line of a dealer's strategy.
+pub type Listing = MapEntry<State, Threat>
+
+// The words of each line, apart from blank lines and comments.
+pub spec fn statements(text: [u8]) -> [Words] {
+  opaque
+  text.parts('\n').flat_map(line => statement(line))
+}
+
+pub spec fn statement(line: [u8]) -> [Words] {
+  words = line.word_list()
+  if words.is_empty() or words[0].first() == '#' { [] } else { [words] }
+}
+
+// Whether the statements are a heading, and then a line for each of the strategy's states.
+pub spec fn say_strategy(game: Game, lines: [Words], strategy: Strategy) -> Bool {
+  match strategy {
+    :survival(listed) => say_survival(game, lines, listed.entry_list())
+    :dealer(listed) => say_dealer(game, lines, listed.entry_list())
+  }
+}
+
+pub spec fn say_survival(
+  game: Game,
+  lines: [Words],
+  listed: [MapEntry<State, List<Answer>>],
+) -> Bool {
+  lines.size == listed.size + 1
+    and lines[0] is ["survival", "strategy"]
+    and every at, entry in listed { say_answers(game, lines[at + 1], entry.key, entry.value) }
+}
+
+pub spec fn say_dealer(game: Game, lines: [Words], listed: [Listing]) -> Bool {
+  lines.size > 0 and lines[0] is ["dealer", "strategy"] and say_threats(game, lines[1..], listed)
+}
+
+pub spec fn say_threats(game: Game, lines: [Words], listed: [Listing]) -> Bool {
+  lines.size == listed.size
+    and every at, entry in listed { say_threat(game, lines[at], entry.key, entry.value) }
+}
+
+pub spec fn say_threat(game: Game, words: Words, state: State, threat: Threat) -> Bool {
+  opaque
+  words is ["at", stack, memory, "deal", name, "within", count]
+    and game.well.is_drawing(stack, state.stack)
+    and is_memory(game, memory, state.memory)
+    and is_name(game, name, threat.piece)
+    and is_number(count, threat.within)
+}
+
+pub spec fn say_answers(game: Game, words: Words, state: State, answers: [Answer]) -> Bool {
+  opaque
+  words is ["at", stack, memory, "answer", ..]
+    and game.well.is_drawing(stack, state.stack)
+    and is_memory(game, memory, state.memory)
+    and are_answers(game, words[4..], answers)
+}
+
+pub spec fn are_answers(game: Game, words: Words, answers: [Answer]) -> Bool {
+  words.size == answers.size
+    and answers.all_distinct(answer => answer.piece)
+    and every at, answer in answers { is_answer(game, words[at], answer) }
+}
+
+pub spec fn is_answer(game: Game, word: [u8], answer: Answer) -> Bool {
+  (name, some(place)) = word.cut(':') else return false
+  (turns, some(column)) = place.cut(',') else return false
+  is_name(game, name, answer.piece)
+    and game.pieces[answer.piece].placements.get(answer.placement) is some(placement)
+    and is_number(turns, placement.turns)
+    and is_number(column, placement.column)
+}
+
+pub spec fn is_memory(game: Game, word: [u8], memory: Memory) -> Bool {
+  memory <= game.dealer.last_memory() and match game.dealer.rule {
+    :cycle(_) => is_number(word, memory)
+    _ if word == "-" => memory == 0
+    :free => false
+    :no_repeat => is_name(game, word, memory - 1)
+    :bag => is_bag(game, word, memory)
+  }
+}
+
+// Whether the word names each of the set's pieces once, and has nothing else.
+pub spec fn is_bag(game: Game, word: [u8], dealt: Memory) -> Bool {
+  word.all_distinct(name => name)
+    and (every name in word {
+      any piece in game.pieces { piece.name == name }
+    })
+    and every at in 0..word_bits {
+      has(dealt, at) == (at < game.pieces.size and word.has(game.pieces[at].name))
+    }
+}
+
+pub spec fn is_name(game: Game, word: [u8], piece: Int) -> Bool {
+  0 <= piece < game.pieces.size and word == [game.pieces[piece].name]
+}
+
+pub spec fn is_number(word: [u8], number: Int) -> Bool {
+  word.size > 0
+    and (every digit in word { digit_of(digit) < 10 })
+    and value_of_digits(word, 10) == number
+}
