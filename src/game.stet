@@ -30,6 +30,11 @@ pub fn can_be_told_apart(pieces: [Piece]) -> Bool {
   }
 }
 
+// Whether the stack is inside the well, and the dealer can have that memory.
+pub fn Game.can_hold(self, state: State) -> Bool {
+  @well.can_hold(state.stack) and state.memory <= @dealer.last_memory()
+}
+
 // Returns the state after the piece is dealt and dropped, or none if that loses the game.
 pub fn Game.after(self, state: State, piece: PieceId, placement: Placement) -> State? {
   require @dealer.may_offer(state.memory, piece)

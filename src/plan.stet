@@ -80,7 +80,7 @@ pub fn Plan.pieces_to_end(self) -> Int? {
 
 pub fn Plan.write<E>(self, game: Game, add: fn([u8]) fails E) {
   match self {
-    :listed(strategy) => strategy_file.write(game, strategy, add)
+    :listed(strategy) => { _ = strategy_file.write(game, strategy, add) }
     :paged(ledger) => ledger_writer.write(game, ledger, add)
   }
 }

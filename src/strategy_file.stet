@@ -1,17 +1,19 @@
 // Writes and reads a strategy as text, with a line for each state. README.md has the format.
 part proofs/strategy_file
 
-import ./dealer { Memory, each_piece }
+import ./dealer { Memory }
 import ./game { Game, State, find_piece }
 import ./game_file { is_comment }
-import ./piece { PieceId }
+import ./piece { PieceId, Placement }
 import ./strategy { Answer, Answers, Strategy, Threat, Threats }
 import ./strategy_text {
-  Listing, Words, a_line_says_one_lot_of_answers, a_line_says_one_threat, a_name_is_one_pieces,
+  a_drawing_is_a_word, adding_a_word, ending_a_line, ends_a_line, is_dealer_text, is_threat_line,
+  is_word, is_number, joining_texts, more_of_a_dealer_text, one_line_is_a_list, one_word, Listing,
+  Words, a_line_says_one_lot_of_answers, a_line_says_one_threat, a_name_is_one_pieces,
   a_word_is_one_answer, a_word_is_one_memory, are_answers, is_answer, is_bag, is_memory, is_name,
   say_answers, say_dealer, say_strategy, say_survival, say_threat, statement, statements,
 }
-import ./well { has, same_cells_are_equal, word_bits }
+import ./well { a_stack_has_a_drawing, has, same_cells_are_equal, word_bits }
 
 pub table Problem | message: Str {
   no_heading      | "expected `survival strategy` or `dealer strategy`"
@@ -26,53 +28,121 @@ pub table Problem | message: Str {
   repeated_answer | "a piece is answered twice"
 }
 
+// All that a writer has passed on, for claims. It isn't kept as the program runs.
+pub type Sent = ProofOnly<List<u8>>
+
 // Passes the text to `add`, a line at a time.
-pub fn write<E>(game: Game, strategy: Strategy, add: fn([u8]) fails E) {
-  var line = ""
+pub fn write<E>(game: Game, strategy: Strategy, add: fn([u8]) fails E) -> ignorable Sent {
+  claim if succeeds { say_strategy(game, statements(result), strategy) }
+
+  var line = "", sent: Sent = proof_only([])
+  proof the_headings_read_back()
   match strategy {
     :survival(listed) => {
-      add("survival strategy\n")
-      for state, answers in listed {
-        line.clear()
-        write_state(game, state, edit line)
-        line.add(" answer")
-        for answer in answers {
-          piece = game.pieces[answer.piece]
-          placement = piece.placements[answer.placement]
-          line.add(" {Char(piece.name)}:{placement.turns},{placement.column}")
-        }
+      send("survival strategy\n", add, edit sent)
+      for at in 0..listed.size {
+        invariant ends_a_line(sent)
+          and say_survival(game, statements(sent), listed.entry_list()[..at])
 
-        line.push('\n')
-        add(line)
+        line.clear()
+        write_answers(game, listed.key_at(at), listed.value_at(at), edit line)
+        proof joining_texts(sent, line)
+        send(line, add, edit sent)
       }
     }
     :dealer(listed) => {
-      add("dealer strategy\n")
-      for state, threat in listed {
+      send("dealer strategy\n", add, edit sent)
+      for at in 0..listed.size {
+        invariant is_dealer_text(game, sent, listed.entry_list()[..at])
+
         line.clear()
-        write_state(game, state, edit line)
-        write_threat(game, threat, edit line)
-        add(line)
+        write_state(game, listed.key_at(at), edit line)
+        write_threat(game, listed.value_at(at), edit line)
+        spec listing = listed.entry_list()[at]
+        proof {
+          a_threat_reads_back(game, listing)
+          one_line_is_a_list(game, line, listing)
+          more_of_a_dealer_text(game, sent, listed.entry_list()[..at], line, [listing])
+        }
+
+        send(line, add, edit sent)
       }
     }
   }
+
+  sent
+}
+
+// A writer calls `add` only through this.
+pub inline fn send<E>(bytes: [u8], add: fn([u8]) fails E, edit sent: Sent) {
+  add(bytes)
+  sent = proof_only(sent + bytes)
 }
 
 pub fn write_state(game: Game, state: State, edit out: Text) {
+  require game.can_hold(state)
+  claim out == old out + state_text(game, state)
+
   out.add("at ")
   game.well.draw(state.stack, edit out)
   out.push(' ')
   match game.dealer.rule {
     :cycle(_) => out.add("{state.memory}")
     _ if state.memory == 0 => out.push('-')
-    :no_repeat => out.push_char(Char(game.pieces[Int(state.memory) - 1].name))
-    :free | :bag => each_piece(state.memory, piece => out.push_char(Char(game.pieces[piece].name)))
+    :no_repeat => out.push(game.pieces[Int(state.memory) - 1].name)
+    :free | :bag => write_bag(game, state.memory, edit out)
+  }
+}
+
+fn write_bag(game: Game, dealt: Memory, edit out: Text) {
+  claim out == old out + bag_word(game, dealt, game.pieces.size)
+
+  for id, piece in game.pieces {
+    invariant out == old out + bag_word(game, dealt, id)
+
+    if (dealt >> id) & 1 == 1 { out.push(piece.name) }
   }
 }
 
 // Writes the rest of a line, after its state.
 pub fn write_threat(game: Game, threat: Threat, edit out: Text) {
-  out.add(" deal {Char(game.pieces[threat.piece].name)} within {threat.within}\n")
+  require threat.piece < game.pieces.size
+  claim out == old out + threat_text(game, threat)
+
+  out.add(" deal ")
+  out.push(game.pieces[threat.piece].name)
+  out.add(" within {threat.within}\n")
+}
+
+// Writes a whole line.
+fn write_answers(game: Game, state: State, answers: [Answer], edit line: Text) {
+  require line.is_empty()
+  require every at, answer in answers {
+    every earlier in 0..at { answers[earlier].piece != answer.piece }
+  }
+
+  claim ends_a_line(line)
+    and statements(line) is [words]
+    and say_answers(game, words, state, answers)
+
+  write_state(game, state, edit line)
+  line.add(" answer")
+  proof answers_begin(game, state)
+  for at, answer in answers {
+    invariant has_answers(game, line, state, answers[..at])
+
+    piece = game.pieces[answer.piece]
+    placement = piece.placements[answer.placement]
+    proof one_more_answer(game, line, state, answers, at)
+    spec before = line
+    line.push(' ')
+    line.push(piece.name)
+    line.add(":{placement.turns},{placement.column}")
+    prove line == before + " " + answer_word(piece.name, placement)
+  }
+
+  proof answers_end(game, line, state, answers)
+  line.push('\n')
 }
 
 // A file may be too large to hold as text, so it's read a line at a time.
@@ -137,6 +207,16 @@ pub fn Reader.finish(take self) -> Strategy { (take @strategy) else fail Problem
 pub fn read(game: Game, text: [u8]) -> Strategy {
   claim if succeeds { say_strategy(game, statements(text), result) }
   claim if is_a_strategy(game, statements(text)) { succeeds }
+
+  // So whatever `write` has written reads back.
+  claim every written: Strategy {
+    if say_strategy(game, statements(text), written) { succeeds and result == written }
+  } by {
+    a_text_says_one_strategy(game, statements(text), written, written)
+    if succeeds {
+      a_text_says_one_strategy(game, statements(text), result, written)
+    }
+  }
 
   var reader = Reader.new()
   lines = text.split('\n').list()
@@ -344,4 +424,34 @@ spec fn is_new_threat(game: Game, words: Words, listed: Threats) -> Bool {
   any line: Listing {
     say_threat(game, words, line.key, line.value) and not listed.has(line.key)
   }
+}
+
+pub spec fn state_text(game: Game, state: State) -> [u8] {
+  "at " + game.well.drawing(state.stack) + " " + memory_word(game, state.memory)
+}
+
+pub spec fn memory_word(game: Game, memory: Memory) -> [u8] {
+  match game.dealer.rule {
+    :cycle(_) => signed_decimal(memory)
+    _ if memory == 0 => "-"
+    :no_repeat => [game.pieces.get(memory - 1)?.name else '?']
+    :free | :bag => bag_word(game, memory, game.pieces.size)
+  }
+}
+
+// The names of those of the first few pieces that are in the set.
+spec fn bag_word(game: Game, dealt: Memory, count: Int) -> [u8] {
+  require count <= game.pieces.size
+
+  if count <= 0 { return [] }
+  bag_word(game, dealt, count - 1)
+    + if has(dealt, count - 1) { [game.pieces[count - 1].name] } else { [] }
+}
+
+pub spec fn threat_text(game: Game, threat: Threat) -> [u8] {
+  " deal "
+    + [game.pieces.get(threat.piece)?.name else '?']
+    + " within "
+    + signed_decimal(threat.within)
+    + "\n"
 }

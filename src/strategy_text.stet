@@ -5,7 +5,7 @@ import ./dealer { Memory }
 import ./game { Game, State }
 import ./piece { PieceId }
 import ./strategy { Answer, Strategy, Threat }
-import ./well { a_drawing_shows_one_stack, has, same_cells_are_equal, word_bits }
+import ./well { Cells, a_drawing_shows_one_stack, has, same_cells_are_equal, word_bits }
 
 // The words of a line.
 pub type Words = List<List<u8>>
@@ -112,4 +112,27 @@ pub spec fn is_number(word: [u8], number: Int) -> Bool {
   word.size > 0
     and (every digit in word { digit_of(digit) < 10 })
     and value_of_digits(word, 10) == number
+}
+
+// Whether the text is empty or ends with a newline, so that more lines can follow it.
+pub spec fn ends_a_line(text: [u8]) -> Bool { text.last() is none | some('\n') }
+
+pub spec fn is_word(word: [u8]) -> Bool {
+  word.size > 0 and every byte in word { not byte.is_space() }
+}
+
+// Whether the text is one line, with its newline, that says this.
+pub spec fn is_threat_line(game: Game, line: [u8], listing: Listing) -> Bool {
+  line.last() == '\n'
+    and not line[..line.size - 1].has('\n')
+    and say_threat(game, line.word_list(), listing.key, listing.value)
+}
+
+// Whether the text is whole lines that say these, with no heading.
+pub spec fn is_threat_text(game: Game, text: [u8], listed: [Listing]) -> Bool {
+  ends_a_line(text) and say_threats(game, statements(text), listed)
+}
+
+pub spec fn is_dealer_text(game: Game, text: [u8], listed: [Listing]) -> Bool {
+  ends_a_line(text) and say_dealer(game, statements(text), listed)
 }

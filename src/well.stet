@@ -16,6 +16,13 @@ pub data Landing { piece: Cells, stack: Cells, rows_cleared: Int }
 
 pub fn Well.cell_count(self) -> Int { @width * @height }
 
+pub fn Well.can_hold(self, cells: Cells) -> Bool {
+  claim result == @contains(cells)
+
+  proof the_highest_cell(cells)
+  cells.bit_width() <= @cell_count()
+}
+
 pub fn Well.floor(self) -> Cells { (u64(1) << @width) - 1 }
 
 // Drops a piece onto a stack. `piece` is its cells as they are when it's just wholly inside the

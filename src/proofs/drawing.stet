@@ -28,6 +28,11 @@ pub proof fn dividing(n: Int, divisor: Int, quotient: Int, remainder: Int) {
   claim n / divisor == quotient and n % divisor == remainder
 }
 
+proof fn the_highest_cell(cells: Cells) {
+  claim cells == 0 or has(cells, cells.bit_width() - 1)
+  claim every at in 0..word_bits { at < cells.bit_width() or not has(cells, at) }
+}
+
 pub proof fn a_stack_has_a_drawing(well: Well, stack: Cells) {
   require well.contains(stack)
   claim well.is_drawing(well.drawing(stack), stack)
@@ -35,8 +40,7 @@ pub proof fn a_stack_has_a_drawing(well: Well, stack: Cells) {
   if stack != 0 {
     bits = stack.bit_width()
     rows = bits.ceil_div(well.width)
-    prove bits >= 1 and has(stack, bits - 1)
-    prove every at in 0..word_bits { at < bits or not has(stack, at) }
+    the_highest_cell(stack)
     prove 1 <= rows <= well.height and bits <= rows * well.width
     dividing(rows * (well.width + 1), well.width + 1, rows, 0)
   }

@@ -89,3 +89,187 @@ proof fn the_next_answers_are_new(
   next = listed[answers.size]
   prove say_answers(game, lines[done.size], next.key, next.value) and not answers.has(next.key)
 }
+
+// What's written reads back.
+
+pub proof fn the_headings_read_back() {
+  claim statements("survival strategy\n") is [["survival", "strategy"]]
+  claim statements("dealer strategy\n") is [["dealer", "strategy"]]
+
+  one_word("survival")
+  one_word("dealer")
+  adding_a_word("survival", "strategy")
+  adding_a_word("dealer", "strategy")
+  ending_a_line("survival strategy")
+  ending_a_line("dealer strategy")
+}
+
+proof fn a_number_reads_back(number: Int) {
+  require 0 <= number
+  claim is_number(signed_decimal(number), number) and is_word(signed_decimal(number))
+  claim not signed_decimal(number).has(',')
+
+  decimal_back(number)
+}
+
+proof fn a_bag_has_its_names(game: Game, dealt: Memory, count: Int) {
+  require 0 <= count <= game.pieces.size
+
+  spec word = bag_word(game, dealt, count)
+  claim word.all_distinct(name => name)
+  claim every name in word {
+    any id in 0..count { game.pieces[id].name == name }
+  }
+
+  claim every id, piece in game.pieces { word.has(piece.name) == (id < count and has(dealt, id)) }
+
+  if count > 0 { a_bag_has_its_names(game, dealt, count - 1) }
+}
+
+proof fn a_memory_reads_back(game: Game, memory: Memory) {
+  require memory <= game.dealer.last_memory()
+  claim is_memory(game, memory_word(game, memory), memory) and is_word(memory_word(game, memory))
+
+  a_number_reads_back(memory)
+  if game.dealer.rule is :bag and memory != 0 {
+    a_bag_has_its_names(game, memory, game.pieces.size)
+    prove every at in 0..word_bits { at < game.pieces.size or not has(memory, at) }
+    prove has(memory, memory.trailing_zeros())
+    word = bag_word(game, memory, game.pieces.size)
+    prove word.has(game.pieces[memory.trailing_zeros()].name)
+    prove every name in word { name.is_letter() or name.is_digit() }
+  }
+}
+
+proof fn a_state_reads_back(game: Game, state: State) {
+  require game.can_hold(state)
+
+  spec (stack, memory) = (game.well.drawing(state.stack), memory_word(game, state.memory))
+  claim state_text(game, state).word_list() == ["at", stack, memory]
+    and not state_text(game, state).has('\n')
+  claim game.well.is_drawing(stack, state.stack) and is_memory(game, memory, state.memory)
+
+  a_stack_has_a_drawing(game.well, state.stack)
+  a_drawing_is_a_word(game, stack, state.stack)
+  a_memory_reads_back(game, state.memory)
+  one_word("at")
+  adding_a_word("at", stack)
+  adding_a_word("at" + " " + stack, memory)
+}
+
+pub proof fn a_threat_reads_back(game: Game, listing: Listing) {
+  require game.can_hold(listing.key), listing.value.piece < game.pieces.size
+  claim is_threat_line(
+    game,
+    state_text(game, listing.key) + threat_text(game, listing.value),
+    listing,
+  )
+
+  (place, name, count) = (
+    state_text(game, listing.key),
+    [game.pieces[listing.value.piece].name],
+    signed_decimal(listing.value.within),
+  )
+  a_state_reads_back(game, listing.key)
+  a_number_reads_back(listing.value.within)
+  adding_a_word(place, "deal")
+  adding_a_word(place + " " + "deal", name)
+  adding_a_word(place + " " + "deal" + " " + name, "within")
+  adding_a_word(place + " " + "deal" + " " + name + " " + "within", count)
+  line = place + " " + "deal" + " " + name + " " + "within" + " " + count
+  ending_a_line(line)
+  prove place + threat_text(game, listing.value) == line + "\n"
+  words = line.word_list()
+  prove words == place.word_list() + ["deal", name, "within", count]
+  prove say_threat(game, words, listing.key, listing.value) by {
+    unfold say_threat(game, words, listing.key, listing.value)
+  }
+}
+
+spec fn answer_word(name: u8, placement: Placement) -> [u8] {
+  [name] + ":" + signed_decimal(placement.turns) + "," + signed_decimal(placement.column)
+}
+
+// Whether the text is a line that says this, but for its newline.
+spec fn has_answers(game: Game, line: [u8], state: State, answers: [Answer]) -> Bool {
+  not line.has('\n') and say_answers(game, line.word_list(), state, answers)
+}
+
+proof fn answers_begin(game: Game, state: State) {
+  require game.can_hold(state)
+  claim has_answers(game, state_text(game, state) + " answer", state, [])
+
+  a_state_reads_back(game, state)
+  adding_a_word(state_text(game, state), "answer")
+  unfold say_answers(game, (state_text(game, state) + " answer").word_list(), state, [])
+}
+
+proof fn an_answer_reads_back(game: Game, answer: Answer) {
+  require answer.piece < game.pieces.size,
+    answer.placement < game.pieces[answer.piece].placements.size
+
+  spec piece = game.pieces[answer.piece]
+  spec placement = piece.placements[answer.placement]
+  spec word = answer_word(piece.name, placement)
+  claim is_answer(game, word, answer) and is_word(word)
+
+  (turns, column) = (signed_decimal(placement.turns), signed_decimal(placement.column))
+  a_number_reads_back(placement.turns)
+  a_number_reads_back(placement.column)
+  prove word.find(':') == 1 and word[2..] == turns + "," + column
+  prove (turns + "," + column).find(',') == turns.size
+}
+
+proof fn one_more_answer(game: Game, line: [u8], state: State, answers: [Answer], at: Int) {
+  require 0 <= at < answers.size,
+    has_answers(game, line, state, answers[..at]),
+    answers.all_distinct(each => each.piece)
+
+  spec answer = answers[at]
+
+  require answer.piece < game.pieces.size,
+    answer.placement < game.pieces[answer.piece].placements.size
+
+  spec word = answer_word(
+    game.pieces[answer.piece].name,
+    game.pieces[answer.piece].placements[answer.placement],
+  )
+  claim has_answers(game, line + " " + word, state, answers[..at + 1])
+
+  an_answer_reads_back(game, answer)
+  adding_a_word(line, word)
+  unfold say_answers(game, line.word_list(), state, answers[..at])
+  unfold say_answers(game, line.word_list() + [word], state, answers[..at + 1])
+}
+
+proof fn answers_end(game: Game, line: [u8], state: State, answers: [Answer]) {
+  require has_answers(game, line, state, answers)
+  claim statements(line + "\n") == [line.word_list()]
+
+  ending_a_line(line)
+  unfold say_answers(game, line.word_list(), state, answers)
+}
+
+// So the plain reader takes a text that says a strategy to be just that strategy.
+pub proof fn a_text_says_one_strategy(game: Game, lines: [Words], a: Strategy, b: Strategy) {
+  require say_strategy(game, lines, a), say_strategy(game, lines, b)
+  claim a == b and is_a_strategy(game, lines)
+
+  if a is :dealer(first) and b is :dealer(second) {
+    prove every at, entry in first.entry_list() { entry == second.entry_list()[at] } by {
+      a_line_says_one_threat(game, lines[at + 1], entry, second.entry_list()[at])
+    }
+
+    prove first.entry_list() == second.entry_list()
+      and first.entry_list().all_distinct(entry => entry.key)
+  }
+
+  if a is :survival(first) and b is :survival(second) {
+    prove every at, entry in first.entry_list() { entry == second.entry_list()[at] } by {
+      a_line_says_one_lot_of_answers(game, lines[at + 1], entry, second.entry_list()[at])
+    }
+
+    prove first.entry_list() == second.entry_list()
+      and first.entry_list().all_distinct(entry => entry.key)
+  }
+}

@@ -50,3 +50,119 @@ pub proof fn a_line_says_one_lot_of_answers(
     a_word_is_one_answer(game, words[4..][at], a.value[at], b.value[at])
   }
 }
+
+pub proof fn one_word(word: [u8]) {
+  require is_word(word)
+  claim word.word_list() == [word]
+
+  prove word.word_start(0) == 0 and word.word_end(1) == word.size
+}
+
+pub proof fn joining_words(a: [u8], space: u8, b: [u8]) {
+  require space.is_space()
+  decreases a.size
+  claim (a + [space] + b).word_list() == a.word_list() + b.word_list()
+
+  whole = a + [space] + b
+  start = a.word_start(0)
+  if start == a.size {
+    after_spaces(a + [space], b)
+  } else {
+    end = a.word_end(start + 1)
+    prove whole.word_start(0) == start
+    prove whole.word_end(start + 1) == end
+    prove whole[end..] == a[end..] + [space] + b and whole[start..end] == a[start..end]
+    joining_words(a[end..], space, b)
+  }
+}
+
+proof fn after_spaces(spaces: [u8], text: [u8]) {
+  require every byte in spaces { byte.is_space() }
+  claim (spaces + text).word_list() == text.word_list()
+
+  whole = spaces + text
+  start = text.word_start(0)
+  prove whole.word_start(0) == spaces.size + start
+  if start < text.size {
+    end = text.word_end(start + 1)
+    prove whole.word_end(spaces.size + start + 1) == spaces.size + end
+    prove whole[spaces.size + end..] == text[end..]
+      and whole[spaces.size + start..spaces.size + end] == text[start..end]
+  }
+}
+
+pub proof fn adding_a_word(text: [u8], word: [u8]) {
+  require is_word(word), not text.has('\n')
+  claim (text + " " + word).word_list() == text.word_list() + [word]
+  claim not (text + " " + word).has('\n')
+
+  one_word(word)
+  joining_words(text, ' ', word)
+}
+
+pub proof fn ending_a_line(line: [u8]) {
+  require not line.has('\n')
+  claim (line + "\n").word_list() == line.word_list()
+  claim statements(line + "\n") == statement(line) and statements(line) == statement(line)
+
+  joining_words(line, '\n', [])
+  parts_join(line, '\n', [])
+  unfold statements(line + "\n")
+  unfold statements(line)
+}
+
+pub proof fn joining_texts(a: [u8], b: [u8]) {
+  require ends_a_line(a) or b.is_empty()
+  claim statements(a + b) == statements(a) + statements(b)
+
+  ending_a_line([])
+  if not a.is_empty() and not b.is_empty() {
+    lines = a[..a.size - 1]
+    prove a == lines + ['\n'] + []
+    parts_join(lines, '\n', b)
+    parts_join(lines, '\n', [])
+    unfold statements(a + b)
+    unfold statements(a)
+    unfold statements(b)
+  }
+}
+
+pub proof fn a_drawing_is_a_word(game: Game, text: [u8], stack: Cells) {
+  require game.well.is_drawing(text, stack)
+  claim is_word(text)
+}
+
+pub proof fn one_line_is_a_list(game: Game, line: [u8], listing: Listing) {
+  require is_threat_line(game, line, listing)
+  claim is_threat_text(game, line, [listing])
+
+  ending_a_line(line[..line.size - 1])
+  prove line == line[..line.size - 1] + "\n"
+  unfold say_threat(game, line.word_list(), listing.key, listing.value)
+}
+
+pub proof fn more_of_a_dealer_text(
+  game: Game,
+  text: [u8],
+  listed: [Listing],
+  more: [u8],
+  added: [Listing],
+) {
+  require is_dealer_text(game, text, listed), is_threat_text(game, more, added)
+  claim is_dealer_text(game, text + more, listed + added)
+
+  joining_texts(text, more)
+  joining_threats(game, statements(text)[1..], listed, statements(more), added)
+  prove statements(text + more)[1..] == statements(text)[1..] + statements(more)
+}
+
+pub proof fn joining_threats(
+  game: Game,
+  lines: [Words],
+  listed: [Listing],
+  more: [Words],
+  added: [Listing],
+) {
+  require say_threats(game, lines, listed), say_threats(game, more, added)
+  claim say_threats(game, lines + more, listed + added)
+}
