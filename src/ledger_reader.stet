@@ -58,7 +58,7 @@ type Strays { page: Size, entries: List<Entry> = [] }
 // A state that's listed twice is in the ledger twice.
 pub fn read(game: Game, file: io.File, sizes: Sizes = Sizes {}) -> Ledger {
   base_bits = usual_base_rows(game.well) * game.well.width
-  drawing = BaseDrawing(game.well.width, base_bits)
+  drawing = BaseDrawing(game.well, base_bits)
   file_size = file.size()
   binder = cores.fold(
     List.filled_by(max(file_size.ceil_div(sizes.portion), 1), number => number * sizes.portion),
@@ -184,9 +184,9 @@ fn Parser.add_line(edit self, game: Game, drawing: BaseDrawing, line: [u8]) {
 fn Pattern.become(edit self, drawing: BaseDrawing, line: [u8], stack: [u8]) {
   @fixed.clear()
   is_plainly_spaced = line.starts_with("at ") and line[3..].starts_with(stack)
-  if not is_plainly_spaced or stack.size < drawing.size or stack == "-".bytes { return }
+  if not is_plainly_spaced or stack.size < drawing.layout.size or stack == "-".bytes { return }
 
-  (@size, @drawing_at) = (line.size, 3 + stack.size - drawing.size)
+  (@size, @drawing_at) = (line.size, 3 + stack.size - drawing.layout.size)
   @bytes.clear()
   @bytes.extend(line)
   @bytes.grow_by(window_size, 0)

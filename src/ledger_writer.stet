@@ -36,7 +36,7 @@ pub fn write<E>(
   buffer_lines: Size = default_buffer_lines,
 ) {
   add(heading)
-  drawing = BaseDrawing(game.well.width, ledger.base_bits)
+  drawing = BaseDrawing(game.well, ledger.base_bits)
   var buffers = List.filled(buffer_count, Buffer {})
   for batch in divide(ledger, buffer_lines).chunks(buffer_count) {
     prepare(game, drawing, ledger, batch, edit buffers)
@@ -52,7 +52,7 @@ pub fn write_to(
   buffer_lines: Size = default_buffer_lines,
 ) {
   out.add(heading)
-  drawing = BaseDrawing(game.well.width, ledger.base_bits)
+  drawing = BaseDrawing(game.well, ledger.base_bits)
   var ready = List.filled(buffer_count, Buffer {}), next = List.filled(buffer_count, Buffer {})
   for batch in divide(ledger, buffer_lines).chunks(buffer_count) {
     _ = parallel.both_complete(
@@ -108,7 +108,7 @@ simd fn Buffer.add_page(edit self, game: Game, drawing: BaseDrawing, ledger: Led
     if top.stack != 0 {
       line.truncate(state_size)
       strategy_file.write_threat(game, threat, edit line)
-      @add_copies(line, drawing, drawing_end - drawing.size, bases)
+      @add_copies(line, drawing, drawing_end - drawing.layout.size, bases)
       return
     }
 
