@@ -133,6 +133,11 @@ pub spec fn Layout.picture(self, base: Cells) -> [u8] {
   range_list(0, @size).map(at => @well.symbol(base, @size - 1 - at))
 }
 
+// The line with another base drawn at `at`.
+pub spec fn Layout.redrawn(self, line: [u8], at: Int, base: Cells) -> [u8] {
+  if 0 <= at <= line.size - @size { line[..at] + @picture(base) + line[at + @size..] } else { line }
+}
+
 // Whether that byte of the picture is a cell, and not a slash.
 pub spec fn Layout.is_cell(self, at: Int) -> Bool {
   0 <= at < @size and at % (@well.width + 1) != @well.width

@@ -37,15 +37,6 @@ pub inline fn Ledger.spans_of(self, page: Page) -> [Span] {
   @spans[page.first_span..][..page.span_count]
 }
 
-// Calls `visit` with the bases of each of the page's spans, and their threat.
-pub inline fn Ledger.each_span(self, page: Page, visit: fn([Base], Threat)) {
-  var from: u32 = 0
-  for span in @spans_of(page) {
-    visit(@sets[page.set][from..span.end], span.threat)
-    from = span.end
-  }
-}
-
 // The bases of the page's span with this number.
 pub inline fn Ledger.bases_in(self, page: Page, number: Int) -> [Base] {
   spans = @spans_of(page)
@@ -151,8 +142,13 @@ fn Ledger.is_sound(self, well: Well) -> Bool {
   claim if result { @suits(well) }
 
   @base_bits % well.width == 0
+    and @base_bits <= well.cell_count()
     and all_below(@sets.size, at => @is_sound_set(well, @sets[at]))
-    and all_below(@pages.size, at => @is_sound_page(@pages.key_at(at), @pages.value_at(at)))
+    and all_below(
+      @pages.size,
+      at => well.can_hold(@pages.key_at(at).stack)
+        and @is_sound_page(@pages.key_at(at), @pages.value_at(at)),
+    )
 }
 
 // Tests each number below the count, on all cores.
@@ -405,6 +401,17 @@ pub spec fn are_in_order(spans: [Span]) -> Bool {
 
 pub spec fn start_of(spans: [Span], number: Int) -> Int { spans.get(number - 1)?.end else 0 }
 
+// Whether it's laid out as it should be and inside the well, with bases of whole rows, none full.
+pub spec fn Ledger.suits(self, well: Well) -> Bool {
+  @is_laid_out()
+    and @base_bits % well.width == 0
+    and @base_bits <= well.cell_count()
+    and (every top, _ in @pages { well.contains(top.stack) })
+    and every set in @sets {
+      every base in set { well.has_no_full_row(base) }
+    }
+}
+
 // What the ledger says to do in a state.
 pub spec fn Ledger.threat_in(self, state: State) -> Threat? {
   opaque
@@ -412,7 +419,7 @@ pub spec fn Ledger.threat_in(self, state: State) -> Threat? {
   @threat_on(page, u32(state.stack & @base_cells()))
 }
 
-spec fn Ledger.threat_on(self, page: Page, base: Base) -> Threat? {
+pub spec fn Ledger.threat_on(self, page: Page, base: Base) -> Threat? {
   opaque
   if not @is_page(page) { return none }
   position = try @sets[page.set].find_where(each => each == base)
@@ -421,12 +428,12 @@ spec fn Ledger.threat_on(self, page: Page, base: Base) -> Threat? {
 
 // Whether the start is listed, and the threat holds in every state that is.
 pub spec fn Ledger.wins(self, game: Game) -> Bool {
-  @is_laid_out() and @threat_in(start) is not none and every state: State {
+  @suits(game.well) and @threat_in(start) is not none and every state: State {
     if @threat_in(state) is some(threat) { @threat_holds(game, state, threat) }
   }
 }
 
-spec fn Ledger.threat_holds(self, game: Game, state: State, threat: Threat) -> Bool {
+pub spec fn Ledger.threat_holds(self, game: Game, state: State, threat: Threat) -> Bool {
   threat.within >= 1
     and game.dealer.may_offer(state.memory, threat.piece)
     and every placement in game.pieces[threat.piece].placements {

@@ -7,13 +7,14 @@ import ./game { Game, start }
 import ./game_file
 import ./ledger { Ledger }
 import ./ledger_reader
+import ./ledger_text { says_ledger }
 import ./ledger_writer
 import ./plan { Plan, a_plan_that_passes_is_right }
 import ./removal { max_states }
 import ./replay
 import ./solver { Solution, StateLimit }
 import ./strategy { Flaw, Strategy, is_closed }
-import ./strategy_file
+import ./strategy_file { Sent }
 
 // Decides whether a falling-block game can be survived forever.
 data Options { command: Command }
@@ -112,30 +113,39 @@ fn describe(game: Game, flaw: Flaw) -> Text {
   "{place}: {flaw.problem.message}"
 }
 
-fn save_strategy(game: Game, plan: Plan, file: cli.File) {
+// Returns what it passed to the file.
+fn save_strategy(game: Game, plan: Plan, file: cli.File) -> ignorable Sent {
   proved require plan.passes(game)
+  claim if succeeds { plan.is_said_by(game, result) }
 
   {
-    if plan is :paged(ledger) and save_to_plain_file(game, ledger, file) { return }
-    io.save_or_print(file.path(), add => plan.write(game, add))
+    if plan is :paged(ledger) and save_to_plain_file(game, ledger, file) is some(sent) {
+      return sent
+    }
+
+    var sent: Sent = proof_only([])
+    io.save_or_print(file.path(), add => { sent = plan.write(game, add) })
+    sent
   } catch e {
     fail Failure { exit: :not_saved, message: e.unquoted() }
   }
 }
 
-// Returns false, with nothing written, if the file can't be opened that way, as a pipe can't.
-fn save_to_plain_file(game: Game, ledger: Ledger, file: cli.File) -> Bool {
+// Returns none, with nothing written, if the file can't be opened that way, as a pipe can't.
+fn save_to_plain_file(game: Game, ledger: Ledger, file: cli.File) -> Sent? {
   proved require ledger.wins(game)
+  claim if succeeds and result is some(sent) { says_ledger(game, sent, ledger) }
 
-  var is_open = false
+  var is_open = false, sent: Sent = proof_only([])
   file_changes.save_by_writer(file.path(), (edit out) => {
     is_open = true
-    ledger_writer.write_to(game, ledger, edit out)
+    sent = ledger_writer.write_to(game, ledger, edit out)
   }) catch e {
     if is_open { fail e }
+    return none
   }
 
-  is_open
+  sent
 }
 
 // This is asked before the search, which may take a while.

@@ -1,9 +1,11 @@
 // The winner's strategy, in whichever form suits its length.
 import ./game { Game, start }
 import ./ledger { Ledger, a_winning_ledger_ends_the_game, the_plain_check_agrees }
+import ./ledger_text { says_ledger }
 import ./ledger_writer
 import ./strategy { Strategy, a_checked_strategy_settles_the_game, is_closed }
-import ./strategy_file
+import ./strategy_file { Sent }
+import ./strategy_text { say_strategy, statements }
 
 pub type Plan = listed(Strategy) | paged(Ledger)
 
@@ -78,9 +80,19 @@ pub fn Plan.pieces_to_end(self) -> Int? {
   }
 }
 
-pub fn Plan.write<E>(self, game: Game, add: fn([u8]) fails E) {
+// Whether the text is a strategy file that says just what the plan does.
+pub spec fn Plan.is_said_by(self, game: Game, text: [u8]) -> Bool {
   match self {
-    :listed(strategy) => { _ = strategy_file.write(game, strategy, add) }
+    :listed(strategy) => say_strategy(game, statements(text), strategy)
+    :paged(ledger) => says_ledger(game, text, ledger)
+  }
+}
+
+pub fn Plan.write<E>(self, game: Game, add: fn([u8]) fails E) -> ignorable Sent {
+  claim if succeeds and @passes(game) { @is_said_by(game, result) }
+
+  match self {
+    :listed(strategy) => strategy_file.write(game, strategy, add)
     :paged(ledger) => ledger_writer.write(game, ledger, add)
   }
 }

@@ -390,10 +390,13 @@ fn read_answer(game: Game, word: [u8]) -> Answer {
   Answer { piece, placement: u8(placement else fail Problem.no_placement) }
 }
 
+// A list of lines that's as long as a proof needs.
+pub spec data Listings { all: List<Listing> }
+
 // Whether the statements are a strategy's heading and lines, with no state listed twice.
 pub spec fn is_a_strategy(game: Game, lines: [Words]) -> Bool {
-  (any listed: List<Listing> {
-    say_dealer(game, lines, listed) and listed.all_distinct(entry => entry.key)
+  (any listed: Listings {
+    say_dealer(game, lines, listed.all) and listed.all.all_distinct(entry => entry.key)
   })
     or any listed: List<MapEntry<State, List<Answer>>> {
       say_survival(game, lines, listed) and listed.all_distinct(entry => entry.key)

@@ -1,13 +1,6 @@
 // The proof that a ledger which passes the quick check would pass the plain one.
 part of ledger
 
-// Whether it's laid out as it should be, with bases of whole rows, none of them full.
-spec fn Ledger.suits(self, well: Well) -> Bool {
-  @is_laid_out() and @base_bits % well.width == 0 and every set in @sets {
-    every base in set { well.has_no_full_row(base) }
-  }
-}
-
 // Finding a state.
 
 proof fn searching_a_page(ledger: Ledger, page: Page, base: Base, position: Int) {
@@ -21,7 +14,7 @@ proof fn searching_a_page(ledger: Ledger, page: Page, base: Base, position: Int)
   claim if set.get(position) != base { ledger.threat_on(page, base) is none }
 }
 
-proof fn a_base_has_one_threat(ledger: Ledger, page: Page, number: Int, position: Int) {
+pub proof fn a_base_has_one_threat(ledger: Ledger, page: Page, number: Int, position: Int) {
   require ledger.is_page(page), ledger.is_set(ledger.sets[page.set])
 
   spec spans = ledger.spans_of(page)
@@ -32,7 +25,7 @@ proof fn a_base_has_one_threat(ledger: Ledger, page: Page, number: Int, position
   claim ledger.threat_on(page, ledger.sets[page.set][position]) == spans[number].threat
 }
 
-proof fn a_top_and_a_base(top: Cells, base: Base, base_bits: BaseBits) {
+pub proof fn a_top_and_a_base(top: Cells, base: Base, base_bits: BaseBits) {
   spec base_cells = (u64(1) << base_bits) - 1
 
   require top & base_cells == 0, base <= base_cells
@@ -207,7 +200,7 @@ proof fn a_page_moves_together(
 }
 
 proof fn every_page_is_enough(ledger: Ledger, game: Game) {
-  require ledger.is_laid_out(), ledger.threat_in(start) is not none
+  require ledger.suits(game.well), ledger.threat_in(start) is not none
   require every top, page in ledger.pages { ledger.page_holds(game, top, page) }
   claim ledger.wins(game)
 

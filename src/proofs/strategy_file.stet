@@ -27,12 +27,12 @@ proof fn the_next_line_fits(game: Game, reader: Reader, done: [Words], line: [u8
   if statement(line) is [words] {
     prove lines[done.size] == words and every at in 0..done.size { done[at] == lines[at] }
     if reader.strategy is some(:dealer(threats)) {
-      prove every listed: List<Listing> {
-        if say_dealer(game, lines, listed) and listed.all_distinct(entry => entry.key) {
+      prove every listed: Listings {
+        if say_dealer(game, lines, listed.all) and listed.all.all_distinct(entry => entry.key) {
           is_new_threat(game, words, threats)
         }
       } by {
-        the_next_threat_is_new(game, threats, done, lines, listed)
+        the_next_threat_is_new(game, threats, done, lines, listed.all)
       }
     }
 
@@ -126,7 +126,7 @@ proof fn a_bag_has_its_names(game: Game, dealt: Memory, count: Int) {
   if count > 0 { a_bag_has_its_names(game, dealt, count - 1) }
 }
 
-proof fn a_memory_reads_back(game: Game, memory: Memory) {
+pub proof fn a_memory_reads_back(game: Game, memory: Memory) {
   require memory <= game.dealer.last_memory()
   claim is_memory(game, memory_word(game, memory), memory) and is_word(memory_word(game, memory))
 
@@ -259,6 +259,8 @@ pub proof fn a_text_says_one_strategy(game: Game, lines: [Words], a: Strategy, b
     prove every at, entry in first.entry_list() { entry == second.entry_list()[at] } by {
       a_line_says_one_threat(game, lines[at + 1], entry, second.entry_list()[at])
     }
+
+    prove say_dealer(game, lines, Listings { all: first.entry_list() }.all)
 
     prove first.entry_list() == second.entry_list()
       and first.entry_list().all_distinct(entry => entry.key)
