@@ -6,15 +6,16 @@
 // comparing the two, and the others go to the plain reader.
 import cores
 import io
-import masks
 import parallel
-import ./base_drawing { BaseDrawing, window_size }
+import ./base_drawing { BaseDrawing }
 import ./block { usual_base_rows }
 import ./game { Game, State }
 import ./game_file { is_comment }
 import ./ledger { Base, Ledger, Page, Span, extend_spans }
+import ./pattern { Pattern }
 import ./strategy { Threat }
 import ./strategy_file
+import ./strategy_text { Listing }
 
 const lookahead = 8
 
@@ -33,17 +34,7 @@ type Portion { runs: List<Run> = [], bases: List<Base> = [], spans: List<Span> =
 // A state of a page, in a form that sorts by its base.
 type Entry = u64
 
-// The last line that the plain reader has read.
-type Pattern {
-  size: Size = 0,
-  bytes: List<u8> = [],  // padded to whole windows
-
-  // For each window, the bytes that a line has to share. It's empty if no line can match.
-  fixed: List<u32> = [],
-  drawing_at: Size = 0,
-}
-
-type Parser { portion: Portion = Portion {}, pattern: Pattern = Pattern {}, needs_heading: Bool }
+type Parser { portion: Portion = Portion {}, pattern: Pattern = Pattern(), needs_heading: Bool }
 
 // A top's first run becomes its page. Any others, and one that's out of order, wait in `strays`.
 type Binder {
@@ -87,6 +78,8 @@ fn read_portion(
   to: Size,
   buffer_size: Size,
 ) -> Portion {
+  proved require game.well == drawing.layout.well
+
   var parser = Parser { needs_heading: from == 0 }, buffer = List.filled(buffer_size, u8(0))
 
   // The first line begins after the first newline, even if that's just before the portion.
@@ -116,6 +109,8 @@ simd fn Parser.add_lines(
   from: Size,
   to: Size,
 ) {
+  proved require game.well == drawing.layout.well
+
   var at = from
   while at < to {
     // The lines that match go on with the last span.
@@ -132,37 +127,9 @@ simd fn Parser.add_lines(
   }
 }
 
-// Adds the base of each line that matches, and returns where the first other line begins.
-inline fn Pattern.add_matches(
-  self,
-  drawing: BaseDrawing,
-  text: [u8],
-  from: Size,
-  to: Size,
-  edit bases: List<Base>,
-) -> Size {
-  if @fixed.is_empty() { return from }
-  var at = from
-  end = min(to, text.size - @size - window_size)
-  while at < end {
-    drawn = text[at + @drawing_at..][..window_size]
-    marks = masks.bitmask_x32(k => drawn[k] == '#')
-    var mismatches = drawing.all_cells & ~marks & ~masks.bitmask_x32(k => drawn[k] == '.')
-    for number, fixed in @fixed {
-      (bytes, expected) =
-        (text[at + number * window_size..][..window_size], @bytes.chunk(number, window_size))
-      mismatches |= fixed & ~masks.bitmask_x32(k => bytes[k] == expected[k])
-    }
-
-    if mismatches != 0 { break }
-    bases.push(drawing.base_of(marks))
-    at += @size
-  }
-
-  at
-}
-
 fn Parser.add_line(edit self, game: Game, drawing: BaseDrawing, line: [u8]) {
+  proved require game.well == drawing.layout.well, line.find_or_end('\n') >= line.size - 1
+
   if is_comment(line) { return }
   words = line.words().list()
   if @needs_heading {
@@ -177,27 +144,13 @@ fn Parser.add_line(edit self, game: Game, drawing: BaseDrawing, line: [u8]) {
     u32(state.stack & drawing.base_cells),
     threat,
   )
-  @pattern.become(drawing, line, words[1])
-}
-
-// `stack` is the line's second word.
-fn Pattern.become(edit self, drawing: BaseDrawing, line: [u8], stack: [u8]) {
-  @fixed.clear()
-  is_plainly_spaced = line.starts_with("at ") and line[3..].starts_with(stack)
-  if not is_plainly_spaced or stack.size < drawing.layout.size or stack == "-".bytes { return }
-
-  (@size, @drawing_at) = (line.size, 3 + stack.size - drawing.layout.size)
-  @bytes.clear()
-  @bytes.extend(line)
-  @bytes.grow_by(window_size, 0)
-  for from in 0..line.size by window_size {
-    @fixed.push(u32((u64(1) << min(line.size - from, window_size)) - 1))
-  }
-
-  cells = u64(drawing.all_cells) << (@drawing_at % window_size)
-  for number, edit fixed in @fixed[@drawing_at / window_size..].first_items(2) {
-    fixed &= ~u32.wrap(cells >> (number * window_size))
-  }
+  @pattern.become(
+    drawing,
+    line,
+    words[1],
+    proof_only(game),
+    proof_only(Listing { key: state, value: threat }),
+  )
 }
 
 fn Portion.add(edit self, top: State, base: Base, threat: Threat) {
