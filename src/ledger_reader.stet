@@ -11,8 +11,9 @@ import ./base_drawing { BaseDrawing }
 import ./block { usual_base_rows }
 import ./game { Game, State }
 import ./game_file { is_comment }
-import ./ledger { Base, Ledger, Page, Span, extend_spans }
+import ./ledger { Base, Ledger, Page, Span }
 import ./pattern { Pattern }
+import ./portion { Portion }
 import ./strategy { Threat }
 import ./strategy_file
 import ./strategy_text { Listing }
@@ -25,16 +26,13 @@ pub data Sizes { portion: Size = 4 << 20, buffer: Size = 128 << 10 } where porti
 // The file isn't a dealer's strategy, or has a line that's longer than the buffer.
 pub data Unreadable {}
 
-// Lines side by side that share a top. `code` is a hash of their bases, if those are in order.
-type Run { top: State, first_base: Size, first_span: Size, code: u64? = none }
-
-// What a portion of the file says. A run's bases and spans end where the next run's begin.
-type Portion { runs: List<Run> = [], bases: List<Base> = [], spans: List<Span> = [] }
+// A portion with a hash of each run's bases, if those are in order.
+type Coded { portion: Portion, codes: List<u64?> }
 
 // A state of a page, in a form that sorts by its base.
 type Entry = u64
 
-type Parser { portion: Portion = Portion {}, pattern: Pattern = Pattern(), needs_heading: Bool }
+type Parser { portion: Portion, pattern: Pattern = Pattern(), needs_heading: Bool }
 
 // A top's first run becomes its page. Any others, and one that's out of order, wait in `strays`.
 type Binder {
@@ -77,14 +75,17 @@ fn read_portion(
   from: Size,
   to: Size,
   buffer_size: Size,
-) -> Portion {
+) -> Coded {
   proved require game.well == drawing.layout.well
 
-  var parser = Parser { needs_heading: from == 0 }, buffer = List.filled(buffer_size, u8(0))
+  var parser = Parser { portion: Portion(drawing.layout.base_bits), needs_heading: from == 0 }
+  var buffer = List.filled(buffer_size, u8(0))
 
   // The first line begins after the first newline, even if that's just before the portion.
   var at = max(from - 1, 0), is_mid_line = from > 0
   while at < to {
+    invariant parser.is_ready(drawing)
+
     size = file.read_at(at, edit buffer)
     text = buffer[..size]
     end = if size < buffer.size { size } else { (text.find_last('\n') else fail Unreadable {}) + 1 }
@@ -95,9 +96,12 @@ fn read_portion(
   }
 
   if parser.needs_heading { fail Unreadable {} }
-  var portion = take parser.portion
-  portion.work_out_codes()
-  portion
+  with_codes(take parser.portion)
+}
+
+spec fn Parser.is_ready(self, drawing: BaseDrawing) -> Bool {
+  @portion.base_bits == drawing.layout.base_bits
+    and (not @pattern.can_match() or @portion.has_a_last_span())
 }
 
 // Reads the lines that begin from `from` up to `to`.
@@ -109,17 +113,14 @@ simd fn Parser.add_lines(
   from: Size,
   to: Size,
 ) {
-  proved require game.well == drawing.layout.well
+  proved require game.well == drawing.layout.well, @is_ready(drawing)
+  claim if succeeds { @is_ready(drawing) }
 
   var at = from
   while at < to {
-    // The lines that match go on with the last span.
-    base_count = @portion.bases.size
-    at = @pattern.add_matches(drawing, text, at, to, edit @portion.bases)
-    if edit @portion.spans.last() is some(span) {
-      span.end += u32(@portion.bases.size - base_count)
-    }
+    invariant @is_ready(drawing)
 
+    at = @portion.add_matches(@pattern, drawing, text, at, to)
     if at >= to { break }
     line = text[at..].first_items(text[at..].find_or_end('\n') + 1)
     @add_line(game, drawing, line)
@@ -128,7 +129,10 @@ simd fn Parser.add_lines(
 }
 
 fn Parser.add_line(edit self, game: Game, drawing: BaseDrawing, line: [u8]) {
-  proved require game.well == drawing.layout.well, line.find_or_end('\n') >= line.size - 1
+  proved require game.well == drawing.layout.well,
+    line.find_or_end('\n') >= line.size - 1,
+    @is_ready(drawing)
+  claim if succeeds { @is_ready(drawing) }
 
   if is_comment(line) { return }
   words = line.words().list()
@@ -153,25 +157,8 @@ fn Parser.add_line(edit self, game: Game, drawing: BaseDrawing, line: [u8]) {
   )
 }
 
-fn Portion.add(edit self, top: State, base: Base, threat: Threat) {
-  if @runs.last()?.top != top {
-    @runs.push(Run { top, first_base: @bases.size, first_span: @spans.size })
-  }
-
-  extend_spans(edit @spans, @bases.size - @runs[@runs.size - 1].first_base, threat)
-  @bases.push(base)
-}
-
-fn Portion.bases_of(self, run: Int) -> [Base] {
-  @bases[@runs[run].first_base..@runs.get(run + 1)?.first_base else @bases.size]
-}
-
-fn Portion.spans_of(self, run: Int) -> [Span] {
-  @spans[@runs[run].first_span..@runs.get(run + 1)?.first_span else @spans.size]
-}
-
-fn Portion.work_out_codes(edit self) {
-  for run in 0..@runs.size { @runs[run].code = code_of(@bases_of(run)) }
+fn with_codes(take portion: Portion) -> Coded {
+  Coded { codes: List.filled_by(portion.runs.size, run => code_of(portion.bases_of(run))), portion }
 }
 
 simd fn code_of(bases: [Base]) -> u64? {
@@ -186,7 +173,9 @@ simd fn code_of(bases: [Base]) -> u64? {
   (u64(high) << 32) | low
 }
 
-fn Binder.add(edit self, portion: Portion) {
+fn Binder.add(edit self, coded: Coded) {
+  portion = coded.portion
+
   // All the tops are looked up first, so that the waits for memory overlap.
   unbound = Page { set: 0, first_span: 0, span_count: 0 }
   var page_count = @ledger.pages.size
@@ -201,8 +190,8 @@ fn Binder.add(edit self, portion: Portion) {
 
     is_new = position == page_count
     page_count += Int(is_new)
-    if is_new and portion.runs[run].code is not none {
-      @bind(position, portion, run)
+    if is_new and coded.codes[run] is some(code) {
+      @bind(position, portion.bases_of(run), portion.spans_of(run), code)
       continue
     }
 
@@ -217,9 +206,8 @@ fn Binder.add(edit self, portion: Portion) {
 }
 
 // Makes a run, whose bases are in order, the page at this position.
-fn Binder.bind(edit self, position: Int, portion: Portion, run: Int) {
-  (bases, spans) = (portion.bases_of(run), portion.spans_of(run))
-  edit set = @set_numbers.get_or_insert(portion.runs[run].code else panic("the run is in order"), 0)
+fn Binder.bind(edit self, position: Int, bases: [Base], spans: [Span], code: u64) {
+  edit set = @set_numbers.get_or_insert(code, 0)
   if @ledger.sets[set] != bases {
     set = u32(@ledger.sets.size)
     @ledger.sets.push(copy bases)
@@ -240,15 +228,18 @@ fn Binder.finish(take self) -> Ledger {
   while not binder.strays.is_empty() {
     batch = binder.strays.split_off(max(binder.strays.size - 4096, 0))
     portions = parallel.map(batch, strays => gathered(binder.ledger, strays.page, strays.entries))
-    for at, portion in portions { binder.bind(batch[at].page, portion, 0) }
+    for at, Coded { portion, codes } in portions {
+      code = codes[0] else panic("the run is in order")
+      binder.bind(batch[at].page, portion.bases_of(0), portion.spans_of(0), code)
+    }
   }
 
   binder.ledger
 }
 
 // Returns one run, with a page's states and these others.
-fn gathered(ledger: Ledger, position: Int, others: [Entry]) -> Portion {
-  var entries = copy others, portion = Portion {}
+fn gathered(ledger: Ledger, position: Int, others: [Entry]) -> Coded {
+  var entries = copy others, portion = Portion(ledger.base_bits)
   page = ledger.pages.value_at(position)
   list_entries(ledger.sets[page.set], ledger.spans_of(page), edit entries)
   entries.sort()
@@ -257,8 +248,7 @@ fn gathered(ledger: Ledger, position: Int, others: [Entry]) -> Portion {
     portion.add(ledger.pages.key_at(position), u32(entry >> 40), threat)
   }
 
-  portion.work_out_codes()
-  portion
+  with_codes(portion)
 }
 
 fn list_entries(bases: [Base], spans: [Span], edit entries: List<Entry>) {
