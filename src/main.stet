@@ -90,7 +90,15 @@ fn read_winning_strategy(game: Game, file: cli.File) -> Strategy {
 // A large file is first tried as a ledger. Whatever goes wrong with that, the plain reader and the
 // plain check then have the last word, and say what's wrong.
 fn read_winning_plan(game: Game, file: cli.File) -> Plan {
+  claim never uses files except [files.read]
   claim if succeeds { result.passes(game) }
+
+  // If it's the ledger that passed, that's what the file says.
+  claim every contents: List<u8> {
+    if succeeds and result is :paged(ledger) and io.holds(file.path().display(), contents) {
+      says_ledger(game, contents, ledger)
+    }
+  }
 
   if (read_large_ledger(game, file) catch _ { none }) is some(ledger) and ledger.surely_wins(game) {
     return :paged(ledger)
@@ -100,6 +108,15 @@ fn read_winning_plan(game: Game, file: cli.File) -> Plan {
 }
 
 fn read_large_ledger(game: Game, file: cli.File) -> Ledger? {
+  claim every contents: List<u8> {
+    if succeeds
+        and result is some(ledger)
+        and ledger.is_laid_out()
+        and io.holds(file.path().display(), contents) {
+      says_ledger(game, contents, ledger)
+    }
+  }
+
   // A pipe can't be read twice, so it mustn't even be opened.
   stat = try io.stat(file.path())
   if stat.kind is not :file or stat.size < least_ledger_bytes { return none }
