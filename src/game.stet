@@ -41,6 +41,15 @@ pub fn Game.after(self, state: State, piece: PieceId, placement: Placement) -> S
   claim never panics
   claim terminates
 
+  // The game is lost just if the piece is stopped. Otherwise the well and the dealer each move on.
+  claim result?.stack == @well.drop(state.stack, placement.cells)?.stack
+  claim if result is some(next) { next.memory == @dealer.after(state.memory, piece) }
+
+  // No cell gets outside the well, so all that `Well.drop` claims holds for the next piece too.
+  claim if result is some(next) and @can_hold(state) and @well.contains(placement.cells) {
+    @can_hold(next)
+  }
+
   landing = try @well.drop(state.stack, placement.cells)
   State { stack: landing.stack, memory: @dealer.after(state.memory, piece) }
 }

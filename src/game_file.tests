@@ -72,3 +72,10 @@ test "a damaged game is read or refused, without a panic" (position: u8, byte: u
   text[position % text.size] = byte
   _ = mistake_in(text.utf8_lossy())
 }
+
+test "a game may have as many pieces and placements as there can be" {
+  names = "ABCDEFGHIJKLMNOPQRSTUVWXYZabcdefghijklmnopqrstuvwxyz0123456789"
+  lines = names.bytes.map(name => "piece {Char(name)} #./##\n").join("")
+  game = read("well 32 x 2\ndeal any\n{lines}")
+  expect game.pieces.size == 62 and game.pieces.all(piece => piece.placements.size == 124)
+}

@@ -86,3 +86,14 @@ test "a ledger that isn't laid out as it should be doesn't pass" {
 
   expect not ledger.surely_wins(game)
 }
+
+// The plain check has nothing against such states, but no file could list them.
+test "a ledger with cells outside the well doesn't pass" {
+  game = game_file.read("well 3 x 4\npieces O\ndeal any")
+  var threats = threats_for(game) else panic("the dealer wins")
+  expect ledger_of(threats, 12).surely_wins(game) and not ledger_of(threats, 15).surely_wins(game)
+
+  threats[State { stack: 0o20000, memory: 0 }] = Threat { piece: 0, within: 1 }
+  expect Strategy.dealer(threats).find_flaw(game) is none
+  expect not ledger_of(threats, 6).surely_wins(game)
+}

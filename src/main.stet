@@ -218,7 +218,8 @@ fn solve(file: cli.File, options: Solve) {
   // The first line is the verdict of the strategy that was checked, with the fewest pieces.
   claim before Console.print(line) {
     Console.print called
-      or (last read_game(_) returned game
+      or (last read_game(from) returned game
+        and identical(from, file)
         and last solver.solve(_, _, _) returned solution
         and is_verdict(line, game, solution.plan)
         and if solution.plan.stated_count() is some(count) { game.can_last(start, count - 1) })
@@ -227,8 +228,11 @@ fn solve(file: cli.File, options: Solve) {
   claim if succeeds { Console.print called }
 
   // What's saved is that same strategy.
-  claim before save_strategy(_, saved, _) {
-    last solver.solve(_, _, _) returned solution and identical(saved, solution.plan)
+  claim before save_strategy(solved, saved, _) {
+    last read_game(_) returned game
+      and identical(solved, game)
+      and last solver.solve(_, _, _) returned solution
+      and identical(saved, solution.plan)
   }
 
   claim if succeeds and options.out is not none { save_strategy returned _ }
@@ -249,7 +253,8 @@ fn solve(file: cli.File, options: Solve) {
 fn check(game: Game, file: cli.File) {
   // It prints nothing unless the strategy has passed, and the second line is then its verdict.
   claim before Console.print(line) {
-    last read_winning_plan(_, _) returned plan
+    last read_winning_plan(_, from) returned plan
+      and identical(from, file)
       and plan.passes(game)
       and (Console.print.calls.size == 0 or is_verdict(line, game, plan))
   }

@@ -89,6 +89,11 @@ fn Shape.turned_clockwise(self) -> Shape {
 pub fn Shape.placements(self, well: Well, may_turn: Bool) -> List<Placement> {
   claim @has_placements(well, may_turn, result)
 
+  // None is empty, or has a cell outside the well.
+  claim every placement in result { placement.cells != 0 and well.contains(placement.cells) } by {
+    a_placement_is_inside(well, after_turns(@cells, placement.turns), placement)
+  }
+
   var placements = List<Placement>(), turned = self
   for turns in 0..4 {
     invariant is_turned(@cells, turns, turned.cells) and (may_turn or turns == 0)

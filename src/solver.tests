@@ -74,3 +74,19 @@ test "it does in games where a block's states go in different rounds" {
     )
   )
 }
+
+test "each search shows that the dealer needs all of its pieces" {
+  set_time_limit(120s)
+  (description, count) = each(
+    ("well 3 x 3\npieces I\ndeal any", 1),
+    ("well 3 x 7\npieces O\ndeal any", 4),
+    ("well 4 x 4\npieces IOTSZJL\ndeal bag", 4),
+    ("well 3 x 8\npieces LJT\ndeal any", 18),
+  )
+
+  game = game_file.read(description)
+  solution = solve(game, method: each(Method {}, Method { trial_blocks: 0 }))
+  expect solution.plan.pieces_to_end() == count
+  expect holdout.lasts(game, solution.holdout, count - 1)
+  expect not holdout.lasts(game, solution.holdout, count)
+}

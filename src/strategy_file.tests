@@ -95,3 +95,10 @@ test "a damaged strategy is judged or refused, without a panic" {
 
   expect flawed > 0
 }
+
+test "a bag's names may come in any order, but not twice" {
+  game = game_file.read("well 4 x 2\npieces OSZ\ndeal bag")
+  expect read_bag(game, each("OZ", "ZO")) == 0b101
+  expect read_bag(game, each("OZO", "ZZ")) fails :bad_memory
+  expect read_bag(game, "OOT") fails :unknown_piece
+}

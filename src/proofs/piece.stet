@@ -255,3 +255,20 @@ proof fn a_period_later(cells: [Cell], period: Int, turns: Int) {
     )
   }
 }
+
+proof fn a_placement_is_inside(well: Well, cells: [Cell], placement: Placement) {
+  require is_placed_as(well, cells, placement)
+  claim placement.cells != 0 and well.contains(placement.cells)
+
+  prove every offset: Offset {
+    if enters_at(well, cells, offset) and are_bits_of(well, cells, offset, placement.cells) {
+      placement.cells != 0 and well.contains(placement.cells)
+    }
+  } by {
+    prove every (row, column) in cells {
+      0 <= (row + offset.up) * well.width + column + offset.right < well.cell_count()
+    }
+
+    prove has(placement.cells, (cells[0].0 + offset.up) * well.width + cells[0].1 + offset.right)
+  }
+}
