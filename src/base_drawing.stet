@@ -2,7 +2,7 @@
 part proofs/base_drawing
 
 import ./ledger { Base, BaseBits }
-import ./well { Cells, Well, a_symbol, dividing, has, word_bits }
+import ./well { Cells, Well, has, word_bits }
 
 // This many bytes of text are handled at once, and a base's drawing has to fit in them.
 pub const window_size = 32
@@ -64,7 +64,6 @@ fn Layout.position_of(self, cell: Int) -> Int {
     if @is_cell(at) and @cell_at(at) == cell { at == result }
   }
 
-  proof a_cell_has_a_place(self, cell)
   (@base_bits / @well.width - 1 - cell / @well.width) * (@well.width + 1) + cell % @well.width
 }
 
@@ -78,7 +77,6 @@ fn Layout.marks_of(self, base: Base) -> Marks {
     }
 
     position = @position_of(cell)
-    proof setting_a_bit(marks, position, base, cell)
     marks |= ((base >> cell) & 1) << position
   }
 
@@ -96,7 +94,6 @@ fn Layout.base_of(self, marks: Marks) -> Base {
     }
 
     position = @position_of(cell)
-    proof setting_a_bit(base, cell, marks, position)
     base |= ((marks >> position) & 1) << cell
   }
 
@@ -106,13 +103,6 @@ fn Layout.base_of(self, marks: Marks) -> Base {
 pub inline fn BaseDrawing.marks_of(self, base: Base) -> Marks {
   claim @layout.are_marks(base, result)
 
-  proof joining_marks(
-    @layout,
-    base,
-    @marks[0][u8.wrap(base)],
-    @marks[1][u8.wrap(base >> 8)],
-    @marks[2][u8.wrap(base >> 16)],
-  )
   @marks[0][u8.wrap(base)] | @marks[1][u8.wrap(base >> 8)] | @marks[2][u8.wrap(base >> 16)]
 }
 
@@ -122,7 +112,6 @@ pub inline fn BaseDrawing.base_of(self, marks: Marks) -> Base {
 
   (first, second) = (@cells[0][u8.wrap(marks)], @cells[1][u8.wrap(marks >> 8)])
   (third, fourth) = (@cells[2][u8.wrap(marks >> 16)], @cells[3][u8.wrap(marks >> 24)])
-  proof joining_cells(@layout, marks, first, second, third, fourth)
   first | second | third | fourth
 }
 

@@ -3,13 +3,12 @@ part proofs/binder
 
 import parallel
 import ./game { State }
-import ./ledger { Base, BaseBits, Ledger, Page, Span, a_top_and_a_base, on_base, start_of }
+import ./ledger { Base, BaseBits, Ledger, Page, Span, on_base, start_of }
 import ./ledger_text {
-  a_line_of_a_run, a_span_has_one_threat, lists_just, page_listed, run_listed, threat_at, top_of,
-  what_a_page_lists,
+  a_line_of_a_run, lists_just, page_listed, run_listed, threat_at, top_of, what_a_page_lists,
 }
 import ./piece { PieceId }
-import ./portion { Portion, covers, is_split, the_runs_have_every_line, what_a_run_has }
+import ./portion { Portion, covers, is_split, what_a_run_has }
 import ./strategy { Threat }
 import ./strategy_text { Listing }
 
@@ -77,11 +76,7 @@ pub fn Binder.add(edit self, coded: Coded) {
   var page_count = @ledger.pages.size
   positions = @find_pages(portion)
   numbers = positions.map(position => Int(@stray_numbers[position]) - 1)
-  proof the_runs_have_every_line(portion)
   for run, position in positions {
-    invariant @is_sound()
-      and @ledger.base_bits == portion.base_bits
-      and are_positions(@ledger, portion, positions)
     invariant 0 <= portion.line_count(run) <= portion.listed.size
       and @listed == old @listed + portion.listed[..portion.line_count(run)]
 
@@ -112,9 +107,7 @@ inline fn Binder.find_pages(edit self, portion: Portion) -> List<Int> {
   positions.reserve(portion.runs.size)
   for at, run in portion.runs {
     invariant positions.size == at and are_positions(@ledger, portion, positions)
-    invariant has_more_pages(old @ledger, @ledger)
 
-    proof what_a_run_has(portion, at)
     positions.push(@ledger.pages.position_or_insert(run.top, unbound))
   }
 
@@ -133,7 +126,6 @@ inline fn Binder.add_run(edit self, position: Int, bases: [Base], spans: [Span],
 
   if code is some(known) and @ledger.pages.value_at(position) == unbound {
     @bind(position, bases, spans, known)
-    prove page_listed(old @ledger, position).is_empty()
   } else {
     @set_aside(position, bases, spans)
   }
@@ -188,14 +180,6 @@ fn Binder.bind(edit self, position: Int, bases: [Base], spans: [Span], code: u64
   }
 
   @ledger.spans.extend(spans)
-  prove @ledger.spans_of(@ledger.pages.value_at(position)) == spans
-  prove every other in 0..@ledger.pages.size {
-    if other != position {
-      has_page(@ledger, other) and page_listed(@ledger, other) == page_listed(old @ledger, other)
-    }
-  } by {
-    a_page_is_kept(old @ledger, @ledger, other)
-  }
 }
 
 // Gives each top whose lines were scattered a page with all of them. A state that was listed twice
@@ -205,11 +189,7 @@ pub fn Binder.finish(take self) -> Ledger {
   claim if result.is_laid_out() { lists_just(result, old @listed) }
 
   var binder = self
-  while not binder.strays.is_empty() {
-    invariant binder.is_sound() and binder.listed == old @listed
-
-    binder.settle_from(max(binder.strays.size - 4096, 0))
-  }
+  while not binder.strays.is_empty() { binder.settle_from(max(binder.strays.size - 4096, 0)) }
 
   proof if binder.ledger.is_laid_out() { the_pages_have_every_line(binder) }
   binder.ledger
@@ -250,20 +230,8 @@ fn Binder.settle_the_last(edit self, coded: Coded) {
   position = @strays.pop()?.page else panic("there are strays")
   @stray_numbers[position] = 0
   (bases, spans) = (coded.portion.bases_of(0), coded.portion.spans_of(0))
-  proof {
-    what_a_run_has(coded.portion, 0)
-    the_runs_have_every_line(coded.portion)
-  }
 
   @bind(position, bases, spans, coded.codes[0] else panic("the run is in order"))
-  prove page_listed(@ledger, position) == coded.portion.listed
-  prove every other in 0..@ledger.pages.size {
-    @waiting(other) == if other == position { [] } else { (old self).waiting(other) }
-  }
-
-  prove every other in 0..@ledger.pages.size { @tallies(other) } by {
-    prove (old self).tallies(other)
-  }
 }
 
 // Returns one run, with a page's states and these others.
@@ -307,7 +275,6 @@ fn list_entries(bases: [Base], spans: [Span], edit entries: List<Entry>) {
     for at, base in bases[from..end] {
       invariant if covers(spans, bases) { entries == old entries + all[..from + at] }
 
-      proof if covers(spans, bases) { a_span_has_one_threat(spans, number, from + at) }
       entries.push(entry_of(base, threat))
     }
 

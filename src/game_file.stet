@@ -1,7 +1,7 @@
 // Reads the description of a game. README.md has the format.
 import ./dealer { Dealer, PieceCount, Rule, can_deal }
 import ./game { Game, find_piece, fits_in_a_word }
-import ./piece { Piece, PieceId, Shape, tetromino_drawing }
+import ./piece { Piece, Shape, tetromino_drawing }
 import ./well { Height, Well, Width, word_bits }
 
 pub table Problem | message: Str {

@@ -18,7 +18,6 @@ pub fn lasts(game: Game, holdout: Holdout, count: Int) -> Bool {
     return false
   }
 
-  prove every state in states { keeps_its_promise(game, holdout, state) }
   proof kept_promises_last(game, holdout, start, count)
   true
 }

@@ -11,7 +11,7 @@ import ./dealer { PieceSet }
 import ./game { Game, State, start }
 import ./piece { PieceId, Placement }
 import ./strategy { Strategy, Threat, Threats, is_closed, threat_holds }
-import ./well { Cells, Well, bottom_rows_are_left_alone, a_full_row_carries, has }
+import ./well { Cells, Well, a_full_row_carries, bottom_rows_are_left_alone, has }
 
 pub type Base = u32
 
@@ -64,11 +64,9 @@ pub inline fn Ledger.get(self, state: State) -> Threat? {
   page = try @pages.get(State { ..state, stack: state.stack & ~@base_cells() })
   base = u32(state.stack & @base_cells())
   position = @sets[page.set].partition_point(other => other < base)
-  proof if @is_laid_out() { searching_a_page(self, page, base, position) }
   if @sets[page.set].get(position) != base { return none }
   spans = @spans_of(page)
   number = spans.partition_point(span => span.end <= position)
-  proof if @is_laid_out() { a_base_has_one_threat(self, page, number, position) }
   spans[number].threat
 }
 
@@ -80,17 +78,6 @@ pub fn Ledger.plain(self) -> Strategy {
 
   var threats = Threats()
   for at in 0..@pages.size {
-    invariant if @is_laid_out() {
-      @is_part(threats) and every done in 0..at {
-        @has_spans(
-          threats,
-          @pages.key_at(done),
-          @pages.value_at(done),
-          @pages.value_at(done).span_count,
-        )
-      }
-    }
-
     @list_page(@pages.key_at(at), @pages.value_at(at), edit threats)
   }
 
@@ -107,13 +94,9 @@ fn Ledger.list_page(self, top: State, page: Page, edit threats: Threats) {
   claim every state: State { threats.has(state) or not (old threats).has(state) }
 
   for number, span in @spans_of(page) {
-    invariant if is_ready { @is_part(threats) and @has_spans(threats, top, page, number) }
-    invariant every state: State { threats.has(state) or not (old threats).has(state) }
-
     bases = @bases_in(page, number)
     for at, base in bases {
       invariant if is_ready { @is_part(threats) and @has_spans(threats, top, page, number) }
-      invariant every state: State { threats.has(state) or not (old threats).has(state) }
       invariant every done in 0..at { threats.has(on_base(top, bases[done])) }
 
       proof if is_ready { a_listed_state(self, top, page, number, at) }
@@ -194,9 +177,6 @@ fn Ledger.is_sound_set(self, well: Well, set: [Base]) -> Bool {
   var least: Cells = 0
   for at, base in set {
     invariant @is_set(set[..at]) and every done in 0..at { set[done] < least }
-    invariant every done in 0..at {
-      ((set[done] & ~right_wall) + left_wall) & set[done] & right_wall == 0
-    }
 
     if base < least or base > @base_cells() { return false }
 
@@ -218,8 +198,6 @@ fn left_wall_of(well: Well, base_bits: BaseBits) -> Cells {
 
   var wall: Cells = 0
   for cell in 0..base_bits {
-    invariant well.is_left_wall(cell, wall)
-
     if cell % well.width == 0 { wall |= u64(1) << cell }
   }
 
@@ -235,7 +213,6 @@ fn Ledger.is_sound_page(self, top: State, page: Page) -> Bool {
   var from: u32 = 0
   for number, span in spans {
     invariant from == start_of(spans, number) and are_in_order(spans[..number])
-    invariant every done in 0..number { spans[done].end <= from }
 
     if span.end <= from { return false }
     from = span.end
@@ -344,12 +321,9 @@ fn Ledger.counts_down(self, page: Page, piece: PieceId, later: Page) -> Bool {
       every done in 0..number { @span_counts_down(page, done, piece, later) }
     }
 
-    invariant later_span <= later_spans.size and start_of(later_spans, later_span) <= at
-
     if span.threat.piece != piece { continue }
     bases = @bases_in(page, number)
     if later.set == page.set and later_spans is [only] and only.threat.within < span.threat.within {
-      prove every base in bases { not is_ready or @bases_in(later, 0).has(base) }
       continue
     }
 
@@ -357,8 +331,6 @@ fn Ledger.counts_down(self, page: Page, piece: PieceId, later: Page) -> Bool {
       invariant if is_ready {
         every done in 0..position { is_sooner(@threat_on(later, bases[done]), span.threat) }
       }
-
-      invariant later_span <= later_spans.size and start_of(later_spans, later_span) <= at
 
       while at < later_set.size and later_set[at] < base { at += 1 }
       if later_set.get(at) != base { return false }

@@ -13,14 +13,14 @@ import ./binder { Binder, Coded }
 import ./block { usual_base_rows }
 import ./game { Game, State }
 import ./game_file { is_comment }
-import ./ledger { Base, Ledger, on_base }
-import ./ledger_text { lists_just, says_ledger, span_listed, top_of }
+import ./ledger { Base, BaseBits, Ledger, on_base }
+import ./ledger_text { says_ledger, span_listed, top_of }
 import ./pattern { Pattern, what_matches_say }
 import ./portion { Portion, is_split }
-import ./strategy_file { Listings }
+import ./strategy_file
 import ./strategy_text {
-  Listing, Words, ending_a_line, ends_a_line, joining_texts, joining_threats, say_dealer,
-  say_threats, statement, statements,
+  Listing, Words, ending_a_line, ends_a_line, joining_texts, say_dealer, say_threats, statement,
+  statements,
 }
 
 // How much of the file one core takes at a time, and how much of that it reads at once.
@@ -48,7 +48,7 @@ type Excerpt {
   claim @text.size == @end - @start and (@ends_mid_line or ends_a_line(@text))
   claim says(@game, @text, @coded.portion.listed, @start == 0)
 
-// What the file says up to `end`.
+// What the file says up to `end`. A fold can't have an invariant, so these claims stand in for one.
 type Reading {
   end: Size = 0,
   ends_mid_line: Bool = false,
@@ -73,14 +73,7 @@ pub fn read(game: Game, file: io.File, sizes: Sizes = Sizes {}) -> Ledger {
   file_size = file.size()
   reading = read_excerpts(game, file, file_size, sizes)
   if file_size == 0 or reading.end != file_size { fail Unreadable {} }
-  spec (text, listed) = (reading.text, Listings { all: reading.binder.listed })
-  prove say_dealer(game, statements(text), listed.all)
-  ledger = (take reading.binder).finish()
-  prove if ledger.is_laid_out() {
-    lists_just(ledger, listed.all) and says_ledger(game, text, ledger)
-  }
-
-  ledger
+  (take reading.binder).finish()
 }
 
 fn read_excerpts(game: Game, file: io.File, file_size: Size, sizes: Sizes) -> Reading {
@@ -108,10 +101,9 @@ fn read_excerpts(game: Game, file: io.File, file_size: Size, sizes: Sizes) -> Re
   )
 }
 
-fn Reading.new(game: Game, base_bits: Int) -> Reading {
+fn Reading.new(game: Game, base_bits: BaseBits) -> Reading {
   claim identical(result.game, game) and result.is_one_game and result.text.is_empty()
 
-  proof ending_a_line([])
   Reading { binder: Binder(base_bits), game: proof_only(game) }
 }
 
@@ -154,7 +146,6 @@ fn read_excerpt(
 
   var parser = Parser { portion: Portion(drawing.layout.base_bits), needs_heading: from == 0 }
   var buffer = List.filled(buffer_size, u8(0)), ends_mid_line = false
-  proof ending_a_line([])
 
   // The first line begins after the first newline, even if that's just before the portion.
   var at = max(from - 1, 0), start = from, is_mid_line = from > 0
@@ -166,12 +157,6 @@ fn read_excerpt(
       parser.text.is_empty() and at == from - 1
     } else {
       parser.text.size == at - start
-    }
-
-    invariant every contents: List<u8> {
-      if io.holds(file.name, contents) {
-        parser.text.is_empty() or appears_at(contents, parser.text, start)
-      }
     }
 
     size = file.read_at(at, edit buffer)
@@ -215,11 +200,6 @@ simd fn Parser.add_lines(
 
   var at = from
   while at < to {
-    invariant from <= at <= text.size
-      and @is_sound(game, drawing, is_first)
-      and @text == old @text + text[from..at]
-    invariant ends_a_line(@text) or at == text.size
-
     at = @add_matches(proof_only(game), drawing, text, at, to, is_first)
     if at >= to { break }
     line = text[at..].first_items(text[at..].find_or_end('\n') + 1)
@@ -270,7 +250,6 @@ fn Parser.add_line(
   @text = proof_only(@text + line)
   if is_comment(line) { return }
   words = line.words().list()
-  prove statement(line) == [words]
   if @needs_heading {
     if strategy_file.read_heading(words) is not :dealer(_) { fail Unreadable {} }
     @needs_heading = false

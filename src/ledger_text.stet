@@ -2,14 +2,10 @@
 part proofs/ledger_text
 
 import ./game { Game, State }
-import ./ledger {
-  Base, BaseBits, Ledger, Page, Span, a_base_has_one_threat, a_top_and_a_base, are_in_order,
-  on_base, start_of,
-}
+import ./ledger { Base, BaseBits, Ledger, Span, a_top_and_a_base, are_in_order, on_base, start_of }
 import ./strategy { Threat, Threats }
 import ./strategy_file { Listings, is_a_strategy }
 import ./strategy_text { Listing, a_line_says_one_threat, say_dealer, statements }
-import ./well { has, word_bits }
 
 // Whether the text is a dealer's strategy with the ledger's lines, in any order.
 pub spec fn says_ledger(game: Game, text: [u8], ledger: Ledger) -> Bool {

@@ -12,18 +12,16 @@ import ./base_drawing {
 import ./game { Game, State }
 import ./ledger { Base, Ledger, on_base, start_of }
 import ./ledger_text {
-  joining_pages, lists_just, page_listed, pages_listed, run_listed, says_ledger, span_listed,
-  the_lines_of_a_span, the_pages_list_the_ledger,
+  joining_pages, page_listed, pages_listed, says_ledger, span_listed, the_lines_of_a_span,
+  the_pages_list_the_ledger,
 }
 import ./strategy { Threat }
 import ./strategy_file {
-  Listings, Sent, a_threat_reads_back, memory_word, send, state_text, the_headings_read_back,
-  threat_text, a_memory_reads_back,
+  Listings, Sent, a_memory_reads_back, a_threat_reads_back, memory_word, send, state_text,
+  the_headings_read_back, threat_text,
 }
-import ./strategy_text {
-  Listing, is_dealer_text, more_of_a_dealer_text, one_line_is_a_list, say_dealer, statements,
-}
-import ./well { has, word_bits }
+import ./strategy_text { Listing, is_dealer_text, more_of_a_dealer_text, one_line_is_a_list }
+import ./well { has }
 
 const heading = "dealer strategy\n"
 const buffer_count = 16
@@ -62,7 +60,6 @@ pub fn write<E>(
   send(heading, add, edit sent)
   (drawing, ends) = (BaseDrawing(game.well, ledger.base_bits), divide(ledger, buffer_lines))
   while done < ends.size {
-    invariant buffers.size == buffer_count
     invariant if ledger.is_laid_out() { sent == heading + ranges_text(game, ledger, ends, 0, done) }
 
     prepare(game, drawing, ledger, ends, done, edit buffers)
@@ -115,11 +112,7 @@ pub fn write_to(
 inline fn send_all<E>(buffers: [Buffer], add: fn([u8]) fails E, edit sent: Sent) {
   claim if succeeds { sent == old sent + texts_of(buffers, buffers.size) }
 
-  for at, buffer in buffers {
-    invariant sent == old sent + texts_of(buffers, at)
-
-    send(buffer.text(), add, edit sent)
-  }
+  for buffer in buffers { send(buffer.text(), add, edit sent) }
 }
 
 // Gives each buffer the text of a range of pages, from the first on, and empties any that are left
@@ -155,9 +148,6 @@ fn divide(ledger: Ledger, lines: Size) -> List<Size> {
 
   var ends = List<Size>(), count = 0
   for at in 0..ledger.pages.size {
-    invariant are_rising(ends) and every end in ends { end <= at }
-    invariant at < ledger.pages.size or end_of(ends, ends.size) == at
-
     count += ledger.sets[ledger.pages.value_at(at).set].size
     if count >= lines or at + 1 == ledger.pages.size {
       ends.push(at + 1)
@@ -179,14 +169,7 @@ fn Buffer.fill(edit self, game: Game, drawing: BaseDrawing, ledger: Ledger, from
   }
 
   @size = 0
-  for at in from..to {
-    invariant if is_ready(game, drawing, ledger) {
-      @text() == text_of(game, pages_listed(ledger, from, at))
-    }
-
-    proof joining_listings(game, pages_listed(ledger, from, at), page_listed(ledger, at))
-    @add_page(game, drawing, ledger, at)
-  }
+  for at in from..to { @add_page(game, drawing, ledger, at) }
 }
 
 simd fn Buffer.add_page(
@@ -262,7 +245,6 @@ inline fn Buffer.add_copies(
   @make_room(bases.size * line.size)
   var blank = [u8(0); window_size]
   for k, byte in line[drawing_at..].first_items(window_size) { blank[k] = byte }
-  prove every k in 0..min(window_size, line.size - drawing_at) { blank[k] == line[drawing_at + k] }
   for at, base in bases {
     invariant if is_blank {
       @text() == old @text() + copies(drawing.layout, line, drawing_at, bases[..at])
@@ -303,11 +285,5 @@ inline fn add_copy(
 
   proof if has_a_blank(drawing.layout, line, drawing_at) {
     filling_a_blank(drawing.layout, line, drawing_at, base, marks)
-    prove every k in 0..line.size {
-      bytes[start + k] == if has(marks, k - drawing_at) { '#' } else { line[k] }
-    }
-
-    prove bytes[start..start + line.size] == drawing.layout.redrawn(line, drawing_at, base)
-    prove bytes[..start] == (old bytes)[..start]
   }
 }

@@ -3,7 +3,7 @@
 import ./dealer { Dealer, PieceSet }
 import ./game { Game, State }
 import ./piece { PieceId, Placement }
-import ./well { Cells, Well, Width, word_bits }
+import ./well { Cells, Well, word_bits }
 
 // A stack's cells, and below them the dealer's memory.
 pub type Word = u64

@@ -11,11 +11,10 @@ import ./ledger { Base, on_base }
 import ./ledger_text { span_listed, top_of }
 import ./strategy { Threat }
 import ./strategy_text {
-  Listing, a_drawing_is_a_word, ending_a_line, is_threat_line, is_threat_text, is_word,
-  joining_texts, joining_threats, joining_words, one_line_is_a_list, one_word, say_threat,
-  statements,
+  Listing, a_drawing_is_a_word, is_threat_line, is_threat_text, is_word, joining_texts,
+  joining_threats, joining_words, one_line_is_a_list, one_word, say_threat, statements,
 }
-import ./well { Cells, has, same_cells_are_equal, word_bits }
+import ./well { Cells, has }
 
 // The last line that the plain reader has read.
 pub type Pattern {
@@ -49,7 +48,7 @@ pub spec fn Pattern.stands_for(
     and is_template(game, layout, @bytes[..@size], @drawing_at, top, threat)
 }
 
-// `stack` is the line's second word.
+// `stack` is the line's second word, and `said` is what the plain reader has made of the line.
 pub fn Pattern.become(
   edit self,
   drawing: BaseDrawing,
@@ -84,7 +83,6 @@ pub fn Pattern.become(
   }
 
   proof a_line_is_a_template(game, drawing.layout, line, stack, said)
-  prove @bytes[..@size] == line and @has_windows(drawing.layout)
 }
 
 // The bytes of a line's window that aren't the base's cells.
@@ -100,15 +98,6 @@ inline fn fixed_bytes(drawing: BaseDrawing, line_size: Size, drawing_at: Size, f
   }
 
   in_line = u32((u64(1) << min(line_size - from, window_size)) - 1)
-  prove every k in 0..window_size { has(cells, k) == has(drawing.all_cells, k - shift) } by {
-    moving_marks(drawing.all_cells, shift)
-  }
-
-  prove every k in 0..window_size { has(in_line, k) == (from + k < line_size) }
-  prove every k in 0..window_size {
-    has(in_line & ~cells, k) == (has(in_line, k) and not has(cells, k))
-  }
-
   in_line & ~cells
 }
 
@@ -131,21 +120,10 @@ pub inline fn Pattern.add_matches(
   var at = from
   end = min(to, text.size - @size - window_size)
   while at < end {
-    invariant from <= at <= text.size and (old bases).is_prefix_of(bases)
     invariant every base in bases[old bases.size..] { base <= drawing.base_cells }
     invariant @are_matches(drawing.layout, text[from..at], bases[old bases.size..])
 
     base = @base_at(drawing, text, at) else break
-    proof one_more_match(
-      self,
-      drawing.layout,
-      text[from..at],
-      bases[old bases.size..],
-      text[at..at + @size],
-      base,
-    )
-    prove text[from..at + @size] == text[from..at] + text[at..at + @size]
-    prove (bases + [base])[old bases.size..] == bases[old bases.size..] + [base]
     bases.push(base)
     at += @size
   }
@@ -164,7 +142,6 @@ inline fn Pattern.base_at(self, drawing: BaseDrawing, text: [u8], at: Size) -> B
   marks = masks.bitmask_x32(k => drawn[k] == '#')
   gaps = masks.bitmask_x32(k => drawn[k] == '.')
   var mismatches = drawing.all_cells & ~marks & ~gaps
-  proof none_outside(drawing.all_cells, marks, gaps)
   for number, fixed in @fixed {
     invariant if mismatches == 0 {
       are_cells(drawing.layout, drawn, marks) and @shares(text[at..], number)
@@ -173,7 +150,6 @@ inline fn Pattern.base_at(self, drawing: BaseDrawing, text: [u8], at: Size) -> B
     (bytes, expected) =
       (text[at + number * window_size..][..window_size], @bytes.chunk(number, window_size))
     same = masks.bitmask_x32(k => bytes[k] == expected[k])
-    proof none_outside(fixed, same, 0)
     mismatches |= fixed & ~same
   }
 
@@ -215,12 +191,8 @@ pub proof fn what_matches_say(
       Listing { key: on_base(top, base), value: threat },
     )
     what_matches_say(pattern, game, layout, top, threat, earlier, bases[..bases.size - 1])
-    unfold pattern.stands_for(game, layout, top, threat)
     one_line_is_a_list(game, line, listing)
     joining_texts(earlier, line)
     joining_threats(game, statements(earlier), listed, statements(line), [listing])
-    prove text == earlier + line and span_listed(top, bases, threat) == listed + [listing]
-  } else {
-    ending_a_line([])
   }
 }

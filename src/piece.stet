@@ -1,7 +1,7 @@
 // Pieces, and the ways to drop them into a well.
 part proofs/piece
 
-import ./well { Cells, Well, has, same_cells_are_equal, word_bits }
+import ./well { Cells, Well, has, word_bits }
 
 // A piece is named by a letter or a digit, and there are this many of those.
 pub const max_pieces = 62
@@ -42,10 +42,6 @@ pub fn Shape.read(drawing: [u8]) -> Shape? {
   rows = drawing.split('/').list()
   var cells = List<Cell>()
   for depth, row in rows {
-    invariant every cell: Cell {
-      cells.has(cell) == (-cell.0 < depth and is_marked(rows, cell))
-    }
-
     if row.size != width { return none }
     for column, symbol in row {
       invariant every cell: Cell {
@@ -73,7 +69,6 @@ fn in_the_corner(cells: [Cell]) -> Shape {
     (bottom, left) = (min(bottom, row), min(left, column))
   }
 
-  prove bottom == lowest(cells) and left == leftmost(cells)
   Shape { cells: cells.map(((row, column)) => (row - bottom, column - left)).sorted() }
 }
 
@@ -81,7 +76,6 @@ fn Shape.turned_clockwise(self) -> Shape {
   claim any offset: Offset { is_moved(turned_once(@cells), result.cells, offset) }
 
   turned = @cells.map(((row, column)) => (-column, row))
-  prove turned == turned_once(@cells)
   in_the_corner(turned)
 }
 
@@ -96,15 +90,6 @@ pub fn Shape.placements(self, well: Well, may_turn: Bool) -> List<Placement> {
 
   var placements = List<Placement>(), turned = self
   for turns in 0..4 {
-    invariant is_turned(@cells, turns, turned.cells) and (may_turn or turns == 0)
-    invariant every placement in placements {
-      placement.turns < turns and @is_placed(well, placement)
-    }
-
-    invariant every earlier in 0..turns {
-      lists_every_way(well, after_turns(@cells, earlier), placements)
-    }
-
     more = turned.placements_as_it_is(well, u8(turns))
     proof adding_a_turn(self, well, u8(turns), turned, placements, more)
     placements.append(more)
@@ -138,7 +123,6 @@ fn Shape.placements_as_it_is(self, well: Well, turns: u8) -> List<Placement> {
     (height, width) = (max(height, row + 1), max(width, column + 1))
   }
 
-  proof the_ways_in(well, @cells, width, height)
   if width > well.width or height > well.height { return [] }
 
   var at_left: Cells = 0
@@ -146,7 +130,6 @@ fn Shape.placements_as_it_is(self, well: Well, turns: u8) -> List<Placement> {
   for at, (row, column) in @cells {
     invariant are_bits_of(well, @cells[..at], Offset { up, right: 0 }, at_left)
 
-    proof adding_a_cell(well, @cells, at, up, at_left)
     at_left |= u64(1) << ((well.height - height + row) * well.width + column)
   }
 

@@ -4,7 +4,7 @@ part proofs/portion
 import ./base_drawing { BaseDrawing }
 import ./game { State }
 import ./ledger { Base, BaseBits, Span, are_in_order, extend_spans, on_base, start_of }
-import ./ledger_text { a_line_of_a_run, run_listed, span_listed, threat_at }
+import ./ledger_text { run_listed, span_listed }
 import ./pattern { Pattern }
 import ./strategy { Threat }
 import ./strategy_text { Listing }
@@ -36,12 +36,10 @@ pub fn Portion.add(edit self, top: State, base: Base, threat: Threat) {
   claim @runs.size == old @runs.size + Int((old @runs).last()?.top != top)
 
   if @runs.last()?.top != top {
-    proof a_new_run(@base_bits, @runs, @bases, @spans, @listed, top)
     @runs.push(Run { top, first_base: @bases.size, first_span: @spans.size })
   }
 
   spec (bases, spans) = (@bases, @spans)
-  prove is_run(@base_bits, @runs, bases, spans, @listed, @runs.size - 1)
   extend_spans(edit @spans, @bases.size - @runs[@runs.size - 1].first_base, threat)
   @bases.push(base)
   proof a_longer_run(@base_bits, @runs, bases, spans, @listed, [base], threat, @spans)
@@ -81,12 +79,8 @@ pub inline fn Portion.add_matches(
 
   spec added = @bases[base_count..]
   spec (top, threat) = (@runs[@runs.size - 1].top, @spans[@spans.size - 1].threat)
-  prove @bases == old @bases + added
-  prove is_run(@base_bits, @runs, old @bases, old @spans, @listed, @runs.size - 1)
   proof a_longer_run(@base_bits, @runs, old @bases, old @spans, @listed, added, threat, @spans)
   @listed = proof_only(@listed + span_listed(top, added, threat))
-  prove pattern.are_matches(drawing.layout, text[from..end], added)
-    and is_split(@base_bits, top, added)
   end
 }
 
@@ -149,10 +143,4 @@ pub proof fn what_a_run_has(portion: Portion, run: Int) {
   claim 0 <= portion.line_count(run) <= portion.line_count(run + 1) <= portion.listed.size
   claim portion.listed[..portion.line_count(run + 1)]
     == portion.listed[..portion.line_count(run)] + run_listed(top, bases, spans)
-
-  prove is_run(portion.base_bits, portion.runs, portion.bases, portion.spans, portion.listed, run)
-}
-
-pub proof fn the_runs_have_every_line(portion: Portion) {
-  claim portion.line_count(0) == 0 and portion.line_count(portion.runs.size) == portion.listed.size
 }

@@ -7,11 +7,10 @@ import ./game_file { is_comment }
 import ./piece { PieceId, Placement }
 import ./strategy { Answer, Answers, Strategy, Threat, Threats }
 import ./strategy_text {
-  a_drawing_is_a_word, adding_a_word, ending_a_line, ends_a_line, is_dealer_text, is_threat_line,
-  is_word, is_number, joining_texts, more_of_a_dealer_text, one_line_is_a_list, one_word, Listing,
-  Words, a_line_says_one_lot_of_answers, a_line_says_one_threat, a_name_is_one_pieces,
-  a_word_is_one_answer, a_word_is_one_memory, are_answers, is_answer, is_bag, is_memory, is_name,
-  say_answers, say_dealer, say_strategy, say_survival, say_threat, statement, statements,
+  Listing, Words, a_line_says_one_lot_of_answers, a_line_says_one_threat, adding_a_word,
+  are_answers, ending_a_line, ends_a_line, is_answer, is_bag, is_dealer_text, is_memory, is_name,
+  is_number, is_threat_line, is_word, joining_texts, more_of_a_dealer_text, one_line_is_a_list,
+  one_word, say_answers, say_dealer, say_strategy, say_survival, say_threat, statement, statements,
 }
 import ./well { a_stack_has_a_drawing, has, same_cells_are_equal, word_bits }
 
@@ -98,8 +97,6 @@ fn write_bag(game: Game, dealt: Memory, edit out: Text) {
   claim out == old out + bag_word(game, dealt, game.pieces.size)
 
   for id, piece in game.pieces {
-    invariant out == old out + bag_word(game, dealt, id)
-
     if (dealt >> id) & 1 == 1 { out.push(piece.name) }
   }
 }
@@ -129,16 +126,12 @@ fn write_answers(game: Game, state: State, answers: [Answer], edit line: Text) {
   line.add(" answer")
   proof answers_begin(game, state)
   for at, answer in answers {
-    invariant has_answers(game, line, state, answers[..at])
-
     piece = game.pieces[answer.piece]
     placement = piece.placements[answer.placement]
     proof one_more_answer(game, line, state, answers, at)
-    spec before = line
     line.push(' ')
     line.push(piece.name)
     line.add(":{placement.turns},{placement.column}")
-    prove line == before + " " + answer_word(piece.name, placement)
   }
 
   proof answers_end(game, line, state, answers)
@@ -163,7 +156,6 @@ pub fn Reader.add_line(edit self, game: Game, line: [u8]) {
 
   if is_comment(line) { return }
   words = line.words().list()
-  prove statement(line) == [words]
   edit strategy = @strategy else {
     @strategy = read_heading(words)
     return
@@ -310,10 +302,6 @@ fn read_bag(game: Game, text: [u8]) -> Memory {
       is_bag(game, text[..at], dealt)
     }
 
-    prove every piece in 0..game.pieces.size {
-      is_name(game, [name], piece) == (game.pieces[piece].name == name)
-    }
-
     piece = read_piece(game, [name])
     proof if not is_repeated { one_more_name(game, text, at, dealt, piece) }
     is_repeated = is_repeated or (dealt >> piece) & 1 == 1
@@ -358,12 +346,7 @@ fn read_each_answer(game: Game, words: [[u8]]) -> List<Answer> {
   }
 
   var answers = List<Answer>()
-  for at, word in words {
-    invariant are_answers(game, words[..at], answers)
-    invariant every said: List<Answer> {
-      if are_answers(game, words, said) { answers == said[..at] }
-    }
-
+  for word in words {
     answer = read_answer(game, word)
     if answers.any(earlier => earlier.piece == answer.piece) { fail Problem.repeated_answer }
     answers.push(answer)

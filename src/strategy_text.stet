@@ -3,9 +3,9 @@ part proofs/strategy_text
 
 import ./dealer { Memory }
 import ./game { Game, State }
-import ./piece { PieceId }
+import ./piece
 import ./strategy { Answer, Strategy, Threat }
-import ./well { Cells, a_drawing_shows_one_stack, has, same_cells_are_equal, word_bits }
+import ./well { Cells, a_drawing_shows_one_stack, has, word_bits }
 
 // The words of a line.
 pub type Words = List<List<u8>>

@@ -76,11 +76,9 @@ fn Well.is_blocked(self, stack: Cells, piece: Cells) -> Bool {
 
   var passing = piece
   for rows in 0..@height {
-    invariant is_lowered(piece, passing, -rows * @width)
     invariant every earlier in 0..rows { @has_room(stack, piece, -earlier) }
 
     proof room_is_no_overlap(self, stack, piece, passing, -rows)
-    proof raising(piece, passing, -rows * @width, @width)
     if passing & stack != 0 { return true }
     passing = passing <<% @width  // The cells that are shifted out are above the well.
   }
@@ -96,7 +94,6 @@ fn Well.fall(self, stack: Cells, piece: Cells) -> Cells {
   var falling = piece
   for rows in 0..@height {
     invariant is_lowered(piece, falling, rows * @width) and rows <= @depth(stack, piece)
-    invariant @has_room(stack, piece, rows)
 
     proof one_row_lower(self, stack, piece, falling, rows)
     if falling & @floor() != 0 or (falling >> @width) & stack != 0 { break }

@@ -111,11 +111,6 @@ proof fn an_entry_unpacks(top: State, base: Base, threat: Threat) {
   require base < 1 << 24
   claim listing_of(top, entry_of(base, threat))
     == Listing { key: on_base(top, base), value: threat }
-
-  entry = entry_of(base, threat)
-  prove entry >> 40 == base
-    and u8.wrap(entry >> 32) == threat.piece
-    and u32.wrap(entry) == threat.within
 }
 
 proof fn entries_unpack(base_bits: BaseBits, top: State, bases: [Base], spans: [Span]) {
@@ -125,7 +120,6 @@ proof fn entries_unpack(base_bits: BaseBits, top: State, bases: [Base], spans: [
   prove every at, listing in run_listed(top, bases, spans) {
     listing == unpacked(top, entries_of(bases, spans))[at]
   } by {
-    a_line_of_a_run(top, bases, spans, at)
     an_entry_unpacks(top, bases[at], threat_at(spans, at))
   }
 }
@@ -136,20 +130,7 @@ proof fn a_run_has_one_top(base_bits: BaseBits, top: State, bases: [Base], spans
     top_of(listing.key, base_bits) == top
   } by {
     a_line_of_a_run(top, bases, spans, at)
-    a_top_and_a_base(top.stack, bases[at], base_bits)
   }
-}
-
-proof fn a_page_is_kept(before: Ledger, after: Ledger, position: Int) {
-  require 0 <= position < min(before.pages.size, after.pages.size), has_page(before, position)
-  require before.pages.entry_list()[position] == after.pages.entry_list()[position],
-    before.base_bits == after.base_bits
-  require before.sets.is_prefix_of(after.sets), before.spans.is_prefix_of(after.spans)
-  claim has_page(after, position) and page_listed(after, position) == page_listed(before, position)
-
-  page = before.pages.value_at(position)
-  prove after.spans_of(page) == before.spans_of(page)
-    and after.sets[page.set] == before.sets[page.set]
 }
 
 proof fn empty_pages_change_nothing(before: Binder, after: Binder) {
@@ -162,27 +143,6 @@ proof fn empty_pages_change_nothing(before: Binder, after: Binder) {
   }
 
   claim after.is_sound()
-
-  prove every top, _ in before.ledger.pages { after.ledger.pages.has(top) }
-  prove every position in 0..after.ledger.pages.size {
-    has_page(after.ledger, position) and after.tallies(position)
-  } by {
-    if position < before.ledger.pages.size {
-      a_page_is_kept(before.ledger, after.ledger, position)
-      prove before.tallies(position) and after.waiting(position) == before.waiting(position)
-    } else {
-      top = top_at(after.ledger, position)
-      prove not before.ledger.pages.has(top)
-      prove page_listed(after.ledger, position).is_empty() and after.waiting(position).is_empty()
-      prove every listing: Listing {
-        if top_of(listing.key, after.ledger.base_bits) == top {
-          after.listed.count_of(listing) == 0
-        }
-      } by {
-        count_of_positive(after.listed, listing)
-      }
-    }
-  }
 }
 
 // The run went either to its page or to that page's strays.
@@ -217,14 +177,11 @@ proof fn one_more_run(before: Binder, after: Binder, position: Int, bases: [Base
   prove unpacked(top, before.waiting(position) + entries_of(bases, spans))
     == unpacked(top, before.waiting(position)) + run
   prove every other in 0..after.ledger.pages.size { after.tallies(other) } by {
-    prove before.tallies(other) and top_at(after.ledger, other) == top_at(before.ledger, other)
     if other != position {
       prove every listing: Listing {
         if top_of(listing.key, after.ledger.base_bits) == top_at(after.ledger, other) {
           run.count_of(listing) == 0
         }
-      } by {
-        count_of_positive(run, listing)
       }
     }
   }
@@ -239,19 +196,6 @@ proof fn a_gathered_page_is_whole(binder: Binder, number: Int, portion: Portion)
   require is_gathered(portion, binder.ledger, strays.page, strays.entries)
 
   claim is_whole_page(portion, binder.ledger.base_bits, top, binder.listed)
-
-  prove binder.tallies(strays.page) and binder.waiting(strays.page) == strays.entries
-  prove every listing: Listing {
-    if top_of(listing.key, binder.ledger.base_bits) == top {
-      portion.listed.count_of(listing) == binder.listed.count_of(listing)
-    }
-  } by {
-    permutation_count_of(
-      portion.listed,
-      unpacked(top, strays.entries) + page_listed(binder.ledger, strays.page),
-      listing,
-    )
-  }
 }
 
 proof fn the_pages_have_every_line(binder: Binder) {
@@ -264,10 +208,6 @@ proof fn the_pages_have_every_line(binder: Binder) {
     if binder.ledger.pages.position(top_of(listing.key, binder.ledger.base_bits))
         is some(position) {
       what_a_page_lists(binder.ledger, position, listing)
-      prove binder.tallies(position) and binder.waiting(position).is_empty()
-    } else {
-      count_of_positive(binder.listed, listing)
-      unfold binder.ledger.threat_in(listing.key)
     }
   }
 }

@@ -22,10 +22,6 @@ spec fn is_bag(dealt: [PieceId], piece_count: Int, set: PieceSet) -> Bool {
 proof fn reading_the_memory(dealer: Dealer, history: [PieceId], memory: Memory, piece: PieceId) {
   require dealer.sums_up(history, memory)
   claim dealer.may_offer(memory, piece) == dealer.allows(history, piece)
-
-  if dealer.rule is :bag {
-    prove dealer.may_offer(memory, piece) == (piece < dealer.piece_count and not has(memory, piece))
-  }
 }
 
 proof fn memory_sums_up_the_history(dealer: Dealer, history: [PieceId]) {
@@ -36,7 +32,6 @@ proof fn memory_sums_up_the_history(dealer: Dealer, history: [PieceId]) {
     memory_sums_up_the_history(dealer, earlier)
     if dealer.memory_after(earlier) is some(memory) and dealer.may_offer(memory, piece) {
       one_more_piece(dealer, earlier, memory, piece)
-      prove earlier + [piece] == history
     }
   }
 }
@@ -45,20 +40,11 @@ proof fn one_more_piece(dealer: Dealer, history: [PieceId], memory: Memory, piec
   require dealer.sums_up(history, memory), dealer.may_offer(memory, piece)
   claim dealer.sums_up(history + [piece], dealer.after(memory, piece))
 
-  reading_the_memory(dealer, history, memory, piece)
-  if dealer.rule is :cycle(order) { counting_round(history.size, order.size) }
   if dealer.rule is :bag {
     count = dealer.piece_count
     dealt = history[history.size - history.size % count..]
-    counting_round(history.size, count)
     one_more_from_the_bag(dealt, count, memory, piece)
-    prove (history + [piece])[history.size - history.size % count..] == dealt + [piece]
   }
-}
-
-proof fn counting_round(n: Int, size: Int) {
-  require 0 <= n, 0 < size
-  claim (n + 1) % size == if n % size + 1 == size { 0 } else { n % size + 1 }
 }
 
 // The set is complete just when as many pieces have been dealt as there are.
@@ -70,8 +56,6 @@ proof fn one_more_from_the_bag(dealt: [PieceId], count: PieceCount, set: PieceSe
   claim is_bag(dealt + [piece], count, larger)
   claim (larger == all) == (dealt.size + 1 == count)
 
-  prove every at in 0..word_bits { has(larger, at) == (has(set, at) or at == piece) }
-  prove every at in 0..word_bits { has(all, at) == (at < count) }
   prove is_bag(dealt + [piece], count, larger)
   pigeonhole_in_range(dealt + [piece], each => Int(each), 0, count)
   if dealt.size + 1 == count { same_cells_are_equal(larger, all) }

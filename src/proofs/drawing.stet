@@ -12,20 +12,6 @@ pub proof fn a_symbol(well: Well, stack: Cells, row: Int, column: Int) {
     } else {
       '.'
     }
-
-  back = row * (well.width + 1) + well.width - 1 - column
-  if column == well.width {
-    dividing(back, well.width + 1, row - 1, well.width)
-  } else {
-    dividing(back, well.width + 1, row, well.width - 1 - column)
-  }
-
-  unfold well.symbol(stack, back)
-}
-
-pub proof fn dividing(n: Int, divisor: Int, quotient: Int, remainder: Int) {
-  require 0 <= quotient, 0 <= remainder < divisor, n == quotient * divisor + remainder
-  claim n / divisor == quotient and n % divisor == remainder
 }
 
 proof fn the_highest_cell(cells: Cells) {
@@ -42,7 +28,6 @@ pub proof fn a_stack_has_a_drawing(well: Well, stack: Cells) {
     rows = bits.ceil_div(well.width)
     the_highest_cell(stack)
     prove 1 <= rows <= well.height and bits <= rows * well.width
-    dividing(rows * (well.width + 1), well.width + 1, rows, 0)
   }
 }
 
@@ -50,20 +35,13 @@ pub proof fn a_drawing_shows_one_stack(well: Well, text: [u8], a: Cells, b: Cell
   claim if well.is_drawing(text, a) and well.is_drawing(text, b) { a == b }
 
   if well.is_drawing(text, a) and well.is_drawing(text, b) {
-    prove text.size > 0
     if text[0] != '-' {
       rows = (text.size + 1) / (well.width + 1)
       prove every at in 0..rows * well.width { has(a, at) == has(b, at) } by {
         (row, column) = (at / well.width, at % well.width)
         a_symbol(well, a, row, column)
         a_symbol(well, b, row, column)
-        back = row * (well.width + 1) + well.width - 1 - column
-        prove row < rows and 0 <= back < text.size
-        prove well.symbol(a, back) == text[text.size - 1 - back]
-          and well.symbol(b, back) == text[text.size - 1 - back]
       }
-
-      same_cells_are_equal(a, b)
     }
   }
 }
@@ -100,12 +78,6 @@ proof fn what_a_drawing_has(well: Well, text: [u8], row: Int, column: Int) {
     if well.is_drawing(text, stack) {
       if column == well.width { byte == '/' } else { byte is '#' | '.' }
     }
-  } by {
-    rows = (text.size + 1) / (well.width + 1)
-    if well.is_drawing(text, stack) {
-      prove row < rows and (column < well.width or row + 1 < rows)
-      a_symbol(well, stack, rows - 1 - row, column)
-    }
   }
 }
 
@@ -119,12 +91,6 @@ proof fn reading_a_cell(well: Well, text: [u8], row: Int, column: Int, above: Ce
     well.is_no_drawing(text)
   } else if well.has_columns(text[from..], column, above, stack) {
     well.has_columns(text[from..], column + 1, above, stack | (u64(byte == '#') << column))
-  }
-
-  what_a_drawing_has(well, text, row, column)
-  prove every at in 0..word_bits {
-    has(stack | (u64(byte == '#') << column), at)
-      == (has(stack, at) or (at == column and byte == '#'))
   }
 }
 
@@ -144,26 +110,6 @@ proof fn reading_a_row(well: Well, text: [u8], row: Int, above: Cells, stack: Ce
   if well.has_rows(text, row, above) and well.has_columns(text[from..], well.width, above, stack) {
     size = from + well.width
     prove (row + 1) * well.width <= word_bits
-    prove every at in 0..size { text[at] == well.symbol(stack, size - 1 - at) } by {
-      if at >= from {
-        a_symbol(well, stack, 0, at - from)
-      } else if at == from - 1 {
-        a_symbol(well, stack, 1, well.width)
-      } else {
-        a_row_higher(well, above, stack, row, from - 2 - at)
-      }
-    }
+    prove every at in 0..size { text[at] == well.symbol(stack, size - 1 - at) }
   }
-}
-
-proof fn a_row_higher(well: Well, above: Cells, stack: Cells, rows: Int, back: Int) {
-  require 0 <= back < rows * (well.width + 1), (rows + 1) * well.width <= word_bits
-  require every at in well.width..word_bits { has(stack, at) == has(above, at - well.width) }
-  claim well.symbol(stack, back + well.width + 1) == well.symbol(above, back)
-
-  (row, from_the_right) = (back / (well.width + 1), back % (well.width + 1))
-  dividing(back + well.width + 1, well.width + 1, row + 1, from_the_right)
-  prove row < rows and (row + 2) * well.width <= word_bits
-  unfold well.symbol(stack, back + well.width + 1)
-  unfold well.symbol(above, back)
 }

@@ -3,17 +3,6 @@ part of ledger
 
 // Finding a state.
 
-proof fn searching_a_page(ledger: Ledger, page: Page, base: Base, position: Int) {
-  require ledger.is_page(page), ledger.is_set(ledger.sets[page.set])
-
-  spec set = ledger.sets[page.set]
-
-  require 0 <= position <= set.size, position == 0 or set[position - 1] < base
-  require position == set.size or set[position] >= base
-
-  claim if set.get(position) != base { ledger.threat_on(page, base) is none }
-}
-
 pub proof fn a_base_has_one_threat(ledger: Ledger, page: Page, number: Int, position: Int) {
   require ledger.is_page(page), ledger.is_set(ledger.sets[page.set])
 
@@ -37,10 +26,7 @@ proof fn a_state_on_a_page(ledger: Ledger, top: State, page: Page, base: Base) {
   require ledger.is_laid_out(), ledger.pages.get(top) == page, base <= ledger.base_cells()
   claim ledger.threat_in(on_base(top, base)) == ledger.threat_on(page, base)
 
-  prove top.stack & ledger.base_cells() == 0
-
   a_top_and_a_base(top.stack, base, ledger.base_bits)
-  unfold ledger.threat_in(on_base(top, base))
 }
 
 pub proof fn a_listed_state(ledger: Ledger, top: State, page: Page, number: Int, at: Int) {
@@ -49,7 +35,6 @@ pub proof fn a_listed_state(ledger: Ledger, top: State, page: Page, number: Int,
   claim ledger.threat_in(on_base(top, ledger.bases_in(page, number)[at]))
     == ledger.spans_of(page)[number].threat
 
-  a_base_has_one_threat(ledger, page, number, start_of(ledger.spans_of(page), number) + at)
   a_state_on_a_page(ledger, top, page, ledger.bases_in(page, number)[at])
 }
 
@@ -63,14 +48,6 @@ pub proof fn where_a_state_is(ledger: Ledger, state: State) {
   claim ledger.pages.get(top) is some(page) and any number in 0..page.span_count {
     ledger.bases_in(page, number).has(base)
       and ledger.threat_in(state) == ledger.spans_of(page)[number].threat
-  }
-
-  page = ledger.pages[top]
-  if ledger.sets[page.set].find_where(each => each == base) is some(position) {
-    if ledger.spans_of(page).find_where(span => position < span.end) is some(number) {
-      prove ledger.bases_in(page, number)[position - start_of(ledger.spans_of(page), number)]
-        == base
-    }
   }
 }
 
@@ -179,10 +156,6 @@ proof fn a_page_moves_together(
     ledger.page_nears_the_end(game, top, page, piece, placement)
   }
 
-  prove every base in ledger.sets[page.set] {
-    base <= ledger.base_cells() and game.well.has_no_full_row(base)
-  }
-
   if game.dealer.may_offer(top.memory, piece)
       and game.well.drop(top.stack, placement.cells) is some(landing)
       and landing.piece & ledger.base_cells() == 0 {
@@ -224,7 +197,6 @@ proof fn the_same_threats_hold(ledger: Ledger, game: Game, threats: Threats) {
   require ledger.wins(game), every state: State { threats.get(state) == ledger.threat_in(state) }
   claim is_closed(game, :dealer(threats))
 
-  prove threats.has(start)
   prove every state, threat in threats {
     ledger.threat_in(state) == threat and ledger.threat_holds(game, state, threat)
   }

@@ -32,12 +32,7 @@ proof fn one_more_line(text: [u8], line: [u8]) {
   claim statements(text + line) == statements(text) + statement(line)
 
   joining_texts(text, line)
-  if line.last() == '\n' {
-    ending_a_line(line[..line.size - 1])
-    prove line == line[..line.size - 1] + "\n"
-  } else {
-    ending_a_line(line)
-  }
+  if line.last() == '\n' { ending_a_line(line[..line.size - 1]) } else { ending_a_line(line) }
 }
 
 proof fn more_statements(
@@ -50,13 +45,6 @@ proof fn more_statements(
 ) {
   require say(game, lines, listed, has_heading), say_threats(game, more, added)
   claim say(game, lines + more, listed + added, has_heading)
-
-  if has_heading {
-    joining_threats(game, lines[1..], listed, more, added)
-    prove (lines + more)[1..] == lines[1..] + more
-  } else {
-    joining_threats(game, lines, listed, more, added)
-  }
 }
 
 // The heading is in the first text that isn't empty.
@@ -67,10 +55,6 @@ proof fn more_text(game: Game, text: [u8], listed: [Listing], more: [u8], added:
   claim says(game, text + more, listed + added, true)
 
   joining_texts(text, more)
-  ending_a_line([])
-  if not text.is_empty() {
-    more_statements(game, statements(text), listed, true, statements(more), added)
-  }
 }
 
 proof fn matches_are_more_lines(
@@ -109,13 +93,5 @@ proof fn matches_are_more_lines(
     }
   } by {
     what_matches_say(parser.pattern, game, drawing.layout, top, threat, more, added)
-    more_statements(
-      game,
-      statements(parser.text),
-      parser.portion.listed,
-      is_first,
-      statements(more),
-      span_listed(top, added, threat),
-    )
   }
 }

@@ -66,17 +66,6 @@ pub proof fn a_line_of_a_run(top: State, bases: [Base], spans: [Span], at: Int) 
   require 0 <= at < bases.size
   claim run_listed(top, bases, spans)[at]
     == Listing { key: on_base(top, bases[at]), value: threat_at(spans, at) }
-
-  unfold run_listed(top, bases, spans)
-}
-
-pub proof fn a_span_has_one_threat(spans: [Span], number: Int, position: Int) {
-  require are_in_order(spans),
-    0 <= number < spans.size,
-    start_of(spans, number) <= position < spans[number].end
-  claim threat_at(spans, position) == spans[number].threat
-
-  unfold threat_at(spans, position)
 }
 
 pub proof fn the_lines_of_a_span(top: State, bases: [Base], spans: [Span], number: Int) {
@@ -86,14 +75,6 @@ pub proof fn the_lines_of_a_span(top: State, bases: [Base], spans: [Span], numbe
   claim run_listed(top, bases, spans)[..to]
     == run_listed(top, bases, spans)[..from]
       + span_listed(top, bases[from..to], spans[number].threat)
-
-  prove every at in from..to {
-    run_listed(top, bases, spans)[at]
-      == Listing { key: on_base(top, bases[at]), value: spans[number].threat }
-  } by {
-    a_line_of_a_run(top, bases, spans, at)
-    a_span_has_one_threat(spans, number, at)
-  }
 }
 
 pub proof fn joining_pages(ledger: Ledger, from: Int, middle: Int, to: Int) {
@@ -138,8 +119,6 @@ pub proof fn what_a_page_lists(ledger: Ledger, position: Int, listing: Listing) 
   if bases.find_where(each => each == base) is some(at) {
     unfold threat_at(spans, at)
     prove spans.size > 0 and at < spans[spans.size - 1].end
-    prove ledger.threat_on(page, base) == threat_at(spans, at)
-    prove listed == listed[..at] + [listed[at]] + listed[at + 1..]
     count_of_positive(listed[..at], listing)
     count_of_positive(listed[at + 1..], listing)
   } else {
@@ -170,6 +149,5 @@ pub proof fn the_pages_list_the_ledger(ledger: Ledger) {
       == Int(ledger.threat_in(listing.key) == listing.value)
   } by {
     what_the_first_pages_list(ledger, ledger.pages.size, listing)
-    unfold ledger.threat_in(listing.key)
   }
 }

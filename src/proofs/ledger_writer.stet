@@ -100,7 +100,6 @@ proof fn where_the_drawing_ends(game: Game, state: State, end: Int) {
   claim end == 3 + game.well.drawing(state.stack).size
 
   a_memory_reads_back(game, state.memory)
-  prove state_text(game, state)[3 + game.well.drawing(state.stack).size] == ' '
 }
 
 proof fn filling_a_blank(layout: Layout, line: [u8], at: Int, base: Base, marks: u32) {
@@ -111,8 +110,6 @@ proof fn filling_a_blank(layout: Layout, line: [u8], at: Int, base: Base, marks:
   }
 
   what_a_picture_has(layout, base)
-  what_a_picture_has(layout, 0)
-  prove every k in at..at + layout.size { line[k] == layout.picture(0)[k - at] }
 }
 
 // A stack that has a top is drawn as the top is, but for the picture of its base.
@@ -127,10 +124,7 @@ proof fn drawing_a_base(layout: Layout, top: u64, base: u64) {
     == drawing[..drawing.size - layout.size] + layout.picture(base)
 
   prove (top | base).bit_width() == top.bit_width() and top.bit_width() > layout.base_bits
-  prove top.bit_width().ceil_div(layout.well.width) > layout.base_bits / layout.well.width
-  prove drawing.size >= layout.size
   whole = layout.well.drawing(top | base)
-  prove whole.size == drawing.size
   prove every at, byte in whole {
     byte == (drawing[..drawing.size - layout.size] + layout.picture(base))[at]
   } by {
@@ -154,7 +148,6 @@ proof fn redrawing_a_line(game: Game, layout: Layout, top: State, threat: Threat
   drawing = game.well.drawing(top.stack)
   before = "at " + drawing[..drawing.size - layout.size]
   after = " " + memory_word(game, top.memory) + threat_text(game, threat)
-  prove line == before + layout.picture(0) + after and before.size == at
   prove line[..at] == before and line[at + layout.size..] == after
 }
 
@@ -182,7 +175,6 @@ proof fn a_span_is_lines(game: Game, top: State, bases: [Base], threat: Threat) 
   if bases.size > 0 {
     a_span_is_lines(game, top, bases[..bases.size - 1], threat)
     earlier = span_listed(top, bases[..bases.size - 1], threat)
-    prove listed == earlier + [listed[bases.size - 1]]
     joining_listings(game, earlier, [listed[bases.size - 1]])
     unfold text_of(game, [listed[bases.size - 1]])
   }
@@ -213,7 +205,6 @@ proof fn the_text_of_a_span(
       and copies(drawing.layout, line, at, ledger.bases_in(page, number)) == text
   }
 
-  prove ledger.is_page(page) and ledger.is_set(ledger.sets[page.set])
   bases = ledger.bases_in(page, number)
   the_lines_of_a_span(top, ledger.sets[page.set], spans, number)
   a_span_is_lines(game, top, bases, spans[number].threat)
@@ -238,7 +229,6 @@ proof fn lines_read_back(game: Game, listed: [Listing]) {
   if listed.last() is some(listing) {
     earlier = listed[..listed.size - 1]
     lines_read_back(game, earlier)
-    prove listed == earlier + [listing]
     joining_listings(game, earlier, [listing])
     prove text_of(game, [listing]) == line_of(game, listing) by { unfold text_of(game, [listing]) }
     a_threat_reads_back(game, listing)
@@ -256,10 +246,6 @@ proof fn a_winning_line_can_be_written(game: Game, ledger: Ledger, listing: List
   claim game.can_hold(listing.key) and listing.value.piece < game.pieces.size
 
   prove ledger.threat_holds(game, listing.key, listing.value)
-
-  top = listing.key.stack & ~ledger.base_cells()
-  prove game.well.contains(top) by { unfold ledger.threat_in(listing.key) }
-  prove every at in ledger.base_bits..word_bits { has(listing.key.stack, at) == has(top, at) }
 }
 
 proof fn the_whole_text(game: Game, ledger: Ledger, ends: [Size], done: Int) {
@@ -279,7 +265,5 @@ proof fn the_whole_text(game: Game, ledger: Ledger, ends: [Size], done: Int) {
     }
 
     lines_read_back(game, listed.all)
-    prove say_dealer(game, statements(heading + text_of(game, listed.all)), listed.all)
-      and lists_just(ledger, listed.all)
   }
 }

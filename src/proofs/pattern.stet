@@ -58,21 +58,6 @@ spec fn Pattern.shares(self, text: [u8], count: Int) -> Bool {
   }
 }
 
-proof fn moving_marks(marks: Marks, shift: Int) {
-  claim if -window_size < shift < window_size {
-    every k in 0..window_size {
-      has(u32.wrap((u64(marks) << window_size) >> (window_size - shift)), k)
-        == has(marks, k - shift)
-    }
-  }
-}
-
-proof fn none_outside(wanted: u32, a: u32, b: u32) {
-  claim if wanted & ~a & ~b == 0 {
-    every k in 0..window_size { not has(wanted, k) or has(a, k) or has(b, k) }
-  }
-}
-
 proof fn a_match(
   pattern: Pattern,
   layout: Layout,
@@ -89,39 +74,14 @@ proof fn a_match(
   require are_cells(layout, drawn, marks)
   claim base < 1 << layout.base_bits and pattern.is_match(layout, text[..pattern.size], base)
 
-  same_cells_are_equal(base, base & ((u64(1) << layout.base_bits) - 1))
   if pattern.has_windows(layout) {
     what_a_picture_has(layout, base)
     line = layout.redrawn(pattern.bytes[..pattern.size], pattern.drawing_at, base)
-    prove line.size == pattern.size
     prove every at in 0..pattern.size { text[at] == line[at] } by {
       (number, k) = (at / window_size, at % window_size)
       prove has(pattern.fixed[number], k) == not layout.is_cell(at - pattern.drawing_at)
-      if layout.is_cell(at - pattern.drawing_at) {
-        prove text[at] == drawn[at - pattern.drawing_at]
-      } else {
-        prove text[at] == pattern.bytes[at]
-      }
     }
   }
-}
-
-proof fn one_more_match(
-  pattern: Pattern,
-  layout: Layout,
-  text: [u8],
-  bases: [Base],
-  line: [u8],
-  base: Base,
-) {
-  require pattern.are_matches(layout, text, bases),
-    pattern.is_match(layout, line, base),
-    line.size == pattern.size
-  claim pattern.are_matches(layout, text + line, bases + [base])
-
-  prove (text + line)[..text.size] == text
-    and (text + line)[text.size..] == line
-    and (bases + [base])[..bases.size] == bases
 }
 
 // A drawing's last rows can be those of any other base.
@@ -138,19 +98,13 @@ proof fn another_base(layout: Layout, drawing: [u8], stack: Cells, base: Base) {
     layout.is_cell(k) or drawing[drawing.size - layout.size + k] == '/'
   } by {
     what_a_picture_has(layout, stack)
-    prove layout.picture(stack)[k] == drawing[drawing.size - layout.size + k]
   }
 
-  (top, rows) = (stack & ~base_cells, (drawing.size + 1) / (layout.well.width + 1))
+  top = stack & ~base_cells
   prove stack == top | (stack & base_cells)
   prove every at, byte in other { byte == layout.well.symbol(top | base, other.size - 1 - at) } by {
-    a_symbol_of_the_top_or_the_base(layout, top, base, other.size - 1 - at)
     a_symbol_of_the_top_or_the_base(layout, top, stack & base_cells, other.size - 1 - at)
   }
-
-  prove rows >= layout.base_bits / layout.well.width
-  prove rows * layout.well.width >= layout.base_bits
-  prove every at in layout.base_bits..word_bits { has(top | base, at) == has(stack, at) }
 }
 
 // The words of a line that begins with `at` and one space.
@@ -158,23 +112,17 @@ proof fn a_plainly_spaced_line(stack: [u8], rest: [u8]) {
   require is_word(stack), rest.size > 0, rest[0].is_space()
   claim ("at " + stack + rest).word_list() == ["at", stack] + rest[1..].word_list()
 
-  one_word("at")
   one_word(stack)
   joining_words(stack, rest[0], rest[1..])
   joining_words("at", ' ', stack + rest)
-  prove stack + rest == stack + [rest[0]] + rest[1..]
-    and "at " + stack + rest == "at" + [' '] + (stack + rest)
 }
 
 proof fn a_word_ends_at_a_space(stack: [u8], rest: [u8]) {
   require is_word(stack), rest.size > 0, ("at " + stack + rest).word_list().get(1) == stack
   claim rest[0].is_space()
 
-  one_word("at")
   joining_words("at", ' ', stack + rest)
   prove "at " + stack + rest == "at" + [' '] + (stack + rest)
-  prove (stack + rest).word_start(0) == 0 and (stack + rest).word_list()[0] == stack
-  prove (stack + rest).word_end(1) == stack.size
 }
 
 proof fn a_line_is_a_template(game: Game, layout: Layout, line: [u8], stack: [u8], said: Listing) {
@@ -186,8 +134,6 @@ proof fn a_line_is_a_template(game: Game, layout: Layout, line: [u8], stack: [u8
   claim is_template(game, layout, line, at, top_of(said.key, layout.base_bits), said.value)
   claim every k in 0..layout.size { layout.is_cell(k) or line[at + k] == '/' }
 
-  unfold say_threat(game, line.word_list(), said.key, said.value)
-  a_drawing_is_a_word(game, stack, said.key.stack)
   another_base(layout, stack, said.key.stack, 0)
   rest = line[3 + stack.size..]
   prove line == "at " + stack + rest and rest.size > 0
@@ -202,7 +148,6 @@ proof fn a_line_is_a_template(game: Game, layout: Layout, line: [u8], stack: [u8
   } by {
     other = stack[..stack.size - layout.size] + layout.picture(base)
     another_base(layout, stack, said.key.stack, base)
-    prove layout.redrawn(line, at, base) == "at " + other + rest
     another_stack(game, stack, rest, said, other, on_base(top_of(said.key, layout.base_bits), base))
   }
 }
@@ -224,12 +169,4 @@ proof fn another_stack(
 
   a_drawing_is_a_word(game, other, state.stack)
   a_plainly_spaced_line(stack, rest)
-  a_plainly_spaced_line(other, rest)
-  (line, changed) = ("at " + stack + rest, "at " + other + rest)
-  prove line[..line.size - 1] == "at " + stack + rest[..rest.size - 1]
-  prove changed[..changed.size - 1] == "at " + other + rest[..rest.size - 1]
-  prove say_threat(game, changed.word_list(), state, said.value) by {
-    unfold say_threat(game, line.word_list(), said.key, said.value)
-    unfold say_threat(game, changed.word_list(), state, said.value)
-  }
 }

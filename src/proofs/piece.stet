@@ -5,41 +5,11 @@ spec fn is_turned(cells: [Cell], turns: Int, turned: [Cell]) -> Bool {
   any offset: Offset { is_moved(after_turns(cells, turns), turned, offset) }
 }
 
-// A shape that fits its box enters the well at one height, in each column that has room.
-proof fn the_ways_in(well: Well, cells: [Cell], width: Int, height: Int) {
-  require is_in_the_corner(cells), every cell in cells { cell.0 < height and cell.1 < width }
-  require (any cell in cells { cell.0 == height - 1 }), any cell in cells { cell.1 == width - 1 }
-  claim leftmost(cells) == 0
-  claim every offset: Offset {
-    enters_at(well, cells, offset)
-      == (offset.up == well.height - height
-        and offset.up >= 0
-        and 0 <= offset.right <= well.width - width)
-  }
-}
-
-proof fn adding_a_cell(well: Well, cells: [Cell], at: Int, up: Int, word: Cells) {
-  require 0 <= at < cells.size, are_bits_of(well, cells[..at], Offset { up, right: 0 }, word)
-  require 0 <= up + cells[at].0 < well.height, 0 <= cells[at].1 < well.width
-
-  spec bit = (up + cells[at].0) * well.width + cells[at].1
-  claim 0 <= bit < word_bits
-  claim are_bits_of(well, cells[..at + 1], Offset { up, right: 0 }, word | (u64(1) <<% bit))
-
-  prove 0 <= bit < word_bits
-  prove every other in 0..word_bits {
-    has(word | (u64(1) <<% bit), other) == (has(word, other) or other == bit)
-  }
-
-  prove cells[..at + 1] == cells[..at] + [cells[at]]
-}
-
 proof fn moving_right(well: Well, cells: [Cell], up: Int, right: Int, word: Cells) {
   require are_bits_of(well, cells, Offset { up, right: 0 }, word), 0 <= right < well.width
   require enters_at(well, cells, Offset { up, right: 0 })
   claim are_bits_of(well, cells, Offset { up, right }, word <<% right)
 
-  prove every at in 0..word_bits { has(word <<% right, at) == has(word, at - right) }
   prove every (row, column) in cells { (row + up) * well.width + column >= 0 }
 }
 
@@ -138,31 +108,6 @@ proof fn adding_a_turn(
   } by {
     moved_cells_are_placed_alike(well, cells, turned.cells, shift, more)
   }
-
-  prove every done in 0..turns + 1 {
-    lists_every_way(well, after_turns(shape.cells, done), earlier + more)
-  } by {
-    more_placements(well, after_turns(shape.cells, done), earlier, more)
-  }
-}
-
-proof fn more_placements(well: Well, cells: [Cell], earlier: [Placement], more: [Placement]) {
-  require lists_every_way(well, cells, earlier) or lists_every_way(well, cells, more)
-  claim lists_every_way(well, cells, earlier + more)
-
-  prove every placement in earlier { (earlier + more).has(placement) }
-  prove every placement in more { (earlier + more).has(placement) }
-}
-
-proof fn turning_moved_cells(cells: [Cell], moved: [Cell], shift: Offset) {
-  require is_moved(cells, moved, shift)
-  claim is_moved(turned_once(cells), turned_once(moved), Offset {
-    up: -shift.right,
-    right: shift.up,
-  })
-
-  prove every (row, column) in cells { turned_once(cells).has((-column, row)) }
-  prove every (row, column) in moved { turned_once(moved).has((-column, row)) }
 }
 
 proof fn moving_twice(cells: [Cell], once: [Cell], twice: [Cell], first: Offset, second: Offset) {
@@ -186,7 +131,6 @@ proof fn turning_again(cells: [Cell], turns: Int, before: [Cell], after: [Cell])
       }
     }
   } by {
-    turning_moved_cells(after_turns(cells, turns), before, first)
     moving_twice(
       after_turns(cells, turns + 1),
       turned_once(before),
@@ -228,7 +172,6 @@ proof fn any_number_of_turns(
         lists_every_way(well, after_turns(cells, turns), placements)
       }
     } by {
-      prove is_moved(after_turns(cells, turns), after_turns(cells, turns - period), shift)
       moved_cells_are_placed_alike(
         well,
         after_turns(cells, turns),
@@ -265,10 +208,6 @@ proof fn a_placement_is_inside(well: Well, cells: [Cell], placement: Placement) 
       placement.cells != 0 and well.contains(placement.cells)
     }
   } by {
-    prove every (row, column) in cells {
-      0 <= (row + offset.up) * well.width + column + offset.right < well.cell_count()
-    }
-
     prove has(placement.cells, (cells[0].0 + offset.up) * well.width + cells[0].1 + offset.right)
   }
 }

@@ -57,27 +57,6 @@ spec fn has_lines(
     and listed == run_listed(top, bases, spans)
 }
 
-proof fn a_new_run(
-  base_bits: BaseBits,
-  runs: [Run],
-  bases: [Base],
-  spans: [Span],
-  listed: [Listing],
-  top: State,
-) {
-  require are_runs(base_bits, runs, bases, spans, listed), is_split(base_bits, top, [])
-  require bases.size <= Size.max_items(), spans.size <= Size.max_items()
-
-  spec longer = runs + [Run { top, first_base: bases.size, first_span: spans.size }]
-  claim are_runs(base_bits, longer, bases, spans, listed)
-
-  prove every run in 0..runs.size { is_run(base_bits, longer, bases, spans, listed, run) } by {
-    prove is_run(base_bits, runs, bases, spans, listed, run)
-    prove first_base(longer, bases, run + 1) == first_base(runs, bases, run + 1)
-    prove first_span(longer, spans, run + 1) == first_span(runs, spans, run + 1)
-  }
-}
-
 // Whether the last span has been made longer, or one has been added, to reach this end.
 spec fn reaches(spans: [Span], longer: [Span], end: Int, threat: Threat) -> Bool {
   longer.last() is some(last) and last.end == end and last.threat == threat and {
@@ -99,26 +78,6 @@ proof fn more_lines(
   claim covers(longer, bases + added)
   claim run_listed(top, bases + added, longer)
     == run_listed(top, bases, spans) + span_listed(top, added, threat)
-
-  prove every number in 0..longer.size - 1 {
-    longer[number] == spans[number] and spans[number].end <= bases.size
-  }
-
-  prove covers(longer, bases + added)
-  prove every at, line in run_listed(top, bases + added, longer) {
-    line == (run_listed(top, bases, spans) + span_listed(top, added, threat))[at]
-  } by {
-    a_line_of_a_run(top, bases + added, longer, at)
-    unfold threat_at(longer, at)
-    if at < bases.size {
-      a_line_of_a_run(top, bases, spans, at)
-      unfold threat_at(spans, at)
-      prove spans.find_where(span => at < span.end) == longer.find_where(span => at < span.end)
-      prove threat_at(longer, at) == threat_at(spans, at)
-    } else {
-      prove threat_at(longer, at) == threat
-    }
-  }
 }
 
 proof fn a_longer_run(
@@ -147,7 +106,6 @@ proof fn a_longer_run(
   claim are_runs(base_bits, runs, bases + added, longer, all)
 
   prove every run in 0..runs.size { is_run(base_bits, runs, bases + added, longer, all, run) } by {
-    prove is_run(base_bits, runs, bases, spans, listed, run)
     if run == runs.size - 1 {
       more_lines(
         last.top,
@@ -157,14 +115,6 @@ proof fn a_longer_run(
         threat,
         longer[last.first_span..],
       )
-      prove (bases + added)[last.first_base..] == bases[last.first_base..] + added
-      prove all[last.first_base..]
-        == listed[last.first_base..] + span_listed(last.top, added, threat)
-    } else {
-      (from, to) = (runs[run].first_base, runs[run + 1].first_base)
-      (first, end) = (runs[run].first_span, runs[run + 1].first_span)
-      prove (bases + added)[from..to] == bases[from..to] and all[from..to] == listed[from..to]
-      prove longer[first..end] == spans[first..end]
     }
   }
 }

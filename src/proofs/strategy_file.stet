@@ -10,11 +10,6 @@ proof fn one_more_name(game: Game, text: [u8], at: Int, dealt: Memory, piece: Pi
     is_bag(game, text[..at + 1], dealt | (u64(1) << piece))
   }
 
-  prove text[..at + 1] == text[..at] + [text[at]]
-  prove every other in 0..word_bits {
-    has(dealt | (u64(1) << piece), other) == (has(dealt, other) or other == piece)
-  }
-
   prove every other in 0..game.pieces.size {
     (game.pieces[other].name == text[at]) == (other == piece)
   }
@@ -25,7 +20,6 @@ proof fn the_next_line_fits(game: Game, reader: Reader, done: [Words], line: [u8
   claim if is_a_strategy(game, lines) { reader.can_take(game, line) }
 
   if statement(line) is [words] {
-    prove lines[done.size] == words and every at in 0..done.size { done[at] == lines[at] }
     if reader.strategy is some(:dealer(threats)) {
       prove every listed: Listings {
         if say_dealer(game, lines, listed.all) and listed.all.all_distinct(entry => entry.key) {
@@ -64,9 +58,6 @@ proof fn the_next_threat_is_new(
   prove every at, entry in threats.entry_list() { entry == listed[at] } by {
     a_line_says_one_threat(game, lines[at + 1], entry, listed[at])
   }
-
-  next = listed[threats.size]
-  prove say_threat(game, lines[done.size], next.key, next.value) and not threats.has(next.key)
 }
 
 proof fn the_next_answers_are_new(
@@ -85,9 +76,6 @@ proof fn the_next_answers_are_new(
   prove every at, entry in answers.entry_list() { entry == listed[at] } by {
     a_line_says_one_lot_of_answers(game, lines[at + 1], entry, listed[at])
   }
-
-  next = listed[answers.size]
-  prove say_answers(game, lines[done.size], next.key, next.value) and not answers.has(next.key)
 }
 
 // What's written reads back.
@@ -108,8 +96,6 @@ proof fn a_number_reads_back(number: Int) {
   require 0 <= number
   claim is_number(signed_decimal(number), number) and is_word(signed_decimal(number))
   claim not signed_decimal(number).has(',')
-
-  decimal_back(number)
 }
 
 proof fn a_bag_has_its_names(game: Game, dealt: Memory, count: Int) {
@@ -130,14 +116,10 @@ pub proof fn a_memory_reads_back(game: Game, memory: Memory) {
   require memory <= game.dealer.last_memory()
   claim is_memory(game, memory_word(game, memory), memory) and is_word(memory_word(game, memory))
 
-  a_number_reads_back(memory)
   if game.dealer.rule is :bag and memory != 0 {
     a_bag_has_its_names(game, memory, game.pieces.size)
     prove every at in 0..word_bits { at < game.pieces.size or not has(memory, at) }
     prove has(memory, memory.trailing_zeros())
-    word = bag_word(game, memory, game.pieces.size)
-    prove word.has(game.pieces[memory.trailing_zeros()].name)
-    prove every name in word { name.is_letter() or name.is_digit() }
   }
 }
 
@@ -150,11 +132,8 @@ proof fn a_state_reads_back(game: Game, state: State) {
   claim game.well.is_drawing(stack, state.stack) and is_memory(game, memory, state.memory)
 
   a_stack_has_a_drawing(game.well, state.stack)
-  a_drawing_is_a_word(game, stack, state.stack)
   a_memory_reads_back(game, state.memory)
-  one_word("at")
   adding_a_word("at", stack)
-  adding_a_word("at" + " " + stack, memory)
 }
 
 pub proof fn a_threat_reads_back(game: Game, listing: Listing) {
@@ -201,7 +180,6 @@ proof fn answers_begin(game: Game, state: State) {
 
   a_state_reads_back(game, state)
   adding_a_word(state_text(game, state), "answer")
-  unfold say_answers(game, (state_text(game, state) + " answer").word_list(), state, [])
 }
 
 proof fn an_answer_reads_back(game: Game, answer: Answer) {
@@ -212,12 +190,6 @@ proof fn an_answer_reads_back(game: Game, answer: Answer) {
   spec placement = piece.placements[answer.placement]
   spec word = answer_word(piece.name, placement)
   claim is_answer(game, word, answer) and is_word(word)
-
-  (turns, column) = (signed_decimal(placement.turns), signed_decimal(placement.column))
-  a_number_reads_back(placement.turns)
-  a_number_reads_back(placement.column)
-  prove word.find(':') == 1 and word[2..] == turns + "," + column
-  prove (turns + "," + column).find(',') == turns.size
 }
 
 proof fn one_more_answer(game: Game, line: [u8], state: State, answers: [Answer], at: Int) {
@@ -239,15 +211,11 @@ proof fn one_more_answer(game: Game, line: [u8], state: State, answers: [Answer]
   an_answer_reads_back(game, answer)
   adding_a_word(line, word)
   unfold say_answers(game, line.word_list(), state, answers[..at])
-  unfold say_answers(game, line.word_list() + [word], state, answers[..at + 1])
 }
 
 proof fn answers_end(game: Game, line: [u8], state: State, answers: [Answer]) {
   require has_answers(game, line, state, answers)
   claim statements(line + "\n") == [line.word_list()]
-
-  ending_a_line(line)
-  unfold say_answers(game, line.word_list(), state, answers)
 }
 
 // So the plain reader takes a text that says a strategy to be just that strategy.
@@ -259,19 +227,11 @@ pub proof fn a_text_says_one_strategy(game: Game, lines: [Words], a: Strategy, b
     prove every at, entry in first.entry_list() { entry == second.entry_list()[at] } by {
       a_line_says_one_threat(game, lines[at + 1], entry, second.entry_list()[at])
     }
-
-    prove say_dealer(game, lines, Listings { all: first.entry_list() }.all)
-
-    prove first.entry_list() == second.entry_list()
-      and first.entry_list().all_distinct(entry => entry.key)
   }
 
   if a is :survival(first) and b is :survival(second) {
     prove every at, entry in first.entry_list() { entry == second.entry_list()[at] } by {
       a_line_says_one_lot_of_answers(game, lines[at + 1], entry, second.entry_list()[at])
     }
-
-    prove first.entry_list() == second.entry_list()
-      and first.entry_list().all_distinct(entry => entry.key)
   }
 }

@@ -1,36 +1,16 @@
 // A line says only one thing, and texts that are joined say what each does.
 part of strategy_text
 
-pub proof fn a_name_is_one_pieces(game: Game, word: [u8], a: Int, b: Int) {
-  claim if is_name(game, word, a) and is_name(game, word, b) { a == b }
-
-  if is_name(game, word, a) and is_name(game, word, b) {
-    prove word[0] == game.pieces[a].name and word[0] == game.pieces[b].name
-  }
-}
-
 pub proof fn a_word_is_one_memory(game: Game, word: [u8], a: Memory, b: Memory) {
   claim if is_memory(game, word, a) and is_memory(game, word, b) { a == b }
-
-  a_name_is_one_pieces(game, word, a - 1, b - 1)
-  if is_bag(game, word, a) and is_bag(game, word, b) { same_cells_are_equal(a, b) }
-}
-
-pub proof fn a_word_is_one_answer(game: Game, word: [u8], a: Answer, b: Answer) {
-  claim if is_answer(game, word, a) and is_answer(game, word, b) { a == b }
-
-  a_name_is_one_pieces(game, word.cut(':').0, a.piece, b.piece)
 }
 
 pub proof fn a_line_says_one_threat(game: Game, words: Words, a: Listing, b: Listing) {
   require say_threat(game, words, a.key, a.value), say_threat(game, words, b.key, b.value)
   claim a == b
 
-  unfold say_threat(game, words, a.key, a.value)
-  unfold say_threat(game, words, b.key, b.value)
   a_drawing_shows_one_stack(game.well, words[1], a.key.stack, b.key.stack)
   a_word_is_one_memory(game, words[2], a.key.memory, b.key.memory)
-  a_name_is_one_pieces(game, words[4], a.value.piece, b.value.piece)
 }
 
 pub proof fn a_line_says_one_lot_of_answers(
@@ -42,20 +22,13 @@ pub proof fn a_line_says_one_lot_of_answers(
   require say_answers(game, words, a.key, a.value), say_answers(game, words, b.key, b.value)
   claim a == b
 
-  unfold say_answers(game, words, a.key, a.value)
-  unfold say_answers(game, words, b.key, b.value)
   a_drawing_shows_one_stack(game.well, words[1], a.key.stack, b.key.stack)
   a_word_is_one_memory(game, words[2], a.key.memory, b.key.memory)
-  prove every at in 0..a.value.size { a.value[at] == b.value[at] } by {
-    a_word_is_one_answer(game, words[4..][at], a.value[at], b.value[at])
-  }
 }
 
 pub proof fn one_word(word: [u8]) {
   require is_word(word)
   claim word.word_list() == [word]
-
-  prove word.word_start(0) == 0 and word.word_end(1) == word.size
 }
 
 pub proof fn joining_words(a: [u8], space: u8, b: [u8]) {
@@ -63,31 +36,10 @@ pub proof fn joining_words(a: [u8], space: u8, b: [u8]) {
   decreases a.size
   claim (a + [space] + b).word_list() == a.word_list() + b.word_list()
 
-  whole = a + [space] + b
   start = a.word_start(0)
-  if start == a.size {
-    after_spaces(a + [space], b)
-  } else {
+  if start < a.size {
     end = a.word_end(start + 1)
-    prove whole.word_start(0) == start
-    prove whole.word_end(start + 1) == end
-    prove whole[end..] == a[end..] + [space] + b and whole[start..end] == a[start..end]
     joining_words(a[end..], space, b)
-  }
-}
-
-proof fn after_spaces(spaces: [u8], text: [u8]) {
-  require every byte in spaces { byte.is_space() }
-  claim (spaces + text).word_list() == text.word_list()
-
-  whole = spaces + text
-  start = text.word_start(0)
-  prove whole.word_start(0) == spaces.size + start
-  if start < text.size {
-    end = text.word_end(start + 1)
-    prove whole.word_end(spaces.size + start + 1) == spaces.size + end
-    prove whole[spaces.size + end..] == text[end..]
-      and whole[spaces.size + start..spaces.size + end] == text[start..end]
   }
 }
 
@@ -95,9 +47,6 @@ pub proof fn adding_a_word(text: [u8], word: [u8]) {
   require is_word(word), not text.has('\n')
   claim (text + " " + word).word_list() == text.word_list() + [word]
   claim not (text + " " + word).has('\n')
-
-  one_word(word)
-  joining_words(text, ' ', word)
 }
 
 pub proof fn ending_a_line(line: [u8]) {
@@ -119,11 +68,6 @@ pub proof fn joining_texts(a: [u8], b: [u8]) {
   if not a.is_empty() and not b.is_empty() {
     lines = a[..a.size - 1]
     prove a == lines + ['\n'] + []
-    parts_join(lines, '\n', b)
-    parts_join(lines, '\n', [])
-    unfold statements(a + b)
-    unfold statements(a)
-    unfold statements(b)
   }
 }
 
@@ -137,8 +81,6 @@ pub proof fn one_line_is_a_list(game: Game, line: [u8], listing: Listing) {
   claim is_threat_text(game, line, [listing])
 
   ending_a_line(line[..line.size - 1])
-  prove line == line[..line.size - 1] + "\n"
-  unfold say_threat(game, line.word_list(), listing.key, listing.value)
 }
 
 pub proof fn more_of_a_dealer_text(
@@ -152,8 +94,6 @@ pub proof fn more_of_a_dealer_text(
   claim is_dealer_text(game, text + more, listed + added)
 
   joining_texts(text, more)
-  joining_threats(game, statements(text)[1..], listed, statements(more), added)
-  prove statements(text + more)[1..] == statements(text)[1..] + statements(more)
 }
 
 pub proof fn joining_threats(

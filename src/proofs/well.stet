@@ -85,23 +85,9 @@ proof fn sharing_no_cell(a: Cells, b: Cells) {
   claim (a & b == 0) == every at in 0..word_bits { not (has(a, at) and has(b, at)) }
 }
 
-proof fn shifting(cells: Cells, width: Width) {
-  claim every at in 0..word_bits { has(cells >> width, at) == has(cells, at + width) }
-  claim every at in 0..word_bits { has(cells <<% width, at) == has(cells, at - width) }
-}
-
-proof fn raising(piece: Cells, moved: Cells, bits: Int, width: Width) {
-  require is_lowered(piece, moved, bits), bits <= 0
-  claim is_lowered(piece, moved <<% width, bits - width)
-
-  shifting(moved, width)
-}
-
 proof fn room_is_no_overlap(well: Well, stack: Cells, piece: Cells, moved: Cells, rows: Int) {
   require is_lowered(piece, moved, rows * well.width), rows <= 0
   claim well.has_room(stack, piece, rows) == (moved & stack == 0)
-
-  sharing_no_cell(moved, stack)
 }
 
 proof fn one_row_lower(well: Well, stack: Cells, piece: Cells, moved: Cells, rows: Int) {
@@ -110,7 +96,6 @@ proof fn one_row_lower(well: Well, stack: Cells, piece: Cells, moved: Cells, row
   claim well.has_room(stack, piece, rows + 1)
     == (moved & well.floor() == 0 and (moved >> well.width) & stack == 0)
 
-  shifting(moved, well.width)
   sharing_no_cell(moved, well.floor())
   sharing_no_cell(moved >> well.width, stack)
   prove every at in 0..word_bits { has(well.floor(), at) == (at < well.width) }
@@ -130,12 +115,6 @@ proof fn a_full_row(well: Well, cells: Cells, start: Int) {
   require 0 <= start <= word_bits - well.width
   claim ((cells >> start) & well.floor() == well.floor())
     == not well.row_at(cells, start).has(false)
-
-  shifted = cells >> start
-  prove every at in 0..word_bits { has(shifted, at) == has(cells, start + at) }
-  prove (shifted & well.floor() == well.floor())
-    == every at in 0..word_bits { at >= well.width or has(shifted, at) }
-  prove every at in 0..well.width { well.row_at(cells, start)[at] == has(shifted, at) }
 }
 
 proof fn removing_a_row(well: Well, cells: Cells, row: Int) {
@@ -144,12 +123,6 @@ proof fn removing_a_row(well: Well, cells: Cells, row: Int) {
   spec after = without_row(cells, row * well.width, well.width)
   claim closes_gap(cells, after, row * well.width, well.width)
   claim well.rows(after)[..well.height - 1] == well.rows(cells).without(row)
-
-  prove closes_gap(cells, after, row * well.width, well.width)
-  prove every r in 0..well.height - 1 {
-    well.row_at(after, r * well.width)
-      == well.row_at(cells, (if r < row { r } else { r + 1 }) * well.width)
-  }
 }
 
 proof fn clearing_a_row(well: Well, row: Int, before: Cells, after: Cells, cleared: Int) {
@@ -189,31 +162,15 @@ pub proof fn bottom_rows_are_left_alone(
     well.drop(top | base, piece) is some(both) and both.stack == alone.stack | base
   }
 
-  prove every at in 0..word_bits { has(top | base, at) == (has(top, at) or has(base, at)) }
-  prove every at in 0..word_bits { has(bottom, at) == (at < base_bits) }
   prove every at in 0..word_bits { at < base_bits or not has(base, at) }
   if well.drop(top, piece) is some(alone) and alone.piece & bottom == 0 {
     depth = well.depth(top, piece)
-    sharing_no_cell(alone.piece, bottom)
-    prove well.has_room(top, piece, depth) by {
-      if depth > 0 {
-        prove well.has_room(top, piece, depth - 1 + 1)
-      } else {
-        prove well.has_room(top, piece, -0)
-      }
-    }
-
-    prove every at in 0..word_bits {
-      if has(piece, at) { at >= depth * well.width + base_bits }
-    } by {
-      prove has(alone.piece, at - depth * well.width) == has(piece, at) or not has(piece, at)
-    }
+    prove well.has_room(top, piece, depth)
 
     prove every rows in -well.height..=depth {
       well.has_room(top | base, piece, rows) == well.has_room(top, piece, rows)
     }
 
-    prove well.depth(top | base, piece) == depth
     if well.drop(top | base, piece) is some(both) {
       same_cells_are_equal(alone.piece, both.piece)
       clearing_above_a_base(well, top | alone.piece, base, base_bits)
@@ -264,9 +221,7 @@ proof fn one_row_above_a_base(well: Well, top: Cells, base: Cells, base_bits: In
   }
 
   a_full_row(well, base, start)
-  prove start >= base_bits or start + well.width <= base_bits by {
-    cases row >= base_bits / well.width
-  }
+  prove start >= base_bits or start + well.width <= base_bits
 
   prove if start < base_bits { not is_full }
   if start >= base_bits { a_gap_above_a_base(top, base, base_bits, start, well.width) }
@@ -284,7 +239,6 @@ proof fn a_gap_above_a_base(top: Cells, base: Cells, base_bits: Int, start: Int,
   claim without_row(top | base, start, width) == without_row(top, start, width) | base
 
   below = (u64(1) << start) - 1
-  prove base & below == base and (base >> width) & ~below == 0
   prove (top | base) >> width == (top >> width) | (base >> width)
   a_splice(top, base, top >> width, base >> width, below)
 }
