@@ -12,7 +12,8 @@
 3. Placing a piece and clearing rows accounts for every cell exactly.
 4. The dealer always has a piece to offer, so nobody "survives" because the dealing stopped.
 5. No verdict is given without a strategy that backs it.
-6. The stated number of pieces is the fewest that the dealer can be sure of.
+6. The number of pieces that `solve` states is the fewest that the dealer can be sure of.
+7. A saved file says the strategy that was checked, and a file means the same however it's read.
 
 ## Other rules
 - A piece's cells needn't touch, and a blank border in its drawing is ignored.

@@ -74,24 +74,45 @@ Most of that last `solve` is spent writing the file. `check` is that quick on a 
 The search moves all the states that differ only in the well's bottom rows at once. In a very flat well there's little to share, and it goes a state at a time, which takes about 0.1 s and 20 to 50 MB for each million. One more row multiplies the states by about 14 in a well four wide. Memory can run out before the limit of two billion states, so give `--max-states` when you try a larger game.
 
 ## What's proved, and what's tested
-There are two checks. The *plain check* takes a state at a time. The *quick check* is only for a long dealer's strategy: `solve` may use it above 50,000 states, and `check` tries it first on a file of 4 MB or more. Everything else gets the plain check, and so does a file that the quick check doesn't pass. To be sure of the plain check, pipe the file in, as in `cat FILE | well check GAME /dev/stdin`.
+There are two checks of a strategy. The *plain check* takes a state at a time. The *quick check* is only for a long dealer's strategy: `solve` may use it above 50,000 states, and `check` tries it first on a file of 4 MB or more. Everything else gets the plain check, and so does a file that the quick check doesn't pass.
 
-Proved:
-- A survival strategy that passes the plain check answers every piece that the dealer may offer, never loses and stays within its listed states, however long the game goes on.
-- A dealer's strategy that passes the plain check offers only what it may, and ends the game within its stated number of pieces, whichever placements the player picks.
-- In the rules that both checks play by, a piece lands with all of its cells, on cells that were empty. The cells afterward, plus a row's width for each row cleared, equal the cells before plus the piece's.
-- The dealer always has a piece to offer.
+### Proved
+The rules that the checks play by:
+- A piece ends the game just if a filled cell stops it before it's wholly inside the well. Otherwise it falls straight down as far as it can. Then just the full rows disappear, and the others keep their order.
+- A piece lands with all of its cells, on cells that were empty. The cells afterward, plus a row's width for each row cleared, equal the cells before plus the piece's.
+- A piece has the cells that its drawing marks. Each of its placements has just those cells, turned as it says and in the column that it names. No way to turn and drop it is left out.
+- Whatever has been dealt so far, each dealer may offer just the pieces that its rule allows, and there's always one.
 
-Checked on every run: the search itself isn't proved, but its strategy has to pass one of the two checks before a verdict is printed or anything is saved.
+Strategies:
+- A survival strategy that passes the check answers every piece that the dealer may offer, never loses and stays within its listed states, however long the game goes on.
+- A dealer's strategy that passes either check offers only what it may, and ends the game within its stated number of pieces, whichever placements the player picks. One that passes the quick check would pass the plain one.
 
-Only tested: that a strategy which passes the quick check would pass the plain one. So the promise of a long dealer's strategy isn't proved.
+Verdicts:
+- The verdict that `solve` or `check` prints, with its number of pieces, is that of a strategy that has passed. It's true of the game, whatever the other side does.
+- The number that `solve` prints is the fewest possible: the player can always place one piece less. `check` doesn't ask that of a file.
 
-Only tested, against a slow model on a grid of cells:
-- The rules that those proofs take as given: a piece's placements, where it stops, when it sticks out, which rows disappear, and which pieces each dealer may offer.
-- That the search's packed moves agree with those rules. Its moves of many states at once are tested against the packed moves.
-- The counts of states and rounds, and that the dealer's number of pieces is the fewest possible.
+Files:
+- What `solve` writes says just the strategy that passed, with each state once, and the plain reader reads it back as that strategy.
+- The plain reader accepts just the texts that follow the format and list no state twice, and takes each to mean what it says.
+- If the quick check passes a file, the plain reader would take that file to be the same strategy.
 
-Reading games, and writing and reading strategies, are only tested too.
+### Checked on every run
+- The search itself isn't proved. Before a verdict is printed or anything is saved, its strategy has to pass a check. If the dealer wins, the search also has to show how the player places all but the last piece, and that has to pass a third check. So a slip in the search ends in a panic, and not in a wrong verdict.
+- A game's pieces have different names, and a piece's placements differ in their turns or their column. The proofs about files rely on that.
+- The parts of a file that the quick reader's cores have read follow one another, and reach its end.
+
+### Where the proofs stop
+- Most are about calls that return, and don't rule out a panic or running out of memory.
+- Those about writing end at the bytes that are handed to the library's file calls, which each writer notes as it passes them on.
+- Those about the plain reader begin with a text's lines. The command's loop that hands it a file's lines, as the library cuts them, is only tested.
+- Those about the quick reader suppose that the file doesn't change while it's read, and that the library's fold on many cores gives what a loop would.
+
+### Only tested
+- That the search finds a strategy that passes, and its counts of states and rounds. These are compared with a slow model on a grid of cells, and so are its moves.
+- That the quick reader, the quick check and the third check accept what's right. The plain check is proved to.
+- That a dealer's numbers for the states after the start are the fewest too, and that a placement is named by its fewest turns.
+- Reading a game's lines: the well's size, the tetrominoes' drawings, `no turning` and the dealer's rule.
+- The number of states that `check` prints, the messages about bad input and flaws, what `show` draws, and that a save is whole or not at all.
 
 ## The code
 | In src/ | What it has |
@@ -99,6 +120,7 @@ Reading games, and writing and reading strategies, are only tested too.
 | well, piece, dealer, game | The rules, written plainly |
 | strategy | The plain check, and the proof that it's enough |
 | ledger | A compact form for a long dealer's strategy, and the quick check |
+| holdout | The check that the dealer's number of pieces is the fewest |
 | packed | A state as one word, and a piece dropped in every column at once |
 | block, number_set | The words that differ only in their bottom rows, and a piece dropped on all of them at once |
 | survey, word_index | The search for reachable states by blocks, on all cores |
@@ -107,3 +129,6 @@ Reading games, and writing and reading strategies, are only tested too.
 | solver, ledger_maker, plan | The strategy that the rounds give, in either form |
 | game_file, strategy_file, replay, main | Input and output |
 | ledger_writer, ledger_reader, base_drawing | The same strategy files, written and read quickly |
+| pattern, portion, binder | The quick reader's steps: matching a line, keeping lines in runs, and making those into pages |
+| strategy_text, ledger_text | What a strategy file means, for the claims about the readers and writers |
+| proofs/ | The lemmas of the module with the same name, and in drawing.stet those about a stack's drawing |

@@ -1,6 +1,6 @@
 #!/bin/sh
 # Saves the longest sample strategy in the current folder, which needs 3.4 GB, and checks it both
-# ways: as a file, and from a pipe, where it gets the proved check. $PROGRAM is the built program.
+# ways: as a file, and from a pipe, where it gets the plain check. $PROGRAM is the built program.
 set -eu
 game=$(dirname "$0")/../games/longest.txt
 trap 'rm -f longest.strategy' EXIT

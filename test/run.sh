@@ -32,7 +32,7 @@ STET_CORES=1 "$PROGRAM" solve "$games/burgiel.txt" --out alone > /dev/null
 "$PROGRAM" solve "$games/burgiel.txt" --out together > /dev/null
 cmp alone together
 
-# A long strategy passes in any order, and from a pipe, where it gets the proved check.
+# A long strategy passes in any order, and from a pipe, where it gets the plain check.
 "$PROGRAM" check "$games/burgiel.txt" together > expected
 { head -n 1 together; tail -n +2 together | rev | LC_ALL=C sort | rev; } > scattered
 "$PROGRAM" check "$games/burgiel.txt" scattered | diff expected -
