@@ -1,3 +1,4 @@
+import tasks
 import ./explore { TooManyStates }
 import ./game_file
 import ./model { Sample }
@@ -35,6 +36,21 @@ test "a game with too many states gets no verdict" {
   game = game_file.read("well 4 x 4\npieces IOTSZJL\ndeal any")
   expect solve(game, 2582).reachable_count == 2582
   expect solve(game, 2581) fails TooManyStates { limit: 2581 }
+}
+
+// The test fails if the search needs more memory than this.
+fn solve_within(megabytes: Int, description: Str, limit: StateLimit) -> Int? {
+  game = game_file.read(description)
+  tasks.isolated(limits: tasks.Limits { memory: megabytes << 20 }, () => {
+    solve(game, limit).reachable_count
+  }) catch TooManyStates(_) {
+    return none
+  }
+}
+
+test "a wide game is given up on before memory runs out" {
+  set_time_limit(120s)
+  expect solve_within(300, "well 21 x 3\npieces IOTSZJL\ndeal any", 1_000_000) is none
 }
 
 fn text_of(game: Game, plan: Plan) -> List<u8> {
