@@ -1,3 +1,4 @@
+import random
 import tasks
 import ./explore { TooManyStates }
 import ./game_file
@@ -39,10 +40,15 @@ test "a game with too many states gets no verdict" {
 }
 
 // The test fails if the search needs more memory than this.
-fn solve_within(megabytes: Int, description: Str, limit: StateLimit) -> Int? {
+fn solve_within(
+  megabytes: Int,
+  description: Str,
+  limit: StateLimit,
+  method: Method = Method {},
+) -> Int? {
   game = game_file.read(description)
   tasks.isolated(limits: tasks.Limits { memory: megabytes << 20 }, () => {
-    solve(game, limit).reachable_count
+    solve(game, limit, method).reachable_count
   }) catch TooManyStates(_) {
     return none
   }
@@ -51,6 +57,27 @@ fn solve_within(megabytes: Int, description: Str, limit: StateLimit) -> Int? {
 test "a wide game is given up on before memory runs out" {
   set_time_limit(120s)
   expect solve_within(300, "well 21 x 3\npieces IOTSZJL\ndeal any", 1_000_000) is none
+}
+
+// A game with at least half as many pieces as there can be, each up to three cells by two.
+fn crowded_game(well: Str, seed: u64) -> Text {
+  names = "ABCDEFGHIJKLMNOPQRSTUVWXYZabcdefghijklmnopqrstuvwxyz0123456789"
+  var text = "well {well}\ndeal any\n", rng = random.new(seed)
+  for name in names.bytes[rng.below(names.size / 2)..] {
+    cells = List.filled_by(5, _ => if rng.below(2) == 0 { "#" } else { "." }).join("")
+    text.add("piece {Char(name)} {cells[..3]}/{cells[3..]}#\n")
+  }
+
+  text
+}
+
+// The wells' bases have from no rows to six.
+test "memory depends on the limit of states, and not on how many moves each has" {
+  set_time_limit(120s)
+  well = each("32 x 2", "21 x 3", "18 x 2", "9 x 7", "6 x 6", "3 x 21")
+  description = crowded_game(well, each(0, 1, 2))
+  method = each(Method {}, Method { trial_blocks: 0 })
+  expect solve_within(200, description, 500_000, method) is none
 }
 
 fn text_of(game: Game, plan: Plan) -> List<u8> {
