@@ -8,6 +8,9 @@
 // A block has to be visited again whenever it gains a state. So a top waits until there's nothing
 // left to do for those with fewer cells. Most blocks then have all of their states by their first
 // visit.
+//
+// A step has to be small, or memory could run out before the states are counted. So once a shard's
+// outbox is full, its blocks wait for a later step, and are then visited whole.
 import ./block { Blocks, Spot, Top, max_base_bits }
 import ./dealer { PieceSet, each_piece }
 import ./explore { TooManyStates }
@@ -20,7 +23,7 @@ import ./word_set { hash }
 
 pub const shard_count = 16
 
-const default_batch_size = 2048
+const default_batch_size = 65_536
 
 // It isn't worth waking other threads for fewer blocks than this.
 const least_shared_work = 16
@@ -39,13 +42,13 @@ type Shard {
   found: Found = Found {},
   is_visited: List<Bool> = [],  // by block
 
-  // The blocks that wait for a first visit, by how many cells their tops have, and a bit for each
-  // list that has any.
+  // The blocks that wait for a visit, by how many cells their tops have, and a bit for each list
+  // that has any.
   queues: List<List<u32>> = List.filled(word_bits, List<u32>()),
   busy_queues: u64 = 0,
 
   inbox: Inbox = Inbox {},
-  outbox: Outbox = Outbox {},
+  outbox: Outbox,
   added: List<Chunk> = [],  // scratch space
 }
 
@@ -70,7 +73,9 @@ type Arrival { parcel: Parcel, sender: u8, earlier: u32? = none }
 type Parcel { top: Top, from: u32, to: u32 }
 
 pub type Outbox {
+  batch_size: Int,  // how many parcels, chunks and strangers make it full
   parcels: List<List<Parcel>> = List.filled(shard_count, List<Parcel>()),
+  parcel_count: Int = 0,
   chunks: List<Chunk> = [],
   strangers: List<Word> = [],  // whose bases have no number yet
 
@@ -112,7 +117,8 @@ pub fn reachable_by(
 ) -> List<Found> {
   require batch_size >= 1
 
-  var shards = List.filled(shard_count, Shard {}), sent = List.filled(shard_count, Outbox {})
+  var shards = List.filled(shard_count, Shard { outbox: Outbox { batch_size } })
+  var sent = List.filled(shard_count, Outbox { batch_size })
   shards[0].outbox.strangers.push(blocks.game.pack(start))
   var open_queues: u64 = 0
   loop {
@@ -120,7 +126,7 @@ pub fn reachable_by(
     for number, edit shard in shards {
       shard.outbox.number_strangers(edit blocks)
       swap(edit shard.outbox, edit sent[number])
-      parcel_count += sent[number].parcels.sum(parcels => parcels.size)
+      parcel_count += sent[number].parcel_count
       busy_queues |= shard.busy_queues
     }
 
@@ -132,7 +138,7 @@ pub fn reachable_by(
     each_shard(edit shards, work, (number, edit shard) => {
       shard.outbox.clear(blocks)
       shard.take_in(blocks, sent, number, visit)
-      shard.visit_queues(blocks, open_queues, batch_size, visit)
+      shard.visit_queues(blocks, open_queues, visit)
     })
 
     state_count = shards.sum(shard => shard.found.state_count)
@@ -152,37 +158,27 @@ fn Shard.next_queue_size(self, open_queues: u64) -> Int {
   @queues[@next_queue(open_queues) else return 0].size
 }
 
-// Makes up to `batch_size` first visits.
+// Visits blocks that wait, until the outbox is full.
 inline fn Shard.visit_queues(
   edit self,
   blocks: Blocks,
   open_queues: u64,
-  batch_size: Int,
   visit: fn(Blocks, Opened, [Chunk], edit Outbox),
 ) {
-  var room = batch_size
-  while room > 0 and @next_queue(open_queues) is some(cell_count) {
+  while not @outbox.is_full() and @next_queue(open_queues) is some(cell_count) {
     edit queue = @queues[cell_count]
-    batch = queue.last_items(room)
-    for at, position in batch {
-      if batch.get(at + 2 * lookahead) is some(later) {
-        @found.sets.prefetch(later)
-        @found.tops.words.prefetch(later)
-      }
-
-      if batch.get(at + lookahead) is some(later) { prefetch(@found.sets[later]) }
-      @is_visited[position] = true
-      visit(
-        blocks,
-        blocks.game.open(@found.tops.words[position]),
-        @found.sets[position],
-        edit @outbox,
-      )
+    position = queue.pop() else panic("the queue is busy")
+    if queue.get(queue.size - 2 * lookahead) is some(later) {
+      @found.sets.prefetch(later)
+      @found.tops.words.prefetch(later)
     }
 
-    room -= batch.size
-    queue.truncate(queue.size - batch.size)
+    if queue.get(queue.size - lookahead) is some(later) { prefetch(@found.sets[later]) }
     if queue.is_empty() { @busy_queues &= ~(u64(1) << cell_count) }
+    @is_visited[position] = true
+    if not @outbox.fill(blocks, @found.tops.words[position], @found.sets[position], visit) {
+      @enqueue(blocks, position)
+    }
   }
 }
 
@@ -217,19 +213,23 @@ simd fn Shard.take_in(
     if set.is_empty() {
       set = copy arrived
       @found.state_count += number_set.count(arrived)
-      cell_count = blocks.game.unpack(arrival.parcel.top).stack.count_ones()
-      @queues[cell_count].push(position)
-      @busy_queues |= u64(1) << cell_count
+      @enqueue(blocks, position)
       continue
     }
 
     @added.clear()
     number_set.add_all(edit set, arrived, edit @added)
     @found.state_count += number_set.count(@added)
-    if @is_visited[position] and not @added.is_empty() {
-      visit(blocks, blocks.game.open(arrival.parcel.top), @added, edit @outbox)
-    }
+    if not @is_visited[position] or @added.is_empty() { continue }
+    if not @outbox.fill(blocks, arrival.parcel.top, @added, visit) { @enqueue(blocks, position) }
   }
+}
+
+inline fn Shard.enqueue(edit self, blocks: Blocks, position: u32) {
+  cell_count = blocks.game.unpack(@found.tops.words[position]).stack.count_ones()
+  @queues[cell_count].push(position)
+  @busy_queues |= u64(1) << cell_count
+  @is_visited[position] = false
 }
 
 // Makes a delivery for each block that has parcels, and gives a new top its position.
@@ -272,6 +272,27 @@ inline fn Arrival.chunks_in(self, sent: [Outbox]) -> [Chunk] {
   sent[@sender].chunks[@parcel.from..@parcel.to]
 }
 
+inline fn Outbox.is_full(self) -> Bool {
+  @parcel_count + @chunks.size + @strangers.size >= @batch_size
+}
+
+// Visits some of a block's states. Returns false if there may not have been room for all that they
+// lead to.
+inline fn Outbox.fill(
+  edit self,
+  blocks: Blocks,
+  top: Top,
+  set: [Chunk],
+  visit: fn(Blocks, Opened, [Chunk], edit Outbox),
+) -> Bool {
+  if @is_full() { return false }
+  visit(blocks, blocks.game.open(top), set, edit self)
+  @has_room_for_a_stranger()
+}
+
+// A block that runs out of this room gets further at its next visit, when more bases have numbers.
+inline fn Outbox.has_room_for_a_stranger(self) -> Bool { @strangers.size < @batch_size }
+
 // Sends on all the states that these pieces can lead to, from the top with any of the set's bases.
 pub simd fn Outbox.deal(edit self, blocks: Blocks, top: Opened, pieces: PieceSet, set: [Chunk]) {
   // The moves that keep the whole set share one copy of it.
@@ -308,7 +329,7 @@ inline fn Outbox.land_in_bases(edit self, blocks: Blocks, spot: Spot, set: [Chun
       if blocks.find(base) is some(next) {
         @collectors[cells_gone].add(next)
         used_collectors |= u64(1) << cells_gone
-      } else {
+      } else if @has_room_for_a_stranger() {
         @strangers.push(blocks.join(blocks.next_top(spot, cells_gone), base))
       }
     })
@@ -326,6 +347,7 @@ inline fn Outbox.land_in_bases(edit self, blocks: Blocks, spot: Spot, set: [Chun
 inline fn Outbox.send(edit self, top: Top, from: Size, to: Size) {
   if from < to {
     @parcels[shard_of(top)].push(Parcel { top, from: u32(from), to: u32(to) })
+    @parcel_count += 1
   }
 }
 
@@ -340,6 +362,7 @@ fn Outbox.number_strangers(edit self, edit blocks: Blocks) {
 
 fn Outbox.clear(edit self, blocks: Blocks) {
   for edit parcels in @parcels { parcels.clear() }
+  @parcel_count = 0
   @chunks.clear()
   for rows in 0..=blocks.base_rows {
     @collectors[rows * blocks.game.well.width].make_room(blocks.group_count())
