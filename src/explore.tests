@@ -30,3 +30,12 @@ test "nothing is lost between lanes or batches" {
 test "it gives up if there's one word more than the limit" {
   expect numbers(2999, each(1, 7, 100)) fails TooManyStates { limit: 2999 }
 }
+
+// A number leads to those that have one more bit.
+test "the words come by distance from the start" {
+  found = reachable(0, 1024, (word, edit lane) => {
+    for bit in 0..10 { lane.reach(word | (u64(1) << bit)) }
+  }, 1)
+
+  expect found.map(word => word.count_ones()).is_sorted()
+}
