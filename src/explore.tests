@@ -39,3 +39,23 @@ test "the words come by distance from the start" {
 
   expect found.map(word => word.count_ones()).is_sorted()
 }
+
+test "they do in any graph, however its batches fall" (steps: [u16; 5], lane_size: u8) {
+  found = reachable(0, 2000, (word, edit lane) => {
+    for next in steps_from(word, steps) { lane.reach(next) }
+  }, lane_size % 4 + 1)
+
+  var distances = Map.of_pairs([(u64(0), 0)]), done = 0
+  while done < distances.size {
+    for next in steps_from(distances.key_at(done), steps) {
+      _ = distances.get_or_insert(next, distances.value_at(done) + 1)
+    }
+
+    done += 1
+  }
+
+  expect found.sorted() == distances.keys().sorted()
+  expect found.map(word => distances[word]).is_sorted()
+}
+
+fn steps_from(word: u64, steps: [u16]) -> List<u64> { steps.map(step => (7 * word + step) % 2000) }
