@@ -38,11 +38,12 @@ Options is cli.Cli { command as "COMMAND" }
 Solve is cli.Cli { out as "-o --out", max_states as "--max-states N" }
 Show is cli.Cli { pieces as "--pieces N", seed as "--seed N" }
 
-table Exit  | code: u8 {
-  flawed    | 1
-  bad_input | 2
-  not_saved | 3
-  too_large | 4
+table Exit    | code: u8 {
+  flawed      | 1
+  bad_input   | 2
+  not_saved   | 3
+  too_large   | 4
+  not_printed | 101
 }
 
 // That's about as many lines as the longest strategy that `solve` doesn't make into a ledger.
@@ -267,13 +268,10 @@ fn check(game: Game, file: cli.File) {
 }
 
 fn show(game: Game, file: cli.File, options: Show) {
-  (frames, ending) = match read_winning_strategy(game, file) {
-    :survival(answers) =>
-      (replay.survive(game, answers, options.pieces, options.seed), "And so on, forever.")
-    :dealer(threats) => (replay.resist(game, threats), "The last piece fits nowhere.")
+  strategy = read_winning_strategy(game, file)
+  io.with_stdout(add => replay.show(game, strategy, options.pieces, options.seed, add)) catch e {
+    fail Failure { exit: :not_printed, message: e.unquoted() }
   }
-
-  Console.print("{replay.draw(game, frames)}{ending}")
 }
 
 fn run(command: Command) {

@@ -3,31 +3,30 @@ import random
 import ./dealer { each_piece }
 import ./game { Game, State, start }
 import ./piece { PieceId, Placement }
-import ./strategy { Answers, Threats, chosen_placement }
+import ./strategy { Answers, Strategy, Threats, chosen_placement }
 import ./well { Cells, Well }
 
 const page_width = 80
 const gap = "  "
 
 // `landed` is where the piece came to rest on `stack`. It's none if the piece fit nowhere.
-pub data Frame { stack: Cells, piece: PieceId, landed: Cells? }
+data Frame { stack: Cells, piece: PieceId, landed: Cells? }
 
-// The dealer picks at random among the pieces that it may offer.
-pub fn survive(game: Game, answers: Answers, piece_count: Size, seed: u64) -> List<Frame> {
-  var frames = List<Frame>(), state = start, rng = random.new(seed)
-  for _ in 0..piece_count {
-    var offers = List<PieceId>()
-    each_piece(game.dealer.offers(state.memory), piece => offers.push(piece))
-    piece = offers[rng.below(offers.size)]
-    placement = chosen_placement(game, answers[state], piece) else panic("every piece is answered")
-    frames.push(play(game, edit state, piece, placement))
-  }
+// A game that never ends, in which the dealer picks at random among the pieces that it may offer.
+type Survivor { state: State, rng: random.Rng }
 
-  frames
+fn Survivor.new(seed: u64) -> Survivor { Survivor { state: start, rng: random.new(seed) } }
+
+fn Survivor.next_frame(edit self, game: Game, answers: Answers) -> Frame {
+  var offers = List<PieceId>()
+  each_piece(game.dealer.offers(@state.memory), piece => offers.push(piece))
+  piece = offers[@rng.below(offers.size)]
+  placement = chosen_placement(game, answers[@state], piece) else panic("every piece is answered")
+  play(game, edit @state, piece, placement)
 }
 
 // The player picks the placement for which the dealer's promise is longest.
-pub fn resist(game: Game, threats: Threats) -> List<Frame> {
+fn resist(game: Game, threats: Threats) -> List<Frame> {
   var frames = List<Frame>(), state = start
   loop {
     piece = threats[state].piece
@@ -51,21 +50,47 @@ fn play(game: Game, edit state: State, piece: PieceId, placement: Placement) -> 
   frame
 }
 
-// Draws as many frames side by side as fit on a page.
-pub fn draw(game: Game, frames: [Frame]) -> Text {
-  drawn = List.filled_by(frames.size, at => frame_lines(game, frames[at], at + 1))
-  cell_width = drawn.flat_map(lines => lines.map(line => line.size)).max() else return ""
-  var text = ""
-  for strip in drawn.chunks(max((page_width + gap.size) / (cell_width + gap.size), 1)) {
-    for row in 0..strip[0].size {
-      line = strip.map(lines => lines[row].pad_end(cell_width)).join(gap)
-      text.add("{line.trim_end()}\n")
+// Passes the drawing of one game to `add`. Only a survival strategy uses the count and the seed.
+pub fn show<E>(game: Game, strategy: Strategy, count: Size, seed: u64, add: fn([u8]) fails E) {
+  match strategy {
+    :survival(answers) => {
+      var survivor = Survivor(seed)
+      draw(game, count, "{count}: O".size, _ => survivor.next_frame(game, answers), add)
+      add("And so on, forever.\n")
+    }
+    :dealer(threats) => {
+      frames = resist(game, threats)
+      draw(game, frames.size, "{frames.size}: O!".size, at => frames[at], add)
+      add("The last piece fits nowhere.\n")
+    }
+  }
+}
+
+// Draws as many frames side by side as fit on a page. It asks for each in turn, and keeps only one
+// strip of them, since there may be any number. In a narrow well, the last one's title may be wider
+// than its walls.
+fn draw<E>(
+  game: Game,
+  count: Size,
+  widest_title: Size,
+  frame_at: fn(Int) -> Frame,
+  add: fn([u8]) fails E,
+) {
+  cell_width = max(2 * game.well.width + 2, widest_title)
+  strip_size = max((page_width + gap.size) / (cell_width + gap.size), 1)
+  for first in 0..count by strip_size {
+    var strip = List<List<Text>>()
+    for at in first..min(first + strip_size, count) {
+      strip.push(frame_lines(game, frame_at(at), at + 1))
     }
 
-    text.push('\n')
-  }
+    for row in 0..strip[0].size {
+      line = strip.map(lines => lines[row].pad_end(cell_width)).join(gap)
+      add("{line.trim_end()}\n")
+    }
 
-  text
+    add("\n")
+  }
 }
 
 // A row that's about to disappear is marked on both walls.

@@ -7,7 +7,8 @@ test "a game lasts as long as the verdict says" (sample: Sample, seed: u64) {
   game = game_file.read(sample.description())
   match solver.solve(game).plan.plain() {
     :survival(answers) => {
-      frames = survive(game, answers, 30, seed)
+      var survivor = Survivor(seed)
+      frames = List.filled_by(30, _ => survivor.next_frame(game, answers))
       expect frames.count(frame => frame.landed is not none) == 30
     }
     :dealer(threats) => {
@@ -18,10 +19,15 @@ test "a game lasts as long as the verdict says" (sample: Sample, seed: u64) {
   }
 }
 
+fn lines_for_two_frames(game: Game) -> Int {
+  var text = List<u8>()
+  draw(game, 2, 4, _ => Frame { stack: 0, piece: 0, landed: 1 }, bytes => text.extend(bytes))
+  text.utf8_lossy().lines().size
+}
+
 test "frames wrap at the edge of the page" {
   game = game_file.read("well 19 x 1\npiece x #\ndeal any")
-  frame = Frame { stack: 0, piece: 0, landed: 1 }
-  expect draw(game, [frame, frame]).lines().size == 8
+  expect lines_for_two_frames(game) == 8
   narrower = game_file.read("well 18 x 1\npiece x #\ndeal any")
-  expect draw(narrower, [frame, frame]).lines().size == 4
+  expect lines_for_two_frames(narrower) == 4
 }
