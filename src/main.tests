@@ -164,6 +164,17 @@ test "a reader that goes away ends the tool with 141" with scenarios {
   })
 }
 
+test "the strategy is saved even if the verdict's reader has gone away" with scenarios {
+  with_tool(() => {
+    write_file("saved", "old")
+    process = start_command("solve squares -o saved")
+    process.close_output()
+    expect process.wait_for_exit(1m) == 141
+    expect read_file("saved")
+      == "survival strategy\nat - - answer O:0,0\nat ##../##.. - answer O:0,2\n"
+  })
+}
+
 // Dominoes that can't turn are lost in a well three wide. Every reachable state is in the strategy,
 // which has too many to be listed one by one.
 test "a long strategy is saved and checked, and a flaw in it is reported" with scenarios {
