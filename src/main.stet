@@ -238,6 +238,11 @@ fn solve(file: cli.File, options: Solve) {
 
   claim if succeeds and options.out is not none { save_strategy returned _ }
 
+  // Nothing comes between the search and the save. A print would end the program if its reader had
+  // gone.
+  claim before save_strategy(_, _, _) { Console.print never called and io.with_stdout never called }
+  claim after solver.solve(_, _, _) returned _ { options.out is none or save_strategy called }
+
   game = read_game(file)
   if options.out is some(out) { refuse_to_overwrite(file, out) }
   solution = solver.solve(game, options.max_states) catch e {
