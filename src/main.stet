@@ -44,6 +44,7 @@ table Exit    | code: u8 {
   not_saved   | 3
   too_large   | 4
   not_printed | 101
+  unread      | 141
 }
 
 // That's about as many lines as the longest strategy that `solve` doesn't make into a ledger.
@@ -182,6 +183,11 @@ fn mistake_in(file: cli.File, line_number: Int?, message: Str) -> Failure {
   Failure { exit: :bad_input, message: "{place}: {message}" }
 }
 
+fn lost_output(error: io.Error) -> Failure {
+  exit: Exit = if error.reason is :closed { :unread } else { :not_printed }
+  Failure { exit, message: error.unquoted() }
+}
+
 spec fn verdict_for(count: Int?) -> [u8] {
   pieces = count else return "Yes: this well can last forever."
   "No: the dealer can end the game within "
@@ -207,26 +213,28 @@ fn verdict(plan: Plan) -> Text {
   "No: the dealer can end the game within {count.with_noun("piece", "pieces")}."
 }
 
-fn print_solution(solution: Solution) {
-  Console.print(verdict(solution.plan))
-  Console.print("reachable states:  {solution.reachable_count.with_commas()}")
-  Console.print("rounds of removal: {solution.round_count.with_commas()}")
-  Console.print("safe states:       {solution.safe_count.with_commas()}")
-  Console.print("strategy's states: {solution.plan.state_count().with_commas()}")
+fn counts(solution: Solution) -> Text {
+  """
+    reachable states:  {solution.reachable_count.with_commas()}
+    rounds of removal: {solution.round_count.with_commas()}
+    safe states:       {solution.safe_count.with_commas()}
+    strategy's states: {solution.plan.state_count().with_commas()}
+
+    """
 }
 
 fn solve(file: cli.File, options: Solve) {
   // The first line is the verdict of the strategy that was checked, with the fewest pieces.
-  claim before Console.print(line) {
-    Console.print called
-      or (last read_game(from) returned game
-        and identical(from, file)
-        and last solver.solve(_, _, _) returned solution
-        and is_verdict(line, game, solution.plan)
-        and if solution.plan.stated_count() is some(count) { game.can_last(start, count - 1) })
+  claim before io.write_stdout(text) {
+    last read_game(from) returned game
+      and identical(from, file)
+      and last solver.solve(_, _, _) returned solution
+      and is_verdict(verdict_for(solution.plan.stated_count()), game, solution.plan)
+      and (verdict_for(solution.plan.stated_count()) + "\n").is_prefix_of(text)
+      and if solution.plan.stated_count() is some(count) { game.can_last(start, count - 1) }
   }
 
-  claim if succeeds { Console.print called }
+  claim if succeeds { io.write_stdout returned _ }
 
   // What's saved is that same strategy.
   claim before save_strategy(solved, saved, _) {
@@ -240,7 +248,8 @@ fn solve(file: cli.File, options: Solve) {
 
   // Nothing comes between the search and the save. A print would end the program if its reader had
   // gone.
-  claim before save_strategy(_, _, _) { Console.print never called and io.with_stdout never called }
+  claim Console.print never called
+  claim before save_strategy(_, _, _) { io.with_stdout never called }
   claim after solver.solve(_, _, _) returned _ { options.out is none or save_strategy called }
 
   game = read_game(file)
@@ -252,8 +261,10 @@ fn solve(file: cli.File, options: Solve) {
     }
   }
 
-  print_solution(solution)
+  var unprinted: io.Error? = none
+  io.write_stdout("{verdict(solution.plan)}\n{counts(solution)}") catch e { unprinted = e }
   if options.out is some(out) { save_strategy(game, solution.plan, out) }
+  if unprinted is some(e) { fail lost_output(e) }
 }
 
 fn check(game: Game, file: cli.File) {
@@ -275,7 +286,7 @@ fn check(game: Game, file: cli.File) {
 fn show(game: Game, file: cli.File, options: Show) {
   strategy = read_winning_strategy(game, file)
   io.with_stdout(add => replay.show(game, strategy, options.pieces, options.seed, add)) catch e {
-    fail Failure { exit: :not_printed, message: e.unquoted() }
+    fail lost_output(e)
   }
 }
 
@@ -290,6 +301,8 @@ fn run(command: Command) {
 fn main() -> u8 {
   options = cli.read<Options>("well") catch e { return cli.report(e) }
   run(options.command) catch failure {
+    // As is usual, a reader that has gone away gets no message.
+    if failure.exit is :unread { return failure.exit.code }
     return io.report(failure.exit.code, "well: {system.unquoted_line(failure.message)}")
   }
 
