@@ -137,6 +137,18 @@ fn save_strategy(game: Game, plan: Plan, file: cli.File) -> ignorable Sent {
   proved require plan.passes(game)
   claim if succeeds { plan.is_said_by(game, result) }
 
+  // It writes to no other file, and succeeds only if the library has saved this one.
+  claim never uses files except [
+    io.save_or_print,
+    file_changes.save_by_writer,
+    file_changes.Writer.add,
+  ]
+  claim before io.save_or_print(path, _) { path is some(named) and identical(named, file.path()) }
+  claim before file_changes.save_by_writer(path, _, _) { identical(path, file.path()) }
+  claim if succeeds {
+    io.save_or_print returned _ or file_changes.save_by_writer returned _
+  }
+
   {
     if plan is :paged(ledger) and save_to_plain_file(game, ledger, file) is some(sent) {
       return sent
@@ -245,6 +257,14 @@ fn solve(file: cli.File, options: Solve) {
   }
 
   claim if succeeds and options.out is not none { save_strategy returned _ }
+
+  // It changes no file but the one that --out names, which was found not to be the game.
+  claim never uses files except [files.read, save_strategy]
+  claim before save_strategy(_, _, to) {
+    options.out is some(out)
+      and identical(to, out)
+      and io.is_same_file(file.path(), out.path()) returned false
+  }
 
   // Nothing comes between the search and the save. A print would end the program if its reader had
   // gone.
