@@ -22,5 +22,5 @@
 - The same game always gives the same strategy file, with the start first, on any number of cores. The order of the other lines means nothing. It's by distance from the start, except in most dealer's strategies of over 50,000 states, where states with the same upper rows and memory are side by side.
 - `check` judges every listed state, even one that the strategy never gets to. It ignores an answer to a piece that can't be offered, and accepts a dealer's number that's larger than it need be.
 - A state that's listed twice, a piece that's answered twice and a placement that doesn't exist are bad input, and not flaws.
-- A strategy file may have comments and blank lines, as a game may.
+- A strategy file may have comments, blank lines, CR LF endings and a byte-order mark, as a game may.
 - `--out` replaces its file whole or not at all, and refuses to replace the game. The verdict is printed even if the save then fails, and the strategy is saved even if the verdict can't be printed.

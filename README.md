@@ -92,8 +92,10 @@ Verdicts:
 - The number that `solve` prints is the fewest possible: the player can always place one piece less. `check` doesn't ask that of a file.
 
 Files:
+- `solve` changes no file but the one that `--out` names, which it has found not to be the game. It succeeds only if that file was saved.
 - What `solve` writes says just the strategy that passed, with each state once, and the plain reader reads it back as that strategy.
 - The plain reader accepts just the texts that follow the format and list no state twice, and takes each to mean what it says.
+- The strategy that `check` passes is the one that the whole file says, whichever reader it gets.
 - If the quick check passes a file, the plain reader would take that file to be the same strategy.
 
 ### Checked on every run
@@ -104,12 +106,11 @@ Files:
 ### Where the proofs stop
 - Most are about calls that return, and don't rule out a panic or running out of memory.
 - Those about writing end at the bytes that are handed to the library's file calls, which each writer notes as it passes them on.
-- Those about the plain reader begin with a text's lines. The command's loop that hands it a file's lines, as the library cuts them, is only tested.
-- Those about the quick reader suppose that the file doesn't change while it's read, and that the library's fold on many cores gives what a loop would.
+- Those about reading a strategy suppose that the file doesn't change while it's read. The quick reader's also suppose that the library's fold on many cores gives what a loop would.
 
 ### Only tested
 - That the search finds a strategy that passes, and its counts of states and rounds. These are compared with a slow model on a grid of cells, and so are its moves.
-- That the quick reader, the quick check and the third check accept what's right. The plain check is proved to.
+- That the quick reader, the quick check, the third check and the loop that cuts a file into lines accept what's right. The plain check is proved to.
 - That a dealer's numbers for the states after the start are the fewest too, and that a placement is named by its fewest turns.
 - Reading a game's lines: the well's size, the tetrominoes' drawings, `no turning` and the dealer's rule.
 - The number of states that `check` prints, the messages about bad input and flaws, what `show` draws, and that a save is whole or not at all.

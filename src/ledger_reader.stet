@@ -19,7 +19,7 @@ import ./pattern { Pattern, what_matches_say }
 import ./portion { Portion, is_split }
 import ./strategy_file
 import ./strategy_text {
-  Listing, Words, ending_a_line, ends_a_line, joining_texts, say_dealer, say_threats, statement,
+  Listing, Words, ends_a_line, joining_texts, one_more_line, say_dealer, say_threats, statement,
   statements,
 }
 

@@ -14,7 +14,7 @@ import ./removal { max_states }
 import ./replay
 import ./solver { Solution, StateLimit }
 import ./strategy { Flaw, Strategy, is_closed }
-import ./strategy_file { Sent }
+import ./strategy_file { Sent, is_file_of }
 
 // Decides whether a falling-block game can be survived forever.
 data Options { command: Command }
@@ -62,26 +62,21 @@ fn read_game(file: cli.File) -> Game {
   }
 }
 
-fn read_strategy(game: Game, file: cli.File) -> Strategy {
-  var reader = strategy_file.Reader.new(), line_number = 0
-  io.reader(file.path()).each_line(line => {
-    line_number += 1
-    reader.add_line(game, line)
-  }) catch e {
+// Reads a strategy, and fails unless it wins the game.
+fn read_winning_strategy(game: Game, file: cli.File) -> Strategy {
+  claim if succeeds { is_closed(game, result) }
+  claim every contents: List<u8> {
+    if succeeds and io.holds(file.path().display(), contents) { is_file_of(game, contents, result) }
+  }
+
+  strategy = strategy_file.load(game, file.path()) catch e {
     fail match e {
-      strategy_file.Problem(problem) => mistake_in(file, line_number, problem.message)
+      strategy_file.Mistake(mistake) =>
+        mistake_in(file, mistake.line_number, mistake.problem.message)
       io.Error(error) => Failure { exit: :bad_input, message: error.unquoted() }
     }
   }
 
-  reader.finish() catch problem { fail mistake_in(file, none, problem.message) }
-}
-
-// Reads a strategy, and fails unless it wins the game.
-fn read_winning_strategy(game: Game, file: cli.File) -> Strategy {
-  claim if succeeds { is_closed(game, result) }
-
-  strategy = read_strategy(game, file)
   if strategy.find_flaw(game) is some(flaw) {
     fail Failure { exit: :flawed, message: "{file.text()}: {describe(game, flaw)}" }
   }
@@ -95,10 +90,13 @@ fn read_winning_plan(game: Game, file: cli.File) -> Plan {
   claim never uses files except [files.read]
   claim if succeeds { result.passes(game) }
 
-  // If it's the ledger that passed, that's what the file says.
+  // What passed is what the file says.
   claim every contents: List<u8> {
-    if succeeds and result is :paged(ledger) and io.holds(file.path().display(), contents) {
-      says_ledger(game, contents, ledger)
+    if succeeds and io.holds(file.path().display(), contents) {
+      match result {
+        :listed(strategy) => is_file_of(game, contents, strategy)
+        :paged(ledger) => says_ledger(game, contents, ledger)
+      }
     }
   }
 

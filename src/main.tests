@@ -102,6 +102,23 @@ test "check says what's wrong with a strategy" with scenarios {
   })
 }
 
+test "check reads every line, however a file begins and ends" with scenarios {
+  (mark, newline, ending) =
+    (each("", "\u{feff}"), each("\n", "\r\n"), each("", "\n", "\n# The end."))
+  comment = "#".repeat(each(1, 200_000))
+  lines = ["survival strategy", comment, "at - - answer O:0,0", "at ##../##.. - answer O:0,2"]
+  text = "{mark}{lines.join(newline)}{ending}"
+  with_tool(() => {
+    write_file("right", text)
+    expect run_command("check squares right").stdout
+      .starts_with("The strategy holds in its 2 states.")
+
+    write_file("wrong", text.replace("O:0,2", "O:0,3"))
+    expect run_command("check squares wrong")
+      == refusal(2, "wrong:4: the piece has no such placement")
+  })
+}
+
 test "a strategy isn't saved over its game, or lost without a word" with scenarios {
   with_tool(() => {
     expect run_command("solve squares -o ./squares") == refusal(2, "--out would overwrite the game")

@@ -1,6 +1,8 @@
 // Writes and reads a strategy as text, with a line for each state. README.md has the format.
 part proofs/strategy_file
 
+import io
+import system
 import ./dealer { Memory }
 import ./game { Game, State, find_piece }
 import ./game_file { is_comment }
@@ -10,7 +12,8 @@ import ./strategy_text {
   Listing, Words, a_line_says_one_lot_of_answers, a_line_says_one_threat, adding_a_word,
   are_answers, ending_a_line, ends_a_line, is_answer, is_bag, is_dealer_text, is_memory, is_name,
   is_number, is_threat_line, is_word, joining_texts, more_of_a_dealer_text, one_line_is_a_list,
-  one_word, say_answers, say_dealer, say_strategy, say_survival, say_threat, statement, statements,
+  one_more_line, one_word, say_answers, say_dealer, say_strategy, say_survival, say_threat,
+  statement, statements,
 }
 import ./well { a_stack_has_a_drawing, has, same_cells_are_equal, word_bits }
 
@@ -139,15 +142,15 @@ fn write_answers(game: Game, state: State, answers: [Answer], edit line: Text) {
 }
 
 // A file may be too large to hold as text, so it's read a line at a time.
-pub type Reader { strategy: Strategy? }
+type Reader { strategy: Strategy? }
 
-pub fn Reader.new() -> Reader {
+fn Reader.new() -> Reader {
   claim result.strategy is none
 
   Reader { strategy: none }
 }
 
-pub fn Reader.add_line(edit self, game: Game, line: [u8]) {
+fn Reader.add_line(edit self, game: Game, line: [u8]) {
   claim every lines: List<Words> {
     if succeeds and (old self).has_read(game, lines) { @has_read(game, lines + statement(line)) }
   }
@@ -193,9 +196,98 @@ fn add_threat(game: Game, words: [[u8]], edit listed: Threats) {
   if listed.put(state, threat) is not none { fail Problem.repeated_state }
 }
 
-pub fn Reader.finish(take self) -> Strategy { (take @strategy) else fail Problem.no_heading }
+fn Reader.finish(take self) -> Strategy { (take @strategy) else fail Problem.no_heading }
 
-// Reads a whole text, as the command reads a file's lines.
+// There's no line number if the fault is in the file as a whole.
+pub data Mistake { problem: Problem, line_number: Int? = none }
+
+const byte_order_mark: [u8] = [0xef, 0xbb, 0xbf]
+
+// Reads a strategy from a file or a pipe.
+pub fn load(game: Game, path: Path) -> Strategy {
+  claim never uses files except [files.read]
+  claim every contents: List<u8> {
+    if succeeds and io.holds(path.display(), contents) { is_file_of(game, contents, result) }
+  }
+
+  var input = io.reader(path), reader = Reader.new(), line_number = 0, is_at_end = false
+  skip_the_mark(edit input)
+  spec first = input.position()
+  spec var text: [u8] = []
+  while not is_at_end {
+    invariant input.name == path.display() and input.end == system.no_limit
+    invariant reader.has_read(game, statements(text)) and (is_at_end or ends_a_line(text))
+    invariant every contents: List<u8> {
+      if io.holds(path.display(), contents) {
+        first == mark_size(contents)
+          and first <= input.position() <= contents.size
+          and text == contents[first..input.position()]
+          and (not is_at_end or input.position() == contents.size)
+      }
+    }
+
+    size = buffer_a_line(edit input)
+    line = input.buffered()[..size]
+    is_at_end = line.last() != '\n'
+    line_number += 1
+    reader.add_line(game, line) catch problem { fail Mistake { problem, line_number } }
+    proof one_more_line(text, line)
+    spec text = text + line
+    input.skip(size)
+  }
+
+  reader.finish() catch problem { fail Mistake { problem } }
+}
+
+fn skip_the_mark(edit input: io.Reader) {
+  proved require input.position() == 0, input.end == system.no_limit, input.buffered().is_empty()
+  claim input.name == old input.name and input.end == old input.end
+  claim every contents: List<u8> {
+    if succeeds and io.holds(input.name, contents) { input.position() == mark_size(contents) }
+  }
+
+  _ = input.fill(byte_order_mark.size)
+  if input.buffered().starts_with(byte_order_mark) { input.skip(byte_order_mark.size) }
+}
+
+// Returns the size of the next line, with its newline unless the input ends first.
+fn buffer_a_line(edit input: io.Reader) -> Size {
+  proved require input.end == system.no_limit
+  spec from = old input.position()
+  claim input.name == old input.name and input.end == old input.end and input.position() == from
+  claim if succeeds {
+    result <= input.buffered().size and input.buffered()[..result].find_or_end('\n') >= result - 1
+  }
+
+  claim every contents: List<u8> {
+    if succeeds and io.holds(input.name, contents) and from <= contents.size {
+      contents.slice(from, from + result) == input.buffered()[..result]
+        and (input.buffered()[..result].last() == '\n' or from + result == contents.size)
+    }
+  }
+
+  var searched: Size = 0
+  while input.fill(searched + 1) > searched {
+    invariant input.name == old input.name and input.end == old input.end
+    invariant searched <= input.buffered().size and not input.buffered()[..searched].has('\n')
+
+    searched += input.buffered()[searched..].find_or_end('\n')
+    if searched < input.buffered().size { return searched + 1 }
+  }
+
+  searched
+}
+
+// Whether the file says just this strategy, after any byte-order mark.
+pub spec fn is_file_of(game: Game, contents: [u8], strategy: Strategy) -> Bool {
+  say_strategy(game, statements(contents[mark_size(contents)..]), strategy)
+}
+
+spec fn mark_size(contents: [u8]) -> Int {
+  if byte_order_mark.is_prefix_of(contents) { byte_order_mark.size } else { 0 }
+}
+
+// Reads a whole text, as `load` reads a file.
 pub fn read(game: Game, text: [u8]) -> Strategy {
   claim if succeeds { say_strategy(game, statements(text), result) }
   claim if is_a_strategy(game, statements(text)) { succeeds }

@@ -27,14 +27,6 @@ spec fn Parser.is_sound(self, game: Game, drawing: BaseDrawing, is_first: Bool) 
     }
 }
 
-proof fn one_more_line(text: [u8], line: [u8]) {
-  require ends_a_line(text), line.find_or_end('\n') >= line.size - 1
-  claim statements(text + line) == statements(text) + statement(line)
-
-  joining_texts(text, line)
-  if line.last() == '\n' { ending_a_line(line[..line.size - 1]) } else { ending_a_line(line) }
-}
-
 proof fn more_statements(
   game: Game,
   lines: [Words],

@@ -71,6 +71,14 @@ pub proof fn joining_texts(a: [u8], b: [u8]) {
   }
 }
 
+pub proof fn one_more_line(text: [u8], line: [u8]) {
+  require ends_a_line(text), line.find_or_end('\n') >= line.size - 1
+  claim statements(text + line) == statements(text) + statement(line)
+
+  joining_texts(text, line)
+  if line.last() == '\n' { ending_a_line(line[..line.size - 1]) } else { ending_a_line(line) }
+}
+
 pub proof fn a_drawing_is_a_word(game: Game, text: [u8], stack: Cells) {
   require game.well.is_drawing(text, stack)
   claim is_word(text)
