@@ -78,6 +78,7 @@ There are two checks of a strategy. The *plain check* takes a state at a time. T
 
 ### Proved
 The rules that the checks play by:
+- A game begins with an empty well, and with nothing dealt.
 - A piece ends the game just if a filled cell stops it before it's wholly inside the well. Otherwise it falls straight down as far as it can. Then just the full rows disappear, and the others keep their order.
 - A piece lands with all of its cells, on cells that were empty. The cells afterward, plus a row's width for each row cleared, equal the cells before plus the piece's.
 - A piece has the cells that its drawing marks. Each of its placements has just those cells, turned as it says and in the column that it names. No way to turn and drop it is left out.

@@ -1,7 +1,7 @@
 // A whole game: a well, its pieces and a dealer.
 import ./dealer { Dealer, Memory }
 import ./piece { Piece, PieceId, Placement }
-import ./well { Cells, Well, word_bits }
+import ./well { Cells, Well, has, word_bits }
 
 pub data Game { well: Well, pieces: List<Piece>, dealer: Dealer }
   where pieces.size == dealer.piece_count, fits_in_a_word(well, dealer), can_be_told_apart(pieces)
@@ -10,6 +10,12 @@ pub data Game { well: Well, pieces: List<Piece>, dealer: Dealer }
 pub data State { stack: Cells, memory: Memory }
 
 pub const start = State { stack: 0, memory: 0 }
+
+// Every verdict is about a game that begins with an empty well, and with nothing dealt.
+pub proof fn nothing_comes_before_the_start(dealer: Dealer) {
+  claim every at in 0..word_bits { not has(start.stack, at) }
+  claim dealer.memory_after([]) == start.memory
+}
 
 pub fn fits_in_a_word(well: Well, dealer: Dealer) -> Bool {
   well.cell_count() + dealer.memory_bits() <= word_bits

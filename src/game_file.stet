@@ -75,6 +75,13 @@ fn Draft.add(edit self, words: [Str], line_number: Int) {
 }
 
 fn Draft.add_piece(edit self, name: u8, drawing: Str) {
+  // The piece has the cells that are drawn, and no other piece changes.
+  claim if succeeds {
+    @shapes.get(name) is some(shape) and shape.is_drawn_by(drawing)
+  }
+
+  claim every other, shape in old @shapes { @shapes.get(other) == shape }
+
   if @shapes.has(name) { fail Problem.repeated_name }
   @shapes[name] = Shape.read(drawing) else fail Problem.bad_drawing
 }
@@ -86,6 +93,8 @@ fn read_size(width_text: Str, height_text: Str) -> Well? {
 }
 
 fn Draft.finish(self) -> Game {
+  claim if succeeds { result.well == @well }
+
   // Each piece can be dropped in just the ways that its shape can.
   claim if succeeds {
     result.pieces.size == @shapes.size and every at, piece in result.pieces {

@@ -27,6 +27,21 @@ test "in a well ten wide, the tetrominoes have their well-known numbers of place
   expect counts == [17, 9, 34, 17, 17, 34, 34]
 }
 
+test "each tetromino starts flat, and turns to look like its letter" {
+  (name, turns, letter) = each(
+    ("I", 1, "#../#../#../#.."),
+    ("O", 0, "##./##./.../..."),
+    ("T", 2, "###/.#./.../..."),
+    ("S", 0, ".##/##./.../..."),
+    ("Z", 0, "##./.##/.../..."),
+    ("J", 3, ".#./.#./##./..."),
+    ("L", 1, "#../#../##./..."),
+  )
+
+  drawing = tetromino_drawing(name[0]) else panic("it's a tetromino")
+  expect ways(drawing, Well { width: 3, height: 4 }).has("{turns},0 {letter}")
+}
+
 test "a piece is only dropped in the ways that fit" {
   expect ways("####", Well { width: 2, height: 4 }) == ["1,0 #./#./#./#.", "1,1 .#/.#/.#/.#"]
   expect ways("####", Well { width: 2, height: 4 }, may_turn: false).is_empty()
