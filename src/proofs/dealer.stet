@@ -56,7 +56,6 @@ proof fn one_more_from_the_bag(dealt: [PieceId], count: PieceCount, set: PieceSe
   claim is_bag(dealt + [piece], count, larger)
   claim (larger == all) == (dealt.size + 1 == count)
 
-  prove is_bag(dealt + [piece], count, larger)
   pigeonhole_in_range(dealt + [piece], each => Int(each), 0, count)
   if dealt.size + 1 == count { same_cells_are_equal(larger, all) }
   if larger == all {

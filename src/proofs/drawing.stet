@@ -68,19 +68,6 @@ spec fn Well.has_columns(self, row: [u8], columns: Int, above: Cells, stack: Cel
     }
 }
 
-// What a drawing has in a column of one of its rows, counted from the top.
-proof fn what_a_drawing_has(well: Well, text: [u8], row: Int, column: Int) {
-  require 0 <= row, 0 <= column <= well.width, row * (well.width + 1) + column < text.size
-  require text != "-"
-
-  spec byte = text[row * (well.width + 1) + column]
-  claim every stack: Cells {
-    if well.is_drawing(text, stack) {
-      if column == well.width { byte == '/' } else { byte is '#' | '.' }
-    }
-  }
-}
-
 proof fn reading_a_cell(well: Well, text: [u8], row: Int, column: Int, above: Cells, stack: Cells) {
   spec from = row * (well.width + 1)
 
@@ -106,10 +93,8 @@ proof fn reading_a_row(well: Well, text: [u8], row: Int, above: Cells, stack: Ce
     well.has_rows(text, row + 1, stack)
   }
 
-  if from + well.width < text.size { what_a_drawing_has(well, text, row, well.width) }
   if well.has_rows(text, row, above) and well.has_columns(text[from..], well.width, above, stack) {
     size = from + well.width
-    prove (row + 1) * well.width <= word_bits
     prove every at in 0..size { text[at] == well.symbol(stack, size - 1 - at) }
   }
 }

@@ -121,8 +121,6 @@ pub proof fn what_a_page_lists(ledger: Ledger, position: Int, listing: Listing) 
     prove spans.size > 0 and at < spans[spans.size - 1].end
     count_of_positive(listed[..at], listing)
     count_of_positive(listed[at + 1..], listing)
-  } else {
-    count_of_positive(listed, listing)
   }
 }
 

@@ -122,7 +122,6 @@ proof fn a_word_ends_at_a_space(stack: [u8], rest: [u8]) {
   claim rest[0].is_space()
 
   joining_words("at", ' ', stack + rest)
-  prove "at " + stack + rest == "at" + [' '] + (stack + rest)
 }
 
 proof fn a_line_is_a_template(game: Game, layout: Layout, line: [u8], stack: [u8], said: Listing) {

@@ -9,10 +9,6 @@ proof fn one_more_name(game: Game, text: [u8], at: Int, dealt: Memory, piece: Pi
   } else {
     is_bag(game, text[..at + 1], dealt | (u64(1) << piece))
   }
-
-  prove every other in 0..game.pieces.size {
-    (game.pieces[other].name == text[at]) == (other == piece)
-  }
 }
 
 proof fn the_next_line_fits(game: Game, reader: Reader, done: [Words], line: [u8], lines: [Words]) {
@@ -118,8 +114,6 @@ pub proof fn a_memory_reads_back(game: Game, memory: Memory) {
 
   if game.dealer.rule is :bag and memory != 0 {
     a_bag_has_its_names(game, memory, game.pieces.size)
-    prove every at in 0..word_bits { at < game.pieces.size or not has(memory, at) }
-    prove has(memory, memory.trailing_zeros())
   }
 }
 

@@ -81,10 +81,6 @@ pub proof fn same_cells_are_equal(a: Cells, b: Cells) {
   claim a == b
 }
 
-proof fn sharing_no_cell(a: Cells, b: Cells) {
-  claim (a & b == 0) == every at in 0..word_bits { not (has(a, at) and has(b, at)) }
-}
-
 proof fn room_is_no_overlap(well: Well, stack: Cells, piece: Cells, moved: Cells, rows: Int) {
   require is_lowered(piece, moved, rows * well.width), rows <= 0
   claim well.has_room(stack, piece, rows) == (moved & stack == 0)
@@ -95,10 +91,6 @@ proof fn one_row_lower(well: Well, stack: Cells, piece: Cells, moved: Cells, row
   claim is_lowered(piece, moved >> well.width, (rows + 1) * well.width)
   claim well.has_room(stack, piece, rows + 1)
     == (moved & well.floor() == 0 and (moved >> well.width) & stack == 0)
-
-  sharing_no_cell(moved, well.floor())
-  sharing_no_cell(moved >> well.width, stack)
-  prove every at in 0..word_bits { has(well.floor(), at) == (at < well.width) }
 }
 
 // The rows are cleared from the top down, and those below `from` are still as they were.
