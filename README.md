@@ -71,7 +71,9 @@ Measured on four cores, with the strategy saved and then checked:
 
 Most of that last `solve` is spent writing the file. `check` is that quick on a dealer's strategy that holds, in a plain file and in the order that `solve` gave it. It takes 11 s and 0.7 GB if the lines are in another order. It takes about 30 s and 2.6 GB to find a flaw in it or to read it from a pipe, and so does `show`.
 
-The search moves all the states that differ only in the well's bottom rows at once. In a very flat well there's little to share, and it goes a state at a time, which takes about 0.1 s and 20 to 50 MB for each million. One more row multiplies the states by about 14 in a well four wide. Memory can run out before the limit of two billion states, so give `--max-states` when you try a larger game.
+The search moves all the states that differ only in the well's bottom rows at once. In a very flat well there's little to share, and it goes a state at a time, which takes about 0.1 s and 20 to 50 MB for each million. One more row multiplies the states by about 14 in a well four wide. Memory can run out before the limit of two billion states, so give `--max-states` when you try a larger game. With a limit of a million, the widest games take up to about 200 MB, however many pieces they have.
+
+Each round of removal looks at all that's left, so a very long cycle is slow: one that ends the game after 160,000 pieces takes 6 s.
 
 ## What's proved, and what's tested
 There are two checks of a strategy. The *plain check* takes a state at a time. The *quick check* is only for a long dealer's strategy: `solve` may use it above 50,000 states, and `check` tries it first on a file of 4 MB or more. Everything else gets the plain check, and so does a file that the quick check doesn't pass.
@@ -106,11 +108,12 @@ Files:
 
 ### Where the proofs stop
 - Most are about calls that return, and don't rule out a panic or running out of memory.
-- Those about writing end at the bytes that are handed to the library's file calls, which each writer notes as it passes them on.
+- Those about writing end at the bytes that are handed to the library's file calls, which each writer notes as it passes them on. That it passes on just what it notes is only tested.
 - Those about reading a strategy suppose that the file doesn't change while it's read. The quick reader's also suppose that the library's fold on many cores gives what a loop would.
 
 ### Only tested
 - That the search finds a strategy that passes, and its counts of states and rounds. These are compared with a slow model on a grid of cells, and so are its moves.
+- How much memory the search takes before it gives up, and the order of a strategy's lines.
 - That the quick reader, the quick check, the third check and the loop that cuts a file into lines accept what's right. The plain check is proved to.
 - That a dealer's numbers for the states after the start are the fewest too, and that a placement is named by its fewest turns.
 - Reading a game's lines: the well's size, the tetrominoes' drawings, `no turning` and the dealer's rule.
