@@ -26,6 +26,8 @@
 
 It exits with 0 whoever wins, 1 if a strategy has a flaw, 2 for bad input, 3 if a strategy can't be saved, and 4 if the game has more states than `--max-states`. If its output is lost it exits with 101, or with 141 if the reader has gone away.
 
+If a save is interrupted, as by Ctrl-C, the old file stays whole. But a hidden `.NAME.….saving~` stays beside it until the next save to that name. It may have gigabytes, and is safe to delete.
+
 ## Games
 The well starts empty. The dealer looks at it and offers a piece. The player turns the piece, picks a column and lets it drop straight down. If it sticks out of the well, the game is over. Otherwise full rows disappear, and the rows above move down whole.
 
