@@ -84,7 +84,7 @@ inline fn Blocks.base_cells(self) -> Cells { (u64(1) << @base_bits) - 1 }
 pub fn Blocks.group_count(self) -> Size { @shadows.size }
 
 pub inline fn Blocks.split(self, word: Word) -> (Top, Base) {
-  State { stack, memory } = @game.unpack(word)
+  State { stack, memory, hand: _ } = @game.unpack(word)
   (@game.pack(State { stack: stack & ~@base_cells(), memory }), u32(stack & @base_cells()))
 }
 

@@ -1,24 +1,37 @@
-// A whole game: a well, its pieces and a dealer.
+// A whole game: a well, its pieces, a dealer and the player's aids.
 import ./dealer { Dealer, Memory }
+import ./hand { Aids, Hand, empty_hand }
 import ./piece { Piece, PieceId, Placement }
 import ./well { Cells, Well, has, word_bits }
 
-pub data Game { well: Well, pieces: List<Piece>, dealer: Dealer }
-  where pieces.size == dealer.piece_count, fits_in_a_word(well, dealer), can_be_told_apart(pieces)
+pub data Game { well: Well, pieces: List<Piece>, dealer: Dealer, aids: Aids = Aids {} }
+  where pieces.size == dealer.piece_count,
+    fits_in_a_word(well, dealer, aids),
+    can_be_told_apart(pieces)
 
-// A game as it stands between pieces, when it's the dealer's turn.
-pub data State { stack: Cells, memory: Memory }
+// A game as it stands between deals, when it's the dealer's turn.
+pub data State { stack: Cells, memory: Memory, hand: Hand = empty_hand }
 
 pub const start = State { stack: 0, memory: 0 }
+
+// What the player does after a deal. `placement` is a position in the list of the piece that drops,
+// and is none if no piece does.
+pub data Choice { uses_hold: Bool = false, placement: u8? }
+
+// What a choice comes to, whatever the stack is.
+pub data Step { hand: Hand, placement: Placement? }
+
+pub inline fn Choice.drop_count(self) -> Int { Int(@placement is not none) }
 
 // Every verdict is about a game that begins with an empty well, and with nothing dealt.
 pub proof fn nothing_comes_before_the_start(dealer: Dealer) {
   claim every at in 0..word_bits { not has(start.stack, at) }
   claim dealer.memory_after([]) == start.memory
+  claim start.hand.queue().is_empty() and start.hand.held() is none
 }
 
-pub fn fits_in_a_word(well: Well, dealer: Dealer) -> Bool {
-  well.cell_count() + dealer.memory_bits() <= word_bits
+pub fn fits_in_a_word(well: Well, dealer: Dealer, aids: Aids) -> Bool {
+  well.cell_count() + dealer.memory_bits() + aids.bits(dealer.piece_count) <= word_bits
 }
 
 // A strategy file gives a piece by its name, and a placement by its turns and its column.
@@ -36,43 +49,117 @@ pub fn can_be_told_apart(pieces: [Piece]) -> Bool {
   }
 }
 
-// Whether the stack is inside the well, and the dealer can have that memory.
+// Whether the stack is inside the well, and the game can have that memory and that hand.
 pub fn Game.can_hold(self, state: State) -> Bool {
-  @well.can_hold(state.stack) and state.memory <= @dealer.last_memory()
+  @well.can_hold(state.stack)
+    and state.memory <= @dealer.last_memory()
+    and @aids.can_hold(state.hand, @pieces.size)
 }
 
-// Returns the state after the piece is dealt and dropped, or none if that loses the game.
-pub fn Game.after(self, state: State, piece: PieceId, placement: Placement) -> State? {
+// Returns none if the player has no such choice when the piece is dealt.
+pub inline fn Game.step(self, hand: Hand, piece: PieceId, choice: Choice) -> Step? {
+  claim never panics
+
+  turn = try @aids.turn(hand, piece, choice.uses_hold)
+  if turn.dropped is none and choice.placement is none {
+    return Step { hand: turn.hand, placement: none }
+  }
+
+  placements = (try @pieces.get(try turn.dropped)).placements
+  Step { hand: turn.hand, placement: try placements.get(try choice.placement) }
+}
+
+// Returns the first of the player's choices that passes the test. Those that leave the hold alone
+// come first.
+pub inline fn Game.first_choice(
+  self,
+  hand: Hand,
+  piece: PieceId,
+  test: fn(Choice) -> Bool,
+) -> Choice? {
+  for uses_hold in [false, true] {
+    turn = @aids.turn(hand, piece, uses_hold) else continue
+    dropped = turn.dropped else {
+      choice = Choice { uses_hold, placement: none }
+      if test(choice) { return choice }
+      continue
+    }
+
+    for number in 0..(@pieces.get(dropped) else continue).placements.size {
+      choice = Choice { uses_hold, placement: u8(number) }
+      if test(choice) { return choice }
+    }
+  }
+
+  none
+}
+
+// Returns the state after the piece is dealt and the player has chosen. It's none if that loses the
+// game, or if there's no such choice.
+pub fn Game.after(self, state: State, piece: PieceId, choice: Choice) -> State? {
   require @dealer.may_offer(state.memory, piece)
   claim never panics
   claim terminates
 
-  // The game is lost just if the piece is stopped. Otherwise the well and the dealer each move on.
-  claim result?.stack == @well.drop(state.stack, placement.cells)?.stack
-  claim if result is some(next) { next.memory == @dealer.after(state.memory, piece) }
+  // The game is lost just if a piece drops and is stopped. If none drops, the stack stays as it is.
+  claim match @step(state.hand, piece, choice) {
+    none => result is none
+    some(step) => if step.placement is some(placement) {
+      result?.stack == @well.drop(state.stack, placement.cells)?.stack
+    } else {
+      result?.stack == state.stack
+    }
+  }
+
+  // The dealer and the hand each move on, and what drops is the piece that the hand lets go of.
+  claim if result is some(next) {
+    next.memory == @dealer.after(state.memory, piece)
+      and @aids.turn(state.hand, piece, choice.uses_hold) is some(turn)
+      and next.hand == turn.hand
+      and match (turn.dropped, choice.placement) {
+        (none, none) => next.stack == state.stack
+        (some(dropped), some(number)) => @pieces.get(dropped)?.placements.get(number)
+            is some(placement)
+          and next.stack == @well.drop(state.stack, placement.cells)?.stack
+        else => false
+      }
+  }
+
+  claim if result is some(next) {
+    @aids.empty_places(next.hand) == @aids.empty_places(state.hand) - 1 + choice.drop_count()
+  }
 
   // No cell gets outside the well, so all that `Well.drop` claims holds for the next piece too.
-  claim if result is some(next) and @can_hold(state) and @well.contains(placement.cells) {
+  claim if result is some(next)
+      and @can_hold(state)
+      and @well.contains(@step(state.hand, piece, choice)?.placement?.cells else 0) {
     @can_hold(next)
   }
 
-  landing = try @well.drop(state.stack, placement.cells)
-  State { stack: landing.stack, memory: @dealer.after(state.memory, piece) }
+  step = try @step(state.hand, piece, choice)
+  stack = if step.placement is some(placement) {
+    (try @well.drop(state.stack, placement.cells)).stack
+  } else {
+    state.stack
+  }
+
+  State { stack, memory: @dealer.after(state.memory, piece), hand: step.hand }
 }
 
 pub fn find_piece(pieces: [Piece], name: u8) -> PieceId? {
   PieceId.of(try pieces.find_where(piece => piece.name == name))
 }
 
-// Whether the player can place so many more pieces, whatever the dealer offers. It's what a verdict
+// Whether the player can drop so many more pieces, whatever the dealer offers. It's what a verdict
 // is about, and owes nothing to any strategy.
 pub spec fn Game.can_last(self, state: State, count: Int) -> Bool {
-  decreases max(count, 0)
+  decreases max(count, 0) + @aids.empty_places(state.hand)
 
   count <= 0 or every piece in 0..@pieces.size {
     if @dealer.may_offer(state.memory, u8(piece)) {
-      any placement in @pieces[piece].placements {
-        @after(state, u8(piece), placement) is some(next) and @can_last(next, count - 1)
+      any choice: Choice {
+        @after(state, u8(piece), choice) is some(next)
+          and @can_last(next, count - choice.drop_count())
       }
     }
   }

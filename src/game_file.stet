@@ -1,6 +1,7 @@
 // Reads the description of a game. README.md has the format.
 import ./dealer { Dealer, PieceCount, Rule, can_deal }
 import ./game { Game, find_piece, fits_in_a_word }
+import ./hand { Aids }
 import ./piece { Piece, Shape, tetromino_drawing }
 import ./well { Height, Well, Width, word_bits }
 
@@ -112,7 +113,7 @@ fn Draft.finish(self) -> Game {
     fail Mistake { problem, line_number: @rule_line }
   }
 
-  if not fits_in_a_word(well, dealer) { fail Mistake { problem: :too_large } }
+  if not fits_in_a_word(well, dealer, Aids {}) { fail Mistake { problem: :too_large } }
   Game { well, pieces, dealer }
 }
 

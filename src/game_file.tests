@@ -1,4 +1,4 @@
-import ./game { State, start }
+import ./game { Choice, State, start }
 
 fn mistake_in(text: Str) -> Mistake? {
   _ = read(text) catch mistake { return mistake }
@@ -15,12 +15,12 @@ test "the lines may come in any order, among comments" {
 
 test "a game that was read can be played" {
   game = read("well 3 x 2\npieces O\npiece d #/#\nno turning\ndeal bag")
-  square = game.pieces[0].placements[0]
+  square = Choice { placement: 0 }
   expect game.pieces[1].placements.size == 3
   half = State { stack: 0b011_011, memory: 1 }
   expect game.after(start, 0, square) == half
-  expect game.after(half, 1, game.pieces[1].placements[2]) == start
-  expect game.after(half, 1, game.pieces[1].placements[1]) is none
+  expect game.after(half, 1, Choice { placement: 2 }) == start
+  expect game.after(half, 1, Choice { placement: 1 }) is none
 }
 
 test "a mistake is reported with its line" {

@@ -1,7 +1,7 @@
 // The player's side of a lost game: a way to place every piece but the last. A dealer's strategy
 // shows that its number of pieces is enough, and this shows that no smaller one is.
 import parallel
-import ./game { Game, State, start }
+import ./game { Choice, Game, State, start }
 import ./piece { PieceId }
 
 // How many more pieces the player promises to place from each state.
@@ -42,17 +42,23 @@ fn keeps_its_promise(game: Game, holdout: Holdout, state: State) -> Bool {
 
 fn has_a_way_on(game: Game, holdout: Holdout, state: State, piece: PieceId) -> Bool {
   require game.dealer.may_offer(state.memory, piece)
+  claim result == any choice: Choice { is_a_way_on(game, holdout, state, piece, choice) }
 
-  promise = promise_at(holdout, state)
-  game.pieces[piece].placements.any(placement => {
-    game.after(state, piece, placement) is some(next) and promise_at(holdout, next) >= promise - 1
-  })
+  game.first_choice(state.hand, piece, choice => is_a_way_on(game, holdout, state, piece, choice))
+    is not none
+}
+
+fn is_a_way_on(game: Game, holdout: Holdout, state: State, piece: PieceId, choice: Choice) -> Bool {
+  require game.dealer.may_offer(state.memory, piece)
+
+  game.after(state, piece, choice) is some(next)
+    and promise_at(holdout, next) >= promise_at(holdout, state) - choice.drop_count()
 }
 
 spec fn is_kept(game: Game, holdout: Holdout, state: State) -> Bool {
   every piece in 0..game.pieces.size {
     if game.dealer.may_offer(state.memory, u8(piece)) {
-      has_a_way_on(game, holdout, state, u8(piece))
+      any choice: Choice { is_a_way_on(game, holdout, state, u8(piece), choice) }
     }
   }
 }
@@ -60,15 +66,23 @@ spec fn is_kept(game: Game, holdout: Holdout, state: State) -> Bool {
 proof fn kept_promises_last(game: Game, holdout: Holdout, state: State, count: Int) {
   require every listed, _ in holdout { is_kept(game, holdout, listed) }
   require count <= promise_at(holdout, state)
-  decreases max(count, 0)
+  decreases max(count, 0) + game.aids.empty_places(state.hand)
   claim game.can_last(state, count)
 
   if count > 0 {
     prove is_kept(game, holdout, state)
-    prove every next: State {
-      if promise_at(holdout, next) >= count - 1 { game.can_last(next, count - 1) }
+    prove every piece in 0..game.pieces.size {
+      every choice: Choice {
+        if game.dealer.may_offer(state.memory, u8(piece))
+            and is_a_way_on(game, holdout, state, u8(piece), choice)
+            and game.after(state, u8(piece), choice) is some(next) {
+          game.can_last(next, count - choice.drop_count())
+        }
+      }
     } by {
-      kept_promises_last(game, holdout, next, count - 1)
+      if game.after(state, u8(piece), choice) is some(next) {
+        kept_promises_last(game, holdout, next, count - choice.drop_count())
+      }
     }
   }
 }

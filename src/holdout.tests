@@ -2,6 +2,7 @@ import ./game_file
 import ./model { Sample }
 import ./packed { Packed }
 import ./removal
+import ./strategy { stalling, with_hand }
 import ./word_search
 
 // In a well three wide, two squares fit and the third doesn't.
@@ -48,4 +49,9 @@ test "the model's number of pieces is the first that the player can't get throug
   expect lasts(game, holdout, count - 1)
   holdout[start] = u32(count)
   expect not lasts(game, holdout, count)
+}
+
+test "a move that drops nothing doesn't count toward a promise" {
+  states = [start, with_hand([0]), with_hand([1]), with_hand([0], 1), with_hand([1], 1)]
+  expect not lasts(stalling(), Map.of(states[..each(1..=5)], state => (state, u32(1))), 1)
 }

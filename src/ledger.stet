@@ -8,10 +8,10 @@ part proofs/ledger
 
 import parallel
 import ./dealer { PieceSet }
-import ./game { Game, State, start }
-import ./piece { PieceId, Placement }
+import ./game { Choice, Game, State, Step, start }
+import ./piece { PieceId }
 import ./strategy { Strategy, Threat, Threats, is_closed, threat_holds }
-import ./well { Cells, Well, a_full_row_carries, bottom_rows_are_left_alone, has }
+import ./well { Cells, Landing, Well, a_full_row_carries, bottom_rows_are_left_alone, has }
 
 pub type Base = u32
 
@@ -224,6 +224,7 @@ fn Ledger.is_sound_page(self, top: State, page: Page) -> Bool {
 fn Ledger.holds_at(self, game: Game, top: State, page: Page) -> Bool {
   claim if result and @suits(game.well) and @pages.get(top) == page { @page_holds(game, top, page) }
 
+  if not game.aids.can_hold(top.hand, game.pieces.size) { return false }
   spans = @spans_of(page)
   var pieces: PieceSet = 0
   for number, span in spans {
@@ -240,53 +241,61 @@ fn Ledger.holds_at(self, game: Game, top: State, page: Page) -> Bool {
     pieces |= u64(1) << span.threat.piece
   }
 
-  for id, piece in game.pieces {
+  for id in 0..game.pieces.size {
     invariant if @suits(game.well) and @pages.get(top) == page {
       every done in 0..id {
         if has(pieces, done) {
-          every placement in game.pieces[done].placements {
-            @page_nears_the_end(game, top, page, u8(done), placement)
-          }
+          every choice: Choice { @page_nears_the_end(game, top, page, u8(done), choice) }
         }
       }
     }
 
     if (pieces >> id) & 1 == 0 { continue }
-    if not piece.placements.all(placement => @holds_after(game, top, page, u8(id), placement)) {
-      return false
-    }
+    escape = game.first_choice(
+      top.hand,
+      u8(id),
+      choice => not @holds_after(game, top, page, u8(id), choice),
+    )
+    if escape is not none { return false }
   }
 
   true
 }
 
-// Whether the placement brings the end nearer, in each of the page's states that deals its piece.
+// Whether the choice brings the end nearer, in each of the page's states that deals its piece.
 inline fn Ledger.holds_after(
   self,
   game: Game,
   top: State,
   page: Page,
   piece: PieceId,
-  placement: Placement,
+  choice: Choice,
 ) -> Bool {
   claim if result and @suits(game.well) and @pages.get(top) == page {
-    @page_nears_the_end(game, top, page, piece, placement)
+    @page_nears_the_end(game, top, page, piece, choice)
   }
 
-  // If the top stops the piece before it gets to the base, the base makes no difference.
+  // If no piece drops, or the top stops it before it gets to the base, the base makes no
+  // difference.
   proof if @suits(game.well) and @pages.get(top) == page {
-    a_page_moves_together(self, game, top, page, piece, placement)
+    a_page_moves_together(self, game, top, page, piece, choice)
   }
 
-  landing = game.well.drop(top.stack, placement.cells) else return true
+  step = game.step(top.hand, piece, choice) else return true
+  landing = landing_on(game.well, top.stack, step) else return true
   if landing.piece & @base_cells() == 0 {
-    next = State { stack: landing.stack, memory: game.dealer.after(top.memory, piece) }
-    return @counts_down(page, piece, @pages.get(next) else return false)
+    next = State {
+      stack: landing.stack,
+      memory: game.dealer.after(top.memory, piece),
+      hand: step.hand,
+    }
+
+    return @counts_down(page, piece, choice, @pages.get(next) else return false)
   }
 
   for number, span in @spans_of(page) {
     invariant if @is_laid_out() and @is_page(page) {
-      every done in 0..number { @span_nears_the_end(game, top, page, done, piece, placement) }
+      every done in 0..number { @span_nears_the_end(game, top, page, done, piece, choice) }
     }
 
     if span.threat.piece != piece { continue }
@@ -294,49 +303,63 @@ inline fn Ledger.holds_after(
     for at, base in bases {
       invariant if @is_laid_out() {
         every done in 0..at {
-          @nears_the_end(game, on_base(top, bases[done]), span.threat, placement)
+          @nears_the_end(game, on_base(top, bases[done]), span.threat, choice)
         }
       }
 
-      next = game.after(on_base(top, base), piece, placement) else continue
+      next = game.after(on_base(top, base), piece, choice) else continue
       later = @get(next) else return false
-      if later.within >= span.threat.within { return false }
+      if later.within + choice.drop_count() > span.threat.within { return false }
     }
   }
 
   true
 }
 
-// Whether each base that's dealt the piece is on the later page too, with a lower count.
-fn Ledger.counts_down(self, page: Page, piece: PieceId, later: Page) -> Bool {
+// A step that drops nothing lands no cells, and leaves the stack as it is.
+inline fn landing_on(well: Well, stack: Cells, step: Step) -> Landing? {
+  placement = step.placement else return Landing { piece: 0, stack, rows_cleared: 0 }
+  well.drop(stack, placement.cells)
+}
+
+// Whether each base that's dealt the piece is on the later page too, with a count that's lower by
+// at least what the choice drops.
+fn Ledger.counts_down(self, page: Page, piece: PieceId, choice: Choice, later: Page) -> Bool {
   spec is_ready = @is_laid_out() and @is_page(page) and @is_page(later)
   claim if result and is_ready {
-    every number in 0..page.span_count { @span_counts_down(page, number, piece, later) }
+    every number in 0..page.span_count { @span_counts_down(page, number, piece, choice, later) }
   }
 
   (later_set, later_spans) = (@sets[later.set], @spans_of(later))
   var at: Size = 0, later_span: Size = 0
   for number, span in @spans_of(page) {
     invariant if is_ready {
-      every done in 0..number { @span_counts_down(page, done, piece, later) }
+      every done in 0..number { @span_counts_down(page, done, piece, choice, later) }
     }
 
     if span.threat.piece != piece { continue }
     bases = @bases_in(page, number)
-    if later.set == page.set and later_spans is [only] and only.threat.within < span.threat.within {
+    if later.set == page.set
+        and later_spans is [only]
+        and only.threat.within + choice.drop_count() <= span.threat.within {
       continue
     }
 
     for position, base in bases {
       invariant if is_ready {
-        every done in 0..position { is_sooner(@threat_on(later, bases[done]), span.threat) }
+        every done in 0..position {
+          is_sooner(@threat_on(later, bases[done]), span.threat, choice)
+        }
       }
 
       while at < later_set.size and later_set[at] < base { at += 1 }
       if later_set.get(at) != base { return false }
       while later_spans[later_span].end <= at { later_span += 1 }
       proof if is_ready { a_base_has_one_threat(self, later, later_span, at) }
-      if later_spans[later_span].threat.within >= span.threat.within { return false }
+      if later_spans[later_span].threat.within + choice.drop_count() > span.threat.within {
+        return false
+      }
+
       at += 1
     }
   }
@@ -408,9 +431,8 @@ pub spec fn Ledger.wins(self, game: Game) -> Bool {
 pub spec fn Ledger.threat_holds(self, game: Game, state: State, threat: Threat) -> Bool {
   threat.within >= 1
     and game.dealer.may_offer(state.memory, threat.piece)
-    and every placement in game.pieces[threat.piece].placements {
-      @nears_the_end(game, state, threat, placement)
-    }
+    and game.aids.can_hold(state.hand, game.pieces.size)
+    and every choice: Choice { @nears_the_end(game, state, threat, choice) }
 }
 
 spec fn Ledger.nears_the_end(
@@ -418,14 +440,14 @@ spec fn Ledger.nears_the_end(
   game: Game,
   state: State,
   threat: Threat,
-  placement: Placement,
+  choice: Choice,
 ) -> Bool {
   if game.dealer.may_offer(state.memory, threat.piece)
-      and game.after(state, threat.piece, placement) is some(next) {
-    is_sooner(@threat_in(next), threat)
+      and game.after(state, threat.piece, choice) is some(next) {
+    is_sooner(@threat_in(next), threat, choice)
   }
 }
 
-spec fn is_sooner(later: Threat?, threat: Threat) -> Bool {
-  later is some(other) and other.within < threat.within
+spec fn is_sooner(later: Threat?, threat: Threat, choice: Choice) -> Bool {
+  later is some(other) and other.within + choice.drop_count() <= threat.within
 }

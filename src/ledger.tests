@@ -1,6 +1,7 @@
 import ./game_file
 import ./model { Sample }
 import ./solver
+import ./strategy { stalling, threats_in_stalling, with_hand }
 
 pub fn ledger_of(threats: Threats, base_bits: BaseBits) -> Ledger {
   var ledger = Ledger { base_bits }
@@ -96,4 +97,17 @@ test "a ledger with cells outside the well doesn't pass" {
   threats[State { stack: 0o20000, memory: 0 }] = Threat { piece: 0, within: 1 }
   expect Strategy.dealer(threats).find_flaw(game) is none
   expect not ledger_of(threats, 6).surely_wins(game)
+}
+
+test "a ledger's number may stay the same if nothing drops, and its hands have to suit the game" {
+  var threats = threats_in_stalling()
+  expect ledger_of(threats, 2).surely_wins(stalling())
+
+  match each(0..3) {
+    0 => threats[with_hand([1], 1)].within = 2
+    1 => threats.swap_remove(with_hand([1], 1))
+    else => threats[with_hand([1], 2)] = Threat { piece: 1, within: 1 }
+  }
+
+  expect not ledger_of(threats, 2).surely_wins(stalling())
 }

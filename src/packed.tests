@@ -1,3 +1,4 @@
+import ./game { Choice }
 import ./game_file
 import ./model
 
@@ -47,8 +48,10 @@ test "they agree on any stack, with the dealer's memory in the rest of the word"
 
 fn plain_moves(game: Game, state: State, piece: PieceId) -> List<(Int, State)> {
   var moves = List<(Int, State)>()
-  for index, placement in game.pieces[piece].placements {
-    if game.after(state, piece, placement) is some(next) { moves.push((index, next)) }
+  for index in 0..game.pieces[piece].placements.size {
+    if game.after(state, piece, Choice { placement: u8(index) }) is some(next) {
+      moves.push((index, next))
+    }
   }
 
   moves

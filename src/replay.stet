@@ -1,9 +1,9 @@
 // Plays one game by a strategy that has passed the check, and draws it as a strip of frames.
 import random
 import ./dealer { each_piece }
-import ./game { Game, State, start }
-import ./piece { PieceId, Placement }
-import ./strategy { Answers, Strategy, Threats, chosen_placement }
+import ./game { Choice, Game, State, start }
+import ./piece { PieceId }
+import ./strategy { Answers, Strategy, Threats, choice_for }
 import ./well { Cells, Well }
 
 const page_width = 80
@@ -21,8 +21,8 @@ fn Survivor.next_frame(edit self, game: Game, answers: Answers) -> Frame {
   var offers = List<PieceId>()
   each_piece(game.dealer.offers(@state.memory), piece => offers.push(piece))
   piece = offers[@rng.below(offers.size)]
-  placement = chosen_placement(game, answers[@state], piece) else panic("every piece is answered")
-  play(game, edit @state, piece, placement)
+  choice = choice_for(answers[@state], piece) else panic("every piece is answered")
+  play(game, edit @state, piece, choice)
 }
 
 // The player picks the placement for which the dealer's promise is longest.
@@ -30,8 +30,13 @@ fn resist(game: Game, threats: Threats) -> List<Frame> {
   var frames = List<Frame>(), state = start
   loop {
     piece = threats[state].piece
-    fitting = game.pieces[piece].placements.filter_map(placement => {
-      (placement, threats[try game.after(state, piece, placement)].within)
+    var fitting = List<(Choice, Int)>()
+    _ = game.first_choice(state.hand, piece, choice => {
+      if game.after(state, piece, choice) is some(next) {
+        fitting.push((choice, choice.drop_count() + threats[next].within))
+      }
+
+      false
     })
 
     (best, _) = fitting.max_by(((_, within)) => within) else {
@@ -43,7 +48,8 @@ fn resist(game: Game, threats: Threats) -> List<Frame> {
   }
 }
 
-fn play(game: Game, edit state: State, piece: PieceId, placement: Placement) -> Frame {
+fn play(game: Game, edit state: State, piece: PieceId, choice: Choice) -> Frame {
+  placement = game.step(state.hand, piece, choice)?.placement else panic("every piece drops")
   landing = game.well.drop(state.stack, placement.cells) else panic("the placement fits")
   frame = Frame { stack: state.stack, piece, landed: landing.piece }
   state = State { stack: landing.stack, memory: game.dealer.after(state.memory, piece) }

@@ -1,14 +1,14 @@
 // Strategies, and the check that one really wins. The check plays by the plain rules of the game,
 // and shares nothing with the search but the dealer and the lists of placements.
 import parallel
-import ./game { Game, State, start }
-import ./piece { PieceId, Placement }
+import ./game { Choice, Game, State, start }
+import ./piece { PieceId }
 
-// `placement` is a position in the piece's list of placements.
-pub data Answer { piece: PieceId, placement: u8 }
+// What the player does if this piece is dealt.
+pub data Answer { piece: PieceId, choice: Choice }
 
-// The dealer offers this piece, and promises that the game is over within so many pieces, counting
-// this one and the one that doesn't fit.
+// The dealer offers this piece, and promises that the game is over within so many more pieces
+// dropped, counting the one that doesn't fit.
 pub data Threat { piece: PieceId, within: u32 }
 
 pub type Answers = Map<State, List<Answer>>
@@ -74,10 +74,12 @@ fn flaw_in_answers(game: Game, answers: Answers, state: State) -> Flaw? {
   for id in 0..game.pieces.size {
     piece = u8(id)
     if not game.dealer.may_offer(state.memory, piece) { continue }
-    placement = chosen_placement(game, own, piece)
-      else return Flaw { problem: :unanswered, state, piece }
+    choice = choice_for(own, piece) else return Flaw { problem: :unanswered, state, piece }
+    if game.step(state.hand, piece, choice) is none {
+      return Flaw { problem: :unanswered, state, piece }
+    }
 
-    next = game.after(state, piece, placement) else return Flaw { problem: :losing, state, piece }
+    next = game.after(state, piece, choice) else return Flaw { problem: :losing, state, piece }
     if not answers.has(next) { return Flaw { problem: :unlisted, state, piece } }
   }
 
@@ -95,22 +97,30 @@ fn flaw_in_threat(game: Game, threats: Threats, state: State) -> Flaw? {
   }
 
   if within == 0 { return Flaw { problem: :too_slow, state, piece } }
-  for placement in game.pieces[piece].placements {
-    next = game.after(state, piece, placement) else continue
-    later = threats.get(next) else return Flaw { problem: :unlisted, state, piece }
-    if later.within >= within { return Flaw { problem: :too_slow, state, piece } }
-  }
+  escape = try game.first_choice(state.hand, piece, choice => {
+    not nears_the_end(game, threats, state, Threat { piece, within }, choice)
+  })
 
-  none
+  is_listed = game.after(state, piece, escape) is some(next) and threats.has(next)
+  Flaw { problem: if is_listed { :too_slow } else { :unlisted }, state, piece }
 }
 
-pub fn chosen_placement(game: Game, answers: [Answer], piece: PieceId) -> Placement? {
-  require piece < game.pieces.size
-  claim never panics
-  claim if result is some(placement) { game.pieces[piece].placements.has(placement) }
+// Whether the choice loses, or leads to a state whose threat keeps this one's promise.
+fn nears_the_end(
+  game: Game,
+  threats: Threats,
+  state: State,
+  threat: Threat,
+  choice: Choice,
+) -> Bool {
+  require game.dealer.may_offer(state.memory, threat.piece)
 
-  answer = try answers.first_where(each => each.piece == piece)
-  game.pieces[piece].placements.get(answer.placement)
+  next = game.after(state, threat.piece, choice) else return true
+  threats.get(next) is some(later) and later.within + choice.drop_count() <= threat.within
+}
+
+pub fn choice_for(answers: [Answer], piece: PieceId) -> Choice? {
+  answers.first_where(each => each.piece == piece)?.choice
 }
 
 // What the check looks for, one state at a time.
@@ -138,16 +148,16 @@ spec fn answers_every_piece(game: Game, answers: Answers, state: State) -> Bool 
 spec fn answered(game: Game, answers: Answers, state: State, piece: PieceId) -> State? {
   require game.dealer.may_offer(state.memory, piece)
 
-  game.after(state, piece, try chosen_placement(game, try answers.get(state), piece))
+  game.after(state, piece, try choice_for(try answers.get(state), piece))
 }
 
 pub spec fn threat_holds(game: Game, threats: Threats, state: State) -> Bool {
   threat = threats.get(state) else return false
   threat.within >= 1
     and game.dealer.may_offer(state.memory, threat.piece)
-    and every placement in game.pieces[threat.piece].placements {
-      if game.after(state, threat.piece, placement) is some(next) {
-        threats.get(next) is some(later) and later.within < threat.within
+    and every choice: Choice {
+      if game.after(state, threat.piece, choice) is some(next) {
+        threats.get(next) is some(later) and later.within + choice.drop_count() <= threat.within
       }
     }
 }
@@ -162,18 +172,16 @@ spec fn outlasts(game: Game, answers: Answers, state: State, pieces: [PieceId]) 
 }
 
 // Whether a dealer who follows the threats keeps to its rule and ends the game within so many
-// pieces, wherever the player puts them.
+// pieces dropped, whatever the player does with them.
 spec fn ends_within(game: Game, threats: Threats, state: State, pieces: Int) -> Bool {
-  decreases max(pieces, 0)
+  decreases max(pieces, 0) + game.aids.empty_places(state.hand)
 
   threat = threats.get(state) else return false
-  pieces >= 1
-    and game.dealer.may_offer(state.memory, threat.piece)
-    and every placement in game.pieces[threat.piece].placements {
-      if game.after(state, threat.piece, placement) is some(next) {
-        ends_within(game, threats, next, pieces - 1)
-      }
+  pieces >= 1 and game.dealer.may_offer(state.memory, threat.piece) and every choice: Choice {
+    if game.after(state, threat.piece, choice) is some(next) {
+      ends_within(game, threats, next, pieces - choice.drop_count())
     }
+  }
 }
 
 // A survival strategy that passes the check lasts through any order of pieces, however long. A
@@ -209,28 +217,40 @@ pub proof fn a_checked_strategy_settles_the_game(game: Game, strategy: Strategy,
 
 proof fn checked_answers_last(game: Game, answers: Answers, state: State, count: Int) {
   require is_closed(game, :survival(answers)), answers.has(state)
-  decreases max(count, 0)
+  decreases max(count, 0) + game.aids.empty_places(state.hand)
   claim game.can_last(state, count)
 
   if count > 0 {
-    prove every next, _ in answers { game.can_last(next, count - 1) } by {
-      checked_answers_last(game, answers, next, count - 1)
-    }
-
     prove answers_every_piece(game, answers, state)
+    prove every piece in 0..game.pieces.size {
+      if game.dealer.may_offer(state.memory, u8(piece)) {
+        choice_for(answers[state], u8(piece)) is some(choice)
+          and game.after(state, u8(piece), choice) is some(next)
+          and game.can_last(next, count - choice.drop_count())
+      }
+    } by {
+      if choice_for(answers[state], u8(piece)) is some(choice)
+          and game.after(state, u8(piece), choice) is some(next) {
+        checked_answers_last(game, answers, next, count - choice.drop_count())
+      }
+    }
   }
 }
 
 proof fn checked_threats_win(game: Game, threats: Threats, state: State, count: Int) {
   require is_closed(game, :dealer(threats)), threats.has(state), count >= threats[state].within
-  decreases count
+  decreases count + game.aids.empty_places(state.hand)
   claim not game.can_last(state, count)
 
   prove threat_holds(game, threats, state)
-  prove every next, later in threats {
-    if later.within < count { not game.can_last(next, count - 1) }
+  prove every choice: Choice {
+    if game.after(state, threats[state].piece, choice) is some(next) {
+      not game.can_last(next, count - choice.drop_count())
+    }
   } by {
-    if later.within < count { checked_threats_win(game, threats, next, count - 1) }
+    if game.after(state, threats[state].piece, choice) is some(next) {
+      checked_threats_win(game, threats, next, count - choice.drop_count())
+    }
   }
 }
 
@@ -252,14 +272,17 @@ proof fn checked_answers_last_forever(
 
 proof fn checked_threats_end_the_game(game: Game, threats: Threats, state: State, pieces: Int) {
   require is_closed(game, :dealer(threats)), threats.has(state), pieces >= threats[state].within
-  decreases pieces
+  decreases pieces + game.aids.empty_places(state.hand)
   claim ends_within(game, threats, state, pieces)
 
-  prove every next, later in threats {
-    if later.within < pieces { ends_within(game, threats, next, pieces - 1) }
+  prove threat_holds(game, threats, state)
+  prove every choice: Choice {
+    if game.after(state, threats[state].piece, choice) is some(next) {
+      ends_within(game, threats, next, pieces - choice.drop_count())
+    }
   } by {
-    if later.within < pieces {
-      checked_threats_end_the_game(game, threats, next, pieces - 1)
+    if game.after(state, threats[state].piece, choice) is some(next) {
+      checked_threats_end_the_game(game, threats, next, pieces - choice.drop_count())
     }
   }
 }

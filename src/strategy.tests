@@ -1,4 +1,5 @@
 import ./game_file
+import ./hand { Aids, hand_of }
 
 // Squares can be laid side by side forever, but only if the first is against a wall.
 fn squares() -> Game {
@@ -15,7 +16,12 @@ fn at(stack: u64) -> State { State { stack, memory: 0 } }
 const left_square = 0b0011_0011
 
 fn answering(moves: [(u64, u8)]) -> Strategy {
-  :survival(Map.of(moves, ((stack, placement)) => (at(stack), [Answer { piece: 0, placement }])))
+  :survival(
+    Map.of(
+      moves,
+      ((stack, placement)) => (at(stack), [Answer { piece: 0, choice: Choice { placement } }]),
+    )
+  )
 }
 
 fn threats_in_cramped() -> Threats {
@@ -69,4 +75,52 @@ test "a dealer's strategy can't cheat" {
   threats[start].piece = piece
   expect Strategy.dealer(threats).find_flaw(cramped())
     == Flaw { problem: :illegal_deal, state: start, piece }
+}
+
+// The bar never fits, so the player can only put off dropping it. O is piece 0, and I is piece 1.
+pub fn stalling() -> Game {
+  aids = Aids { preview: 1, has_hold: true }
+  Game { ..game_file.read("well 2 x 2\npieces OI\ndeal any"), aids }
+}
+
+pub fn with_hand(queue: [PieceId], held: PieceId? = none) -> State {
+  State { ..start, hand: hand_of(queue, held) }
+}
+
+pub fn threats_in_stalling() -> Threats {
+  Map.of(
+    [start, with_hand([1]), with_hand([1], 1)],
+    state => (state, Threat { piece: 1, within: 1 }),
+  )
+}
+
+test "a dealer's number may stay the same if nothing drops, but it can't rise" {
+  var threats = threats_in_stalling()
+  expect Strategy.dealer(threats).find_flaw(stalling()) is none
+
+  number = each(1, 2)
+  threats.value_at(number).within = 2
+  expect Strategy.dealer(threats).find_flaw(stalling())
+    == Flaw { problem: :too_slow, state: threats.key_at(number - 1), piece: 1 }
+}
+
+test "a dealer's strategy has to cover waiting, holding and swapping" {
+  var threats = threats_in_stalling()
+  match each(0..3) {
+    0 => threats.swap_remove(with_hand([1]))
+    1 => threats.swap_remove(with_hand([1], 1))
+    else => threats[with_hand([1], 0)] = Threat { piece: 0, within: 2 }
+  }
+
+  expect Strategy.dealer(threats).find_flaw(stalling())?.problem == :unlisted
+}
+
+test "a piece that's too large can be held, but the player can't pass twice" {
+  game = Game { ..stalling(), aids: Aids { has_hold: true } }
+  (hold, drop) = (Choice { uses_hold: true, placement: none }, Choice { placement: 0 })
+  answers = [Answer { piece: 0, choice: drop }, Answer { piece: 1, choice: hold }]
+  expect game.after(start, 1, hold) == with_hand([], 1)
+  expect Strategy.survival(Map.of([start, with_hand([], 1)], state => (state, copy answers)))
+      .find_flaw(game)
+    == Flaw { problem: :unanswered, state: with_hand([], 1), piece: 1 }
 }

@@ -4,7 +4,7 @@ part proofs/strategy_file
 import io
 import system
 import ./dealer { Memory }
-import ./game { Game, State, find_piece }
+import ./game { Choice, Game, State, find_piece }
 import ./game_file { is_comment }
 import ./piece { PieceId, Placement }
 import ./strategy { Answer, Answers, Strategy, Threat, Threats }
@@ -130,7 +130,7 @@ fn write_answers(game: Game, state: State, answers: [Answer], edit line: Text) {
   proof answers_begin(game, state)
   for at, answer in answers {
     piece = game.pieces[answer.piece]
-    placement = piece.placements[answer.placement]
+    placement = piece.placements[answer.choice.placement else panic("every piece drops")]
     proof one_more_answer(game, line, state, answers, at)
     line.push(' ')
     line.push(piece.name)
@@ -462,7 +462,7 @@ fn read_answer(game: Game, word: [u8]) -> Answer {
     each.turns == turns and each.column == column
   })
 
-  Answer { piece, placement: u8(placement else fail Problem.no_placement) }
+  Answer { piece, choice: Choice { placement: u8(placement else fail Problem.no_placement) } }
 }
 
 // A list of lines that's as long as a proof needs.

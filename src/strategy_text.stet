@@ -78,7 +78,8 @@ pub spec fn is_answer(game: Game, word: [u8], answer: Answer) -> Bool {
   (name, some(place)) = word.cut(':') else return false
   (turns, some(column)) = place.cut(',') else return false
   is_name(game, name, answer.piece)
-    and game.pieces[answer.piece].placements.get(answer.placement) is some(placement)
+    and answer.choice.placement is some(number)
+    and game.pieces[answer.piece].placements.get(number) is some(placement)
     and is_number(turns, placement.turns)
     and is_number(column, placement.column)
 }

@@ -82,13 +82,14 @@ spec fn Ledger.span_counts_down(
   page: Page,
   number: Int,
   piece: PieceId,
+  choice: Choice,
   later: Page,
 ) -> Bool {
   require @is_page(page), 0 <= number < page.span_count
 
   threat = @spans_of(page)[number].threat
   threat.piece != piece
-    or every base in @bases_in(page, number) { is_sooner(@threat_on(later, base), threat) }
+    or every base in @bases_in(page, number) { is_sooner(@threat_on(later, base), threat, choice) }
 }
 
 spec fn Ledger.span_nears_the_end(
@@ -98,13 +99,13 @@ spec fn Ledger.span_nears_the_end(
   page: Page,
   number: Int,
   piece: PieceId,
-  placement: Placement,
+  choice: Choice,
 ) -> Bool {
   require @is_page(page), 0 <= number < page.span_count
 
   threat = @spans_of(page)[number].threat
   threat.piece != piece or every base in @bases_in(page, number) {
-    @nears_the_end(game, on_base(top, base), threat, placement)
+    @nears_the_end(game, on_base(top, base), threat, choice)
   }
 }
 
@@ -114,10 +115,10 @@ spec fn Ledger.page_nears_the_end(
   top: State,
   page: Page,
   piece: PieceId,
-  placement: Placement,
+  choice: Choice,
 ) -> Bool {
   @is_page(page) and every number in 0..page.span_count {
-    @span_nears_the_end(game, top, page, number, piece, placement)
+    @span_nears_the_end(game, top, page, number, piece, choice)
   }
 }
 
@@ -129,43 +130,57 @@ spec fn Ledger.page_holds(self, game: Game, top: State, page: Page) -> Bool {
   }
 }
 
-// If the top stops a piece, each of the page's states goes to the same base on one later page.
+// If the base is left alone, each of the page's states goes to the same base on one later page.
 proof fn a_page_moves_together(
   ledger: Ledger,
   game: Game,
   top: State,
   page: Page,
   piece: PieceId,
-  placement: Placement,
+  choice: Choice,
 ) {
   require ledger.suits(game.well), ledger.pages.get(top) == page
-  claim if game.well.drop(top.stack, placement.cells) is none {
-    ledger.page_nears_the_end(game, top, page, piece, placement)
+  claim if game.step(top.hand, piece, choice) is some(step) {
+    landing_on(game.well, top.stack, step) is not none
+      or ledger.page_nears_the_end(game, top, page, piece, choice)
+  } else {
+    ledger.page_nears_the_end(game, top, page, piece, choice)
   }
 
   claim if game.dealer.may_offer(top.memory, piece)
-      and game.well.drop(top.stack, placement.cells) is some(landing)
+      and game.step(top.hand, piece, choice) is some(step)
+      and landing_on(game.well, top.stack, step) is some(landing)
       and landing.piece & ledger.base_cells() == 0
       and ledger.pages.get(State {
         stack: landing.stack,
         memory: game.dealer.after(top.memory, piece),
+        hand: step.hand,
       }) is some(later)
       and (every number in 0..page.span_count {
-        ledger.span_counts_down(page, number, piece, later)
+        ledger.span_counts_down(page, number, piece, choice, later)
       }) {
-    ledger.page_nears_the_end(game, top, page, piece, placement)
+    ledger.page_nears_the_end(game, top, page, piece, choice)
   }
 
   if game.dealer.may_offer(top.memory, piece)
-      and game.well.drop(top.stack, placement.cells) is some(landing)
+      and game.step(top.hand, piece, choice) is some(step)
+      and landing_on(game.well, top.stack, step) is some(landing)
       and landing.piece & ledger.base_cells() == 0 {
-    next = State { stack: landing.stack, memory: game.dealer.after(top.memory, piece) }
+    next = State {
+      stack: landing.stack,
+      memory: game.dealer.after(top.memory, piece),
+      hand: step.hand,
+    }
+
     if ledger.pages.get(next) is some(later) {
       prove every base in ledger.sets[page.set] {
-        game.after(on_base(top, base), piece, placement) == on_base(next, base)
+        game.after(on_base(top, base), piece, choice) == on_base(next, base)
           and ledger.threat_in(on_base(next, base)) == ledger.threat_on(later, base)
       } by {
-        bottom_rows_are_left_alone(game.well, top.stack, base, ledger.base_bits, placement.cells)
+        if step.placement is some(placement) {
+          bottom_rows_are_left_alone(game.well, top.stack, base, ledger.base_bits, placement.cells)
+        }
+
         a_state_on_a_page(ledger, next, later, base)
       }
     }
@@ -207,15 +222,20 @@ proof fn the_same_threats_hold(ledger: Ledger, game: Game, threats: Threats) {
 // The plain check's promise, without listing the states one by one.
 pub proof fn a_winning_ledger_ends_the_game(ledger: Ledger, game: Game, state: State, count: Int) {
   require ledger.wins(game), ledger.threat_in(state) is some(threat) and threat.within <= count
-  decreases count
+  decreases count + game.aids.empty_places(state.hand)
   claim not game.can_last(state, count)
 
-  prove ledger.threat_in(state) is some(own) and ledger.threat_holds(game, state, own)
-  prove every next: State {
-    if ledger.threat_in(next) is some(later) and later.within < count {
-      not game.can_last(next, count - 1)
+  if ledger.threat_in(state) is some(own) {
+    prove ledger.threat_holds(game, state, own)
+    prove every choice: Choice {
+      if game.after(state, own.piece, choice) is some(next) {
+        not game.can_last(next, count - choice.drop_count())
+      }
+    } by {
+      prove ledger.nears_the_end(game, state, own, choice)
+      if game.after(state, own.piece, choice) is some(next) {
+        a_winning_ledger_ends_the_game(ledger, game, next, count - choice.drop_count())
+      }
     }
-  } by {
-    a_winning_ledger_ends_the_game(ledger, game, next, count - 1)
   }
 }

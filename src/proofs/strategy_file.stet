@@ -178,10 +178,10 @@ proof fn answers_begin(game: Game, state: State) {
 
 proof fn an_answer_reads_back(game: Game, answer: Answer) {
   require answer.piece < game.pieces.size,
-    answer.placement < game.pieces[answer.piece].placements.size
+    (answer.choice.placement else 0) < game.pieces[answer.piece].placements.size
 
   spec piece = game.pieces[answer.piece]
-  spec placement = piece.placements[answer.placement]
+  spec placement = piece.placements[answer.choice.placement else 0]
   spec word = answer_word(piece.name, placement)
   claim is_answer(game, word, answer) and is_word(word)
 }
@@ -194,11 +194,11 @@ proof fn one_more_answer(game: Game, line: [u8], state: State, answers: [Answer]
   spec answer = answers[at]
 
   require answer.piece < game.pieces.size,
-    answer.placement < game.pieces[answer.piece].placements.size
+    (answer.choice.placement else 0) < game.pieces[answer.piece].placements.size
 
   spec word = answer_word(
     game.pieces[answer.piece].name,
-    game.pieces[answer.piece].placements[answer.placement],
+    game.pieces[answer.piece].placements[answer.choice.placement else 0],
   )
   claim has_answers(game, line + " " + word, state, answers[..at + 1])
 
