@@ -137,10 +137,10 @@ pub spec fn Aids.after(self, deals: [Deal]) -> Outcome? {
   deal = deals.last() else return Outcome { hand: empty_hand, dropped: [] }
   before = try @after(deals[..deals.size - 1])
   turn = try @turn(before.hand, deal.piece, deal.uses_hold)
-  Outcome { hand: turn.hand, dropped: before.dropped + listed(turn.dropped) }
+  Outcome { hand: turn.hand, dropped: before.dropped + one_or_none(turn.dropped) }
 }
 
-pub spec fn listed(piece: PieceId?) -> [PieceId] {
+pub spec fn one_or_none(piece: PieceId?) -> [PieceId] {
   if piece is some(one) { [one] } else { [] }
 }
 

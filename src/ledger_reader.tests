@@ -1,6 +1,6 @@
 import system { FakeDisk }
 import ./game_file
-import ./ledger_writer { Line, layouts, threats_of }
+import ./ledger_writer { Line, game_of, layouts, threats_of }
 import ./strategy { Strategy }
 
 with Fs, Disk, FileInfo, FileControl = FakeDisk.new()
@@ -22,9 +22,10 @@ test "it reads what was written, in any order and however it's divided" (
   lines: List<Line>,
   portion: u16,
   is_grouped: Bool,
+  has_aids: Bool,
 ) {
   (description, _) = each(layouts)
-  game = game_file.read(description)
+  game = game_of(description, has_aids)
   base_bits = usual_base_rows(game.well) * game.well.width
   threats = threats_of(game, base_bits, lines)
   strategy: Strategy = if is_grouped {

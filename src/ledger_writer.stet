@@ -17,11 +17,13 @@ import ./ledger_text {
 }
 import ./strategy { Threat }
 import ./strategy_file {
-  Listings, Sent, a_memory_reads_back, a_threat_reads_back, memory_word, send, state_text,
+  Listings, Sent, a_threat_reads_back, hand_text, memory_word, send, state_text,
   the_headings_read_back, threat_text,
 }
-import ./strategy_text { Listing, is_dealer_text, more_of_a_dealer_text, one_line_is_a_list }
-import ./well { has }
+import ./strategy_text {
+  Listing, a_drawing_is_a_word, is_dealer_text, more_of_a_dealer_text, one_line_is_a_list,
+}
+import ./well { a_stack_has_a_drawing, has }
 
 const heading = "dealer strategy\n"
 const buffer_count = 16
@@ -188,7 +190,7 @@ simd fn Buffer.add_page(
   line.clear()
   strategy_file.write_state(game, top, edit line)
   state_size = line.size
-  drawing_end = line.find_last(' ') else panic("the memory comes last")
+  drawing_end = 3 + line[3..].find_or_end(' ')
   proof where_the_drawing_ends(game, top, drawing_end)
   spec listed = page_listed(ledger, position)
   for number, span in ledger.spans_of(page) {

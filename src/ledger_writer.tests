@@ -1,6 +1,8 @@
 import file_changes
 import system { FakeDisk }
+import ./game { fits_in_a_word }
 import ./game_file
+import ./hand { Aids, hand_of }
 import ./ledger { ledger_of }
 import ./strategy { Threat, Threats }
 
@@ -16,6 +18,14 @@ pub const layouts: List<(Text, Int)> = [
   ("well 30 x 2\npieces IOT\ndeal any", 0),
 ]
 
+// The game gets aids only if it has room for them.
+pub fn game_of(description: Str, has_aids: Bool) -> Game {
+  game = game_file.read(description)
+  aids = Aids { preview: 2, has_hold: true }
+  if not has_aids { return game }
+  Game { ..game, aids: if fits_in_a_word(game.well, game.dealer, aids) { aids } else { Aids {} } }
+}
+
 pub data Line { top: u8, base: u32, memory: u8, piece: u8, within: u32 }
 
 // The strategy needn't win. Its states have only a few tops, one of which is empty.
@@ -26,6 +36,11 @@ pub fn threats_of(game: Game, base_bits: Int, lines: [Line]) -> Threats {
     state = State {
       stack: (top << base_bits) | (line.base & ((u64(1) << base_bits) - 1)),
       memory: u64(line.memory % 2) * game.dealer.last_memory(),
+      hand: if game.aids.has_hold and line.memory >= 128 {
+        hand_of([2, 0], 1)
+      } else {
+        hand_of([])
+      },
     }
 
     (
@@ -35,9 +50,13 @@ pub fn threats_of(game: Game, base_bits: Int, lines: [Line]) -> Threats {
   })
 }
 
-test "the text is what the plain writer makes" (lines: List<Line>, is_divided: Bool) {
+test "the text is what the plain writer makes" (
+  lines: List<Line>,
+  is_divided: Bool,
+  has_aids: Bool,
+) {
   (description, base_rows) = each(layouts)
-  game = game_file.read(description)
+  game = game_of(description, has_aids)
   base_bits = base_rows * game.well.width
   ledger = ledger_of(threats_of(game, base_bits, lines), base_bits)
 

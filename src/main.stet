@@ -72,7 +72,7 @@ fn read_winning_strategy(game: Game, file: cli.File) -> Strategy {
   strategy = strategy_file.load(game, file.path()) catch e {
     fail match e {
       strategy_file.Mistake(mistake) =>
-        mistake_in(file, mistake.line_number, mistake.problem.message)
+        mistake_in(file, mistake.line_number, mistake.problem.message_for(game))
       io.Error(error) => Failure { exit: :bad_input, message: error.unquoted() }
     }
   }

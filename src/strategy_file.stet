@@ -4,8 +4,9 @@ part proofs/strategy_file
 import io
 import system
 import ./dealer { Memory }
-import ./game { Choice, Game, State, find_piece }
+import ./game { Choice, Game, State, Step, find_piece }
 import ./game_file { is_comment }
+import ./hand { Hand, a_hand_is_its_pieces, empty_hand, one_or_none }
 import ./piece { PieceId, Placement }
 import ./strategy { Answer, Answers, Strategy, Threat, Threats }
 import ./strategy_text {
@@ -13,7 +14,7 @@ import ./strategy_text {
   are_answers, ending_a_line, ends_a_line, is_answer, is_bag, is_dealer_text, is_memory, is_name,
   is_number, is_threat_line, is_word, joining_texts, more_of_a_dealer_text, one_line_is_a_list,
   one_more_line, one_word, say_answers, say_dealer, say_strategy, say_survival, say_threat,
-  statement, statements,
+  statement, statements, are_names, is_move, is_place, say_state, state_size, a_word_names_one_list,
 }
 import ./well { a_stack_has_a_drawing, has, same_cells_are_equal, word_bits }
 
@@ -23,11 +24,20 @@ pub table Problem | message: Str {
   not_a_threat    | "expected `at STACK MEMORY deal NAME within COUNT`"
   bad_stack       | "the stack isn't a drawing that fits this game's well"
   bad_memory      | "this game's dealer can't have that memory"
+  long_queue      | "the queue is longer than this game's preview"
   bad_count       | "the count is above 4,294,967,295"
   unknown_piece   | "this game has no such piece"
   no_placement    | "the piece has no such placement"
+  not_allowed     | "the state doesn't allow this answer"
   repeated_state  | "this state has been listed already"
   repeated_answer | "a piece is answered twice"
+}
+
+// The message, with a line's form as it is in this game.
+pub fn Problem.message_for(self, game: Game) -> Text {
+  queue = if game.aids.preview > 0 { " next QUEUE" } else { "" }
+  held = if game.aids.has_hold { " held NAME" } else { "" }
+  @message.replace("MEMORY", "MEMORY{queue}{held}")
 }
 
 // All that a writer has passed on, for claims. It isn't kept as the program runs.
@@ -94,6 +104,33 @@ pub fn write_state(game: Game, state: State, edit out: Text) {
     :no_repeat => out.push(game.pieces[Int(state.memory) - 1].name)
     :free | :bag => write_bag(game, state.memory, edit out)
   }
+
+  if game.aids.preview > 0 {
+    out.push(' ')
+    write_queue(game, state.hand, edit out)
+  }
+
+  if game.aids.has_hold {
+    out.push(' ')
+    write_held(game, state.hand, edit out)
+  }
+}
+
+pub fn write_queue(game: Game, hand: Hand, edit out: Text) {
+  require game.aids.can_hold(hand, game.pieces.size)
+  claim out == old out + "next " + names_word(game, hand.queue())
+
+  out.add("next ")
+  if hand.queue_size() == 0 { out.push('-') }
+  for at in 0..hand.queue_size() { out.push(game.pieces[hand.queued(at)].name) }
+}
+
+pub fn write_held(game: Game, hand: Hand, edit out: Text) {
+  require game.aids.can_hold(hand, game.pieces.size)
+  claim out == old out + "held " + names_word(game, one_or_none(hand.held()))
+
+  out.add("held ")
+  out.push(if hand.held() is some(piece) { game.pieces[piece].name } else { '-' })
 }
 
 fn write_bag(game: Game, dealt: Memory, edit out: Text) {
@@ -129,16 +166,25 @@ fn write_answers(game: Game, state: State, answers: [Answer], edit line: Text) {
   line.add(" answer")
   proof answers_begin(game, state)
   for at, answer in answers {
-    piece = game.pieces[answer.piece]
-    placement = piece.placements[answer.choice.placement else panic("every piece drops")]
-    proof one_more_answer(game, line, state, answers, at)
+    step = game.step(state.hand, answer.piece, answer.choice) else panic("the answer is allowed")
+    name = game.pieces[answer.piece].name
+    proof one_more_answer(game, line, state, answers, at, step)
     line.push(' ')
-    line.push(piece.name)
-    line.add(":{placement.turns},{placement.column}")
+    line.push(name)
+    line.push(':')
+    write_move(answer.choice.uses_hold, step.placement, edit line)
   }
 
   proof answers_end(game, line, state, answers)
   line.push('\n')
+}
+
+fn write_move(uses_hold: Bool, dropped: Placement?, edit out: Text) {
+  claim out == old out + move_word(uses_hold, dropped)
+
+  placement = dropped else return out.add(if uses_hold { "hold" } else { "wait" })
+  if uses_hold { out.add("hold,") }
+  out.add("{placement.turns},{placement.column}")
 }
 
 // A file may be too large to hold as text, so it's read a line at a time.
@@ -330,8 +376,9 @@ pub fn read_threat(game: Game, words: [[u8]]) -> (State, Threat) {
     if say_threat(game, words, line.key, line.value) { succeeds and result.0 == line.key }
   }
 
-  ["at", stack, memory, "deal", name, "within", count] = words else fail Problem.not_a_threat
-  state = read_state(game, stack, memory)
+  end = end_of_state(game, words) else fail Problem.not_a_threat
+  ["deal", name, "within", count] = words[end..] else fail Problem.not_a_threat
+  state = read_state(game, words[..end])
   number = count.parse_digits(10) else fail Problem.not_a_threat
   within = u32.of(number) else fail Problem.bad_count
   (state, Threat { piece: read_piece(game, name), within })
@@ -345,24 +392,71 @@ pub fn read_heading(words: [[u8]]) -> Strategy {
   }
 }
 
-fn read_state(game: Game, stack: [u8], memory: [u8]) -> State {
-  claim if succeeds {
-    game.well.is_drawing(stack, result.stack) and is_memory(game, memory, result.memory)
+// Returns how many words the state takes, or none if they lack a label that this game's states
+// have.
+fn end_of_state(game: Game, words: [[u8]]) -> Size? {
+  claim result == if has_labels(game, words) { state_size(game) } else { none }
+
+  ["at", _, _, ..] = words else return none
+  var end: Size = 3
+  if game.aids.preview > 0 {
+    ["next", _, ..] = words[end..] else return none
+    end += 2
   }
 
+  if game.aids.has_hold {
+    ["held", _, ..] = words[end..] else return none
+    end += 2
+  }
+
+  end
+}
+
+fn read_state(game: Game, words: [[u8]]) -> State {
+  proved require has_labels(game, words), words.size == state_size(game)
+  claim if succeeds { say_state(game, words, result) }
   claim every state: State {
-    if game.well.is_drawing(stack, state.stack) and is_memory(game, memory, state.memory) {
-      succeeds and result == state
+    if say_state(game, words, state) { succeeds and result == state }
+  } by {
+    if succeeds { a_hand_is_its_pieces(result.hand, state.hand) }
+  }
+
+  stack = game.well.read(words[1]) else fail Problem.bad_stack
+  memory = read_memory(game, words[2])
+  if memory > game.dealer.last_memory() { fail Problem.bad_memory }
+  var hand = if game.aids.preview > 0 { read_queue(game, words[4]) } else { empty_hand }
+  if game.aids.has_hold and words[words.size - 1] != "-".bytes {
+    hand = hand.with_held(read_piece(game, words[words.size - 1]))
+  }
+
+  State { stack, memory, hand }
+}
+
+// Returns a hand with this queue, and an empty hold.
+fn read_queue(game: Game, text: [u8]) -> Hand {
+  claim if succeeds {
+    are_names(game, text, result.queue())
+      and result.queue_size() <= game.aids.preview
+      and result.held() is none
+  }
+
+  claim every hand: Hand {
+    if are_names(game, text, hand.queue()) and hand.queue_size() <= game.aids.preview {
+      succeeds and result.queue() == hand.queue()
     }
   }
 
-  state = State {
-    stack: game.well.read(stack) else fail Problem.bad_stack,
-    memory: read_memory(game, memory),
+  var queue = empty_hand
+  if text == "-".bytes { return queue }
+  if not 1 <= text.size <= game.aids.preview { fail Problem.long_queue }
+  for at, name in text {
+    invariant queue.held() is none and queue.queue_size() == at
+    invariant at == 0 or are_names(game, text[..at], queue.queue())
+
+    queue = queue.with_queued(read_piece(game, [name]))
   }
 
-  if state.memory > game.dealer.last_memory() { fail Problem.bad_memory }
-  state
+  queue
 }
 
 fn read_memory(game: Game, text: [u8]) -> Memory {
@@ -427,19 +521,21 @@ fn read_answers(game: Game, words: [[u8]]) -> (State, List<Answer>) {
     if say_answers(game, words, line.key, line.value) { succeeds and result.0 == line.key }
   }
 
-  ["at", stack, memory, "answer", ..] = words else fail Problem.not_answers
-  (read_state(game, stack, memory), read_each_answer(game, words[4..]))
+  end = end_of_state(game, words) else fail Problem.not_answers
+  ["answer", ..] = words[end..] else fail Problem.not_answers
+  state = read_state(game, words[..end])
+  (state, read_each_answer(game, state.hand, words[end + 1..]))
 }
 
-fn read_each_answer(game: Game, words: [[u8]]) -> List<Answer> {
-  claim if succeeds { are_answers(game, words, result) }
+fn read_each_answer(game: Game, hand: Hand, words: [[u8]]) -> List<Answer> {
+  claim if succeeds { are_answers(game, hand, words, result) }
   claim every said: List<Answer> {
-    if are_answers(game, words, said) { succeeds }
+    if are_answers(game, hand, words, said) { succeeds }
   }
 
   var answers = List<Answer>()
   for word in words {
-    answer = read_answer(game, word)
+    answer = read_answer(game, hand, word)
     if answers.any(earlier => earlier.piece == answer.piece) { fail Problem.repeated_answer }
     answers.push(answer)
   }
@@ -447,22 +543,61 @@ fn read_each_answer(game: Game, words: [[u8]]) -> List<Answer> {
   answers
 }
 
-fn read_answer(game: Game, word: [u8]) -> Answer {
-  claim if succeeds { is_answer(game, word, result) }
+fn read_answer(game: Game, hand: Hand, word: [u8]) -> Answer {
+  claim if succeeds { is_answer(game, hand, word, result) }
   claim every answer: Answer {
-    if is_answer(game, word, answer) { succeeds and result == answer }
+    if is_answer(game, hand, word, answer) { succeeds and result == answer }
   }
 
-  (name, some(place)) = word.cut(':') else fail Problem.not_answers
-  (turns_text, some(column_text)) = place.cut(',') else fail Problem.not_answers
-  turns = turns_text.parse_digits(10) else fail Problem.not_answers
-  column = column_text.parse_digits(10) else fail Problem.not_answers
+  (name, some(move)) = word.cut(':') else fail Problem.not_answers
+  (uses_hold, place) = read_move(move)
   piece = read_piece(game, name)
-  placement = game.pieces[piece].placements.find_where(each => {
-    each.turns == turns and each.column == column
-  })
+  turn = game.aids.turn(hand, piece, uses_hold) else fail Problem.not_allowed
+  placement: u8? = match (turn.dropped, place) {
+    (none, none) => none
+    (some(dropped), some(named)) => find_placement(game.pieces[dropped].placements, named)
+    else => fail Problem.not_allowed
+  }
 
-  Answer { piece, choice: Choice { placement: u8(placement else fail Problem.no_placement) } }
+  Answer { piece, choice: Choice { uses_hold, placement } }
+}
+
+// A placement, as a file names it.
+data Place { turns: Int, column: Int }
+
+// Returns whether the move uses the hold, and where it drops a piece, if it does.
+fn read_move(text: [u8]) -> (Bool, Place?) {
+  claim every uses_hold: Bool {
+    every dropped: Placement? {
+      is_move(text, uses_hold, dropped)
+        == (succeeds and result.0 == uses_hold and result.1 == place_of(dropped))
+    }
+  }
+
+  if text == "wait".bytes { return (false, none) }
+  if text == "hold".bytes { return (true, none) }
+  if text.strip_prefix("hold,") is some(rest) {
+    (true, read_place(rest))
+  } else {
+    (false, read_place(text))
+  }
+}
+
+fn read_place(text: [u8]) -> Place {
+  claim every placement: Placement {
+    is_place(text, placement) == (succeeds and result == place_of(placement))
+  }
+
+  (turns, some(column)) = text.cut(',') else fail Problem.not_answers
+  Place {
+    turns: turns.parse_digits(10) else fail Problem.not_answers,
+    column: column.parse_digits(10) else fail Problem.not_answers,
+  }
+}
+
+fn find_placement(placements: [Placement], place: Place) -> u8 {
+  number = placements.find_where(each => each.turns == place.turns and each.column == place.column)
+  u8(number else fail Problem.no_placement)
 }
 
 // A list of lines that's as long as a proof needs.
@@ -505,7 +640,20 @@ spec fn is_new_threat(game: Game, words: Words, listed: Threats) -> Bool {
 }
 
 pub spec fn state_text(game: Game, state: State) -> [u8] {
-  "at " + game.well.drawing(state.stack) + " " + memory_word(game, state.memory)
+  "at "
+    + game.well.drawing(state.stack)
+    + " "
+    + memory_word(game, state.memory)
+    + hand_text(game, state.hand)
+}
+
+pub spec fn hand_text(game: Game, hand: Hand) -> [u8] {
+  (if game.aids.preview > 0 { " next " + names_word(game, hand.queue()) } else { [] })
+    + if game.aids.has_hold { " held " + names_word(game, one_or_none(hand.held())) } else { [] }
+}
+
+spec fn names_word(game: Game, pieces: [PieceId]) -> [u8] {
+  if pieces.is_empty() { "-" } else { pieces.map(piece => game.pieces.get(piece)?.name else '?') }
 }
 
 pub spec fn memory_word(game: Game, memory: Memory) -> [u8] {

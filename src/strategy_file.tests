@@ -1,4 +1,5 @@
 import ./game_file
+import ./hand { Aids, hand_of }
 import ./model { Sample }
 import ./solver
 
@@ -10,6 +11,10 @@ fn text_of(game: Game, strategy: Strategy) -> Text {
 
 fn problem_in(rule: Str, text: Str) -> Problem? {
   game = game_file.read("well 4 x 2\npieces OS\ndeal {rule}") catch _ { panic("it's a game") }
+  problem_with(game, text)
+}
+
+fn problem_with(game: Game, text: Str) -> Problem? {
   _ = read(game, text) catch problem { return problem }
   none
 }
@@ -101,4 +106,73 @@ test "a bag's names may come in any order, but not twice" {
   expect read_bag(game, each("OZ", "ZO")) == 0b101
   expect read_bag(game, each("OZO", "ZZ")) fails :bad_memory
   expect read_bag(game, "OOT") fails :unknown_piece
+}
+
+fn aided(preview: hand.QueueSize, has_hold: Bool) -> Game {
+  Game { ..game_file.read("well 4 x 2\npieces OI\ndeal any"), aids: Aids { preview, has_hold } }
+}
+
+test "a hand and each kind of move are read, and written the same way" {
+  text = """
+    survival strategy
+    at - - next - held - answer O:wait
+    at - - next IO held - answer O:hold I:0,0
+    at ##../##.. - next IO held O answer I:hold,0,2
+
+    """
+
+  strategy = read(aided(2, true), text)
+  expect text_of(aided(2, true), strategy) == text
+  :survival(listed) = strategy else panic("that's its heading")
+  expect listed.keys().map(state => state.hand) == [empty_hand, hand_of([1, 0]), hand_of([1, 0], 0)]
+  expect listed.values().flatten().map(answer => (answer.choice.uses_hold, answer.choice.placement))
+    == [(false, none), (true, none), (false, 0), (true, 2)]
+}
+
+test "a line has `next` and `held` just if its game does" {
+  (preview, has_hold) = (each(0, 2), each(false, true))
+  hand = each("", " next O", " held I", " next O held I", " held I next O", " next held I")
+  is_right =
+    hand == "{if preview > 0 { " next O" } else { "" }}{if has_hold { " held I" } else { "" }}"
+  (text, problem) = each(
+    ("survival strategy\nat - -{hand} answer\n", Problem.not_answers),
+    ("dealer strategy\nat - -{hand} deal O within 1\n", Problem.not_a_threat),
+  )
+
+  game = aided(preview, has_hold)
+  if is_right {
+    expect text_of(game, read(game, text)) == text
+  } else {
+    expect problem_with(game, text) == problem
+  }
+}
+
+test "a hand or an answer that the game doesn't allow is refused" {
+  (line, problem) = each(
+    ("next OOO held - answer", Problem.long_queue),
+    ("next OT held - answer", Problem.unknown_piece),
+    ("next O- held - answer", Problem.unknown_piece),
+    ("next - held OI answer", Problem.unknown_piece),
+    ("next O held - answer O:0,0", Problem.not_allowed),
+    ("next O held - answer O:hold", Problem.not_allowed),
+    ("next O held I answer O:hold,0,0", Problem.not_allowed),
+    ("next OO held - answer O:wait", Problem.not_allowed),
+    ("next OO held - answer O:hold,0,0", Problem.not_allowed),
+    ("next OO held I answer O:hold", Problem.not_allowed),
+    ("next IO held - answer O:0,2", Problem.no_placement),
+    ("next OO held I answer O:hold,0,2", Problem.no_placement),
+    ("next OO held I answer O:hold,0", Problem.not_answers),
+    ("next OO held I answer O:wait,0,0", Problem.not_answers),
+    ("next OO held - answer O:hold O:0,0", Problem.repeated_answer),
+  )
+
+  expect problem_with(aided(2, true), "survival strategy\nat - - {line}") == problem
+  expect problem_in("any", "survival strategy\nat - - answer O:{each("wait", "hold", "hold,0,0")}")
+    == :not_allowed
+}
+
+test "a message gives the form of this game's lines" {
+  expect Problem.not_a_threat.message_for(aided(0, false)) == Problem.not_a_threat.message
+  expect Problem.not_a_threat.message_for(aided(1, true))
+    == "expected `at STACK MEMORY next QUEUE held NAME deal NAME within COUNT`"
 }

@@ -3,7 +3,8 @@ part proofs/strategy_text
 
 import ./dealer { Memory }
 import ./game { Game, State }
-import ./piece
+import ./hand { Hand, a_hand_is_its_pieces, one_or_none }
+import ./piece { PieceId, Placement }
 import ./strategy { Answer, Strategy, Threat }
 import ./well { Cells, a_drawing_shows_one_stack, has, word_bits }
 
@@ -53,35 +54,73 @@ pub spec fn say_threats(game: Game, lines: [Words], listed: [Listing]) -> Bool {
 
 pub spec fn say_threat(game: Game, words: Words, state: State, threat: Threat) -> Bool {
   opaque
-  words is ["at", stack, memory, "deal", name, "within", count]
-    and game.well.is_drawing(stack, state.stack)
-    and is_memory(game, memory, state.memory)
+  say_state(game, words, state)
+    and words[state_size(game)..] is ["deal", name, "within", count]
     and is_name(game, name, threat.piece)
     and is_number(count, threat.within)
 }
 
 pub spec fn say_answers(game: Game, words: Words, state: State, answers: [Answer]) -> Bool {
   opaque
-  words is ["at", stack, memory, "answer", ..]
-    and game.well.is_drawing(stack, state.stack)
-    and is_memory(game, memory, state.memory)
-    and are_answers(game, words[4..], answers)
+  say_state(game, words, state)
+    and words[state_size(game)..] is ["answer", ..]
+    and are_answers(game, state.hand, words[state_size(game) + 1..], answers)
 }
 
-pub spec fn are_answers(game: Game, words: Words, answers: [Answer]) -> Bool {
+// How many words a line's state takes, with its `at`.
+pub spec fn state_size(game: Game) -> Int {
+  3 + (if game.aids.preview > 0 { 2 } else { 0 }) + (if game.aids.has_hold { 2 } else { 0 })
+}
+
+// Whether the words begin with this state.
+pub spec fn say_state(game: Game, words: Words, state: State) -> Bool {
+  size = state_size(game)
+  words.size >= size
+    and words[0] == "at"
+    and game.well.is_drawing(words[1], state.stack)
+    and is_memory(game, words[2], state.memory)
+    and game.aids.can_hold(state.hand, game.pieces.size)
+    and (game.aids.preview == 0
+      or (words[3] == "next" and are_names(game, words[4], state.hand.queue())))
+    and (not game.aids.has_hold
+      or (words[size - 2] == "held"
+        and are_names(game, words[size - 1], one_or_none(state.hand.held()))))
+}
+
+// Whether the word names these pieces in order, or is `-` if there are none.
+pub spec fn are_names(game: Game, word: [u8], pieces: [PieceId]) -> Bool {
+  if pieces.is_empty() { return word == "-" }
+  word.size == pieces.size and every at, piece in pieces {
+    piece < game.pieces.size and word[at] == game.pieces[piece].name
+  }
+}
+
+pub spec fn are_answers(game: Game, hand: Hand, words: Words, answers: [Answer]) -> Bool {
   words.size == answers.size
     and answers.all_distinct(answer => answer.piece)
-    and every at, answer in answers { is_answer(game, words[at], answer) }
+    and every at, answer in answers { is_answer(game, hand, words[at], answer) }
 }
 
-pub spec fn is_answer(game: Game, word: [u8], answer: Answer) -> Bool {
-  (name, some(place)) = word.cut(':') else return false
-  (turns, some(column)) = place.cut(',') else return false
+// An answer has to be one that the hand allows.
+pub spec fn is_answer(game: Game, hand: Hand, word: [u8], answer: Answer) -> Bool {
+  (name, some(move)) = word.cut(':') else return false
   is_name(game, name, answer.piece)
-    and answer.choice.placement is some(number)
-    and game.pieces[answer.piece].placements.get(number) is some(placement)
-    and is_number(turns, placement.turns)
-    and is_number(column, placement.column)
+    and game.step(hand, answer.piece, answer.choice) is some(step)
+    and is_move(move, answer.choice.uses_hold, step.placement)
+}
+
+pub spec fn is_move(word: [u8], uses_hold: Bool, dropped: Placement?) -> Bool {
+  placement = dropped else return word == if uses_hold { "hold" } else { "wait" }
+  if uses_hold {
+    "hold,".is_prefix_of(word) and is_place(word[5..], placement)
+  } else {
+    is_place(word, placement)
+  }
+}
+
+pub spec fn is_place(word: [u8], placement: Placement) -> Bool {
+  (turns, some(column)) = word.cut(',') else return false
+  is_number(turns, placement.turns) and is_number(column, placement.column)
 }
 
 pub spec fn is_memory(game: Game, word: [u8], memory: Memory) -> Bool {

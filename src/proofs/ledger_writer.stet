@@ -96,10 +96,11 @@ proof fn the_buffers_together(
 }
 
 proof fn where_the_drawing_ends(game: Game, state: State, end: Int) {
-  require game.can_hold(state), state_text(game, state).find_last(' ') == end
+  require game.can_hold(state), 3 + state_text(game, state)[3..].find_or_end(' ') == end
   claim end == 3 + game.well.drawing(state.stack).size
 
-  a_memory_reads_back(game, state.memory)
+  a_stack_has_a_drawing(game.well, state.stack)
+  a_drawing_is_a_word(game, game.well.drawing(state.stack), state.stack)
 }
 
 proof fn filling_a_blank(layout: Layout, line: [u8], at: Int, base: Base, marks: u32) {
@@ -147,7 +148,8 @@ proof fn redrawing_a_line(game: Game, layout: Layout, top: State, threat: Threat
   drawing_a_base(layout, top.stack, 0)
   drawing = game.well.drawing(top.stack)
   before = "at " + drawing[..drawing.size - layout.size]
-  after = " " + memory_word(game, top.memory) + threat_text(game, threat)
+  after =
+    " " + memory_word(game, top.memory) + hand_text(game, top.hand) + threat_text(game, threat)
   prove line[..at] == before and line[at + layout.size..] == after
 }
 

@@ -163,7 +163,8 @@ proof fn another_stack(
     rest.size > 0,
     rest[0].is_space(),
     is_threat_line(game, "at " + stack + rest, said)
-  require game.well.is_drawing(other, state.stack), state.memory == said.key.memory
+  require game.well.is_drawing(other, state.stack),
+    state == State { ..said.key, stack: state.stack }
   claim is_threat_line(game, "at " + other + rest, Listing { key: state, value: said.value })
 
   a_drawing_is_a_word(game, other, state.stack)

@@ -1,6 +1,18 @@
 // The lemmas behind the claims in strategy_file.stet.
 part of strategy_file
 
+spec fn has_labels(game: Game, words: Words) -> Bool {
+  words.size >= state_size(game)
+    and words[0] == "at"
+    and (game.aids.preview == 0 or words[3] == "next")
+    and (not game.aids.has_hold or words[state_size(game) - 2] == "held")
+}
+
+spec fn place_of(dropped: Placement?) -> Place? {
+  placement = try dropped
+  Place { turns: placement.turns, column: placement.column }
+}
+
 proof fn one_more_name(game: Game, text: [u8], at: Int, dealt: Memory, piece: PieceId) {
   require 0 <= at < text.size, is_bag(game, text[..at], dealt)
   require piece < game.pieces.size, game.pieces[piece].name == text[at]
@@ -117,17 +129,42 @@ pub proof fn a_memory_reads_back(game: Game, memory: Memory) {
   }
 }
 
+proof fn names_read_back(game: Game, pieces: [PieceId]) {
+  require every piece in pieces { piece < game.pieces.size }
+  claim are_names(game, names_word(game, pieces), pieces) and is_word(names_word(game, pieces))
+}
+
+proof fn a_label_reads_back(text: [u8], label: [u8], word: [u8]) {
+  require is_word(label), is_word(word), not text.has('\n')
+  claim (text + " " + label + " " + word).word_list() == text.word_list() + [label, word]
+  claim not (text + " " + label + " " + word).has('\n')
+
+  adding_a_word(text, label)
+  adding_a_word(text + " " + label, word)
+}
+
 proof fn a_state_reads_back(game: Game, state: State) {
   require game.can_hold(state)
 
-  spec (stack, memory) = (game.well.drawing(state.stack), memory_word(game, state.memory))
-  claim state_text(game, state).word_list() == ["at", stack, memory]
-    and not state_text(game, state).has('\n')
-  claim game.well.is_drawing(stack, state.stack) and is_memory(game, memory, state.memory)
+  spec words = state_text(game, state).word_list()
+  claim words.size == state_size(game) and say_state(game, words, state)
+  claim not state_text(game, state).has('\n')
 
+  (stack, memory) = (game.well.drawing(state.stack), memory_word(game, state.memory))
+  (queue, held) =
+    (names_word(game, state.hand.queue()), names_word(game, one_or_none(state.hand.held())))
   a_stack_has_a_drawing(game.well, state.stack)
   a_memory_reads_back(game, state.memory)
-  adding_a_word("at", stack)
+  names_read_back(game, state.hand.queue())
+  names_read_back(game, one_or_none(state.hand.held()))
+  one_word("at")
+  a_label_reads_back("at", stack, memory)
+  first = "at" + " " + stack + " " + memory
+  a_label_reads_back(first, "next", queue)
+  second = if game.aids.preview > 0 { first + " " + "next" + " " + queue } else { first }
+  a_label_reads_back(second, "held", held)
+  prove state_text(game, state)
+    == if game.aids.has_hold { second + " " + "held" + " " + held } else { second }
 }
 
 pub proof fn a_threat_reads_back(game: Game, listing: Listing) {
@@ -159,8 +196,19 @@ pub proof fn a_threat_reads_back(game: Game, listing: Listing) {
   }
 }
 
-spec fn answer_word(name: u8, placement: Placement) -> [u8] {
-  [name] + ":" + signed_decimal(placement.turns) + "," + signed_decimal(placement.column)
+spec fn move_word(uses_hold: Bool, dropped: Placement?) -> [u8] {
+  placement = dropped else return if uses_hold { "hold" } else { "wait" }
+  (if uses_hold { "hold," } else { "" }) + place_word(placement)
+}
+
+spec fn place_word(placement: Placement) -> [u8] {
+  signed_decimal(placement.turns) + "," + signed_decimal(placement.column)
+}
+
+spec fn answer_word(game: Game, answer: Answer, step: Step) -> [u8] {
+  require answer.piece < game.pieces.size
+
+  [game.pieces[answer.piece].name] + ":" + move_word(answer.choice.uses_hold, step.placement)
 }
 
 // Whether the text is a line that says this, but for its newline.
@@ -176,17 +224,35 @@ proof fn answers_begin(game: Game, state: State) {
   adding_a_word(state_text(game, state), "answer")
 }
 
-proof fn an_answer_reads_back(game: Game, answer: Answer) {
-  require answer.piece < game.pieces.size,
-    (answer.choice.placement else 0) < game.pieces[answer.piece].placements.size
+proof fn a_move_reads_back(uses_hold: Bool, dropped: Placement?) {
+  claim is_move(move_word(uses_hold, dropped), uses_hold, dropped)
+    and is_word(move_word(uses_hold, dropped))
 
-  spec piece = game.pieces[answer.piece]
-  spec placement = piece.placements[answer.choice.placement else 0]
-  spec word = answer_word(piece.name, placement)
-  claim is_answer(game, word, answer) and is_word(word)
+  if dropped is some(placement) {
+    a_number_reads_back(placement.turns)
+    a_number_reads_back(placement.column)
+    prove is_place(place_word(placement), placement) and is_word(place_word(placement))
+    prove ("hold," + place_word(placement))[5..] == place_word(placement)
+  }
 }
 
-proof fn one_more_answer(game: Game, line: [u8], state: State, answers: [Answer], at: Int) {
+proof fn an_answer_reads_back(game: Game, hand: Hand, answer: Answer, step: Step) {
+  require answer.piece < game.pieces.size, game.step(hand, answer.piece, answer.choice) == step
+
+  spec word = answer_word(game, answer, step)
+  claim is_answer(game, hand, word, answer) and is_word(word)
+
+  a_move_reads_back(answer.choice.uses_hold, step.placement)
+}
+
+proof fn one_more_answer(
+  game: Game,
+  line: [u8],
+  state: State,
+  answers: [Answer],
+  at: Int,
+  step: Step,
+) {
   require 0 <= at < answers.size,
     has_answers(game, line, state, answers[..at]),
     answers.all_distinct(each => each.piece)
@@ -194,15 +260,12 @@ proof fn one_more_answer(game: Game, line: [u8], state: State, answers: [Answer]
   spec answer = answers[at]
 
   require answer.piece < game.pieces.size,
-    (answer.choice.placement else 0) < game.pieces[answer.piece].placements.size
+    game.step(state.hand, answer.piece, answer.choice) == step
 
-  spec word = answer_word(
-    game.pieces[answer.piece].name,
-    game.pieces[answer.piece].placements[answer.choice.placement else 0],
-  )
+  spec word = answer_word(game, answer, step)
   claim has_answers(game, line + " " + word, state, answers[..at + 1])
 
-  an_answer_reads_back(game, answer)
+  an_answer_reads_back(game, state.hand, answer, step)
   adding_a_word(line, word)
   unfold say_answers(game, line.word_list(), state, answers[..at])
 }
