@@ -2,15 +2,18 @@
 import random
 import ./dealer { each_piece }
 import ./game { Choice, Game, State, start }
+import ./hand { Hand, Turn }
 import ./piece { PieceId }
 import ./strategy { Answers, Strategy, Threats, choice_for }
+import ./strategy_file
 import ./well { Cells, Well }
 
 const page_width = 80
 const gap = "  "
 
-// `landed` is where the piece came to rest on `stack`. It's none if the piece fit nowhere.
-data Frame { stack: Cells, piece: PieceId, landed: Cells? }
+// `landed` is where the piece came to rest on `stack`. It's none if the piece fit nowhere. `hand`
+// is as the move leaves it.
+data Frame { stack: Cells, piece: PieceId, landed: Cells?, hand: Hand }
 
 // A game that never ends, in which the dealer picks at random among the pieces that it may offer.
 type Survivor { state: State, rng: random.Rng }
@@ -18,14 +21,16 @@ type Survivor { state: State, rng: random.Rng }
 fn Survivor.new(seed: u64) -> Survivor { Survivor { state: start, rng: random.new(seed) } }
 
 fn Survivor.next_frame(edit self, game: Game, answers: Answers) -> Frame {
-  var offers = List<PieceId>()
-  each_piece(game.dealer.offers(@state.memory), piece => offers.push(piece))
-  piece = offers[@rng.below(offers.size)]
-  choice = choice_for(answers[@state], piece) else panic("every piece is answered")
-  play(game, edit @state, piece, choice)
+  loop {
+    var offers = List<PieceId>()
+    each_piece(game.dealer.offers(@state.memory), piece => offers.push(piece))
+    piece = offers[@rng.below(offers.size)]
+    choice = choice_for(answers[@state], piece) else panic("every piece is answered")
+    if play(game, edit @state, piece, choice) is some(frame) { return frame }
+  }
 }
 
-// The player picks the placement for which the dealer's promise is longest.
+// The player picks the first move for which the dealer's promise is longest.
 fn resist(game: Game, threats: Threats) -> List<Frame> {
   var frames = List<Frame>(), state = start
   loop {
@@ -40,20 +45,24 @@ fn resist(game: Game, threats: Threats) -> List<Frame> {
     })
 
     (best, _) = fitting.max_by(((_, within)) => within) else {
-      frames.push(Frame { stack: state.stack, piece, landed: none })
+      some(Turn { dropped: some(in_play), hand }) =
+        game.aids.turn(state.hand, piece, false) else panic("a player who waits can't lose")
+
+      frames.push(Frame { stack: state.stack, piece: in_play, landed: none, hand })
       return frames
     }
 
-    frames.push(play(game, edit state, piece, best))
+    if play(game, edit state, piece, best) is some(frame) { frames.push(frame) }
   }
 }
 
-fn play(game: Game, edit state: State, piece: PieceId, choice: Choice) -> Frame {
-  placement = game.step(state.hand, piece, choice)?.placement else panic("every piece drops")
-  landing = game.well.drop(state.stack, placement.cells) else panic("the placement fits")
-  frame = Frame { stack: state.stack, piece, landed: landing.piece }
-  state = State { stack: landing.stack, memory: game.dealer.after(state.memory, piece) }
-  frame
+// Returns no frame if no piece drops.
+fn play(game: Game, edit state: State, dealt: PieceId, choice: Choice) -> Frame? {
+  before = replace(edit state, game.after(state, dealt, choice) else panic("the move doesn't lose"))
+  piece = try game.aids.turn(before.hand, dealt, choice.uses_hold)?.dropped
+  placement = game.pieces[piece].placements[try choice.placement]
+  landing = game.well.drop(before.stack, placement.cells) else panic("the placement fits")
+  Frame { stack: before.stack, piece, landed: landing.piece, hand: state.hand }
 }
 
 // Passes the drawing of one game to `add`. Only a survival strategy uses the count and the seed.
@@ -73,8 +82,8 @@ pub fn show<E>(game: Game, strategy: Strategy, count: Size, seed: u64, add: fn([
 }
 
 // Draws as many frames side by side as fit on a page. It asks for each in turn, and keeps only one
-// strip of them, since there may be any number. In a narrow well, the last one's title may be wider
-// than its walls.
+// strip of them, since there may be any number. In a narrow well, the last one's title or a line
+// under the floor may be wider than its walls.
 fn draw<E>(
   game: Game,
   count: Size,
@@ -82,7 +91,9 @@ fn draw<E>(
   frame_at: fn(Int) -> Frame,
   add: fn([u8]) fails E,
 ) {
-  cell_width = max(2 * game.well.width + 2, widest_title)
+  queue_width = if game.aids.preview > 0 { "next ".size + game.aids.preview } else { 0 }
+  held_width = if game.aids.has_hold { "held O".size } else { 0 }
+  cell_width = max(max(2 * game.well.width + 2, widest_title), max(queue_width, held_width))
   strip_size = max((page_width + gap.size) / (cell_width + gap.size), 1)
   for first in 0..count by strip_size {
     var strip = List<List<Text>>()
@@ -119,5 +130,17 @@ fn frame_lines(game: Game, frame: Frame, number: Int) -> List<Text> {
   }
 
   lines.push("+{"--".repeat(width)}+")
+  if game.aids.preview > 0 {
+    var line = ""
+    strategy_file.write_queue(game, frame.hand, edit line)
+    lines.push(line)
+  }
+
+  if game.aids.has_hold {
+    var line = ""
+    strategy_file.write_held(game, frame.hand, edit line)
+    lines.push(line)
+  }
+
   lines
 }

@@ -1,4 +1,5 @@
 import ./game_file
+import ./hand { Aids }
 import ./model { Sample }
 import ./solver
 
@@ -21,7 +22,13 @@ test "a game lasts as long as the verdict says" (sample: Sample, seed: u64) {
 
 fn lines_for_two_frames(game: Game) -> Int {
   var text = List<u8>()
-  draw(game, 2, 4, _ => Frame { stack: 0, piece: 0, landed: 1 }, bytes => text.extend(bytes))
+  draw(
+    game,
+    2,
+    4,
+    _ => Frame { stack: 0, piece: 0, landed: 1, hand: start.hand },
+    bytes => text.extend(bytes),
+  )
   text.utf8_lossy().lines().size
 }
 
@@ -30,4 +37,51 @@ test "frames wrap at the edge of the page" {
   expect lines_for_two_frames(game) == 8
   narrower = game_file.read("well 18 x 1\npiece x #\ndeal any")
   expect lines_for_two_frames(narrower) == 4
+}
+
+fn shown(description: Str, aids: Aids, text: Str, count: Size = 0) -> Text {
+  game = Game { ..game_file.read(description), aids }
+  strategy = strategy_file.read(game, text)
+  expect strategy.find_flaw(game) is none
+  var drawing = List<u8>()
+  show(game, strategy, count, 1, bytes => drawing.extend(bytes))
+  drawing.utf8_lossy()
+}
+
+test "frames stay aligned under a queue that's wider than the well" {
+  var text = "survival strategy\nat - - next - answer x:wait\n"
+  for size in 1..6 { text.add("at - - next {"x".repeat(size)} answer x:wait\n") }
+  text.add("at - - next xxxxxx answer x:0,0\n")
+  expect shown("well 1 x 1\npiece x #\ndeal any", Aids { preview: 6 }, text, 2) == """
+    1: x         2: x
+    >xx<         >xx<
+    +--+         +--+
+    next xxxxxx  next xxxxxx
+
+    And so on, forever.
+
+    """
+}
+
+// Neither bar fits. The player holds one and is lost with the other in play.
+test "the last frame has the piece in play, and not the one that's held" {
+  text = """
+    dealer strategy
+    at - 0 held - deal x within 2
+    at - 1 held - deal a within 1
+    at - 1 held x deal a within 2
+    at - 2 held a deal b within 1
+
+    """
+
+  description = "well 1 x 1\npiece x #\npiece a ##\npiece b ###\ndeal cycle xab"
+  expect shown(description, Aids { has_hold: true }, text) == """
+    1: x    2: b!
+    >xx<    | .|
+    +--+    +--+
+    held -  held a
+
+    The last piece fits nowhere.
+
+    """
 }
