@@ -1,13 +1,11 @@
 // Drops a piece on many states at once.
 //
 // A state's word has two parts. Its *base* is the well's bottom rows, and its *top* is the other
-// rows and the dealer's memory. A *block* is a top with a set of bases. Most pieces come to rest in
+// rows and the tail. A *block* is a top with a set of bases. Most pieces come to rest in
 // the top, so one move takes the whole block to another top with the same bases. The tests hold
 // this to the moves of single words in packed.stet.
-import ./dealer { Memory }
-import ./game { State }
 import ./number_set { Chunk, all_lanes, chunk_of, group_of, group_stride, lane_count, lanes_of }
-import ./packed { Opened, Packed, Word }
+import ./packed { Opened, Packed, Tail, Word }
 import ./piece { PieceId }
 import ./well { Cells, Well, word_bits }
 
@@ -41,13 +39,14 @@ pub type Blocks {
 type Clearing { remaining: Base, cells_gone: u8 }
 
 // A place where a piece may come to rest, on those bases that have none of `blockers` in their
-// shadow and one of `supports`. It has no supports if the top or the floor holds the piece up.
+// shadow and one of `supports`. It has no supports if the top or the floor holds the piece up. A
+// move that drops nothing is a spot with no cells.
 pub type Spot {
   blockers: Cells,
   supports: Cells,
   inside: Base,  // the piece's cells in the base
   above: Cells,  // the top's cells with the rest of the piece, less their full rows
-  memory: Memory,
+  tail: Tail,
 }
 
 // More rows make blocks larger, but more pieces then land in the base, a state at a time.
@@ -84,13 +83,11 @@ inline fn Blocks.base_cells(self) -> Cells { (u64(1) << @base_bits) - 1 }
 pub fn Blocks.group_count(self) -> Size { @shadows.size }
 
 pub inline fn Blocks.split(self, word: Word) -> (Top, Base) {
-  State { stack, memory, hand: _ } = @game.unpack(word)
-  (@game.pack(State { stack: stack & ~@base_cells(), memory }), u32(stack & @base_cells()))
+  base = u32(@game.stack_of(word) & @base_cells())
+  (word ^ @game.word(base, 0), base)
 }
 
-pub inline fn Blocks.join(self, top: Top, base: Base) -> Word {
-  top | @game.pack(State { stack: base, memory: 0 })
-}
+pub inline fn Blocks.join(self, top: Top, base: Base) -> Word { top | @game.word(base, 0) }
 
 pub inline fn Blocks.base_of(self, number: Int) -> Base { @bases[number] }
 
@@ -124,17 +121,29 @@ pub fn Blocks.add(edit self, base: Base) -> Chunk {
   chunk
 }
 
-// Calls `test` with each spot where the piece may come to rest, until it returns true.
-pub inline fn Blocks.any_spot(self, top: Opened, piece: PieceId, test: fn(Spot) -> Bool) -> Bool {
-  memory = @game.dealer.after(top.state.memory, piece)
+// Calls `test` with each spot that the deal may come to, until it returns true.
+pub inline fn Blocks.any_spot(self, top: Opened, dealt: PieceId, test: fn(Spot) -> Bool) -> Bool {
+  @game.any_turn(top, dealt, turn => {
+    if turn.dropped is some(piece) { return @any_landing(top, piece, turn.tail, test) }
+    test(Spot { blockers: 0, supports: 0, inside: 0, above: top.stack, tail: turn.tail })
+  })
+}
+
+inline fn Blocks.any_landing(
+  self,
+  top: Opened,
+  piece: PieceId,
+  tail: Tail,
+  test: fn(Spot) -> Bool,
+) -> Bool {
   @game.any_drop(top, piece, (outline, lowest) => {
     // The top alone would let the piece fall as far as `lowest`. A base may stop it sooner.
     var anchor: Int = lowest, supports: Cells = 0
     loop {
       cells = outline.cells << anchor
       blockers = (outline.underside << anchor) & @base_cells()
-      above = @game.without_full_rows(top.state.stack | (cells & ~@base_cells()))
-      if test(Spot { blockers, supports, inside: u32(cells & @base_cells()), above, memory }) {
+      above = @game.without_full_rows(top.stack | (cells & ~@base_cells()))
+      if test(Spot { blockers, supports, inside: u32(cells & @base_cells()), above, tail }) {
         return true
       }
 
@@ -169,7 +178,7 @@ inline fn Blocks.shadowed(self, chunk: Chunk, cells: Cells) -> u64 {
 
 // The top after the piece rests at the spot, if that clears so many of the base's cells.
 pub inline fn Blocks.next_top(self, spot: Spot, cells_gone: Int = 0) -> Top {
-  @game.pack(State { stack: (spot.above >> cells_gone) & ~@base_cells(), memory: spot.memory })
+  @game.word((spot.above >> cells_gone) & ~@base_cells(), spot.tail)
 }
 
 // The base after the piece rests on it at the spot, and how many of its cells that clears.

@@ -1,4 +1,6 @@
+import ./game { Game, State }
 import ./game_file
+import ./hand { Aids, hand_of }
 import ./number_set { each_number }
 
 // Besides some tetrominoes, these have a hollow, a ring and gaps for a stack to pass through.
@@ -77,5 +79,25 @@ test "every base gets a number of its own" {
   for base, chunk in chunks {
     expect blocks.find(u32(base)) == chunk and lanes_of(chunk).count_ones() == 1
     each_number(chunk, number => { expect blocks.base_of(number) == base })
+  }
+}
+
+test "so are those that wait, hold or swap" (
+  cells: u16,
+  base: u8,
+  queue: [PieceId; 2],
+  held: PieceId?,
+) {
+  plain = game_file.read("well 4 x 6\npieces IOTSZJL\ndeal bag")
+  game = Packed.new(Game { ..plain, aids: Aids { preview: 2, has_hold: true } })
+  var blocks = Blocks(game, 2)
+  hand = hand_of(queue[..each(0..=2)].map(piece => piece % 7), held.map(piece => piece % 7))
+  word = game.pack(State { stack: ((u64(cells) << 8) | base) & 0x77_77_77, memory: 1, hand })
+  (top, own) = blocks.split(word)
+  chunk = blocks.add(own)
+  for piece in 1..7 {
+    var expected = List<(Word, Word)>()
+    game.each_move(game.open(word), u8(piece), move => expected.push((word, move.next)))
+    expect moves_by_block(blocks, top, chunk, u8(piece)) == expected.sorted()
   }
 }

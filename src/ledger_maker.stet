@@ -24,7 +24,7 @@ pub fn make(take blocks: Blocks, fates: Fates) -> Ledger {
 // The states that a game can get to while the strategy is followed.
 fn under_strategy(edit blocks: Blocks, fates: Fates) -> List<Found> {
   survey.reachable_by(edit blocks, max_states, (known, top, set, edit outbox) => {
-    fate = fates.of(known.game.pack(top.state))
+    fate = fates.of(known.game.word(top.stack, top.tail))
     var rest = copy set
     for together in fate.earlier.chunks_by(removed => removed.threat) {
       shared = together

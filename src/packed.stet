@@ -1,12 +1,17 @@
 // The game as the search plays it: a state is one word, and a piece is dropped in every column at
 // once. The tests hold this to the plain rules in well.stet.
 import ./dealer { Dealer, PieceSet }
-import ./game { Game, State }
+import ./game { Choice, Game, State }
+import ./hand { Aids, empty_hand }
 import ./piece { PieceId, Placement }
 import ./well { Cells, Well, word_bits }
 
-// A stack's cells, and below them the dealer's memory.
+// A stack's cells, and below them its tail.
 pub type Word = u64
+
+// The hold, below it the queue, and lowest the dealer's memory. Each place has one more than its
+// piece, or 0. A piece comes into the queue's highest place, and moves down one with each deal.
+pub type Tail = u64
 
 // A piece that's turned one way. Its anchor is the bottom left corner of the box around it.
 pub data Outline {
@@ -21,7 +26,11 @@ pub type Shift = Int where 0 <= it < word_bits
 pub type Packed {
   pub readonly well: Well,
   pub readonly dealer: Dealer,
-  memory_bits: Shift,
+  aids: Aids,
+  place_bits: Shift,
+  queue_shift: Shift,
+  hold_shift: Shift,
+  tail_bits: Shift,
   left_wall: Cells,
   right_wall: Cells,
   outlines: List<List<Outline>>,
@@ -29,19 +38,32 @@ pub type Packed {
 
 // A state that's ready for pieces to be dropped on it. `shadow` is every cell that's filled or is
 // under one that is. A falling piece can get to just the places where it's clear of the shadow.
-pub type Opened { pub readonly state: State, pub readonly shadow: Cells }
+pub type Opened { pub readonly stack: Cells, pub readonly tail: Tail, pub readonly shadow: Cells }
 
-// One placement that fits. Most callers only want `next`, and the rest then costs nothing.
-pub type Move { pub readonly next: Word, first_placement: u8, anchor: Shift }
+// What the player can make of a deal: the piece that has to drop, if one does, and the next tail.
+pub data Turn { uses_hold: Bool, dropped: PieceId?, tail: Tail }
+
+// One move that doesn't lose. Most callers only want `next`, and the rest then costs nothing.
+pub type Move {
+  pub readonly next: Word,
+  uses_hold: Bool,
+  first_placement: u8? = none,
+  anchor: Shift = 0,
+}
 
 pub fn Packed.new(game: Game) -> Packed {
   well = game.well
   var left_wall: Cells = 0
   for row in 0..well.height { left_wall |= u64(1) << (row * well.width) }
+  (memory_bits, place_bits) = (game.dealer.memory_bits(), u64(game.pieces.size).bit_width())
   Packed {
     well,
     dealer: game.dealer,
-    memory_bits: game.dealer.memory_bits(),
+    aids: game.aids,
+    place_bits,
+    queue_shift: memory_bits,
+    hold_shift: memory_bits + game.aids.preview * place_bits,
+    tail_bits: memory_bits + game.aids.bits(game.pieces.size),
     left_wall,
     right_wall: left_wall << (well.width - 1),
     outlines: game.pieces.map(piece => outlines_of(well, piece.placements)),
@@ -73,31 +95,85 @@ fn outlines_of(well: Well, placements: [Placement]) -> List<Outline> {
   outlines
 }
 
+pub inline fn Packed.word(self, stack: Cells, tail: Tail) -> Word { (stack << @tail_bits) | tail }
+
+pub inline fn Packed.stack_of(self, word: Word) -> Cells { word >> @tail_bits }
+
 pub inline fn Packed.pack(self, state: State) -> Word {
-  (state.stack << @memory_bits) | state.memory
+  State { stack, memory, hand } = state
+  var tail = memory
+  for at in 0..hand.queue_size() {
+    tail |= place_for(hand.queued(at)) << (@hold_shift - (hand.queue_size() - at) * @place_bits)
+  }
+
+  if hand.held() is some(piece) { tail |= place_for(piece) << @hold_shift }
+  @word(stack, tail)
 }
 
 pub inline fn Packed.unpack(self, word: Word) -> State {
-  State { stack: word >> @memory_bits, memory: word & ((u64(1) << @memory_bits) - 1) }
+  var hand = empty_hand
+  for at in 0..@aids.preview {
+    place = low_bits(word >> (@queue_shift + at * @place_bits), @place_bits)
+    if piece_in(place) is some(piece) { hand = hand.with_queued(piece) }
+  }
+
+  if piece_in(low_bits(word, @tail_bits) >> @hold_shift) is some(piece) {
+    hand = hand.with_held(piece)
+  }
+
+  State { stack: @stack_of(word), memory: low_bits(word, @queue_shift), hand }
+}
+
+inline fn low_bits(word: u64, count: Shift) -> u64 { word & ((u64(1) << count) - 1) }
+
+inline fn place_for(piece: PieceId) -> u64 { u64(piece) + 1 }
+
+inline fn piece_in(place: u64) -> PieceId? {
+  if place == 0 { none } else { u8(place - 1) }
 }
 
 pub inline fn Packed.open(self, word: Word) -> Opened {
-  state = @unpack(word)
-  var shadow = state.stack, reach: Int = @well.width
+  stack = @stack_of(word)
+  var shadow = stack, reach: Int = @well.width
   while reach < word_bits {
     shadow |= shadow >> reach
     reach *= 2
   }
 
-  Opened { state, shadow }
+  Opened { stack, tail: low_bits(word, @tail_bits), shadow }
 }
 
 pub inline fn Packed.offers(self, opened: Opened) -> PieceSet {
-  @dealer.offers(opened.state.memory)
+  @dealer.offers(low_bits(opened.tail, @queue_shift))
 }
 
-pub inline fn Packed.fits(self, opened: Opened, piece: PieceId) -> Bool {
-  @outlines[piece].any(outline => outline.clear_anchors(opened.shadow) != 0)
+// Calls `test` with the turn that leaves the hold alone, and then any that uses it, until it
+// returns true.
+pub inline fn Packed.any_turn(
+  self,
+  opened: Opened,
+  dealt: PieceId,
+  test: fn(Turn) -> Bool,
+) -> Bool {
+  memory = @dealer.after(low_bits(opened.tail, @queue_shift), dealt)
+  queue = low_bits(opened.tail, @hold_shift) >> @queue_shift
+  line = queue | (place_for(dealt) <<% (@hold_shift - @queue_shift))
+  rest = ((line >> @place_bits) <<% @queue_shift) | memory
+  var leaving = low_bits(line, @place_bits), held = opened.tail >> @hold_shift, uses_hold = false
+  loop {
+    tail = (held <<% @hold_shift) | rest
+    if test(Turn { uses_hold, dropped: piece_in(leaving), tail }) { return true }
+    if not @aids.has_hold or uses_hold or leaving == 0 { return false }
+    (leaving, held, uses_hold) = (held, leaving, true)
+  }
+}
+
+// Whether the player has any move that doesn't lose.
+pub inline fn Packed.fits(self, opened: Opened, dealt: PieceId) -> Bool {
+  @any_turn(opened, dealt, turn => {
+    piece = turn.dropped else return true
+    @outlines[piece].any(outline => outline.clear_anchors(opened.shadow) != 0)
+  })
 }
 
 // Calls `test` with the outline and the resting anchor of each placement that fits, until it
@@ -121,34 +197,39 @@ pub inline fn Packed.any_drop(
   false
 }
 
-// Calls `test` with each placement that fits, until it returns true.
+// Calls `test` with each move that doesn't lose, until it returns true. Those that leave the hold
+// alone come first.
 pub inline fn Packed.any_move(
   self,
   opened: Opened,
-  piece: PieceId,
+  dealt: PieceId,
   test: fn(Move) -> Bool,
 ) -> Bool {
-  memory = @dealer.after(opened.state.memory, piece)
-  @any_drop(opened, piece, (outline, anchor) => {
-    stack = @without_full_rows(opened.state.stack | (outline.cells << anchor))
-    test(Move {
-      next: @pack(State { stack, memory }),
-      first_placement: outline.first_placement,
-      anchor,
+  @any_turn(opened, dealt, turn => {
+    Turn { uses_hold, dropped, tail } = turn
+    piece = dropped else return test(Move { next: @word(opened.stack, tail), uses_hold })
+    @any_drop(opened, piece, (outline, anchor) => {
+      stack = @without_full_rows(opened.stack | (outline.cells << anchor))
+      test(Move {
+        next: @word(stack, tail),
+        uses_hold,
+        first_placement: outline.first_placement,
+        anchor,
+      })
     })
   })
 }
 
-pub inline fn Packed.each_move(self, opened: Opened, piece: PieceId, visit: fn(Move)) {
-  _ = @any_move(opened, piece, move => {
+pub inline fn Packed.each_move(self, opened: Opened, dealt: PieceId, visit: fn(Move)) {
+  _ = @any_move(opened, dealt, move => {
     visit(move)
     false
   })
 }
 
-// The move's position in its piece's list of placements.
-pub fn Packed.placement_of(self, move: Move) -> u8 {
-  move.first_placement + u8(move.anchor % @well.width)
+pub fn Packed.choice_of(self, move: Move) -> Choice {
+  placement = move.first_placement.map(first => first + u8(move.anchor % @well.width))
+  Choice { uses_hold: move.uses_hold, placement }
 }
 
 inline fn Outline.clear_anchors(self, shadow: Cells) -> Cells {

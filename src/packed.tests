@@ -1,5 +1,5 @@
-import ./game { Choice }
 import ./game_file
+import ./hand { hand_of }
 import ./model
 
 // Besides some tetrominoes, these have a hollow, a ring and gaps for a stack to pass through.
@@ -46,24 +46,44 @@ test "they agree on any stack, with the dealer's memory in the rest of the word"
   }
 }
 
-fn plain_moves(game: Game, state: State, piece: PieceId) -> List<(Int, State)> {
-  var moves = List<(Int, State)>()
-  for index in 0..game.pieces[piece].placements.size {
-    if game.after(state, piece, Choice { placement: u8(index) }) is some(next) {
-      moves.push((index, next))
-    }
+test "they agree on any hand, even in a game that fills the word" (
+  cells: u64,
+  aids: Aids,
+  queue: List<PieceId>,
+  held: PieceId?,
+) {
+  height = (57 - aids.bits(7)) / 3
+  game = Game { ..game_file.read("well 3 x {height}\npieces IOTSZJL\ndeal bag"), aids }
+  hand = hand_of(
+    queue.first_items(aids.preview).map(piece => piece % 7),
+    if aids.has_hold { held.map(piece => piece % 7) } else { none },
+  )
+
+  state = State { stack: cells >> (64 - 3 * height), memory: 0b100_0000, hand }
+  packed = Packed.new(game)
+  expect packed.unpack(packed.pack(state)) == state
+  for piece in 0..6 {
+    expect packed_moves(packed, state, u8(piece)) == plain_moves(game, state, u8(piece))
   }
+}
+
+fn plain_moves(game: Game, state: State, piece: PieceId) -> List<(Choice, State)> {
+  var moves = List<(Choice, State)>()
+  _ = game.first_choice(state.hand, piece, choice => {
+    if game.after(state, piece, choice) is some(next) { moves.push((choice, next)) }
+    false
+  })
 
   moves
 }
 
-fn packed_moves(packed: Packed, state: State, piece: PieceId) -> List<(Int, State)> {
+fn packed_moves(packed: Packed, state: State, piece: PieceId) -> List<(Choice, State)> {
   opened = packed.open(packed.pack(state))
-  var moves = List<(Int, State)>()
+  var moves = List<(Choice, State)>()
   packed.each_move(opened, piece, move => {
-    moves.push((packed.placement_of(move), packed.unpack(move.next)))
+    moves.push((packed.choice_of(move), packed.unpack(move.next)))
   })
 
   expect packed.fits(opened, piece) == not moves.is_empty()
-  moves.sorted_by(((index, _)) => index)
+  moves.sorted_by(((choice, _)) => (choice.uses_hold, choice.placement else 0))
 }

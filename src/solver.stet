@@ -4,7 +4,7 @@ import ./block { Blocks }
 import ./dealer { each_piece }
 import ./explore
 import ./fates { Fates }
-import ./game { Choice, Game, State, start }
+import ./game { Game, State, start }
 import ./holdout { Holdout }
 import ./ledger_maker
 import ./packed { Move, Opened, Packed, Word }
@@ -129,7 +129,7 @@ fn survival_strategy(game: Packed, is_safe: pure fn(Word) -> Bool) -> Strategy {
     each_piece(game.offers(opened), piece => {
       answers.push(Answer {
         piece,
-        choice: Choice { placement: game.placement_of(best_move(game, opened, piece, is_safe)) },
+        choice: game.choice_of(best_move(game, opened, piece, is_safe)),
       })
     })
 

@@ -226,7 +226,7 @@ simd fn Shard.take_in(
 }
 
 inline fn Shard.enqueue(edit self, blocks: Blocks, position: u32) {
-  cell_count = blocks.game.unpack(@found.tops.words[position]).stack.count_ones()
+  cell_count = blocks.game.stack_of(@found.tops.words[position]).count_ones()
   @queues[cell_count].push(position)
   @busy_queues |= u64(1) << cell_count
   @is_visited[position] = false
