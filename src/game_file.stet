@@ -1,25 +1,27 @@
 // Reads the description of a game. README.md has the format.
 import ./dealer { Dealer, PieceCount, Rule, can_deal }
 import ./game { Game, find_piece, fits_in_a_word }
-import ./hand { Aids }
+import ./hand { Aids, QueueSize }
 import ./piece { Piece, Shape, tetromino_drawing }
 import ./well { Height, Well, Width, word_bits }
 
-pub table Problem | message: Str {
-  unknown_line    | "expected `well W x H`, `pieces NAMES`, `piece NAME DRAWING`, `no turning` or `deal RULE`"
-  repeated_line   | "this has been said already"
-  bad_size        | "a well is 1 to 32 wide, at least 1 high, and has at most 64 cells"
-  no_tetromino    | "the tetrominoes are I, O, T, S, Z, J and L"
-  bad_name        | "a piece's name is one letter or digit"
-  repeated_name   | "two pieces have the same name"
-  bad_drawing     | "draw a piece with # and ., in rows of one length, as in .##/##."
-  unknown_rule    | "expected `deal any`, `deal no-repeat`, `deal bag` or `deal cycle NAMES`"
-  unknown_piece   | "the cycle names a piece that the game doesn't have"
-  cannot_deal     | "no-repeat needs at least two pieces"
-  missing_well    | "there's no `well` line"
-  missing_piece   | "there are no pieces"
-  missing_rule    | "there's no `deal` line"
-  too_large       | "the well's cells and the dealer's memory don't fit in 64 bits"
+pub table Problem  | message: Str {
+  unknown_line     | "expected `well W x H`, `pieces NAMES`, `piece NAME DRAWING`, `no turning`, `deal RULE`, `preview N` or `hold`"
+  repeated_line    | "this has been said already"
+  bad_size         | "a well is 1 to 32 wide, at least 1 high, and has at most 64 cells"
+  no_tetromino     | "the tetrominoes are I, O, T, S, Z, J and L"
+  bad_name         | "a piece's name is one letter or digit"
+  repeated_name    | "two pieces have the same name"
+  bad_drawing      | "draw a piece with # and ., in rows of one length, as in .##/##."
+  unknown_rule     | "expected `deal any`, `deal no-repeat`, `deal bag` or `deal cycle NAMES`"
+  unknown_piece    | "the cycle names a piece that the game doesn't have"
+  cannot_deal      | "no-repeat needs at least two pieces"
+  bad_preview      | "a preview has 0 to 6 pieces"
+  missing_well     | "there's no `well` line"
+  missing_piece    | "there are no pieces"
+  missing_rule     | "there's no `deal` line"
+  too_large        | "the well's cells and the dealer's memory don't fit in 64 bits"
+  no_room_for_aids | "the queue and the hold don't fit in 64 bits with the well's cells and the dealer's memory"
 }
 
 // There's no line number if the fault is in the game as a whole.
@@ -30,6 +32,8 @@ type Draft {
   well: Well? = none,
   shapes: Map<u8, Shape> = Map(),
   may_turn: Bool = true,
+  preview: QueueSize? = none,
+  has_hold: Bool = false,
   rule: List<Text>? = none,
   rule_line: Int = 0,
 }
@@ -66,6 +70,12 @@ fn Draft.add(edit self, words: [Str], line_number: Int) {
       @add_piece(name[0], drawing)
     }
     ["no", "turning"] => @may_turn = false
+    ["preview", size] => {
+      if @preview is not none { fail Problem.repeated_line }
+      number = size.parse_digits(10) else fail Problem.bad_preview
+      @preview = QueueSize.of(number) else fail Problem.bad_preview
+    }
+    ["hold"] => @has_hold = true
     ["deal", ..] => {
       if @rule is not none { fail Problem.repeated_line }
       @rule = words[1..].map(word => "{word}")
@@ -95,6 +105,9 @@ fn read_size(width_text: Str, height_text: Str) -> Well? {
 
 fn Draft.finish(self) -> Game {
   claim if succeeds { result.well == @well }
+  claim if succeeds {
+    result.aids == Aids { preview: @preview else 0, has_hold: @has_hold }
+  }
 
   // Each piece can be dropped in just the ways that its shape can.
   claim if succeeds {
@@ -114,7 +127,9 @@ fn Draft.finish(self) -> Game {
   }
 
   if not fits_in_a_word(well, dealer, Aids {}) { fail Mistake { problem: :too_large } }
-  Game { well, pieces, dealer }
+  aids = Aids { preview: @preview else 0, has_hold: @has_hold }
+  if not fits_in_a_word(well, dealer, aids) { fail Mistake { problem: :no_room_for_aids } }
+  Game { well, pieces, dealer, aids }
 }
 
 fn read_dealer(words: [Text], pieces: [Piece]) -> Dealer {

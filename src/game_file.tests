@@ -37,6 +37,11 @@ test "a mistake is reported with its line" {
     ("piece - ##", Problem.bad_name),
     ("piece O ##", Problem.repeated_name),
     ("piece d #/##", Problem.bad_drawing),
+    ("preview 7", Problem.bad_preview),
+    ("preview -1", Problem.bad_preview),
+    ("preview 99999999999999999999", Problem.bad_preview),
+    ("preview", Problem.unknown_line),
+    ("hold 1", Problem.unknown_line),
   )
 
   expect mistake_in("pieces O\ndeal any\n{line}") == Mistake { problem, line_number: 3 }
@@ -78,4 +83,25 @@ test "a game may have as many pieces and placements as there can be" {
   lines = names.bytes.map(name => "piece {Char(name)} #./##\n").join("")
   game = read("well 32 x 2\ndeal any\n{lines}")
   expect game.pieces.size == 62 and game.pieces.all(piece => piece.placements.size == 124)
+}
+
+test "a game may have a preview, a hold, both or neither" {
+  (preview, hold) = (each(0..=6), each("", "hold\n", "hold\nhold\n"))
+  expect read("{hold}well 4 x 4\npreview {preview}\npieces O\ndeal any").aids
+    == Aids { preview, has_hold: not hold.is_empty() }
+  expect read("well 4 x 4\npieces O\ndeal any").aids == Aids { preview: 0, has_hold: false }
+  expect mistake_in("preview {preview}\npreview {each(0, 1)}")
+    == Mistake { problem: :repeated_line, line_number: 2 }
+}
+
+test "the queue and the hold may fill the word, but no more" {
+  (height, rest) = each(
+    (36, "pieces IOTSZJL\ndeal bag\npreview 6\nhold"),
+    (60, "pieces IOTSZJL\npiece x #\ndeal any\nhold"),
+    (58, "pieces IOTS\ndeal any\npreview 2"),
+    (63, "pieces I\ndeal any\npreview 1"),
+  )
+
+  expect mistake_in("well 1 x {height}\n{rest}") is none
+  expect mistake_in("well 1 x {height + 1}\n{rest}") == Mistake { problem: :no_room_for_aids }
 }

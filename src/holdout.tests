@@ -34,16 +34,15 @@ test "the model's number of pieces is the first that the player can't get throug
   sample: Sample,
 ) {
   set_time_limit(120s)
-  count = model.solve(sample.rules())[0].1 else return
+  count = model.solve(sample.rules())[0].pieces else return
   game = game_file.read(sample.description())
   packed = Packed.new(game)
   states = word_search.reachable_states(packed, removal.max_states)
   fates = word_search.remove_losing(packed, states)
   var holdout = Holdout()
   for state in states {
-    if fates.round_of(state) > 1 {
-      holdout[packed.unpack(state)] = min(fates.round_of(state), 99) - 1
-    }
+    pieces = min(packed.drops_in(state, fates.round_of(state)), 99)
+    if pieces > 1 { holdout[packed.unpack(state)] = u32(pieces - 1) }
   }
 
   expect lasts(game, holdout, count - 1)

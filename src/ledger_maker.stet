@@ -112,5 +112,10 @@ fn Part.add_page(
     }
   }
 
+  // The fates count rounds, and a strategy counts pieces.
+  for edit span in @spans[first_span..] {
+    span.threat.within = u32(blocks.game.drops_in(top, span.threat.within))
+  }
+
   @pages.push((top, Page { set, first_span, span_count: u32(@spans.size - first_span) }))
 }

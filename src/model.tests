@@ -76,10 +76,20 @@ pub fn bits_of(stack: Grid) -> u64 {
   bits
 }
 
-pub data Rules { width: Int, height: Int, drawings: List<Text>, rule: Rule }
+pub data Rules {
+  width: Int,
+  height: Int,
+  drawings: List<Text>,
+  rule: Rule,
+  preview: Int,
+  has_hold: Bool,
+}
 
 // `history` has only as many of the latest pieces as the rule needs.
-type Position { stack: Grid, history: List<u8> }
+type Position { stack: Grid, history: List<u8>, queue: List<u8> = [], held: u8? = none }
+
+// A position that the player can choose, and how many pieces drop on the way.
+type Way { next: Position, drops: Int }
 
 fn shortened(rules: Rules, history: [u8]) -> List<u8> {
   match rules.rule {
@@ -90,38 +100,76 @@ fn shortened(rules: Rules, history: [u8]) -> List<u8> {
   }
 }
 
-// For each piece that may be offered, the positions that the player can choose from.
-fn choices(rules: Rules, position: Position) -> List<List<Position>> {
-  next_pieces(rules.rule, rules.drawings.size, position.history).map(piece => {
-    history = shortened(rules, position.history + [piece])
-    outcomes(rules.width, rules.height, position.stack, grid_of(rules.drawings[piece]))
-      .map(stack => Position { stack, history })
+fn ways(rules: Rules, position: Position, dealt: u8) -> List<Way> {
+  var next = Position {
+    ..position,
+    history: shortened(rules, position.history + [dealt]),
+    queue: position.queue + [dealt],
+  }
+
+  if next.queue.size <= rules.preview { return [Way { next, drops: 0 }] }
+  in_play = next.queue.remove(0)
+  if not rules.has_hold { return dropping(rules, next, in_play) }
+  holding = Position { ..next, held: in_play }
+  dropping(rules, next, in_play)
+    + if position.held is some(held) {
+      dropping(rules, holding, held)
+    } else {
+      [Way { next: holding, drops: 0 }]
+    }
+}
+
+fn dropping(rules: Rules, position: Position, piece: u8) -> List<Way> {
+  outcomes(rules.width, rules.height, position.stack, grid_of(rules.drawings[piece]))
+    .map(stack => Way { next: Position { ..position, stack }, drops: 1 })
+}
+
+// `round` is the fewest deals in which the dealer can end the game, and `pieces` is the fewest
+// pieces dropped. Both are none if it can't.
+pub data Fate { stack: u64, round: Int?, pieces: Int? }
+
+// For each position and each piece that may be offered, the player's ways on, as the number of the
+// next position and the pieces that drop.
+type Graph = List<List<List<(Int, Int)>>>
+
+// Lists the reachable states, from the start.
+pub fn solve(rules: Rules) -> List<Fate> {
+  var numbers = Map.of_pairs([(Position { stack: [], history: [] }, 0)]), graph = Graph()
+  while graph.size < numbers.size {
+    position = copy numbers.key_at(graph.size)
+    graph.push(next_pieces(rules.rule, rules.drawings.size, position.history).map(piece => {
+      ways(rules, position, piece).map(way => {
+        count = numbers.size
+        (numbers.get_or_insert(way.next, count), way.drops)
+      })
+    }))
+  }
+
+  (rounds, pieces) = (shortest_games(graph, _ => 1), shortest_games(graph, drops => drops))
+  numbers.map((position, at) => Fate {
+    stack: bits_of(position.stack),
+    round: rounds[at],
+    pieces: pieces[at],
   })
 }
 
-// Lists the reachable states, from the start. Each is given as its stack and the fewest pieces in
-// which the dealer can end the game from there, which is none if it can't.
-pub fn solve(rules: Rules) -> List<(u64, Int?)> {
-  var graph = Map<Position, List<List<Position>>>()
-  var waiting: List<Position> = [Position { stack: [], history: [] }]
-  while waiting.pop() is some(position) {
-    if graph.has(position) { continue }
-    graph[position] = choices(rules, position)
-    waiting.append(graph[position].flatten())
-  }
-
-  var lost = Map<Position, Int>(), pieces = 1
+// The least that the dealer can hold each game to, if a way on has this cost and losing costs 1.
+fn shortest_games(graph: Graph, cost: fn(Int) -> Int) -> List<Int?> {
+  var lengths = List<Int?>.filled(graph.size, none)
   loop {
-    losing = graph.filter((position, offers) => {
-      not lost.has(position) and offers.any(nexts => nexts.all(next => lost.has(next)))
-    })
+    shorter = graph.map(
+      offers => offers
+        .filter_map(choices => {
+          var longest = 1
+          for (next, drops) in choices { longest = max(longest, (try lengths[next]) + cost(drops)) }
+          longest
+        })
+        .min()
+    )
 
-    if losing.is_empty() { break }
-    for position, _ in losing { lost[position] = pieces }
-    pieces += 1
+    if shorter == lengths { return lengths }
+    lengths = shorter
   }
-
-  graph.map((position, _) => (bits_of(position.stack), lost.get(position)))
 }
 
 // A small game for a test to generate.
@@ -131,6 +179,7 @@ pub data Sample {
   second: SamplePiece,
   third: SamplePiece?,
   rule: SampleRule,
+  aids: SampleAids,
 }
 
 pub table SampleSize | width: Int | height: Int {
@@ -162,6 +211,15 @@ pub table SampleRule | words: Str {
   cycle              | "cycle 001"
 }
 
+pub table SampleAids | preview: Int | has_hold: Bool {
+  bare               | 0            | false
+  hold               | 0            | true
+  one_ahead          | 1            | false
+  two_ahead          | 2            | false
+  both               | 1            | true
+  most               | 2            | true
+}
+
 pub fn Sample.rules(self) -> Rules {
   var drawings: List<Text> = [@first.drawing, @second.drawing]
   if @third is some(third) { drawings.push(third.drawing) }
@@ -172,12 +230,21 @@ pub fn Sample.rules(self) -> Rules {
     :cycle => :cycle([0, 0, 1])
   }
 
-  Rules { width: @size.width, height: @size.height, drawings, rule }
+  Rules {
+    width: @size.width,
+    height: @size.height,
+    drawings,
+    rule,
+    preview: @aids.preview,
+    has_hold: @aids.has_hold,
+  }
 }
 
 // The same game, as a game file.
 pub fn Sample.description(self) -> Text {
   var text = "well {@size.width} x {@size.height}\ndeal {@rule.words}\n"
+  if @aids.preview > 0 { text.add("preview {@aids.preview}\n") }
+  if @aids.has_hold { text.add("hold\n") }
   for name, drawing in @rules().drawings { text.add("piece {name} {drawing}\n") }
   text
 }

@@ -124,6 +124,12 @@ pub inline fn Packed.unpack(self, word: Word) -> State {
   State { stack: @stack_of(word), memory: low_bits(word, @queue_shift), hand }
 }
 
+// Turns the most deals that a game can last from a state into the most pieces that it can drop. A
+// player can always fill each empty place before losing, and just those deals drop nothing.
+pub inline fn Packed.drops_in(self, word: Word, deals: u32) -> Int {
+  deals - @aids.empty_places(@unpack(word).hand)
+}
+
 inline fn low_bits(word: u64, count: Shift) -> u64 { word & ((u64(1) << count) - 1) }
 
 inline fn place_for(piece: PieceId) -> u64 { u64(piece) + 1 }

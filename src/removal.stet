@@ -1,8 +1,8 @@
-// Repeatedly removes the states where some piece defeats every placement.
+// Repeatedly removes the states where some piece defeats every move.
 //
-// Round 1 removes the states where a piece doesn't fit, and round n those where a piece only leads
-// to states that earlier rounds removed. So a state's round is the fewest pieces in which the
-// dealer can be sure to end the game, and a state that's never removed can be survived forever.
+// Round 1 removes the states where a deal leaves no move, and round n those where a deal only leads
+// to states that earlier rounds removed. So a state's round is the fewest deals in which the dealer
+// can be sure to end the game, and a state that's never removed can be survived forever.
 //
 // No moves are stored. Each block *watches* the blocks that gave its states a way out,
 // its *refuges*, and its moves are only worked out again if one of those loses a state.

@@ -17,9 +17,24 @@ test "every reachable state gets the model's round" (sample: Sample, rows: u8) {
     (game.unpack(state).stack, Int(fates.threat_at(blocks, state)?.within else safe))
   })
 
-  expect rounds.sorted() == expected.map(((stack, round)) => (stack, round else Int(safe))).sorted()
-  expect fates.remaining_count() == expected.count(((_, round)) => round is none)
-  expect round_count == (expected.filter_map(((_, round)) => round).max() else 0)
+  expect rounds.sorted() == expected.map(fate => (fate.stack, fate.round else Int(safe))).sorted()
+  expect fates.remaining_count() == expected.count(fate => fate.round is none)
+  expect round_count == (expected.filter_map(fate => fate.round).max() else 0)
+}
+
+test "every state's round, less its empty places, is the model's number of pieces" (
+  sample: Sample,
+) {
+  set_time_limit(120s)
+  game = Packed.new(game_file.read(sample.description()))
+  states = word_search.reachable_states(game, max_states)
+  fates = word_search.remove_losing(game, states)
+  counts = states.filter_map(state => {
+    (game.stack_of(state), game.drops_in(state, try fates.threat_at(game, state)?.within))
+  })
+
+  expect counts.sorted()
+    == model.solve(sample.rules()).filter_map(fate => (fate.stack, try fate.pieces)).sorted()
 }
 
 fn expect_the_plain_fates(description: Str, base_rows: Size, part_size: Int) {
@@ -54,6 +69,7 @@ test "it does so in games whose blocks have many chunks" {
     ("well 6 x 5\npieces SZ\ndeal cycle SZ", 3),
     ("well 2 x 12\npieces SZL\ndeal no-repeat", 9),
     ("well 9 x 2\npieces IOL\ndeal any", 1),
+    ("well 4 x 4\npieces IOTSZJL\ndeal any\npreview 1\nhold", 3),
   )
 
   expect_the_plain_fates(description, base_rows, 1000)

@@ -138,19 +138,20 @@ fn survival_strategy(game: Packed, is_safe: pure fn(Word) -> Bool) -> Strategy {
 }
 
 // The safe move that leaves the lowest stack. Such moves tend to meet, which keeps a strategy
-// short.
+// short. On a tie it's the first, which leaves the hold alone if any does.
 fn best_move(game: Packed, opened: Opened, piece: PieceId, is_safe: fn(Word) -> Bool) -> Move {
   var best: Move? = none
   game.each_move(opened, piece, move => {
-    is_lower = best.map(other => move.next < other.next) else true
+    is_lower = best.map(other => game.stack_of(move.next) < game.stack_of(other.next)) else true
     if is_lower and is_safe(move.next) { best = move }
   })
 
   best else panic("a safe state has a safe answer to every piece")
 }
 
-// From each state, the player can place one piece fewer than the round that removed it. It lists
-// only the states that it needs, nearest first, so one that's listed already promises enough.
+// From each state, the player can get through one deal fewer than the round that removed it. It
+// lists only the states that it needs, nearest first, so one that's listed already promises enough.
+// The promises count deals until the end, where they're turned into pieces.
 fn holding_out(game: Packed, round_of: pure fn(Word) -> u32) -> Holdout {
   var promises = Holdout(), done = 0
   last_round = round_of(game.pack(start))
@@ -168,6 +169,10 @@ fn holding_out(game: Packed, round_of: pure fn(Word) -> u32) -> Holdout {
 
       done += 1
     }
+  }
+
+  for state, edit promise in promises {
+    promise = u32(max(game.drops_in(game.pack(state), promise), 0))
   }
 
   promises
@@ -191,7 +196,7 @@ fn ways_on(
   ways
 }
 
-// Returns none if the strategy has more states than the limit.
+// Returns none if the strategy has more states than the limit. `threat_at` counts rounds.
 fn dealer_strategy(game: Packed, limit: Size, threat_at: pure fn(Word) -> Threat?) -> Strategy? {
   states = explore.reachable(game.pack(start), limit, (state, edit lane) => {
     threat = threat_at(state) else panic("a threat leads to no safe state")
@@ -200,7 +205,10 @@ fn dealer_strategy(game: Packed, limit: Size, threat_at: pure fn(Word) -> Threat
     return none
   }
 
-  Strategy.dealer(listing(game, states, state => threat_at(state) else panic("it was found above")))
+  Strategy.dealer(listing(game, states, state => {
+    threat = threat_at(state) else panic("it was found above")
+    Threat { ..threat, within: u32(game.drops_in(state, threat.within)) }
+  }))
 }
 
 fn listing<V: Owned>(game: Packed, states: [Word], choose: pure fn(Word) -> V) -> Map<State, V> {

@@ -11,7 +11,7 @@ test "the verdict is the model's" (sample: Sample) {
   set_time_limit(120s)
   expected = model.solve(sample.rules())
   solution = solve(game_file.read(sample.description()))
-  expect solution.plan.pieces_to_end() == expected[0].1
+  expect solution.plan.pieces_to_end() == expected[0].pieces
   expect solution.reachable_count == expected.size
 }
 
@@ -114,6 +114,8 @@ test "it does in games where a block's states go in different rounds" {
       "well 6 x 5\npieces SZ\ndeal cycle SZ",
       "well 4 x 5\npieces IOTSZJL\ndeal no-repeat",
       "well 3 x 7\npieces OSZT\ndeal bag",
+      "well 5 x 4\npieces SZ\ndeal cycle SZ\npreview 2\nhold",
+      "well 4 x 4\npieces IOTSZJL\ndeal any\npreview 1\nhold",
     )
   )
 }
@@ -125,6 +127,9 @@ test "each search shows that the dealer needs all of its pieces" {
     ("well 3 x 7\npieces O\ndeal any", 4),
     ("well 4 x 4\npieces IOTSZJL\ndeal bag", 4),
     ("well 3 x 8\npieces LJT\ndeal any", 18),
+    ("well 3 x 3\npieces I\ndeal any\npreview 6\nhold", 1),
+    ("well 3 x 7\npieces O\ndeal any\npreview 3\nhold", 4),
+    ("well 4 x 4\npieces IOTSZJL\ndeal any\npreview 1\nhold", 5),
   )
 
   game = game_file.read(description)
@@ -132,4 +137,29 @@ test "each search shows that the dealer needs all of its pieces" {
   expect solution.plan.pieces_to_end() == count
   expect holdout.lasts(game, solution.holdout, count - 1)
   expect not holdout.lasts(game, solution.holdout, count)
+}
+
+test "a piece that's too large can stay in the hold, until another comes" {
+  pieces = "well 1 x 1\npiece x #\npiece d ##\nno turning"
+  expect verdict("{pieces}\ndeal cycle dxxx") == 1
+  expect verdict("{pieces}\ndeal cycle dxxx\npreview {each(0, 1, 6)}\nhold") == 4
+}
+
+// Either piece empties the well, so once one is held, every move ties.
+test "on a tie, a survival strategy leaves the hold alone" {
+  game = game_file.read("well 2 x 2\npiece d ##\npieces O\ndeal any\npreview {each(0, 2)}\nhold")
+  :survival(answers) = solve(game).plan.plain() else panic("the player survives")
+  expect answers.values().flatten().all(answer => not answer.choice.uses_hold)
+}
+
+test "it uses the hold if that leaves a lower stack" {
+  game = game_file.read("well 4 x 2\npieces OI\ndeal any\nhold")
+  expect text_of(game, solve(game).plan).utf8_lossy() == """
+    survival strategy
+    at - - held - answer O:hold I:0,0
+    at - - held O answer O:0,0 I:0,0
+    at ##../##.. - held O answer O:0,2 I:hold,0,2
+    at - - held I answer O:hold,0,0 I:0,0
+
+    """
 }

@@ -88,7 +88,7 @@ pub fn remove_losing(
   fates
 }
 
-// Returns an offer that fits nowhere, if there is one.
+// Returns an offer that leaves no move, if there is one.
 inline fn misfit(game: Packed, opened: Opened) -> PieceId? {
   first_piece(game.offers(opened), piece => not game.fits(opened, piece))
 }
