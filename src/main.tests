@@ -215,3 +215,152 @@ test "a long strategy is saved and checked, and a flaw in it is reported" with s
     expect run_command("solve tower -o x/saved").stderr == "well: x/saved: no such file or folder\n"
   })
 }
+
+test "a preview or a hold can be enough to survive" with scenarios {
+  with_tool(() => {
+    write_file("game", "well 4 x 4\npieces JL\ndeal any\npreview 1\n")
+    expect run_command("solve game") == CommandResult {
+      stdout: """
+        Yes: this well can last forever.
+        reachable states:  2,071
+        rounds of removal: 9
+        safe states:       209
+        strategy's states: 27
+
+        """,
+    }
+
+    write_file("game", "well 4 x 4\npieces OSZ\ndeal bag\nhold\n")
+    expect run_command("solve game") == CommandResult {
+      stdout: """
+        Yes: this well can last forever.
+        reachable states:  1,724
+        rounds of removal: 8
+        safe states:       114
+        strategy's states: 33
+
+        """,
+    }
+  })
+}
+
+test "a dealer's number counts the pieces that drop, and the rounds count deals" with scenarios {
+  with_tool(() => {
+    write_file("game", "well 4 x 4\npieces IOTSZJL\ndeal any\npreview 1\nhold\n")
+    expect run_command("solve game --out saved") == CommandResult {
+      stdout: """
+        No: the dealer can end the game within 5 pieces.
+        reachable states:  144,593
+        rounds of removal: 9
+        safe states:       0
+        strategy's states: 113
+
+        """,
+    }
+
+    expect run_command("check game saved") == CommandResult {
+      stdout: """
+        The strategy holds in its 113 states.
+        No: the dealer can end the game within 5 pieces.
+
+        """,
+    }
+  })
+}
+
+test "show draws each piece that drops, with the queue and the hold" with scenarios {
+  with_tool(() => {
+    write_file("game", "well 4 x 2\npieces IO\ndeal cycle OI\npreview 1\nhold\n")
+    write_file(
+      "strategy",
+      """
+        survival strategy
+        at - 0 next - held - answer O:wait
+        at - 1 next O held - answer I:0,0
+        at ##../##.. 0 next I held - answer O:hold
+        at ##../##.. 1 next O held I answer I:0,2
+        at - 0 next I held I answer O:0,0
+        at - 1 next O held I answer I:hold,0,0
+        at - 0 next I held O answer O:0,0
+        at - 1 next O held O answer I:0,0
+        at ##../##.. 0 next I held O answer O:hold,0,2
+
+        """,
+    )
+
+    expect run_command("show game strategy --pieces 7") == CommandResult {
+      stdout: """
+        1: O        2: O        3: I        4: I        5: I        6: O
+        |OOOO . .|  >[][]OOOO<  | . . . .|  | . . . .|  | . . . .|  |OOOO . .|
+        |OOOO . .|  >[][]OOOO<  >IIIIIIII<  >IIIIIIII<  >IIIIIIII<  |OOOO . .|
+        +--------+  +--------+  +--------+  +--------+  +--------+  +--------+
+        next I      next I      next O      next I      next O      next I
+        held -      held I      held I      held O      held O      held O
+
+        7: O
+        >[][]OOOO<
+        >[][]OOOO<
+        +--------+
+        next O
+        held I
+
+        And so on, forever.
+
+        """,
+    }
+  })
+}
+
+test "a dealer's number may stay the same after a wait or a hold" with scenarios {
+  with_tool(() => {
+    write_file("game", "well 2 x 2\npieces IO\ndeal cycle OOI\npreview 2\nhold\n")
+    write_file(
+      "strategy",
+      """
+        dealer strategy
+        at - 0 next - held - deal O within 5
+        at - 1 next O held - deal O within 5
+        at - 2 next OO held - deal I within 5
+        at - 0 next OI held - deal O within 4
+        at - 0 next OI held O deal O within 5
+        at - 1 next IO held - deal O within 3
+        at - 1 next IO held O deal O within 4
+        at - 2 next OO held I deal I within 3
+        at - 0 next OI held I deal O within 2
+        at - 1 next IO held I deal O within 1
+
+        """,
+    )
+
+    expect run_command("check game strategy") == CommandResult {
+      stdout: """
+        The strategy holds in its 10 states.
+        No: the dealer can end the game within 5 pieces.
+
+        """,
+    }
+  })
+}
+
+test "a dealer's strategy has to cover the hold, and to list it" with scenarios {
+  with_tool(() => {
+    write_file("game", "well 2 x 2\npieces IO\ndeal any\nhold\n")
+    write_file("short", "dealer strategy\nat - - held - deal I within 1\n")
+    expect run_command("check game short")
+      == refusal(1, "short: at - - held -, piece I: a placement leads to a state that isn't listed")
+
+    write_file("bare", "dealer strategy\nat - - deal I within 1\n")
+    expect run_command("check game bare")
+      == refusal(2, "bare:2: expected `at STACK MEMORY held NAME deal NAME within COUNT`")
+  })
+}
+
+test "a game whose queue and hold don't fit in the word is refused" with scenarios {
+  with_tool(() => {
+    write_file("game", "well 4 x 15\npieces IOTSZJL\ndeal any\npreview 1\nhold\n")
+    expect run_command("solve game") == refusal(
+      2,
+      "game: the queue and the hold don't fit in 64 bits with the well's cells and the dealer's memory",
+    )
+  })
+}
