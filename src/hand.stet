@@ -114,7 +114,7 @@ pub fn Aids.bits(self, piece_count: Size) -> Int {
 }
 
 // Whether a game with these aids and so many pieces can have this hand.
-pub fn Aids.can_hold(self, hand: Hand, piece_count: Int) -> Bool {
+pub inline fn Aids.can_hold(self, hand: Hand, piece_count: Int) -> Bool {
   hand.queue_size() <= @preview
     and (every at in 0..hand.queue_size() { hand.queued(at) < piece_count })
     and if hand.held() is some(piece) { @has_hold and piece < piece_count } else { true }

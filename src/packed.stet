@@ -162,15 +162,27 @@ pub inline fn Packed.any_turn(
   test: fn(Turn) -> Bool,
 ) -> Bool {
   memory = @dealer.after(low_bits(opened.tail, @queue_shift), dealt)
-  queue = low_bits(opened.tail, @hold_shift) >> @queue_shift
-  line = queue | (place_for(dealt) <<% (@hold_shift - @queue_shift))
-  rest = ((line >> @place_bits) <<% @queue_shift) | memory
-  var leaving = low_bits(line, @place_bits), held = opened.tail >> @hold_shift, uses_hold = false
+  var turn = Turn { uses_hold: false, dropped: dealt, tail: memory }
+  if @aids.has_hold {
+    turn.tail |= opened.tail - low_bits(opened.tail, @hold_shift)
+  }
+
+  if @aids.preview > 0 {
+    queue = low_bits(opened.tail, @hold_shift) >> @queue_shift
+    turn.dropped = piece_in(low_bits(queue, @place_bits))
+    turn.tail |= (queue >> @place_bits) << @queue_shift
+    turn.tail |= place_for(dealt) << (@hold_shift - @place_bits)
+  }
+
   loop {
-    tail = (held <<% @hold_shift) | rest
-    if test(Turn { uses_hold, dropped: piece_in(leaving), tail }) { return true }
-    if not @aids.has_hold or uses_hold or leaving == 0 { return false }
-    (leaving, held, uses_hold) = (held, leaving, true)
+    if test(turn) { return true }
+    if not @aids.has_hold or turn.uses_hold { return false }
+    in_play = turn.dropped else return false
+    turn = Turn {
+      uses_hold: true,
+      dropped: piece_in(turn.tail >> @hold_shift),
+      tail: (place_for(in_play) << @hold_shift) | low_bits(turn.tail, @hold_shift),
+    }
   }
 }
 

@@ -37,61 +37,76 @@ pub fn Strategy.state_count(self) -> Int {
 pub fn Strategy.find_flaw(self, game: Game) -> Flaw? {
   claim (result is none) == is_closed(game, self)
 
-  states = @states()
-  if not states.has(start) { return Flaw { problem: :no_start, state: start } }
-  first = parallel.find_where(states, state => @flaw_at(game, state) is not none)
+  if not @lists(start) { return Flaw { problem: :no_start, state: start } }
+
+  // Going by position saves copying each state, and looking it up again.
+  positions = List.filled_by(@state_count(), at => at)
+  first = parallel.find_where(positions, at => @flaw_at(game, at) is not none)
   prove if first is none {
-    every state in states { @flaw_at(game, state) is none }
+    every at, state in @states() {
+      @flaw_at(game, positions[at]) is none and holds_at(game, self, state)
+    }
   }
 
-  @flaw_at(game, states[try first])
+  @flaw_at(game, try first)
 }
 
-fn Strategy.states(self) -> List<State> {
+fn Strategy.lists(self, state: State) -> Bool {
+  match self {
+    :survival(answers) => answers.has(state)
+    :dealer(threats) => threats.has(state)
+  }
+}
+
+spec fn Strategy.states(self) -> [State] {
   match self {
     :survival(answers) => answers.keys()
     :dealer(threats) => threats.keys()
   }
 }
 
-fn Strategy.flaw_at(self, game: Game, state: State) -> Flaw? {
+fn Strategy.flaw_at(self, game: Game, at: Int) -> Flaw? {
+  require 0 <= at < @state_count()
   claim never panics
   claim terminates
-  claim (result is none) == holds_at(game, self, state)
+  claim (result is none) == holds_at(game, self, @states()[at])
 
   match self {
-    :survival(answers) => flaw_in_answers(game, answers, state)
-    :dealer(threats) => flaw_in_threat(game, threats, state)
+    :survival(answers) => flaw_in_answers(game, answers, at)
+    :dealer(threats) => flaw_in_threat(game, threats, at)
   }
 }
 
-fn flaw_in_answers(game: Game, answers: Answers, state: State) -> Flaw? {
+fn flaw_in_answers(game: Game, answers: Answers, at: Int) -> Flaw? {
+  require 0 <= at < answers.size
   claim never panics
   claim terminates
-  claim (result is none) == answers_every_piece(game, answers, state)
+  claim (result is none) == answers_every_piece(game, answers, answers.key_at(at))
 
-  own = answers.get(state) else return Flaw { problem: :unlisted, state }
+  (state, own) = (answers.key_at(at), answers.value_at(at))
   for id in 0..game.pieces.size {
     piece = u8(id)
     if not game.dealer.may_offer(state.memory, piece) { continue }
     choice = choice_for(own, piece) else return Flaw { problem: :unanswered, state, piece }
-    if game.step(state.hand, piece, choice) is none {
-      return Flaw { problem: :unanswered, state, piece }
+    next = game.after(state, piece, choice) else {
+      is_allowed = game.step(state.hand, piece, choice) is not none
+      return Flaw { problem: if is_allowed { :losing } else { :unanswered }, state, piece }
     }
 
-    next = game.after(state, piece, choice) else return Flaw { problem: :losing, state, piece }
     if not answers.has(next) { return Flaw { problem: :unlisted, state, piece } }
   }
 
   none
 }
 
-fn flaw_in_threat(game: Game, threats: Threats, state: State) -> Flaw? {
+fn flaw_in_threat(game: Game, threats: Threats, at: Int) -> Flaw? {
+  require 0 <= at < threats.size
   claim never panics
   claim terminates
-  claim (result is none) == threat_holds(game, threats, state)
+  claim (result is none) == threat_holds(game, threats, threats.key_at(at))
 
-  Threat { piece, within } = threats.get(state) else return Flaw { problem: :unlisted, state }
+  state = threats.key_at(at)
+  Threat { piece, within } = threats.value_at(at)
   if not game.dealer.may_offer(state.memory, piece) {
     return Flaw { problem: :illegal_deal, state, piece }
   }
@@ -106,7 +121,7 @@ fn flaw_in_threat(game: Game, threats: Threats, state: State) -> Flaw? {
 }
 
 // Whether the choice loses, or leads to a state whose threat keeps this one's promise.
-fn nears_the_end(
+inline fn nears_the_end(
   game: Game,
   threats: Threats,
   state: State,

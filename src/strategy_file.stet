@@ -91,6 +91,7 @@ pub inline fn send<E>(bytes: [u8], add: fn([u8]) fails E, edit sent: Sent) {
   sent = proof_only(sent + bytes)
 }
 
+// allow(slow-guard): a queue has at most six places
 pub fn write_state(game: Game, state: State, edit out: Text) {
   require game.can_hold(state)
   claim out == old out + state_text(game, state)
@@ -117,7 +118,6 @@ pub fn write_state(game: Game, state: State, edit out: Text) {
 }
 
 pub fn write_queue(game: Game, hand: Hand, edit out: Text) {
-  require game.aids.can_hold(hand, game.pieces.size)
   claim out == old out + "next " + names_word(game, hand.queue())
 
   out.add("next ")
@@ -126,7 +126,6 @@ pub fn write_queue(game: Game, hand: Hand, edit out: Text) {
 }
 
 pub fn write_held(game: Game, hand: Hand, edit out: Text) {
-  require game.aids.can_hold(hand, game.pieces.size)
   claim out == old out + "held " + names_word(game, one_or_none(hand.held()))
 
   out.add("held ")
