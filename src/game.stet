@@ -1,6 +1,6 @@
 // A whole game: a well, its pieces, a dealer and the player's aids.
 import ./dealer { Dealer, Memory }
-import ./hand { Aids, Hand, empty_hand }
+import ./hand { Aids, Hand, Turn, empty_hand }
 import ./piece { Piece, PieceId, Placement }
 import ./well { Cells, Well, has, word_bits }
 
@@ -60,6 +60,16 @@ pub fn Game.can_hold(self, state: State) -> Bool {
 pub inline fn Game.step(self, hand: Hand, piece: PieceId, choice: Choice) -> Step? {
   claim never panics
 
+  // The piece that the hand lets go of has to drop, in any of its own placements. No other can.
+  claim match (@aids.turn(hand, piece, choice.uses_hold), choice.placement) {
+    (some(Turn { dropped: none, hand: next }), none) => result
+      == Step { hand: next, placement: none }
+    (some(Turn { dropped: some(dropped), hand: next }), some(number))
+      if dropped < @pieces.size and number < @pieces[dropped].placements.size => result
+        == Step { hand: next, placement: @pieces[dropped].placements[number] }
+    else => result is none
+  }
+
   turn = try @aids.turn(hand, piece, choice.uses_hold)
   if turn.dropped is none and choice.placement is none {
     return Step { hand: turn.hand, placement: none }
@@ -69,29 +79,33 @@ pub inline fn Game.step(self, hand: Hand, piece: PieceId, choice: Choice) -> Ste
   Step { hand: turn.hand, placement: try placements.get(try choice.placement) }
 }
 
-// Returns the first of the player's choices that passes the test. Those that leave the hold alone
-// come first.
-pub inline fn Game.first_choice(
-  self,
-  hand: Hand,
-  piece: PieceId,
-  test: fn(Choice) -> Bool,
-) -> Choice? {
-  for uses_hold in [false, true] {
-    turn = @aids.turn(hand, piece, uses_hold) else continue
-    dropped = turn.dropped else {
-      choice = Choice { uses_hold, placement: none }
-      if test(choice) { return choice }
-      continue
-    }
+// All that the player can choose when the piece is dealt. What leaves the hold alone comes first.
+pub inline fn Game.choices(self, hand: Hand, piece: PieceId) -> List<Choice> {
+  claim never panics
+  claim every choice: Choice {
+    result.has(choice) == (@step(hand, piece, choice) is not none)
+  }
 
-    for number in 0..(@pieces.get(dropped) else continue).placements.size {
-      choice = Choice { uses_hold, placement: u8(number) }
-      if test(choice) { return choice }
+  var choices = @choices_with(hand, piece, false)
+  if @aids.has_hold { choices.append(@choices_with(hand, piece, true)) }
+  choices
+}
+
+inline fn Game.choices_with(self, hand: Hand, piece: PieceId, uses_hold: Bool) -> List<Choice> {
+  claim never panics
+  claim result.size <= 256
+  claim every choice: Choice {
+    result.has(choice) == (choice.uses_hold == uses_hold and @step(hand, piece, choice) is not none)
+  } by {
+    if choice.placement is some(number) and number < result.size {
+      prove result[number].placement is none or result[number].placement == number
     }
   }
 
-  none
+  turn = @aids.turn(hand, piece, uses_hold) else return []
+  dropped = turn.dropped else return [Choice { uses_hold, placement: none }]
+  count = (@pieces.get(dropped) else return []).placements.size
+  List.filled_by(count, number => Choice { uses_hold, placement: u8(number) })
 }
 
 // Returns the state after the piece is dealt and the player has chosen. It's none if that loses the
@@ -111,18 +125,10 @@ pub fn Game.after(self, state: State, piece: PieceId, choice: Choice) -> State? 
     }
   }
 
-  // The dealer and the hand each move on, and what drops is the piece that the hand lets go of.
+  // The dealer and the hand each move on.
   claim if result is some(next) {
     next.memory == @dealer.after(state.memory, piece)
-      and @aids.turn(state.hand, piece, choice.uses_hold) is some(turn)
-      and next.hand == turn.hand
-      and match (turn.dropped, choice.placement) {
-        (none, none) => next.stack == state.stack
-        (some(dropped), some(number)) => @pieces.get(dropped)?.placements.get(number)
-            is some(placement)
-          and next.stack == @well.drop(state.stack, placement.cells)?.stack
-        else => false
-      }
+      and next.hand == @step(state.hand, piece, choice)?.hand
   }
 
   claim if result is some(next) {

@@ -44,8 +44,7 @@ fn has_a_way_on(game: Game, holdout: Holdout, state: State, piece: PieceId) -> B
   require game.dealer.may_offer(state.memory, piece)
   claim result == any choice: Choice { is_a_way_on(game, holdout, state, piece, choice) }
 
-  game.first_choice(state.hand, piece, choice => is_a_way_on(game, holdout, state, piece, choice))
-    is not none
+  game.choices(state.hand, piece).any(choice => is_a_way_on(game, holdout, state, piece, choice))
 }
 
 fn is_a_way_on(game: Game, holdout: Holdout, state: State, piece: PieceId, choice: Choice) -> Bool {

@@ -251,12 +251,15 @@ fn Ledger.holds_at(self, game: Game, top: State, page: Page) -> Bool {
     }
 
     if (pieces >> id) & 1 == 0 { continue }
-    escape = game.first_choice(
-      top.hand,
-      u8(id),
-      choice => not @holds_after(game, top, page, u8(id), choice),
-    )
-    if escape is not none { return false }
+    choices = game.choices(top.hand, u8(id))
+    if not choices.all(choice => @holds_after(game, top, page, u8(id), choice)) { return false }
+    prove every choice: Choice {
+      if @suits(game.well) and @pages.get(top) == page {
+        @page_nears_the_end(game, top, page, u8(id), choice)
+      }
+    } by {
+      a_page_moves_together(self, game, top, page, u8(id), choice)
+    }
   }
 
   true

@@ -68,13 +68,8 @@ test "they agree on any hand, even in a game that fills the word" (
 }
 
 fn plain_moves(game: Game, state: State, piece: PieceId) -> List<(Choice, State)> {
-  var moves = List<(Choice, State)>()
-  _ = game.first_choice(state.hand, piece, choice => {
-    if game.after(state, piece, choice) is some(next) { moves.push((choice, next)) }
-    false
-  })
-
-  moves
+  game.choices(state.hand, piece)
+    .filter_map(choice => (choice, try game.after(state, piece, choice)))
 }
 
 fn packed_moves(packed: Packed, state: State, piece: PieceId) -> List<(Choice, State)> {

@@ -35,13 +35,8 @@ fn resist(game: Game, threats: Threats) -> List<Frame> {
   var frames = List<Frame>(), state = start
   loop {
     piece = threats[state].piece
-    var fitting = List<(Choice, Int)>()
-    _ = game.first_choice(state.hand, piece, choice => {
-      if game.after(state, piece, choice) is some(next) {
-        fitting.push((choice, choice.drop_count() + threats[next].within))
-      }
-
-      false
+    fitting = game.choices(state.hand, piece).filter_map(choice => {
+      (choice, choice.drop_count() + threats[try game.after(state, piece, choice)].within)
     })
 
     (best, _) = fitting.max_by(((_, within)) => within) else {

@@ -112,26 +112,15 @@ fn flaw_in_threat(game: Game, threats: Threats, at: Int) -> Flaw? {
   }
 
   if within == 0 { return Flaw { problem: :too_slow, state, piece } }
-  escape = try game.first_choice(state.hand, piece, choice => {
-    not nears_the_end(game, threats, state, Threat { piece, within }, choice)
-  })
+  for choice in game.choices(state.hand, piece) {
+    next = game.after(state, piece, choice) else continue
+    later = threats.get(next) else return Flaw { problem: :unlisted, state, piece }
+    if later.within + choice.drop_count() > within {
+      return Flaw { problem: :too_slow, state, piece }
+    }
+  }
 
-  is_listed = game.after(state, piece, escape) is some(next) and threats.has(next)
-  Flaw { problem: if is_listed { :too_slow } else { :unlisted }, state, piece }
-}
-
-// Whether the choice loses, or leads to a state whose threat keeps this one's promise.
-inline fn nears_the_end(
-  game: Game,
-  threats: Threats,
-  state: State,
-  threat: Threat,
-  choice: Choice,
-) -> Bool {
-  require game.dealer.may_offer(state.memory, threat.piece)
-
-  next = game.after(state, threat.piece, choice) else return true
-  threats.get(next) is some(later) and later.within + choice.drop_count() <= threat.within
+  none
 }
 
 pub fn choice_for(answers: [Answer], piece: PieceId) -> Choice? {

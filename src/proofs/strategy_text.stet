@@ -29,6 +29,13 @@ pub proof fn a_line_says_one_threat(game: Game, words: Words, a: Listing, b: Lis
   a_line_says_one_state(game, words, a.key, b.key)
 }
 
+proof fn a_word_is_one_answer(game: Game, hand: Hand, word: [u8], a: Answer, b: Answer) {
+  require is_answer(game, hand, word, a), is_answer(game, hand, word, b)
+  claim a == b
+
+  prove a.piece == b.piece and a.choice.uses_hold == b.choice.uses_hold
+}
+
 pub proof fn a_line_says_one_lot_of_answers(
   game: Game,
   words: Words,
@@ -39,6 +46,9 @@ pub proof fn a_line_says_one_lot_of_answers(
   claim a == b
 
   a_line_says_one_state(game, words, a.key, b.key)
+  prove every at, answer in a.value { answer == b.value[at] } by {
+    a_word_is_one_answer(game, a.key.hand, words[state_size(game) + 1..][at], answer, b.value[at])
+  }
 }
 
 pub proof fn one_word(word: [u8]) {
