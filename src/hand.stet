@@ -51,7 +51,6 @@ pub inline fn Hand.with_queued(self, piece: PieceId) -> Hand {
 inline fn Hand.without_the_front(self) -> Hand {
   require @queue_size() > 0
   claim result.queue() == @queue()[1..] and result.held() == @held() by {
-    prove result.queue_size() == @queue_size() - 1
     moving_the_queue(self, result, 1)
   }
 

@@ -69,7 +69,6 @@ proof fn kept_promises_last(game: Game, holdout: Holdout, state: State, count: I
   claim game.can_last(state, count)
 
   if count > 0 {
-    prove is_kept(game, holdout, state)
     prove every piece in 0..game.pieces.size {
       every choice: Choice {
         if game.dealer.may_offer(state.memory, u8(piece))

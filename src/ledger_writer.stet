@@ -20,10 +20,8 @@ import ./strategy_file {
   Listings, Sent, a_threat_reads_back, hand_text, memory_word, send, state_text,
   the_headings_read_back, threat_text,
 }
-import ./strategy_text {
-  Listing, a_drawing_is_a_word, is_dealer_text, more_of_a_dealer_text, one_line_is_a_list,
-}
-import ./well { a_stack_has_a_drawing, has }
+import ./strategy_text { Listing, is_dealer_text, more_of_a_dealer_text, one_line_is_a_list }
+import ./well { has }
 
 const heading = "dealer strategy\n"
 const buffer_count = 16

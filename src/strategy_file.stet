@@ -14,7 +14,7 @@ import ./strategy_text {
   are_answers, ending_a_line, ends_a_line, is_answer, is_bag, is_dealer_text, is_memory, is_name,
   is_number, is_threat_line, is_word, joining_texts, more_of_a_dealer_text, one_line_is_a_list,
   one_more_line, one_word, say_answers, say_dealer, say_strategy, say_survival, say_threat,
-  statement, statements, are_names, is_move, is_place, say_state, state_size, a_word_names_one_list,
+  statement, statements, are_names, is_move, is_place, say_state, state_size,
 }
 import ./well { a_stack_has_a_drawing, has, same_cells_are_equal, word_bits }
 

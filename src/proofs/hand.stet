@@ -26,8 +26,5 @@ proof fn moving_the_queue(before: Hand, after: Hand, places: Int) {
 proof fn moving_a_byte(before: u64, after: u64, places: Int, at: Int) {
   require 0 <= places <= 1, 0 <= at < max_preview - places
   require after & queue_bytes == (before & queue_bytes) >> (8 * places)
-  claim u8.wrap(after >> (8 * at)) == u8.wrap(before >> (8 * (at + places))) by {
-    cases places
-    cases at
-  }
+  claim u8.wrap(after >> (8 * at)) == u8.wrap(before >> (8 * (at + places))) by { cases places }
 }

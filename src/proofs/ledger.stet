@@ -226,13 +226,11 @@ pub proof fn a_winning_ledger_ends_the_game(ledger: Ledger, game: Game, state: S
   claim not game.can_last(state, count)
 
   if ledger.threat_in(state) is some(own) {
-    prove ledger.threat_holds(game, state, own)
     prove every choice: Choice {
       if game.after(state, own.piece, choice) is some(next) {
         not game.can_last(next, count - choice.drop_count())
       }
     } by {
-      prove ledger.nears_the_end(game, state, own, choice)
       if game.after(state, own.piece, choice) is some(next) {
         a_winning_ledger_ends_the_game(ledger, game, next, count - choice.drop_count())
       }

@@ -98,9 +98,6 @@ proof fn the_buffers_together(
 proof fn where_the_drawing_ends(game: Game, state: State, end: Int) {
   require game.can_hold(state), 3 + state_text(game, state)[3..].find_or_end(' ') == end
   claim end == 3 + game.well.drawing(state.stack).size
-
-  a_stack_has_a_drawing(game.well, state.stack)
-  a_drawing_is_a_word(game, game.well.drawing(state.stack), state.stack)
 }
 
 proof fn filling_a_blank(layout: Layout, line: [u8], at: Int, base: Base, marks: u32) {
@@ -262,7 +259,6 @@ proof fn the_whole_text(game: Game, ledger: Ledger, ends: [Size], done: Int) {
     prove every listing in listed.all {
       game.can_hold(listing.key) and listing.value.piece < game.pieces.size
     } by {
-      count_of_positive(listed.all, listing)
       a_winning_line_can_be_written(game, ledger, listing)
     }
 

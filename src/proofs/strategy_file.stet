@@ -138,9 +138,6 @@ proof fn a_label_reads_back(text: [u8], label: [u8], word: [u8]) {
   require is_word(label), is_word(word), not text.has('\n')
   claim (text + " " + label + " " + word).word_list() == text.word_list() + [label, word]
   claim not (text + " " + label + " " + word).has('\n')
-
-  adding_a_word(text, label)
-  adding_a_word(text + " " + label, word)
 }
 
 proof fn a_state_reads_back(game: Game, state: State) {
@@ -228,11 +225,10 @@ proof fn a_move_reads_back(uses_hold: Bool, dropped: Placement?) {
   claim is_move(move_word(uses_hold, dropped), uses_hold, dropped)
     and is_word(move_word(uses_hold, dropped))
 
+  // A place is two numbers, and neither has a comma.
   if dropped is some(placement) {
     a_number_reads_back(placement.turns)
     a_number_reads_back(placement.column)
-    prove is_place(place_word(placement), placement) and is_word(place_word(placement))
-    prove ("hold," + place_word(placement))[5..] == place_word(placement)
   }
 }
 

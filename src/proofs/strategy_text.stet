@@ -5,20 +5,12 @@ pub proof fn a_word_is_one_memory(game: Game, word: [u8], a: Memory, b: Memory) 
   claim if is_memory(game, word, a) and is_memory(game, word, b) { a == b }
 }
 
-pub proof fn a_word_names_one_list(game: Game, word: [u8], a: [PieceId], b: [PieceId]) {
-  claim if are_names(game, word, a) and are_names(game, word, b) { a == b }
-}
-
 proof fn a_line_says_one_state(game: Game, words: Words, a: State, b: State) {
   require say_state(game, words, a), say_state(game, words, b)
   claim a == b
 
   a_drawing_shows_one_stack(game.well, words[1], a.stack, b.stack)
   a_word_is_one_memory(game, words[2], a.memory, b.memory)
-  if game.aids.preview > 0 {
-    a_word_names_one_list(game, words[4], a.hand.queue(), b.hand.queue())
-  }
-
   a_hand_is_its_pieces(a.hand, b.hand)
 }
 
