@@ -59,6 +59,12 @@ test "a wide game is given up on before memory runs out" {
   expect solve_within(300, "well 21 x 3\npieces IOTSZJL\ndeal any", 1_000_000) is none
 }
 
+test "so is a game with the longest preview and a hold" {
+  set_time_limit(120s)
+  description = "well 4 x 9\npieces IOTSZJL\ndeal {each("any", "bag")}\npreview 6\nhold"
+  expect solve_within(300, description, 1_000_000) is none
+}
+
 // A game with at least half as many pieces as there can be, each up to three cells by two.
 fn crowded_game(well: Str, seed: u64) -> Text {
   names = "ABCDEFGHIJKLMNOPQRSTUVWXYZabcdefghijklmnopqrstuvwxyz0123456789"

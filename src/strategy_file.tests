@@ -84,6 +84,8 @@ test "a damaged strategy is judged or refused, without a panic" {
   description = each(
     "well 3 x 4\npiece I ###\npiece V #./##\ndeal bag",
     "well 3 x 3\npieces OS\ndeal no-repeat",
+    "well 4 x 2\npieces IO\ndeal cycle OI\npreview 1\nhold",
+    "well 2 x 2\npieces IO\ndeal cycle OOI\npreview 2\nhold",
   )
 
   game = game_file.read(description)

@@ -21,6 +21,9 @@ expect_solved bag 'No: the dealer can end the game within 6 pieces.' 28,843,832 
 expect_solved tall 'No: the dealer can end the game within 8 pieces.' 98,341,525 8 0
 expect_solved roomy 'Yes: this well can last forever.' 35,655,859 14 3,434,093
 
+# The ticket gave this one's verdict and states. The other counts only guard against a change.
+expect_solved kind 'Yes: this well can last forever.' 15,647,978 40 1,963,862
+
 # The largest strategy has 3.4 GB, so it only goes through a pipe here. slow/longest.sh saves it.
 "$PROGRAM" solve "$games/longest.txt" --out /dev/stderr 2>&1 > out | wc -c > size
 [ "$(cat size)" -eq 3382236060 ]
@@ -37,3 +40,15 @@ cmp alone together
 { head -n 1 together; tail -n +2 together | rev | LC_ALL=C sort | rev; } > scattered
 "$PROGRAM" check "$games/burgiel.txt" scattered | diff expected -
 cat together | "$PROGRAM" check "$games/burgiel.txt" /dev/stdin | diff expected -
+
+# With a preview and a hold too, the quick check and the plain one agree on a long strategy.
+printf 'well 6 x 6\npieces SZ\ndeal cycle SZ\npreview 2\nhold\n' > aided
+"$PROGRAM" solve aided --out together > /dev/null
+STET_CORES=1 "$PROGRAM" solve aided --out alone > /dev/null
+cmp alone together
+printf '%s\n' 'The strategy holds in its 2,046,071 states.' \
+  'No: the dealer can end the game within 75 pieces.' > expected
+"$PROGRAM" check aided together | diff expected -
+cat together | "$PROGRAM" check aided /dev/stdin | diff expected -
+"$PROGRAM" show aided together > out
+grep -q '75: [SZ]!$' out
