@@ -7,7 +7,7 @@
     tmp/well check games/hostile.txt tmp/strategy.txt
     tmp/well show games/hostile.txt tmp/strategy.txt
 
-`solve` prints this, and `show` draws the dealer beating the player who holds out longest. Against a survival strategy, `show` deals at random, and takes `--pieces N` and `--seed N`.
+`solve` prints this, and `show` draws the dealer beating the player who holds out longest. Against a survival strategy, `show` deals at random, and takes `--pieces N` and `--seed N`. There's a frame for each piece that drops. If the game has a preview or a hold, they're shown under the floor, as that move leaves them.
 
     No: the dealer can end the game within 6 pieces.
     reachable states:  501,849
@@ -43,8 +43,12 @@ A game is a file of these lines, in any order. A line that begins with `#` is a 
 | `deal no-repeat` | Any piece but the last one |
 | `deal bag` | Every piece once, in any order, and then again |
 | `deal cycle SZZ` | These pieces in this order, over and over |
+| `preview 2` | The player sees this many coming pieces, from 0 to 6 |
+| `hold` | The player may put one piece aside |
 
-A state has to fit in 64 bits: one for each cell, and the rest for what the dealer remembers. A bag takes a bit for each piece.
+Each piece that's dealt joins the back of a queue, which starts empty. The player waits until the queue is longer than the preview. Then its front piece leaves it and is in play. The player drops that piece or, given `hold`, puts it in the hold. If the hold was empty, nothing drops. Otherwise the piece that was there has to drop at once. The dealer sees all of this, and its rule is about the order of dealing.
+
+A state has to fit in 64 bits: one for each cell, and the rest for what the dealer remembers, the queue and the hold. A bag takes a bit for each piece. Each of the preview's places, and the hold, takes the bits needed to write the number of pieces, which is three for seven.
 
 ## Strategies
 A strategy has a heading, and a line for each state. This is all of the one for games/trominoes.txt:
@@ -55,11 +59,24 @@ A strategy has a heading, and a line for each state. This is all of the one for 
 
 After `at` come the stack, drawn from its top row down or `-` if it's empty, and the dealer's memory. That's the last piece for `no-repeat`, the pieces dealt from this bag for `bag`, the position from 0 for `cycle`, and `-` if there's nothing to remember. `V:2,1` means to turn V clockwise twice, and drop it with its left edge in column 1, counting from 0. It's always the fewest turns that give that outline.
 
-A dealer's strategy says what to deal, and within how many pieces the game ends, counting the one that doesn't fit. It begins like this:
+A dealer's strategy says what to deal, and within how many pieces the game ends, counting those that drop and the one that doesn't fit. It begins like this:
 
     dealer strategy
     at - - deal O within 6
     at ##../##.. - deal S within 5
+
+If the game has a preview, the memory is followed by `next` and the queue, front first. If it has a hold, then come `held` and its piece. Either is `-` when it's empty.
+
+    at ##../##.. - next SZ held T deal O within 4
+
+An answer always begins with the piece that was just dealt, whichever one drops:
+
+| Answer | Meaning |
+|-|-|
+| `O:wait` | Let the queue fill |
+| `O:1,2` | Drop the piece in play |
+| `O:hold` | Put the piece in play in the empty hold |
+| `O:hold,1,2` | Swap, and drop the piece that was held |
 
 ## Size
 Measured on four cores, with the strategy saved and then checked:
@@ -70,10 +87,13 @@ Measured on four cores, with the strategy saved and then checked:
 | games/roomy.txt: 4 x 7, the two pieces of three cells | 36 million | 0.10 s | 21 MB | 0.02 s | 14 MB |
 | games/tall.txt: 4 x 8, tetrominoes in any order | 98 million | 0.20 s | 49 MB | 0.003 s | 14 MB |
 | games/longest.txt: 6 x 8, S and Z by turns, with a strategy of 3.4 GB | 45 million | 2.1 s | 210 MB | 0.5 s | 70 MB |
+| games/kind.txt: 4 x 4, tetrominoes from a bag, with two previews and a hold | 16 million | 5 s | 180 MB | 0.2 s | 40 MB |
 
-Most of that last `solve` is spent writing the file. `check` is that quick on a dealer's strategy that holds, in a plain file and in the order that `solve` gave it. It takes 11 s and 0.7 GB if the lines are in another order. It takes about 30 s and 2.6 GB to find a flaw in it or to read it from a pipe, and so does `show`.
+Most of longest.txt's `solve` is spent writing the file. `check` is that quick on a dealer's strategy that holds, in a plain file and in the order that `solve` gave it. It takes 11 s and 0.7 GB if the lines are in another order. It takes about 30 s and 2.6 GB to find a flaw in it or to read it from a pipe, and so does `show`.
 
-The search moves all the states that differ only in the well's bottom rows at once. In a very flat well there's little to share, and it goes a state at a time, which takes about 0.1 s and 20 to 50 MB for each million. One more row multiplies the states by about 14 in a well four wide. Memory can run out before the limit of two billion states, so give `--max-states` when you try a larger game. With a limit of a million, the widest games take up to about 200 MB, however many pieces they have.
+The search moves all the states that differ only in the well's bottom rows at once. In a very flat well there's little to share, and it goes a state at a time, which takes about 0.1 s and 20 to 50 MB for each million. One more row multiplies the states by about 14 in a well four wide. Memory can run out before the limit of two billion states, so give `--max-states` when you try a larger game. With a limit of a million, the widest games take up to about 200 MB. Some games with dozens of pieces take more: 300 MB with `no-repeat` or a preview, and 650 MB with a hold.
+
+If any piece may be dealt, each place of a preview multiplies the states by the number of pieces, and a hold by one more than that.
 
 Each round of removal looks at all that's left, so a very long cycle is slow: one that ends the game after 160,000 pieces takes 6 s.
 
@@ -82,15 +102,17 @@ There are two checks of a strategy. The *plain check* takes a state at a time. T
 
 ### Proved
 The rules that the checks play by:
-- A game begins with an empty well, and with nothing dealt.
-- A piece ends the game just if a filled cell stops it before it's wholly inside the well. Otherwise it falls straight down as far as it can. Then just the full rows disappear, and the others keep their order.
+- A game begins with an empty well, queue and hold, and with nothing dealt.
+- A deal moves the queue and the hold just as Games says. The player may drop just the piece that they let go of, in any of its placements. A move that drops nothing leaves the stack alone, and fills a place for good.
+- However a game has gone, each piece that was dealt is in the queue, is in the hold, or has dropped once. The queue is the latest pieces, in the order of their dealing.
+- A piece that drops ends the game just if a filled cell stops it before it's wholly inside the well. Otherwise it falls straight down as far as it can. Then just the full rows disappear, and the others keep their order.
 - A piece lands with all of its cells, on cells that were empty. The cells afterward, plus a row's width for each row cleared, equal the cells before plus the piece's.
 - A piece has the cells that its drawing marks. Each of its placements has just those cells, turned as it says and in the column that it names. No way to turn and drop it is left out.
 - Whatever has been dealt so far, each dealer may offer just the pieces that its rule allows, and there's always one.
 
 Strategies:
 - A survival strategy that passes the check answers every piece that the dealer may offer, never loses and stays within its listed states, however long the game goes on.
-- A dealer's strategy that passes either check offers only what it may, and ends the game within its stated number of pieces, whichever placements the player picks. One that passes the quick check would pass the plain one.
+- A dealer's strategy that passes either check offers only what it may, and ends the game within its stated number of pieces dropped, whatever the player drops or holds. One that passes the quick check would pass the plain one.
 
 Verdicts:
 - The verdict that `solve` or `check` prints, with its number of pieces, is that of a strategy that has passed. It's true of the game, whatever the other side does.
@@ -117,14 +139,15 @@ Files:
 - That the search finds a strategy that passes, and its counts of states and rounds. These are compared with a slow model on a grid of cells, and so are its moves.
 - How much memory the search takes before it gives up, and the order of a strategy's lines.
 - That the quick reader, the quick check, the third check and the loop that cuts a file into lines accept what's right. The plain check is proved to.
+- That a survival strategy takes the lowest stack, and leaves the hold alone on a tie.
 - That a dealer's numbers for the states after the start are the fewest too, and that a placement is named by its fewest turns.
-- Reading a game's lines: the well's size, the tetrominoes' drawings, `no turning` and the dealer's rule.
+- Reading a game's lines: the well's size, the tetrominoes' drawings, `no turning`, `preview`, `hold`, the dealer's rule and the limit of 64 bits.
 - The number of states that `check` prints, the messages about bad input and flaws, what `show` draws, and that a save is whole or not at all.
 
 ## The code
 | In src/ | What it has |
 |-|-|
-| well, piece, dealer, game | The rules, written plainly |
+| well, piece, dealer, hand, game | The rules, written plainly |
 | strategy | The plain check, and the proof that it's enough |
 | ledger | A compact form for a long dealer's strategy, and the quick check |
 | holdout | The check that the dealer's number of pieces is the fewest |
