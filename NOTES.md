@@ -1,23 +1,25 @@
 # Notes
 
 ## Open questions about the spec
-None.
+- What should happen when mercy would keep back every piece that the dealer's rule allows, as with the last piece of a bag, a cycle's next piece, or a `mercy` line that names them all? The ticket doesn't say, and read strictly it stops the dealing, against rule 4. So in just those states there's no mercy, and the dealer offers what its rule allows. Mercy therefore never changes a `deal cycle` game. The other ways are to skip ahead in the cycle or open the next bag, which change the dealer's rule, or to refuse such games.
 
 ## What must always hold
 1. A survival strategy answers every piece that the dealer may offer, and stays within its own listed states.
 2. A dealer's strategy ends the game within its stated number of pieces dropped, whatever the player drops or holds, and deals only what the rules allow.
 3. Placing a piece and clearing rows accounts for every cell exactly.
-4. The dealer always has a piece to offer, so nobody "survives" because the dealing stopped.
+4. The dealer always has a piece to offer, so nobody "survives" because the dealing stopped. Mercy gives way to this.
 5. No verdict is given without a strategy that backs it.
 6. The number of pieces that `solve` states is the fewest that the dealer can be sure of.
 7. A saved file says the strategy that was checked, and a file means the same however it's read.
 8. No piece is lost, copied or taken out of turn: each one dealt is in the queue, is in the hold, or has dropped once.
+9. `solve`, `check` and `show` agree on what the dealer may offer in each state.
 
 ## Other rules
 - A piece's cells needn't touch, and a blank border in its drawing is ignored.
 - A piece is never mirrored, and never slides or spins on the way down.
 - A piece that's too large for the well is allowed. It can wait in the queue or the hold, and ends the game only if it has to drop.
 - A second `preview` line is bad input, even after `preview 0`. A second `hold`, like a second `no turning`, changes nothing.
+- A `mercy` line may name a piece twice, but has to name at least one. Its number may be the well's height, and it then changes nothing.
 - A survival strategy answers with the safe move that leaves the lowest stack, and on a tie leaves the hold alone. Of two stacks, the lower is the one that lacks the highest cell in which they differ, and in a row the right counts as higher. A dealer's strategy deals the first piece, in the game's order, that's quickest.
 - A round of removal is one deal, so with a preview or a hold there can be more rounds than pieces that drop.
 - A dealer's number has to fall after a piece drops. After a move that drops nothing, it may stay the same.
