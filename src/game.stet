@@ -1,10 +1,17 @@
-// A whole game: a well, its pieces, a dealer and the player's aids.
-import ./dealer { Dealer, Memory }
+// A whole game: a well, its pieces, a dealer, the player's aids and the dealer's mercy.
+import ./dealer { Dealer, Memory, PieceSet }
 import ./hand { Aids, Hand, Turn, empty_hand }
+import ./mercy { Mercy }
 import ./piece { Piece, PieceId, Placement }
 import ./well { Cells, Well, has, word_bits }
 
-pub data Game { well: Well, pieces: List<Piece>, dealer: Dealer, aids: Aids = Aids {} }
+pub data Game {
+  well: Well,
+  pieces: List<Piece>,
+  dealer: Dealer,
+  aids: Aids = Aids {},
+  mercy: Mercy = Mercy {},
+}
   where pieces.size == dealer.piece_count,
     fits_in_a_word(well, dealer, aids),
     can_be_told_apart(pieces)
@@ -54,6 +61,20 @@ pub fn Game.can_hold(self, state: State) -> Bool {
   @well.can_hold(state.stack)
     and state.memory <= @dealer.last_memory()
     and @aids.can_hold(state.hand, @pieces.size)
+}
+
+// What the dealer's rule allows, less what mercy keeps back.
+pub inline fn Game.offers(self, state: State) -> PieceSet {
+  require state.memory <= @dealer.last_memory()
+
+  @mercy.offers(@well, state.stack, @dealer.offers(state.memory))
+}
+
+pub fn Game.may_offer(self, state: State, piece: PieceId) -> Bool {
+  claim never panics
+  claim if result { @dealer.may_offer(state.memory, piece) }
+
+  state.memory <= @dealer.last_memory() and (@offers(state) >> piece) & 1 == 1
 }
 
 // Returns none if the player has no such choice when the piece is dealt.
