@@ -183,7 +183,7 @@ pub spec fn Game.can_last(self, state: State, count: Int) -> Bool {
   decreases max(count, 0) + @aids.empty_places(state.hand)
 
   count <= 0 or every piece in 0..@pieces.size {
-    if @dealer.may_offer(state.memory, u8(piece)) {
+    if @may_offer(state, u8(piece)) {
       any choice: Choice {
         @after(state, u8(piece), choice) is some(next)
           and @can_last(next, count - choice.drop_count())

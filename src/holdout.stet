@@ -31,8 +31,7 @@ fn keeps_its_promise(game: Game, holdout: Holdout, state: State) -> Bool {
 
   for id in 0..game.pieces.size {
     piece = u8(id)
-    if game.dealer.may_offer(state.memory, piece)
-        and not has_a_way_on(game, holdout, state, piece) {
+    if game.may_offer(state, piece) and not has_a_way_on(game, holdout, state, piece) {
       return false
     }
   }
@@ -41,14 +40,14 @@ fn keeps_its_promise(game: Game, holdout: Holdout, state: State) -> Bool {
 }
 
 fn has_a_way_on(game: Game, holdout: Holdout, state: State, piece: PieceId) -> Bool {
-  require game.dealer.may_offer(state.memory, piece)
+  require game.may_offer(state, piece)
   claim result == any choice: Choice { is_a_way_on(game, holdout, state, piece, choice) }
 
   game.choices(state.hand, piece).any(choice => is_a_way_on(game, holdout, state, piece, choice))
 }
 
 fn is_a_way_on(game: Game, holdout: Holdout, state: State, piece: PieceId, choice: Choice) -> Bool {
-  require game.dealer.may_offer(state.memory, piece)
+  require game.may_offer(state, piece)
 
   game.after(state, piece, choice) is some(next)
     and promise_at(holdout, next) >= promise_at(holdout, state) - choice.drop_count()
@@ -56,7 +55,7 @@ fn is_a_way_on(game: Game, holdout: Holdout, state: State, piece: PieceId, choic
 
 spec fn is_kept(game: Game, holdout: Holdout, state: State) -> Bool {
   every piece in 0..game.pieces.size {
-    if game.dealer.may_offer(state.memory, u8(piece)) {
+    if game.may_offer(state, u8(piece)) {
       any choice: Choice { is_a_way_on(game, holdout, state, u8(piece), choice) }
     }
   }
@@ -71,7 +70,7 @@ proof fn kept_promises_last(game: Game, holdout: Holdout, state: State, count: I
   if count > 0 {
     prove every piece in 0..game.pieces.size {
       every choice: Choice {
-        if game.dealer.may_offer(state.memory, u8(piece))
+        if game.may_offer(state, u8(piece))
             and is_a_way_on(game, holdout, state, u8(piece), choice)
             and game.after(state, u8(piece), choice) is some(next) {
           game.can_last(next, count - choice.drop_count())

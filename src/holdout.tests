@@ -2,7 +2,7 @@ import ./game_file
 import ./model { Sample }
 import ./packed { Packed }
 import ./removal
-import ./strategy { stalling, with_hand }
+import ./strategy { sparing, stalling, with_hand }
 import ./word_search
 
 // In a well three wide, two squares fit and the third doesn't.
@@ -53,4 +53,10 @@ test "the model's number of pieces is the first that the player can't get throug
 test "a move that drops nothing doesn't count toward a promise" {
   states = [start, with_hand([0]), with_hand([1]), with_hand([0], 1), with_hand([1], 1)]
   expect not lasts(stalling(), Map.of(states[..each(1..=5)], state => (state, u32(1))), 1)
+}
+
+test "a piece that mercy keeps back needn't fit" {
+  holdout = promising([(0, 2), (0x33, 1)])
+  expect lasts(sparing(0b10, 1), holdout, 2)
+  expect not lasts(each(sparing(0b10, 2), sparing(0b11, 1)), holdout, 2)
 }

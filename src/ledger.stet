@@ -234,10 +234,7 @@ fn Ledger.holds_at(self, game: Game, top: State, page: Page) -> Bool {
         and has(pieces, spans[done].threat.piece)
     }
 
-    if span.threat.within == 0 or not game.dealer.may_offer(top.memory, span.threat.piece) {
-      return false
-    }
-
+    if span.threat.within == 0 or not @may_deal(game, top, page, number) { return false }
     pieces |= u64(1) << span.threat.piece
   }
 
@@ -263,6 +260,14 @@ fn Ledger.holds_at(self, game: Game, top: State, page: Page) -> Bool {
   }
 
   true
+}
+
+// Whether the span's piece may be offered in each of its states. Only mercy looks at a base.
+inline fn Ledger.may_deal(self, game: Game, top: State, page: Page, number: Int) -> Bool {
+  piece = @spans_of(page)[number].threat.piece
+  game.dealer.may_offer(top.memory, piece)
+    and (not game.mercy.names(piece)
+      or @bases_in(page, number).all(base => game.may_offer(on_base(top, base), piece)))
 }
 
 // Whether the choice brings the end nearer, in each of the page's states that deals its piece.
@@ -433,7 +438,7 @@ pub spec fn Ledger.wins(self, game: Game) -> Bool {
 
 pub spec fn Ledger.threat_holds(self, game: Game, state: State, threat: Threat) -> Bool {
   threat.within >= 1
-    and game.dealer.may_offer(state.memory, threat.piece)
+    and game.may_offer(state, threat.piece)
     and game.aids.can_hold(state.hand, game.pieces.size)
     and every choice: Choice { @nears_the_end(game, state, threat, choice) }
 }
@@ -445,8 +450,7 @@ spec fn Ledger.nears_the_end(
   threat: Threat,
   choice: Choice,
 ) -> Bool {
-  if game.dealer.may_offer(state.memory, threat.piece)
-      and game.after(state, threat.piece, choice) is some(next) {
+  if game.may_offer(state, threat.piece) and game.after(state, threat.piece, choice) is some(next) {
     is_sooner(@threat_in(next), threat, choice)
   }
 }

@@ -1,4 +1,5 @@
 import ./game_file
+import ./mercy { Mercy }
 import ./model { Sample }
 import ./solver
 import ./strategy { stalling, threats_in_stalling, with_hand }
@@ -110,4 +111,23 @@ test "a ledger's number may stay the same if nothing drops, and its hands have t
   }
 
   expect not ledger_of(threats, 2).surely_wins(stalling())
+}
+
+test "the two checks agree on mercy, whether it begins in the base or in the top" {
+  plain = game_file.read("well 4 x 4\npieces IOTSZJL\ndeal {each("any", "bag")}")
+  threats = threats_for(plain) else panic("the dealer wins")
+  var verdicts = Set<Bool>()
+  for base_rows in 0..=4 {
+    ledger = ledger_of(threats, base_rows * 4)
+    for pieces in 0..128 {
+      for above in 0..=4 {
+        game = Game { ..plain, mercy: Mercy { pieces: u64(pieces), above } }
+        holds = Strategy.dealer(threats).find_flaw(game) is none
+        expect ledger.surely_wins(game) == holds
+        verdicts.add(holds)
+      }
+    }
+  }
+
+  expect verdicts.size == 2
 }

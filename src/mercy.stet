@@ -1,11 +1,14 @@
 // The rule of mercy: the pieces that the dealer keeps back while the stack is high.
 import ./dealer { PieceSet }
+import ./piece { PieceId }
 import ./well { Cells, Well, word_bits }
 
 pub type RowCount = Int where 0 <= it <= word_bits
 
 // These pieces are kept back from a stack that's more than so many rows high.
 pub data Mercy { pieces: PieceSet = 0, above: RowCount = 0 }
+
+pub inline fn Mercy.names(self, piece: PieceId) -> Bool { (@pieces >> piece) & 1 == 1 }
 
 // What's left to offer, of the pieces that the dealer's rule allows. If mercy would leave nothing
 // it gives way, or the player would survive just because the dealing had stopped.

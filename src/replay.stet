@@ -23,7 +23,7 @@ fn Survivor.new(seed: u64) -> Survivor { Survivor { state: start, rng: random.ne
 fn Survivor.next_frame(edit self, game: Game, answers: Answers) -> Frame {
   loop {
     var offers = List<PieceId>()
-    each_piece(game.dealer.offers(@state.memory), piece => offers.push(piece))
+    each_piece(game.offers(@state), piece => offers.push(piece))
     piece = offers[@rng.below(offers.size)]
     choice = choice_for(answers[@state], piece) else panic("every piece is answered")
     if play(game, edit @state, piece, choice) is some(frame) { return frame }

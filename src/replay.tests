@@ -2,6 +2,7 @@ import ./game_file
 import ./hand { Aids }
 import ./model { Sample }
 import ./solver
+import ./strategy { answers_if_spared, sparing }
 
 test "a game lasts as long as the verdict says" (sample: Sample, seed: u64) {
   set_time_limit(120s)
@@ -84,4 +85,12 @@ test "the last frame has the piece in play, and not the one that's held" {
     The last piece fits nowhere.
 
     """
+}
+
+test "a survivor is dealt a piece that mercy names, but only while the stack is low" (seed: u64) {
+  (game, answers) = (sparing(0b10, 1), answers_if_spared())
+  var survivor = Survivor(seed)
+  bars =
+    List.filled_by(200, _ => survivor.next_frame(game, answers)).filter(each => each.piece == 1)
+  expect not bars.is_empty() and bars.all(frame => frame.stack == 0)
 }

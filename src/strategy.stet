@@ -1,5 +1,5 @@
 // Strategies, and the check that one really wins. The check plays by the plain rules of the game,
-// and shares nothing with the search but the dealer and the lists of placements.
+// and shares nothing with the search but the dealer, its mercy and the lists of placements.
 import parallel
 import ./game { Choice, Game, State, start }
 import ./piece { PieceId }
@@ -86,7 +86,7 @@ fn flaw_in_answers(game: Game, answers: Answers, at: Int) -> Flaw? {
   (state, own) = (answers.key_at(at), answers.value_at(at))
   for id in 0..game.pieces.size {
     piece = u8(id)
-    if not game.dealer.may_offer(state.memory, piece) { continue }
+    if not game.may_offer(state, piece) { continue }
     choice = choice_for(own, piece) else return Flaw { problem: :unanswered, state, piece }
     next = game.after(state, piece, choice) else {
       is_allowed = game.step(state.hand, piece, choice) is not none
@@ -107,9 +107,7 @@ fn flaw_in_threat(game: Game, threats: Threats, at: Int) -> Flaw? {
 
   state = threats.key_at(at)
   Threat { piece, within } = threats.value_at(at)
-  if not game.dealer.may_offer(state.memory, piece) {
-    return Flaw { problem: :illegal_deal, state, piece }
-  }
+  if not game.may_offer(state, piece) { return Flaw { problem: :illegal_deal, state, piece } }
 
   if within == 0 { return Flaw { problem: :too_slow, state, piece } }
   for choice in game.choices(state.hand, piece) {
@@ -142,7 +140,7 @@ spec fn holds_at(game: Game, strategy: Strategy, state: State) -> Bool {
 
 spec fn answers_every_piece(game: Game, answers: Answers, state: State) -> Bool {
   answers.has(state) and every piece in 0..game.pieces.size {
-    if game.dealer.may_offer(state.memory, u8(piece)) {
+    if game.may_offer(state, u8(piece)) {
       answered(game, answers, state, u8(piece)) is some(next) and answers.has(next)
     }
   }
@@ -150,27 +148,25 @@ spec fn answers_every_piece(game: Game, answers: Answers, state: State) -> Bool 
 
 // The state after the strategy's answer to a piece. It's none if there's no answer, or if it loses.
 spec fn answered(game: Game, answers: Answers, state: State, piece: PieceId) -> State? {
-  require game.dealer.may_offer(state.memory, piece)
+  require game.may_offer(state, piece)
 
   game.after(state, piece, try choice_for(try answers.get(state), piece))
 }
 
 pub spec fn threat_holds(game: Game, threats: Threats, state: State) -> Bool {
   threat = threats.get(state) else return false
-  threat.within >= 1
-    and game.dealer.may_offer(state.memory, threat.piece)
-    and every choice: Choice {
-      if game.after(state, threat.piece, choice) is some(next) {
-        threats.get(next) is some(later) and later.within + choice.drop_count() <= threat.within
-      }
+  threat.within >= 1 and game.may_offer(state, threat.piece) and every choice: Choice {
+    if game.after(state, threat.piece, choice) is some(next) {
+      threats.get(next) is some(later) and later.within + choice.drop_count() <= threat.within
     }
+  }
 }
 
 // Whether a player who follows the answers gets through these pieces without losing or leaving the
 // listed states. The game stops early only if the dealer breaks its rule.
 spec fn outlasts(game: Game, answers: Answers, state: State, pieces: [PieceId]) -> Bool {
   if not answers.has(state) { return false }
-  if pieces.is_empty() or not game.dealer.may_offer(state.memory, pieces[0]) { return true }
+  if pieces.is_empty() or not game.may_offer(state, pieces[0]) { return true }
   answered(game, answers, state, pieces[0]) is some(next)
     and outlasts(game, answers, next, pieces[1..])
 }
@@ -181,7 +177,7 @@ spec fn ends_within(game: Game, threats: Threats, state: State, pieces: Int) -> 
   decreases max(pieces, 0) + game.aids.empty_places(state.hand)
 
   threat = threats.get(state) else return false
-  pieces >= 1 and game.dealer.may_offer(state.memory, threat.piece) and every choice: Choice {
+  pieces >= 1 and game.may_offer(state, threat.piece) and every choice: Choice {
     if game.after(state, threat.piece, choice) is some(next) {
       ends_within(game, threats, next, pieces - choice.drop_count())
     }
@@ -227,7 +223,7 @@ proof fn checked_answers_last(game: Game, answers: Answers, state: State, count:
   if count > 0 {
     prove answers_every_piece(game, answers, state)
     prove every piece in 0..game.pieces.size {
-      if game.dealer.may_offer(state.memory, u8(piece)) {
+      if game.may_offer(state, u8(piece)) {
         choice_for(answers[state], u8(piece)) is some(choice)
           and game.after(state, u8(piece), choice) is some(next)
           and game.can_last(next, count - choice.drop_count())
@@ -267,7 +263,7 @@ proof fn checked_answers_last_forever(
   require is_closed(game, :survival(answers)), answers.has(state)
   claim outlasts(game, answers, state, pieces)
 
-  if not pieces.is_empty() and game.dealer.may_offer(state.memory, pieces[0]) {
+  if not pieces.is_empty() and game.may_offer(state, pieces[0]) {
     if answered(game, answers, state, pieces[0]) is some(next) {
       checked_answers_last_forever(game, answers, next, pieces[1..])
     }

@@ -1,5 +1,6 @@
 import ./game_file
 import ./hand { Aids, hand_of }
+import ./mercy { Mercy, RowCount }
 
 // Squares can be laid side by side forever, but only if the first is against a wall.
 fn squares() -> Game {
@@ -123,4 +124,45 @@ test "a piece that's too large can be held, but the player can't pass twice" {
   expect Strategy.survival(Map.of([start, with_hand([], 1)], state => (state, copy answers)))
       .find_flaw(game)
     == Flaw { problem: :unanswered, state: with_hand([], 1), piece: 1 }
+}
+
+// O is piece 0, and I is piece 1.
+pub fn sparing(pieces: u64, above: RowCount) -> Game {
+  Game { ..game_file.read("well 4 x 2\npieces OI\ndeal any"), mercy: Mercy { pieces, above } }
+}
+
+// The bar has no answer once a square is in.
+pub fn answers_if_spared() -> Answers {
+  (left, right) = (Choice { placement: 0 }, Choice { placement: 2 })
+  var answers = Answers()
+  answers[start] = [Answer { piece: 0, choice: left }, Answer { piece: 1, choice: left }]
+  answers[at(left_square)] = [Answer { piece: 0, choice: right }]
+  answers
+}
+
+test "a piece needs no answer just where mercy keeps it back" {
+  strategy = Strategy.survival(answers_if_spared())
+  expect strategy.find_flaw(sparing(0b10, each(0, 1))) is none
+  expect strategy.find_flaw(each(sparing(0b10, 2), sparing(0b01, 1)))
+    == Flaw { problem: :unanswered, state: at(left_square), piece: 1 }
+}
+
+test "nobody survives because mercy has left the dealer nothing" {
+  var answers = answers_if_spared()
+  answers[at(left_square)] = []
+  expect Strategy.survival(answers).find_flaw(sparing(0b11, 0))
+    == Flaw { problem: :unanswered, state: at(left_square), piece: 0 }
+}
+
+test "a dealer's strategy can't deal a piece that mercy keeps back" {
+  var threats = Map.of_pairs([(start, Threat { piece: 0, within: 2 })])
+  for column in 0..3 {
+    threats[at(u64(left_square) << column)] = Threat { piece: 1, within: 1 }
+  }
+
+  expect Strategy.dealer(threats).find_flaw(sparing(0b10, 1))
+    == Flaw { problem: :illegal_deal, state: at(left_square), piece: 1 }
+  expect Strategy.dealer(threats)
+      .find_flaw(each(sparing(0b10, 2), sparing(0b01, 0), sparing(0b11, 0)))
+    is none
 }
