@@ -4,6 +4,7 @@
 // rows and the tail. A *block* is a top with a set of bases. Most pieces come to rest in
 // the top, so one move takes the whole block to another top with the same bases. The tests hold
 // this to the moves of single words in packed.stet.
+import ./dealer { PieceSet }
 import ./number_set { Chunk, all_lanes, chunk_of, group_of, group_stride, lane_count, lanes_of }
 import ./packed { Opened, Packed, Tail, Word }
 import ./piece { PieceId }
@@ -119,6 +120,17 @@ pub fn Blocks.add(edit self, base: Base) -> Chunk {
   }
 
   chunk
+}
+
+// Those of the top's offers that mercy keeps back from a high base. There are none unless the top's
+// rows are empty, and mercy begins below them.
+pub inline fn Blocks.spared_by_base(self, top: Opened) -> PieceSet {
+  @game.offers(top) & ~@game.offers_on(top.stack | @base_cells(), top.tail)
+}
+
+// The chunk's lanes whose bases are high enough for mercy, which has to begin in the base.
+pub inline fn Blocks.high_lanes(self, chunk: Chunk) -> u64 {
+  @shadowed(chunk, @game.well.floor() << (@game.mercy.above * @game.well.width))
 }
 
 // Calls `test` with each spot that the deal may come to, until it returns true.

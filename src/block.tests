@@ -1,6 +1,7 @@
 import ./game { Game, State }
 import ./game_file
 import ./hand { Aids, hand_of }
+import ./mercy { Mercy }
 import ./number_set { each_number }
 
 // Besides some tetrominoes, these have a hollow, a ring and gaps for a stack to pass through.
@@ -100,4 +101,24 @@ test "so are those that wait, hold or swap" (
     game.each_move(game.open(word), u8(piece), move => expected.push((word, move.next)))
     expect moves_by_block(blocks, top, chunk, u8(piece)) == expected.sorted()
   }
+}
+
+test "a block's offers are those of its states, by the plain rules" (
+  cells: u16,
+  rows_cut: u8,
+  memory: u8,
+  pieces: u8,
+) {
+  mercy = Mercy { pieces: pieces % 128, above: each(0..=4) }
+  plain = Game { ..game_file.read("well 4 x 4\npieces IOTSZJL\ndeal bag"), mercy }
+  game = Packed.new(plain)
+  var blocks = Blocks(game, each(0..4))
+  state = State { stack: u64(cells) >> (4 * (rows_cut % 5)), memory: memory % 127 }
+  expect game.offers(game.open(game.pack(state))) == plain.offers(state)
+
+  (top, base) = blocks.split(game.pack(state))
+  (chunk, opened) = (blocks.add(base), game.open(top))
+  spared = blocks.spared_by_base(opened)
+  is_spared = spared != 0 and blocks.high_lanes(chunk) & chunk != 0
+  expect plain.offers(state) == game.offers(opened) & ~(if is_spared { spared } else { 0 })
 }

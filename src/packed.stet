@@ -3,6 +3,7 @@
 import ./dealer { Dealer, PieceSet }
 import ./game { Choice, Game, State }
 import ./hand { Aids, empty_hand }
+import ./mercy { Mercy }
 import ./piece { PieceId, Placement }
 import ./well { Cells, Well, word_bits }
 
@@ -26,6 +27,7 @@ pub type Shift = Int where 0 <= it < word_bits
 pub type Packed {
   pub readonly well: Well,
   pub readonly dealer: Dealer,
+  pub readonly mercy: Mercy,
   aids: Aids,
   place_bits: Shift,
   queue_shift: Shift,
@@ -59,6 +61,7 @@ pub fn Packed.new(game: Game) -> Packed {
   Packed {
     well,
     dealer: game.dealer,
+    mercy: game.mercy,
     aids: game.aids,
     place_bits,
     queue_shift: memory_bits,
@@ -150,7 +153,11 @@ pub inline fn Packed.open(self, word: Word) -> Opened {
 }
 
 pub inline fn Packed.offers(self, opened: Opened) -> PieceSet {
-  @dealer.offers(low_bits(opened.tail, @queue_shift))
+  @offers_on(opened.stack, opened.tail)
+}
+
+pub inline fn Packed.offers_on(self, stack: Cells, tail: Tail) -> PieceSet {
+  @mercy.offers(@well, stack, @dealer.offers(low_bits(tail, @queue_shift)))
 }
 
 // Calls `test` with the turn that leaves the hold alone, and then any that uses it, until it

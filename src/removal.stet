@@ -142,8 +142,8 @@ simd fn Reviewer.judge(edit self, blocks: Blocks, fates: Fates, place: Place, ro
   fatal is none
 }
 
-// Finds the states where the piece has no way out. Most often that's plain from the standings of
-// the blocks that it leads to, and no set has to be read.
+// Finds the states where the piece may be offered and has no way out. Most often that's plain from
+// the standings of the blocks that it leads to, and no set has to be read.
 inline fn Reviewer.deal(
   edit self,
   blocks: Blocks,
@@ -170,9 +170,14 @@ inline fn Reviewer.deal(
   })
 
   if is_answered { return :no_states }
-  if @spots.is_empty() { return :all_states }
+  spares_some = (blocks.spared_by_base(top) >> piece) & 1 == 1
+  if @spots.is_empty() and not spares_some { return :all_states }
   @stuck.clear()
   @stuck.extend(set)
+  if spares_some {
+    remove_by(edit @stuck, chunk => blocks.high_lanes(chunk))
+    if @stuck.is_empty() { return :no_states }
+  }
 
   // The spots that take a state at a time come last, when there are fewest states to try.
   for is_quick in [true, false] {

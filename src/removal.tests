@@ -1,4 +1,6 @@
+import ./game { Game }
 import ./game_file
+import ./mercy { Mercy }
 import ./model { Sample }
 import ./packed { Packed }
 import ./survey
@@ -37,8 +39,9 @@ test "every state's round, less its empty places, is the model's number of piece
     == model.solve(sample.rules()).filter_map(fate => (fate.stack, try fate.pieces)).sorted()
 }
 
-fn expect_the_plain_fates(description: Str, base_rows: Size, part_size: Int) {
-  game = Packed.new(game_file.read(description))
+fn expect_the_plain_fates(description: Str, base_rows: Size, part_size: Int, mercy: Mercy? = none) {
+  read = game_file.read(description)
+  game = Packed.new(Game { ..read, mercy: mercy else read.mercy })
   var blocks = Blocks(game, base_rows)
   reachable = survey.reachable(edit blocks, max_states)
   states = word_search.reachable_states(game, max_states)
@@ -73,4 +76,11 @@ test "it does so in games whose blocks have many chunks" {
   )
 
   expect_the_plain_fates(description, base_rows, 1000)
+}
+
+test "it does so whether mercy begins in the base or in the top" {
+  set_time_limit(120s)
+  description = "well 4 x 4\npieces IOTSZJL\ndeal {each("any", "bag", "no-repeat\nhold")}"
+  mercy = Mercy { pieces: each(0b001_1010, 0b111_1110), above: each(0..=3) }
+  expect_the_plain_fates(description, each(2, 3), 1000, mercy)
 }

@@ -15,7 +15,7 @@ import ./block { Blocks, Spot, Top, max_base_bits }
 import ./dealer { PieceSet, each_piece }
 import ./explore { TooManyStates }
 import ./game { start }
-import ./number_set { Chunk, Collector, each_number, prefetch, with_lanes }
+import ./number_set { Chunk, Collector, each_number, prefetch, remove_by, with_lanes }
 import ./packed { Opened, Word }
 import ./well { word_bits }
 import ./word_index { WordIndex }
@@ -103,7 +103,13 @@ pub fn reachable(
   batch_size: Int = default_batch_size,
 ) -> List<Found> {
   reachable_by(edit blocks, limit, (known, top, set, edit outbox) => {
-    outbox.deal(known, top, known.game.offers(top), set)
+    spared = known.spared_by_base(top)
+    outbox.deal(known, top, known.game.offers(top) & ~spared, set)
+    if spared != 0 {
+      var low = copy set
+      remove_by(edit low, chunk => known.high_lanes(chunk))
+      outbox.deal(known, top, spared, low)
+    }
   }, trial_blocks, batch_size)
 }
 
