@@ -1,12 +1,13 @@
 // Reads the description of a game. README.md has the format.
-import ./dealer { Dealer, PieceCount, Rule, can_deal }
+import ./dealer { Dealer, PieceCount, PieceSet, Rule, can_deal }
 import ./game { Game, find_piece, fits_in_a_word }
 import ./hand { Aids, QueueSize }
+import ./mercy { Mercy, RowCount }
 import ./piece { Piece, Shape, tetromino_drawing }
 import ./well { Height, Well, Width, word_bits }
 
 pub table Problem  | message: Str {
-  unknown_line     | "expected `well W x H`, `pieces NAMES`, `piece NAME DRAWING`, `no turning`, `deal RULE`, `preview N` or `hold`"
+  unknown_line     | "expected `well W x H`, `pieces NAMES`, `piece NAME DRAWING`, `no turning`, `deal RULE`, `preview N`, `hold` or `mercy NAMES above N`"
   repeated_line    | "this has been said already"
   bad_size         | "a well is 1 to 32 wide, at least 1 high, and has at most 64 cells"
   no_tetromino     | "the tetrominoes are I, O, T, S, Z, J and L"
@@ -17,6 +18,8 @@ pub table Problem  | message: Str {
   unknown_piece    | "the cycle names a piece that the game doesn't have"
   cannot_deal      | "no-repeat needs at least two pieces"
   bad_preview      | "a preview has 0 to 6 pieces"
+  unknown_mercy    | "mercy names a piece that the game doesn't have"
+  bad_mercy        | "mercy's number is from 0 to the well's height"
   missing_well     | "there's no `well` line"
   missing_piece    | "there are no pieces"
   missing_rule     | "there's no `deal` line"
@@ -27,7 +30,7 @@ pub table Problem  | message: Str {
 // There's no line number if the fault is in the game as a whole.
 pub data Mistake { problem: Problem, line_number: Int? = none }
 
-// What the lines have said so far. They may come in any order, so a cycle's names are kept as text.
+// What the lines have said so far. They may come in any order, so names of pieces are kept as text.
 type Draft {
   well: Well? = none,
   shapes: Map<u8, Shape> = Map(),
@@ -36,7 +39,10 @@ type Draft {
   has_hold: Bool = false,
   rule: List<Text>? = none,
   rule_line: Int = 0,
+  mercy: MercyLine? = none,
 }
+
+type MercyLine { names: Text, above: RowCount, line_number: Int }
 
 pub fn read(text: Str) -> Game {
   var draft = Draft {}
@@ -76,6 +82,12 @@ fn Draft.add(edit self, words: [Str], line_number: Int) {
       @preview = QueueSize.of(number) else fail Problem.bad_preview
     }
     ["hold"] => @has_hold = true
+    ["mercy", names, "above", rows] => {
+      if @mercy is not none { fail Problem.repeated_line }
+      number = rows.parse_digits(10) else fail Problem.bad_mercy
+      above = RowCount.of(number) else fail Problem.bad_mercy
+      @mercy = MercyLine { names, above, line_number }
+    }
     ["deal", ..] => {
       if @rule is not none { fail Problem.repeated_line }
       @rule = words[1..].map(word => "{word}")
@@ -129,7 +141,23 @@ fn Draft.finish(self) -> Game {
   if not fits_in_a_word(well, dealer, Aids {}) { fail Mistake { problem: :too_large } }
   aids = Aids { preview: @preview else 0, has_hold: @has_hold }
   if not fits_in_a_word(well, dealer, aids) { fail Mistake { problem: :no_room_for_aids } }
-  Game { well, pieces, dealer, aids }
+  mercy = if @mercy is some(line) { line.read(well, pieces) } else { Mercy {} }
+  Game { well, pieces, dealer, aids, mercy }
+}
+
+fn MercyLine.read(self, well: Well, pieces: [Piece]) -> Mercy {
+  if @above > well.height {
+    fail Mistake { problem: :bad_mercy, line_number: @line_number }
+  }
+
+  var named: PieceSet = 0
+  for name in @names.bytes {
+    piece = find_piece(pieces, name)
+      else fail Mistake { problem: :unknown_mercy, line_number: @line_number }
+    named |= u64(1) << piece
+  }
+
+  Mercy { pieces: named, above: @above }
 }
 
 fn read_dealer(words: [Text], pieces: [Piece]) -> Dealer {

@@ -42,6 +42,10 @@ test "a mistake is reported with its line" {
     ("preview 99999999999999999999", Problem.bad_preview),
     ("preview", Problem.unknown_line),
     ("hold 1", Problem.unknown_line),
+    ("mercy O", Problem.unknown_line),
+    ("mercy above 2", Problem.unknown_line),
+    ("mercy O below 2", Problem.unknown_line),
+    ("mercy S Z above 2", Problem.unknown_line),
   )
 
   expect mistake_in("pieces O\ndeal any\n{line}") == Mistake { problem, line_number: 3 }
@@ -104,4 +108,34 @@ test "the queue and the hold may fill the word, but no more" {
 
   expect mistake_in("well 1 x {height}\n{rest}") is none
   expect mistake_in("well 1 x {height + 1}\n{rest}") == Mistake { problem: :no_room_for_aids }
+}
+
+test "a mercy line may come anywhere, and name any of the game's pieces" {
+  above = each(0..=6)
+  var lines: List<Text> = ["well 4 x 6", "pieces ISZ", "deal bag", "piece 7 ##"]
+  expect read(lines.join("\n")).mercy == Mercy { pieces: 0, above: 0 }
+  lines.insert(each(0..=4), "mercy {each("S7", "7S", "S7S")} above {above}")
+  expect read(lines.join("\n")).mercy == Mercy { pieces: 0b1010, above }
+}
+
+test "a mistake in the mercy line is reported there, even if only later lines show it" {
+  (line, problem) = each(
+    ("mercy OT above 2", Problem.unknown_mercy),
+    ("mercy o above 2", Problem.unknown_mercy),
+    ("mercy O above 5", Problem.bad_mercy),
+    ("mercy O above 65", Problem.bad_mercy),
+    ("mercy O above -1", Problem.bad_mercy),
+    ("mercy O above two", Problem.bad_mercy),
+    ("mercy O above 99999999999999999999", Problem.bad_mercy),
+  )
+
+  expect mistake_in("deal any\n{line}\nwell 4 x 4\npieces OS")
+    == Mistake { problem, line_number: 2 }
+  expect mistake_in("mercy O above 2\nmercy {each("O", "S")} above 2")
+    == Mistake { problem: :repeated_line, line_number: 2 }
+}
+
+test "mercy takes none of the word" {
+  expect mistake_in("well 1 x 64\npieces IO\ndeal any\nmercy O above {each(0, 64)}") is none
+  expect mistake_in("well 3 x 19\npieces IOTSZJL\ndeal bag\nmercy SZ above 9") is none
 }

@@ -83,6 +83,8 @@ pub data Rules {
   rule: Rule,
   preview: Int,
   has_hold: Bool,
+  spared: List<u8> = [],
+  above: Int = 0,
 }
 
 // `history` has only as many of the latest pieces as the rule needs.
@@ -98,6 +100,13 @@ fn shortened(rules: Rules, history: [u8]) -> List<u8> {
     :bag => history.last_items(history.size % rules.drawings.size).sorted()
     :cycle(order) => copy history.last_items(history.size % order.size)
   }
+}
+
+// The dealer keeps back the spared pieces from a high stack, unless it has no others.
+fn offers(rules: Rules, position: Position) -> List<u8> {
+  allowed = next_pieces(rules.rule, rules.drawings.size, position.history)
+  kind = allowed.filter(piece => position.stack.size <= rules.above or not rules.spared.has(piece))
+  if kind.is_empty() { allowed } else { kind }
 }
 
 fn ways(rules: Rules, position: Position, dealt: u8) -> List<Way> {
@@ -137,7 +146,7 @@ pub fn solve(rules: Rules) -> List<Fate> {
   var numbers = Map.of_pairs([(Position { stack: [], history: [] }, 0)]), graph = Graph()
   while graph.size < numbers.size {
     position = copy numbers.key_at(graph.size)
-    graph.push(next_pieces(rules.rule, rules.drawings.size, position.history).map(piece => {
+    graph.push(offers(rules, position).map(piece => {
       ways(rules, position, piece).map(way => {
         count = numbers.size
         (numbers.get_or_insert(way.next, count), way.drops)
@@ -158,7 +167,7 @@ fn shortest_games(graph: Graph, cost: fn(Int) -> Int) -> List<Int?> {
   var lengths = List<Int?>.filled(graph.size, none)
   loop {
     shorter = graph.map(
-      offers => offers
+      offered => offered
         .filter_map(choices => {
           var longest = 1
           for (next, drops) in choices { longest = max(longest, (try lengths[next]) + cost(drops)) }
@@ -180,6 +189,16 @@ pub data Sample {
   third: SamplePiece?,
   rule: SampleRule,
   aids: SampleAids,
+  mercy: SampleMercy?,
+}
+
+// The rows wrap around at the well's height.
+pub data SampleMercy { spared: SampleSpared, rows: u8 }
+
+pub table SampleSpared | names: Str {
+  first                | "0"
+  second               | "1"
+  both                 | "10"
 }
 
 pub table SampleSize | width: Int | height: Int {
@@ -237,6 +256,8 @@ pub fn Sample.rules(self) -> Rules {
     rule,
     preview: @aids.preview,
     has_hold: @aids.has_hold,
+    spared: (@mercy?.spared.names else "").bytes.map(name => name - '0'),
+    above: (@mercy?.rows else 0) % (@size.height + 1),
   }
 }
 
@@ -245,6 +266,10 @@ pub fn Sample.description(self) -> Text {
   var text = "well {@size.width} x {@size.height}\ndeal {@rule.words}\n"
   if @aids.preview > 0 { text.add("preview {@aids.preview}\n") }
   if @aids.has_hold { text.add("hold\n") }
+  if @mercy is some(mercy) {
+    text.add("mercy {mercy.spared.names} above {@rules().above}\n")
+  }
+
   for name, drawing in @rules().drawings { text.add("piece {name} {drawing}\n") }
   text
 }

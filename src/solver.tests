@@ -122,6 +122,8 @@ test "it does in games where a block's states go in different rounds" {
       "well 3 x 7\npieces OSZT\ndeal bag",
       "well 5 x 4\npieces SZ\ndeal cycle SZ\npreview 2\nhold",
       "well 4 x 4\npieces IOTSZJL\ndeal any\npreview 1\nhold",
+      "well 4 x 5\npieces IOTSZJL\ndeal no-repeat\nmercy SZO above 2",
+      "well 3 x 7\npieces OSZT\ndeal bag\nmercy OS above 1",
     )
   )
 }
@@ -168,4 +170,31 @@ test "it uses the hold if that leaves a lower stack" {
     at - - held I answer O:hold,0,0 I:0,0
 
     """
+}
+
+// The bar fits nowhere, and nor does a fourth square. The player would survive if mercy could stop
+// the dealing, or could skip a piece of the cycle.
+test "a dealer who has only spared pieces still deals" {
+  pieces = "well 2 x 2\npiece x #\npiece b ###"
+  expect verdict("{pieces}\ndeal cycle xb\nmercy b above 0") == 2
+  expect verdict("well 3 x 7\npieces O\ndeal {each("any", "bag")}\nmercy O above 0") == 4
+}
+
+test "mercy changes nothing if it names every piece, never begins, or meets a cycle" {
+  (rule, mercy) = each(
+    ("any", "IOTSZJL above 0"),
+    ("bag", "IOTSZJL above 1"),
+    ("no-repeat", "SZO above 4"),
+    ("cycle SZOI", "SZ above 1"),
+  )
+
+  description = "well 4 x 4\npieces IOTSZJL\ndeal {rule}"
+  expect solve(game_file.read("{description}\nmercy {mercy}")) == solve(game_file.read(description))
+}
+
+// Mercy only takes offers away.
+test "mercy never shortens a game" (sample: Sample) {
+  set_time_limit(120s)
+  count = verdict(sample.description()) else return
+  expect verdict(Sample { ..sample, mercy: none }.description()) is some(harsh) and harsh <= count
 }
