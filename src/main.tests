@@ -364,3 +364,106 @@ test "a game whose queue and hold don't fit in the word is refused" with scenari
     )
   })
 }
+
+test "mercy can be enough to survive" with scenarios {
+  with_tool(() => {
+    write_file("game", "well 4 x 6\npieces IOTSZJL\ndeal any\nmercy SZOJL above 3\n")
+    expect run_command("solve game") == CommandResult {
+      stdout: """
+        Yes: this well can last forever.
+        reachable states:  120,549
+        rounds of removal: 6
+        safe states:       19,404
+        strategy's states: 2,687
+
+        """,
+    }
+  })
+}
+
+test "mercy goes with the dealer's rule, and doesn't spare what's in the queue" with scenarios {
+  with_tool(() => {
+    write_file("game", "mercy SZO above 2\nwell 4 x 5\npieces IOTSZJL\ndeal no-repeat\n")
+    expect run_command("solve game") == CommandResult {
+      stdout: """
+        No: the dealer can end the game within 6 pieces.
+        reachable states:  52,817
+        rounds of removal: 7
+        safe states:       0
+        strategy's states: 90
+
+        """,
+    }
+
+    write_file("game", "well 2 x 5\npieces ITL\ndeal bag\nmercy T above 2\n")
+    expect run_command("solve game") == CommandResult {
+      stdout: """
+        No: the dealer can end the game within 8 pieces.
+        reachable states:  28
+        rounds of removal: 10
+        safe states:       0
+        strategy's states: 14
+
+        """,
+    }
+
+    write_file("game", "well 4 x 2\npieces IO\ndeal any\npreview 1\nmercy I above 0\n")
+    expect run_command("solve game") == CommandResult {
+      stdout: """
+        No: the dealer can end the game within 2 pieces.
+        reachable states:  9
+        rounds of removal: 3
+        safe states:       0
+        strategy's states: 5
+
+        """,
+    }
+  })
+}
+
+test "solve, check and show agree on where a piece needs no answer" with scenarios {
+  strategy = "survival strategy\nat - - answer I:0,0 O:0,0\nat ##../##.. - answer O:0,2\n"
+  with_tool(() => {
+    write_file("game", "well 4 x 2\npieces IO\ndeal any\nmercy I above 1\n")
+    expect run_command("solve game --out saved").exit_code == 0
+    expect read_file("saved") == strategy
+    expect run_command("check game saved") == CommandResult {
+      stdout: "The strategy holds in its 2 states.\nYes: this well can last forever.\n",
+    }
+
+    shown = run_command("show game saved --pieces 200")
+    expect shown.exit_code == 0 and shown.stdout.contains("IIIIIIII")
+
+    write_file("game", "well 4 x 2\npieces IO\ndeal any\nmercy I above 2\n")
+    expect run_command("{each("check", "show")} game saved")
+      == refusal(1, "saved: at ##../##.. -, piece I: a piece that may be offered has no answer")
+  })
+}
+
+test "a dealer's strategy has a flaw if it deals what mercy keeps back" with scenarios {
+  with_tool(() => {
+    write_file("game", "well 4 x 2\npieces IO\ndeal any\nmercy I above 1\n")
+    write_file(
+      "harsh",
+      """
+        dealer strategy
+        at - - deal O within 2
+        at ##../##.. - deal I within 1
+        at .##./.##. - deal I within 1
+        at ..##/..## - deal I within 1
+
+        """,
+    )
+
+    expect run_command("{each("check", "show")} game harsh")
+      == refusal(1, "harsh: at ##../##.. -, piece I: the dealer may not offer this piece")
+  })
+}
+
+test "mercy above the well is refused" with scenarios {
+  with_tool(() => {
+    write_file("game", "well 4 x 4\nmercy S above 5\npieces IOS\ndeal any\n")
+    expect run_command("solve game")
+      == refusal(2, "game:2: mercy's number is from 0 to the well's height")
+  })
+}
