@@ -67,6 +67,9 @@ pub fn Game.can_hold(self, state: State) -> Bool {
 pub inline fn Game.offers(self, state: State) -> PieceSet {
   require state.memory <= @dealer.last_memory()
 
+  // There's always something to offer, and it's one of the game's pieces.
+  claim result != 0 and result >> @pieces.size == 0
+
   @mercy.offers(@well, state.stack, @dealer.offers(state.memory))
 }
 
@@ -75,6 +78,26 @@ pub fn Game.may_offer(self, state: State, piece: PieceId) -> Bool {
   claim if result { @dealer.may_offer(state.memory, piece) }
 
   state.memory <= @dealer.last_memory() and (@offers(state) >> piece) & 1 == 1
+}
+
+// The dealer may offer what its rule allows, but for a piece that mercy names, while the stack is
+// high and the rule allows one that mercy doesn't name.
+pub proof fn mercy_keeps_back_just_its_pieces(game: Game, state: State, piece: PieceId) {
+  spec has_another = any other in 0..game.pieces.size {
+    game.dealer.may_offer(state.memory, u8(other)) and not has(game.mercy.pieces, other)
+  }
+
+  spec is_kept_back = has(game.mercy.pieces, piece)
+    and game.well.is_higher(state.stack, game.mercy.above)
+    and has_another
+  claim game.may_offer(state, piece)
+    == (game.dealer.may_offer(state.memory, piece) and not is_kept_back)
+}
+
+// However high the stack is, no strategy survives by default.
+pub proof fn mercy_never_stops_the_dealing(game: Game, state: State) {
+  require state.memory <= game.dealer.last_memory()
+  claim any piece in 0..game.pieces.size { game.may_offer(state, u8(piece)) }
 }
 
 // Returns none if the player has no such choice when the piece is dealt.
@@ -197,5 +220,32 @@ pub spec fn Game.is_settled_by(self, count: Int?) -> Bool {
   match count {
     none => every pieces: Int { @can_last(start, pieces) }
     some(pieces) => not @can_last(start, pieces)
+  }
+}
+
+// The player can drop as many pieces with mercy as without it.
+pub proof fn mercy_never_shortens_a_game(game: Game, state: State, count: Int) {
+  spec harsh = Game { ..game, mercy: Mercy {} }
+
+  require harsh.can_last(state, count)
+  decreases max(count, 0) + game.aids.empty_places(state.hand)
+
+  claim game.can_last(state, count)
+
+  if count > 0 {
+    prove every piece in 0..game.pieces.size {
+      every choice: Choice {
+        if game.may_offer(state, u8(piece))
+            and harsh.after(state, u8(piece), choice) is some(next)
+            and harsh.can_last(next, count - choice.drop_count()) {
+          game.after(state, u8(piece), choice) == next
+            and game.can_last(next, count - choice.drop_count())
+        }
+      }
+    } by {
+      if harsh.after(state, u8(piece), choice) is some(next) {
+        mercy_never_shortens_a_game(game, next, count - choice.drop_count())
+      }
+    }
   }
 }

@@ -230,8 +230,11 @@ fn Ledger.holds_at(self, game: Game, top: State, page: Page) -> Bool {
   for number, span in spans {
     invariant every done in 0..number {
       spans[done].threat.within >= 1
-        and game.dealer.may_offer(top.memory, spans[done].threat.piece)
         and has(pieces, spans[done].threat.piece)
+        and game.dealer.may_offer(top.memory, spans[done].threat.piece)
+        and every base in @bases_in(page, done) {
+          game.may_offer(on_base(top, base), spans[done].threat.piece)
+        }
     }
 
     if span.threat.within == 0 or not @may_deal(game, top, page, number) { return false }

@@ -1,7 +1,7 @@
 // The rule of mercy: the pieces that the dealer keeps back while the stack is high.
 import ./dealer { PieceSet }
 import ./piece { PieceId }
-import ./well { Cells, Well, word_bits }
+import ./well { Cells, Well, the_highest_cell, word_bits }
 
 pub type RowCount = Int where 0 <= it <= word_bits
 
@@ -13,6 +13,14 @@ pub inline fn Mercy.names(self, piece: PieceId) -> Bool { (@pieces >> piece) & 1
 // What's left to offer, of the pieces that the dealer's rule allows. If mercy would leave nothing
 // it gives way, or the player would survive just because the dealing had stopped.
 pub inline fn Mercy.offers(self, well: Well, stack: Cells, allowed: PieceSet) -> PieceSet {
+  claim result
+    == if well.is_higher(stack, @above) and allowed & ~@pieces != 0 {
+      allowed & ~@pieces
+    } else {
+      allowed
+    }
+
+  proof the_highest_cell(stack)
   others = allowed & ~@pieces
   if others != 0 and stack.bit_width() > @above * well.width { others } else { allowed }
 }

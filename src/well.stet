@@ -219,6 +219,11 @@ pub spec fn Well.contains(self, cells: Cells) -> Bool {
   every at in @width * @height..word_bits { not has(cells, at) }
 }
 
+// Whether the stack is more than so many rows high, going by its highest filled cell.
+pub spec fn Well.is_higher(self, stack: Cells, rows: Int) -> Bool {
+  any at in 0..word_bits { has(stack, at) and at / @width >= rows }
+}
+
 // Whether `lower` has the same cells, so many bits further down.
 spec fn is_lowered(cells: Cells, lower: Cells, bits: Int) -> Bool {
   every at in 0..word_bits { has(lower, at) == has(cells, at + bits) }

@@ -14,7 +14,7 @@ pub proof fn a_symbol(well: Well, stack: Cells, row: Int, column: Int) {
     }
 }
 
-proof fn the_highest_cell(cells: Cells) {
+pub proof fn the_highest_cell(cells: Cells) {
   claim cells == 0 or has(cells, cells.bit_width() - 1)
   claim every at in 0..word_bits { at < cells.bit_width() or not has(cells, at) }
 }
