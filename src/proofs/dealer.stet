@@ -60,7 +60,6 @@ proof fn one_more_from_the_bag(dealt: [PieceId], count: PieceCount, set: PieceSe
   if dealt.size + 1 == count { same_cells_are_equal(larger, all) }
   if larger == all {
     numbers = (dealt + [piece]).map(each => Int(each))
-    prove every at in 0..count { has(larger, at) and numbers.has(at) }
     pigeonhole(range_list(0, count), at => at, numbers)
   }
 }

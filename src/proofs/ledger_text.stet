@@ -111,11 +111,6 @@ pub proof fn what_a_page_lists(ledger: Ledger, position: Int, listing: Listing) 
     prove listing.key == on_base(top_of(listing.key, ledger.base_bits), base)
   }
 
-  prove not is_here or ledger.threat_in(listing.key) == ledger.threat_on(page, base) by {
-    unfold ledger.threat_in(listing.key)
-  }
-
-  unfold ledger.threat_on(page, base)
   if bases.find_where(each => each == base) is some(at) {
     unfold threat_at(spans, at)
     prove spans.size > 0 and at < spans[spans.size - 1].end
