@@ -21,8 +21,9 @@ expect_solved bag 'No: the dealer can end the game within 6 pieces.' 28,843,832 
 expect_solved tall 'No: the dealer can end the game within 8 pieces.' 98,341,525 8 0
 expect_solved roomy 'Yes: this well can last forever.' 35,655,859 14 3,434,093
 
-# The ticket gave this one's verdict and states. The other counts only guard against a change.
+# The ticket gave these games' verdicts and states. The other counts only guard against a change.
 expect_solved kind 'Yes: this well can last forever.' 15,647,978 40 1,963,862
+expect_solved merciful 'Yes: this well can last forever.' 3,542,784 28 219,492
 
 # The largest strategy has 3.4 GB, so it only goes through a pipe here. slow/longest.sh saves it.
 "$PROGRAM" solve "$games/longest.txt" --out /dev/stderr 2>&1 > out | wc -c > size
