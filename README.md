@@ -45,10 +45,15 @@ A game is a file of these lines, in any order. A line that begins with `#` is a 
 | `deal cycle SZZ` | These pieces in this order, over and over |
 | `preview 2` | The player sees this many coming pieces, from 0 to 6 |
 | `hold` | The player may put one piece aside |
+| `mercy SZO above 3` | These pieces aren't offered while the stack is more than this many rows high, from 0 to the well's height |
 
 Each piece that's dealt joins the back of a queue, which starts empty. The player waits until the queue is longer than the preview. Then its front piece leaves it and is in play. The player drops that piece or, given `hold`, puts it in the hold. If the hold was empty, nothing drops. Otherwise the piece that was there has to drop at once. The dealer sees all of this, and its rule is about the order of dealing.
 
-A state has to fit in 64 bits: one for each cell, and the rest for what the dealer remembers, the queue and the hold. A bag takes a bit for each piece. Each of the preview's places, and the hold, takes the bits needed to write the number of pieces, which is three for seven.
+A game may have one `mercy` line, which can name any of its pieces. The stack's height is that of its highest filled cell, and is 0 in an empty well. It's taken when a piece is dealt, after full rows have gone. The dealer's rule is otherwise as before, so a piece that's kept back stays in its bag. One that's already in the queue or the hold is played as usual.
+
+The dealing never stops. If mercy names every piece that the rule allows just then, such as all that's left in a bag, the dealer may offer those pieces after all. So mercy makes no difference to `deal cycle`.
+
+A state has to fit in 64 bits: one for each cell, and the rest for what the dealer remembers, the queue and the hold. A bag takes a bit for each piece. Each of the preview's places, and the hold, takes the bits needed to write the number of pieces, which is three for seven. Mercy takes none.
 
 ## Strategies
 A strategy has a heading, and a line for each state. This is all of the one for games/trominoes.txt:
@@ -58,6 +63,8 @@ A strategy has a heading, and a line for each state. This is all of the one for 
     at #../##. - answer I:0,0 V:2,1
 
 After `at` come the stack, drawn from its top row down or `-` if it's empty, and the dealer's memory. That's the last piece for `no-repeat`, the pieces dealt from this bag for `bag`, the position from 0 for `cycle`, and `-` if there's nothing to remember. `V:2,1` means to turn V clockwise twice, and drop it with its left edge in column 1, counting from 0. It's always the fewest turns that give that outline.
+
+A survival strategy that `solve` saves has no answer for a piece that can't be offered in that state.
 
 A dealer's strategy says what to deal, and within how many pieces the game ends, counting those that drop and the one that doesn't fit. It begins like this:
 
@@ -88,6 +95,7 @@ Measured on four cores, with the strategy saved and then checked:
 | games/tall.txt: 4 x 8, tetrominoes in any order | 98 million | 0.20 s | 49 MB | 0.003 s | 14 MB |
 | games/longest.txt: 6 x 8, S and Z by turns, with a strategy of 3.4 GB | 45 million | 2.1 s | 210 MB | 0.5 s | 70 MB |
 | games/kind.txt: 4 x 4, tetrominoes from a bag, with two previews and a hold | 16 million | 5 s | 180 MB | 0.2 s | 40 MB |
+| games/merciful.txt: 4 x 6, tetrominoes in any order, with a hold and mercy | 3.5 million | 0.2 s | 15 MB | 0.01 s | 5 MB |
 
 Most of longest.txt's `solve` is spent writing the file. `check` is that quick on a dealer's strategy that holds, in a plain file and in the order that `solve` gave it. It takes 11 s and 0.7 GB if the lines are in another order. It takes about 30 s and 2.6 GB to find a flaw in it or to read it from a pipe, and so does `show`.
 
@@ -108,7 +116,8 @@ The rules that the checks play by:
 - A piece that drops ends the game just if a filled cell stops it before it's wholly inside the well. Otherwise it falls straight down as far as it can. Then just the full rows disappear, and the others keep their order.
 - A piece lands with all of its cells, on cells that were empty. The cells afterward, plus a row's width for each row cleared, equal the cells before plus the piece's.
 - A piece has the cells that its drawing marks. Each of its placements has just those cells, turned as it says and in the column that it names. No way to turn and drop it is left out.
-- Whatever has been dealt so far, each dealer may offer just the pieces that its rule allows, and there's always one.
+- Whatever has been dealt so far, each dealer may offer just the pieces that its rule allows, less those that mercy names if the stack is high and the rule allows another. There's always one.
+- The player can drop at least as many pieces with mercy as without it.
 
 Strategies:
 - A survival strategy that passes the check answers every piece that the dealer may offer, never loses and stays within its listed states, however long the game goes on.
@@ -139,15 +148,15 @@ Files:
 - That the search finds a strategy that passes, and its counts of states and rounds. These are compared with a slow model on a grid of cells, and so are its moves.
 - How much memory the search takes before it gives up, and the order of a strategy's lines.
 - That the quick reader, the quick check, the third check and the loop that cuts a file into lines accept what's right. The plain check is proved to.
-- That a survival strategy takes the lowest stack, and leaves the hold alone on a tie.
+- That a survival strategy takes the lowest stack, leaves the hold alone on a tie, and answers no piece that can't be offered.
 - That a dealer's numbers for the states after the start are the fewest too, and that a placement is named by its fewest turns.
-- Reading a game's lines: the well's size, the tetrominoes' drawings, `no turning`, `preview`, `hold`, the dealer's rule and the limit of 64 bits.
-- The number of states that `check` prints, the messages about bad input and flaws, what `show` draws, and that a save is whole or not at all.
+- Reading a game's lines: the well's size, the tetrominoes' drawings, `no turning`, `preview`, `hold`, `mercy`, the dealer's rule and the limit of 64 bits.
+- The number of states that `check` prints, the messages about bad input and flaws, what `show` deals and draws, and that a save is whole or not at all.
 
 ## The code
 | In src/ | What it has |
 |-|-|
-| well, piece, dealer, hand, game | The rules, written plainly |
+| well, piece, dealer, mercy, hand, game | The rules, written plainly |
 | strategy | The plain check, and the proof that it's enough |
 | ledger | A compact form for a long dealer's strategy, and the quick check |
 | holdout | The check that the dealer's number of pieces is the fewest |
