@@ -106,17 +106,18 @@ If any piece may be dealt, each place of a preview multiplies the states by the 
 Each round of removal looks at all that's left, so a very long cycle is slow: one that ends the game after 160,000 pieces takes 6 s.
 
 ## What's proved, and what's tested
-There are two checks of a strategy. The *plain check* takes a state at a time. The *quick check* is only for a long dealer's strategy: `solve` may use it above 50,000 states, and `check` tries it first on a file of 4 MB or more. Everything else gets the plain check, and so does a file that the quick check doesn't pass.
+There are two checks of a strategy. The *plain check* takes a state at a time. The *quick check* is only for a long dealer's strategy: `solve` may use it above 50,000 states, and `check` tries it first on a file of 4 MB or more. Everything else gets the plain check, and so does a file that the quick check doesn't pass. Each check has its own reader of strategy files: the *plain reader* and the *quick reader*.
 
 ### Proved
 The rules that the checks play by:
 - A game begins with an empty well, queue and hold, and with nothing dealt.
-- A deal moves the queue and the hold just as Games says. The player may drop just the piece that they let go of, in any of its placements. A move that drops nothing leaves the stack alone, and fills a place for good.
+- A deal moves the queue and the hold just as Games says. The only piece that can drop is the one in play or, after a swap, the one that was held, in any of its placements. A move that drops nothing leaves the stack alone, and fills an empty place in the queue or the hold, so the player can't stall forever.
 - However a game has gone, each piece that was dealt is in the queue, is in the hold, or has dropped once. The queue is the latest pieces, in the order of their dealing.
-- A piece that drops ends the game just if a filled cell stops it before it's wholly inside the well. Otherwise it falls straight down as far as it can. Then just the full rows disappear, and the others keep their order.
+- A piece that drops ends the game just if it's too large for the well, or a filled cell stops it before it's wholly inside. Otherwise it falls straight down as far as it can. Then just the full rows disappear, and the others keep their order.
 - A piece lands with all of its cells, on cells that were empty. The cells afterward, plus a row's width for each row cleared, equal the cells before plus the piece's.
 - A piece has the cells that its drawing marks. Each of its placements has just those cells, turned as it says and in the column that it names. No way to turn and drop it is left out.
-- Whatever has been dealt so far, each dealer may offer just the pieces that its rule allows, less those that mercy names if the stack is high and the rule allows another. There's always one.
+- Whatever has been dealt so far, each dealer may offer just the pieces that its rule allows, less those that mercy keeps back. It always has a piece to offer.
+- Mercy keeps back just the pieces that it names, and only while the stack is above its number. If that would leave nothing to offer, it keeps none back.
 - The player can drop at least as many pieces with mercy as without it.
 
 Strategies:
@@ -125,14 +126,13 @@ Strategies:
 
 Verdicts:
 - The verdict that `solve` or `check` prints, with its number of pieces, is that of a strategy that has passed. It's true of the game, whatever the other side does.
-- The number that `solve` prints is the fewest possible: the player can always place one piece less. `check` doesn't ask that of a file.
+- The number that `solve` prints is the fewest possible: the player can always place one piece less. That's checked on every run, as below. The number that `check` prints may be larger than it need be.
 
 Files:
-- `solve` changes no file but the one that `--out` names, which it has found not to be the game. It succeeds only if that file was saved.
-- What `solve` writes says just the strategy that passed, with each state once, and the plain reader reads it back as that strategy.
-- The plain reader accepts just the texts that follow the format and list no state twice, and takes each to mean what it says.
-- The strategy that `check` passes is the one that the whole file says, whichever reader it gets.
-- If the quick check passes a file, the plain reader would take that file to be the same strategy.
+- `solve` saves only to the file that `--out` names, and only once it has found that this isn't the game. It succeeds only if that file was saved.
+- What `solve` writes follows the format, and says just the strategy that passed, with each state once.
+- `check` passes a file only if it follows the format and lists no state twice. The strategy that passes is the one that the whole file says, whichever reader it gets.
+- The plain reader accepts each line that follows the format and lists a new state. That `check` gets through a whole good file, such as one that `solve` saved, is only tested.
 
 ### Checked on every run
 - The search itself isn't proved. Before a verdict is printed or anything is saved, its strategy has to pass a check. If the dealer wins, the search also has to show how the player places all but the last piece, and that has to pass a third check. So a slip in the search ends in a panic, and not in a wrong verdict.
@@ -140,18 +140,19 @@ Files:
 - The parts of a file that the quick reader's cores have read follow one another, and reach its end.
 
 ### Where the proofs stop
+- They're about the game as the program has read it. That this is the game that your file describes is only tested, apart from turning a piece's drawing into its placements.
 - Most are about calls that return, and don't rule out a panic or running out of memory.
-- Those about writing end at the bytes that are handed to the library's file calls, which each writer notes as it passes them on. That it passes on just what it notes is only tested.
+- Those about writing are about a record that each writer keeps of its output. That the same bytes reach the file is only tested.
 - Those about reading a strategy suppose that the file doesn't change while it's read. The quick reader's also suppose that the library's fold on many cores gives what a loop would.
 
 ### Only tested
 - That the search finds a strategy that passes, and its counts of states and rounds. These are compared with a slow model on a grid of cells, and so are its moves.
 - How much memory the search takes before it gives up, and the order of a strategy's lines.
-- That the quick reader, the quick check, the third check and the loop that cuts a file into lines accept what's right. The plain check is proved to.
+- That the quick reader, the quick check and the third check never refuse what's right. For the plain check, that's proved.
 - That a survival strategy takes the lowest stack, leaves the hold alone on a tie, and answers no piece that can't be offered.
 - That a dealer's numbers for the states after the start are the fewest too, and that a placement is named by its fewest turns.
 - Reading a game's lines: the well's size, the tetrominoes' drawings, `no turning`, `preview`, `hold`, `mercy`, the dealer's rule and the limit of 64 bits.
-- The number of states that `check` prints, the messages about bad input and flaws, what `show` deals and draws, and that a save is whole or not at all.
+- The command line and the exit codes, the number of states that `check` prints, the messages about bad input and flaws, what `show` deals and draws, and that a save is whole or not at all.
 
 ## The code
 | In src/ | What it has |
