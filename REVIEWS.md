@@ -1,5 +1,35 @@
 # Reviews
 
+## 2027-01-09, a second look (5476ce2)
+One bug, of speed. No wrong answer, panic or lost data.
+
+### Bug: a long random cycle that the player loses takes minutes
+This makes a cycle of 50,000 random tetrominoes, such as a recording of a real game's dealer:
+
+    python3 -c "import random; random.seed(5); print('well 4 x 5\npieces IOTSZJL\ndeal cycle', ''.join(random.choices('IOTSZJL', k=50000)))" > game.txt
+    tmp/well solve game.txt
+
+- **The right answer** is that the dealer wins within 40,473 pieces, among 58,856,128 states, and it should come in seconds. SPEC.md asks for tens of millions of states. With `seed(4)` the player survives, and `solve` takes 11 to 19 s for 73 million states. A plain C program on one core finds the same two numbers for `seed(5)`, and every state's number of pieces, in 4 s, though it checks no strategy.
+- **The program** gave that answer after 323 s in one run and 468 s in another, on four cores and without `--out`.
+
+It isn't a rare input. Of the seeds from 1 to 40, the C program has 12 ending the game after more than 20,000 pieces. With `seed(2)` and `k=30000`, the game ends after 21,552, and `solve` took 64 s.
+
+README.md does say that a very long cycle is slow, and the review below lists it as a gap, from a contrived game. I count it as a bug since ordinary pieces in an ordinary well meet it, and README.md's one figure, 6 s for a game that ends after 160,000 pieces, leads a user to expect seconds here.
+
+### What I tried
+- Every frame that `show` draws, in about 30,000 small random games, against a separate model. That covers the cells, the marked rows, the queue and the hold, the last frame, the player's choice against a dealer, and the edges of `--pieces` and `--seed`.
+- About 176,000 small strategies with a character or a word changed. `check` and `show` gave the same exit code and message. Bad input named the changed line or a repeated state, and the model agreed on whether each of the others had a flaw.
+- About 900 changed strategies of 5 to 19 MB, as files and through a pipe, with the same result both ways. They had damage at the edges of the quick reader's buffers, comments of 5 MB, CR LF and no last newline.
+- About 880 random games with a limit of 50 million states, of which 92 finished with over six million. None panicked or took over 17 s. By hand I tried pentominoes, wells 1 to 3 wide, 62 pieces, and large bags. A bag of 20 or more pieces can take over a minute, but from 14 to 20 the time grew about as the work did.
+- README.md's memory figures for a limit of a million, with 62 pieces. The most was 508 MB, with a hold.
+- `--out` to a standard stream that's appended to a file, another descriptor, a hard link to the game, a named pipe that `check` reads, a name of 255 bytes, and past a limit on file size. A closed or full standard output.
+- Game files in other encodings, with odd spaces, huge numbers and huge drawings.
+
+### For the owner to decide
+The five points below still stand, and the third is now the bug above. There's one more.
+
+6. **A piece that's drawn over several lines can silently become another piece.** With `piece A ##` and then `#.` on the next line, the second row is a comment, and `solve` decides the game for a piece of two cells. That follows README.md, but nothing that `solve` prints shows the pieces as it read them.
+
 ## 2027-01-09, after mercy (f4d65c7)
 No bug found.
 
