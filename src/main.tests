@@ -467,3 +467,34 @@ test "mercy above the well is refused" with scenarios {
       == refusal(2, "game:2: mercy's number is from 0 to the well's height")
   })
 }
+
+test "a piece that's drawn over several lines is refused" with scenarios {
+  with_tool(() => {
+    message = "a piece is drawn on one line, with its rows joined by `/`, as in .##/##."
+    write_file("game", "well 3 x 6\npiece O ##\n        ##\ndeal any\n")
+    expect run_command("solve game") == refusal(2, "game:3: {message}")
+
+    write_file("game", "well 4 x 4\ndeal any\npiece V #./##\npiece L #.\n#./##\n")
+    expect run_command("solve game") == refusal(2, "game:5: {message}")
+  })
+}
+
+test "a line of # anywhere else is a comment" with scenarios {
+  with_tool(() => {
+    write_file(
+      "game",
+      "####\nwell 3 x 6\npiece O ##/##\n\n####\npiece S .##/##.\n# and the long one\npieces I\n#\ndeal any\n",
+    )
+
+    expect run_command("solve game") == CommandResult {
+      stdout: """
+        No: the dealer can end the game within 4 pieces.
+        reachable states:  791
+        rounds of removal: 4
+        safe states:       0
+        strategy's states: 15
+
+        """,
+    }
+  })
+}
