@@ -139,3 +139,59 @@ test "mercy takes none of the word" {
   expect mistake_in("well 1 x 64\npieces IO\ndeal any\nmercy O above {each(0, 64)}") is none
   expect mistake_in("well 3 x 19\npieces IOTSZJL\ndeal bag\nmercy SZ above 9") is none
 }
+
+// What may come between two rows of a drawing.
+table Joint | text: Str {
+  slash     | "/"
+  line_end  | "\n"
+  indented  | "\n        "
+  windows   | " \r\n\t"
+  trailing  | "/\n"
+  leading   | "\n /"
+}
+
+test "however its rows are laid out, a piece is read whole or refused" (
+  first: [Bool; 3],
+  others: List<(Joint, [Bool; 3])>,
+) {
+  var laid_out = row_of(first), joined = row_of(first)
+  for (joint, cells) in others {
+    laid_out.add(joint.text + row_of(cells))
+    joined.add("/" + row_of(cells))
+  }
+
+  game = read("well 4 x 8\npiece x {laid_out}\ndeal any") catch _ {
+    expect laid_out != joined or not joined.contains("#")
+    return
+  }
+
+  expect game == read("well 4 x 8\npiece x {joined}\ndeal any")
+}
+
+fn row_of(cells: [Bool]) -> Text {
+  cells.map(cell => if cell { "#" } else { "." }).join("")
+}
+
+test "a comment is refused just if it could be the next row of a piece" {
+  (comment, could_be_a_row) = each(
+    ("#", true),
+    (" \t##. \r", true),
+    ("#./##/", true),
+    ("", false),
+    (" \t", false),
+    ("# #", false),
+    ("##-##", false),
+    ("## the second row", false),
+  )
+
+  lines: List<Text> = [
+    "well 4 x 4", "piece V #./##", "", "pieces I", " piece d ## ", "# A domino.", "deal any",
+  ]
+  at = each(0..=7)
+  text = (lines[..at] + [comment] + lines[at..]).join("\n")
+  if could_be_a_row and at is 2 | 5 {
+    expect mistake_in(text)?.line_number == at + 1
+  } else {
+    expect read(text) == read(lines.join("\n"))
+  }
+}
