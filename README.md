@@ -47,6 +47,8 @@ A game is a file of these lines, in any order. A line that begins with `#` is a 
 | `hold` | The player may put one piece aside |
 | `mercy SZO above 3` | These pieces aren't offered while the stack is more than this many rows high, from 0 to the well's height |
 
+A piece is drawn on one line, with its rows joined by `/`. So the line straight after a `piece` line is bad input if it has only `#`, `.` and `/`, apart from the spaces around it. That's all that is caught: a row that begins with `#` is still a comment if it comes after a blank line or another comment, or if it has anything else in it, such as a space between its cells.
+
 Each piece that's dealt joins the back of a queue, which starts empty. The player waits until the queue is longer than the preview. Then its front piece leaves it and is in play. The player drops that piece or, given `hold`, puts it in the hold. If the hold was empty, nothing drops. Otherwise the piece that was there has to drop at once. The dealer sees all of this, and its rule is about the order of dealing.
 
 A game may have one `mercy` line, which can name any of its pieces. The stack's height is that of its highest filled cell, and is 0 in an empty well. It's taken when a piece is dealt, after full rows have gone. The dealer's rule is otherwise as before, so a piece that's kept back stays in its bag. One that's already in the queue or the hold is played as usual.

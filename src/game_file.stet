@@ -14,6 +14,7 @@ pub table Problem  | message: Str {
   bad_name         | "a piece's name is one letter or digit"
   repeated_name    | "two pieces have the same name"
   bad_drawing      | "draw a piece with # and ., in rows of one length, as in .##/##."
+  split_drawing    | "a piece is drawn on one line, with its rows joined by `/`, as in .##/##."
   unknown_rule     | "expected `deal any`, `deal no-repeat`, `deal bag` or `deal cycle NAMES`"
   unknown_piece    | "the cycle names a piece that the game doesn't have"
   cannot_deal      | "no-repeat needs at least two pieces"
@@ -46,7 +47,12 @@ type MercyLine { names: Text, above: RowCount, line_number: Int }
 
 pub fn read(text: Str) -> Game {
   var draft = Draft {}
-  for index, line in text.lines() {
+  lines = text.lines()
+  for index, line in lines {
+    if index > 0 and continues_a_drawing(lines[index - 1], line) {
+      fail Mistake { problem: :split_drawing, line_number: index + 1 }
+    }
+
     if is_comment(line) { continue }
     draft.add(line.words().list(), index + 1) catch problem {
       fail Mistake { problem, line_number: index + 1 }
@@ -54,6 +60,13 @@ pub fn read(text: Str) -> Game {
   }
 
   draft.finish()
+}
+
+// Such a line mustn't pass for a comment, or the piece would lose its other rows.
+fn continues_a_drawing(previous: Str, line: Str) -> Bool {
+  previous.words().first() == "piece"
+    and line.words().list() is [word]
+    and word.bytes.all(symbol => symbol is '#' | '.' | '/')
 }
 
 pub fn is_comment(line: [u8]) -> Bool {
