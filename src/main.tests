@@ -498,3 +498,119 @@ test "a line of # anywhere else is a comment" with scenarios {
     }
   })
 }
+
+const gave_way = "Mercy gave way: the dealer's rule left nothing else to offer.\n"
+
+test "solve and check say so if mercy gave way" with scenarios {
+  with_tool(() => {
+    write_file("game", "well 4 x 2\npieces IO\ndeal bag\nmercy I above 0\n")
+    expect run_command("solve game --out saved") == CommandResult {
+      stdout: """
+        No: the dealer can end the game within 2 pieces.
+        reachable states:  9
+        rounds of removal: 5
+        safe states:       0
+        strategy's states: 4
+        {gave_way}
+        """,
+    }
+
+    expect run_command("check game saved") == CommandResult {
+      stdout: """
+        The strategy holds in its 4 states.
+        No: the dealer can end the game within 2 pieces.
+        {gave_way}
+        """,
+    }
+
+    shown = run_command("show game saved")
+    expect shown.exit_code == 0 and shown.stdout.ends_with("The last piece fits nowhere.\n")
+  })
+}
+
+test "they don't if the strategy has no need of that, or if the player survives" with scenarios {
+  with_tool(() => {
+    write_file("game", "well 4 x 4\npieces IOTSZJL\ndeal bag\nmercy SZ above 2\n")
+    expect run_command("solve game") == CommandResult {
+      stdout: """
+        No: the dealer can end the game within 4 pieces.
+        reachable states:  126,152
+        rounds of removal: 7
+        safe states:       0
+        strategy's states: 39
+
+        """,
+    }
+
+    write_file("game", "well 4 x 4\npieces IO\ndeal cycle OIO\nmercy IO above 0\n")
+    expect run_command("solve game") == CommandResult {
+      stdout: """
+        Yes: this well can last forever.
+        reachable states:  28
+        rounds of removal: 2
+        safe states:       11
+        strategy's states: 3
+
+        """,
+    }
+  })
+}
+
+// The bar fits nowhere, so the game never gets past the start.
+test "check says so even of a state that the strategy never gets to" with scenarios {
+  (stack, note) = each(("#.", ""), ("#./#.", gave_way))
+  with_tool(() => {
+    write_file("game", "well 2 x 2\npieces I\ndeal any\nmercy I above 1\n")
+    write_file("spare", "dealer strategy\nat - - deal I within 1\nat {stack} - deal I within 1\n")
+    expect run_command("check game spare") == CommandResult {
+      stdout: """
+        The strategy holds in its 2 states.
+        No: the dealer can end the game within 1 piece.
+        {note}
+        """,
+    }
+  })
+}
+
+test "both say so of a long strategy too" with scenarios {
+  set_time_limit(120s)
+  (above, note) = each((14, gave_way), (15, ""))
+  with_tool(() => {
+    write_file("tower", "well 3 x 15\npiece d ##\nno turning\ndeal any\nmercy d above {above}\n")
+    expect run_command("solve tower -o saved").stdout.ends_with("states: 65,535\n{note}")
+    expect run_command("check tower saved").stdout.ends_with("within 16 pieces.\n{note}")
+  })
+}
+
+const long_cycle = """
+  LIJOLILZLLOTZOOOLLJOLSOSTISTSLZTLLSLIIOLZJTSLIIISJSTSOLTOTJTLTSILJSISTJLJTILLOSSLIIJSSJZZOIITZTT
+  ZZZTJJLLIZTTSOOLTLZTTZZTIOLJIJZTLIITJSSLTJIJOZJZZSJTOSSISSOZJTLLZTOIOLILZJIZOZJJSLOOLITTLTSSSSSZ
+  STLLOLITLOZLZSISSJTJTZJOLSSLSSOOJSZZZTLSOLLILZOZLOZOOLLZJTTZJZSZTJLJTTLTZIIOZOZIZZOOOSOOJLOSZLSS
+  JJZZJIJOTTSZZTTZLTIJLJZTILSIZITZJTOTJIITLLLISOZJSZZSTOJLLLJZSIJOLLOLJJIOOLOSJTZZTLZJJZOLLITOIZSI
+  SZIZZJLLTITOJTSJSLZZOOZSZLZJTIOLOIILOITIJZTJIJZJILLSTSZSSLZTLJISTTTJZOIOTSSTSTLOTZJTZOILIJITSLJT
+  IJJLIZZLJJJILZLOSLLZLIIOLZTLSOLJLJSLIIOLIJSIOJTLIZJOOZOZLTOLIJTJTLZZIZOZTOIOIOSLJTLTTSZSZOOTSOSI
+  TSZOZSLITJLJLSOOZZTOLTOJJZJZZTOLIJTJLJILOOLJOJOZJIOIILITJISJLJIIJSSZJOLTLIIZJZILLLZISOOSJZLTIJLS
+  OZOTZJJITSTIOSZLOSOIOTJTLJTLOISZZIIZLSJOOSLISZIJOJZIOTIJTIOZSSOOOSIILLILTSSITTSSTSIZZOSSSOSSLLJT
+  STZJJLJJSOTSSSILTTJTJISISJOZJTOZLLLLTJJSLIJZOIZITLJTSOJSZOLOZLLISJSOOTZSJOZLTTTIOJTOJITOTIZOZIJI
+  JOSZISZTJSIJLOOZZSOSTSLSLLOSIOSIJZLJJTLOLLJJOJOOIJJSIIJZOLSILTSLLOLOIIOZOJTISIILIIOISZTSIOOZJLSO
+  TTLZSSJZLSJLLOLSLLJJJLZOZZJZTJSOLZZJSSIZOZLZJIZLSZTZOSJSZOSZZOSSSOJZTLZTTTOOIIZTTTLLOZLJSJOJOJTL
+  ITOSIOOIZJLSTZTITJOOTJTTOOLLJSTZSOZLZTLLZTOL
+  """
+
+test "solve says so of a long cycle" with scenarios {
+  set_time_limit(120s)
+  with_tool(() => {
+    cycle = long_cycle.lines().join("")
+    write_file("game", "well 4 x 5\npieces IOTSZJL\nmercy S above 2\ndeal cycle {cycle}\n")
+    expect run_command("solve game") == CommandResult {
+      stdout: """
+        No: the dealer can end the game within 1,028 pieces.
+        reachable states:  1,444,207
+        rounds of removal: 1,028
+        safe states:       0
+        strategy's states: 1,444,207
+        {gave_way}
+        """,
+    }
+  })
+}
