@@ -223,6 +223,24 @@ pub spec fn Game.is_settled_by(self, count: Int?) -> Bool {
   }
 }
 
+// Whether mercy names the piece, and the stack is above mercy's number.
+pub spec fn Game.is_spared(self, state: State, piece: PieceId) -> Bool {
+  has(@mercy.pieces, piece) and @well.is_higher(state.stack, @mercy.above)
+}
+
+// Whether the dealer can end the game within so many pieces, and never deal one that's spared.
+pub spec fn Game.can_end_kindly(self, state: State, count: Int) -> Bool {
+  decreases max(count, 0) + @aids.empty_places(state.hand)
+
+  count > 0 and any piece in 0..@pieces.size {
+    @may_offer(state, u8(piece)) and not @is_spared(state, u8(piece)) and every choice: Choice {
+      if @after(state, u8(piece), choice) is some(next) {
+        @can_end_kindly(next, count - choice.drop_count())
+      }
+    }
+  }
+}
+
 // The player can drop as many pieces with mercy as without it.
 pub proof fn mercy_never_shortens_a_game(game: Game, state: State, count: Int) {
   spec harsh = Game { ..game, mercy: Mercy {} }

@@ -223,6 +223,8 @@ fn verdict(plan: Plan) -> Text {
   "No: the dealer can end the game within {count.with_noun("piece", "pieces")}."
 }
 
+const mercy_line = "Mercy gave way: the dealer's rule left nothing else to offer."
+
 fn counts(solution: Solution) -> Text {
   """
     reachable states:  {solution.reachable_count.with_commas()}
@@ -242,6 +244,18 @@ fn solve(file: cli.File, options: Solve) {
       and is_verdict(verdict_for(solution.plan.stated_count()), game, solution.plan)
       and (verdict_for(solution.plan.stated_count()) + "\n").is_prefix_of(text)
       and if solution.plan.stated_count() is some(count) { game.can_last(start, count - 1) }
+  }
+
+  // After the counts comes the line about mercy, just if the strategy deals a piece that's spared.
+  claim before io.write_stdout(text) {
+    last read_game(_) returned game
+      and last solver.solve(_, _, _) returned solution
+      and last counts(_) returned numbers
+      and text
+        == verdict_for(solution.plan.stated_count())
+          + "\n"
+          + numbers
+          + if solution.plan.is_unkind(game) { mercy_line + "\n" } else { "" }
   }
 
   claim if succeeds { io.write_stdout returned _ }
@@ -287,14 +301,19 @@ fn solve(file: cli.File, options: Solve) {
 
 fn check(game: Game, file: cli.File) {
   // It prints nothing unless the strategy has passed, and the second line is then its verdict.
+  // The line about mercy follows just if the strategy deals a piece that's spared.
   claim before Console.print(line) {
     last read_winning_plan(_, from) returned plan
       and identical(from, file)
       and plan.passes(game)
-      and (Console.print.calls.size == 0 or is_verdict(line, game, plan))
+      and (Console.print.calls.size != 1 or is_verdict(line, game, plan))
+      and (Console.print.calls.size != 2 or line == mercy_line)
   }
 
-  claim if succeeds { Console.print.calls.size == 2 }
+  claim if succeeds {
+    last read_winning_plan(_, _) returned plan
+      and Console.print.calls.size == if plan.is_unkind(game) { 3 } else { 2 }
+  }
 
   plan = read_winning_plan(game, file)
   Console.print("The strategy holds in its {plan.state_count().with_noun("state", "states")}.")

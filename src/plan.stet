@@ -1,9 +1,9 @@
 // The winner's strategy, in whichever form suits its length.
-import ./game { Game, start }
+import ./game { Choice, Game, State, start }
 import ./ledger { Ledger, a_winning_ledger_ends_the_game, the_plain_check_agrees }
 import ./ledger_text { says_ledger }
 import ./ledger_writer
-import ./strategy { Strategy, a_checked_strategy_settles_the_game, is_closed }
+import ./strategy { Strategy, Threat, a_checked_strategy_settles_the_game, is_closed }
 import ./strategy_file { Sent }
 import ./strategy_text { say_strategy, statements }
 
@@ -49,6 +49,42 @@ pub proof fn a_plan_that_passes_is_right(game: Game, plan: Plan) {
     }
     :paged(ledger) =>
       a_winning_ledger_ends_the_game(ledger, game, start, plan.stated_count() else 0)
+  }
+}
+
+// What the plan tells the dealer to do in a state.
+spec fn Plan.threat_in(self, state: State) -> Threat? {
+  match self {
+    :listed(:survival(_)) => none
+    :listed(:dealer(threats)) => threats.get(state)
+    :paged(ledger) => ledger.threat_in(state)
+  }
+}
+
+// Whether the dealer deals a piece that's spared, in any state that the plan lists.
+pub spec fn Plan.is_unkind(self, game: Game) -> Bool {
+  any state: State {
+    @threat_in(state) is some(threat) and game.is_spared(state, threat.piece)
+  }
+}
+
+// A dealer who follows any other plan wins without such a piece.
+pub proof fn a_kind_plan_ends_the_game_kindly(game: Game, plan: Plan, state: State, count: Int) {
+  require plan.passes(game), not plan.is_unkind(game)
+  require plan.threat_in(state) is some(threat) and threat.within <= count
+  decreases count + game.aids.empty_places(state.hand)
+  claim game.can_end_kindly(state, count)
+
+  if plan.threat_in(state) is some(own) {
+    prove every choice: Choice {
+      if game.after(state, own.piece, choice) is some(next) {
+        game.can_end_kindly(next, count - choice.drop_count())
+      }
+    } by {
+      if game.after(state, own.piece, choice) is some(next) {
+        a_kind_plan_ends_the_game_kindly(game, plan, next, count - choice.drop_count())
+      }
+    }
   }
 }
 
