@@ -1,7 +1,7 @@
 # Notes
 
 ## Open questions about the spec
-- What should happen when mercy would keep back every piece that the dealer's rule allows, as with the last piece of a bag, a cycle's next piece, or a `mercy` line that names them all? The ticket doesn't say, and read strictly it stops the dealing, against rule 4. So in just those states there's no mercy, and the dealer offers what its rule allows. Mercy therefore never changes a `deal cycle` game. The other ways are to skip ahead in the cycle or open the next bag, which change the dealer's rule, or to refuse such games.
+None.
 
 ## What must always hold
 1. A survival strategy answers every piece that the dealer may offer, and stays within its own listed states.
@@ -13,6 +13,7 @@
 7. A saved file says the strategy that was checked, and a file means the same however it's read.
 8. No piece is lost, copied or taken out of turn: each one dealt is in the queue, is in the hold, or has dropped once.
 9. `solve`, `check` and `show` agree on what the dealer may offer in each state.
+10. A "No" without the line about mercy never rests on a piece that mercy names being dealt above its number.
 
 ## Other rules
 - A piece's cells needn't touch, and a blank border in its drawing is ignored.
@@ -20,6 +21,7 @@
 - A piece that's too large for the well is allowed. It can wait in the queue or the hold, and ends the game only if it has to drop.
 - A second `preview` line is bad input, even after `preview 0`. A second `hold`, like a second `no turning`, changes nothing.
 - A `mercy` line may name a piece twice, but has to name at least one. Its number may be the well's height, and it then changes nothing.
+- The line about mercy is printed with the verdict, before the save. So a strategy that `--out` sends to standard output comes after it.
 - A survival strategy answers with the safe move that leaves the lowest stack, and on a tie leaves the hold alone. Of two stacks, the lower is the one that lacks the highest cell in which they differ, and in a row the right counts as higher. A dealer's strategy deals the first piece, in the game's order, that's quickest.
 - A round of removal is one deal, so with a preview or a hold there can be more rounds than pieces that drop.
 - A dealer's number has to fall after a piece drops. After a move that drops nothing, it may stay the same.

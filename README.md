@@ -53,7 +53,11 @@ Each piece that's dealt joins the back of a queue, which starts empty. The playe
 
 A game may have one `mercy` line, which can name any of its pieces. The stack's height is that of its highest filled cell, and is 0 in an empty well. It's taken when a piece is dealt, after full rows have gone. The dealer's rule is otherwise as before, so a piece that's kept back stays in its bag. One that's already in the queue or the hold is played as usual.
 
-The dealing never stops. If mercy names every piece that the rule allows just then, such as all that's left in a bag, the dealer may offer those pieces after all. So mercy makes no difference to `deal cycle`.
+The dealing never stops. If mercy names every piece that the rule allows just then, such as all that's left in a bag, the dealer may offer those pieces after all. So mercy makes no difference to `deal cycle`. If the verdict is "No", and in any state that it lists the strategy deals a piece that mercy names onto a stack that's above mercy's number, `solve` and `check` end with one more line:
+
+    Mercy gave way: the dealer's rule left nothing else to offer.
+
+That's about this strategy, and the dealer may have another that does without such a piece.
 
 A state has to fit in 64 bits: one for each cell, and the rest for what the dealer remembers, the queue and the hold. A bag takes a bit for each piece. Each of the preview's places, and the hold, takes the bits needed to write the number of pieces, which is three for seven. Mercy takes none.
 
@@ -129,6 +133,7 @@ Strategies:
 Verdicts:
 - The verdict that `solve` or `check` prints, with its number of pieces, is that of a strategy that has passed. It's true of the game, whatever the other side does.
 - The number that `solve` prints is the fewest possible: the player can always place one piece less. That's checked on every run, as below. The number that `check` prints may be larger than it need be.
+- They print the line about mercy just when Games says. After a "No" without it, the dealer can end the game within the stated number of pieces, and never deal one that mercy names above its number.
 
 Files:
 - `solve` saves only to the file that `--out` names, and only once it has found that this isn't the game. It succeeds only if that file was saved.

@@ -228,6 +228,13 @@ pub spec fn Game.is_spared(self, state: State, piece: PieceId) -> Bool {
   has(@mercy.pieces, piece) and @well.is_higher(state.stack, @mercy.above)
 }
 
+// The dealer may deal such a piece only where mercy gives way.
+pub inline fn Game.spares(self, state: State, piece: PieceId) -> Bool {
+  claim result == @is_spared(state, piece)
+
+  @mercy.names(piece) and @mercy.has_begun(@well, state.stack)
+}
+
 // Whether the dealer can end the game within so many pieces, and never deal one that's spared.
 pub spec fn Game.can_end_kindly(self, state: State, count: Int) -> Bool {
   decreases max(count, 0) + @aids.empty_places(state.hand)

@@ -107,6 +107,41 @@ fn Ledger.list_page(self, top: State, page: Page, edit threats: Threats) {
 
 pub inline fn on_base(top: State, base: Base) -> State { State { ..top, stack: top.stack | base } }
 
+pub fn Ledger.deals_a_spared_piece(self, game: Game) -> Bool {
+  claim if @is_laid_out() {
+    result == any state: State {
+      @threat_in(state) is some(threat) and game.is_spared(state, threat.piece)
+    }
+  }
+
+  for at in 0..@pages.size {
+    invariant if @is_laid_out() {
+      every done in 0..at {
+        @page_is_kind(game, @pages.key_at(done), @pages.value_at(done))
+      }
+    }
+
+    (top, page) = (@pages.key_at(at), @pages.value_at(at))
+    for number, span in @spans_of(page) {
+      invariant if @is_laid_out() {
+        every done in 0..number { @span_is_kind(game, top, page, done) }
+      }
+
+      bases = @bases_in(page, number)
+      highest = bases.last() else continue
+      proof if @is_laid_out() {
+        a_listed_state(self, top, page, number, bases.size - 1)
+        the_last_base_decides(self, game, top, page, number)
+      }
+
+      if game.spares(on_base(top, highest), span.threat.piece) { return true }
+    }
+  }
+
+  proof if @is_laid_out() { every_page_is_kind(self, game) }
+  false
+}
+
 // Returns true only if the strategy wins the game, and lists no state twice. It doesn't say what's
 // wrong, and it also returns false if a base has a full row, which no game can lead to.
 pub fn Ledger.surely_wins(self, game: Game) -> Bool {

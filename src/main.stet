@@ -293,8 +293,10 @@ fn solve(file: cli.File, options: Solve) {
     }
   }
 
+  var report = "{verdict(solution.plan)}\n{counts(solution)}"
+  if solution.plan.deals_a_spared_piece(game) { report.add("{mercy_line}\n") }
   var unprinted: io.Error? = none
-  io.write_stdout("{verdict(solution.plan)}\n{counts(solution)}") catch e { unprinted = e }
+  io.write_stdout(report) catch e { unprinted = e }
   if options.out is some(out) { save_strategy(game, solution.plan, out) }
   if unprinted is some(e) { fail lost_output(e) }
 }
@@ -318,6 +320,7 @@ fn check(game: Game, file: cli.File) {
   plan = read_winning_plan(game, file)
   Console.print("The strategy holds in its {plan.state_count().with_noun("state", "states")}.")
   Console.print(verdict(plan))
+  if plan.deals_a_spared_piece(game) { Console.print(mercy_line) }
 }
 
 fn show(game: Game, file: cli.File, options: Show) {

@@ -10,6 +10,13 @@ pub data Mercy { pieces: PieceSet = 0, above: RowCount = 0 }
 
 pub inline fn Mercy.names(self, piece: PieceId) -> Bool { (@pieces >> piece) & 1 == 1 }
 
+pub inline fn Mercy.has_begun(self, well: Well, stack: Cells) -> Bool {
+  claim result == well.is_higher(stack, @above)
+
+  proof the_highest_cell(stack)
+  stack.bit_width() > @above * well.width
+}
+
 // What's left to offer, of the pieces that the dealer's rule allows. If mercy would leave nothing
 // it gives way, or the player would survive just because the dealing had stopped.
 pub inline fn Mercy.offers(self, well: Well, stack: Cells, allowed: PieceSet) -> PieceSet {
@@ -20,7 +27,6 @@ pub inline fn Mercy.offers(self, well: Well, stack: Cells, allowed: PieceSet) ->
       allowed
     }
 
-  proof the_highest_cell(stack)
   others = allowed & ~@pieces
-  if others != 0 and stack.bit_width() > @above * well.width { others } else { allowed }
+  if others != 0 and @has_begun(well, stack) { others } else { allowed }
 }

@@ -68,8 +68,15 @@ pub spec fn Plan.is_unkind(self, game: Game) -> Bool {
   }
 }
 
-// A dealer who follows any other plan wins without such a piece.
-pub proof fn a_kind_plan_ends_the_game_kindly(game: Game, plan: Plan, state: State, count: Int) {
+// Any other plan's "No" rests on no such piece.
+pub proof fn a_kind_plan_wins_kindly(game: Game, plan: Plan) {
+  require plan.passes(game), not plan.is_unkind(game)
+  claim if plan.stated_count() is some(count) { game.can_end_kindly(start, count) }
+
+  if plan.stated_count() is some(count) { kind_threats_end_the_game(game, plan, start, count) }
+}
+
+proof fn kind_threats_end_the_game(game: Game, plan: Plan, state: State, count: Int) {
   require plan.passes(game), not plan.is_unkind(game)
   require plan.threat_in(state) is some(threat) and threat.within <= count
   decreases count + game.aids.empty_places(state.hand)
@@ -82,7 +89,7 @@ pub proof fn a_kind_plan_ends_the_game_kindly(game: Game, plan: Plan, state: Sta
       }
     } by {
       if game.after(state, own.piece, choice) is some(next) {
-        a_kind_plan_ends_the_game_kindly(game, plan, next, count - choice.drop_count())
+        kind_threats_end_the_game(game, plan, next, count - choice.drop_count())
       }
     }
   }
@@ -113,6 +120,18 @@ pub fn Plan.pieces_to_end(self) -> Int? {
     :listed(:survival(_)) => none
     :listed(:dealer(threats)) => Int(threats[start].within)
     :paged(ledger) => Int(ledger.get(start)?.within else panic("the start is listed"))
+  }
+}
+
+// Whether mercy has to give way for the dealer to follow the plan.
+pub fn Plan.deals_a_spared_piece(self, game: Game) -> Bool {
+  claim if @passes(game) { result == @is_unkind(game) }
+
+  if game.mercy.pieces == 0 { return false }
+  match self {
+    :listed(:survival(_)) => false
+    :listed(:dealer(threats)) => threats.any((state, threat) => game.spares(state, threat.piece))
+    :paged(ledger) => ledger.deals_a_spared_piece(game)
   }
 }
 

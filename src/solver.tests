@@ -198,3 +198,15 @@ test "mercy never shortens a game" (sample: Sample) {
   count = verdict(sample.description()) else return
   expect verdict(Sample { ..sample, mercy: none }.description()) is some(harsh) and harsh <= count
 }
+
+test "a strategy deals a spared piece in either form, if a line of its file does" (sample: Sample) {
+  set_time_limit(120s)
+  (game, rules) = (game_file.read(sample.description()), sample.rules())
+  plan = solve(game, method: each(Method {}, Method { most_listed: 0 })).plan
+  expected = text_of(game, plan).utf8_lossy().lines().any(line => {
+    ["at", stack, .., "deal", name, "within", _] = line.words().list() else return false
+    stack != "-" and stack.split('/').count() > rules.above and rules.spared.has(name[0] - '0')
+  })
+
+  expect plan.deals_a_spared_piece(game) == expected
+}
