@@ -1,7 +1,9 @@
 // These tests run the real main on a simulated machine.
+import tasks
+import unix
 import server/scenarios {
-  CommandResult, check_all_or_nothing, check_concurrent, read_file, run_command, start_command,
-  write_file,
+  CommandResult, main_host, check_all_or_nothing, check_concurrent, read_file, run_command,
+  start_command, write_file,
 }
 
 fn with_tool(scene: fn()) {
@@ -613,4 +615,32 @@ test "solve says so of a long cycle" with scenarios {
         """,
     }
   })
+}
+
+// A listed strategy and a ledger are saved in different ways.
+test "whenever a signal comes, it leaves the old file or the new one, and no other" with scenarios {
+  set_time_limit(120s)
+  (game, signal) = (each("squares", "tower"), each(unix.SignalKind.int, :term, :hup))
+  with_tool(() => {
+    write_file("tower", "well 3 x 15\npiece d ##\nno turning\ndeal any\n")
+    began = Clock.monotonic()
+    expect run_command("solve {game} -o saved").exit_code == 0
+    (length, whole, names) = (Clock.monotonic() - began, read_file("saved"), file_names())
+    for tenths in 0..10 {
+      write_file("saved", "old")
+      process = start_command("solve {game} -o saved")
+      _ = tasks.sleep(length * tenths / 10)
+      if process.exit_code() is not none { break }
+      process.signal(signal)
+      expect process.wait_for_exit(2s) == Int(signal.exit_code()) and process.stderr() == ""
+      expect read_file("saved") == "old" or read_file("saved") == whole
+      expect file_names() == names
+    }
+  })
+}
+
+fn file_names() -> List<Text> {
+  var names = List<Text>()
+  main_host().edit_disk(disk => { names = disk.files.keys().sorted() })
+  names
 }
