@@ -26,7 +26,7 @@
 
 It exits with 0 whoever wins, 1 if a strategy has a flaw, 2 for bad input, 3 if a strategy can't be saved, and 4 if the game has more states than `--max-states`. If its output is lost it exits with 101, or with 141 if the reader has gone away.
 
-If a save is interrupted, as by Ctrl-C, the old file stays whole. But a hidden `.NAME.….saving~` stays beside it until the next save to that name. It may have gigabytes, and is safe to delete.
+An interrupt (Ctrl-C), a request to terminate or a hang-up ends the command by that signal, within a second or two. A save then leaves the whole old file or the whole new one, and nothing beside it. After a `kill -9` or a crash the file is whole too, but a hidden `.NAME.….saving~` may stay until the next save to that name. It's safe to delete.
 
 ## Games
 The well starts empty. The dealer looks at it and offers a piece. The player turns the piece, picks a column and lets it drop straight down. If it sticks out of the well, the game is over. Otherwise full rows disappear, and the rows above move down whole.
@@ -159,7 +159,7 @@ Files:
 - That a survival strategy takes the lowest stack, leaves the hold alone on a tie, and answers no piece that can't be offered.
 - That a dealer's numbers for the states after the start are the fewest too, and that a placement is named by its fewest turns.
 - Reading a game's lines: the well's size, the tetrominoes' drawings, `no turning`, `preview`, `hold`, `mercy`, the dealer's rule and the limit of 64 bits.
-- The command line and the exit codes, the number of states that `check` prints, the messages about bad input and flaws, what `show` deals and draws, and that a save is whole or not at all.
+- The command line and the exit codes, the number of states that `check` prints, the messages about bad input and flaws, what `show` deals and draws, that a save is whole or not at all, and what a signal does.
 
 ## The code
 | In src/ | What it has |

@@ -5,7 +5,9 @@
 part proofs/ledger_writer
 
 import file_changes { Writer }
+import io
 import parallel
+import tasks
 import ./base_drawing {
   BaseDrawing, Layout, a_symbol_of_the_top_or_the_base, what_a_picture_has, window_size,
 }
@@ -92,6 +94,7 @@ pub fn write_to(
       sent + texts_of(ready, ready.size) == heading + ranges_text(game, ledger, ends, 0, done)
     }
 
+    if not tasks.yield_now() { fail io.Error { path: out.name, reason: :canceled } }
     next.grow_to(buffer_count, Buffer {})
     _ = parallel.both_complete(
       () => send_all(ready, bytes => out.add(bytes), edit sent),

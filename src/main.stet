@@ -2,7 +2,9 @@
 import cli
 import file_changes
 import io
+import sockets
 import system
+import tasks
 import ./game { Game, start }
 import ./game_file
 import ./ledger { Ledger }
@@ -49,6 +51,9 @@ table Exit    | code: u8 {
 
 // That's about as many lines as the longest strategy that `solve` doesn't make into a ledger.
 const least_ledger_bytes = 4_000_000
+
+// How long a save has to remove its hidden file, before a signal ends the program regardless.
+const cleanup_time = 1500ms
 
 data Failure { exit: Exit, message: Text }
 
@@ -153,7 +158,13 @@ fn save_strategy(game: Game, plan: Plan, file: cli.File) -> ignorable Sent {
     }
 
     var sent: Sent = proof_only([])
-    io.save_or_print(file.path(), add => { sent = plan.write(game, add) })
+    io.save_or_print(file.path(), add => {
+      sent = plan.write(game, bytes => {
+        if not tasks.yield_now() { fail io.error(file.path(), :canceled) }
+        add(bytes)
+      })
+    })
+
     sent
   } catch e {
     fail Failure { exit: :not_saved, message: e.unquoted() }
@@ -175,6 +186,30 @@ fn save_to_plain_file(game: Game, ledger: Ledger, file: cli.File) -> Sent? {
   }
 
   sent
+}
+
+// A signal cancels the save, which then removes its hidden file, and the program ends by that
+// signal. At any other time there's nothing to clean up, so a signal has its usual effect.
+fn save_until_signal(game: Game, plan: Plan, file: cli.File) {
+  proved require plan.passes(game)
+
+  // A pipe or a device gets no hidden file.
+  if (io.stat(file.path()) catch _ { none }) is some(stat) and stat.kind is not :file {
+    save_strategy(game, plan, file)
+    return
+  }
+
+  var failure: Failure? = none
+  (_, received) = sockets.until_signal([:int, :term, :hup], cleanup_time, () => {
+    _ = save_strategy(game, plan, file) catch e { failure = e }
+  })
+
+  if received is some(signal) {
+    Signals.exit_with_signal(signal)
+    tasks.quit(signal.exit_code())
+  }
+
+  if failure is some(e) { fail e }
 }
 
 // This is asked before the search, which may take a while.
@@ -297,7 +332,7 @@ fn solve(file: cli.File, options: Solve) {
   if solution.plan.deals_a_spared_piece(game) { report.add("{mercy_line}\n") }
   var unprinted: io.Error? = none
   io.write_stdout(report) catch e { unprinted = e }
-  if options.out is some(out) { save_strategy(game, solution.plan, out) }
+  if options.out is some(out) { save_until_signal(game, solution.plan, out) }
   if unprinted is some(e) { fail lost_output(e) }
 }
 
