@@ -78,6 +78,15 @@ pub inline fn Fates.remaining(self, place: Place) -> [Chunk] {
   }
 }
 
+pub inline fn Fates.prefetch_top(self, top: Top) { @shards[shard_of(top)].tops.prefetch(top) }
+
+// A block's set is three reads away. Each is made for all the blocks, so that the waits overlap.
+pub inline fn Fates.prefetch_remaining(self, places: [Place]) {
+  for place in places { @shards[place.shard].standings.prefetch(place.position) }
+  for place in places { @shards[place.shard].splits.prefetch(@standing(place).split) }
+  for place in places { @remaining(place).prefetch(0) }
+}
+
 // Returns what has become of a block, which has to be reachable.
 pub fn Fates.of(self, top: Top) -> Fate {
   place = @find(top) else panic("the block is reachable")

@@ -6,7 +6,8 @@
 //
 // No moves are stored. Each block *watches* the blocks that gave its states a way out,
 // its *refuges*, and its moves are only worked out again if one of those loses a state.
-import ./block { Blocks, Spot, max_base_bits }
+import parallel
+import ./block { Blocks, Top, Spot, max_base_bits }
 import ./dealer { first_piece }
 import ./fates { Fates, Place }
 import ./number_set {
@@ -40,6 +41,7 @@ type Reviewer {
   // for.
   spots: List<Spot> = [],
   stuck: List<Chunk> = [],
+  ahead: List<Place> = [],  // scratch space
 
   // What's left of the blocks that a spot leads to, by how many of the base's cells it clears.
   collectors: List<Collector> = List.filled(max_base_bits + 1, Collector()),
@@ -47,7 +49,7 @@ type Reviewer {
 
 // Returns how many rounds removed something. `fates` has to hold all that its states lead to.
 pub fn remove_losing(blocks: Blocks, edit fates: Fates) -> Int {
-  var reviewers = fates.shards.map(shard => Reviewer(blocks, shard.tops.words.size))
+  var reviewers = parallel.map(fates.shards, shard => Reviewer(blocks, shard.tops.words))
 
   // Nothing is removed until all the shards have looked, or a state could get too early a round.
   var round: u32 = 1
@@ -75,11 +77,13 @@ pub fn remove_losing(blocks: Blocks, edit fates: Fates) -> Int {
   }
 }
 
-fn Reviewer.new(blocks: Blocks, block_count: Size) -> Reviewer {
+fn Reviewer.new(blocks: Blocks, tops: [Top]) -> Reviewer {
   var reviewer = Reviewer {
-    watches: List.filled_by(block_count, position => Watch { position: u32(position) }),
+    watches: List.filled_by(tops.size, position => Watch { position: u32(position) }),
   }
 
+  // Blocks with nearly the same tail lead to many of the same blocks, which then stay in the cache.
+  reviewer.watches.sort_by_int(watch => Int(blocks.game.open(tops[watch.position]).tail))
   for rows in 0..=blocks.base_rows {
     reviewer.collectors[rows * blocks.game.well.width].make_room(blocks.group_count())
   }
@@ -153,6 +157,7 @@ inline fn Reviewer.deal(
   piece: PieceId,
   round: u32,
 ) -> Defeated {
+  if round > 1 { prefetch_tops(blocks, fates, top, piece) }
   @spots.clear()
   is_answered = blocks.any_spot(top, piece, spot => {
     if round == 1 and spot.suits_every_base() { return true }
@@ -179,6 +184,8 @@ inline fn Reviewer.deal(
     if @stuck.is_empty() { return :no_states }
   }
 
+  if round > 1 { @prefetch_sets(blocks, fates) }
+
   // The spots that take a state at a time come last, when there are fewest states to try.
   for is_quick in [true, false] {
     for at in 0..@spots.size {
@@ -197,6 +204,22 @@ inline fn Reviewer.deal(
   }
 
   if @stuck == set { :all_states } else { :the_stuck }
+}
+
+inline fn prefetch_tops(blocks: Blocks, fates: Fates, top: Opened, piece: PieceId) {
+  _ = blocks.any_spot(top, piece, spot => {
+    fates.prefetch_top(blocks.next_top(spot))
+    false
+  })
+}
+
+inline fn Reviewer.prefetch_sets(edit self, blocks: Blocks, fates: Fates) {
+  @ahead.clear()
+  for spot in @spots {
+    if fates.find(blocks.next_top(spot)) is some(place) { @ahead.push(place) }
+  }
+
+  fates.prefetch_remaining(@ahead)
 }
 
 // Takes out of `stuck` the states where the piece rests at the spot, and leaves a state that
