@@ -105,9 +105,9 @@ Measured on four cores, with the strategy saved and then checked:
 
 Most of longest.txt's `solve` is spent writing the file. `check` is that quick on a dealer's strategy that holds, in a plain file and in the order that `solve` gave it. It takes 11 s and 0.7 GB if the lines are in another order. It takes about 30 s and 2.6 GB to find a flaw in it or to read it from a pipe, and so does `show`.
 
-The search moves all the states that differ only in the well's bottom rows at once. In a very flat well there's little to share, and it goes a state at a time, which takes about 0.1 s and 20 to 50 MB for each million. One more row multiplies the states by about 14 in a well four wide. Memory can run out before the limit of two billion states, so give `--max-states` when you try a larger game. With a limit of a million, the widest games take up to about 200 MB. Some games with dozens of pieces take more: 300 MB with `no-repeat` or a preview, and 650 MB with a hold.
+The search moves all the states that differ only in the well's bottom rows at once. In a very flat or very small well there's little to share, and it goes a state at a time, which takes about 0.1 s and 20 to 50 MB for each million. One more row multiplies the states by about 14 in a well four wide. Memory can run out before the limit of two billion states, so give `--max-states` when you try a larger game. With a limit of a million, the widest games take up to about 200 MB. Some games with dozens of pieces take more: 300 MB with `no-repeat` or a preview, and 650 MB with a hold.
 
-If any piece may be dealt, each place of a preview multiplies the states by the number of pieces, and a hold by one more than that.
+If any piece may be dealt, each place of a preview multiplies the states by the number of pieces, and a hold by one more than that. Neither adds much to the memory for each state. In a 4 x 5 well with a bag, that's 4 to 5 MB for each million by the end: 0.9 GB with `preview 4`, and 3 GB with `preview 5` or with `preview 3` and a hold. It's more early in the search, so a run that `--max-states` cuts short errs on the safe side.
 
 Each round of removal looks at all that's left, so a very long cycle is slow: one that ends the game after 160,000 pieces takes 6 s.
 

@@ -5,6 +5,7 @@ import ./dealer { each_piece }
 import ./explore
 import ./fates { Fates }
 import ./game { Game, State, start }
+import ./hand { Aids }
 import ./holdout { Holdout }
 import ./ledger_maker
 import ./packed { Move, Opened, Packed, Word }
@@ -16,6 +17,9 @@ import ./survey { TooSparse }
 import ./word_search { safe }
 
 pub type StateLimit = Int where 1 <= it <= max_states
+
+// With this many states in the average block, a search by words is no quicker, and is much larger.
+const full_block_size = 12
 
 // `holdout` is empty if the player survives.
 pub data Solution {
@@ -42,7 +46,12 @@ pub fn solve(game: Game, limit: StateLimit = max_states, method: Method = Method
   }
 
   packed = Packed.new(game)
-  solution = search_by_blocks(packed, limit, method) catch TooSparse(_) {
+  solution = {
+    search_by_blocks(packed, limit, method) catch TooSparse(sparse) {
+      if not blocks_fill_later(game, limit, method) { fail sparse }
+      search_by_blocks(packed, limit, Method { ..method, trial_blocks: max_states })
+    }
+  } catch TooSparse(_) {
     search_by_words(packed, limit)
   }
 
@@ -61,6 +70,20 @@ pub fn solve(game: Game, limit: StateLimit = max_states, method: Method = Method
   }
 
   solution
+}
+
+// A preview or a hold multiplies the blocks before many pieces have dropped, so they may fail their
+// trial while they're still nearly empty. They end up about as full as in the same game without
+// those aids, which is much smaller.
+fn blocks_fill_later(game: Game, limit: StateLimit, method: Method) -> Bool {
+  if game.aids == Aids {} { return false }
+  var blocks = Blocks(Packed.new(Game { ..game, aids: Aids {} }), block.usual_base_rows(game.well))
+  reachable = survey.reachable(edit blocks, limit, method.trial_blocks) catch e {
+    return e is not TooSparse(_)
+  }
+
+  reachable.sum(found => found.state_count)
+    >= full_block_size * reachable.sum(found => found.tops.words.size)
 }
 
 fn search_by_blocks(game: Packed, limit: StateLimit, method: Method) -> Solution {
