@@ -12,6 +12,16 @@ expect_lost() {
 # repeated COUNT NAME
 repeated() { head -c "$1" /dev/zero | tr '\0' "$2"; }
 
+# Squares go on forever in these wells, and X fits in none. The first is searched by words, and the
+# second by blocks.
+squares=$(repeated 200000 O)
+for well in '2 x 2' '4 x 4'; do
+  for aids in '' 'preview 3' 'hold\nmercy X above 0'; do
+    printf "well $well\npieces O\npiece X #######\n$aids\ndeal cycle ${squares}XX\n" > game
+    expect_lost 20 200,001
+  done
+done
+
 printf 'well 2 x 2\npieces OI\ndeal cycle %sI\n' "$(repeated 500000 O)" > game
 expect_lost 12 500,001
 grep -qx 'reachable states:  500,001' out
