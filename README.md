@@ -109,7 +109,7 @@ The search moves all the states that differ only in the well's bottom rows at on
 
 If any piece may be dealt, each place of a preview multiplies the states by the number of pieces, and a hold by one more than that. Neither adds much to the memory for each state. In a 4 x 5 well with a bag, that's 4 to 5 MB for each million by the end: 0.9 GB with `preview 4`, and 3 GB with `preview 5` or with `preview 3` and a hold. It's more early in the search, so a run that `--max-states` cuts short errs on the safe side.
 
-Each round of removal looks at all that's left, so a very long cycle is slow: one that ends the game after 160,000 pieces takes 6 s.
+A long cycle's time grows about as its states do. In a 4 x 5 well, 50,000 random tetrominoes have 60 or 70 million states, and take about 10 s and 1 GB whoever wins. A game that ends after 500,000 pieces, with a state for each, takes 1.5 s.
 
 ## What's proved, and what's tested
 There are two checks of a strategy. The *plain check* takes a state at a time. The *quick check* is only for a long dealer's strategy: `solve` may use it above 50,000 states, and `check` tries it first on a file of 4 MB or more. Everything else gets the plain check, and so does a file that the quick check doesn't pass. Each check has its own reader of strategy files: the *plain reader* and the *quick reader*.
@@ -171,7 +171,7 @@ Files:
 | packed | A state as one word, and a piece dropped in every column at once |
 | block, number_set | The words that differ only in their bottom rows, and a piece dropped on all of them at once |
 | survey, word_index | The search for reachable states by blocks, on all cores |
-| removal, fates, set_pool | The rounds of removal, and what became of each state |
+| removal, fates, set_pool, watchers | The rounds of removal, and what became of each state |
 | word_search, explore, word_set | The same search a word at a time, for flat wells, short strategies and the tests |
 | solver, ledger_maker, plan | The strategy that the rounds give, in either form |
 | game_file, strategy_file, replay, main | Input and output |

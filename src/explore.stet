@@ -14,6 +14,8 @@ const default_lane_size = 65_536
 // It isn't worth a lane to expand fewer words than this.
 const least_share = 64
 
+const least_shared_batch = 1000
+
 pub data TooManyStates { limit: Int }
 
 pub type Lane {
@@ -64,14 +66,21 @@ pub fn reachable(
       }
     })
 
-    shards.parallel_each((number, edit shard) => {
-      shard.fresh.clear()
-      for lane in lanes[..busy_lanes] {
-        shard.seen.add_all(lane.reached[number], word => shard.fresh.push(word))
-      }
-    })
+    // A long game has many batches of a few words, and waking other threads would take longer.
+    if lanes[..busy_lanes].sum(lane => lane.reached_count) < least_shared_batch {
+      for number, edit shard in shards { shard.take_in(lanes[..busy_lanes], number) }
+    } else {
+      shards.parallel_each((number, edit shard) => shard.take_in(lanes[..busy_lanes], number))
+    }
 
     for shard in shards { queue.extend(shard.fresh) }
+  }
+}
+
+inline fn Shard.take_in(edit self, lanes: [Lane], number: Int) {
+  @fresh.clear()
+  for lane in lanes {
+    @seen.add_all(lane.reached[number], word => @fresh.push(word))
   }
 }
 

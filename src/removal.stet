@@ -5,7 +5,8 @@
 // can be sure to end the game, and a state that's never removed can be survived forever.
 //
 // No moves are stored. Each block *watches* the blocks that gave its states a way out,
-// its *refuges*, and its moves are only worked out again if one of those loses a state.
+// its *refuges*, and its moves are only worked out again if one of those loses a state. In a long
+// game, watchers.stet says which blocks those are.
 import parallel
 import ./block { Blocks, Top, Spot, max_base_bits }
 import ./dealer { first_piece }
@@ -16,7 +17,8 @@ import ./number_set {
 import ./packed { Opened }
 import ./piece { PieceId }
 import ./strategy { Threat }
-import ./survey { each_shard }
+import ./survey { each_shard, shard_count }
+import ./watchers { Watchers, default_scanned_rounds }
 
 // With no more states than this, a u32 can hold any position and any round.
 pub const max_states = 2_000_000_000
@@ -48,7 +50,14 @@ type Reviewer {
 }
 
 // Returns how many rounds removed something. `fates` has to hold all that its states lead to.
-pub fn remove_losing(blocks: Blocks, edit fates: Fates) -> Int {
+pub fn remove_losing(
+  blocks: Blocks,
+  edit fates: Fates,
+  scanned_rounds: Int = default_scanned_rounds,
+) -> Int {
+  require scanned_rounds >= 2
+
+  var filed = List.filled(shard_count, Watchers<Place>())
   var reviewers = parallel.map(fates.shards, shard => Reviewer(blocks, shard.tops.words))
 
   // Nothing is removed until all the shards have looked, or a state could get too early a round.
@@ -73,7 +82,43 @@ pub fn remove_losing(blocks: Blocks, edit fates: Fates) -> Int {
       }
     })
 
+    if round >= scanned_rounds { keep_the_due_watches(edit reviewers, edit filed, fates) }
     round += 1
+  }
+}
+
+// Files the watches by their refuges, and gives back just the blocks that have to be judged again.
+fn keep_the_due_watches(edit reviewers: [Reviewer], edit filed: [Watchers<Place>], fates: Fates) {
+  for shard, edit reviewer in reviewers {
+    var from = 0
+    for watch in reviewer.watches {
+      for refuge in reviewer.refuges[from..from + watch.refuge_count] {
+        filed[refuge.shard].add(refuge.position, Place {
+          shard: u8(shard),
+          position: watch.position,
+        })
+      }
+
+      from += watch.refuge_count
+    }
+
+    reviewer.watches.clear()
+    reviewer.refuges.clear()
+  }
+
+  var due = List<Place>()
+  for shard, reviewer in reviewers {
+    for doom in reviewer.dooms {
+      filed[shard].release(doom.position, place => due.push(place))
+    }
+  }
+
+  due.sort_by_int(place => Int(place.position) * shard_count + place.shard)
+  due.dedup()
+  for place in due {
+    if not fates.standing(place).is_emptied() {
+      reviewers[place.shard].watches.push(Watch { position: place.position })
+    }
   }
 }
 
@@ -103,8 +148,8 @@ fn Reviewer.review(edit self, blocks: Blocks, fates: Fates, shard: u8, round: u3
     from += refuge_count
     first_refuge = @refuges.size
 
-    // Round 1 only asks whether a piece fits, and so finds no refuges.
-    if round > 2 and own.all(refuge => fates.standing(refuge).last_loss != round - 1) {
+    // A block with no refuges is due. Round 1 finds none, since it only asks whether a piece fits.
+    if not own.is_empty() and own.all(refuge => fates.standing(refuge).last_loss != round - 1) {
       @refuges.extend(own)
     } else if not @judge(blocks, fates, Place { shard, position }, round) {
       @refuges.truncate(first_refuge)

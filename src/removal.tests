@@ -51,9 +51,14 @@ fn expect_the_plain_fates(description: Str, base_rows: Size, part_size: Int, mer
   round_count = remove_losing(blocks, edit fates)
   plain = word_search.remove_losing(game, states, part_size)
   expect (fates.remaining_count(), round_count) == (plain.safe_count, plain.round_count)
+
+  // It makes no difference to either search if the watches are filed as early as they can be.
+  var filed = Fates(reachable)
+  expect remove_losing(blocks, edit filed, scanned_rounds: 2) == round_count
+  expect word_search.remove_losing(game, states, part_size, scanned_rounds: 2) == plain
   for state in states {
     threat = plain.threat_at(game, state)
-    expect fates.threat_at(blocks, state) == threat
+    expect fates.threat_at(blocks, state) == threat and filed.threat_at(blocks, state) == threat
     expect fates.remains(blocks, state) == (threat is none)
   }
 }

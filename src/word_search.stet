@@ -11,12 +11,16 @@ import ./packed { Opened, Packed, Word }
 import ./piece { PieceId }
 import ./removal { max_states }
 import ./strategy { Threat }
+import ./watchers { Watchers, default_scanned_rounds }
 import ./word_set { WordSet, vacant }
 
 // The round of a state that no round removes. It compares as later than all the others.
 pub const safe = u32.max_value()
 
 const default_part_size = 16_384
+
+// Each watch that's due has its moves worked out again, so fewer make a thread's share.
+const due_part_size = 256
 
 // Round 1 removes most states, so only the others have a slot. `rounds` has an item for each slot.
 pub type Fates {
@@ -64,10 +68,11 @@ pub fn remove_losing(
   game: Packed,
   take reachable: List<Word>,
   part_size: Int = default_part_size,
+  scanned_rounds: Int = default_scanned_rounds,
 ) -> Fates {
   require reachable.size <= max_states, part_size >= 1
 
-  var fates = first_round(game, reachable)
+  var fates = first_round(game, reachable), filed = Watchers<Watch>()
   slot_count = fates.rounds.size
   var parts = parallel.filled_by(slot_count.ceil_div(part_size), number => {
     fates.start_watching(game, number * part_size, min((number + 1) * part_size, slot_count))
@@ -77,15 +82,34 @@ pub fn remove_losing(
   while parts.any(part => not part.doomed.is_empty()) {
     fates.round_count += 1
     for part in parts {
-      for slot in part.doomed { fates.rounds[slot] = u32(fates.round_count) }
-      fates.safe_count -= part.doomed.size
+      for slot in part.doomed {
+        // Once the watches are filed, two pieces may each doom a state.
+        if replace(edit fates.rounds[slot], u32(fates.round_count)) == safe {
+          fates.safe_count -= 1
+        }
+      }
     }
 
+    if fates.round_count >= scanned_rounds { parts = due_watches(parts, edit filed) }
     parts.retain(part => not part.watches.is_empty())
     parts.parallel_each((_, edit part) => part.review(game, fates))
   }
 
   fates
+}
+
+// Files the watches by their refuges, and gives back just those whose refuges are doomed.
+fn due_watches(parts: [Part], edit filed: Watchers<Watch>) -> List<Part> {
+  for part in parts {
+    for watch in part.watches { filed.add(watch.refuge, watch) }
+  }
+
+  var due = List<Watch>()
+  for part in parts {
+    for slot in part.doomed { filed.release(slot, watch => due.push(watch)) }
+  }
+
+  due.chunks(due_part_size).map(watches => Part { watches })
 }
 
 // Returns an offer that leaves no move, if there is one.
@@ -135,7 +159,7 @@ fn Part.review(edit self, game: Packed, fates: Fates) {
   for at in 0..@watches.size {
     var watch = @watches[at]
 
-    // A state's watches are side by side, so one that this round has doomed is last in the list.
+    // A state's watches begin side by side, so one that this round has doomed is last in the list.
     if fates.rounds[watch.slot] != safe or @doomed.last() == watch.slot { continue }
     if fates.rounds[watch.refuge] != safe {
       opened = game.open(fates.states.slots[watch.slot])
