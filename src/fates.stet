@@ -59,6 +59,10 @@ pub inline fn Fates.find(self, top: Top) -> Place? {
   Place { shard: u8(shard), position: try @shards[shard].tops.position(top) }
 }
 
+pub inline fn Fates.top_at(self, place: Place) -> Top {
+  @shards[place.shard].tops.words[place.position]
+}
+
 pub inline fn Fates.standing(self, place: Place) -> Standing {
   @shards[place.shard].standings[place.position]
 }

@@ -8,7 +8,7 @@
 // its *refuges*, and its moves are only worked out again if one of those loses a state. In a long
 // game, watchers.stet says which blocks those are.
 import parallel
-import ./block { Blocks, Top, Spot, max_base_bits }
+import ./block { Blocks, Spot, Top, max_base_bits }
 import ./dealer { first_piece }
 import ./fates { Fates, Place }
 import ./number_set {
@@ -23,7 +23,9 @@ import ./watchers { Watchers, default_scanned_rounds }
 // With no more states than this, a u32 can hold any position and any round.
 pub const max_states = 2_000_000_000
 
-type Watch { position: u32, refuge_count: u32 = 0 }
+const reviewer_count = 64
+
+type Watch { place: Place, refuge_count: u32 = 0 }
 
 // States that the current round is removing: a range of `Reviewer.doomed`, or if that's empty, all
 // that the block has left.
@@ -32,11 +34,13 @@ type Doom { position: u32, piece: PieceId, from: u32 = 0, to: u32 = 0 }
 // How many of a block's states a piece defeats.
 type Defeated = no_states | the_stuck | all_states
 
-// One shard's work in a round.
+// One thread's share of a round.
 type Reviewer {
   watches: List<Watch>,
   refuges: List<Place> = [],  // those of each watch in turn
-  dooms: List<Doom> = [],
+
+  dooms: List<List<Doom>> = List.filled(shard_count, List<Doom>()),  // by shard
+  doom_count: Int = 0,
   doomed: List<Chunk> = [],
 
   // The spots where the piece in hand may have a way out, and the states that it has found none
@@ -58,26 +62,28 @@ pub fn remove_losing(
   require scanned_rounds >= 2
 
   var filed = List.filled(shard_count, Watchers<Place>())
-  var reviewers = parallel.map(fates.shards, shard => Reviewer(blocks, shard.tops.words))
+  var reviewers = share_out(blocks, fates)
 
-  // Nothing is removed until all the shards have looked, or a state could get too early a round.
+  // Nothing is removed until all the reviewers have looked, or a state could get too early a round.
   var round: u32 = 1
   loop {
     watch_count = reviewers.sum(reviewer => reviewer.watches.size)
-    each_shard(edit reviewers, watch_count, (number, edit reviewer) => {
-      reviewer.review(blocks, fates, u8(number), round)
+    each_shard(edit reviewers, watch_count, (_, edit reviewer) => {
+      reviewer.review(blocks, fates, round)
     })
 
-    doom_count = reviewers.sum(reviewer => reviewer.dooms.size)
+    doom_count = reviewers.sum(reviewer => reviewer.doom_count)
     if doom_count == 0 { return round - 1 }
     each_shard(edit fates.shards, doom_count, (number, edit shard) => {
-      for doom in reviewers[number].dooms {
-        threat = Threat { piece: doom.piece, within: round }
-        set = reviewers[number].doomed[doom.from..doom.to]
-        if set.is_empty() {
-          shard.remove_the_rest(doom.position, threat)
-        } else {
-          shard.remove(fates.sets, doom.position, set, threat)
+      for reviewer in reviewers {
+        for doom in reviewer.dooms[number] {
+          threat = Threat { piece: doom.piece, within: round }
+          set = reviewer.doomed[doom.from..doom.to]
+          if set.is_empty() {
+            shard.remove_the_rest(doom.position, threat)
+          } else {
+            shard.remove(fates.sets, doom.position, set, threat)
+          }
         }
       }
     })
@@ -87,16 +93,38 @@ pub fn remove_losing(
   }
 }
 
+// Blocks with nearly the same tail lead to many of the same blocks, which then stay in the cache.
+// So a reviewer gets about the same range of tails from each shard, and takes them in order.
+fn share_out(blocks: Blocks, fates: Fates) -> List<Reviewer> {
+  orders = parallel.map(fates.shards, shard => {
+    var order = List.filled_by(shard.tops.words.size, position => u32(position))
+    order.sort_by_int(position => tail_of(blocks, shard.tops.words[position]))
+    order
+  })
+
+  parallel.filled_by(reviewer_count, number => {
+    var reviewer = Reviewer(blocks)
+    for shard, order in orders {
+      from = order.size * number / reviewer_count
+      for position in order[from..order.size * (number + 1) / reviewer_count] {
+        reviewer.watches.push(Watch { place: Place { shard: u8(shard), position } })
+      }
+    }
+
+    reviewer.watches.sort_by_int(watch => tail_of(blocks, fates.top_at(watch.place)))
+    reviewer
+  })
+}
+
+inline fn tail_of(blocks: Blocks, top: Top) -> Int { Int(blocks.game.open(top).tail) }
+
 // Files the watches by their refuges, and gives back just the blocks that have to be judged again.
 fn keep_the_due_watches(edit reviewers: [Reviewer], edit filed: [Watchers<Place>], fates: Fates) {
-  for shard, edit reviewer in reviewers {
+  for edit reviewer in reviewers {
     var from = 0
     for watch in reviewer.watches {
       for refuge in reviewer.refuges[from..from + watch.refuge_count] {
-        filed[refuge.shard].add(refuge.position, Place {
-          shard: u8(shard),
-          position: watch.position,
-        })
+        filed[refuge.shard].add(refuge.position, watch.place)
       }
 
       from += watch.refuge_count
@@ -107,28 +135,24 @@ fn keep_the_due_watches(edit reviewers: [Reviewer], edit filed: [Watchers<Place>
   }
 
   var due = List<Place>()
-  for shard, reviewer in reviewers {
-    for doom in reviewer.dooms {
-      filed[shard].release(doom.position, place => due.push(place))
+  for reviewer in reviewers {
+    for shard, dooms in reviewer.dooms {
+      for doom in dooms {
+        filed[shard].release(doom.position, place => due.push(place))
+      }
     }
   }
 
   due.sort_by_int(place => Int(place.position) * shard_count + place.shard)
   due.dedup()
-  for place in due {
-    if not fates.standing(place).is_emptied() {
-      reviewers[place.shard].watches.push(Watch { position: place.position })
-    }
+  due.retain(place => not fates.standing(place).is_emptied())
+  for at, place in due {
+    reviewers[at * reviewers.size / due.size].watches.push(Watch { place })
   }
 }
 
-fn Reviewer.new(blocks: Blocks, tops: [Top]) -> Reviewer {
-  var reviewer = Reviewer {
-    watches: List.filled_by(tops.size, position => Watch { position: u32(position) }),
-  }
-
-  // Blocks with nearly the same tail lead to many of the same blocks, which then stay in the cache.
-  reviewer.watches.sort_by_int(watch => Int(blocks.game.open(tops[watch.position]).tail))
+fn Reviewer.new(blocks: Blocks) -> Reviewer {
+  var reviewer = Reviewer { watches: [] }
   for rows in 0..=blocks.base_rows {
     reviewer.collectors[rows * blocks.game.well.width].make_room(blocks.group_count())
   }
@@ -137,13 +161,14 @@ fn Reviewer.new(blocks: Blocks, tops: [Top]) -> Reviewer {
 }
 
 // Finds the states that the round removes, and stops watching the blocks that it empties.
-fn Reviewer.review(edit self, blocks: Blocks, fates: Fates, shard: u8, round: u32) {
-  @dooms.clear()
+fn Reviewer.review(edit self, blocks: Blocks, fates: Fates, round: u32) {
+  for edit dooms in @dooms { dooms.clear() }
+  @doom_count = 0
   @doomed.clear()
   old_refuges = @refuges.take()
   var kept = 0, from = 0
   for at in 0..@watches.size {
-    Watch { position, refuge_count } = @watches[at]
+    Watch { place, refuge_count } = @watches[at]
     own = old_refuges[from..from + refuge_count]
     from += refuge_count
     first_refuge = @refuges.size
@@ -151,12 +176,12 @@ fn Reviewer.review(edit self, blocks: Blocks, fates: Fates, shard: u8, round: u3
     // A block with no refuges is due. Round 1 finds none, since it only asks whether a piece fits.
     if not own.is_empty() and own.all(refuge => fates.standing(refuge).last_loss != round - 1) {
       @refuges.extend(own)
-    } else if not @judge(blocks, fates, Place { shard, position }, round) {
+    } else if not @judge(blocks, fates, place, round) {
       @refuges.truncate(first_refuge)
       continue
     }
 
-    @watches[kept] = Watch { position, refuge_count: u32(@refuges.size - first_refuge) }
+    @watches[kept] = Watch { place, refuge_count: u32(@refuges.size - first_refuge) }
     kept += 1
   }
 
@@ -166,7 +191,7 @@ fn Reviewer.review(edit self, blocks: Blocks, fates: Fates, shard: u8, round: u3
 // Dooms the block's states where a piece has no way out. Returns whether any are left.
 simd fn Reviewer.judge(edit self, blocks: Blocks, fates: Fates, place: Place, round: u32) -> Bool {
   position = place.position
-  top = blocks.game.open(fates.shards[place.shard].tops.words[position])
+  top = blocks.game.open(fates.top_at(place))
   remaining = fates.remaining(place)
 
   // This is empty until a piece has doomed some of the states, and then has the others.
@@ -179,7 +204,7 @@ simd fn Reviewer.judge(edit self, blocks: Blocks, fates: Fates, place: Place, ro
       :the_stuck => {
         from = u32(@doomed.size)
         @doomed.extend(@stuck)
-        @dooms.push(Doom { position, piece, from, to: u32(@doomed.size) })
+        @add_doom(place.shard, Doom { position, piece, from, to: u32(@doomed.size) })
         if spared.is_empty() { spared.extend(remaining) }
         remove_common(edit spared, @stuck, _ => all_lanes)
         false
@@ -187,8 +212,13 @@ simd fn Reviewer.judge(edit self, blocks: Blocks, fates: Fates, place: Place, ro
     }
   })
 
-  if fatal is some(piece) { @dooms.push(Doom { position, piece }) }
+  if fatal is some(piece) { @add_doom(place.shard, Doom { position, piece }) }
   fatal is none
+}
+
+inline fn Reviewer.add_doom(edit self, shard: u8, doom: Doom) {
+  @dooms[shard].push(doom)
+  @doom_count += 1
 }
 
 // Finds the states where the piece may be offered and has no way out. Most often that's plain from
