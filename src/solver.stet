@@ -19,7 +19,7 @@ import ./word_search { safe }
 pub type StateLimit = Int where 1 <= it <= max_states
 
 // With this many states in the average block, a search by words is no quicker, and is much larger.
-const full_block_size = 12
+const full_block_size = 16
 
 // `holdout` is empty if the player survives.
 pub data Solution {
@@ -76,8 +76,9 @@ pub fn solve(game: Game, limit: StateLimit = max_states, method: Method = Method
 // trial while they're still nearly empty. They end up about as full as in the same game without
 // those aids, which is much smaller.
 fn blocks_fill_later(game: Game, limit: StateLimit, method: Method) -> Bool {
-  if game.aids == Aids {} { return false }
-  var blocks = Blocks(Packed.new(Game { ..game, aids: Aids {} }), block.usual_base_rows(game.well))
+  base_rows = block.usual_base_rows(game.well)
+  if game.aids == Aids {} or base_rows == 0 { return false }
+  var blocks = Blocks(Packed.new(Game { ..game, aids: Aids {} }), base_rows)
   reachable = survey.reachable(edit blocks, limit, method.trial_blocks) catch e {
     return e is not TooSparse(_)
   }
