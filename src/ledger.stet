@@ -115,12 +115,6 @@ pub fn Ledger.deals_a_spared_piece(self, game: Game) -> Bool {
   }
 
   for at in 0..@pages.size {
-    invariant if @is_laid_out() {
-      every done in 0..at {
-        @page_is_kind(game, @pages.key_at(done), @pages.value_at(done))
-      }
-    }
-
     (top, page) = (@pages.key_at(at), @pages.value_at(at))
     for number, span in @spans_of(page) {
       invariant if @is_laid_out() {

@@ -93,7 +93,6 @@ proof fn a_lower_base_is_no_higher(game: Game, top: State, lower: Base, base: Ba
   require lower <= base, game.well.is_higher(top.stack | lower, game.mercy.above)
   claim game.well.is_higher(top.stack | base, game.mercy.above)
 
-  prove (top.stack | lower).bit_width() <= (top.stack | base).bit_width() by bits
   prove game.mercy.has_begun(game.well, top.stack | lower)
   prove game.mercy.has_begun(game.well, top.stack | base)
 }
@@ -108,7 +107,6 @@ proof fn the_last_base_decides(ledger: Ledger, game: Game, top: State, page: Pag
   }
 
   if bases.last() is some(last) and not game.is_spared(on_base(top, last), piece) {
-    prove every base in bases { base <= last }
     prove every base in bases { not game.is_spared(on_base(top, base), piece) } by {
       if game.is_spared(on_base(top, base), piece) {
         a_lower_base_is_no_higher(game, top, base, last)
