@@ -55,6 +55,9 @@ const least_ledger_bytes = 4_000_000
 // How long a save has to remove its hidden file, before a signal ends the program regardless.
 const cleanup_time = 1500ms
 
+// Looking for a signal at every line would slow a save down.
+const bytes_between_checks = 100_000
+
 data Failure { exit: Exit, message: Text }
 
 fn read_game(file: cli.File) -> Game {
@@ -157,10 +160,15 @@ fn save_strategy(game: Game, plan: Plan, file: cli.File) -> ignorable Sent {
       return sent
     }
 
-    var sent: Sent = proof_only([])
+    var sent: Sent = proof_only([]), unchecked_bytes = 0
     io.save_or_print(file.path(), add => {
       sent = plan.write(game, bytes => {
-        if not tasks.yield_now() { fail io.error(file.path(), :canceled) }
+        unchecked_bytes += bytes.size
+        if unchecked_bytes >= bytes_between_checks {
+          if not tasks.yield_now() { fail io.error(file.path(), :canceled) }
+          unchecked_bytes = 0
+        }
+
         add(bytes)
       })
     })
