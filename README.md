@@ -107,7 +107,7 @@ Most of longest.txt's `solve` is spent writing the file. `check` is that quick o
 
 The search moves all the states that differ only in the well's bottom rows at once. In a very flat or very small well there's little to share, and it goes a state at a time, which takes about 0.1 s and 20 to 50 MB for each million. One more row multiplies the states by about 14 in a well four wide. Memory can run out before the limit of two billion states, so give `--max-states` when you try a larger game. With a limit of a million, the widest games take up to about 200 MB. Some games with dozens of pieces take more: 300 MB with `no-repeat` or a preview, and 650 MB with a hold.
 
-If any piece may be dealt, each place of a preview multiplies the states by the number of pieces, and a hold by one more than that. Neither adds much to the memory for each state. In a 4 x 5 well with a bag, that's 4 to 5 MB for each million by the end: 0.9 GB with `preview 4`, and 3 GB with `preview 5` or with `preview 3` and a hold. It's more early in the search, so a run that `--max-states` cuts short errs on the safe side.
+If any piece may be dealt, each place of a preview multiplies the states by the number of pieces, and a hold by one more than that. In a 4 x 5 well with a bag, they take 4 to 5 MB for each million states by the end: 0.9 GB with `preview 4`, 2.9 GB with `preview 3` and a hold, and 3.3 GB with `preview 5`. Each state takes more early in the search, so a run that `--max-states` cuts short errs on the safe side. Where fewer than 16 states move at once on average, as in 5 x 3 or 6 x 3, a long preview can make the search go a state at a time.
 
 A long cycle's time grows about as its states do. In a 4 x 5 well, 50,000 random tetrominoes have 60 or 70 million states, and take about 10 s and 1 GB whoever wins. A game that ends after 500,000 pieces, with a state for each, takes 1.5 s.
 
@@ -154,11 +154,11 @@ Files:
 
 ### Only tested
 - That the search finds a strategy that passes, and its counts of states and rounds. These are compared with a slow model on a grid of cells, and so are its moves.
-- How much memory the search takes before it gives up, and the order of a strategy's lines.
+- How much time and memory the search takes, and the order of a strategy's lines.
 - That the quick reader, the quick check and the third check never refuse what's right. For the plain check, that's proved.
 - That a survival strategy takes the lowest stack, leaves the hold alone on a tie, and answers no piece that can't be offered.
 - That a dealer's numbers for the states after the start are the fewest too, and that a placement is named by its fewest turns.
-- Reading a game's lines: the well's size, the tetrominoes' drawings, `no turning`, `preview`, `hold`, `mercy`, the dealer's rule and the limit of 64 bits.
+- Reading a game's lines: the well's size, the tetrominoes' drawings, a piece that's drawn over several lines, `no turning`, `preview`, `hold`, `mercy`, the dealer's rule and the limit of 64 bits.
 - The command line and the exit codes, the number of states that `check` prints, the messages about bad input and flaws, what `show` deals and draws, that a save is whole or not at all, and what a signal does.
 
 ## The code
