@@ -35,6 +35,29 @@ const cramped_solved = """
 
   """
 
+// What `solve` prints, with its counts in the order of its lines.
+fn report(verdict: Str, reachable: Int, rounds: Int, safe: Int, listed: Int) -> Text {
+  """
+    {verdict}
+    reachable states:  {reachable.with_commas()}
+    rounds of removal: {rounds.with_commas()}
+    safe states:       {safe.with_commas()}
+    strategy's states: {listed.with_commas()}
+
+    """
+}
+
+// What `check` prints of a strategy that holds.
+fn approval(states: Str, verdict: Str) -> Text {
+  "The strategy holds in its {states}.\n{verdict}\n"
+}
+
+const yes = "Yes: this well can last forever."
+
+fn no_within(pieces: Str) -> Text { "No: the dealer can end the game within {pieces}." }
+
+fn printing(stdout: Str) -> CommandResult { CommandResult { stdout } }
+
 fn refusal(exit_code: u8, message: Str) -> CommandResult {
   CommandResult { exit_code, stderr: "well: {message}\n" }
 }
@@ -44,6 +67,27 @@ test "solve prints a verdict" with scenarios {
     expect run_command("solve squares") == CommandResult { stdout: squares_solved }
     expect run_command("solve cramped") == CommandResult { stdout: cramped_solved }
     expect run_command("solve squares --max-states 4") == CommandResult { stdout: squares_solved }
+  })
+}
+
+test "a game may have just as many states as the limit, and no more" with scenarios {
+  with_tool(() => {
+    write_file(
+      "game",
+      "well 4 x 4\npiece V #./##\npiece g #.#\npiece d ##\nno turning\ndeal no-repeat\n",
+    )
+    expect run_command("solve game --max-states 4127")
+      == printing(report(no_within("4 pieces"), 4127, 5, 0, 21))
+    expect run_command("solve game --max-states 4126")
+      == refusal(4, "undecided: more than 4,126 states can be reached")
+  })
+}
+
+test "a well that's too flat for blocks is solved by words" with scenarios {
+  set_time_limit(120s)
+  with_tool(() => {
+    write_file("game", "well 17 x 1\npiece x #\ndeal any\n")
+    expect run_command("solve game") == printing(report(yes, 131_071, 0, 131_071, 17))
   })
 }
 
@@ -118,6 +162,64 @@ test "check reads every line, however a file begins and ends" with scenarios {
     write_file("wrong", text.replace("O:0,2", "O:0,3"))
     expect run_command("check squares wrong")
       == refusal(2, "wrong:4: the piece has no such placement")
+  })
+}
+
+const zigzags = "well 2 x 3\npieces S\ndeal any\n"
+
+test "check and show accept a dealer's number that's larger than it need be" with scenarios {
+  with_tool(() => {
+    write_file("game", zigzags)
+    write_file(
+      "loose",
+      "\u{feff}dealer strategy\r\n# By hand.\r\n\r\nat #./.# - deal S within 1\r\nat - - deal S within 600\r\n",
+    )
+
+    expect run_command("check game loose")
+      == printing(approval("2 states", no_within("600 pieces")))
+    expect run_command("show game loose") == CommandResult {
+      stdout: """
+        1: S    2: S!
+        |SS .|  | . .|
+        >SSSS<  |[] .|
+        | .SS|  | .[]|
+        +----+  +----+
+
+        The last piece fits nowhere.
+
+        """,
+    }
+  })
+}
+
+test "a state is listed twice even if it's drawn another way" with scenarios {
+  with_tool(() => {
+    write_file("game", zigzags)
+    write_file(
+      "twice",
+      "dealer strategy\nat - - deal S within 2\nat #./.# - deal S within 1\nat ../#./.# - deal S within 1\n",
+    )
+
+    expect run_command("check game twice")
+      == refusal(2, "twice:4: this state has been listed already")
+  })
+}
+
+test "a game is left as it was if --out names it" with scenarios {
+  with_tool(() => {
+    write_file("game", zigzags)
+    expect run_command("solve game --out ./game") == refusal(2, "--out would overwrite the game")
+    expect read_file("game") == zigzags
+  })
+}
+
+test "the line about mercy is printed even if the save fails" with scenarios {
+  with_tool(() => {
+    write_file("game", "well 4 x 2\npieces IO\ndeal cycle OI\nmercy I above 1\n")
+    expect run_command("solve game --out missing/saved") == CommandResult {
+      ..refusal(3, "missing/saved: no such file or folder"),
+      stdout: report(no_within("2 pieces"), 4, 2, 0, 4) + gave_way,
+    }
   })
 }
 
