@@ -7,7 +7,6 @@ part proofs/ledger_writer
 import file_changes { Writer }
 import io
 import parallel
-import tasks
 import ./base_drawing {
   BaseDrawing, Layout, a_symbol_of_the_top_or_the_base, what_a_picture_has, window_size,
 }
@@ -76,10 +75,12 @@ pub fn write<E>(
 }
 
 // The same for a plain file, which one core can write to while the others prepare the next lines.
+// It calls `between_writes` before each such batch, since nothing may wait during one.
 pub fn write_to(
   game: Game,
   ledger: Ledger,
   edit out: Writer,
+  between_writes: fn(Writer) fails io.Error,
   buffer_lines: Size = default_buffer_lines,
 ) -> ignorable Sent {
   claim if succeeds and ledger.wins(game) { says_ledger(game, result, ledger) }
@@ -94,7 +95,7 @@ pub fn write_to(
       sent + texts_of(ready, ready.size) == heading + ranges_text(game, ledger, ends, 0, done)
     }
 
-    if not tasks.yield_now() { fail io.Error { path: out.name, reason: :canceled } }
+    between_writes(out)
     next.grow_to(buffer_count, Buffer {})
     _ = parallel.both_complete(
       () => send_all(ready, bytes => out.add(bytes), edit sent),

@@ -66,7 +66,10 @@ test "the text is what the plain writer makes" (
   strategy_file.write(game, ledger.plain(), line => expected.extend(line))
   expect text.utf8_lossy() == expected.utf8_lossy()
 
-  file_changes.save_by_writer("saved", (edit out) => write_to(game, ledger, edit out, buffer_lines))
+  file_changes.save_by_writer(
+    "saved",
+    (edit out) => write_to(game, ledger, edit out, _ => {}, buffer_lines),
+  )
   expect Fs.files["saved"] == expected
 }
 
@@ -78,6 +81,6 @@ test "nothing is lost between batches" {
   var text = List<u8>(), expected = List<u8>()
   write(game, ledger, bytes => text.extend(bytes), 1)
   strategy_file.write(game, ledger.plain(), line => expected.extend(line))
-  file_changes.save_by_writer("saved", (edit out) => write_to(game, ledger, edit out, 1))
+  file_changes.save_by_writer("saved", (edit out) => write_to(game, ledger, edit out, _ => {}, 1))
   expect text == expected and Fs.files["saved"] == expected
 }

@@ -1,22 +1,19 @@
 // The command line, the files and the exit codes.
 import cli
-import file_changes
 import io
-import sockets
 import system
-import tasks
 import ./game { Game, start }
 import ./game_file
 import ./ledger { Ledger }
 import ./ledger_reader
 import ./ledger_text { says_ledger }
-import ./ledger_writer
 import ./plan { Plan, a_plan_that_passes_is_right }
 import ./removal { max_states }
 import ./replay
+import ./save { save_strategy }
 import ./solver { Solution, StateLimit }
 import ./strategy { Flaw, Strategy, is_closed }
-import ./strategy_file { Sent, is_file_of }
+import ./strategy_file { is_file_of }
 
 // Decides whether a falling-block game can be survived forever.
 data Options { command: Command }
@@ -51,12 +48,6 @@ table Exit    | code: u8 {
 
 // That's about as many lines as the longest strategy that `solve` doesn't make into a ledger.
 const least_ledger_bytes = 4_000_000
-
-// How long a save has to remove its hidden file, before a signal ends the program regardless.
-const cleanup_time = 1500ms
-
-// Looking for a signal at every line would slow a save down.
-const bytes_between_checks = 100_000
 
 data Failure { exit: Exit, message: Text }
 
@@ -138,94 +129,9 @@ fn describe(game: Game, flaw: Flaw) -> Text {
   "{place}: {flaw.problem.message}"
 }
 
-// Returns what it passed to the file.
-fn save_strategy(game: Game, plan: Plan, file: cli.File) -> ignorable Sent {
-  proved require plan.passes(game)
-  claim if succeeds { plan.is_said_by(game, result) }
-
-  // It writes to no other file, and succeeds only if the library has saved this one.
-  claim never uses files except [
-    io.save_or_print,
-    file_changes.save_by_writer,
-    file_changes.Writer.add,
-  ]
-  claim before io.save_or_print(path, _) { path is some(named) and identical(named, file.path()) }
-  claim before file_changes.save_by_writer(path, _, _) { identical(path, file.path()) }
-  claim if succeeds {
-    io.save_or_print returned _ or file_changes.save_by_writer returned _
-  }
-
-  {
-    if plan is :paged(ledger) and save_to_plain_file(game, ledger, file) is some(sent) {
-      return sent
-    }
-
-    var sent: Sent = proof_only([]), unchecked_bytes = 0
-    io.save_or_print(file.path(), add => {
-      sent = plan.write(game, bytes => {
-        unchecked_bytes += bytes.size
-        if unchecked_bytes >= bytes_between_checks {
-          if not tasks.yield_now() { fail io.error(file.path(), :canceled) }
-          unchecked_bytes = 0
-        }
-
-        add(bytes)
-      })
-    })
-
-    sent
-  } catch e {
-    fail Failure { exit: :not_saved, message: e.unquoted() }
-  }
-}
-
-// Returns none, with nothing written, if the file can't be opened that way, as a pipe can't.
-fn save_to_plain_file(game: Game, ledger: Ledger, file: cli.File) -> Sent? {
-  proved require ledger.wins(game)
-  claim if succeeds and result is some(sent) { says_ledger(game, sent, ledger) }
-
-  var is_open = false, sent: Sent = proof_only([])
-  file_changes.save_by_writer(file.path(), (edit out) => {
-    is_open = true
-    sent = ledger_writer.write_to(game, ledger, edit out)
-  }) catch e {
-    if is_open { fail e }
-    return none
-  }
-
-  sent
-}
-
-// A signal cancels the save, which then removes its hidden file, and the program ends by that
-// signal. At any other time there's nothing to clean up, so a signal has its usual effect.
-fn save_until_signal(game: Game, plan: Plan, file: cli.File) {
-  proved require plan.passes(game)
-
-  // A pipe or a device gets no hidden file.
-  if (io.stat(file.path()) catch _ { none }) is some(stat) and stat.kind is not :file {
-    save_strategy(game, plan, file)
-    return
-  }
-
-  var failure: Failure? = none
-  (_, received) = sockets.until_signal([:int, :term, :hup], cleanup_time, () => {
-    _ = save_strategy(game, plan, file) catch e { failure = e }
-  })
-
-  if received is some(signal) {
-    Signals.exit_with_signal(signal)
-    tasks.quit(signal.exit_code())
-  }
-
-  if failure is some(e) { fail e }
-}
-
 // This is asked before the search, which may take a while.
 fn refuse_to_overwrite(game: cli.File, out: cli.File) {
-  is_same = io.is_same_file(game.path(), out.path()) catch e {
-    fail Failure { exit: :not_saved, message: e.unquoted() }
-  }
-
+  is_same = io.is_same_file(game.path(), out.path()) catch e { fail not_saved(e) }
   if is_same {
     fail Failure { exit: :bad_input, message: "--out would overwrite the game" }
   }
@@ -235,6 +141,8 @@ fn mistake_in(file: cli.File, line_number: Int?, message: Str) -> Failure {
   place = if line_number is some(number) { "{file.text()}:{number}" } else { "{file.text()}" }
   Failure { exit: :bad_input, message: "{place}: {message}" }
 }
+
+fn not_saved(error: io.Error) -> Failure { Failure { exit: :not_saved, message: error.unquoted() } }
 
 fn lost_output(error: io.Error) -> Failure {
   exit: Exit = if error.reason is :closed { :unread } else { :not_printed }
@@ -317,7 +225,7 @@ fn solve(file: cli.File, options: Solve) {
   claim never uses files except [files.read, save_strategy]
   claim before save_strategy(_, _, to) {
     options.out is some(out)
-      and identical(to, out)
+      and identical(to, out.path())
       and io.is_same_file(file.path(), out.path()) returned false
   }
 
@@ -338,9 +246,14 @@ fn solve(file: cli.File, options: Solve) {
 
   var report = "{verdict(solution.plan)}\n{counts(solution)}"
   if solution.plan.deals_a_spared_piece(game) { report.add("{mercy_line}\n") }
+
+  // The strategy is saved even if the report is lost, so that failure has to wait.
   var unprinted: io.Error? = none
   io.write_stdout(report) catch e { unprinted = e }
-  if options.out is some(out) { save_until_signal(game, solution.plan, out) }
+  if options.out is some(out) {
+    _ = save_strategy(game, solution.plan, out.path()) catch e { fail not_saved(e) }
+  }
+
   if unprinted is some(e) { fail lost_output(e) }
 }
 

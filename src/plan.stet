@@ -1,4 +1,6 @@
 // The winner's strategy, in whichever form suits its length.
+import file_changes { Writer }
+import io
 import ./game { Choice, Game, State, start }
 import ./ledger { Ledger, a_winning_ledger_ends_the_game, the_plain_check_agrees }
 import ./ledger_text { says_ledger }
@@ -149,5 +151,23 @@ pub fn Plan.write<E>(self, game: Game, add: fn([u8]) fails E) -> ignorable Sent 
   match self {
     :listed(strategy) => strategy_file.write(game, strategy, add)
     :paged(ledger) => ledger_writer.write(game, ledger, add)
+  }
+}
+
+// The same for a plain file. `between_writes` may stop it by failing.
+pub fn Plan.write_to(
+  self,
+  game: Game,
+  edit out: Writer,
+  between_writes: fn(Writer) fails io.Error,
+) -> ignorable Sent {
+  claim if succeeds and @passes(game) { @is_said_by(game, result) }
+
+  match self {
+    :listed(strategy) => strategy_file.write(game, strategy, line => {
+      between_writes(out)
+      out.add(line)
+    })
+    :paged(ledger) => ledger_writer.write_to(game, ledger, edit out, between_writes)
   }
 }

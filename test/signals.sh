@@ -21,15 +21,26 @@ expect_stopped_by() {
   [ "$(cat saves/strategy)" = old ]
 }
 
-for signal in 1 2 15; do
-  start solve "$longest" --out saves/strategy
-  until [ -n "$(find saves -name '.*' -size +10M)" ]; do
+# wait_until_written SIZE
+wait_until_written() {
+  until [ -n "$(find saves -name '.*' -size "+$1")" ]; do
     kill -0 $!
     sleep 0.01
   done
+}
 
+for signal in 1 2 15; do
+  start solve "$longest" --out saves/strategy
+  wait_until_written 10M
   expect_stopped_by $signal
 done
+
+# A signal that the command was told to ignore, as by nohup, doesn't stop the save.
+env --default-signal --ignore-signal=HUP "$PROGRAM" solve "$longest" --out saves/strategy > out 2> errors &
+wait_until_written 10M
+kill -1 $!
+wait_until_written 300M
+expect_stopped_by 2
 
 # During the search.
 printf 'well 4 x 5\npieces IOTSZJL\ndeal bag\npreview 2\nhold\n' > game
