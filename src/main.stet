@@ -11,7 +11,8 @@ import ./plan { Plan, a_plan_that_passes_is_right }
 import ./removal { max_states }
 import ./replay
 import ./save { save_strategy }
-import ./solver { Solution, StateLimit }
+import ./solution { Solution }
+import ./solver { StateLimit }
 import ./strategy { Flaw, Strategy, is_closed }
 import ./strategy_file { is_file_of }
 

@@ -1,18 +1,15 @@
-// Decides a game, and works out the winner's strategy.
-import parallel
+// Decides a game: runs a search, has the winner's strategy made from it, and has that checked.
 import ./block { Blocks }
-import ./dealer { each_piece }
-import ./explore
 import ./fates { Fates }
-import ./game { Game, State, start }
+import ./game { Game, start }
 import ./hand { Aids }
-import ./holdout { Holdout }
+import ./holdout_maker
 import ./ledger_maker
-import ./packed { Move, Opened, Packed, Word }
-import ./piece { PieceId }
+import ./packed { Packed }
 import ./plan { Plan }
 import ./removal { max_states }
-import ./strategy { Answer, Strategy, Threat }
+import ./solution { Solution }
+import ./strategy_maker { dealer_strategy, survival_strategy }
 import ./survey { TooSparse }
 import ./word_search { safe }
 
@@ -20,15 +17,6 @@ pub type StateLimit = Int where 1 <= it <= max_states
 
 // With this many states in the average block, a search by words is no quicker, and is much larger.
 const full_block_size = 16
-
-// `holdout` is empty if the player survives.
-pub data Solution {
-  plan: Plan,
-  holdout: Holdout,
-  reachable_count: Int,
-  safe_count: Int,
-  round_count: Int,
-}
 
 // How to go about it. No choice changes a count, or what a strategy says in any state.
 pub data Method {
@@ -55,20 +43,7 @@ pub fn solve(game: Game, limit: StateLimit = max_states, method: Method = Method
     search_by_words(packed, limit)
   }
 
-  match solution.plan {
-    :listed(strategy) => if strategy.find_flaw(game) is some(flaw) {
-      panic("the search made a strategy with a flaw: {flaw.problem.name}")
-    }
-    :paged(ledger) => if not ledger.surely_wins(game) {
-      panic("the search made a ledger with a flaw")
-    }
-  }
-
-  if solution.plan.pieces_to_end() is some(count)
-      and not holdout.lasts(game, solution.holdout, count - 1) {
-    panic("the search gave the dealer more pieces than it needs")
-  }
-
+  solution.check(game)
   solution
 }
 
@@ -108,7 +83,7 @@ fn search_by_blocks(game: Packed, limit: StateLimit, method: Method) -> Solution
 
   Solution {
     plan,
-    holdout: holding_out(game, state => fates.threat_at(blocks, state)?.within else safe),
+    holdout: holdout_maker.make(game, state => fates.threat_at(blocks, state)?.within else safe),
     reachable_count,
     safe_count,
     round_count,
@@ -128,117 +103,9 @@ fn search_by_words(game: Packed, limit: StateLimit) -> Solution {
 
   Solution {
     plan: :listed(strategy),
-    holdout: holding_out(game, state => fates.round_of(state)),
+    holdout: holdout_maker.make(game, state => fates.round_of(state)),
     reachable_count,
     safe_count: fates.safe_count,
     round_count: fates.round_count,
   }
-}
-
-// A strategy lists only the states that a game can get to while it's followed.
-fn survival_strategy(game: Packed, is_safe: pure fn(Word) -> Bool) -> Strategy {
-  states = explore.reachable(game.pack(start), max_states, (state, edit lane) => {
-    opened = game.open(state)
-    each_piece(
-      game.offers(opened),
-      piece => lane.reach(best_move(game, opened, piece, is_safe).next),
-    )
-  }) catch _ {
-    panic("a strategy's states are among those that were counted")
-  }
-
-  :survival(listing(game, states, state => {
-    opened = game.open(state)
-    var answers = List<Answer>()
-    each_piece(game.offers(opened), piece => {
-      answers.push(Answer {
-        piece,
-        choice: game.choice_of(best_move(game, opened, piece, is_safe)),
-      })
-    })
-
-    answers
-  }))
-}
-
-// The safe move that leaves the lowest stack. Such moves tend to meet, which keeps a strategy
-// short. On a tie it's the first, which leaves the hold alone if any does.
-fn best_move(game: Packed, opened: Opened, piece: PieceId, is_safe: fn(Word) -> Bool) -> Move {
-  var best: Move? = none
-  game.each_move(opened, piece, move => {
-    is_lower = best.map(other => game.stack_of(move.next) < game.stack_of(other.next)) else true
-    if is_lower and is_safe(move.next) { best = move }
-  })
-
-  best else panic("a safe state has a safe answer to every piece")
-}
-
-// From each state, the player can get through one deal fewer than the round that removed it. It
-// lists only the states that it needs, nearest first, so one that's listed already promises enough.
-// The promises count deals until the end, where they're turned into pieces.
-fn holding_out(game: Packed, round_of: pure fn(Word) -> u32) -> Holdout {
-  var promises = Holdout(), done = 0
-  last_round = round_of(game.pack(start))
-  if 1 < last_round < safe { promises[start] = last_round - 1 }
-  while done < promises.size and promises.value_at(done) > 1 {
-    // A batch is small, so that the next one can lead to the states that this one has added.
-    batch = parallel.filled_by(min(promises.size - done, 512), at => {
-      ways_on(game, promises, done + at, round_of)
-    })
-
-    for ways in batch {
-      for next in ways {
-        _ = promises.get_or_insert(next, promises.value_at(done) - 1)
-      }
-
-      done += 1
-    }
-  }
-
-  for state, edit promise in promises {
-    promise = u32(max(game.drops_in(game.pack(state), promise), 0))
-  }
-
-  promises
-}
-
-// For each offer that leads to no listed state, the state that keeps the promise at this position.
-fn ways_on(
-  game: Packed,
-  promises: Holdout,
-  position: Int,
-  round_of: fn(Word) -> u32,
-) -> List<State> {
-  (opened, promise) = (game.open(game.pack(promises.key_at(position))), promises.value_at(position))
-  var ways = List<State>()
-  if promise == 1 { return ways }
-  each_piece(game.offers(opened), piece => {
-    if game.any_move(opened, piece, move => promises.has(game.unpack(move.next))) { return }
-    ways.push(game.unpack(best_move(game, opened, piece, next => round_of(next) >= promise).next))
-  })
-
-  ways
-}
-
-// Returns none if the strategy has more states than the limit. `threat_at` counts rounds.
-fn dealer_strategy(game: Packed, limit: Size, threat_at: pure fn(Word) -> Threat?) -> Strategy? {
-  states = explore.reachable(game.pack(start), limit, (state, edit lane) => {
-    threat = threat_at(state) else panic("a threat leads to no safe state")
-    game.each_move(game.open(state), threat.piece, move => lane.reach(move.next))
-  }) catch _ {
-    return none
-  }
-
-  Strategy.dealer(listing(game, states, state => {
-    threat = threat_at(state) else panic("it was found above")
-    Threat { ..threat, within: u32(game.drops_in(state, threat.within)) }
-  }))
-}
-
-fn listing<V: Owned>(game: Packed, states: [Word], choose: pure fn(Word) -> V) -> Map<State, V> {
-  choices = parallel.map(states, choose)
-  var listed = Map<State, V>()
-  listed.reserve(states.size)
-  for at, choice in take choices { listed[game.unpack(states[at])] = choice }
-  listed
 }

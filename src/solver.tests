@@ -2,6 +2,7 @@ import random
 import tasks
 import ./explore { TooManyStates }
 import ./game_file
+import ./holdout
 import ./model { Sample }
 
 // How many pieces the dealer needs, or none if the well can last forever.
