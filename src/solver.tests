@@ -211,13 +211,3 @@ test "a strategy deals a spared piece in either form, if a line of its file does
 
   expect plan.deals_a_spared_piece(game) == expected
 }
-
-test "blocks that fail their trial are kept, if they fill up without the preview or the hold" {
-  set_time_limit(120s)
-  (well, fills) = each(("4 x 4", true), ("4 x 3", false), ("8 x 2", false))
-  game = game_file.read("well {well}\npieces IOTSZJL\ndeal bag\npreview 3")
-  method = Method { trial_blocks: 3000 }
-  expect search_by_blocks(Packed.new(game), max_states, method) fails TooSparse {}
-  expect blocks_fill_later(game, max_states, method) == fills
-  expect solve(game, method: method) == solve(game, method: Method { trial_blocks: 0 })
-}

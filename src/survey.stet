@@ -30,8 +30,8 @@ const least_shared_work = 16
 
 const lookahead = 8
 
-// With fewer states than this in the average block, a search by words is quicker and smaller.
-const least_block_size = 2
+// Once there are more blocks than `after_blocks`, the average one has to hold so many states.
+pub data Trial { after_blocks: Size, least_block_size: Size }
 
 pub data TooSparse {}
 
@@ -95,11 +95,11 @@ pub inline fn each_shard<T: Any>(edit shards: [T], block_count: Int, work: pure 
 }
 
 // Returns every state that any dealing and any play can lead to, by shard. It fails if there are
-// more than `limit`, or if there are more blocks than `trial_blocks` and they hold too few.
+// more than `limit`, or if the blocks fail their trial.
 pub fn reachable(
   edit blocks: Blocks,
   limit: Int,
-  trial_blocks: Int = Int.max_value(),
+  trial: Trial? = none,
   batch_size: Int = default_batch_size,
 ) -> List<Found> {
   reachable_by(edit blocks, limit, (known, top, set, edit outbox) => {
@@ -110,7 +110,7 @@ pub fn reachable(
       remove_by(edit low, chunk => known.high_lanes(chunk))
       outbox.deal(known, top, spared, low)
     }
-  }, trial_blocks, batch_size)
+  }, trial, batch_size)
 }
 
 // Like `reachable`, but `visit` chooses what to deal to some of a block's states.
@@ -118,7 +118,7 @@ pub fn reachable_by(
   edit blocks: Blocks,
   limit: Int,
   visit: pure fn(Blocks, Opened, [Chunk], edit Outbox),
-  trial_blocks: Int = Int.max_value(),
+  trial: Trial? = none,
   batch_size: Int = default_batch_size,
 ) -> List<Found> {
   require batch_size >= 1
@@ -150,7 +150,11 @@ pub fn reachable_by(
     state_count = shards.sum(shard => shard.found.state_count)
     top_count = shards.sum(shard => shard.found.tops.words.size)
     if state_count > limit { fail TooManyStates { limit } }
-    if top_count > trial_blocks and state_count < least_block_size * top_count { fail TooSparse {} }
+    if trial is some(Trial { after_blocks, least_block_size })
+        and top_count > after_blocks
+        and state_count < least_block_size * top_count {
+      fail TooSparse {}
+    }
   }
 
   List.filled_by(shard_count, number => replace(edit shards[number].found, Found {}))

@@ -38,5 +38,8 @@ test "it finds the states that a search by words finds" (
 test "it gives up on blocks that hold too few states" {
   game = Packed.new(game_file.read("well 22 x 1\npiece x #\ndeal any"))
   var blocks = Blocks(game, 0)
-  expect reachable(edit blocks, 1 << 30, 100) fails TooSparse {}
+  expect reachable(edit blocks, 1 << 30, Trial {
+    after_blocks: 100,
+    least_block_size: 2,
+  }) fails TooSparse {}
 }
