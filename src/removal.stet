@@ -59,6 +59,8 @@ pub fn remove_losing(
   edit fates: Fates,
   scanned_rounds: Int = default_scanned_rounds,
 ) -> Int {
+  // Watches are filed by their refuges, and round 1 notes none. If they were filed after that
+  // round, no block would ever come due again.
   require scanned_rounds >= 2
 
   var filed = List.filled(shard_count, Watchers<Place>())
@@ -195,18 +197,24 @@ simd fn Reviewer.judge(edit self, blocks: Blocks, fates: Fates, place: Place, ro
   remaining = fates.remaining(place)
 
   // This is empty until a piece has doomed some of the states, and then has the others.
-  var spared = List<Chunk>()
+  var undoomed = List<Chunk>()
   fatal = first_piece(blocks.game.offers(top), piece => {
-    set = if spared.is_empty() { remaining } else { spared[..] }
-    match @deal(blocks, fates, top, set, piece, round) {
+    set = if undoomed.is_empty() { remaining } else { undoomed[..] }
+    defeated = if round == 1 {
+      @find_misfits(blocks, top, set, piece)
+    } else {
+      @find_dead_ends(blocks, fates, top, set, piece)
+    }
+
+    match defeated {
       :no_states => false
       :all_states => true
       :the_stuck => {
         from = u32(@doomed.size)
         @doomed.extend(@stuck)
         @add_doom(place.shard, Doom { position, piece, from, to: u32(@doomed.size) })
-        if spared.is_empty() { spared.extend(remaining) }
-        remove_common(edit spared, @stuck, _ => all_lanes)
+        if undoomed.is_empty() { undoomed.extend(remaining) }
+        remove_common(edit undoomed, @stuck, _ => all_lanes)
         false
       }
     }
@@ -221,22 +229,47 @@ inline fn Reviewer.add_doom(edit self, shard: u8, doom: Doom) {
   @doom_count += 1
 }
 
-// Finds the states where the piece may be offered and has no way out. Most often that's plain from
-// the standings of the blocks that it leads to, and no set has to be read.
-inline fn Reviewer.deal(
+// Round 1: finds the states where the piece may be offered and doesn't fit. Nothing has been
+// removed yet, so it makes no difference where a move leads, and no refuges are noted.
+inline fn Reviewer.find_misfits(
+  edit self,
+  blocks: Blocks,
+  top: Opened,
+  set: [Chunk],
+  piece: PieceId,
+) -> Defeated {
+  @spots.clear()
+  always_fits = blocks.any_spot(top, piece, spot => {
+    if spot.suits_every_base() { return true }
+    @spots.push(spot)
+    false
+  })
+
+  if always_fits { return :no_states }
+  if @gather_stuck(blocks, top, set, piece) is some(defeated) { return defeated }
+  for spot in @spots {
+    remove_by(edit @stuck, chunk => blocks.resting(spot, chunk))
+    if @stuck.is_empty() { return :no_states }
+  }
+
+  @defeated_among(set)
+}
+
+// A later round: finds the states where the piece may be offered and only leads to states that have
+// been removed. Most often that's plain from the standings of the blocks that it leads to, and no
+// set has to be read.
+inline fn Reviewer.find_dead_ends(
   edit self,
   blocks: Blocks,
   fates: Fates,
   top: Opened,
   set: [Chunk],
   piece: PieceId,
-  round: u32,
 ) -> Defeated {
-  if round > 1 { prefetch_tops(blocks, fates, top, piece) }
+  prefetch_tops(blocks, fates, top, piece)
   @spots.clear()
   is_answered = blocks.any_spot(top, piece, spot => {
-    if round == 1 and spot.suits_every_base() { return true }
-    if round > 1 and spot.leaves_the_base_alone() {
+    if spot.leaves_the_base_alone() {
       next = fates.find(blocks.next_top(spot)) else return false
       if fates.standing(next).is_emptied() { return false }
       if fates.standing(next).is_whole() and spot.suits_every_base() {
@@ -250,25 +283,15 @@ inline fn Reviewer.deal(
   })
 
   if is_answered { return :no_states }
-  spares_some = (blocks.spared_by_base(top) >> piece) & 1 == 1
-  if @spots.is_empty() and not spares_some { return :all_states }
-  @stuck.clear()
-  @stuck.extend(set)
-  if spares_some {
-    remove_by(edit @stuck, chunk => blocks.high_lanes(chunk))
-    if @stuck.is_empty() { return :no_states }
-  }
-
-  if round > 1 { @prefetch_sets(blocks, fates) }
+  if @gather_stuck(blocks, top, set, piece) is some(defeated) { return defeated }
+  @prefetch_sets(blocks, fates)
 
   // The spots that take a state at a time come last, when there are fewest states to try.
   for is_quick in [true, false] {
     for at in 0..@spots.size {
       spot = @spots[at]
       if spot.leaves_the_base_alone() != is_quick { continue }
-      if round == 1 {
-        remove_by(edit @stuck, chunk => blocks.resting(spot, chunk))
-      } else if is_quick {
+      if is_quick {
         @let_out_together(blocks, fates, spot)
       } else {
         @let_out_one_by_one(blocks, fates, spot)
@@ -278,6 +301,31 @@ inline fn Reviewer.deal(
     }
   }
 
+  @defeated_among(set)
+}
+
+// Fills `stuck` with the set's states where the piece may be offered, for `spots` to let out.
+// Returns the answer if it's already known.
+inline fn Reviewer.gather_stuck(
+  edit self,
+  blocks: Blocks,
+  top: Opened,
+  set: [Chunk],
+  piece: PieceId,
+) -> Defeated? {
+  is_spared_on_high_bases = (blocks.spared_by_base(top) >> piece) & 1 == 1
+  if @spots.is_empty() and not is_spared_on_high_bases { return :all_states }
+  @stuck.clear()
+  @stuck.extend(set)
+  if is_spared_on_high_bases {
+    remove_by(edit @stuck, chunk => blocks.high_lanes(chunk))
+    if @stuck.is_empty() { return :no_states }
+  }
+
+  none
+}
+
+inline fn Reviewer.defeated_among(self, set: [Chunk]) -> Defeated {
   if @stuck == set { :all_states } else { :the_stuck }
 }
 
