@@ -5,7 +5,8 @@
 // full, and sorts the results by shard. Then each shard takes in what every lane found for it. No
 // two threads ever write to the same thing, so there are no locks, and the order of the result is
 // the same on any number of cores.
-import ./word_set { WordSet, hash }
+import ./probing { hash }
+import ./word_set { WordSet }
 
 const shard_count = 64
 const lane_count = 32

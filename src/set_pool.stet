@@ -2,7 +2,7 @@
 import ./number_set { Chunk, prefetch }
 import ./survey { each_shard }
 import ./word_index { WordIndex }
-import ./word_set { hash }
+import ./probing { hash }
 
 const lookahead = 8
 

@@ -17,9 +17,9 @@ import ./explore { TooManyStates }
 import ./game { start }
 import ./number_set { Chunk, Collector, each_number, prefetch, remove_by, with_lanes }
 import ./packed { Opened, Word }
+import ./probing { hash }
 import ./well { word_bits }
 import ./word_index { WordIndex }
-import ./word_set { hash }
 
 pub const shard_count = 16
 
