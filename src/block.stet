@@ -5,7 +5,9 @@
 // the top, so one move takes the whole block to another top with the same bases. The tests hold
 // this to the moves of single words in packed.stet.
 import ./dealer { PieceSet }
-import ./number_set { Chunk, all_lanes, chunk_of, group_of, group_stride, lane_count, lanes_of }
+import ./number_set {
+  Chunk, Collector, all_lanes, chunk_of, group_of, group_stride, lane_count, lanes_of,
+}
 import ./packed { Opened, Packed, Tail, Word }
 import ./piece { PieceId }
 import ./well { Cells, Well, word_bits }
@@ -82,6 +84,14 @@ pub fn Blocks.new(take game: Packed, base_rows: Size) -> Blocks {
 inline fn Blocks.base_cells(self) -> Cells { (u64(1) << @base_bits) - 1 }
 
 pub fn Blocks.group_count(self) -> Size { @shadows.size }
+
+// There's a collector for each number of the base's cells that a move might clear. Only whole rows
+// are cleared, so only those collectors get room, for every base that has a number so far.
+pub fn Blocks.make_room_in(self, edit collectors: [Collector]) {
+  for rows in 0..=@base_rows {
+    collectors[rows * @game.well.width].make_room(@group_count())
+  }
+}
 
 pub inline fn Blocks.split(self, word: Word) -> (Top, Base) {
   base = u32(@game.stack_of(word) & @base_cells())

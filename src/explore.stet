@@ -6,16 +6,16 @@
 // two threads ever write to the same thing, so there are no locks, and the order of the result is
 // the same on any number of cores.
 import ./probing { hash }
+import ./sharding { each_shard }
 import ./word_set { WordSet }
 
+// The order of the result depends on these, and so does that of a listed strategy's lines.
 const shard_count = 64
 const lane_count = 32
 const default_lane_size = 65_536
 
 // It isn't worth a lane to expand fewer words than this.
 const least_share = 64
-
-const least_shared_batch = 1000
 
 pub data TooManyStates { limit: Int }
 
@@ -67,12 +67,10 @@ pub fn reachable(
       }
     })
 
-    // A long game has many batches of a few words, and waking other threads would take longer.
-    if lanes[..busy_lanes].sum(lane => lane.reached_count) < least_shared_batch {
-      for number, edit shard in shards { shard.take_in(lanes[..busy_lanes], number) }
-    } else {
-      shards.parallel_each((number, edit shard) => shard.take_in(lanes[..busy_lanes], number))
-    }
+    reached_count = lanes[..busy_lanes].sum(lane => lane.reached_count)
+    each_shard(edit shards, :words(reached_count), (number, edit shard) => {
+      shard.take_in(lanes[..busy_lanes], number)
+    })
 
     for shard in shards { queue.extend(shard.fresh) }
   }

@@ -16,8 +16,9 @@ import ./number_set {
 }
 import ./packed { Opened }
 import ./piece { PieceId }
+import ./sharding { each_shard }
 import ./strategy { Threat }
-import ./survey { each_shard, shard_count }
+import ./survey { shard_count }
 import ./watchers { Watchers, default_scanned_rounds }
 
 // With no more states than this, a u32 can hold any position and any round.
@@ -70,13 +71,13 @@ pub fn remove_losing(
   var round: u32 = 1
   loop {
     watch_count = reviewers.sum(reviewer => reviewer.watches.size)
-    each_shard(edit reviewers, watch_count, (_, edit reviewer) => {
+    each_shard(edit reviewers, :blocks(watch_count), (_, edit reviewer) => {
       reviewer.review(blocks, fates, round)
     })
 
     doom_count = reviewers.sum(reviewer => reviewer.doom_count)
     if doom_count == 0 { return round - 1 }
-    each_shard(edit fates.shards, doom_count, (number, edit shard) => {
+    each_shard(edit fates.shards, :blocks(doom_count), (number, edit shard) => {
       for reviewer in reviewers {
         for doom in reviewer.dooms[number] {
           threat = Threat { piece: doom.piece, within: round }
@@ -155,10 +156,7 @@ fn keep_the_due_watches(edit reviewers: [Reviewer], edit filed: [Watchers<Place>
 
 fn Reviewer.new(blocks: Blocks) -> Reviewer {
   var reviewer = Reviewer { watches: [] }
-  for rows in 0..=blocks.base_rows {
-    reviewer.collectors[rows * blocks.game.well.width].make_room(blocks.group_count())
-  }
-
+  blocks.make_room_in(edit reviewer.collectors)
   reviewer
 }
 

@@ -1,8 +1,8 @@
 // Keeps one copy of each set of bases. Most tops allow the same bases as many others do.
 import ./number_set { Chunk, prefetch }
-import ./survey { each_shard }
-import ./word_index { WordIndex }
 import ./probing { hash }
+import ./sharding { each_shard }
+import ./word_index { WordIndex }
 
 const lookahead = 8
 
@@ -25,7 +25,7 @@ pub fn pool(
   set_count = given.sum(sets => sets.size)
   var shards = List<Shard>()
   for sets in take given { shards.push(Shard { sets }) }
-  each_shard(edit shards, set_count, (_, edit shard) => {
+  each_shard(edit shards, :blocks(set_count), (_, edit shard) => {
     shard.codes = List.filled_by(shard.sets.size, at => {
       if shard.sets.get(at + lookahead) is some(later) { prefetch(later) }
       code_of(shard.sets[at])
@@ -42,7 +42,7 @@ pub fn pool(
     }
   }
 
-  each_shard(edit shards, set_count, (_, edit shard) => {
+  each_shard(edit shards, :blocks(set_count), (_, edit shard) => {
     for at, number in shard.numbers {
       if shard.sets.get(at + lookahead) is some(later) { prefetch(later) }
       if shard.sets[at] == pool.sets[number] { shard.sets[at] = [] }

@@ -18,15 +18,15 @@ import ./game { start }
 import ./number_set { Chunk, Collector, each_number, prefetch, remove_by, with_lanes }
 import ./packed { Opened, Word }
 import ./probing { hash }
+import ./sharding { each_shard }
 import ./well { word_bits }
 import ./word_index { WordIndex }
 
+// Each shard both sends and receives, with a list for each other shard, so there are fewer than in
+// explore.stet.
 pub const shard_count = 16
 
 const default_batch_size = 65_536
-
-// It isn't worth waking other threads for fewer blocks than this.
-const least_shared_work = 16
 
 const lookahead = 8
 
@@ -85,15 +85,6 @@ pub type Outbox {
 
 pub inline fn shard_of(top: Top) -> Int { Int(hash(top) % shard_count) }
 
-// Calls `work` for each shard, on all cores if there are enough blocks to work on.
-pub inline fn each_shard<T: Any>(edit shards: [T], block_count: Int, work: pure fn(Int, edit T)) {
-  if block_count >= least_shared_work {
-    shards.parallel_each(work)
-  } else {
-    for number, edit shard in shards { work(number, edit shard) }
-  }
-}
-
 // Returns every state that any dealing and any play can lead to, by shard. It fails if there are
 // more than `limit`, or if the blocks fail their trial.
 pub fn reachable(
@@ -141,7 +132,7 @@ pub fn reachable_by(
     // When nothing more is on its way, the queues open as far as the first busy one.
     if parcel_count == 0 { open_queues |= busy_queues ^ (busy_queues - 1) }
     work = parcel_count + shards.sum(shard => shard.next_queue_size(open_queues))
-    each_shard(edit shards, work, (number, edit shard) => {
+    each_shard(edit shards, :blocks(work), (number, edit shard) => {
       shard.outbox.clear(blocks)
       shard.take_in(blocks, sent, number, visit)
       shard.visit_queues(blocks, open_queues, visit)
@@ -374,7 +365,5 @@ fn Outbox.clear(edit self, blocks: Blocks) {
   for edit parcels in @parcels { parcels.clear() }
   @parcel_count = 0
   @chunks.clear()
-  for rows in 0..=blocks.base_rows {
-    @collectors[rows * blocks.game.well.width].make_room(blocks.group_count())
-  }
+  blocks.make_room_in(edit @collectors)
 }
