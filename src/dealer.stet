@@ -106,12 +106,6 @@ pub inline fn first_piece(pieces: PieceSet, test: fn(PieceId) -> Bool) -> PieceI
   none
 }
 
-// With `after`'s claim, this says that the dealing never stops, so no strategy survives by default.
-pub proof fn something_may_be_offered(dealer: Dealer, memory: Memory) {
-  require memory <= dealer.last_memory()
-  claim any piece in 0..dealer.piece_count { dealer.may_offer(memory, u8(piece)) }
-}
-
 // The rules as README.md gives them: whether a piece may come after these others. The history is
 // all that has been dealt, so this owes nothing to what a dealer remembers.
 pub spec fn Dealer.allows(self, history: [PieceId], piece: PieceId) -> Bool {

@@ -94,7 +94,8 @@ pub proof fn mercy_keeps_back_just_its_pieces(game: Game, state: State, piece: P
     == (game.dealer.may_offer(state.memory, piece) and not is_kept_back)
 }
 
-// However high the stack is, no strategy survives by default.
+// However high the stack is, there's something to offer. With the claim of `Dealer.after`, this
+// says that the dealing never stops, so no strategy survives by default.
 pub proof fn mercy_never_stops_the_dealing(game: Game, state: State) {
   require state.memory <= game.dealer.last_memory()
   claim any piece in 0..game.pieces.size { game.may_offer(state, u8(piece)) }
