@@ -225,27 +225,29 @@ pub spec fn Game.is_settled_by(self, count: Int?) -> Bool {
 }
 
 // Whether mercy names the piece, and the stack is above mercy's number.
-pub spec fn Game.is_spared(self, state: State, piece: PieceId) -> Bool {
+pub spec fn Game.is_spared_spec(self, state: State, piece: PieceId) -> Bool {
   has(@mercy.pieces, piece) and @well.is_higher(state.stack, @mercy.above)
 }
 
 // The dealer may deal such a piece only where mercy gives way.
-pub inline fn Game.spares(self, state: State, piece: PieceId) -> Bool {
-  claim result == @is_spared(state, piece)
+pub inline fn Game.is_spared(self, state: State, piece: PieceId) -> Bool {
+  claim result == @is_spared_spec(state, piece)
 
   @mercy.names(piece) and @mercy.has_begun(@well, state.stack)
 }
 
 // Whether the dealer can end the game within so many pieces, and never deal one that's spared.
-pub spec fn Game.can_end_kindly(self, state: State, count: Int) -> Bool {
+pub spec fn Game.can_end_with_no_spared_piece(self, state: State, count: Int) -> Bool {
   decreases max(count, 0) + @aids.empty_places(state.hand)
 
   count > 0 and any piece in 0..@pieces.size {
-    @may_offer(state, u8(piece)) and not @is_spared(state, u8(piece)) and every choice: Choice {
-      if @after(state, u8(piece), choice) is some(next) {
-        @can_end_kindly(next, count - choice.drop_count())
+    @may_offer(state, u8(piece))
+      and not @is_spared_spec(state, u8(piece))
+      and every choice: Choice {
+        if @after(state, u8(piece), choice) is some(next) {
+          @can_end_with_no_spared_piece(next, count - choice.drop_count())
+        }
       }
-    }
   }
 }
 

@@ -110,7 +110,7 @@ pub inline fn on_base(top: State, base: Base) -> State { State { ..top, stack: t
 pub fn Ledger.deals_a_spared_piece(self, game: Game) -> Bool {
   claim if @is_laid_out() {
     result == any state: State {
-      @threat_in(state) is some(threat) and game.is_spared(state, threat.piece)
+      @threat_in(state) is some(threat) and game.is_spared_spec(state, threat.piece)
     }
   }
 
@@ -118,7 +118,7 @@ pub fn Ledger.deals_a_spared_piece(self, game: Game) -> Bool {
     (top, page) = (@pages.key_at(at), @pages.value_at(at))
     for number, span in @spans_of(page) {
       invariant if @is_laid_out() {
-        every done in 0..number { @span_is_kind(game, top, page, done) }
+        every done in 0..number { @span_deals_no_spared_piece(game, top, page, done) }
       }
 
       bases = @bases_in(page, number)
@@ -128,11 +128,11 @@ pub fn Ledger.deals_a_spared_piece(self, game: Game) -> Bool {
         the_last_base_decides(self, game, top, page, number)
       }
 
-      if game.spares(on_base(top, highest), span.threat.piece) { return true }
+      if game.is_spared(on_base(top, highest), span.threat.piece) { return true }
     }
   }
 
-  proof if @is_laid_out() { every_page_is_kind(self, game) }
+  proof if @is_laid_out() { no_page_deals_a_spared_piece(self, game) }
   false
 }
 

@@ -207,7 +207,7 @@ fn solve(file: cli.File, options: Solve) {
         == verdict_for(solution.plan.stated_count())
           + "\n"
           + numbers
-          + if solution.plan.is_unkind(game) { mercy_line + "\n" } else { "" }
+          + if solution.plan.deals_a_spared_piece_spec(game) { mercy_line + "\n" } else { "" }
   }
 
   claim if succeeds { io.write_stdout returned _ }
@@ -271,7 +271,7 @@ fn check(game: Game, file: cli.File) {
 
   claim if succeeds {
     last read_winning_plan(_, _) returned plan
-      and Console.print.calls.size == if plan.is_unkind(game) { 3 } else { 2 }
+      and Console.print.calls.size == if plan.deals_a_spared_piece_spec(game) { 3 } else { 2 }
   }
 
   plan = read_winning_plan(game, file)

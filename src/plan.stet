@@ -64,34 +64,46 @@ spec fn Plan.threat_in(self, state: State) -> Threat? {
 }
 
 // Whether the dealer deals a piece that's spared, in any state that the plan lists.
-pub spec fn Plan.is_unkind(self, game: Game) -> Bool {
+pub spec fn Plan.deals_a_spared_piece_spec(self, game: Game) -> Bool {
   any state: State {
-    @threat_in(state) is some(threat) and game.is_spared(state, threat.piece)
+    @threat_in(state) is some(threat) and game.is_spared_spec(state, threat.piece)
+  }
+}
+
+// Whether mercy has to give way for the dealer to follow the plan.
+pub fn Plan.deals_a_spared_piece(self, game: Game) -> Bool {
+  claim if @passes(game) { result == @deals_a_spared_piece_spec(game) }
+
+  if game.mercy.pieces == 0 { return false }
+  match self {
+    :listed(:survival(_)) => false
+    :listed(:dealer(threats)) => threats.any((state, threat) => game.is_spared(state, threat.piece))
+    :paged(ledger) => ledger.deals_a_spared_piece(game)
   }
 }
 
 // Any other plan's "No" rests on no such piece.
-pub proof fn a_kind_plan_wins_kindly(game: Game, plan: Plan) {
-  require plan.passes(game), not plan.is_unkind(game)
-  claim if plan.stated_count() is some(count) { game.can_end_kindly(start, count) }
+pub proof fn other_plans_need_no_spared_piece(game: Game, plan: Plan) {
+  require plan.passes(game), not plan.deals_a_spared_piece_spec(game)
+  claim if plan.stated_count() is some(count) { game.can_end_with_no_spared_piece(start, count) }
 
-  if plan.stated_count() is some(count) { kind_threats_end_the_game(game, plan, start, count) }
+  if plan.stated_count() is some(count) { threats_need_no_spared_piece(game, plan, start, count) }
 }
 
-proof fn kind_threats_end_the_game(game: Game, plan: Plan, state: State, count: Int) {
-  require plan.passes(game), not plan.is_unkind(game)
+proof fn threats_need_no_spared_piece(game: Game, plan: Plan, state: State, count: Int) {
+  require plan.passes(game), not plan.deals_a_spared_piece_spec(game)
   require plan.threat_in(state) is some(threat) and threat.within <= count
   decreases count + game.aids.empty_places(state.hand)
-  claim game.can_end_kindly(state, count)
+  claim game.can_end_with_no_spared_piece(state, count)
 
   if plan.threat_in(state) is some(own) {
     prove every choice: Choice {
       if game.after(state, own.piece, choice) is some(next) {
-        game.can_end_kindly(next, count - choice.drop_count())
+        game.can_end_with_no_spared_piece(next, count - choice.drop_count())
       }
     } by {
       if game.after(state, own.piece, choice) is some(next) {
-        kind_threats_end_the_game(game, plan, next, count - choice.drop_count())
+        threats_need_no_spared_piece(game, plan, next, count - choice.drop_count())
       }
     }
   }
@@ -122,18 +134,6 @@ pub fn Plan.pieces_to_end(self) -> Int? {
     :listed(:survival(_)) => none
     :listed(:dealer(threats)) => Int(threats[start].within)
     :paged(ledger) => Int(ledger.get(start)?.within else panic("the start is listed"))
-  }
-}
-
-// Whether mercy has to give way for the dealer to follow the plan.
-pub fn Plan.deals_a_spared_piece(self, game: Game) -> Bool {
-  claim if @passes(game) { result == @is_unkind(game) }
-
-  if game.mercy.pieces == 0 { return false }
-  match self {
-    :listed(:survival(_)) => false
-    :listed(:dealer(threats)) => threats.any((state, threat) => game.spares(state, threat.piece))
-    :paged(ledger) => ledger.deals_a_spared_piece(game)
   }
 }
 

@@ -77,16 +77,23 @@ proof fn all_the_pages_are_the_whole(ledger: Ledger, threats: Threats) {
 
 // Looking for a piece that's spared.
 
-spec fn Ledger.span_is_kind(self, game: Game, top: State, page: Page, number: Int) -> Bool {
+spec fn Ledger.span_deals_no_spared_piece(
+  self,
+  game: Game,
+  top: State,
+  page: Page,
+  number: Int,
+) -> Bool {
   require @is_page(page), 0 <= number < page.span_count
 
   every base in @bases_in(page, number) {
-    not game.is_spared(on_base(top, base), @spans_of(page)[number].threat.piece)
+    not game.is_spared_spec(on_base(top, base), @spans_of(page)[number].threat.piece)
   }
 }
 
-spec fn Ledger.page_is_kind(self, game: Game, top: State, page: Page) -> Bool {
-  @is_page(page) and every number in 0..page.span_count { @span_is_kind(game, top, page, number) }
+spec fn Ledger.page_deals_no_spared_piece(self, game: Game, top: State, page: Page) -> Bool {
+  @is_page(page)
+    and every number in 0..page.span_count { @span_deals_no_spared_piece(game, top, page, number) }
 }
 
 proof fn a_lower_base_is_no_higher(game: Game, top: State, lower: Base, base: Base) {
@@ -102,24 +109,24 @@ proof fn the_last_base_decides(ledger: Ledger, game: Game, top: State, page: Pag
 
   spec bases = ledger.bases_in(page, number)
   spec piece = ledger.spans_of(page)[number].threat.piece
-  claim if bases.last() is some(last) and not game.is_spared(on_base(top, last), piece) {
-    ledger.span_is_kind(game, top, page, number)
+  claim if bases.last() is some(last) and not game.is_spared_spec(on_base(top, last), piece) {
+    ledger.span_deals_no_spared_piece(game, top, page, number)
   }
 
-  if bases.last() is some(last) and not game.is_spared(on_base(top, last), piece) {
-    prove every base in bases { not game.is_spared(on_base(top, base), piece) } by {
-      if game.is_spared(on_base(top, base), piece) {
+  if bases.last() is some(last) and not game.is_spared_spec(on_base(top, last), piece) {
+    prove every base in bases { not game.is_spared_spec(on_base(top, base), piece) } by {
+      if game.is_spared_spec(on_base(top, base), piece) {
         a_lower_base_is_no_higher(game, top, base, last)
       }
     }
   }
 }
 
-proof fn every_page_is_kind(ledger: Ledger, game: Game) {
+proof fn no_page_deals_a_spared_piece(ledger: Ledger, game: Game) {
   require ledger.is_laid_out()
-  require every top, page in ledger.pages { ledger.page_is_kind(game, top, page) }
+  require every top, page in ledger.pages { ledger.page_deals_no_spared_piece(game, top, page) }
   claim every state: State {
-    if ledger.threat_in(state) is some(threat) { not game.is_spared(state, threat.piece) }
+    if ledger.threat_in(state) is some(threat) { not game.is_spared_spec(state, threat.piece) }
   } by {
     where_a_state_is(ledger, state)
   }
