@@ -2,6 +2,7 @@ import system { FakeDisk }
 import ./game_file
 import ./ledger_writer { Line, game_of, layouts, threats_of }
 import ./strategy { Strategy }
+import ./strategy_writer
 
 with Fs, Disk, FileInfo, FileControl = FakeDisk.new()
 
@@ -35,7 +36,7 @@ test "it reads what was written, in any order and however it's divided" (
   }
 
   var text = List<u8>()
-  strategy_file.write(game, strategy, line => text.extend(line))
+  strategy_writer.write(game, strategy, line => text.extend(line))
   expect read_as_ledger(game, text, Sizes { portion: portion % 2000 + 1, buffer: 600 }) == strategy
 }
 

@@ -1,4 +1,4 @@
-// Writes a ledger as text, in the format of strategy_file.stet.
+// Writes a ledger as text, in the format of strategy_writer.stet.
 //
 // A page's lines differ in little but the drawing of the base. So each is a copy of a line with an
 // empty base, in which the base's cells are then filled in.
@@ -17,11 +17,12 @@ import ./ledger_text {
   the_pages_list_the_ledger,
 }
 import ./strategy { Threat }
-import ./strategy_file {
-  Listings, Sent, a_threat_reads_back, hand_text, memory_word, send, state_text,
-  the_headings_read_back, threat_text,
-}
+import ./strategy_file { Listings }
 import ./strategy_text { Listing, is_dealer_text, more_of_a_dealer_text, one_line_is_a_list }
+import ./strategy_writer {
+  Sent, a_threat_reads_back, hand_text, memory_word, send, state_text, the_headings_read_back,
+  threat_text,
+}
 import ./well { has }
 
 const heading = "dealer strategy\n"
@@ -190,7 +191,7 @@ simd fn Buffer.add_page(
   (top, page) = (ledger.pages.key_at(position), ledger.pages.value_at(position))
   var line = replace(edit @line, "")
   line.clear()
-  strategy_file.write_state(game, top, edit line)
+  strategy_writer.write_state(game, top, edit line)
   state_size = line.size
   drawing_end = 3 + line[3..].find_or_end(' ')
   proof where_the_drawing_ends(game, top, drawing_end)
@@ -211,7 +212,7 @@ simd fn Buffer.add_page(
       @add_plainly(game, top, bases, span.threat)
     } else {
       line.truncate(state_size)
-      strategy_file.write_threat(game, span.threat, edit line)
+      strategy_writer.write_threat(game, span.threat, edit line)
       @add_copies(line, drawing, drawing_end - drawing.layout.size, bases)
     }
   }
@@ -227,8 +228,8 @@ fn Buffer.add_plainly(edit self, game: Game, top: State, bases: [Base], threat: 
     invariant @text() == old @text() + span_text(game, top, bases[..at], threat)
 
     line.clear()
-    strategy_file.write_state(game, on_base(top, base), edit line)
-    strategy_file.write_threat(game, threat, edit line)
+    strategy_writer.write_state(game, on_base(top, base), edit line)
+    strategy_writer.write_threat(game, threat, edit line)
     @add(line)
   }
 }

@@ -63,7 +63,7 @@ test "the text is what the plain writer makes" (
   buffer_lines = if is_divided { 1 } else { default_buffer_lines }
   var text = List<u8>(), expected = List<u8>()
   write(game, ledger, bytes => text.extend(bytes), buffer_lines)
-  strategy_file.write(game, ledger.plain(), line => expected.extend(line))
+  strategy_writer.write(game, ledger.plain(), line => expected.extend(line))
   expect text.utf8_lossy() == expected.utf8_lossy()
 
   file_changes.save_by_writer(
@@ -80,7 +80,7 @@ test "nothing is lost between batches" {
   ledger = ledger_of(Map.of(states, state => (state, Threat { piece: 0, within: 1 })), 8)
   var text = List<u8>(), expected = List<u8>()
   write(game, ledger, bytes => text.extend(bytes), 1)
-  strategy_file.write(game, ledger.plain(), line => expected.extend(line))
+  strategy_writer.write(game, ledger.plain(), line => expected.extend(line))
   file_changes.save_by_writer("saved", (edit out) => write_to(game, ledger, edit out, _ => {}, 1))
   expect text == expected and Fs.files["saved"] == expected
 }

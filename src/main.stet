@@ -15,6 +15,7 @@ import ./solution { Solution }
 import ./solver { StateLimit }
 import ./strategy { Flaw, Strategy, is_closed }
 import ./strategy_file { is_file_of }
+import ./strategy_writer
 
 // Decides whether a falling-block game can be survived forever.
 data Options { command: Command }
@@ -125,7 +126,7 @@ fn read_large_ledger(game: Game, file: cli.File) -> Ledger? {
 
 fn describe(game: Game, flaw: Flaw) -> Text {
   var place = ""
-  strategy_file.write_state(game, flaw.state, edit place)
+  strategy_writer.write_state(game, flaw.state, edit place)
   if flaw.piece is some(piece) { place.add(", piece {Char(game.pieces[piece].name)}") }
   "{place}: {flaw.problem.message}"
 }

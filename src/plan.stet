@@ -6,8 +6,8 @@ import ./ledger { Ledger, a_winning_ledger_ends_the_game, the_plain_check_agrees
 import ./ledger_text { says_ledger }
 import ./ledger_writer
 import ./strategy { Strategy, Threat, a_checked_strategy_settles_the_game, is_closed }
-import ./strategy_file { Sent }
 import ./strategy_text { say_strategy, statements }
+import ./strategy_writer { Sent }
 
 pub type Plan = listed(Strategy) | paged(Ledger)
 
@@ -149,7 +149,7 @@ pub fn Plan.write<E>(self, game: Game, add: fn([u8]) fails E) -> ignorable Sent 
   claim if succeeds and @passes(game) { @is_said_by(game, result) }
 
   match self {
-    :listed(strategy) => strategy_file.write(game, strategy, add)
+    :listed(strategy) => strategy_writer.write(game, strategy, add)
     :paged(ledger) => ledger_writer.write(game, ledger, add)
   }
 }
@@ -164,7 +164,7 @@ pub fn Plan.write_to(
   claim if succeeds and @passes(game) { @is_said_by(game, result) }
 
   match self {
-    :listed(strategy) => strategy_file.write(game, strategy, line => {
+    :listed(strategy) => strategy_writer.write(game, strategy, line => {
       between_writes(out)
       out.add(line)
     })

@@ -5,7 +5,7 @@ import ./game { Choice, Game, State, start }
 import ./hand { Hand, Turn }
 import ./piece { PieceId }
 import ./strategy { Answers, Strategy, Threats, choice_for }
-import ./strategy_file
+import ./strategy_writer
 import ./well { Cells, Well }
 
 const page_width = 80
@@ -127,13 +127,13 @@ fn frame_lines(game: Game, frame: Frame, number: Int) -> List<Text> {
   lines.push("+{"--".repeat(width)}+")
   if game.aids.preview > 0 {
     var line = ""
-    strategy_file.write_queue(game, frame.hand, edit line)
+    strategy_writer.write_queue(game, frame.hand, edit line)
     lines.push(line)
   }
 
   if game.aids.has_hold {
     var line = ""
-    strategy_file.write_held(game, frame.hand, edit line)
+    strategy_writer.write_held(game, frame.hand, edit line)
     lines.push(line)
   }
 

@@ -3,6 +3,7 @@ import ./hand { Aids }
 import ./model { Sample }
 import ./solver
 import ./strategy { answers_if_spared, sparing }
+import ./strategy_file
 
 test "a game lasts as long as the verdict says" (sample: Sample, seed: u64) {
   set_time_limit(120s)

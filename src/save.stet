@@ -2,11 +2,10 @@
 import file_changes
 import file_details
 import io
-import system
 import ./game { Game }
 import ./plan { Plan }
 import ./signal_watch { Watch }
-import ./strategy_file { Sent }
+import ./strategy_writer { Sent }
 
 // Returns what it passed to the file.
 pub fn save_strategy(game: Game, plan: Plan, path: Path) -> ignorable Sent {

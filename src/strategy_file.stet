@@ -1,22 +1,21 @@
-// Writes and reads a strategy as text, with a line for each state. README.md has the format.
+// The plain reader: reads a strategy from text, which has a line for each state. README.md has the
+// format.
 part proofs/strategy_file
 
 import io
 import system
 import ./dealer { Memory }
-import ./game { Choice, Game, State, Step, find_piece }
+import ./game { Choice, Game, State, find_piece }
 import ./game_file { is_comment }
-import ./hand { Hand, a_hand_is_its_pieces, empty_hand, one_or_none }
+import ./hand { Hand, a_hand_is_its_pieces, empty_hand }
 import ./piece { PieceId, Placement }
 import ./strategy { Answer, Answers, Strategy, Threat, Threats }
 import ./strategy_text {
-  Listing, Words, a_line_says_one_lot_of_answers, a_line_says_one_threat, adding_a_word,
-  are_answers, ending_a_line, ends_a_line, is_answer, is_bag, is_dealer_text, is_memory, is_name,
-  is_number, is_threat_line, is_word, joining_texts, more_of_a_dealer_text, one_line_is_a_list,
-  one_more_line, one_word, say_answers, say_dealer, say_strategy, say_survival, say_threat,
-  statement, statements, are_names, is_move, is_place, say_state, state_size,
+  Listing, Words, a_line_says_one_lot_of_answers, a_line_says_one_threat, are_answers, are_names,
+  ends_a_line, is_answer, is_bag, is_memory, is_move, is_name, is_place, one_more_line, say_answers,
+  say_dealer, say_state, say_strategy, say_survival, say_threat, state_size, statement, statements,
 }
-import ./well { a_stack_has_a_drawing, has, same_cells_are_equal, word_bits }
+import ./well { has, same_cells_are_equal }
 
 pub table Problem | message: Str {
   no_heading      | "expected `survival strategy` or `dealer strategy`"
@@ -38,152 +37,6 @@ pub fn Problem.message_for(self, game: Game) -> Text {
   queue = if game.aids.preview > 0 { " next QUEUE" } else { "" }
   held = if game.aids.has_hold { " held NAME" } else { "" }
   @message.replace("MEMORY", "MEMORY{queue}{held}")
-}
-
-// All that a writer has passed on, for claims. It isn't kept as the program runs.
-pub type Sent = ProofOnly<List<u8>>
-
-// Passes the text to `add`, a line at a time.
-pub fn write<E>(game: Game, strategy: Strategy, add: fn([u8]) fails E) -> ignorable Sent {
-  claim if succeeds { say_strategy(game, statements(result), strategy) }
-
-  var line = "", sent: Sent = proof_only([])
-  proof the_headings_read_back()
-  match strategy {
-    :survival(listed) => {
-      send("survival strategy\n", add, edit sent)
-      for at in 0..listed.size {
-        invariant ends_a_line(sent)
-          and say_survival(game, statements(sent), listed.entry_list()[..at])
-
-        line.clear()
-        write_answers(game, listed.key_at(at), listed.value_at(at), edit line)
-        proof joining_texts(sent, line)
-        send(line, add, edit sent)
-      }
-    }
-    :dealer(listed) => {
-      send("dealer strategy\n", add, edit sent)
-      for at in 0..listed.size {
-        invariant is_dealer_text(game, sent, listed.entry_list()[..at])
-
-        line.clear()
-        write_state(game, listed.key_at(at), edit line)
-        write_threat(game, listed.value_at(at), edit line)
-        spec listing = listed.entry_list()[at]
-        proof {
-          a_threat_reads_back(game, listing)
-          one_line_is_a_list(game, line, listing)
-          more_of_a_dealer_text(game, sent, listed.entry_list()[..at], line, [listing])
-        }
-
-        send(line, add, edit sent)
-      }
-    }
-  }
-
-  sent
-}
-
-// A writer calls `add` only through this.
-pub inline fn send<E>(bytes: [u8], add: fn([u8]) fails E, edit sent: Sent) {
-  add(bytes)
-  sent = proof_only(sent + bytes)
-}
-
-// allow(slow-guard): a queue has at most six places
-pub fn write_state(game: Game, state: State, edit out: Text) {
-  require game.can_hold(state)
-  claim out == old out + state_text(game, state)
-
-  out.add("at ")
-  game.well.draw(state.stack, edit out)
-  out.push(' ')
-  match game.dealer.rule {
-    :cycle(_) => out.add("{state.memory}")
-    _ if state.memory == 0 => out.push('-')
-    :no_repeat => out.push(game.pieces[Int(state.memory) - 1].name)
-    :free | :bag => write_bag(game, state.memory, edit out)
-  }
-
-  if game.aids.preview > 0 {
-    out.push(' ')
-    write_queue(game, state.hand, edit out)
-  }
-
-  if game.aids.has_hold {
-    out.push(' ')
-    write_held(game, state.hand, edit out)
-  }
-}
-
-pub fn write_queue(game: Game, hand: Hand, edit out: Text) {
-  claim out == old out + "next " + names_word(game, hand.queue())
-
-  out.add("next ")
-  if hand.queue_size() == 0 { out.push('-') }
-  for at in 0..hand.queue_size() { out.push(game.pieces[hand.queued(at)].name) }
-}
-
-pub fn write_held(game: Game, hand: Hand, edit out: Text) {
-  claim out == old out + "held " + names_word(game, one_or_none(hand.held()))
-
-  out.add("held ")
-  out.push(if hand.held() is some(piece) { game.pieces[piece].name } else { '-' })
-}
-
-fn write_bag(game: Game, dealt: Memory, edit out: Text) {
-  claim out == old out + bag_word(game, dealt, game.pieces.size)
-
-  for id, piece in game.pieces {
-    if (dealt >> id) & 1 == 1 { out.push(piece.name) }
-  }
-}
-
-// Writes the rest of a line, after its state.
-pub fn write_threat(game: Game, threat: Threat, edit out: Text) {
-  require threat.piece < game.pieces.size
-  claim out == old out + threat_text(game, threat)
-
-  out.add(" deal ")
-  out.push(game.pieces[threat.piece].name)
-  out.add(" within {threat.within}\n")
-}
-
-// Writes a whole line.
-fn write_answers(game: Game, state: State, answers: [Answer], edit line: Text) {
-  require line.is_empty()
-  require every at, answer in answers {
-    every earlier in 0..at { answers[earlier].piece != answer.piece }
-  }
-
-  claim ends_a_line(line)
-    and statements(line) is [words]
-    and say_answers(game, words, state, answers)
-
-  write_state(game, state, edit line)
-  line.add(" answer")
-  proof answers_begin(game, state)
-  for at, answer in answers {
-    step = game.step(state.hand, answer.piece, answer.choice) else panic("the answer is allowed")
-    name = game.pieces[answer.piece].name
-    proof one_more_answer(game, line, state, answers, at, step)
-    line.push(' ')
-    line.push(name)
-    line.push(':')
-    write_move(answer.choice.uses_hold, step.placement, edit line)
-  }
-
-  proof answers_end(game, line, state, answers)
-  line.push('\n')
-}
-
-fn write_move(uses_hold: Bool, dropped: Placement?, edit out: Text) {
-  claim out == old out + move_word(uses_hold, dropped)
-
-  placement = dropped else return out.add(if uses_hold { "hold" } else { "wait" })
-  if uses_hold { out.add("hold,") }
-  out.add("{placement.turns},{placement.column}")
 }
 
 // A file may be too large to hold as text, so it's read a line at a time.
@@ -636,47 +489,4 @@ spec fn is_new_threat(game: Game, words: Words, listed: Threats) -> Bool {
   any line: Listing {
     say_threat(game, words, line.key, line.value) and not listed.has(line.key)
   }
-}
-
-pub spec fn state_text(game: Game, state: State) -> [u8] {
-  "at "
-    + game.well.drawing(state.stack)
-    + " "
-    + memory_word(game, state.memory)
-    + hand_text(game, state.hand)
-}
-
-pub spec fn hand_text(game: Game, hand: Hand) -> [u8] {
-  (if game.aids.preview > 0 { " next " + names_word(game, hand.queue()) } else { [] })
-    + if game.aids.has_hold { " held " + names_word(game, one_or_none(hand.held())) } else { [] }
-}
-
-spec fn names_word(game: Game, pieces: [PieceId]) -> [u8] {
-  if pieces.is_empty() { "-" } else { pieces.map(piece => game.pieces.get(piece)?.name else '?') }
-}
-
-pub spec fn memory_word(game: Game, memory: Memory) -> [u8] {
-  match game.dealer.rule {
-    :cycle(_) => signed_decimal(memory)
-    _ if memory == 0 => "-"
-    :no_repeat => [game.pieces.get(memory - 1)?.name else '?']
-    :free | :bag => bag_word(game, memory, game.pieces.size)
-  }
-}
-
-// The names of those of the first few pieces that are in the set.
-spec fn bag_word(game: Game, dealt: Memory, count: Int) -> [u8] {
-  require count <= game.pieces.size
-
-  if count <= 0 { return [] }
-  bag_word(game, dealt, count - 1)
-    + if has(dealt, count - 1) { [game.pieces[count - 1].name] } else { [] }
-}
-
-pub spec fn threat_text(game: Game, threat: Threat) -> [u8] {
-  " deal "
-    + [game.pieces.get(threat.piece)?.name else '?']
-    + " within "
-    + signed_decimal(threat.within)
-    + "\n"
 }

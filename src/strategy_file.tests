@@ -2,10 +2,11 @@ import ./game_file
 import ./hand { Aids, hand_of }
 import ./model { Sample }
 import ./solver
+import ./strategy_writer
 
 fn text_of(game: Game, strategy: Strategy) -> Text {
   var bytes = List<u8>()
-  write(game, strategy, line => bytes.extend(line))
+  strategy_writer.write(game, strategy, line => bytes.extend(line))
   bytes.utf8_lossy()
 }
 
