@@ -1,5 +1,5 @@
 // Reads a dealer's strategy into a ledger, on all cores. It takes lines in any order, but is
-// quickest if those that share a top are side by side. It leaves it to strategy_file.stet to say
+// quickest if those that share a top are side by side. It leaves it to strategy_reader.stet to say
 // what's wrong with a file.
 //
 // Most lines differ from the one before only in the cells of the base. Those are recognized by
@@ -17,7 +17,7 @@ import ./ledger { Base, BaseBits, Ledger, on_base }
 import ./ledger_text { says_ledger, span_listed, top_of }
 import ./pattern { Pattern, what_matches_say }
 import ./portion { Portion, is_split }
-import ./strategy_file
+import ./strategy_reader
 import ./strategy_text {
   Listing, Words, ends_a_line, joining_texts, one_more_line, say_dealer, say_threats, statement,
   statements,
@@ -251,12 +251,12 @@ fn Parser.add_line(
   if is_comment(line) { return }
   words = line.words().list()
   if @needs_heading {
-    if strategy_file.read_heading(words) is not :dealer(_) { fail Unreadable {} }
+    if strategy_reader.read_heading(words) is not :dealer(_) { fail Unreadable {} }
     @needs_heading = false
     return
   }
 
-  (state, threat) = strategy_file.read_threat(game, words)
+  (state, threat) = strategy_reader.read_threat(game, words)
   spec listing = Listing { key: state, value: threat }
   (top, base) = (
     State { ..state, stack: state.stack & ~drawing.base_cells },

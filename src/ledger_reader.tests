@@ -7,7 +7,7 @@ import ./strategy_writer
 with Fs, Disk, FileInfo, FileControl = FakeDisk.new()
 
 fn read_plainly(game: Game, text: [u8]) -> Strategy? {
-  strategy_file.read(game, text) catch _ { none }
+  strategy_reader.read(game, text) catch _ { none }
 }
 
 // Like the plain reader, it returns none if a state is listed twice.

@@ -4,8 +4,10 @@ part proofs/ledger_text
 import ./game { Game, State }
 import ./ledger { Base, BaseBits, Ledger, Span, a_top_and_a_base, are_in_order, on_base, start_of }
 import ./strategy { Threat, Threats }
-import ./strategy_file { Listings, is_a_strategy }
-import ./strategy_text { Listing, a_line_says_one_threat, say_dealer, statements }
+import ./strategy_reader
+import ./strategy_text {
+  Listing, Listings, a_line_says_one_threat, is_a_strategy, say_dealer, statements,
+}
 
 // Whether the text is a dealer's strategy with the ledger's lines, in any order.
 pub spec fn says_ledger(game: Game, text: [u8], ledger: Ledger) -> Bool {
@@ -24,8 +26,8 @@ pub spec fn lists_just(ledger: Ledger, listed: [Listing]) -> Bool {
 // The plain reader takes such a text to be the same strategy.
 pub proof fn the_plain_reader_agrees(game: Game, text: [u8], ledger: Ledger) {
   require says_ledger(game, text, ledger)
-  claim not (strategy_file.read(game, text) fails _)
-  claim if strategy_file.read(game, text) returns read {
+  claim not (strategy_reader.read(game, text) fails _)
+  claim if strategy_reader.read(game, text) returns read {
     read is :dealer(threats)
       and every state: State { threats.get(state) == ledger.threat_in(state) }
   }

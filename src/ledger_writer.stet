@@ -17,8 +17,9 @@ import ./ledger_text {
   the_pages_list_the_ledger,
 }
 import ./strategy { Threat }
-import ./strategy_file { Listings }
-import ./strategy_text { Listing, is_dealer_text, more_of_a_dealer_text, one_line_is_a_list }
+import ./strategy_text {
+  Listing, Listings, is_dealer_text, more_of_a_dealer_text, one_line_is_a_list,
+}
 import ./strategy_writer {
   Sent, a_threat_reads_back, hand_text, memory_word, send, state_text, the_headings_read_back,
   threat_text,

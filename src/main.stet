@@ -14,7 +14,7 @@ import ./save { save_strategy }
 import ./solution { Solution }
 import ./solver { StateLimit }
 import ./strategy { Flaw, Strategy, is_closed }
-import ./strategy_file { is_file_of }
+import ./strategy_reader { is_file_of }
 import ./strategy_writer
 
 // Decides whether a falling-block game can be survived forever.
@@ -70,9 +70,9 @@ fn read_winning_strategy(game: Game, file: cli.File) -> Strategy {
     if succeeds and io.holds(file.path().display(), contents) { is_file_of(game, contents, result) }
   }
 
-  strategy = strategy_file.load(game, file.path()) catch e {
+  strategy = strategy_reader.load(game, file.path()) catch e {
     fail match e {
-      strategy_file.Mistake(mistake) =>
+      strategy_reader.Mistake(mistake) =>
         mistake_in(file, mistake.line_number, mistake.problem.message_for(game))
       io.Error(error) => Failure { exit: :bad_input, message: error.unquoted() }
     }

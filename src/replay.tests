@@ -3,7 +3,7 @@ import ./hand { Aids }
 import ./model { Sample }
 import ./solver
 import ./strategy { answers_if_spared, sparing }
-import ./strategy_file
+import ./strategy_reader
 
 test "a game lasts as long as the verdict says" (sample: Sample, seed: u64) {
   set_time_limit(120s)
@@ -43,7 +43,7 @@ test "frames wrap at the edge of the page" {
 
 fn shown(description: Str, aids: Aids, text: Str, count: Size = 0) -> Text {
   game = Game { ..game_file.read(description), aids }
-  strategy = strategy_file.read(game, text)
+  strategy = strategy_reader.read(game, text)
   expect strategy.find_flaw(game) is none
   var drawing = List<u8>()
   show(game, strategy, count, 1, bytes => drawing.extend(bytes))

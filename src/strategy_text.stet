@@ -33,6 +33,19 @@ pub spec fn say_strategy(game: Game, lines: [Words], strategy: Strategy) -> Bool
   }
 }
 
+// A list of lines that's as long as a proof needs.
+pub spec data Listings { all: List<Listing> }
+
+// Whether the statements are a strategy's heading and lines, with no state listed twice.
+pub spec fn is_a_strategy(game: Game, lines: [Words]) -> Bool {
+  (any listed: Listings {
+    say_dealer(game, lines, listed.all) and listed.all.all_distinct(entry => entry.key)
+  })
+    or any listed: List<MapEntry<State, List<Answer>>> {
+      say_survival(game, lines, listed) and listed.all_distinct(entry => entry.key)
+    }
+}
+
 pub spec fn say_survival(
   game: Game,
   lines: [Words],

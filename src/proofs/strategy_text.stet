@@ -43,6 +43,24 @@ pub proof fn a_line_says_one_lot_of_answers(
   }
 }
 
+// So the plain reader takes a text that says a strategy to be just that strategy.
+pub proof fn a_text_says_one_strategy(game: Game, lines: [Words], a: Strategy, b: Strategy) {
+  require say_strategy(game, lines, a), say_strategy(game, lines, b)
+  claim a == b and is_a_strategy(game, lines)
+
+  if a is :dealer(first) and b is :dealer(second) {
+    prove every at, entry in first.entry_list() { entry == second.entry_list()[at] } by {
+      a_line_says_one_threat(game, lines[at + 1], entry, second.entry_list()[at])
+    }
+  }
+
+  if a is :survival(first) and b is :survival(second) {
+    prove every at, entry in first.entry_list() { entry == second.entry_list()[at] } by {
+      a_line_says_one_lot_of_answers(game, lines[at + 1], entry, second.entry_list()[at])
+    }
+  }
+}
+
 pub proof fn one_word(word: [u8]) {
   require is_word(word)
   claim word.word_list() == [word]

@@ -1,5 +1,31 @@
-// The lemmas behind the claims in strategy_file.stet.
-part of strategy_file
+// The spec words and the lemmas behind the claims in strategy_reader.stet.
+part of strategy_reader
+
+spec fn Reader.has_read(self, game: Game, lines: [Words]) -> Bool {
+  if @strategy is some(strategy) { say_strategy(game, lines, strategy) } else { lines.is_empty() }
+}
+
+// Whether the line is one that may come next.
+spec fn Reader.can_take(self, game: Game, line: [u8]) -> Bool {
+  [words] = statement(line) else return true
+  match @strategy {
+    none => words is ["survival" | "dealer", "strategy"]
+    some(:survival(listed)) => are_new_answers(game, words, listed)
+    some(:dealer(listed)) => is_new_threat(game, words, listed)
+  }
+}
+
+spec fn are_new_answers(game: Game, words: Words, listed: Answers) -> Bool {
+  any line: MapEntry<State, List<Answer>> {
+    say_answers(game, words, line.key, line.value) and not listed.has(line.key)
+  }
+}
+
+spec fn is_new_threat(game: Game, words: Words, listed: Threats) -> Bool {
+  any line: Listing {
+    say_threat(game, words, line.key, line.value) and not listed.has(line.key)
+  }
+}
 
 spec fn has_labels(game: Game, words: Words) -> Bool {
   words.size >= state_size(game)
@@ -83,23 +109,5 @@ proof fn the_next_answers_are_new(
 
   prove every at, entry in answers.entry_list() { entry == listed[at] } by {
     a_line_says_one_lot_of_answers(game, lines[at + 1], entry, listed[at])
-  }
-}
-
-// So the plain reader takes a text that says a strategy to be just that strategy.
-pub proof fn a_text_says_one_strategy(game: Game, lines: [Words], a: Strategy, b: Strategy) {
-  require say_strategy(game, lines, a), say_strategy(game, lines, b)
-  claim a == b and is_a_strategy(game, lines)
-
-  if a is :dealer(first) and b is :dealer(second) {
-    prove every at, entry in first.entry_list() { entry == second.entry_list()[at] } by {
-      a_line_says_one_threat(game, lines[at + 1], entry, second.entry_list()[at])
-    }
-  }
-
-  if a is :survival(first) and b is :survival(second) {
-    prove every at, entry in first.entry_list() { entry == second.entry_list()[at] } by {
-      a_line_says_one_lot_of_answers(game, lines[at + 1], entry, second.entry_list()[at])
-    }
   }
 }

@@ -1,6 +1,6 @@
 // The plain reader: reads a strategy from text, which has a line for each state. README.md has the
 // format.
-part proofs/strategy_file
+part proofs/strategy_reader
 
 import io
 import system
@@ -11,9 +11,10 @@ import ./hand { Hand, a_hand_is_its_pieces, empty_hand }
 import ./piece { PieceId, Placement }
 import ./strategy { Answer, Answers, Strategy, Threat, Threats }
 import ./strategy_text {
-  Listing, Words, a_line_says_one_lot_of_answers, a_line_says_one_threat, are_answers, are_names,
-  ends_a_line, is_answer, is_bag, is_memory, is_move, is_name, is_place, one_more_line, say_answers,
-  say_dealer, say_state, say_strategy, say_survival, say_threat, state_size, statement, statements,
+  Listing, Listings, Words, a_text_says_one_strategy, is_a_strategy, a_line_says_one_lot_of_answers,
+  a_line_says_one_threat, are_answers, are_names, ends_a_line, is_answer, is_bag, is_memory,
+  is_move, is_name, is_place, one_more_line, say_answers, say_dealer, say_state, say_strategy,
+  say_survival, say_threat, state_size, statement, statements,
 }
 import ./well { has, same_cells_are_equal }
 
@@ -185,7 +186,10 @@ spec fn mark_size(contents: [u8]) -> Int {
   if byte_order_mark.is_prefix_of(contents) { byte_order_mark.size } else { 0 }
 }
 
-// Reads a whole text, as `load` reads a file.
+// Reads a whole text, with the same Reader as `load`. The command never calls this, since a file
+// may be too large to hold. It's here because it uses no file: claims can say through it that the
+// Reader accepts every good text, as `the_plain_reader_agrees` does, and tests can give it a
+// string.
 pub fn read(game: Game, text: [u8]) -> Strategy {
   claim if succeeds { say_strategy(game, statements(text), result) }
   claim if is_a_strategy(game, statements(text)) { succeeds }
@@ -450,43 +454,4 @@ fn read_place(text: [u8]) -> Place {
 fn find_placement(placements: [Placement], place: Place) -> u8 {
   number = placements.find_where(each => each.turns == place.turns and each.column == place.column)
   u8(number else fail Problem.no_placement)
-}
-
-// A list of lines that's as long as a proof needs.
-pub spec data Listings { all: List<Listing> }
-
-// Whether the statements are a strategy's heading and lines, with no state listed twice.
-pub spec fn is_a_strategy(game: Game, lines: [Words]) -> Bool {
-  (any listed: Listings {
-    say_dealer(game, lines, listed.all) and listed.all.all_distinct(entry => entry.key)
-  })
-    or any listed: List<MapEntry<State, List<Answer>>> {
-      say_survival(game, lines, listed) and listed.all_distinct(entry => entry.key)
-    }
-}
-
-spec fn Reader.has_read(self, game: Game, lines: [Words]) -> Bool {
-  if @strategy is some(strategy) { say_strategy(game, lines, strategy) } else { lines.is_empty() }
-}
-
-// Whether the line is one that may come next.
-spec fn Reader.can_take(self, game: Game, line: [u8]) -> Bool {
-  [words] = statement(line) else return true
-  match @strategy {
-    none => words is ["survival" | "dealer", "strategy"]
-    some(:survival(listed)) => are_new_answers(game, words, listed)
-    some(:dealer(listed)) => is_new_threat(game, words, listed)
-  }
-}
-
-spec fn are_new_answers(game: Game, words: Words, listed: Answers) -> Bool {
-  any line: MapEntry<State, List<Answer>> {
-    say_answers(game, words, line.key, line.value) and not listed.has(line.key)
-  }
-}
-
-spec fn is_new_threat(game: Game, words: Words, listed: Threats) -> Bool {
-  any line: Listing {
-    say_threat(game, words, line.key, line.value) and not listed.has(line.key)
-  }
 }
