@@ -1,6 +1,7 @@
+import ./fixtures { hand_of }
 import ./game { Game, State }
 import ./game_file
-import ./hand { Aids, hand_of }
+import ./hand { Aids }
 import ./mercy { Mercy }
 import ./number_set { each_number }
 

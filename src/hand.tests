@@ -1,10 +1,6 @@
-pub fn queue_of(hand: Hand) -> List<u8> { List.filled_by(hand.queue_size(), at => hand.queued(at)) }
+import ./fixtures { hand_of }
 
-pub fn hand_of(queue: [PieceId], held: PieceId? = none) -> Hand {
-  var hand = empty_hand
-  for piece in queue { hand = hand.with_queued(piece) }
-  if held is some(piece) { hand.with_held(piece) } else { hand }
-}
+fn queue_of(hand: Hand) -> List<u8> { List.filled_by(hand.queue_size(), at => hand.queued(at)) }
 
 test "a hand does what a list and a place would" (aids: Aids, deals: List<Deal>) {
   var hand = empty_hand, queue = List<u8>(), held: u8? = none

@@ -1,28 +1,25 @@
+import ./fixtures { left_square, room_for_two, sparing, stalling, with_hand, with_stack }
 import ./game_file
 import ./model { Sample }
 import ./packed { Packed }
 import ./removal
-import ./strategy { sparing, stalling, with_hand }
 import ./word_search
 
-// In a well three wide, two squares fit and the third doesn't.
-fn cramped() -> Game { game_file.read("well 3 x 4\npieces O\ndeal any") }
-
 fn promising(promises: [(u64, u32)]) -> Holdout {
-  Map.of(promises, ((stack, count)) => (State { stack, memory: 0 }, count))
+  Map.of(promises, ((stack, count)) => (with_stack(stack), count))
 }
 
 test "a holdout shows as many pieces as it promises, and no more" {
   holdout = promising([(0, 2), (each(0o33, 0o66), 1)])
-  expect lasts(cramped(), holdout, each(0, 1, 2))
-  expect not lasts(cramped(), holdout, 3)
-  expect lasts(cramped(), promising([]), 0) and not lasts(cramped(), promising([]), 1)
+  expect lasts(room_for_two(), holdout, each(0, 1, 2))
+  expect not lasts(room_for_two(), holdout, 3)
+  expect lasts(room_for_two(), promising([]), 0) and not lasts(room_for_two(), promising([]), 1)
 }
 
 test "a promise that can't be kept doesn't pass" {
-  expect not lasts(cramped(), promising([(0, 2)]), 2)
-  expect not lasts(cramped(), promising([(0, 3), (0o33, 1)]), 3)
-  expect not lasts(cramped(), promising([(0, 3), (0o33, 2), (0o3333, 1)]), 3)
+  expect not lasts(room_for_two(), promising([(0, 2)]), 2)
+  expect not lasts(room_for_two(), promising([(0, 3), (0o33, 1)]), 3)
+  expect not lasts(room_for_two(), promising([(0, 3), (0o33, 2), (0o3333, 1)]), 3)
 }
 
 test "every piece that may be offered has to fit" {
@@ -56,7 +53,7 @@ test "a move that drops nothing doesn't count toward a promise" {
 }
 
 test "a piece that mercy keeps back needn't fit" {
-  holdout = promising([(0, 2), (0x33, 1)])
+  holdout = promising([(0, 2), (left_square, 1)])
   expect lasts(sparing(0b10, 1), holdout, 2)
   expect not lasts(each(sparing(0b10, 2), sparing(0b11, 1)), holdout, 2)
 }

@@ -1,28 +1,8 @@
+import ./fixtures { ledger_of, room_for_two, stalling, threats_in_stalling, with_hand }
 import ./game_file
 import ./mercy { Mercy }
 import ./model { Sample }
 import ./solver
-import ./strategy { stalling, threats_in_stalling, with_hand }
-
-pub fn ledger_of(threats: Threats, base_bits: BaseBits) -> Ledger {
-  var ledger = Ledger { base_bits }
-  base_cells = ledger.base_cells()
-  for top, states in threats.keys()
-      .group_by(state => State { ..state, stack: state.stack & ~base_cells }) {
-    var bases = List<Base>()
-    first_span = ledger.spans.size
-    for position, state in states.sorted_by(each => each.stack) {
-      bases.push(u32(state.stack & base_cells))
-      extend_spans(edit ledger.spans, position, threats[state])
-    }
-
-    ledger.sets.push_unique(bases)
-    set = u32(ledger.sets.find(bases) else panic("it was just added"))
-    ledger.pages[top] = Page { set, first_span, span_count: u32(ledger.spans.size - first_span) }
-  }
-
-  ledger
-}
 
 fn threats_for(game: Game) -> Threats? {
   if solver.solve(game).plan.plain() is :dealer(threats) { threats } else { none }
@@ -67,7 +47,7 @@ test "whatever one state is changed to, the two checks agree" {
 }
 
 test "a ledger that isn't laid out as it should be doesn't pass" {
-  game = game_file.read("well 3 x 4\npieces O\ndeal any")
+  game = room_for_two()
   var ledger = ledger_of(threats_for(game) else panic("the dealer wins"), 6)
   expect ledger.surely_wins(game)
 
@@ -91,7 +71,7 @@ test "a ledger that isn't laid out as it should be doesn't pass" {
 
 // The plain check has nothing against such states, but no file could list them.
 test "a ledger with cells outside the well doesn't pass" {
-  game = game_file.read("well 3 x 4\npieces O\ndeal any")
+  game = room_for_two()
   var threats = threats_for(game) else panic("the dealer wins")
   expect ledger_of(threats, 12).surely_wins(game) and not ledger_of(threats, 15).surely_wins(game)
 

@@ -1,6 +1,6 @@
 import system { FakeDisk }
+import ./fixtures { Line, game_of, layouts, ledger_of, threats_of, written }
 import ./game_file
-import ./ledger_writer { Line, game_of, layouts, threats_of }
 import ./strategy { Strategy }
 import ./strategy_writer
 
@@ -30,13 +30,12 @@ test "it reads what was written, in any order and however it's divided" (
   base_bits = usual_base_rows(game.well) * game.well.width
   threats = threats_of(game, base_bits, lines)
   strategy: Strategy = if is_grouped {
-    ledger.ledger_of(threats, base_bits).plain()
+    ledger_of(threats, base_bits).plain()
   } else {
     :dealer(threats)
   }
 
-  var text = List<u8>()
-  strategy_writer.write(game, strategy, line => text.extend(line))
+  text = written(add => strategy_writer.write(game, strategy, add))
   expect read_as_ledger(game, text, Sizes { portion: portion % 2000 + 1, buffer: 600 }) == strategy
 }
 

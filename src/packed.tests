@@ -1,5 +1,5 @@
+import ./fixtures { hand_of }
 import ./game_file
-import ./hand { hand_of }
 import ./model
 
 // Besides some tetrominoes, these have a hollow, a ring and gaps for a stack to pass through.

@@ -1,8 +1,8 @@
+import ./fixtures { answers_if_spared, sparing, written }
 import ./game_file
 import ./hand { Aids }
 import ./model { Sample }
 import ./solver
-import ./strategy { answers_if_spared, sparing }
 import ./strategy_reader
 
 test "a game lasts as long as the verdict says" (sample: Sample, seed: u64) {
@@ -23,15 +23,8 @@ test "a game lasts as long as the verdict says" (sample: Sample, seed: u64) {
 }
 
 fn lines_for_two_frames(game: Game) -> Int {
-  var text = List<u8>()
-  draw(
-    game,
-    2,
-    4,
-    _ => Frame { stack: 0, piece: 0, landed: 1, hand: start.hand },
-    bytes => text.extend(bytes),
-  )
-  text.utf8_lossy().lines().size
+  frame = Frame { stack: 0, piece: 0, landed: 1, hand: start.hand }
+  written(add => draw(game, 2, 4, _ => frame, add)).lines().size
 }
 
 test "frames wrap at the edge of the page" {
@@ -45,9 +38,7 @@ fn shown(description: Str, aids: Aids, text: Str, count: Size = 0) -> Text {
   game = Game { ..game_file.read(description), aids }
   strategy = strategy_reader.read(game, text)
   expect strategy.find_flaw(game) is none
-  var drawing = List<u8>()
-  show(game, strategy, count, 1, bytes => drawing.extend(bytes))
-  drawing.utf8_lossy()
+  written(add => show(game, strategy, count, 1, add))
 }
 
 test "frames stay aligned under a queue that's wider than the well" {

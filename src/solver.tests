@@ -1,6 +1,7 @@
 import random
 import tasks
 import ./explore { TooManyStates }
+import ./fixtures { written }
 import ./game_file
 import ./holdout
 import ./model { Sample }
@@ -87,16 +88,11 @@ test "memory depends on the limit of states, and not on how many moves each has"
   expect solve_within(200, description, 500_000, method) is none
 }
 
-fn text_of(game: Game, plan: Plan) -> List<u8> {
-  var text = List<u8>()
-  plan.write(game, bytes => text.extend(bytes))
-  text
-}
-
 fn expect_one_strategy(description: Str) {
   game = game_file.read(description)
   listed = solve(game, method: Method { trial_blocks: 0 }).plan
-  expect text_of(game, solve(game).plan) == text_of(game, listed)
+  expect written(add => solve(game).plan.write(game, add))
+    == written(add => listed.write(game, add))
 
   paged = solve(game, method: Method { most_listed: 0 }).plan
   expect paged.plain() == listed.plain()
@@ -163,7 +159,7 @@ test "on a tie, a survival strategy leaves the hold alone" {
 
 test "it uses the hold if that leaves a lower stack" {
   game = game_file.read("well 4 x 2\npieces OI\ndeal any\nhold")
-  expect text_of(game, solve(game).plan).utf8_lossy() == """
+  expect written(add => solve(game).plan.write(game, add)) == """
     survival strategy
     at - - held - answer O:hold I:0,0
     at - - held O answer O:0,0 I:0,0
@@ -204,7 +200,7 @@ test "a strategy deals a spared piece in either form, if a line of its file does
   set_time_limit(120s)
   (game, rules) = (game_file.read(sample.description()), sample.rules())
   plan = solve(game, method: each(Method {}, Method { most_listed: 0 })).plan
-  expected = text_of(game, plan).utf8_lossy().lines().any(line => {
+  expected = written(add => plan.write(game, add)).lines().any(line => {
     ["at", stack, .., "deal", name, "within", _] = line.words().list() else return false
     stack != "-" and stack.split('/').count() > rules.above and rules.spared.has(name[0] - '0')
   })

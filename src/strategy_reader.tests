@@ -1,14 +1,10 @@
+// These tests cover the plain writer too, since what it writes has to read back.
+import ./fixtures { hand_of, written }
 import ./game_file
-import ./hand { Aids, hand_of }
+import ./hand { Aids }
 import ./model { Sample }
 import ./solver
-import ./strategy_writer
-
-fn text_of(game: Game, strategy: Strategy) -> Text {
-  var bytes = List<u8>()
-  strategy_writer.write(game, strategy, line => bytes.extend(line))
-  bytes.utf8_lossy()
-}
+import ./strategy_writer { write }
 
 fn problem_in(rule: Str, text: Str) -> Problem? {
   game = game_file.read("well 4 x 2\npieces OS\ndeal {rule}") catch _ { panic("it's a game") }
@@ -22,14 +18,14 @@ fn problem_with(game: Game, text: Str) -> Problem? {
 
 fn solved(description: Str) -> Text {
   game = game_file.read(description)
-  text_of(game, solver.solve(game).plan.plain())
+  written(add => write(game, solver.solve(game).plan.plain(), add))
 }
 
 test "a strategy reads back" (sample: Sample) {
   set_time_limit(120s)
   game = game_file.read(sample.description())
   strategy = solver.solve(game).plan.plain()
-  expect read(game, text_of(game, strategy)) == strategy
+  expect read(game, written(add => write(game, strategy, add))) == strategy
 }
 
 test "each rule's memory is written in its own way" {
@@ -125,7 +121,7 @@ test "a hand and each kind of move are read, and written the same way" {
     """
 
   strategy = read(aided(2, true), text)
-  expect text_of(aided(2, true), strategy) == text
+  expect written(add => write(aided(2, true), strategy, add)) == text
   :survival(listed) = strategy else panic("that's its heading")
   expect listed.keys().map(state => state.hand) == [empty_hand, hand_of([1, 0]), hand_of([1, 0], 0)]
   expect listed.values().flatten().map(answer => (answer.choice.uses_hold, answer.choice.placement))
@@ -144,7 +140,7 @@ test "a line has `next` and `held` just if its game does" {
 
   game = aided(preview, has_hold)
   if is_right {
-    expect text_of(game, read(game, text)) == text
+    expect written(add => write(game, read(game, text), add)) == text
   } else {
     expect problem_with(game, text) == problem
   }

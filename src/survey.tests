@@ -3,7 +3,7 @@ import ./model { Sample }
 import ./packed { Packed }
 import ./word_search
 
-pub fn words_in(blocks: Blocks, found: [Found]) -> List<Word> {
+fn words_in(blocks: Blocks, found: [Found]) -> List<Word> {
   var words = List<Word>()
   for shard in found {
     for position, set in shard.sets {
