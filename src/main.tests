@@ -6,34 +6,7 @@ import server/scenarios {
   start_command, write_file,
 }
 
-fn with_tool(scene: fn()) {
-  files = [
-    ("squares", "well 4 x 2\npieces O\ndeal any\n"),
-    ("cramped", "well 3 x 2\npieces O\ndeal any\n"),
-    ("misspelled", "well 4 x 2\npeices O\n"),
-    ("empty", ""),
-  ]
-
-  scenarios.run(main, autostart: false, files: files.map(x => (x.0, x.1.bytes)), scene)
-}
-
-const squares_solved = """
-  Yes: this well can last forever.
-  reachable states:  4
-  rounds of removal: 1
-  safe states:       3
-  strategy's states: 2
-
-  """
-
-const cramped_solved = """
-  No: the dealer can end the game within 2 pieces.
-  reachable states:  3
-  rounds of removal: 2
-  safe states:       0
-  strategy's states: 3
-
-  """
+// Expected output.
 
 // What `solve` prints, with its counts in the order of its lines.
 fn report(verdict: Str, reachable: Int, rounds: Int, safe: Int, listed: Int) -> Text {
@@ -56,17 +29,89 @@ const yes = "Yes: this well can last forever."
 
 fn no_within(pieces: Str) -> Text { "No: the dealer can end the game within {pieces}." }
 
+const gave_way = "Mercy gave way: the dealer's rule left nothing else to offer.\n"
+
 fn printing(stdout: Str) -> CommandResult { CommandResult { stdout } }
 
 fn refusal(exit_code: u8, message: Str) -> CommandResult {
   CommandResult { exit_code, stderr: "well: {message}\n" }
 }
 
+// Games.
+
+fn with_tool(scene: fn()) {
+  files = [
+    ("squares", "well 4 x 2\npieces O\ndeal any\n"),
+    ("cramped", "well 3 x 2\npieces O\ndeal any\n"),
+    ("misspelled", "well 4 x 2\npeices O\n"),
+    ("empty", ""),
+  ]
+
+  scenarios.run(main, autostart: false, files: files.map(x => (x.0, x.1.bytes)), scene)
+}
+
+const squares_solved = report(yes, 4, 1, 3, 2)
+
+const cramped_solved = report(no_within("2 pieces"), 3, 2, 0, 3)
+
+const squares_strategy = "survival strategy\nat - - answer O:0,0\nat ##../##.. - answer O:0,2\n"
+
+const zigzags = "well 2 x 3\npieces S\ndeal any\n"
+
+// Dominoes that can't turn are lost in a well three wide. Every reachable state is in the strategy,
+// which has too many to be listed one by one.
+const tower = "well 3 x 15\npiece d ##\nno turning\ndeal any\n"
+
+// Solving a game.
+
 test "solve prints a verdict" with scenarios {
   with_tool(() => {
-    expect run_command("solve squares") == CommandResult { stdout: squares_solved }
-    expect run_command("solve cramped") == CommandResult { stdout: cramped_solved }
-    expect run_command("solve squares --max-states 4") == CommandResult { stdout: squares_solved }
+    expect run_command("solve squares") == printing(squares_solved)
+    expect run_command("solve cramped") == printing(cramped_solved)
+    expect run_command("solve squares --max-states 4") == printing(squares_solved)
+  })
+}
+
+test "a report has a verdict and four counts, with commas in long numbers" with scenarios {
+  with_tool(() => {
+    write_file("game", "well 4 x 6\npieces IOTSZJL\ndeal any\n")
+    expect run_command("solve game").stdout == """
+      No: the dealer can end the game within 6 pieces.
+      reachable states:  501,849
+      rounds of removal: 6
+      safe states:       0
+      strategy's states: 166
+
+      """
+  })
+}
+
+test "a well that's too flat for blocks is solved by words" with scenarios {
+  set_time_limit(120s)
+  with_tool(() => {
+    write_file("game", "well 17 x 1\npiece x #\ndeal any\n")
+    expect run_command("solve game") == printing(report(yes, 131_071, 0, 131_071, 17))
+  })
+}
+
+test "a preview or a hold can be enough to survive" with scenarios {
+  with_tool(() => {
+    write_file("game", "well 4 x 4\npieces JL\ndeal any\npreview 1\n")
+    expect run_command("solve game") == printing(report(yes, 2071, 9, 209, 27))
+
+    write_file("game", "well 4 x 4\npieces OSZ\ndeal bag\nhold\n")
+    expect run_command("solve game") == printing(report(yes, 1724, 8, 114, 33))
+  })
+}
+
+test "a dealer's number counts the pieces that drop, and the rounds count deals" with scenarios {
+  with_tool(() => {
+    write_file("game", "well 4 x 4\npieces IOTSZJL\ndeal any\npreview 1\nhold\n")
+    expect run_command("solve game --out saved")
+      == printing(report(no_within("5 pieces"), 144_593, 9, 0, 113))
+
+    expect run_command("check game saved")
+      == printing(approval("113 states", no_within("5 pieces")))
   })
 }
 
@@ -83,14 +128,6 @@ test "a game may have just as many states as the limit, and no more" with scenar
   })
 }
 
-test "a well that's too flat for blocks is solved by words" with scenarios {
-  set_time_limit(120s)
-  with_tool(() => {
-    write_file("game", "well 17 x 1\npiece x #\ndeal any\n")
-    expect run_command("solve game") == printing(report(yes, 131_071, 0, 131_071, 17))
-  })
-}
-
 test "solve says why it has no verdict" with scenarios {
   with_tool(() => {
     expect run_command("solve x") == refusal(2, "x: no such file or folder")
@@ -103,20 +140,69 @@ test "solve says why it has no verdict" with scenarios {
   })
 }
 
+test "a reader that goes away ends the tool with 141" with scenarios {
+  with_tool(() => {
+    process = start_command("solve squares")
+    process.close_output()
+    expect process.wait_for_exit(1m) == 141
+  })
+}
+
+// Reading a game.
+
+test "a piece that's drawn over several lines is refused" with scenarios {
+  with_tool(() => {
+    message = "a piece is drawn on one line, with its rows joined by `/`, as in .##/##."
+    write_file("game", "well 3 x 6\npiece O ##\n        ##\ndeal any\n")
+    expect run_command("solve game") == refusal(2, "game:3: {message}")
+
+    write_file("game", "well 4 x 4\ndeal any\npiece V #./##\npiece L #.\n#./##\n")
+    expect run_command("solve game") == refusal(2, "game:5: {message}")
+  })
+}
+
+test "a line of # is a comment unless it comes straight after a piece" with scenarios {
+  with_tool(() => {
+    write_file(
+      "game",
+      "####\nwell 3 x 6\npiece O ##/##\n\n####\npiece S .##/##.\n# and the long one\npieces I\n#\ndeal any\n",
+    )
+
+    expect run_command("solve game") == printing(report(no_within("4 pieces"), 791, 4, 0, 15))
+  })
+}
+
+test "a game whose queue and hold don't fit in the word is refused" with scenarios {
+  with_tool(() => {
+    write_file("game", "well 4 x 15\npieces IOTSZJL\ndeal any\npreview 1\nhold\n")
+    expect run_command("solve game") == refusal(
+      2,
+      "game: the queue and the hold don't fit in 64 bits with the well's cells and the dealer's memory",
+    )
+  })
+}
+
+test "mercy above the well is refused" with scenarios {
+  with_tool(() => {
+    write_file("game", "well 4 x 4\nmercy S above 5\npieces IOS\ndeal any\n")
+    expect run_command("solve game")
+      == refusal(2, "game:2: mercy's number is from 0 to the well's height")
+  })
+}
+
+// Saving a strategy.
+
 test "a survival strategy is saved, and passes the check" with scenarios {
   with_tool(() => {
-    expect run_command("solve squares -o saved") == CommandResult { stdout: squares_solved }
-    expect read_file("saved")
-      == "survival strategy\nat - - answer O:0,0\nat ##../##.. - answer O:0,2\n"
-    expect run_command("check squares saved") == CommandResult {
-      stdout: "The strategy holds in its 2 states.\nYes: this well can last forever.\n",
-    }
+    expect run_command("solve squares -o saved") == printing(squares_solved)
+    expect read_file("saved") == squares_strategy
+    expect run_command("check squares saved") == printing(approval("2 states", yes))
   })
 }
 
 test "a dealer's strategy is saved, and passes the check" with scenarios {
   with_tool(() => {
-    expect run_command("solve cramped --out saved") == CommandResult { stdout: cramped_solved }
+    expect run_command("solve cramped --out saved") == printing(cramped_solved)
     expect (read_file("saved") else "").lines().sorted() == [
       "at ##./##. - deal O within 1",
       "at - - deal O within 2",
@@ -124,11 +210,104 @@ test "a dealer's strategy is saved, and passes the check" with scenarios {
       "dealer strategy",
     ]
 
-    expect run_command("check cramped saved") == CommandResult {
-      stdout: "The strategy holds in its 3 states.\nNo: the dealer can end the game within 2 pieces.\n",
+    expect run_command("check cramped saved")
+      == printing(approval("3 states", no_within("2 pieces")))
+  })
+}
+
+test "a long strategy is saved and checked, and a flaw in it is reported" with scenarios {
+  set_time_limit(120s)
+  with_tool(() => {
+    write_file("tower", tower)
+    expect run_command("solve tower -o saved").stdout.ends_with("strategy's states: 65,535\n")
+    expect run_command("check tower saved")
+      == printing(approval("65,535 states", no_within("16 pieces")))
+
+    text = read_file("saved") else panic("it was saved")
+    expect text.size >= least_ledger_bytes
+    write_file("hasty", text.replace("within 16", "within 15"))
+    expect run_command("check tower hasty")
+      == refusal(1, "hasty: at - -, piece d: the game can last longer than is stated")
+
+    write_file("twice", "{text}at - - deal d within 16\n")
+    expect run_command("check tower twice")
+      == refusal(2, "twice:65537: this state has been listed already")
+    expect run_command("solve tower -o x/saved").stderr == "well: x/saved: no such file or folder\n"
+  })
+}
+
+test "a strategy isn't saved over its game, or lost without a word" with scenarios {
+  with_tool(() => {
+    expect run_command("solve squares -o ./squares") == refusal(2, "--out would overwrite the game")
+    expect run_command("solve squares -o x/saved")
+      == CommandResult { ..refusal(3, "x/saved: no such file or folder"), stdout: squares_solved }
+  })
+}
+
+test "a game is left as it was if --out names it" with scenarios {
+  with_tool(() => {
+    write_file("game", zigzags)
+    expect run_command("solve game --out ./game") == refusal(2, "--out would overwrite the game")
+    expect read_file("game") == zigzags
+  })
+}
+
+test "the strategy is saved even if the verdict's reader has gone away" with scenarios {
+  with_tool(() => {
+    write_file("saved", "old")
+    process = start_command("solve squares -o saved")
+    process.close_output()
+    expect process.wait_for_exit(1m) == 141
+    expect read_file("saved") == squares_strategy
+  })
+}
+
+test "whatever fails, the saved strategy is the old one or the new one" with scenarios {
+  with_tool(() => {
+    write_file("saved", "old")
+    check_all_or_nothing("solve squares -o saved")
+  })
+}
+
+test "two commands on one file act as if one ran after the other" with scenarios {
+  with_tool(() => {
+    write_file("saved", "old")
+    check_concurrent(
+      "solve squares -o saved",
+      each("solve cramped -o saved", "check squares saved"),
+    )
+  })
+}
+
+// A listed strategy and a ledger have different writers.
+test "a signal during a save leaves the old file or the new one, and no other" with scenarios {
+  set_time_limit(120s)
+  (game, signal) = (each("squares", "tower"), each(unix.SignalKind.int, :term, :hup))
+  with_tool(() => {
+    write_file("tower", tower)
+    began = Clock.monotonic()
+    expect run_command("solve {game} -o saved").exit_code == 0
+    (length, whole, names) = (Clock.monotonic() - began, read_file("saved"), file_names())
+    for tenths in 0..10 {
+      write_file("saved", "old")
+      process = start_command("solve {game} -o saved")
+      _ = tasks.sleep(length * tenths / 10)
+      if process.exit_code() is not none { break }
+      process.signal(signal)
+      expect process.wait_for_exit(2s) == Int(signal.exit_code()) and process.stderr() == ""
+      expect read_file("saved") == "old" or read_file("saved") == whole
+      expect file_names() == names
     }
   })
 }
+
+fn file_names() -> List<Text> {
+  var names = List<Text>()
+  main_host().edit_disk(disk => { names = disk.files.keys().sorted() })
+  names
+}
+
+// Checking a strategy.
 
 test "check says what's wrong with a strategy" with scenarios {
   with_tool(() => {
@@ -165,7 +344,57 @@ test "check reads every line, however a file begins and ends" with scenarios {
   })
 }
 
-const zigzags = "well 2 x 3\npieces S\ndeal any\n"
+test "a state is listed twice even if it's drawn another way" with scenarios {
+  with_tool(() => {
+    write_file("game", zigzags)
+    write_file(
+      "twice",
+      "dealer strategy\nat - - deal S within 2\nat #./.# - deal S within 1\nat ../#./.# - deal S within 1\n",
+    )
+
+    expect run_command("check game twice")
+      == refusal(2, "twice:4: this state has been listed already")
+  })
+}
+
+test "a dealer's number may stay the same after a wait or a hold" with scenarios {
+  with_tool(() => {
+    write_file("game", "well 2 x 2\npieces IO\ndeal cycle OOI\npreview 2\nhold\n")
+    write_file(
+      "strategy",
+      """
+        dealer strategy
+        at - 0 next - held - deal O within 5
+        at - 1 next O held - deal O within 5
+        at - 2 next OO held - deal I within 5
+        at - 0 next OI held - deal O within 4
+        at - 0 next OI held O deal O within 5
+        at - 1 next IO held - deal O within 3
+        at - 1 next IO held O deal O within 4
+        at - 2 next OO held I deal I within 3
+        at - 0 next OI held I deal O within 2
+        at - 1 next IO held I deal O within 1
+
+        """,
+    )
+
+    expect run_command("check game strategy")
+      == printing(approval("10 states", no_within("5 pieces")))
+  })
+}
+
+test "a dealer's strategy has to cover the hold, and to list it" with scenarios {
+  with_tool(() => {
+    write_file("game", "well 2 x 2\npieces IO\ndeal any\nhold\n")
+    write_file("short", "dealer strategy\nat - - held - deal I within 1\n")
+    expect run_command("check game short")
+      == refusal(1, "short: at - - held -, piece I: a placement leads to a state that isn't listed")
+
+    write_file("bare", "dealer strategy\nat - - deal I within 1\n")
+    expect run_command("check game bare")
+      == refusal(2, "bare:2: expected `at STACK MEMORY held NAME deal NAME within COUNT`")
+  })
+}
 
 test "check and show accept a dealer's number that's larger than it need be" with scenarios {
   with_tool(() => {
@@ -192,61 +421,7 @@ test "check and show accept a dealer's number that's larger than it need be" wit
   })
 }
 
-test "a state is listed twice even if it's drawn another way" with scenarios {
-  with_tool(() => {
-    write_file("game", zigzags)
-    write_file(
-      "twice",
-      "dealer strategy\nat - - deal S within 2\nat #./.# - deal S within 1\nat ../#./.# - deal S within 1\n",
-    )
-
-    expect run_command("check game twice")
-      == refusal(2, "twice:4: this state has been listed already")
-  })
-}
-
-test "a game is left as it was if --out names it" with scenarios {
-  with_tool(() => {
-    write_file("game", zigzags)
-    expect run_command("solve game --out ./game") == refusal(2, "--out would overwrite the game")
-    expect read_file("game") == zigzags
-  })
-}
-
-test "the line about mercy is printed even if the save fails" with scenarios {
-  with_tool(() => {
-    write_file("game", "well 4 x 2\npieces IO\ndeal cycle OI\nmercy I above 1\n")
-    expect run_command("solve game --out missing/saved") == CommandResult {
-      ..refusal(3, "missing/saved: no such file or folder"),
-      stdout: report(no_within("2 pieces"), 4, 2, 0, 4) + gave_way,
-    }
-  })
-}
-
-test "a strategy isn't saved over its game, or lost without a word" with scenarios {
-  with_tool(() => {
-    expect run_command("solve squares -o ./squares") == refusal(2, "--out would overwrite the game")
-    expect run_command("solve squares -o x/saved")
-      == CommandResult { ..refusal(3, "x/saved: no such file or folder"), stdout: squares_solved }
-  })
-}
-
-test "whatever fails, the saved strategy is the old one or the new one" with scenarios {
-  with_tool(() => {
-    write_file("saved", "old")
-    check_all_or_nothing("solve squares -o saved")
-  })
-}
-
-test "two commands on one file act as if one ran after the other" with scenarios {
-  with_tool(() => {
-    write_file("saved", "old")
-    check_concurrent(
-      "solve squares -o saved",
-      each("solve cramped -o saved", "check squares saved"),
-    )
-  })
-}
+// Showing a game.
 
 test "show draws a game, if the strategy holds" with scenarios {
   with_tool(() => {
@@ -274,101 +449,6 @@ test "show draws a game, if the strategy holds" with scenarios {
 
     write_file("bare", "dealer strategy\n")
     expect run_command("show squares bare") == refusal(1, "bare: at - -: the start isn't listed")
-  })
-}
-
-test "a reader that goes away ends the tool with 141" with scenarios {
-  with_tool(() => {
-    process = start_command("solve squares")
-    process.close_output()
-    expect process.wait_for_exit(1m) == 141
-  })
-}
-
-test "the strategy is saved even if the verdict's reader has gone away" with scenarios {
-  with_tool(() => {
-    write_file("saved", "old")
-    process = start_command("solve squares -o saved")
-    process.close_output()
-    expect process.wait_for_exit(1m) == 141
-    expect read_file("saved")
-      == "survival strategy\nat - - answer O:0,0\nat ##../##.. - answer O:0,2\n"
-  })
-}
-
-// Dominoes that can't turn are lost in a well three wide. Every reachable state is in the strategy,
-// which has too many to be listed one by one.
-test "a long strategy is saved and checked, and a flaw in it is reported" with scenarios {
-  set_time_limit(120s)
-  with_tool(() => {
-    write_file("tower", "well 3 x 15\npiece d ##\nno turning\ndeal any\n")
-    expect run_command("solve tower -o saved").stdout.ends_with("strategy's states: 65,535\n")
-    expect run_command("check tower saved") == CommandResult {
-      stdout: "The strategy holds in its 65,535 states.\nNo: the dealer can end the game within 16 pieces.\n",
-    }
-
-    text = read_file("saved") else panic("it was saved")
-    expect text.size >= least_ledger_bytes
-    write_file("hasty", text.replace("within 16", "within 15"))
-    expect run_command("check tower hasty")
-      == refusal(1, "hasty: at - -, piece d: the game can last longer than is stated")
-
-    write_file("twice", "{text}at - - deal d within 16\n")
-    expect run_command("check tower twice")
-      == refusal(2, "twice:65537: this state has been listed already")
-    expect run_command("solve tower -o x/saved").stderr == "well: x/saved: no such file or folder\n"
-  })
-}
-
-test "a preview or a hold can be enough to survive" with scenarios {
-  with_tool(() => {
-    write_file("game", "well 4 x 4\npieces JL\ndeal any\npreview 1\n")
-    expect run_command("solve game") == CommandResult {
-      stdout: """
-        Yes: this well can last forever.
-        reachable states:  2,071
-        rounds of removal: 9
-        safe states:       209
-        strategy's states: 27
-
-        """,
-    }
-
-    write_file("game", "well 4 x 4\npieces OSZ\ndeal bag\nhold\n")
-    expect run_command("solve game") == CommandResult {
-      stdout: """
-        Yes: this well can last forever.
-        reachable states:  1,724
-        rounds of removal: 8
-        safe states:       114
-        strategy's states: 33
-
-        """,
-    }
-  })
-}
-
-test "a dealer's number counts the pieces that drop, and the rounds count deals" with scenarios {
-  with_tool(() => {
-    write_file("game", "well 4 x 4\npieces IOTSZJL\ndeal any\npreview 1\nhold\n")
-    expect run_command("solve game --out saved") == CommandResult {
-      stdout: """
-        No: the dealer can end the game within 5 pieces.
-        reachable states:  144,593
-        rounds of removal: 9
-        safe states:       0
-        strategy's states: 113
-
-        """,
-    }
-
-    expect run_command("check game saved") == CommandResult {
-      stdout: """
-        The strategy holds in its 113 states.
-        No: the dealer can end the game within 5 pieces.
-
-        """,
-    }
   })
 }
 
@@ -415,113 +495,25 @@ test "show draws each piece that drops, with the queue and the hold" with scenar
   })
 }
 
-test "a dealer's number may stay the same after a wait or a hold" with scenarios {
-  with_tool(() => {
-    write_file("game", "well 2 x 2\npieces IO\ndeal cycle OOI\npreview 2\nhold\n")
-    write_file(
-      "strategy",
-      """
-        dealer strategy
-        at - 0 next - held - deal O within 5
-        at - 1 next O held - deal O within 5
-        at - 2 next OO held - deal I within 5
-        at - 0 next OI held - deal O within 4
-        at - 0 next OI held O deal O within 5
-        at - 1 next IO held - deal O within 3
-        at - 1 next IO held O deal O within 4
-        at - 2 next OO held I deal I within 3
-        at - 0 next OI held I deal O within 2
-        at - 1 next IO held I deal O within 1
-
-        """,
-    )
-
-    expect run_command("check game strategy") == CommandResult {
-      stdout: """
-        The strategy holds in its 10 states.
-        No: the dealer can end the game within 5 pieces.
-
-        """,
-    }
-  })
-}
-
-test "a dealer's strategy has to cover the hold, and to list it" with scenarios {
-  with_tool(() => {
-    write_file("game", "well 2 x 2\npieces IO\ndeal any\nhold\n")
-    write_file("short", "dealer strategy\nat - - held - deal I within 1\n")
-    expect run_command("check game short")
-      == refusal(1, "short: at - - held -, piece I: a placement leads to a state that isn't listed")
-
-    write_file("bare", "dealer strategy\nat - - deal I within 1\n")
-    expect run_command("check game bare")
-      == refusal(2, "bare:2: expected `at STACK MEMORY held NAME deal NAME within COUNT`")
-  })
-}
-
-test "a game whose queue and hold don't fit in the word is refused" with scenarios {
-  with_tool(() => {
-    write_file("game", "well 4 x 15\npieces IOTSZJL\ndeal any\npreview 1\nhold\n")
-    expect run_command("solve game") == refusal(
-      2,
-      "game: the queue and the hold don't fit in 64 bits with the well's cells and the dealer's memory",
-    )
-  })
-}
+// What mercy keeps back.
 
 test "mercy can be enough to survive" with scenarios {
   with_tool(() => {
     write_file("game", "well 4 x 6\npieces IOTSZJL\ndeal any\nmercy SZOJL above 3\n")
-    expect run_command("solve game") == CommandResult {
-      stdout: """
-        Yes: this well can last forever.
-        reachable states:  120,549
-        rounds of removal: 6
-        safe states:       19,404
-        strategy's states: 2,687
-
-        """,
-    }
+    expect run_command("solve game") == printing(report(yes, 120_549, 6, 19_404, 2687))
   })
 }
 
 test "mercy goes with the dealer's rule, and doesn't spare what's in the queue" with scenarios {
   with_tool(() => {
     write_file("game", "mercy SZO above 2\nwell 4 x 5\npieces IOTSZJL\ndeal no-repeat\n")
-    expect run_command("solve game") == CommandResult {
-      stdout: """
-        No: the dealer can end the game within 6 pieces.
-        reachable states:  52,817
-        rounds of removal: 7
-        safe states:       0
-        strategy's states: 90
-
-        """,
-    }
+    expect run_command("solve game") == printing(report(no_within("6 pieces"), 52_817, 7, 0, 90))
 
     write_file("game", "well 2 x 5\npieces ITL\ndeal bag\nmercy T above 2\n")
-    expect run_command("solve game") == CommandResult {
-      stdout: """
-        No: the dealer can end the game within 8 pieces.
-        reachable states:  28
-        rounds of removal: 10
-        safe states:       0
-        strategy's states: 14
-
-        """,
-    }
+    expect run_command("solve game") == printing(report(no_within("8 pieces"), 28, 10, 0, 14))
 
     write_file("game", "well 4 x 2\npieces IO\ndeal any\npreview 1\nmercy I above 0\n")
-    expect run_command("solve game") == CommandResult {
-      stdout: """
-        No: the dealer can end the game within 2 pieces.
-        reachable states:  9
-        rounds of removal: 3
-        safe states:       0
-        strategy's states: 5
-
-        """,
-    }
+    expect run_command("solve game") == printing(report(no_within("2 pieces"), 9, 3, 0, 5))
   })
 }
 
@@ -531,9 +523,7 @@ test "solve, check and show agree on where a piece needs no answer" with scenari
     write_file("game", "well 4 x 2\npieces IO\ndeal any\nmercy I above 1\n")
     expect run_command("solve game --out saved").exit_code == 0
     expect read_file("saved") == strategy
-    expect run_command("check game saved") == CommandResult {
-      stdout: "The strategy holds in its 2 states.\nYes: this well can last forever.\n",
-    }
+    expect run_command("check game saved") == printing(approval("2 states", yes))
 
     shown = run_command("show game saved --pieces 200")
     expect shown.exit_code == 0 and shown.stdout.contains("IIIIIIII")
@@ -564,125 +554,72 @@ test "a dealer's strategy has a flaw if it deals what mercy keeps back" with sce
   })
 }
 
-test "mercy above the well is refused" with scenarios {
-  with_tool(() => {
-    write_file("game", "well 4 x 4\nmercy S above 5\npieces IOS\ndeal any\n")
-    expect run_command("solve game")
-      == refusal(2, "game:2: mercy's number is from 0 to the well's height")
-  })
-}
+// The line about mercy.
 
-test "a piece that's drawn over several lines is refused" with scenarios {
-  with_tool(() => {
-    message = "a piece is drawn on one line, with its rows joined by `/`, as in .##/##."
-    write_file("game", "well 3 x 6\npiece O ##\n        ##\ndeal any\n")
-    expect run_command("solve game") == refusal(2, "game:3: {message}")
-
-    write_file("game", "well 4 x 4\ndeal any\npiece V #./##\npiece L #.\n#./##\n")
-    expect run_command("solve game") == refusal(2, "game:5: {message}")
-  })
-}
-
-test "a line of # anywhere else is a comment" with scenarios {
-  with_tool(() => {
-    write_file(
-      "game",
-      "####\nwell 3 x 6\npiece O ##/##\n\n####\npiece S .##/##.\n# and the long one\npieces I\n#\ndeal any\n",
-    )
-
-    expect run_command("solve game") == CommandResult {
-      stdout: """
-        No: the dealer can end the game within 4 pieces.
-        reachable states:  791
-        rounds of removal: 4
-        safe states:       0
-        strategy's states: 15
-
-        """,
-    }
-  })
-}
-
-const gave_way = "Mercy gave way: the dealer's rule left nothing else to offer.\n"
-
-test "solve and check say so if mercy gave way" with scenarios {
+test "solve and check print the line about mercy if it gave way" with scenarios {
   with_tool(() => {
     write_file("game", "well 4 x 2\npieces IO\ndeal bag\nmercy I above 0\n")
-    expect run_command("solve game --out saved") == CommandResult {
-      stdout: """
-        No: the dealer can end the game within 2 pieces.
-        reachable states:  9
-        rounds of removal: 5
-        safe states:       0
-        strategy's states: 4
-        {gave_way}
-        """,
-    }
+    expect run_command("solve game --out saved")
+      == printing(report(no_within("2 pieces"), 9, 5, 0, 4) + gave_way)
 
-    expect run_command("check game saved") == CommandResult {
-      stdout: """
-        The strategy holds in its 4 states.
-        No: the dealer can end the game within 2 pieces.
-        {gave_way}
-        """,
-    }
+    expect run_command("check game saved")
+      == printing(approval("4 states", no_within("2 pieces")) + gave_way)
 
     shown = run_command("show game saved")
     expect shown.exit_code == 0 and shown.stdout.ends_with("The last piece fits nowhere.\n")
   })
 }
 
-test "they don't if the strategy has no need of that, or if the player survives" with scenarios {
+test "there's no line about mercy if the dealer deals no spared piece, or if the player survives"
+    with scenarios {
   with_tool(() => {
     write_file("game", "well 4 x 4\npieces IOTSZJL\ndeal bag\nmercy SZ above 2\n")
-    expect run_command("solve game") == CommandResult {
-      stdout: """
-        No: the dealer can end the game within 4 pieces.
-        reachable states:  126,152
-        rounds of removal: 7
-        safe states:       0
-        strategy's states: 39
-
-        """,
-    }
+    expect run_command("solve game") == printing(report(no_within("4 pieces"), 126_152, 7, 0, 39))
 
     write_file("game", "well 4 x 4\npieces IO\ndeal cycle OIO\nmercy IO above 0\n")
-    expect run_command("solve game") == CommandResult {
-      stdout: """
-        Yes: this well can last forever.
-        reachable states:  28
-        rounds of removal: 2
-        safe states:       11
-        strategy's states: 3
+    expect run_command("solve game") == printing(report(yes, 28, 2, 11, 3))
+  })
+}
 
-        """,
+test "the line about mercy is printed even if the save fails" with scenarios {
+  with_tool(() => {
+    write_file("game", "well 4 x 2\npieces IO\ndeal cycle OI\nmercy I above 1\n")
+    expect run_command("solve game --out missing/saved") == CommandResult {
+      ..refusal(3, "missing/saved: no such file or folder"),
+      stdout: report(no_within("2 pieces"), 4, 2, 0, 4) + gave_way,
     }
   })
 }
 
 // The bar fits nowhere, so the game never gets past the start.
-test "check says so even of a state that the strategy never gets to" with scenarios {
+test "check prints the line about mercy even for a state that the strategy never gets to"
+    with scenarios {
   (stack, note) = each(("#.", ""), ("#./#.", gave_way))
   with_tool(() => {
     write_file("game", "well 2 x 2\npieces I\ndeal any\nmercy I above 1\n")
     write_file("spare", "dealer strategy\nat - - deal I within 1\nat {stack} - deal I within 1\n")
-    expect run_command("check game spare") == CommandResult {
-      stdout: """
-        The strategy holds in its 2 states.
-        No: the dealer can end the game within 1 piece.
-        {note}
-        """,
-    }
+    expect run_command("check game spare")
+      == printing(approval("2 states", no_within("1 piece")) + note)
   })
 }
 
-test "both say so of a long strategy too" with scenarios {
+test "solve and check print the line about mercy for a long strategy" with scenarios {
   set_time_limit(120s)
   (above, note) = each((14, gave_way), (15, ""))
   with_tool(() => {
-    write_file("tower", "well 3 x 15\npiece d ##\nno turning\ndeal any\nmercy d above {above}\n")
+    write_file("tower", "{tower}mercy d above {above}\n")
     expect run_command("solve tower -o saved").stdout.ends_with("states: 65,535\n{note}")
     expect run_command("check tower saved").stdout.ends_with("within 16 pieces.\n{note}")
+  })
+}
+
+test "solve prints the line about mercy for a long cycle" with scenarios {
+  set_time_limit(120s)
+  with_tool(() => {
+    cycle = long_cycle.lines().join("")
+    write_file("game", "well 4 x 5\npieces IOTSZJL\nmercy S above 2\ndeal cycle {cycle}\n")
+    expect run_command("solve game")
+      == printing(report(no_within("1,028 pieces"), 1_444_207, 1028, 0, 1_444_207) + gave_way)
   })
 }
 
@@ -700,49 +637,3 @@ const long_cycle = """
   TTLZSSJZLSJLLOLSLLJJJLZOZZJZTJSOLZZJSSIZOZLZJIZLSZTZOSJSZOSZZOSSSOJZTLZTTTOOIIZTTTLLOZLJSJOJOJTL
   ITOSIOOIZJLSTZTITJOOTJTTOOLLJSTZSOZLZTLLZTOL
   """
-
-test "solve says so of a long cycle" with scenarios {
-  set_time_limit(120s)
-  with_tool(() => {
-    cycle = long_cycle.lines().join("")
-    write_file("game", "well 4 x 5\npieces IOTSZJL\nmercy S above 2\ndeal cycle {cycle}\n")
-    expect run_command("solve game") == CommandResult {
-      stdout: """
-        No: the dealer can end the game within 1,028 pieces.
-        reachable states:  1,444,207
-        rounds of removal: 1,028
-        safe states:       0
-        strategy's states: 1,444,207
-        {gave_way}
-        """,
-    }
-  })
-}
-
-// A listed strategy and a ledger are saved in different ways.
-test "whenever a signal comes, it leaves the old file or the new one, and no other" with scenarios {
-  set_time_limit(120s)
-  (game, signal) = (each("squares", "tower"), each(unix.SignalKind.int, :term, :hup))
-  with_tool(() => {
-    write_file("tower", "well 3 x 15\npiece d ##\nno turning\ndeal any\n")
-    began = Clock.monotonic()
-    expect run_command("solve {game} -o saved").exit_code == 0
-    (length, whole, names) = (Clock.monotonic() - began, read_file("saved"), file_names())
-    for tenths in 0..10 {
-      write_file("saved", "old")
-      process = start_command("solve {game} -o saved")
-      _ = tasks.sleep(length * tenths / 10)
-      if process.exit_code() is not none { break }
-      process.signal(signal)
-      expect process.wait_for_exit(2s) == Int(signal.exit_code()) and process.stderr() == ""
-      expect read_file("saved") == "old" or read_file("saved") == whole
-      expect file_names() == names
-    }
-  })
-}
-
-fn file_names() -> List<Text> {
-  var names = List<Text>()
-  main_host().edit_disk(disk => { names = disk.files.keys().sorted() })
-  names
-}
