@@ -23,6 +23,16 @@ const shapes = [
   (30, 2, 0),
 ]
 
+test "every base gets a number of its own" {
+  var blocks = Blocks(Packed.new(game_file.read("well 5 x 4\npieces O\ndeal any")), 2)
+  expect blocks.find(7) is none
+  chunks = List.filled_by(1024, base => blocks.add(u32(base)))
+  for base, chunk in chunks {
+    expect blocks.find(u32(base)) == chunk and lanes_of(chunk).count_ones() == 1
+    each_number(chunk, number => { expect blocks.base_of(number) == base })
+  }
+}
+
 fn moves_by_block(blocks: Blocks, top: Top, chunk: Chunk, piece: PieceId) -> List<(Word, Word)> {
   var moves = List<(Word, Word)>()
   _ = blocks.any_spot(blocks.game.open(top), piece, spot => {
@@ -74,17 +84,7 @@ test "a block's moves are those of its states" (cells: u64, gaps: u64, rows: u8,
   }
 }
 
-test "every base gets a number of its own" {
-  var blocks = Blocks(Packed.new(game_file.read("well 5 x 4\npieces O\ndeal any")), 2)
-  expect blocks.find(7) is none
-  chunks = List.filled_by(1024, base => blocks.add(u32(base)))
-  for base, chunk in chunks {
-    expect blocks.find(u32(base)) == chunk and lanes_of(chunk).count_ones() == 1
-    each_number(chunk, number => { expect blocks.base_of(number) == base })
-  }
-}
-
-test "so are those that wait, hold or swap" (
+test "a block's moves that wait, hold or swap are those of its states" (
   cells: u16,
   base: u8,
   queue: [PieceId; 2],

@@ -1,4 +1,4 @@
-test "it finds what a plain search finds, once each" (edges: List<(u8, u8)>) {
+test "exploring finds what a plain search finds, once each" (edges: List<(u8, u8)>) {
   var seen = Set.of([u64(0)]), size = 0
   while seen.size > size {
     size = seen.size
@@ -27,7 +27,7 @@ test "nothing is lost between lanes or batches" {
   expect numbers(3000, each(1, 7, 100)).sorted() == List.filled_by(3000, n => u64(n))
 }
 
-test "it gives up if there's one word more than the limit" {
+test "exploring gives up if there's one word more than the limit" {
   expect numbers(2999, each(1, 7, 100)) fails TooManyStates { limit: 2999 }
 }
 
@@ -40,7 +40,10 @@ test "the words come by distance from the start" {
   expect found.map(word => word.count_ones()).is_sorted()
 }
 
-test "they do in any graph, however its batches fall" (steps: [u16; 5], lane_size: u8) {
+test "the words come by distance in any graph, however its batches fall" (
+  steps: [u16; 5],
+  lane_size: u8,
+) {
   found = reachable(0, 2000, (word, edit lane) => {
     for next in steps_from(word, steps) { lane.reach(next) }
   }, lane_size % 4 + 1)

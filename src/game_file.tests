@@ -23,6 +23,23 @@ test "a game that was read can be played" {
   expect game.after(half, 1, Choice { placement: 1 }) is none
 }
 
+test "a game may have a preview, a hold, both or neither" {
+  (preview, hold) = (each(0..=6), each("", "hold\n", "hold\nhold\n"))
+  expect read("{hold}well 4 x 4\npreview {preview}\npieces O\ndeal any").aids
+    == Aids { preview, has_hold: not hold.is_empty() }
+  expect read("well 4 x 4\npieces O\ndeal any").aids == Aids { preview: 0, has_hold: false }
+  expect mistake_in("preview {preview}\npreview {each(0, 1)}")
+    == Mistake { problem: :repeated_line, line_number: 2 }
+}
+
+test "a mercy line may come anywhere, and name any of the game's pieces" {
+  above = each(0..=6)
+  var lines: List<Text> = ["well 4 x 6", "pieces ISZ", "deal bag", "piece 7 ##"]
+  expect read(lines.join("\n")).mercy == Mercy { pieces: 0, above: 0 }
+  lines.insert(each(0..=4), "mercy {each("S7", "7S", "S7S")} above {above}")
+  expect read(lines.join("\n")).mercy == Mercy { pieces: 0b1010, above }
+}
+
 test "a mistake is reported with its line" {
   (line, problem) = each(
     ("well 4 by 6", Problem.unknown_line),
@@ -62,62 +79,6 @@ test "a rule that can't be followed is reported with its line" {
   expect mistake_in("well 4 x 4\ndeal {rule}\npieces O") == Mistake { problem, line_number: 2 }
 }
 
-test "a game needs one well, some pieces and a rule" {
-  expect mistake_in("") == Mistake { problem: :missing_well }
-  expect mistake_in("well 4 x 4\nwell 4 x 4") == Mistake { problem: :repeated_line, line_number: 2 }
-  expect mistake_in("well 4 x 4\ndeal any") == Mistake { problem: :missing_piece }
-  expect mistake_in("well 4 x 4\npieces O") == Mistake { problem: :missing_rule }
-}
-
-test "a state may fill its word, but no more" {
-  expect mistake_in("well 8 x 8\npieces SZ\ndeal any") is none
-  expect mistake_in("well 8 x 8\npieces SZ\ndeal cycle SZ") == Mistake { problem: :too_large }
-  expect mistake_in("well 3 x 19\npieces IOTSZJL\ndeal bag") is none
-  expect mistake_in("well 2 x 29\npieces IOTSZJL\ndeal bag") == Mistake { problem: :too_large }
-}
-
-test "a damaged game is read or refused, without a panic" (position: u8, byte: u8) {
-  var text = copy "well 4 x 6\npieces SZ\npiece d #./.#\nno turning\ndeal cycle SdZ\n".bytes
-  text[position % text.size] = byte
-  _ = mistake_in(text.utf8_lossy())
-}
-
-test "a game may have as many pieces and placements as there can be" {
-  names = "ABCDEFGHIJKLMNOPQRSTUVWXYZabcdefghijklmnopqrstuvwxyz0123456789"
-  lines = names.bytes.map(name => "piece {Char(name)} #./##\n").join("")
-  game = read("well 32 x 2\ndeal any\n{lines}")
-  expect game.pieces.size == 62 and game.pieces.all(piece => piece.placements.size == 124)
-}
-
-test "a game may have a preview, a hold, both or neither" {
-  (preview, hold) = (each(0..=6), each("", "hold\n", "hold\nhold\n"))
-  expect read("{hold}well 4 x 4\npreview {preview}\npieces O\ndeal any").aids
-    == Aids { preview, has_hold: not hold.is_empty() }
-  expect read("well 4 x 4\npieces O\ndeal any").aids == Aids { preview: 0, has_hold: false }
-  expect mistake_in("preview {preview}\npreview {each(0, 1)}")
-    == Mistake { problem: :repeated_line, line_number: 2 }
-}
-
-test "the queue and the hold may fill the word, but no more" {
-  (height, rest) = each(
-    (36, "pieces IOTSZJL\ndeal bag\npreview 6\nhold"),
-    (60, "pieces IOTSZJL\npiece x #\ndeal any\nhold"),
-    (58, "pieces IOTS\ndeal any\npreview 2"),
-    (63, "pieces I\ndeal any\npreview 1"),
-  )
-
-  expect mistake_in("well 1 x {height}\n{rest}") is none
-  expect mistake_in("well 1 x {height + 1}\n{rest}") == Mistake { problem: :no_room_for_aids }
-}
-
-test "a mercy line may come anywhere, and name any of the game's pieces" {
-  above = each(0..=6)
-  var lines: List<Text> = ["well 4 x 6", "pieces ISZ", "deal bag", "piece 7 ##"]
-  expect read(lines.join("\n")).mercy == Mercy { pieces: 0, above: 0 }
-  lines.insert(each(0..=4), "mercy {each("S7", "7S", "S7S")} above {above}")
-  expect read(lines.join("\n")).mercy == Mercy { pieces: 0b1010, above }
-}
-
 test "a mistake in the mercy line is reported there, even if only later lines show it" {
   (line, problem) = each(
     ("mercy OT above 2", Problem.unknown_mercy),
@@ -133,6 +94,45 @@ test "a mistake in the mercy line is reported there, even if only later lines sh
     == Mistake { problem, line_number: 2 }
   expect mistake_in("mercy O above 2\nmercy {each("O", "S")} above 2")
     == Mistake { problem: :repeated_line, line_number: 2 }
+}
+
+test "a game needs one well, some pieces and a rule" {
+  expect mistake_in("") == Mistake { problem: :missing_well }
+  expect mistake_in("well 4 x 4\nwell 4 x 4") == Mistake { problem: :repeated_line, line_number: 2 }
+  expect mistake_in("well 4 x 4\ndeal any") == Mistake { problem: :missing_piece }
+  expect mistake_in("well 4 x 4\npieces O") == Mistake { problem: :missing_rule }
+}
+
+test "a damaged game is read or refused, without a panic" (position: u8, byte: u8) {
+  var text = copy "well 4 x 6\npieces SZ\npiece d #./.#\nno turning\ndeal cycle SdZ\n".bytes
+  text[position % text.size] = byte
+  _ = mistake_in(text.utf8_lossy())
+}
+
+test "a game may have as many pieces and placements as there can be" {
+  names = "ABCDEFGHIJKLMNOPQRSTUVWXYZabcdefghijklmnopqrstuvwxyz0123456789"
+  lines = names.bytes.map(name => "piece {Char(name)} #./##\n").join("")
+  game = read("well 32 x 2\ndeal any\n{lines}")
+  expect game.pieces.size == 62 and game.pieces.all(piece => piece.placements.size == 124)
+}
+
+test "a state may fill its word, but no more" {
+  expect mistake_in("well 8 x 8\npieces SZ\ndeal any") is none
+  expect mistake_in("well 8 x 8\npieces SZ\ndeal cycle SZ") == Mistake { problem: :too_large }
+  expect mistake_in("well 3 x 19\npieces IOTSZJL\ndeal bag") is none
+  expect mistake_in("well 2 x 29\npieces IOTSZJL\ndeal bag") == Mistake { problem: :too_large }
+}
+
+test "the queue and the hold may fill the word, but no more" {
+  (height, rest) = each(
+    (36, "pieces IOTSZJL\ndeal bag\npreview 6\nhold"),
+    (60, "pieces IOTSZJL\npiece x #\ndeal any\nhold"),
+    (58, "pieces IOTS\ndeal any\npreview 2"),
+    (63, "pieces I\ndeal any\npreview 1"),
+  )
+
+  expect mistake_in("well 1 x {height}\n{rest}") is none
+  expect mistake_in("well 1 x {height + 1}\n{rest}") == Mistake { problem: :no_room_for_aids }
 }
 
 test "mercy takes none of the word" {

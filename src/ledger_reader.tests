@@ -19,7 +19,7 @@ fn read_as_ledger(game: Game, text: [u8], sizes: Sizes) -> Strategy? {
   if strategy.state_count() == ledger.state_count() { strategy } else { none }
 }
 
-test "it reads what was written, in any order and however it's divided" (
+test "the quick reader reads what was written, in any order and however it's divided" (
   lines: List<Line>,
   portion: u16,
   is_grouped: Bool,
@@ -57,7 +57,7 @@ fn game_for_tidy() -> Game {
   game_file.read("well 4 x 5\npieces OS\ndeal cycle OSOSOSOSOSOS")
 }
 
-test "with any byte damaged, it reads what the plain reader does" {
+test "with any byte damaged, the quick reader reads what the plain reader does" {
   set_time_limit(120s)
   game = game_for_tidy()
   for position in 0..tidy.size {
@@ -87,7 +87,7 @@ test "spacing, line endings and the cuts between portions make no difference" {
   }
 }
 
-test "it leaves other files to the plain reader" {
+test "the quick reader refuses a file that it can't make into a ledger" {
   text =
     each("", "# No heading.\n", "survival strategy\n", "{tidy}#{"x".repeat(200)}\n", "{tidy}{tidy}")
   expect read_as_ledger(game_for_tidy(), text, Sizes { portion: 64, buffer: 150 }) is none

@@ -29,7 +29,7 @@ test "the packed rules, the plain rules and the model agree" (choices: [(u8, u8)
   }
 }
 
-test "they agree on any stack, with the dealer's memory in the rest of the word" (
+test "the packed and plain rules agree on any stack, with the dealer's memory beside it" (
   cells: u64,
   gaps: u64,
   rows_cut: u8,
@@ -46,7 +46,7 @@ test "they agree on any stack, with the dealer's memory in the rest of the word"
   }
 }
 
-test "they agree on any hand, even in a game that fills the word" (
+test "the packed and plain rules agree on any hand, even in a game that fills the word" (
   cells: u64,
   aids: Aids,
   queue: List<PieceId>,

@@ -63,11 +63,11 @@ fn expect_the_plain_fates(description: Str, base_rows: Size, part_size: Int, mer
   }
 }
 
-test "it agrees with the search by words" (sample: Sample, rows: u8) {
+test "the two searches give every state the same fate" (sample: Sample, rows: u8) {
   expect_the_plain_fates(sample.description(), rows % sample.size.height, 7)
 }
 
-test "it does so in games whose blocks have many chunks" {
+test "the two searches agree in games whose blocks have many chunks" {
   set_time_limit(120s)
   (description, base_rows) = each(
     ("well 4 x 5\npieces IOTSZJL\ndeal any", 3),
@@ -83,7 +83,7 @@ test "it does so in games whose blocks have many chunks" {
   expect_the_plain_fates(description, base_rows, 1000)
 }
 
-test "it does so whether mercy begins in the base or in the top" {
+test "the two searches agree whether mercy begins in the base or in the top" {
   set_time_limit(120s)
   description = "well 4 x 4\npieces IOTSZJL\ndeal {each("any", "bag", "no-repeat\nhold")}"
   mercy = Mercy { pieces: each(0b001_1010, 0b111_1110), above: each(0..=3) }

@@ -27,12 +27,37 @@ test "games that can be worked out by hand" {
   expect verdict("well 3 x 21\npiece d ##\nno turning\ndeal any") == 22
 }
 
+test "a piece that's too large can stay in the hold, until another comes" {
+  pieces = "well 1 x 1\npiece x #\npiece d ##\nno turning"
+  expect verdict("{pieces}\ndeal cycle dxxx") == 1
+  expect verdict("{pieces}\ndeal cycle dxxx\npreview {each(0, 1, 6)}\nhold") == 4
+}
+
 // Burgiel showed that alternating S and Z ends any game whose width is twice an odd number. If the
 // width is a multiple of four, each has lanes of its own.
 test "alternating S and Z" {
   expect verdict("well 2 x 12\npieces SZ\ndeal cycle SZ") is not none
   expect verdict("well 4 x 6\npieces SZ\ndeal cycle SZ") is none
   expect verdict("well 6 x 4\npieces SZ\ndeal cycle SZ") is not none
+}
+
+test "each search shows that the dealer needs all of its pieces" {
+  set_time_limit(120s)
+  (description, count) = each(
+    ("well 3 x 3\npieces I\ndeal any", 1),
+    ("well 3 x 7\npieces O\ndeal any", 4),
+    ("well 4 x 4\npieces IOTSZJL\ndeal bag", 4),
+    ("well 3 x 8\npieces LJT\ndeal any", 18),
+    ("well 3 x 3\npieces I\ndeal any\npreview 6\nhold", 1),
+    ("well 3 x 7\npieces O\ndeal any\npreview 3\nhold", 4),
+    ("well 4 x 4\npieces IOTSZJL\ndeal any\npreview 1\nhold", 5),
+  )
+
+  game = game_file.read(description)
+  solution = solve(game, method: each(Method {}, Method { trial_blocks: 0 }))
+  expect solution.plan.pieces_to_end() == count
+  expect holdout.lasts(game, solution.holdout, count - 1)
+  expect not holdout.lasts(game, solution.holdout, count)
 }
 
 test "a game with too many states gets no verdict" {
@@ -61,7 +86,7 @@ test "a wide game is given up on before memory runs out" {
   expect solve_within(300, "well 21 x 3\npieces IOTSZJL\ndeal any", 1_000_000) is none
 }
 
-test "so is a game with the longest preview and a hold" {
+test "a game with the longest preview and a hold is given up on before memory runs out" {
   set_time_limit(120s)
   description = "well 4 x 9\npieces IOTSZJL\ndeal {each("any", "bag")}\npreview 6\nhold"
   expect solve_within(300, description, 1_000_000) is none
@@ -109,7 +134,7 @@ test "every method gives the same strategy" (sample: Sample) {
   expect_one_strategy(sample.description())
 }
 
-test "it does in games where a block's states go in different rounds" {
+test "every method gives the same strategy where a block's states go in different rounds" {
   set_time_limit(120s)
   expect_one_strategy(
     each(
@@ -125,31 +150,6 @@ test "it does in games where a block's states go in different rounds" {
   )
 }
 
-test "each search shows that the dealer needs all of its pieces" {
-  set_time_limit(120s)
-  (description, count) = each(
-    ("well 3 x 3\npieces I\ndeal any", 1),
-    ("well 3 x 7\npieces O\ndeal any", 4),
-    ("well 4 x 4\npieces IOTSZJL\ndeal bag", 4),
-    ("well 3 x 8\npieces LJT\ndeal any", 18),
-    ("well 3 x 3\npieces I\ndeal any\npreview 6\nhold", 1),
-    ("well 3 x 7\npieces O\ndeal any\npreview 3\nhold", 4),
-    ("well 4 x 4\npieces IOTSZJL\ndeal any\npreview 1\nhold", 5),
-  )
-
-  game = game_file.read(description)
-  solution = solve(game, method: each(Method {}, Method { trial_blocks: 0 }))
-  expect solution.plan.pieces_to_end() == count
-  expect holdout.lasts(game, solution.holdout, count - 1)
-  expect not holdout.lasts(game, solution.holdout, count)
-}
-
-test "a piece that's too large can stay in the hold, until another comes" {
-  pieces = "well 1 x 1\npiece x #\npiece d ##\nno turning"
-  expect verdict("{pieces}\ndeal cycle dxxx") == 1
-  expect verdict("{pieces}\ndeal cycle dxxx\npreview {each(0, 1, 6)}\nhold") == 4
-}
-
 // Either piece empties the well, so once one is held, every move ties.
 test "on a tie, a survival strategy leaves the hold alone" {
   game = game_file.read("well 2 x 2\npiece d ##\npieces O\ndeal any\npreview {each(0, 2)}\nhold")
@@ -157,7 +157,7 @@ test "on a tie, a survival strategy leaves the hold alone" {
   expect answers.values().flatten().all(answer => not answer.choice.uses_hold)
 }
 
-test "it uses the hold if that leaves a lower stack" {
+test "a survival strategy uses the hold if that leaves a lower stack" {
   game = game_file.read("well 4 x 2\npieces OI\ndeal any\nhold")
   expect written(add => solve(game).plan.write(game, add)) == """
     survival strategy

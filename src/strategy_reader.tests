@@ -16,6 +16,10 @@ fn problem_with(game: Game, text: Str) -> Problem? {
   none
 }
 
+fn aided(preview: hand.QueueSize, has_hold: Bool) -> Game {
+  Game { ..game_file.read("well 4 x 2\npieces OI\ndeal any"), aids: Aids { preview, has_hold } }
+}
+
 fn solved(description: Str) -> Text {
   game = game_file.read(description)
   written(add => write(game, solver.solve(game).plan.plain(), add))
@@ -41,74 +45,11 @@ test "each rule's memory is written in its own way" {
   ]
 }
 
-test "a line that makes no sense is refused" {
-  (line, problem) = each(
-    ("at - - deal O within 1", Problem.not_answers),
-    ("at - - answer O:0", Problem.not_answers),
-    ("at - - answer O:0,-1", Problem.not_answers),
-    ("at ### - answer", Problem.bad_stack),
-    ("at - OO answer", Problem.bad_memory),
-    ("at - OS answer", Problem.bad_memory),
-    ("at - - answer T:0,0", Problem.unknown_piece),
-    ("at - - answer O:0,3", Problem.no_placement),
-    ("at - - answer S:1,0", Problem.no_placement),
-    ("at - - answer O:0,0 O:0,1", Problem.repeated_answer),
-    ("at - - answer\nat .... - answer", Problem.repeated_state),
-  )
-
-  expect problem_in("bag", "# A comment.\nsurvival strategy\n{line}") == problem
-}
-
-test "so is such a line in a dealer's strategy" {
-  (rule, line, problem) = each(
-    ("any", "at - - answer O:0,0", Problem.not_a_threat),
-    ("any", "at - - deal O within -1", Problem.not_a_threat),
-    ("any", "at - - deal O within 4294967296", Problem.bad_count),
-    ("any", "at - O deal O within 1", Problem.bad_memory),
-    ("cycle OS", "at - 2 deal O within 1", Problem.bad_memory),
-    ("no-repeat", "at - OS deal O within 1", Problem.unknown_piece),
-    ("any", "at - - deal O within 1\nat - - deal S within 1", Problem.repeated_state),
-  )
-
-  expect problem_in(rule, "dealer strategy\n{line}") == problem
-}
-
-test "a strategy needs its heading" {
-  expect problem_in("any", each("", "at - - answer")) == :no_heading
-}
-
-test "a damaged strategy is judged or refused, without a panic" {
-  description = each(
-    "well 3 x 4\npiece I ###\npiece V #./##\ndeal bag",
-    "well 3 x 3\npieces OS\ndeal no-repeat",
-    "well 4 x 2\npieces IO\ndeal cycle OI\npreview 1\nhold",
-    "well 2 x 2\npieces IO\ndeal cycle OOI\npreview 2\nhold",
-  )
-
-  game = game_file.read(description)
-  text = solved(description)
-  var flawed = 0
-  for position in 0..text.size {
-    for byte in "#.-/:,0129IVOS \né".bytes {
-      var damaged = copy text.bytes
-      damaged[position] = byte
-      strategy = read(game, damaged) catch _ { continue }
-      flawed += Int(strategy.find_flaw(game) is not none)
-    }
-  }
-
-  expect flawed > 0
-}
-
 test "a bag's names may come in any order, but not twice" {
   game = game_file.read("well 4 x 2\npieces OSZ\ndeal bag")
   expect read_bag(game, each("OZ", "ZO")) == 0b101
   expect read_bag(game, each("OZO", "ZZ")) fails :bad_memory
   expect read_bag(game, "OOT") fails :unknown_piece
-}
-
-fn aided(preview: hand.QueueSize, has_hold: Bool) -> Game {
-  Game { ..game_file.read("well 4 x 2\npieces OI\ndeal any"), aids: Aids { preview, has_hold } }
 }
 
 test "a hand and each kind of move are read, and written the same way" {
@@ -126,6 +67,38 @@ test "a hand and each kind of move are read, and written the same way" {
   expect listed.keys().map(state => state.hand) == [empty_hand, hand_of([1, 0]), hand_of([1, 0], 0)]
   expect listed.values().flatten().map(answer => (answer.choice.uses_hold, answer.choice.placement))
     == [(false, none), (true, none), (false, 0), (true, 2)]
+}
+
+test "a survival strategy's line that makes no sense is refused" {
+  (line, problem) = each(
+    ("at - - deal O within 1", Problem.not_answers),
+    ("at - - answer O:0", Problem.not_answers),
+    ("at - - answer O:0,-1", Problem.not_answers),
+    ("at ### - answer", Problem.bad_stack),
+    ("at - OO answer", Problem.bad_memory),
+    ("at - OS answer", Problem.bad_memory),
+    ("at - - answer T:0,0", Problem.unknown_piece),
+    ("at - - answer O:0,3", Problem.no_placement),
+    ("at - - answer S:1,0", Problem.no_placement),
+    ("at - - answer O:0,0 O:0,1", Problem.repeated_answer),
+    ("at - - answer\nat .... - answer", Problem.repeated_state),
+  )
+
+  expect problem_in("bag", "# A comment.\nsurvival strategy\n{line}") == problem
+}
+
+test "a dealer's line that makes no sense is refused" {
+  (rule, line, problem) = each(
+    ("any", "at - - answer O:0,0", Problem.not_a_threat),
+    ("any", "at - - deal O within -1", Problem.not_a_threat),
+    ("any", "at - - deal O within 4294967296", Problem.bad_count),
+    ("any", "at - O deal O within 1", Problem.bad_memory),
+    ("cycle OS", "at - 2 deal O within 1", Problem.bad_memory),
+    ("no-repeat", "at - OS deal O within 1", Problem.unknown_piece),
+    ("any", "at - - deal O within 1\nat - - deal S within 1", Problem.repeated_state),
+  )
+
+  expect problem_in(rule, "dealer strategy\n{line}") == problem
 }
 
 test "a line has `next` and `held` just if its game does" {
@@ -170,8 +143,35 @@ test "a hand or an answer that the game doesn't allow is refused" {
     == :not_allowed
 }
 
+test "a strategy needs its heading" {
+  expect problem_in("any", each("", "at - - answer")) == :no_heading
+}
+
 test "a message gives the form of this game's lines" {
   expect Problem.not_a_threat.message_for(aided(0, false)) == Problem.not_a_threat.message
   expect Problem.not_a_threat.message_for(aided(1, true))
     == "expected `at STACK MEMORY next QUEUE held NAME deal NAME within COUNT`"
+}
+
+test "a damaged strategy is judged or refused, without a panic" {
+  description = each(
+    "well 3 x 4\npiece I ###\npiece V #./##\ndeal bag",
+    "well 3 x 3\npieces OS\ndeal no-repeat",
+    "well 4 x 2\npieces IO\ndeal cycle OI\npreview 1\nhold",
+    "well 2 x 2\npieces IO\ndeal cycle OOI\npreview 2\nhold",
+  )
+
+  game = game_file.read(description)
+  text = solved(description)
+  var flawed = 0
+  for position in 0..text.size {
+    for byte in "#.-/:,0129IVOS \né".bytes {
+      var damaged = copy text.bytes
+      damaged[position] = byte
+      strategy = read(game, damaged) catch _ { continue }
+      flawed += Int(strategy.find_flaw(game) is not none)
+    }
+  }
+
+  expect flawed > 0
 }

@@ -18,7 +18,7 @@ fn words_in(blocks: Blocks, found: [Found]) -> List<Word> {
   words.sorted()
 }
 
-test "it finds the states that a search by words finds" (
+test "a survey finds the states that a search by words finds" (
   sample: Sample,
   rows: u8,
   is_divided: Bool,
@@ -35,7 +35,7 @@ test "it finds the states that a search by words finds" (
   expect reachable(edit blocks, expected.size - 1) fails TooManyStates { .. }
 }
 
-test "it gives up on blocks that hold too few states" {
+test "a survey gives up on blocks that hold too few states" {
   game = Packed.new(game_file.read("well 22 x 1\npiece x #\ndeal any"))
   var blocks = Blocks(game, 0)
   expect reachable(edit blocks, 1 << 30, Trial {

@@ -1,4 +1,4 @@
-test "it agrees with the built-in Set" (bytes: List<u8>, in_top_bits: Bool) {
+test "a WordIndex agrees with the built-in Set" (bytes: List<u8>, in_top_bits: Bool) {
   shift = if in_top_bits { 56 } else { 0 }
   var index = WordIndex(), model = Set<u64>()
   for byte in bytes {

@@ -1,4 +1,8 @@
-test "it agrees with the built-in Set" (batches: List<List<u8>>, room: u8, in_top_bits: Bool) {
+test "a WordSet agrees with the built-in Set" (
+  batches: List<List<u8>>,
+  room: u8,
+  in_top_bits: Bool,
+) {
   shift = if in_top_bits { 56 } else { 0 }
   var set = WordSet.new(room), model = Set<u64>(), reported = List<u64>()
   for batch in batches {

@@ -1,6 +1,5 @@
 #!/bin/sh
-# Runs the built program, $PROGRAM, on the sample games. The counts were first worked out by a
-# separate, plain program in C, or for the last three games by the search that takes a word at a time.
+# Runs the built program, $PROGRAM, on the sample games.
 set -eu
 games=$(dirname "$0")/../games
 
@@ -14,18 +13,23 @@ expect_solved() {
   [ "$(tail -n 1 out)" = "$2" ]
 }
 
+# These counts were first worked out by a separate, plain program in C.
 expect_solved hostile 'No: the dealer can end the game within 6 pieces.' 501,849 6 0
 expect_solved in-order 'Yes: this well can last forever.' 101,642 29 15,673
 expect_solved burgiel 'No: the dealer can end the game within 66 pieces.' 3,123,502 66 0
 expect_solved bag 'No: the dealer can end the game within 6 pieces.' 28,843,832 10 0
+
+# These counts were first worked out by the search that takes a word at a time.
 expect_solved tall 'No: the dealer can end the game within 8 pieces.' 98,341,525 8 0
 expect_solved roomy 'Yes: this well can last forever.' 35,655,859 14 3,434,093
 
-# The ticket gave these games' verdicts and states. The other counts only guard against a change.
+# The project's owner supplied these two verdicts and their reachable states. The rounds and the safe
+# states are this program's own, and only guard against a change.
 expect_solved kind 'Yes: this well can last forever.' 15,647,978 40 1,963,862
 expect_solved merciful 'Yes: this well can last forever.' 3,542,784 28 219,492
 
 # The largest strategy has 3.4 GB, so it only goes through a pipe here. slow/longest.sh saves it.
+# Its counts first came from the search by words.
 "$PROGRAM" solve "$games/longest.txt" --out /dev/stderr 2>&1 > out | wc -c > size
 [ "$(cat size)" -eq 3382236060 ]
 grep -qx 'No: the dealer can end the game within 89 pieces.' out
