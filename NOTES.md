@@ -19,7 +19,6 @@ Games:
 - A `mercy` line has to name at least one piece, and may name a piece twice.
 
 `solve`:
-- A round of removal is one deal, so with a preview or a hold there can be more rounds than pieces that drop.
 - The whole report, with any line about mercy, is printed before the save. So it's printed even if the save then fails, and a strategy that `--out` sends to standard output comes after it. The strategy is saved even if the report can't be printed.
 - When a survival strategy takes the lowest stack, the lower of two is the one that lacks the highest cell in which they differ, and in a row the right counts as higher. A dealer's strategy deals the first piece, in the game's order, that's quickest.
 - The same game always gives the same strategy file, with the start first, on any number of cores. The order of the other lines means nothing. It's by distance from the start, except in most dealer's strategies of over 50,000 states, where states with the same upper rows and memory are side by side.
@@ -29,5 +28,5 @@ Games:
 - Every listed state is judged, even one that the strategy never gets to.
 - A state that's listed twice, a piece that's answered twice and a placement that doesn't exist are bad input, and not flaws. So are too long a queue, a missing or unwanted `next` or `held`, and an answer that its state doesn't allow. Apart from that, an answer to a piece that can't be offered is ignored.
 - A dealer's number has to fall after a piece drops, and may stay the same after a move that drops nothing. If it's larger than it need be, `show` may not draw the longest game.
-- `--pieces` counts the pieces that drop. `show` prints as it goes, so it takes no more memory for more of them.
+- `show` prints as it goes, so it takes no more memory for more pieces.
 - Against a dealer, `show`'s player leaves the hold alone unless it makes the game longer, and loses only when there's no other move. The last frame has the piece in play, which has left the queue.
